@@ -1,0 +1,41 @@
+# Notes
+
+## Open questions
+- **Is a ruling's reason one of the "officials' notes"?** We took it not to be. Coaches are promised explanations, so every coach reads every reason. A note is a separate text, and the forms say who will read each.
+- **Does entering a reading make a result?** We took it not to, since only the referee changes an official result. A lane has no place until the referee confirms its heat or rules on it.
+- **May the referee do an operator's work?** We allow it, for a small meet that's short of hands. The history then shows one name on both the proposal and the approval.
+
+## Rules that must always hold
+1. A reading is never changed or removed once it's entered, and nor is whose swim it was.
+2. A history entry is never changed or removed. A reversal is a new entry.
+3. Every entry is signed by whoever made it, at the time that they made it. Only a sample meet begins with made-up names and times.
+4. Only the referee changes an official result, and always with a reason.
+5. Every change to anyone's time, place or spot in the final is recorded in the entry that caused it.
+6. A ruling made from an outdated screen is refused, and nothing is altered.
+7. The final never has more swimmers than places, and nobody is in it ahead of someone faster.
+8. A tie for the last place in the final is flagged for a swim-off, and is never broken by name, heat or lane.
+9. A coach reads officials' notes only for their own club's swimmers, and can't tell whether anyone else has one.
+10. Only the referee sets up meets, events and start lists, and says who coaches which club.
+
+| | Visitor | Coach | Timing operator | Referee |
+|-|-|-|-|-|
+| See standings, readings, history and reasons | no | yes | yes | yes |
+| Read officials' notes | no | their own club's | all | all |
+| Enter readings, propose corrections, write notes | no | no | yes | yes |
+| Confirm a heat, approve or reject a correction, disqualify, reinstate, record a swim-off, reverse | no | no | no | yes |
+| Set up meets, load the sample, invite people | no | no | no | yes |
+
+## Other rules that a user would notice
+- Nobody joins by themselves. The referee invites each person.
+- A lane has a touchpad and three watches. A reading that's left blank can be filled in later, once. A lane with no reading at all is entered as "no time".
+- A lane's time is its touchpad's. Without that, it's the middle of three watches, the average of two with the thousandths dropped, or the only one.
+- A lane is marked for checking when its touchpad and its watches are more than 0.30 s apart.
+- A reading that comes after a lane is official doesn't change its result. That takes a correction.
+- A lane has one open proposal at a time, and a proposal has to differ from the lane's time.
+- A heat can be confirmed once each of its lanes has been entered, and its open proposals are decided.
+- A screen is outdated for a ruling if the event has had another ruling since, or a lane that the ruling is about has had a reading or a proposal.
+- Swimmers with the same time share a place, and the next place is skipped.
+- A swim-off is recorded once every lane of the event is official, as a finishing order with no ties. It counts for as long as everyone with that time took part in it, so a newcomer to the tie brings the flag back.
+- Corrections to one lane are reversed newest first.
+- A swimmer can be taken off a start list until their lane has been entered. An event's name and the size of its final can't be changed.
+- A coach has one club at a time. Two club names that differ only in case are the same club.
