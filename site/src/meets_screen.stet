@@ -1,0 +1,35 @@
+// Every meet in the register, and where the referee starts a new one.
+import locale
+import ../../src/meets
+import ./layout { Field, Shell }
+
+view MeetsScreen() at "/" in Shell {
+  live list = await Server.meets.list()
+
+  <title>"Meets"</title>
+  <main class="flow narrow">
+    <h1>"Meets"</h1>
+    if @list.meets.is_empty() { <p class="empty">"No meet has been set up yet."</p> }
+    <ul class="list">
+      for meet in @list.meets {
+        <li><div>{meet.name} <small>{locale.date(meet.date, :long)}</small></div></li>
+      }
+    </ul>
+    if @list.may_set_up { <NewMeetForm/> }
+  </main>
+}
+
+view NewMeetForm() {
+  <form
+    class="card"
+    on.submit={
+      _ = await Server.meets.add(form)
+      form.reset()
+    }
+  >
+    <h2>"Start a meet"</h2>
+    <Field label="Name of the meet" name="name" required autocomplete="off"/>
+    <Field label="Date" name="date" type="date" required/>
+    <button class="primary">"Start the meet"</button>
+  </form>
+}
