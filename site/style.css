@@ -36,3 +36,8 @@
 .sign-in-again > .row { order: -1 }
 .sign-in-again::backdrop { background: var(--background) }
 fieldset[name=code] { display: contents }
+
+/* A meet */
+.event-cards { display: grid; grid-template-columns: repeat(auto-fill, minmax(17rem, 1fr)); gap: 1rem; padding: 0; list-style: none }
+.event-card { position: relative; display: grid; gap: .75rem; align-content: start }
+.start-list { min-height: 9rem; font-family: var(--font-digits) }

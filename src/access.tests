@@ -33,7 +33,7 @@ const for_visitors =
   "/_calls/account/join /_calls/account/sign_in /_calls/reset/* /_calls/session /_calls/sign_out"
 
 const for_coaches = """
-  {for_visitors} /_calls/account/me /_calls/account/change_password /_calls/meets/list
+  {for_visitors} /_calls/account/me /_calls/account/change_password /_calls/meets/*
   """
 
 fn set_up_users(name: Str) -> Customer {

@@ -1,20 +1,45 @@
 // What the server saves, and the rules that every change has to follow.
-import time
+import calls
 import server/members
 import server/saved_state
 import server/store
+import ../share/pool { Spot }
 import ../share/roles { Role }
 import ../share/words { Name }
-
-pub data Meet { name: Name, date: time.Date }
+import ./records { Event, Meet, Swim }
 
 pub type State {
   // By user id. These are shown to others, and email addresses aren't.
   pub names: store.Table<Text, Name> = store.Table(),
   pub meets: store.Table<Int, Meet> = store.Table(),  // numbered from 1
+  pub events: store.Table<Int, Event, store.InMemory, EventIndexes> = store.Table(),  // likewise
+  pub clubs: store.Table<Text, Name> = store.Table(),  // by the name's `unicode.name_key`
+  pub swims: store.Table<(Int, Spot), Swim> = store.Table(),  // by event and spot
 }
 
 pub State is store.Tables
+
+pub data EventIndexes { meet: store.Index<Int> }
+
+pub EventIndexes is store.Indexes<Int, Event> {
+  fn add_keys(edit self, _id: Int, event: Event) { @meet.add(event.meet_id) }
+}
+
+pub fn State.meet(self, id: Int) -> Meet {
+  @meets.get(id) else fail calls.not_found("There's no such meet.")
+}
+
+pub fn State.events_of(self, meet_id: Int) -> List<Int> {
+  @events.all_with_key(it => it.meet, meet_id).keys()
+}
+
+pub fn State.event(self, id: Int) -> Event {
+  @events.get(id) else fail calls.not_found("There's no such event.")
+}
+
+pub fn State.swim(self, event_id: Int, spot: Spot) -> Swim {
+  @swims.get((event_id, spot)) else fail calls.not_found("Nobody is in {spot.words()}.")
+}
 
 pub const database = saved_state.Database<State>.new()
 
@@ -35,13 +60,16 @@ pub State is saved_state.Stored {
   // This runs after every change, whichever mutation made it. If a rule is broken, nothing is
   // saved. state.tests breaks each of them on purpose.
   fn rules(before: State, after: State, edit tx: saved_state.Tx) {
-    State { names, meets } = after
+    State { names, meets, events, clubs, swims } = after
     is_referee = tx.role >= Role.referee.rank
 
     only_own_name = names.all_changes(before.names, (member_id, _, _) => member_id == tx.user_id)
     tx.guard_rule("only the referee can set someone else's name", only_own_name or is_referee)
 
     referee_sets_up = meets.all_changes(before.meets, (_, _, _) => is_referee)
+      and events.all_changes(before.events, (_, _, _) => is_referee)
+      and clubs.all_changes(before.clubs, (_, _, _) => is_referee)
+      and swims.all_changes(before.swims, (_, _, _) => is_referee)
     kept_setup = tx.keeps_rule("only the referee sets up a meet", referee_sets_up)
     proved require kept_setup
   }

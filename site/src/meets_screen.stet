@@ -1,6 +1,8 @@
 // Every meet in the register, and where the referee starts a new one.
 import locale
+import router
 import ../../src/meets
+import ../../src/setup
 import ./layout { Field, Shell }
 
 view MeetsScreen() at "/" in Shell {
@@ -12,7 +14,13 @@ view MeetsScreen() at "/" in Shell {
     if @list.meets.is_empty() { <p class="empty">"No meet has been set up yet."</p> }
     <ul class="list">
       for meet in @list.meets {
-        <li><div>{meet.name} <small>{locale.date(meet.date, :long)}</small></div></li>
+        <li>
+          <div>
+            <a href="/meets/{meet.id}">{meet.name}</a> <small>
+              {locale.date(meet.date, :long)}
+            </small>
+          </div>
+        </li>
       }
     </ul>
     if @list.may_set_up { <NewMeetForm/> }
@@ -23,8 +31,8 @@ view NewMeetForm() {
   <form
     class="card"
     on.submit={
-      _ = await Server.meets.add(form)
-      form.reset()
+      id = await Server.setup.add_meet(form)
+      router.push("/meets/{id}")
     }
   >
     <h2>"Start a meet"</h2>

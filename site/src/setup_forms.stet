@@ -1,0 +1,42 @@
+// The referee's forms for setting up an event.
+import widgets/dialog { AlertDialog }
+import ../../src/setup
+import ./layout { Field }
+
+pub view NewEventDialog(meet_id: Int, on.close) {
+  <AlertDialog aria-label="Add an event" on.close={on.close()}>
+    <form
+      on.submit={
+        _ = await Server.setup.add_event(meet_id, form)
+        on.close()
+      }
+    >
+      <h2>"Add an event"</h2>
+      <Field label="Event" name="name" placeholder="Women 100 m Freestyle" required autofocus/>
+      <Field label="Places in the final" name="final_size" type="number" value="8" required/>
+      <StartListField/>
+      <footer>
+        <button type="button" on.click={on.close()}>"Cancel"</button>
+        <button class="primary">"Add the event"</button>
+      </footer>
+    </form>
+  </AlertDialog>
+}
+
+view StartListField() {
+  <div>
+    <label>
+      "Start list"
+      <textarea
+        class="start-list"
+        name="start_list"
+        aria-label="Start list"
+        placeholder="1, 4, Ada Voss, Harbor Otters"
+        required
+      ></textarea>
+      <small>
+        "One swimmer on each line: heat, lane, name, club. You can paste it from a spreadsheet."
+      </small>
+    </label>
+  </div>
+}

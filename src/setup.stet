@@ -1,0 +1,76 @@
+// How the referee sets up a meet, its events and their start lists.
+import calls { Seen }
+import time
+import unicode
+import server/backend { Tx }
+import ../share/pool { FinalSize, Spot }
+import ../share/words { Name }
+import ./access
+import ./records { Event, Meet, Swim }
+import ./start_list { Starter, mistake }
+import ./state { State }
+
+export mutation add_meet(edit db: State, edit tx: Tx, name: Name, date: time.Date) -> Int {
+  access.permit(tx.role, :set_up)
+  id = db.meets.size() + 1
+  db.meets.insert(id, Meet { name, date })
+  id
+}
+
+export mutation add_event(
+  edit db: State,
+  edit tx: Tx,
+  meet_id: Int,
+  name: Name,
+  final_size: FinalSize,
+  start_list: Text,
+) -> Int {
+  access.permit(tx.role, :set_up)
+  _ = db.meet(meet_id)
+  id = db.events.size() + 1
+  db.events.insert(id, Event { meet_id, name, final_size })
+  add_starters(edit db, id, start_list)
+  id
+}
+
+export mutation add_swimmers(edit db: State, edit tx: Tx, event_id: Int, start_list: Text) {
+  access.permit(tx.role, :set_up)
+  _ = db.event(event_id)
+  add_starters(edit db, event_id, start_list)
+}
+
+// `swimmer` is the name that the referee saw in the lane, which may have gone to someone else
+// since.
+// allow(mass-assignment): a Spot only says which lane is meant.
+export mutation remove_swimmer(
+  edit db: State,
+  edit tx: Tx,
+  event_id: Int,
+  spot: Spot,
+  swimmer: Seen<Text>,
+) {
+  access.permit(tx.role, :set_up)
+  swimmer.check_unchanged(db.swim(event_id, spot).swimmer)
+  db.swims.remove((event_id, spot))
+}
+
+fn add_starters(edit db: State, event_id: Int, text: Str) {
+  for starter in start_list.parse(text) {
+    club_id = unicode.name_key(starter.club)
+    check_is_new(db, event_id, starter, club_id)
+    if not db.clubs.has(club_id) { db.clubs.insert(club_id, starter.club) }
+    db.swims.insert((event_id, starter.spot), Swim { swimmer: starter.swimmer, club_id })
+  }
+}
+
+fn check_is_new(db: State, event_id: Int, starter: Starter, club_id: Str) {
+  if db.swims.get((event_id, starter.spot)) is some(taken) {
+    fail mistake("{taken.swimmer} and {starter.swimmer} can't both be in {starter.spot.words()}.")
+  }
+
+  name = unicode.name_key(starter.swimmer)
+  swims = db.swims.all().under(event_id).values()
+  if swims.any(swim => swim.club_id == club_id and unicode.name_key(swim.swimmer) == name) {
+    fail mistake("{starter.swimmer} is in this event twice. If there are two, add an initial.")
+  }
+}

@@ -1,0 +1,60 @@
+import test_tabs { css }
+import server/scenarios { anonymous }
+import ./account { signed_in }
+import ./main { play }
+import ./meets
+import ./people { invited }
+
+with scenarios
+
+pub const meet_day = time.Date.of(2027, 3, 1) else panic("that's a date")
+
+test "the referee starts a meet and adds an event, and a coach's screen follows" with test_tabs {
+  play(() => {
+    (desk, stand) = (signed_in("referee").open_tab("/"), invited("cy").0.open_tab("/"))
+    expect stand.is_visible("No meet has been set up yet.")
+    expect not stand.is_visible("Start the meet")
+    desk.type("Name of the meet", "Spring Gala")
+    desk.type("Date", "2027-03-01")
+    desk.click("Start the meet")
+    expect test_tabs.becomes_true(15s, () => stand.has_text(css("main"), "Spring Gala"))
+
+    desk.click("Add an event")
+    desk.type("Event", "100 Free")
+    desk.type("Start list", "1, 4, Ada, Otters\n1, 4, Bea, Herons")
+    desk.click("Add the event")
+    expect desk.is_visible("Ada and Bea can't both be in heat 1, lane 4.")
+    desk.type("Start list", "1, 4, Ada, Otters\n1, 5, Bea, Herons")
+    desk.click("Add the event")
+    stand.visit("/meets/1")
+    expect stand.texts(css(".event-card h2")) == ["100 Free"]
+    expect not stand.is_visible("Add an event")
+  })
+}
+
+test "a start list with a mistake adds nobody, and a swimmer can be taken off one" {
+  play(() => {
+    referee = signed_in("referee")
+    meet = referee.send(Server.setup.add_meet("Gala", meet_day))
+    event = referee.send(Server.setup.add_event(meet, "100 Free", 8, "1,1,Ada,Otters"))
+    expect referee.send(Server.setup.add_swimmers(event, "1,2,Bea,Otters\n1,3,ADA,otters")) fails e
+      and e.message.starts_with("ADA is in this event twice.")
+    referee.send(Server.setup.add_swimmers(event, "1,2,Ada,Herons"))
+    expect referee.send(Server.meets.overview(meet)).events[0].swimmers == 2
+
+    spot = Spot { heat: 1, lane: 2 }
+    expect referee.send(Server.setup.remove_swimmer(event, spot, Seen.of("Bea"))) fails e
+      and e.code == "changed_elsewhere"
+    referee.send(Server.setup.remove_swimmer(event, spot, Seen.of("Ada")))
+    expect referee.send(Server.meets.overview(meet)).events[0].swimmers == 1
+  })
+}
+
+test "nobody else can set up a meet, and a visitor can't list them" {
+  play(() => {
+    (member, _) = invited("ann", each(:coach, :operator))
+    expect member.send(Server.setup.add_meet("Gala", meet_day)) fails e
+      and e.message == "Only the referee can set up a meet."
+    expect anonymous().send(Server.meets.list()) fails e and e.kind is :signed_out
+  })
+}
