@@ -41,3 +41,28 @@ fieldset[name=code] { display: contents }
 .event-cards { display: grid; grid-template-columns: repeat(auto-fill, minmax(17rem, 1fr)); gap: 1rem; padding: 0; list-style: none }
 .event-card { position: relative; display: grid; gap: .75rem; align-content: start }
 .start-list { min-height: 9rem; font-family: var(--font-digits) }
+
+/* The board */
+.board { padding: 0; border: 1px solid var(--border); border-radius: calc(var(--radius) * 1.5); background: var(--card); box-shadow: 0 0 2.5rem -1rem #22d3ee55; overflow: hidden }
+.board > header { display: flex; flex-wrap: wrap; align-items: center; gap: .75rem; min-height: 3.5rem; padding: .5rem 1rem; margin: 0 }
+.digits { font-family: var(--font-digits); font-variant-numeric: tabular-nums; white-space: nowrap }
+.digits svg { vertical-align: -.12em; margin-right: .3em }
+.reading-pad { color: var(--water); text-shadow: 0 0 .7em #3ee0f788 }
+.doubtful { color: var(--red); text-shadow: 0 0 .7em #ff7d8a88 }
+.unlit { color: var(--muted-foreground); opacity: .6 }
+.lane-number { display: inline-grid; place-items: center; width: 1.75rem; height: 1.75rem; border: 1px solid #3ee0f755; border-radius: 50%; color: var(--water); font-family: var(--font-digits) }
+.swimmer small { margin-left: .6em; color: var(--muted-foreground); font-weight: 400 }
+.time-fields { display: grid; grid-template-columns: repeat(auto-fit, minmax(6rem, 1fr)); gap: .75rem }
+.time-fields input, .time-field { font-family: var(--font-digits); color: var(--amber) }
+
+/* History */
+.timeline { display: grid; gap: 0; margin: 0; padding: 0; list-style: none }
+.entry { --tone: var(--muted-foreground); position: relative; display: grid; grid-template-columns: 2rem minmax(0, 1fr); gap: .75rem; margin: 0; padding-bottom: 1.25rem }
+.entry:not(:last-child)::before { content: ""; position: absolute; left: 1rem; top: 2rem; bottom: 0; border-left: 1px solid var(--border) }
+.entry-mark { display: grid; place-items: center; width: 2rem; height: 2rem; border: 1px solid var(--tone); border-radius: 50%; color: var(--tone); box-shadow: 0 0 .9rem -.3rem var(--tone) }
+.entry-body { display: grid; gap: .35rem; justify-items: start; align-content: start; padding-top: .3rem; overflow-wrap: anywhere }
+.entry-body > * { margin: 0 }
+.entry h3 { font-size: 1rem }
+.entry-number { color: var(--muted-foreground); font-size: .8rem; font-weight: 400 }
+.entry-detail { font-family: var(--font-digits); font-size: .9rem }
+.signed { color: var(--muted-foreground); font-size: .82rem }

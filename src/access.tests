@@ -1,9 +1,13 @@
+import calls { Seen }
 import server/access_test { Customer }
-import server/scenarios { anonymous }
+import server/scenarios { TestClient, anonymous }
 import server/two_worlds
 import ./account { signed_in }
+import ./desk { ada }
 import ./main { play }
 import ./people { invited }
+import ./setup { meet_day }
+import ./timing { TypedReadings }
 
 // Everyone who is signed in shares one register, so this tests the roles. It finds each export by
 // itself, and fails if a role can use one that isn't listed for it below.
@@ -34,6 +38,7 @@ const for_visitors =
 
 const for_coaches = """
   {for_visitors} /_calls/account/me /_calls/account/change_password /_calls/meets/*
+  /_calls/events/*
   """
 
 fn set_up_users(name: Str) -> Customer {
@@ -41,12 +46,21 @@ fn set_up_users(name: Str) -> Customer {
   ((coach, _), (operator, _)) = (invited(name), invited("timer-{name}", :operator))
   (leaver, leaver_id) = invited("left-{name}", :referee)
   referee.send(Server.people.set_disabled(leaver_id, true))
+  hold_a_meet(referee, name)
   Customer {
     people: [referee, copy operator, copy coach],
     refused: [
       (leaver, "/_calls/* except {for_visitors}"),
       (coach, "/_calls/* except {for_coaches}"),
-      (operator, "/_calls/* except {for_coaches}"),
+      (operator, "/_calls/* except {for_coaches} /_calls/timing/*"),
     ],
   }
+}
+
+// The test can't guess these requests, so it copies them.
+fn hold_a_meet(referee: TestClient, name: Str) {
+  meet = referee.send(Server.setup.add_meet("Gala of {name}", meet_day))
+  event = referee.send(Server.setup.add_event(meet, "100 Free", 1, "1,3,Ada,{name}"))
+  typed = TypedReadings { pad: "60.00", watch_1: "60.01", watch_2: "60.02", watch_3: "60.03" }
+  referee.send(Server.timing.enter(event, ada, Seen.of("Ada"), typed))
 }

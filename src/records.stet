@@ -1,6 +1,8 @@
 // The rows that the register saves.
 import time
-import ../share/pool { FinalSize }
+import ../share/pool { FinalSize, Spot }
+import ../share/readings { Readings }
+import ../share/roles { Role }
 import ../share/words { Name }
 
 pub data Meet { name: Name, date: time.Date }
@@ -8,3 +10,12 @@ pub data Event { meet_id: Int, name: Name, final_size: FinalSize }
 
 // One line of an event's start list.
 pub data Swim { swimmer: Name, club_id: Text }
+
+// The name and the role are as they were at the time, whatever becomes of the account.
+pub data Signature { user_id: Text, name: Name, role: Role, at: Moment }
+
+pub type Deed =
+  | entered(spot: Spot, readings: Readings)  // just the readings that this entry added
+
+// One line of an event's history.
+pub data Entry { deed: Deed, signature: Signature }

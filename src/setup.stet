@@ -51,6 +51,10 @@ export mutation remove_swimmer(
 ) {
   access.permit(tx.role, :set_up)
   swimmer.check_unchanged(db.swim(event_id, spot).swimmer)
+  if db.readings.has((event_id, spot)) {
+    fail calls.invalid("{swimmer.value}'s lane has been entered, so it stays in the register.")
+  }
+
   db.swims.remove((event_id, spot))
 }
 

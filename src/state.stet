@@ -4,9 +4,10 @@ import server/members
 import server/saved_state
 import server/store
 import ../share/pool { Spot }
+import ../share/readings { Readings }
 import ../share/roles { Role }
 import ../share/words { Name }
-import ./records { Event, Meet, Swim }
+import ./records { Entry, Event, Meet, Swim }
 
 pub type State {
   // By user id. These are shown to others, and email addresses aren't.
@@ -15,6 +16,8 @@ pub type State {
   pub events: store.Table<Int, Event, store.InMemory, EventIndexes> = store.Table(),  // likewise
   pub clubs: store.Table<Text, Name> = store.Table(),  // by the name's `unicode.name_key`
   pub swims: store.Table<(Int, Spot), Swim> = store.Table(),  // by event and spot
+  pub readings: store.Table<(Int, Spot), Readings> = store.Table(),
+  pub history: store.Table<(Int, Int), Entry> = store.Table(),  // by event, and numbered from 1
 }
 
 pub State is store.Tables
@@ -41,6 +44,9 @@ pub fn State.swim(self, event_id: Int, spot: Spot) -> Swim {
   @swims.get((event_id, spot)) else fail calls.not_found("Nobody is in {spot.words()}.")
 }
 
+// The number of an event's newest history entry, or 0 if it has none.
+pub fn State.latest_entry(self, event_id: Int) -> Int { @history.count_under(event_id) }
+
 pub const database = saved_state.Database<State>.new()
 
 // Users sign in with an email address that they've shown is theirs. Their session is in a cookie.
@@ -60,7 +66,7 @@ pub State is saved_state.Stored {
   // This runs after every change, whichever mutation made it. If a rule is broken, nothing is
   // saved. state.tests breaks each of them on purpose.
   fn rules(before: State, after: State, edit tx: saved_state.Tx) {
-    State { names, meets, events, clubs, swims } = after
+    State { names, meets, events, clubs, swims, readings, history } = after
     is_referee = tx.role >= Role.referee.rank
 
     only_own_name = names.all_changes(before.names, (member_id, _, _) => member_id == tx.user_id)
@@ -72,5 +78,33 @@ pub State is saved_state.Stored {
       and swims.all_changes(before.swims, (_, _, _) => is_referee)
     kept_setup = tx.keeps_rule("only the referee sets up a meet", referee_sets_up)
     proved require kept_setup
+
+    readings_stay = readings.all_changes(before.readings, (_, old_row, new_row) => {
+      earlier = old_row else return true
+      new_row is some(later) and later.keeps(earlier)
+    })
+
+    kept_readings = tx.keeps_rule("a reading is never changed or removed", readings_stay)
+    proved require kept_readings
+
+    swims_stay = swims.all_changes(before.swims, (key, _, _) => not before.readings.has(key))
+    tx.guard_rule("a lane that has been entered keeps its swimmer", swims_stay)
+
+    is_official = tx.role >= Role.operator.rank
+    officials_keep_time = readings.all_changes(before.readings, (_, _, _) => is_official)
+      and history.all_changes(before.history, (_, _, _) => is_official)
+    kept_officials = tx.keeps_rule("only officials write in the register", officials_keep_time)
+    proved require kept_officials
+
+    history_stays = history.all_old_rows(before.history, _ => false)
+    kept_history = tx.keeps_rule("a history entry is never changed or removed", history_stays)
+    proved require kept_history
+
+    is_signed = history.all_new_values(
+      before.history,
+      entry => entry.signature,
+      signature => { signature.user_id == tx.user_id and signature.at == tx.now },
+    )
+    tx.guard_rule("an entry is signed by whoever makes it", is_signed)
   }
 }

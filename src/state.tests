@@ -2,6 +2,7 @@
 // would notice if a rule were weakened or removed.
 
 import time
+import ./records { Signature }
 
 const spot = Spot { heat: 1, lane: 4 }
 const day = time.date(Moment.epoch())
@@ -11,7 +12,14 @@ fn saved_rows() -> State {
   rows.meets.insert(1, Meet { name: "Gala", date: day })
   rows.events.insert(1, Event { meet_id: 1, name: "100 Free", final_size: 1 })
   rows.swims.insert((1, spot), Swim { swimmer: "Ada", club_id: "otters" })
+  rows.readings.insert((1, spot), Readings { pad: 6000 })
+  rows.history.insert((1, 1), entry_by("otto"))
   rows
+}
+
+fn entry_by(user_id: Str, at: Moment = Moment.epoch()) -> Entry {
+  signature = Signature { user_id, name: "Someone", role: :operator, at }
+  Entry { deed: :entered(spot, Readings { pad: 6000 }), signature }
 }
 
 // Returns the rule that stops "ann" from making this edit in that role, or "" if none does.
@@ -38,4 +46,39 @@ test "only the referee sets up a meet" {
   expect broken_rule(role, db => db.events.put(2, Event { meet_id: 1, name: "IM", final_size: 8 }))
     == rule
   expect broken_rule(role, db => db.swims.remove((1, spot))) == rule
+}
+
+test "a reading is never changed or removed, even by the referee" {
+  rule = "a reading is never changed or removed"
+  expect broken_rule(:referee, db => db.readings.put((1, spot), Readings { pad: 5999 })) == rule
+  expect broken_rule(:referee, db => db.readings.put((1, spot), Readings {})) == rule
+  expect broken_rule(:referee, db => db.readings.remove((1, spot))) == rule
+
+  filled_in = Readings { pad: 6000, watch_1: 6010 }
+  expect broken_rule(:operator, db => db.readings.put((1, spot), filled_in)) == ""
+  expect broken_rule(:coach, db => db.readings.put((1, spot), filled_in))
+    == "only officials write in the register"
+}
+
+test "a lane that has been entered keeps its swimmer" {
+  rule = "a lane that has been entered keeps its swimmer"
+  other = Swim { swimmer: "Bea", club_id: "otters" }
+  expect broken_rule(:referee, db => db.swims.put((1, spot), other)) == rule
+  expect broken_rule(:referee, db => db.swims.remove((1, spot))) == rule
+}
+
+test "a history entry is never changed or removed, even by the referee" {
+  rule = "a history entry is never changed or removed"
+  expect broken_rule(:referee, db => db.history.put((1, 1), entry_by("ann"))) == rule
+  expect broken_rule(:referee, db => db.history.remove((1, 1))) == rule
+}
+
+test "an entry is signed by the official who makes it, at that time" {
+  expect broken_rule(:operator, db => db.history.put((1, 2), entry_by("ann"))) == ""
+  expect broken_rule(:coach, db => db.history.put((1, 2), entry_by("ann")))
+    == "only officials write in the register"
+
+  forged = each(entry_by("otto"), entry_by("ann", at: Moment.epoch() + 1m))
+  expect broken_rule(:operator, db => db.history.put((1, 2), forged))
+    == "an entry is signed by whoever makes it"
 }

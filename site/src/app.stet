@@ -4,6 +4,7 @@ import calls { CallError }
 import site
 import ./layout { Doorway }
 import ./account_screen
+import ./event_screen
 import ./meet_screen
 import ./meets_screen
 import ./people_screen

@@ -32,7 +32,7 @@ view MeetScreen(id: Int) at "/meets/{id}" in Shell {
 
 view EventCard(event: EventSummary) {
   <li class="card event-card">
-    <h2>{event.name}</h2>
+    <h2><a href="/events/{event.id}">{event.name}</a></h2>
     <p class="muted">{event.swimmers.with_noun("swimmer", "swimmers")}</p>
   </li>
 }

@@ -23,6 +23,24 @@ pub view NewEventDialog(meet_id: Int, on.close) {
   </AlertDialog>
 }
 
+pub view AddSwimmersDialog(event_id: Int, on.close) {
+  <AlertDialog aria-label="Add swimmers" on.close={on.close()}>
+    <form
+      on.submit={
+        await Server.setup.add_swimmers(event_id, form)
+        on.close()
+      }
+    >
+      <h2>"Add swimmers"</h2>
+      <StartListField/>
+      <footer>
+        <button type="button" on.click={on.close()}>"Cancel"</button>
+        <button class="primary">"Add them"</button>
+      </footer>
+    </form>
+  </AlertDialog>
+}
+
 view StartListField() {
   <div>
     <label>

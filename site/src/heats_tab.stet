@@ -1,0 +1,110 @@
+// Each heat's lanes with their readings, where the operators work.
+import calls { Seen }
+import icons { Icon }
+import extra/data_table
+import widgets/dialog
+import ../../share/pool { Spot }
+import ../../share/readings { Device }
+import ../../src/events { Board, LaneRow }
+import ../../src/setup
+import ./figures { Reading, Swimmer }
+import ./setup_forms { AddSwimmersDialog }
+import ./timing_forms { ReadingsDialog }
+
+pub view HeatsTab(board: Board) {
+  live heats = Set.of(board.lanes.map(lane => lane.spot.heat)).into_list()
+  var entering: Spot? = none
+  var is_adding = false
+
+  // An operator goes down the heat without touching the mouse.
+  fn go_to_next_lane(after: Spot) {
+    @entering = board.lanes.first_where(lane => {
+      lane.spot.heat == after.heat and lane.spot.lane > after.lane and lane.readings is none
+    })?.spot
+  }
+
+  if board.lanes.is_empty() { <p class="empty">"Nobody is on the start list."</p> }
+  for heat in @heats key heat {
+    <HeatCard board={board} heat={heat} on.enter={@entering = value}/>
+  }
+  if board.allowed.has(:set_up) {
+    <div><button on.click={@is_adding = true}><Icon name={icons.plus}/>"Add swimmers"</button></div>
+  }
+  if @is_adding {
+    <AddSwimmersDialog event_id={board.event.id} on.close={@is_adding = false}/>
+  }
+  if board.lanes.first_where(lane => @entering == lane.spot) is some(lane) {
+    <ReadingsDialog
+      event_id={board.event.id}
+      lane={lane}
+      on.save={go_to_next_lane(value)}
+      on.close={@entering = none}
+    />
+  }
+}
+
+fn heat_columns() -> List<data_table.Column> {
+  var columns: List<data_table.Column> = [
+    data_table.column("lane", "Lane", width: 64, cell_class: "card-top", has_data: false),
+    data_table.column("swimmer", "Swimmer", sortable: false, cell_class: "card-top"),
+  ]
+  for device in Device.all {
+    columns.push(
+      data_table.column(device.name, device.title, width: 116, numeric: true, has_data: false)
+    )
+  }
+
+  columns.push(data_table.actions_column("Actions", width: 150))
+  columns
+}
+
+view HeatCard(board: Board, heat: Int, on.enter: Spot) {
+  live lanes = board.lanes.filter(lane => lane.spot.heat == heat)
+  live table = data_table.table(@lanes, lane => lane.spot.words(), heat_columns(), is_paged: false)
+
+  <section class="board heat" data-heat={heat}>
+    <header><h2>"Heat {heat}"</h2></header>
+    <data_table.Table table={@table} label="Heat {heat}">
+      view cell(lane, field) {
+        match field {
+          "lane" => <span class="lane-number">{lane.spot.lane}</span>
+          "swimmer" => <Swimmer lane={lane}/>
+          "actions" => <LaneButtons board={board} lane={lane} on.enter={on.enter(lane.spot)}/>
+          else => if Device.from_name(field) is some(device) {
+            <Reading lane={lane} device={device}/>
+          }
+        }
+      }
+    </data_table.Table>
+  </section>
+}
+
+view LaneButtons(board: Board, lane: LaneRow, on.enter) {
+  live has_blanks = Device.all.any(device => lane.readings?.of(device) is none)
+
+  if board.allowed.has(:keep_time) and @has_blanks {
+    <button
+      class="small"
+      class.ghost={lane.readings is not none}
+      aria-label="Enter readings for {lane.swimmer}"
+      on.click={on.enter()}
+    >
+      if lane.readings is none { "Enter" } else { "Fill in" }
+    </button>
+  }
+  if board.allowed.has(:set_up) and lane.readings is none {
+    <button
+      class="ghost icon small"
+      aria-label="Remove {lane.swimmer}"
+      on.click={
+        seen = Seen.of(lane.swimmer)
+        question = "Take {lane.swimmer} off the start list?"
+        if await dialog.confirm(question, accept: "Remove", is_destructive: true) {
+          await Server.setup.remove_swimmer(board.event.id, lane.spot, seen)
+        }
+      }
+    >
+      <Icon name={icons.x}/>
+    </button>
+  }
+}

@@ -1,0 +1,67 @@
+// The timing operator's forms.
+import calls
+import widgets/dialog { AlertDialog }
+import ../../share/pool { Spot }
+import ../../share/readings { Device }
+import ../../share/times
+import ../../src/events { LaneRow }
+import ../../src/timing
+import ./layout { Field }
+
+pub view ReadingsDialog(event_id: Int, lane: LaneRow, on.save: Spot, on.close) {
+  <AlertDialog aria-label="Readings" on.close={on.close()}>
+    <ReadingsForm
+      key={lane.spot}
+      event_id={event_id}
+      lane={lane}
+      on.save={on.save(value)}
+      on.close={on.close()}
+    />
+  </AlertDialog>
+}
+
+view ReadingsForm(event_id: Int, lane: LaneRow, on.save: Spot, on.close) {
+  live decision = calls.deciding_on(lane.swimmer)
+
+  // These stay as they were when the form opened. If another operator gets there first, the server
+  // then says so, and what's been typed doesn't vanish.
+  var saved = copy lane.readings
+
+  <form
+    on.submit={
+      await Server.timing.enter(event_id, lane.spot, @decision.seen, form)
+      on.save(lane.spot)
+    }
+  >
+    <hgroup>
+      <h2>{lane.swimmer}</h2>
+      <p>"Readings for {lane.spot.words()}"</p>
+    </hgroup>
+    <div class="time-fields">
+      first_blank = Device.all.first_where(device => @saved?.of(device) is none)
+      for device in Device.all key device {
+        if @saved?.of(device) is some(time) {
+          <Field label={device.title} value={times.show(time)} disabled/>
+        } else {
+          <TimeField label={device.title} name={device.name} autofocus={first_blank == device}/>
+        }
+      }
+    </div>
+    if @saved is none { <NoTimeBox/> }
+    <p class="muted">"Type 1:02.35, or just 10235. A reading can't be changed once it's saved."</p>
+    <footer>
+      <button type="button" on.click={on.close()}>"Cancel"</button>
+      <button class="primary">"Save readings"</button>
+    </footer>
+  </form>
+}
+
+view TimeField(label: Str, ...input) {
+  <div>
+    <label>{label} <input class="time-field" inputmode="decimal" autocomplete="off" .../></label>
+  </div>
+}
+
+view NoTimeBox() {
+  <label><input type="checkbox" name="is_no_time"/>"No time (didn't start or didn't finish)"</label>
+}

@@ -1,0 +1,35 @@
+// An event's results sheet: all that's known about each of its lanes, as one plain value.
+import calls
+import ../share/pool { FinalSize, Spot }
+import ../share/readings { Readings }
+import ./state { State }
+
+pub data Lane { spot: Spot, swimmer: Text, club_id: Text, readings: Readings? }
+
+// The lanes are in order of heat and lane.
+pub data Sheet { final_size: FinalSize, lanes: List<Lane> }
+
+pub fn load(db: State, event_id: Int) -> Sheet {
+  lanes = db.swims.all().under(event_id).map(row => {
+    (key, swim) = (row.key(), row.value())
+    Lane {
+      spot: key.1,
+      swimmer: swim.swimmer,
+      club_id: swim.club_id,
+      readings: db.readings.get(key),
+    }
+  })
+
+  Sheet { final_size: db.event(event_id).final_size, lanes }
+}
+
+pub fn Sheet.lane(self, spot: Spot) -> Lane {
+  found = @lanes.first_where(lane => lane.spot == spot)
+  copy (found else fail calls.not_found("Nobody is in {spot.words()}."))
+}
+
+// For a lane that the history names.
+pub fn Sheet.name_in(self, spot: Spot) -> Text {
+  @lanes.first_where(lane => lane.spot == spot)?.swimmer
+    else panic("a lane that's been entered stays")
+}
