@@ -3,6 +3,7 @@ import time
 import ../share/pool { FinalSize, Spot }
 import ../share/readings { Readings }
 import ../share/roles { Role }
+import ../share/times { Time }
 import ../share/words { Name }
 
 pub data Meet { name: Name, date: time.Date }
@@ -19,3 +20,16 @@ pub type Deed =
 
 // One line of an event's history.
 pub data Entry { deed: Deed, signature: Signature }
+
+// A lane's official result. Each `entry` here is the number of the history entry that did it.
+pub data Result {
+  recorded: Time?,                     // what the readings gave when the lane became official
+  corrections: List<Correction> = [],  // those that haven't been reversed, oldest first
+  disqualification: Int? = none,
+  swim_off: SwimOffFinish? = none,
+}
+
+pub data Correction { entry: Int, time: Time? }
+pub data SwimOffFinish { entry: Int, finish: Int }
+
+pub fn Result.time(self) -> Time? { (@corrections.last() else return @recorded).time }

@@ -1,5 +1,5 @@
 // Each heat's lanes with their readings, where the operators work.
-import calls { Seen }
+import calls
 import icons { Icon }
 import extra/data_table
 import widgets/dialog
@@ -80,6 +80,7 @@ view HeatCard(board: Board, heat: Int, on.enter: Spot) {
 }
 
 view LaneButtons(board: Board, lane: LaneRow, on.enter) {
+  live decision = calls.deciding_on(lane.swimmer)
   live has_blanks = Device.all.any(device => lane.readings?.of(device) is none)
 
   if board.allowed.has(:keep_time) and @has_blanks {
@@ -97,10 +98,9 @@ view LaneButtons(board: Board, lane: LaneRow, on.enter) {
       class="ghost icon small"
       aria-label="Remove {lane.swimmer}"
       on.click={
-        seen = Seen.of(lane.swimmer)
         question = "Take {lane.swimmer} off the start list?"
         if await dialog.confirm(question, accept: "Remove", is_destructive: true) {
-          await Server.setup.remove_swimmer(board.event.id, lane.spot, seen)
+          await Server.setup.remove_swimmer(board.event.id, lane.spot, @decision.seen)
         }
       }
     >

@@ -1,0 +1,30 @@
+// Where a swimmer stands in an event.
+import ./times { Time }
+
+pub table Status | title: Str {
+  waiting        | "Not official yet"
+  in_final       | "In the final"
+  swim_off       | "Swim-off"
+  out            | "Outside the final"
+  no_time        | "No time"
+  disqualified   | "Disqualified"
+}
+
+// A disqualified swimmer keeps their time, but has no place.
+pub data Position { status: Status = :waiting, place: Int? = none, time: Time? = none }
+
+// As in "8th", or else why there's no place.
+pub fn Position.words(self) -> Text { ordinal(@place else return @status.title.lower_ascii()) }
+
+pub fn ordinal(place: Int) -> Text {
+  if place % 100 is 11..=13 { return "{place}th" }
+  match place % 10 {
+    1 => "{place}st"
+    2 => "{place}nd"
+    3 => "{place}rd"
+    else => "{place}th"
+  }
+}
+
+expect [1, 2, 3, 4, 11, 12, 13, 21, 112].map(ordinal).join(" ")
+  == "1st 2nd 3rd 4th 11th 12th 13th 21st 112th"

@@ -1,0 +1,181 @@
+// Turns an event's official results into places, and decides who is in the final.
+import ../share/pool { FinalSize }
+import ../share/position { Position, Status }
+import ../share/times { Time }
+import ./records { Result }
+
+// What a swim is ranked by. `tie_break` is its finish in a swim-off, or 0 if none counts.
+data Mark { time: Time, tie_break: Int }
+
+fn Mark.beats(self, other: Mark) -> Bool {
+  @time < other.time or (@time == other.time and @tie_break < other.tie_break)
+}
+
+// Gives each lane's position. A lane that isn't official yet has no result.
+pub fn positions(results: [Result?], final_size: FinalSize) -> List<Position> {
+  claim result.size == results.size
+
+  // A lane has a place just when it has an official time and isn't disqualified.
+  claim every i, it in result {
+    (it.place is not none)
+      == (results[i] is some(official)
+        and official.disqualification is none
+        and official.time() is not none)
+  }
+
+  claim every it in result {
+    (it.place is not none) == (it.status is :in_final | :swim_off | :out)
+  }
+
+  // The final never has too many swimmers.
+  claim result.count(it => it.status is :in_final) <= final_size
+
+  // A place that's within the final is in it, unless it's shared by more swimmers than there's room
+  // for. Then it's flagged for a swim-off.
+  claim every a in result {
+    if a.place is some(place) {
+      sharing = result.count(b => b.place == place)
+      (a.status is :out) == (place > final_size)
+        and (a.status is :swim_off) == (place <= final_size < place + sharing - 1)
+    }
+  }
+
+  // Nobody is placed, or given a chance at the final, ahead of someone faster.
+  claim every a in result {
+    every b in result {
+      if a.place is some(a_place)
+          and b.place is some(b_place)
+          and (a.time else 0) < (b.time else 0) {
+        a_place < b_place and (b.status is :out or a.status is :in_final)
+      }
+    }
+  }
+
+  // Nothing but a swim-off separates two swimmers who have the same time.
+  claim every i, a in result {
+    every b in result {
+      is_tie = a.place is not none and b.place is not none and a.time == b.time
+      if is_tie and results[i]?.swim_off is none { a == b }
+    }
+  }
+
+  marks = results.map(lane => mark_of(lane, results))
+  all = List.filled_by(results.size, i => match marks[i] {
+    some(mark) => placed(mark, marks, final_size)
+    none => unplaced(results[i])
+  })
+
+  prove every i in 0..all.size {
+    if marks[i] is some(mark) {
+      count_ahead(marks, mark) + all.count(b => b.place == all[i].place)
+        == count_ahead_or_level(marks, mark)
+    }
+  } by {
+    place_is_shared_by_level(marks, all, i)
+  }
+
+  proof finalists_fit(marks, final_size)
+  prove every i in 0..all.size {
+    (all[i].status is :in_final) == qualifies(marks[i], marks, final_size)
+  }
+
+  prove all.count(it => it.status is :in_final)
+    == marks.count(it => qualifies(it, marks, final_size))
+  all
+}
+
+// The time that a lane is ranked by, if it's ranked at all.
+fn ranked_time(lane: Result?) -> Time? {
+  official = try lane
+  if official.disqualification is none { official.time() } else { none }
+}
+
+// A swim-off only settles a tie if everyone with that time swam in it.
+fn mark_of(lane: Result?, results: [Result?]) -> Mark? {
+  time = try ranked_time(lane)
+  swim_off = lane?.swim_off else return Mark { time, tie_break: 0 }
+  is_settled = results.all(other => {
+    ranked_time(other) != time or other?.swim_off?.entry == swim_off.entry
+  })
+
+  Mark { time, tie_break: if is_settled { swim_off.finish } else { 0 } }
+}
+
+fn placed(mark: Mark, marks: [Mark?], final_size: FinalSize) -> Position {
+  (ahead, ahead_or_level) = (count_ahead(marks, mark), count_ahead_or_level(marks, mark))
+  status: Status = if ahead_or_level <= final_size {
+    :in_final
+  } else if ahead < final_size {
+    :swim_off
+  } else {
+    :out
+  }
+
+  Position { status, place: ahead + 1, time: mark.time }
+}
+
+fn count_ahead(marks: [Mark?], mark: Mark) -> Int {
+  marks.count(it => it is some(other) and other.beats(mark))
+}
+
+// This counts the swimmer too.
+fn count_ahead_or_level(marks: [Mark?], mark: Mark) -> Int {
+  marks.count(it => it is some(other) and not mark.beats(other))
+}
+
+fn unplaced(lane: Result?) -> Position {
+  official = lane else return Position {}
+  status: Status = if official.disqualification is none { :no_time } else { :disqualified }
+  Position { status, time: official.time() }
+}
+
+spec fn qualifies(lane: Mark?, marks: [Mark?], final_size: FinalSize) -> Bool {
+  lane is some(mark) and count_ahead_or_level(marks, mark) <= final_size
+}
+
+// Every finalist is ahead of the slowest one or level with them, and those all fit in the final.
+proof fn finalists_fit(marks: [Mark?], final_size: FinalSize) {
+  claim marks.count(it => qualifies(it, marks, final_size)) <= final_size
+
+  finalists = marks.filter(it => qualifies(it, marks, final_size))
+  if slowest(finalists) is some(last) {
+    prove every it in marks {
+      if qualifies(it, marks, final_size) { it is some(mark) and not last.beats(mark) }
+    }
+
+    prove count_ahead_or_level(marks, last) <= final_size
+  }
+}
+
+spec fn slowest(marks: [Mark?]) -> Mark? {
+  claim result is none or marks.has(result)
+  claim every it in marks {
+    if it is some(mark) { result is some(last) and not last.beats(mark) }
+  }
+
+  if marks.is_empty() { return none }
+  other = slowest(marks[1..]) else return marks[0]
+  if marks[0] is some(first) and other.beats(first) { marks[0] } else { some(other) }
+}
+
+// Those who share a swimmer's place are just those who are level with them.
+proof fn place_is_shared_by_level(marks: [Mark?], all: [Position], at: Int) {
+  require 0 <= at < marks.size and all.size == marks.size
+  require every i, lane in marks {
+    if lane is some(mark) {
+      all[i].place == count_ahead(marks, mark) + 1
+    } else {
+      all[i].place is none
+    }
+  }
+
+  claim if marks[at] is some(mark) {
+    count_ahead(marks, mark) + all.count(b => b.place == all[at].place)
+      == count_ahead_or_level(marks, mark)
+  }
+
+  if marks[at] is some(mark) {
+    prove every i in 0..all.size { (all[i].place == all[at].place) == (marks[i] == marks[at]) }
+    prove all.count(b => b.place == all[at].place) == marks.count(it => it == marks[at])
+  }
+}

@@ -1,0 +1,48 @@
+import ./records { Correction, SwimOffFinish }
+
+fn swam(time: Time) -> Result? { Result { recorded: time } }
+
+fn swam_off(time: Time, finish: Int, entry: Int = 9) -> Result? {
+  Result { recorded: time, swim_off: SwimOffFinish { entry, finish } }
+}
+
+fn board(results: [Result?], final_size: FinalSize) -> Text {
+  positions(results, final_size).map(it => "{it.place else 0} {it.status.name}").join(", ")
+}
+
+expect board([], 8) == ""
+expect board([swam(30), swam(10), swam(20)], 2) == "3 out, 1 in_final, 2 in_final"
+expect board([swam(30), swam(10)], 8) == "2 in_final, 1 in_final"
+
+test "only a tie for the last place needs a swim-off" {
+  expect board([swam(10), swam(10), swam(20)], 2) == "1 in_final, 1 in_final, 3 out"
+  expect board([swam(10), swam(20), swam(20)], 1) == "1 in_final, 2 out, 2 out"
+  expect board([swam(20), swam(10), swam(20)], 2) == "2 swim_off, 1 in_final, 2 swim_off"
+  expect board([swam(10), swam(10), swam(10)], 2) == "1 swim_off, 1 swim_off, 1 swim_off"
+}
+
+test "a swim-off settles a tie, until someone who didn't swim in it joins the tie" {
+  (winner, loser) = (swam_off(10, 1), swam_off(10, 2))
+  expect board([loser, winner], 1) == "2 out, 1 in_final"
+  expect board([loser, winner, each(swam(10), swam_off(10, 1, entry: 5))], 1)
+    == "1 swim_off, 1 swim_off, 1 swim_off"
+  expect board([swam_off(9, 2), winner], 1) == "1 in_final, 2 out"
+}
+
+test "a lane with no time, a disqualified one and an unofficial one take no place" {
+  results: [Result?] = [
+    Result { recorded: 5, disqualification: 3 },
+    Result { recorded: none },
+    none,
+    swam(10),
+  ]
+  expect board(results, 1) == "0 disqualified, 0 no_time, 0 waiting, 1 in_final"
+}
+
+test "the newest correction gives the time" {
+  corrections: List<Correction> = [
+    Correction { entry: 2, time: 5 },
+    Correction { entry: 4, time: 20 },
+  ]
+  expect board([Result { recorded: 1, corrections }, swam(10)], 1) == "2 out, 1 in_final"
+}
