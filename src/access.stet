@@ -4,16 +4,18 @@ import calls
 import server/backend { User }
 import ../share/roles { Role }
 
-pub type Action = set_up | keep_time
+pub type Action = set_up | keep_time | rule
 
 table least_role(action: Action) -> Role {
   :set_up    => :referee
   :keep_time => :operator
+  :rule      => :referee
 }
 
 table refusal(action: Action) -> Str {
   :set_up    => "Only the referee can set up a meet."
   :keep_time => "Only timing operators and the referee can do that."
+  :rule      => "Only the referee can change an official result."
 }
 
 // `rank` is the caller's `user.role`, or in a mutation `tx.role`.

@@ -8,6 +8,7 @@ import ./main { play }
 import ./people { invited }
 import ./setup { meet_day }
 import ./timing { TypedReadings }
+import ./rulings
 
 // Everyone who is signed in shares one register, so this tests the roles. It finds each export by
 // itself, and fails if a role can use one that isn't listed for it below.
@@ -63,4 +64,5 @@ fn hold_a_meet(referee: TestClient, name: Str) {
   event = referee.send(Server.setup.add_event(meet, "100 Free", 1, "1,3,Ada,{name}"))
   typed = TypedReadings { pad: "60.00", watch_1: "60.01", watch_2: "60.02", watch_3: "60.03" }
   referee.send(Server.timing.enter(event, ada, Seen.of("Ada"), typed))
+  referee.send(Server.rulings.sign(event, :confirm_heat(1), 1, "Checked"))
 }

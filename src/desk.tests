@@ -2,11 +2,14 @@
 import calls { Seen }
 import server/scenarios { TestClient }
 import ../share/pool { Heat, LaneNumber, Spot }
+import ../share/ruling { Ruling }
+import ../share/times { TypedTime }
 import ./account { signed_in }
 import ./events { Board }
 import ./people { invited }
 import ./setup { meet_day }
 import ./timing { TypedReadings }
+import ./rulings
 
 // Five swimmers, for two places in the final.
 const start_list = """
@@ -38,4 +41,39 @@ pub fn Desk.board(self) -> Board { @referee.send(Server.events.board(event)) }
 pub fn Desk.enter(self, spot: Spot, typed: TypedReadings) {
   swimmer = @board().lanes.first_where(lane => lane.spot == spot)?.swimmer else ""
   @operator.send(Server.timing.enter(event, spot, Seen.of(swimmer), typed))
+}
+
+// Enters just the touchpad's time for each of these lanes.
+pub fn Desk.touch(self, times: [(Spot, TypedTime)]) {
+  for (spot, pad) in times { @enter(spot, TypedReadings { pad }) }
+}
+
+// Rules from a screen that's up to date.
+pub fn Desk.rule(self, ruling: Ruling) {
+  @referee.send(Server.rulings.sign(event, ruling, @board().latest_entry, "As seen from the deck"))
+}
+
+// Swims and confirms both heats, in seven entries. The order is Bea, Dot, Ada, Cleo and Eve.
+pub fn Desk.after_heats(take self) -> Desk {
+  @touch([(ada, "61.00"), (bea, "60.00"), (cleo, "62.00")])
+  @rule(:confirm_heat(1))
+  @touch([(dot, "60.50"), (eve, "63.00")])
+  @rule(:confirm_heat(2))
+  self
+}
+
+// Each lane's place and status, in the start list's order.
+pub fn Desk.standings(self) -> Text {
+  lanes = @board().lanes.map(lane => match lane.position.place {
+    some(place) => "{lane.swimmer} {place} {lane.position.status.name}"
+    none => "{lane.swimmer} {lane.position.status.name}"
+  })
+
+  lanes.join(", ")
+}
+
+// Whom the newest entry moved into or out of the final.
+pub fn Desk.last_moves(self) -> List<Text> {
+  @board().history[0].consequences.moves
+    .filter_map(move => "{move.swimmer} {(try move.crossing).name}")
 }

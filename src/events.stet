@@ -2,13 +2,20 @@
 import fields
 import server/backend { User }
 import ../share/pool { Spot }
+import ../share/position { Position }
 import ../share/readings { Readings }
 import ./access { Action }
 import ./history { ShownEntry }
-import ./sheet { Lane }
+import ./sheet { Lane, Sheet }
 import ./state { State }
 
-pub data LaneRow { key spot: Spot, swimmer: Text, club: Text, readings: Readings? }
+pub data LaneRow {
+  key spot: Spot,
+  swimmer: Text,
+  club: Text,
+  readings: Readings?,
+  position: Position,
+}
 
 pub LaneRow is fields.Fields
 
@@ -18,6 +25,7 @@ pub data Board {
   event: EventTitle,
   lanes: List<LaneRow>,  // in order of heat and lane
   history: List<ShownEntry>,
+  latest_entry: Int,
   allowed: List<Action>,
 }
 
@@ -25,8 +33,9 @@ export query board(user: User, db: State, id: Int) -> Board {
   results = sheet.load(db, id)
   Board {
     event: title(db, id),
-    lanes: results.lanes.map(lane => lane_row(db, lane)),
+    lanes: lane_rows(db, results),
     history: history.newest_first(db, id, results),
+    latest_entry: db.latest_entry(id),
     allowed: access.allowed(user),
   }
 }
@@ -43,11 +52,17 @@ pub fn title(db: State, id: Int) -> EventTitle {
   }
 }
 
-fn lane_row(db: State, lane: Lane) -> LaneRow {
+pub fn lane_rows(db: State, results: Sheet) -> List<LaneRow> {
+  positions = results.positions()
+  List.filled_by(results.lanes.size, i => lane_row(db, results.lanes[i], positions[i]))
+}
+
+fn lane_row(db: State, lane: Lane, position: Position) -> LaneRow {
   LaneRow {
     spot: lane.spot,
     swimmer: lane.swimmer,
     club: db.clubs.get(lane.club_id) else panic("a club is added with its first swimmer"),
     readings: lane.readings,
+    position,
   }
 }

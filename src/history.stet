@@ -1,40 +1,131 @@
 // An event's history, put into words.
+import ../share/pool { Spot }
+import ../share/position { Position, Status }
 import ../share/readings { Device, Readings }
 import ../share/roles { Role }
+import ../share/ruling { Ruling }
 import ../share/times
-import ./records { Entry, Signature }
+import ./records { Deed, Effect, Entry, Signature }
 import ./sheet { Sheet }
 import ./state { State }
 
-pub type EntryKind = readings
+pub type EntryKind = readings | heat | disqualification | reinstatement
 
 pub data Signer { name: Text, role: Role, at: Moment }
+
+// What a change means for a swimmer's spot in the final.
+pub type Crossing = into_final | into_swim_off | out_of_final
+
+pub data Move {
+  key spot: Spot,
+  swimmer: Text,
+  before: Position,
+  after: Position,
+  crossing: Crossing?,
+}
+
+// `moves` has each swimmer whose spot in the final changes, and any that a ruling singles out.
+// Those who only go up or down the standings are counted, and their own stories have the rest.
+pub data Consequences { moves: List<Move>, others_moved: Int }
 
 pub data ShownEntry {
   key number: Int,
   kind: EntryKind,
   headline: Text,
   detail: Text,
+  reason: Text?,
   signer: Signer,
+  consequences: Consequences,
+  answer: Text?,  // what a later entry did with this one, as in "Reversed by #12"
 }
 
 pub fn newest_first(db: State, event_id: Int, sheet: Sheet) -> List<ShownEntry> {
-  db.history.all().under(event_id).reversed().map(row => show(sheet, row.key().1, row.value()))
-}
+  var answers = Map<Int, Text>(), shown = List<ShownEntry>()
+  for row in db.history.all().under(event_id).reversed() {
+    (number, entry) = (row.key().1, row.value())
+    if entry.deed is :ruled(decision) and decision.answers is some(earlier) {
+      answers[earlier] = "Reversed by #{number}"
+    }
 
-fn show(sheet: Sheet, number: Int, entry: Entry) -> ShownEntry {
-  :entered(spot, added) = entry.deed
-  ShownEntry {
-    number,
-    kind: :readings,
-    headline: "Readings entered for {sheet.name_in(spot)}",
-    detail: readings_words(added),
-    signer: signer(entry.signature),
+    shown.push(ShownEntry {
+      number,
+      kind: kind(entry.deed),
+      headline: headline(sheet, entry.deed),
+      detail: detail(entry.deed),
+      reason: entry.deed.reason(),
+      signer: signer(entry.signature),
+      consequences: consequences(sheet, entry.lanes, entry.effects),
+      answer: answers.get(number),
+    })
   }
+
+  shown
 }
 
 pub fn signer(signature: Signature) -> Signer {
   Signer { name: signature.name, role: signature.role, at: signature.at }
+}
+
+pub fn consequences(sheet: Sheet, lanes: [Spot], effects: [Effect]) -> Consequences {
+  all = effects.map(effect => move_of(sheet, effect))
+  moves = all
+    .filter(move => move.crossing is not none or lanes == [move.spot])
+    .sorted_by(move => move.after.place else Int.max_value())
+  others = all.filter(move => not moves.has(move) and not lanes.has(move.spot))
+  Consequences { moves, others_moved: others.size }
+}
+
+pub fn move_of(sheet: Sheet, effect: Effect) -> Move {
+  Effect { spot, before, after } = effect
+  Move {
+    spot,
+    swimmer: sheet.name_in(spot),
+    before,
+    after,
+    crossing: crossing(before.status, after.status),
+  }
+}
+
+table crossing(before: Status, after: Status) -> Crossing? {
+  :in_final              | :in_final => none
+  :swim_off              | :swim_off => none
+  _                      | :in_final => :into_final
+  _                      | :swim_off => :into_swim_off
+  :in_final or :swim_off | _         => :out_of_final
+  _                      | _         => none
+}
+
+fn kind(deed: Deed) -> EntryKind {
+  match deed {
+    :entered(_, _) => :readings
+    :ruled(decision) => match decision.ruling {
+      :confirm_heat(_) => :heat
+      :disqualify(_) => :disqualification
+      :reinstate(_) => :reinstatement
+    }
+  }
+}
+
+pub fn headline(sheet: Sheet, deed: Deed) -> Text {
+  match deed {
+    :entered(spot, _) => "Readings entered for {sheet.name_in(spot)}"
+    :ruled(decision) => ruling_headline(sheet, decision.ruling)
+  }
+}
+
+fn ruling_headline(sheet: Sheet, ruling: Ruling) -> Text {
+  match ruling {
+    :confirm_heat(heat) => "Heat {heat} made official"
+    :disqualify(spot) => "{sheet.name_in(spot)} disqualified"
+    :reinstate(spot) => "{sheet.name_in(spot)} reinstated"
+  }
+}
+
+fn detail(deed: Deed) -> Text {
+  match deed {
+    :entered(_, readings) => readings_words(readings)
+    :ruled(_) => ""
+  }
 }
 
 fn readings_words(readings: Readings) -> Text {

@@ -1,10 +1,12 @@
 // The rows that the register saves.
 import time
 import ../share/pool { FinalSize, Spot }
+import ../share/position { Position }
 import ../share/readings { Readings }
 import ../share/roles { Role }
+import ../share/ruling { Ruling }
 import ../share/times { Time }
-import ../share/words { Name }
+import ../share/words { Name, Reason }
 
 pub data Meet { name: Name, date: time.Date }
 pub data Event { meet_id: Int, name: Name, final_size: FinalSize }
@@ -17,9 +19,33 @@ pub data Signature { user_id: Text, name: Name, role: Role, at: Moment }
 
 pub type Deed =
   | entered(spot: Spot, readings: Readings)  // just the readings that this entry added
+  | ruled(Decision)
 
-// One line of an event's history.
-pub data Entry { deed: Deed, signature: Signature }
+pub data Decision {
+  ruling: Ruling,
+  reason: Reason,
+  seen: Int,      // the newest entry that the referee's screen had
+  answers: Int?,  // the entry that this one decides or reverses
+}
+
+pub fn Deed.reason(self) -> Text? {
+  match self {
+    :entered(_, _) => none
+    :ruled(decision) => decision.reason
+  }
+}
+
+// What an entry did to one swimmer, whether or not it was about their swim.
+pub data Effect { spot: Spot, before: Position, after: Position }
+
+// One line of an event's history. `lanes` are those that it's about.
+pub data Entry { deed: Deed, lanes: List<Spot>, signature: Signature, effects: List<Effect> = [] }
+
+// Whether a referee has to have seen this entry before making that ruling. Any other ruling counts,
+// since it can change whom this one moves.
+pub fn Entry.bears_on(self, ruling: Ruling) -> Bool {
+  @deed is :ruled(_) or @lanes.any(spot => ruling.depends_on(spot))
+}
 
 // A lane's official result. Each `entry` here is the number of the history entry that did it.
 pub data Result {

@@ -1,11 +1,16 @@
-// The only code that writes readings and history. Each function adds one signed entry, or fails.
+// The only code that writes readings, results and history. Each function adds one signed entry, or
+// fails.
 import calls
 import server/backend { Tx }
 import ../share/pool { Spot }
 import ../share/readings { Device, Readings }
 import ../share/roles
+import ../share/ruling { Ruling }
 import ../share/times
-import ./records { Entry, Signature }
+import ../share/words { Reason }
+import ./outcome
+import ./records { Decision, Entry, Signature }
+import ./sheet
 import ./state { State }
 
 pub fn sign(db: State, tx: Tx) -> Signature {
@@ -19,7 +24,7 @@ pub fn enter(edit db: State, signature: Signature, event_id: Int, spot: Spot, ad
   earlier = db.readings.get((event_id, spot))
   if earlier is some(saved) { check_adds_to(saved, added, swimmer) }
   db.readings.put((event_id, spot), (earlier else Readings {}).filled_from(added))
-  append(edit db, event_id, Entry { deed: :entered(spot, added), signature })
+  append(edit db, event_id, Entry { deed: :entered(spot, added), lanes: [spot], signature })
 }
 
 fn check_adds_to(saved: Readings, added: Readings, swimmer: Str) {
@@ -34,6 +39,44 @@ fn check_adds_to(saved: Readings, added: Readings, swimmer: Str) {
       )
     }
   }
+}
+
+// `seen` is the number of the newest entry that the referee's screen had.
+pub fn rule(
+  edit db: State,
+  signature: Signature,
+  event_id: Int,
+  ruling: Ruling,
+  seen: Int,
+  reason: Reason,
+) {
+  before = sheet.load(db, event_id)
+  latest = db.latest_entry(event_id)
+  if seen < 0 or seen > latest or not missed(db, event_id, ruling, seen).is_empty() {
+    fail calls.invalid(outdated).with_code("changed_elsewhere")
+  }
+
+  ruled = outcome.of(before, ruling, latest + 1)
+  for lane in ruled.lanes {
+    if lane.result is some(official) { db.results.put((event_id, lane.spot), official) }
+  }
+
+  decision = Decision { ruling, reason, seen, answers: ruled.answers }
+  effects = ruled.effects(before)
+  append(edit db, event_id, Entry {
+    deed: :ruled(decision),
+    lanes: ruled.spots(),
+    signature,
+    effects,
+  })
+}
+
+const outdated = "Your screen was out of date, so this ruling wasn't made and nothing was changed. Read what has happened since, and then decide again."
+
+// The entries after `seen` that the referee would have to read before making this ruling.
+pub fn missed(db: State, event_id: Int, ruling: Ruling, seen: Int) -> List<Entry> {
+  unseen = db.history.all().under(event_id).after((event_id, seen)).values()
+  unseen.filter(entry => entry.bears_on(ruling))
 }
 
 fn append(edit db: State, event_id: Int, take entry: Entry) {

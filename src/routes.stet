@@ -7,6 +7,7 @@ import ./events
 import ./meets
 import ./people
 import ./reset
+import ./rulings
 import ./setup
 import ./state { database }
 import ./timing
@@ -25,6 +26,7 @@ pub fn add(edit router: backend.Router) {
   meets.add_routes(edit router)
   people.add_routes(edit router)
   reset.add_routes(edit router)
+  rulings.add_routes(edit router)
   setup.add_routes(edit router)
   timing.add_routes(edit router)
   backend.add_sign_out(edit router, database)

@@ -1,10 +1,13 @@
 // An event's results sheet: all that's known about each of its lanes, as one plain value.
 import calls
 import ../share/pool { FinalSize, Spot }
+import ../share/position { Position }
 import ../share/readings { Readings }
+import ./records { Result }
+import ./standings
 import ./state { State }
 
-pub data Lane { spot: Spot, swimmer: Text, club_id: Text, readings: Readings? }
+pub data Lane { spot: Spot, swimmer: Text, club_id: Text, readings: Readings?, result: Result? }
 
 // The lanes are in order of heat and lane.
 pub data Sheet { final_size: FinalSize, lanes: List<Lane> }
@@ -17,6 +20,7 @@ pub fn load(db: State, event_id: Int) -> Sheet {
       swimmer: swim.swimmer,
       club_id: swim.club_id,
       readings: db.readings.get(key),
+      result: db.results.get(key),
     }
   })
 
@@ -32,4 +36,14 @@ pub fn Sheet.lane(self, spot: Spot) -> Lane {
 pub fn Sheet.name_in(self, spot: Spot) -> Text {
   @lanes.first_where(lane => lane.spot == spot)?.swimmer
     else panic("a lane that's been entered stays")
+}
+
+pub fn Sheet.positions(self) -> List<Position> {
+  standings.positions(@lanes.map(lane => copy lane.result), @final_size)
+}
+
+// The lane's official result, or else the one that its readings would give it.
+pub fn Lane.result_so_far(self) -> Result {
+  entered = @readings else fail calls.invalid("{@swimmer}'s lane hasn't been entered yet.")
+  copy (@result else Result { recorded: entered.time() })
 }

@@ -7,7 +7,8 @@ import ../share/pool { Spot }
 import ../share/readings { Readings }
 import ../share/roles { Role }
 import ../share/words { Name }
-import ./records { Entry, Event, Meet, Swim }
+import ./audit
+import ./records { Entry, Event, Meet, Result, Swim }
 
 pub type State {
   // By user id. These are shown to others, and email addresses aren't.
@@ -17,6 +18,7 @@ pub type State {
   pub clubs: store.Table<Text, Name> = store.Table(),  // by the name's `unicode.name_key`
   pub swims: store.Table<(Int, Spot), Swim> = store.Table(),  // by event and spot
   pub readings: store.Table<(Int, Spot), Readings> = store.Table(),
+  pub results: store.Table<(Int, Spot), Result> = store.Table(),
   pub history: store.Table<(Int, Int), Entry> = store.Table(),  // by event, and numbered from 1
 }
 
@@ -66,7 +68,7 @@ pub State is saved_state.Stored {
   // This runs after every change, whichever mutation made it. If a rule is broken, nothing is
   // saved. state.tests breaks each of them on purpose.
   fn rules(before: State, after: State, edit tx: saved_state.Tx) {
-    State { names, meets, events, clubs, swims, readings, history } = after
+    State { names, meets, events, clubs, swims, readings, results, history } = after
     is_referee = tx.role >= Role.referee.rank
 
     only_own_name = names.all_changes(before.names, (member_id, _, _) => member_id == tx.user_id)
@@ -106,5 +108,26 @@ pub State is saved_state.Stored {
       signature => { signature.user_id == tx.user_id and signature.at == tx.now },
     )
     tx.guard_rule("an entry is signed by whoever makes it", is_signed)
+
+    referee_rules = results.all_changes(before.results, (_, _, _) => is_referee)
+    kept_results = tx.keeps_rule("only the referee changes an official result", referee_rules)
+    proved require kept_results
+
+    is_ruled = results.all_changes(before.results, (key, _, _) => {
+      audit.has_new_ruling(before, after, key.0, key.1)
+    })
+
+    tx.guard_rule("a result only changes by a ruling in the history", is_ruled)
+
+    is_explained = events.all_old_rows(before.events, _ => false)
+      and history.all_changes(
+        before.history,
+        (key, _, _) => audit.explains_standings(before, after, key.0),
+      )
+    tx.guard_rule("the history records every move in the standings", is_explained)
+
+    is_informed =
+      history.all_changes(before.history, (key, _, _) => audit.is_informed(after, key.0, key.1))
+    tx.guard_rule("no ruling is made from an outdated screen", is_informed)
   }
 }

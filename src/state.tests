@@ -2,7 +2,8 @@
 // would notice if a rule were weakened or removed.
 
 import time
-import ./records { Signature }
+import ../share/position { Position }
+import ./records { Decision, Effect, Signature }
 
 const spot = Spot { heat: 1, lane: 4 }
 const day = time.date(Moment.epoch())
@@ -19,7 +20,7 @@ fn saved_rows() -> State {
 
 fn entry_by(user_id: Str, at: Moment = Moment.epoch()) -> Entry {
   signature = Signature { user_id, name: "Someone", role: :operator, at }
-  Entry { deed: :entered(spot, Readings { pad: 6000 }), signature }
+  Entry { deed: :entered(spot, Readings { pad: 6000 }), lanes: [spot], signature }
 }
 
 // Returns the rule that stops "ann" from making this edit in that role, or "" if none does.
@@ -81,4 +82,45 @@ test "an entry is signed by the official who makes it, at that time" {
   forged = each(entry_by("otto"), entry_by("ann", at: Moment.epoch() + 1m))
   expect broken_rule(:operator, db => db.history.put((1, 2), forged))
     == "an entry is signed by whoever makes it"
+}
+
+const into_final = Effect {
+  spot,
+  before: Position {},
+  after: Position { status: :in_final, place: 1, time: 6000 },
+}
+
+// Makes the saved lane official, with an entry that says this.
+fn confirm(edit db: State, effects: List<Effect>, seen: Int = 1) {
+  decision = Decision { ruling: :confirm_heat(1), reason: "Checked", seen, answers: none }
+  db.results.put((1, spot), Result { recorded: 6000 })
+  db.history.put((1, 2), Entry { ..entry_by("ann"), deed: :ruled(decision), effects })
+}
+
+test "only the referee changes an official result, and only by a ruling" {
+  expect broken_rule(:referee, db => confirm(edit db, [into_final])) == ""
+  expect broken_rule(:operator, db => confirm(edit db, [into_final]))
+    == "only the referee changes an official result"
+  expect broken_rule(:referee, db => db.results.put((1, spot), Result { recorded: 6000 }))
+    == "a result only changes by a ruling in the history"
+}
+
+test "the history records every move in the standings, and no others" {
+  rule = "the history records every move in the standings"
+  elsewhere = Position { status: :out, place: 2, time: 6000 }
+  effects: List<Effect> = each(
+    [],
+    [Effect { ..into_final, after: elsewhere }],
+    [Effect { ..into_final, before: elsewhere }],
+    [into_final, Effect { ..into_final, spot: Spot { heat: 2, lane: 2 } }],
+  )
+  expect broken_rule(:referee, db => confirm(edit db, effects)) == rule
+
+  larger_final = Event { meet_id: 1, name: "100 Free", final_size: 8 }
+  expect broken_rule(:referee, db => db.events.put(1, larger_final)) == rule
+}
+
+test "no ruling is made from an outdated screen" {
+  expect broken_rule(:referee, db => confirm(edit db, [into_final], seen: each(0, 2)))
+    == "no ruling is made from an outdated screen"
 }

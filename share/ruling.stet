@@ -1,0 +1,15 @@
+// What the referee can decide.
+import json { Json }
+import ./pool { Heat, Spot }
+
+pub type Ruling = confirm_heat(Heat) | disqualify(Spot) | reinstate(Spot)
+
+pub Ruling is Json
+
+// Whether a new reading or proposal for this lane could change the referee's mind.
+pub fn Ruling.depends_on(self, spot: Spot) -> Bool {
+  match self {
+    :confirm_heat(heat) => spot.heat == heat
+    :disqualify(lane) | :reinstate(lane) => spot == lane
+  }
+}

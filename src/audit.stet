@@ -1,0 +1,47 @@
+// Checks a change against the history that it adds, for `State.rules`. This works from the saved
+// rows alone, and not from the code that wrote them.
+import ../share/pool { Spot }
+import ../share/position { Position }
+import ./records { Entry }
+import ./standings
+import ./state { State }
+
+// Whether the new entries' effects lead from everyone's old position to their new one.
+pub fn explains_standings(before: State, after: State, event_id: Int) -> Bool {
+  var replayed = positions(before, event_id)
+  for entry in new_entries(before, after, event_id) {
+    for effect in entry.effects {
+      if effect.before != (replayed.get(effect.spot) else Position {}) { return false }
+      replayed[effect.spot] = effect.after
+    }
+  }
+
+  replayed == positions(after, event_id)
+}
+
+pub fn has_new_ruling(before: State, after: State, event_id: Int, spot: Spot) -> Bool {
+  new_entries(before, after, event_id)
+    .any(entry => entry.deed is :ruled(_) and entry.lanes.has(spot))
+}
+
+// Whether the entry is anything but a ruling that was made from an outdated screen.
+pub fn is_informed(db: State, event_id: Int, number: Int) -> Bool {
+  some(:ruled(decision)) = db.history.get((event_id, number))?.deed else return true
+  unseen = db.history.all().after((event_id, decision.seen)).before((event_id, number)).values()
+  0 <= decision.seen < number and not unseen.any(entry => entry.bears_on(decision.ruling))
+}
+
+fn new_entries(before: State, after: State, event_id: Int) -> List<Entry> {
+  after.history.all().under(event_id).after((event_id, before.latest_entry(event_id))).values()
+}
+
+fn positions(db: State, event_id: Int) -> Map<Spot, Position> {
+  var by_spot = Map<Spot, Position>()
+  event = db.events.get(event_id) else return by_spot
+  rows = db.results.all().under(event_id).to_list()
+  for i, position in standings.positions(rows.map(row => some(copy row.1)), event.final_size) {
+    by_spot[rows[i].0.1] = position
+  }
+
+  by_spot
+}

@@ -1,0 +1,63 @@
+// Works out what a ruling would do to an event, or why it can't be made. Nothing here saves.
+import calls
+import ../share/pool { Spot }
+import ../share/ruling { Ruling }
+import ./records { Effect, Result }
+import ./sheet { Lane, Sheet }
+
+// `lanes` are those that the ruling is about, as it leaves them. `answers` is the number of the
+// entry that it decides or reverses.
+pub data Outcome { lanes: List<Lane>, answers: Int? = none }
+
+// `number` is the one that the ruling's own entry will have.
+pub fn of(sheet: Sheet, ruling: Ruling, number: Int) -> Outcome {
+  match ruling {
+    :confirm_heat(heat) => confirm_heat(sheet, heat)
+    :disqualify(spot) => disqualify(sheet.lane(spot), number)
+    :reinstate(spot) => reinstate(sheet.lane(spot))
+  }
+}
+
+// Lists every swimmer whose time, place or spot in the final the outcome changes.
+pub fn Outcome.effects(self, sheet: Sheet) -> List<Effect> {
+  lanes = sheet.lanes.map(lane => copy (@lanes.first_where(it => it.spot == lane.spot) else lane))
+  (before, after) = (sheet.positions(), Sheet { ..sheet, lanes }.positions())
+  var effects = List<Effect>()
+  for i, lane in sheet.lanes {
+    if before[i] != after[i] {
+      effects.push(Effect { spot: lane.spot, before: before[i], after: after[i] })
+    }
+  }
+
+  effects
+}
+
+pub fn Outcome.spots(self) -> List<Spot> { @lanes.map(lane => lane.spot) }
+
+fn confirm_heat(sheet: Sheet, heat: Int) -> Outcome {
+  waiting = sheet.lanes.filter(lane => lane.spot.heat == heat and lane.result is none)
+  if waiting.is_empty() {
+    fail calls.invalid("Heat {heat} has no lanes left to confirm.")
+  }
+
+  Outcome { lanes: waiting.map(lane => with_result(lane, lane.result_so_far())) }
+}
+
+fn disqualify(lane: Lane, number: Int) -> Outcome {
+  var result = lane.result_so_far()
+  if result.disqualification is not none {
+    fail calls.invalid("{lane.swimmer} is already disqualified.")
+  }
+
+  result.disqualification = number
+  Outcome { lanes: [with_result(lane, result)] }
+}
+
+fn reinstate(lane: Lane) -> Outcome {
+  var result = lane.result_so_far()
+  answers =
+    result.disqualification.take() else fail calls.invalid("{lane.swimmer} isn't disqualified.")
+  Outcome { lanes: [with_result(lane, result)], answers }
+}
+
+fn with_result(lane: Lane, take result: Result) -> Lane { Lane { ..lane, result } }

@@ -1,0 +1,122 @@
+import tasks
+import server/scenarios { anonymous, kill, start }
+import ./desk { ada, bea, cleo, dot, eve, event, open_desk }
+import ./main { play }
+import ./people { invited }
+import ./timing { TypedReadings }
+
+with scenarios
+
+test "readings place nobody until the referee confirms their heat" {
+  play(() => {
+    desk = open_desk()
+    desk.touch([(ada, "61.00"), (bea, "60.00")])
+    expect desk.standings() == "Ada waiting, Bea waiting, Cleo waiting, Dot waiting, Eve waiting"
+    expect desk.rule(:confirm_heat(1)) fails e
+      and e.message == "Cleo's lane hasn't been entered yet."
+
+    desk.enter(cleo, TypedReadings { is_no_time: true })
+    desk.rule(:confirm_heat(1))
+    expect desk.standings()
+      == "Ada 2 in_final, Bea 1 in_final, Cleo no_time, Dot waiting, Eve waiting"
+    expect desk.rule(:confirm_heat(1)) fails e and e.message.contains("no lanes left to confirm")
+
+    desk.enter(cleo, TypedReadings { pad: "50.00" })
+    expect desk.standings().contains("Cleo no_time")
+  })
+}
+
+test "a disqualification and its reversal each record whom they moved, and outlast a restart" {
+  play(() => {
+    desk = open_desk().after_heats()
+    desk.rule(:disqualify(bea))
+    expect desk.standings()
+      == "Ada 2 in_final, Bea disqualified, Cleo 3 out, Dot 1 in_final, Eve 4 out"
+    expect desk.last_moves() == ["Ada into_final", "Bea out_of_final"]
+    expect desk.board().history[0].consequences.others_moved == 3
+    expect desk.rule(:disqualify(bea)) fails e and e.message == "Bea is already disqualified."
+    expect desk.rule(:reinstate(ada)) fails e and e.message == "Ada isn't disqualified."
+
+    desk.rule(:reinstate(bea))
+    kill()
+    start([])
+    expect desk.standings() == "Ada 3 out, Bea 1 in_final, Cleo 4 out, Dot 2 in_final, Eve 5 out"
+    expect desk.last_moves() == ["Bea into_final", "Ada out_of_final"]
+    earlier = copy desk.board().history[1]
+    expect earlier.headline == "Bea disqualified" and earlier.answer == "Reversed by #9"
+  })
+}
+
+test "a disqualification before the heat is confirmed survives the confirmation" {
+  play(() => {
+    desk = open_desk()
+    desk.touch([(dot, "60.00"), (eve, "61.00")])
+    desk.rule(:disqualify(dot))
+    desk.rule(:confirm_heat(2))
+    expect desk.standings().ends_with("Dot disqualified, Eve 1 in_final")
+  })
+}
+
+test "a ruling from an outdated screen alters nothing, even if all is back as it was" {
+  play(() => {
+    desk = open_desk().after_heats()
+    seen = desk.board().latest_entry
+    desk.rule(:disqualify(bea))
+    desk.rule(:reinstate(bea))
+    before = desk.board()
+    late = Server.rulings.sign(event, :disqualify(each(bea, eve)), each(seen, -1, seen + 3), "Late")
+    expect desk.referee.send(late) fails e and e.code == "changed_elsewhere"
+    expect desk.board() == before
+  })
+}
+
+test "a reading only outdates a ruling that's about its lane" {
+  play(() => {
+    desk = open_desk().after_heats()
+    seen = desk.board().latest_entry
+    desk.enter(ada, TypedReadings { watch_1: "61.05" })
+    expect desk.referee.send(Server.rulings.sign(event, :disqualify(ada), seen, "Turn")) fails e
+      and e.code == "changed_elsewhere"
+    desk.referee.send(Server.rulings.sign(event, :disqualify(bea), seen, "Turn"))
+  })
+}
+
+test "of several referees who rule at once, only one is heard" {
+  play(() => {
+    simulate(only: [], () => {
+      desk = open_desk().after_heats()
+      referees = [copy desk.referee, invited("Ruth", :referee).0, invited("Raj", :referee).0]
+      (seen, spots) = (desk.board().latest_entry, [ada, bea, dot])
+      replies = tasks.map_index(3, i => {
+        referees[i].post_call(Server.rulings.sign(event, :disqualify(spots[i]), seen, "Turn"))
+      })
+
+      expect replies.count(reply => reply.status() == 200) == 1
+      expect desk.board().lanes.count(lane => lane.position.status is :disqualified) == 1
+      expect desk.board().latest_entry == seen + 1
+    })
+  })
+}
+
+test "nobody but the referee can rule" {
+  play(() => {
+    desk = open_desk().after_heats()
+    ruling = Server.rulings.sign(event, :disqualify(bea), desk.board().latest_entry, "Turn")
+    expect each(copy desk.operator, invited("Cy").0).send(ruling) fails e
+      and e.message == "Only the referee can change an official result."
+    expect anonymous().send(ruling) fails e and e.kind is :signed_out
+  })
+}
+
+test "the referee can't rule without a reason, even without the page" {
+  play(() => {
+    desk = open_desk().after_heats()
+    with_reason = reason_body(each("", " ", "\u{a0}"))
+    expect desk.referee.post("/_calls/rulings/sign", with_reason).status() == 400
+    expect desk.referee.post("/_calls/rulings/sign", reason_body("Turn")).status() == 200
+  })
+}
+
+fn reason_body(reason: Str) -> Text {
+  `{"event_id":1,"ruling":{"disqualify":{"heat":1,"lane":4}},"seen":7,"reason":"` + reason + `"}`
+}
