@@ -28,3 +28,11 @@ pub fn ordinal(place: Int) -> Text {
 
 expect [1, 2, 3, 4, 11, 12, 13, 21, 112].map(ordinal).join(" ")
   == "1st 2nd 3rd 4th 11th 12th 13th 21st 112th"
+
+// Sorts a board by place, and then those who have none.
+pub fn Position.order(self) -> (Int, Int) {
+  match @place {
+    some(place) => (0, place)
+    none => if @status is :waiting { (2, 0) } else { (1, Int(@status)) }
+  }
+}

@@ -66,3 +66,41 @@ fieldset[name=code] { display: contents }
 .entry-number { color: var(--muted-foreground); font-size: .8rem; font-weight: 400 }
 .entry-detail { font-family: var(--font-digits); font-size: .9rem }
 .signed { color: var(--muted-foreground); font-size: .82rem }
+.entry-heat { --tone: var(--water) }
+.entry-disqualification { --tone: var(--red) }
+.entry-reinstatement { --tone: var(--green) }
+.reason { padding-left: .6rem; border-left: 2px solid var(--tone, var(--border)) }
+.moves { display: grid; gap: .25rem; margin: 0; padding: 0; list-style: none; font-size: .9rem }
+.move { --tone: var(--muted-foreground); display: flex; gap: .4rem; margin: 0 }
+.move svg { flex: none; margin-top: .2em; color: var(--tone) }
+.move em { color: var(--tone); font-style: normal }
+.move small { color: var(--muted-foreground); white-space: nowrap }
+.move-into_final { --tone: var(--green) }
+.move-into_swim_off { --tone: var(--violet) }
+.move-out_of_final { --tone: var(--red) }
+.ripple { margin: 0; color: var(--muted-foreground); font-size: .85rem }
+
+/* Standings */
+.is-in_final { --tone: var(--green) }
+.is-pending { --tone: var(--amber) }
+.is-swim_off { --tone: var(--violet) }
+.is-disqualified { --tone: var(--red) }
+.is-out, .is-no_time, .is-waiting { --tone: var(--muted-foreground) }
+.place { color: var(--tone); font-size: 1.15rem; font-weight: 700 }
+.is-in_final .place, .is-swim_off .place { text-shadow: 0 0 .7em var(--tone) }
+.official { font-size: 1.15rem; font-weight: 700 }
+.lit { color: var(--amber); text-shadow: 0 0 .15em #ffc24766, 0 0 .8em #ff9d0099 }
+.struck { color: var(--red); font-weight: 400 }
+.lamp { display: inline-flex; align-items: center; gap: .5em; color: var(--tone); font-size: .85rem; white-space: nowrap }
+.lamp::before { content: ""; width: .5em; height: .5em; border-radius: 50%; background: var(--tone); box-shadow: 0 0 .6em var(--tone) }
+.above-cut td { border-bottom: 2px solid var(--water) }
+.eyebrow { margin: 0; color: var(--muted-foreground); font-size: .75rem; font-weight: 600; letter-spacing: .1em; text-transform: uppercase }
+@media (max-width: 44rem) { .standings .roomy { display: none } }
+
+/* Rulings */
+.ruling { width: 34rem }
+.field { display: grid; gap: .35rem }
+.forecast { display: grid; gap: .5rem; padding: .75rem 1rem; border: 1px solid var(--border); border-radius: var(--radius); background: var(--background) }
+.notice { --tone: var(--amber); display: grid; gap: .5rem; justify-items: start; margin: 0; padding: .75rem 1rem; border: 1px solid color-mix(in srgb, var(--tone) 55%, transparent); border-radius: var(--radius); background: color-mix(in srgb, var(--tone) 9%, var(--card)) }
+.notice > * { margin: 0 }
+.problem { --tone: var(--red) }

@@ -4,6 +4,7 @@ import server/backend { User }
 import ../share/pool { Spot }
 import ../share/position { Position }
 import ../share/readings { Readings }
+import ../share/times { Time }
 import ./access { Action }
 import ./history { ShownEntry }
 import ./sheet { Lane, Sheet }
@@ -15,15 +16,20 @@ pub data LaneRow {
   club: Text,
   readings: Readings?,
   position: Position,
+  is_tied: Bool,
 }
 
 pub LaneRow is fields.Fields
 
 pub data EventTitle { id: Int, name: Text, meet_id: Int, meet_name: Text, final_size: Int }
 
+pub data Progress { heats: Int, official_heats: Int }
+
 pub data Board {
   event: EventTitle,
   lanes: List<LaneRow>,  // in order of heat and lane
+  progress: Progress,
+  cut: Time?,
   history: List<ShownEntry>,
   latest_entry: Int,
   allowed: List<Action>,
@@ -34,6 +40,8 @@ export query board(user: User, db: State, id: Int) -> Board {
   Board {
     event: title(db, id),
     lanes: lane_rows(db, results),
+    progress: progress(results),
+    cut: cut(results),
     history: history.newest_first(db, id, results),
     latest_entry: db.latest_entry(id),
     allowed: access.allowed(user),
@@ -52,17 +60,30 @@ pub fn title(db: State, id: Int) -> EventTitle {
   }
 }
 
-pub fn lane_rows(db: State, results: Sheet) -> List<LaneRow> {
-  positions = results.positions()
-  List.filled_by(results.lanes.size, i => lane_row(db, results.lanes[i], positions[i]))
+pub fn progress(results: Sheet) -> Progress {
+  heats = Set.of(results.lanes.map(lane => lane.spot.heat))
+  unofficial = Set.of(results.lanes.filter(lane => lane.result is none).map(lane => lane.spot.heat))
+  Progress { heats: heats.size, official_heats: heats.size - unofficial.size }
 }
 
-fn lane_row(db: State, lane: Lane, position: Position) -> LaneRow {
+// The time that holds the last place in the final, once there are enough times to fill it.
+pub fn cut(results: Sheet) -> Time? {
+  ranked = results.positions().filter(it => it.place is not none).filter_map(it => it.time).sorted()
+  ranked.get(results.final_size - 1)
+}
+
+pub fn lane_rows(db: State, results: Sheet) -> List<LaneRow> {
+  positions = results.positions()
+  List.filled_by(results.lanes.size, i => lane_row(db, results.lanes[i], positions[i], positions))
+}
+
+fn lane_row(db: State, lane: Lane, position: Position, all: [Position]) -> LaneRow {
   LaneRow {
     spot: lane.spot,
     swimmer: lane.swimmer,
     club: db.clubs.get(lane.club_id) else panic("a club is added with its first swimmer"),
     readings: lane.readings,
     position,
+    is_tied: position.place is not none and all.count(it => it.place == position.place) > 1,
   }
 }

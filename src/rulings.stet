@@ -1,9 +1,12 @@
 // What the referee does.
-import server/backend { Tx }
+import server/backend { Tx, User }
 import ../share/ruling { Ruling }
 import ../share/words { Reason }
 import ./access
+import ./history { Consequences }
+import ./outcome
 import ./register
+import ./sheet { Sheet }
 import ./state { State }
 
 // `seen` is the number of the newest history entry that the referee's screen had.
@@ -18,4 +21,40 @@ export mutation sign(
 ) {
   access.permit(tx.role, :rule)
   register.rule(edit db, register.sign(db, tx), event_id, ruling, seen, reason)
+}
+
+pub data Preview {
+  question: Text,
+  missed: List<Text>,  // what the referee has to read first, if their screen is out of date
+  latest_entry: Int,
+  problem: Text? = none,  // why the ruling can't be made as things stand
+  consequences: Consequences = Consequences { moves: [], others_moved: 0 },
+}
+
+// What `sign` would do now.
+// allow(mass-assignment): nothing is saved.
+export query preview(user: User, db: State, event_id: Int, ruling: Ruling, seen: Int) -> Preview {
+  access.permit(user.role, :rule)
+  (before, latest_entry) = (sheet.load(db, event_id), db.latest_entry(event_id))
+  missed = register.missed(db, event_id, ruling, seen).map(entry => {
+    "{history.headline(before, entry.deed)}, by {entry.signature.name}"
+  })
+
+  asked = Preview { question: question(before, ruling), missed, latest_entry }
+  ruled = outcome.of(before, ruling, latest_entry + 1) catch refusal {
+    return Preview { ..asked, problem: refusal.message }
+  }
+
+  Preview {
+    ..asked,
+    consequences: history.consequences(before, ruled.spots(), ruled.effects(before)),
+  }
+}
+
+fn question(before: Sheet, ruling: Ruling) -> Text {
+  match ruling {
+    :confirm_heat(heat) => "Make heat {heat} official?"
+    :disqualify(spot) => "Disqualify {before.lane(spot).swimmer}?"
+    :reinstate(spot) => "Reinstate {before.lane(spot).swimmer}?"
+  }
 }

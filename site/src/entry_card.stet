@@ -2,9 +2,9 @@
 import icons { Icon }
 import locale
 import widgets/relative_time { RelativeTime }
-import ../../src/history { ShownEntry, Signer }
+import ../../src/history { Consequences, Crossing, EntryKind, Move, ShownEntry, Signer }
 
-pub view EntryList(entries: List<ShownEntry>) {
+pub view EntryList(entries: [ShownEntry]) {
   if entries.is_empty() { <p class="empty">"Nothing has been recorded yet."</p> }
   <ol class="timeline">
     for entry in entries { <EntryCard entry={entry}/> }
@@ -13,13 +13,69 @@ pub view EntryList(entries: List<ShownEntry>) {
 
 view EntryCard(entry: ShownEntry) {
   <li class="entry entry-{entry.kind.name}">
-    <span class="entry-mark"><Icon name={icons.timer}/></span>
+    <span class="entry-mark"><KindIcon kind={entry.kind}/></span>
     <div class="entry-body">
       <h3>{entry.headline} <span class="entry-number">" #{entry.number}"</span></h3>
       if not entry.detail.is_empty() { <p class="entry-detail">{entry.detail}</p> }
+      if entry.reason is some(reason) { <p class="reason">{reason}</p> }
+      <ConsequenceList consequences={entry.consequences}/>
+      if entry.answer is some(answer) { <span class="badge answer">{answer}</span> }
       <Signed signer={entry.signer}/>
     </div>
   </li>
+}
+
+view KindIcon(kind: EntryKind) {
+  match kind {
+    :readings => <Icon name={icons.timer}/>
+    :heat => <Icon name={icons.flag}/>
+    :disqualification => <Icon name={icons.ban}/>
+    :reinstatement => <Icon name={icons.rotate_ccw}/>
+  }
+}
+
+pub view ConsequenceList(consequences: Consequences) {
+  Consequences { moves, others_moved } = consequences
+
+  if not moves.is_empty() {
+    <ul class="moves">
+      for move in moves { <MoveLine move={move}/> }
+    </ul>
+  }
+  if moves.all(move => move.crossing is none) { <p class="ripple">"No change to the final."</p> }
+  if others_moved > 0 {
+    <p class="ripple">
+      "{others_moved.with_noun("other swimmer's standing", "other swimmers' standings")} changed."
+    </p>
+  }
+}
+
+table crossing_words(crossing: Crossing) -> Str {
+  :into_final    => "into the final"
+  :into_swim_off => "into a swim-off"
+  :out_of_final  => "out of the final"
+}
+
+view MoveLine(move: Move) {
+  <li class="move move-{move.crossing?.name else "place"}">
+    match move.crossing {
+      some(:into_final) => <Icon name={icons.arrow_up}/>
+      some(:out_of_final) => <Icon name={icons.arrow_down}/>
+      some(:into_swim_off) => <Icon name={icons.equal}/>
+      none => <Icon name={icons.arrow_right}/>
+    }
+    <span>
+      <b>{move.swimmer}</b>
+      if move.crossing is some(crossing) { " " <em>{crossing_words(crossing)}</em> }
+      " "
+      <small>"({places(move)})"</small>
+    </span>
+  </li>
+}
+
+fn places(move: Move) -> Text {
+  (before, after) = (move.before.words(), move.after.words())
+  if move.before.status is :waiting or before == after { after } else { "{before} → {after}" }
 }
 
 pub view Signed(signer: Signer) {

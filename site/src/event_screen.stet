@@ -1,16 +1,19 @@
 // An event's board.
 import widgets/tabs
-import ../../src/events
+import ../../share/times
+import ../../src/events { Board }
 import ./entry_card { EntryList }
 import ./heats_tab { HeatsTab }
 import ./layout { Shell }
+import ./standings_tab { StandingsTab }
 
-table Tab | title: Str {
-  heats   | "Heats"
-  history | "History"
+table Tab   | title: Str {
+  standings | "Standings"
+  heats     | "Heats"
+  history   | "History"
 }
 
-view EventScreen(id: Int, edit tab: Tab = :heats) at "/events/{id}" in Shell {
+view EventScreen(id: Int, edit tab: Tab = :standings) at "/events/{id}" in Shell {
   live board = await Server.events.board(id)
   live event = @board.event
 
@@ -21,6 +24,7 @@ view EventScreen(id: Int, edit tab: Tab = :heats) at "/events/{id}" in Shell {
         <p><a href="/meets/{@event.meet_id}">{@event.meet_name}</a></p>
         <h1>{@event.name}</h1>
       </hgroup>
+      <Totals board={@board}/>
     </header>
     <tabs.Tabs
       id="board"
@@ -33,9 +37,26 @@ view EventScreen(id: Int, edit tab: Tab = :heats) at "/events/{id}" in Shell {
     </tabs.Tabs>
     <tabs.Panel id="board" class="stack">
       match @tab {
+        :standings => <StandingsTab board={@board}/>
         :heats => <HeatsTab board={@board}/>
         :history => <EntryList entries={@board.history}/>
       }
     </tabs.Panel>
   </main>
+}
+
+view Totals(board: Board) {
+  <dl class="stats totals">
+    <div>
+      <dt>"Heats official"</dt>
+      <dd>"{board.progress.official_heats} of {board.progress.heats}"</dd>
+    </div>
+    <div><dt>"Places in the final"</dt><dd>{board.event.final_size}</dd></div>
+    <div>
+      <dt>"Time to qualify"</dt>
+      <dd class="digits lit">
+        if board.cut is some(cut) { {times.show(cut)} } else { "–" }
+      </dd>
+    </div>
+  </dl>
 }

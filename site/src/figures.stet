@@ -1,5 +1,6 @@
 // The small pieces that the board is made of.
 import icons { Icon }
+import ../../share/position { Position, Status }
 import ../../share/readings { Device }
 import ../../share/times
 import ../../src/events { LaneRow }
@@ -27,3 +28,23 @@ pub view Reading(lane: LaneRow, device: Device) {
     <span class="digits unlit">"–"</span>
   }
 }
+
+pub view Place(lane: LaneRow) {
+  <span class="digits place">
+    match lane.position.place {
+      some(place) => if lane.is_tied { "={place}" } else { "{place}" }
+      none => if lane.position.status is :disqualified { "DQ" } else { "–" }
+    }
+  </span>
+}
+
+pub view OfficialTime(position: Position) {
+  match (position.status, position.time) {
+    (:waiting, _) => <span class="digits official unlit">"–"</span>
+    (:disqualified, some(time)) => <s class="digits official struck">{times.show(time)}</s>
+    (_, some(time)) => <span class="digits official lit">{times.show(time)}</span>
+    (_, none) => <span class="digits official unlit">"NT"</span>
+  }
+}
+
+pub view StatusBadge(status: Status) { <span class="lamp is-{status.name}">{status.title}</span> }

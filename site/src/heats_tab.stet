@@ -3,11 +3,12 @@ import calls
 import icons { Icon }
 import extra/data_table
 import widgets/dialog
-import ../../share/pool { Spot }
+import ../../share/pool { Heat, Spot }
 import ../../share/readings { Device }
 import ../../src/events { Board, LaneRow }
 import ../../src/setup
-import ./figures { Reading, Swimmer }
+import ./figures { OfficialTime, Reading, Swimmer }
+import ./ruling_dialog { RulingButton }
 import ./setup_forms { AddSwimmersDialog }
 import ./timing_forms { ReadingsDialog }
 
@@ -54,21 +55,25 @@ fn heat_columns() -> List<data_table.Column> {
     )
   }
 
+  columns.push(
+    data_table.column("official", "Official", width: 124, numeric: true, has_data: false)
+  )
   columns.push(data_table.actions_column("Actions", width: 150))
   columns
 }
 
-view HeatCard(board: Board, heat: Int, on.enter: Spot) {
+view HeatCard(board: Board, heat: Heat, on.enter: Spot) {
   live lanes = board.lanes.filter(lane => lane.spot.heat == heat)
   live table = data_table.table(@lanes, lane => lane.spot.words(), heat_columns(), is_paged: false)
 
   <section class="board heat" data-heat={heat}>
-    <header><h2>"Heat {heat}"</h2></header>
+    <header><h2>"Heat {heat}"</h2><HeatStatus board={board} heat={heat} lanes={@lanes}/></header>
     <data_table.Table table={@table} label="Heat {heat}">
       view cell(lane, field) {
         match field {
           "lane" => <span class="lane-number">{lane.spot.lane}</span>
           "swimmer" => <Swimmer lane={lane}/>
+          "official" => <OfficialTime position={lane.position}/>
           "actions" => <LaneButtons board={board} lane={lane} on.enter={on.enter(lane.spot)}/>
           else => if Device.from_name(field) is some(device) {
             <Reading lane={lane} device={device}/>
@@ -77,6 +82,28 @@ view HeatCard(board: Board, heat: Int, on.enter: Spot) {
       }
     </data_table.Table>
   </section>
+}
+
+view HeatStatus(board: Board, heat: Heat, lanes: List<LaneRow>) {
+  entered = lanes.count(lane => lane.readings is not none)
+
+  if lanes.all(lane => lane.position.status is not :waiting) {
+    <span class="lamp is-in_final">"Official"</span>
+  } else if entered < lanes.size {
+    <span class="lamp is-waiting">"{entered} of {lanes.size} lanes entered"</span>
+  } else {
+    <span class="lamp is-pending">"Waiting for the referee"</span>
+    if board.allowed.has(:rule) {
+      <RulingButton
+        class="primary small end"
+        event_id={board.event.id}
+        ruling={:confirm_heat(heat)}
+        seen={board.latest_entry}
+      >
+        "Confirm heat {heat}"
+      </RulingButton>
+    }
+  }
 }
 
 view LaneButtons(board: Board, lane: LaneRow, on.enter) {

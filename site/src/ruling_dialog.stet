@@ -1,0 +1,108 @@
+// Where the referee signs every kind of ruling, after seeing what it would do to the final.
+import icons { Icon }
+import text_search
+import widgets/combobox { Combobox }
+import widgets/dialog { AlertDialog }
+import widgets/toasts
+import ../../share/ruling { Ruling }
+import ../../src/rulings { Preview }
+import ./entry_card { ConsequenceList }
+
+// `seen` is the newest history entry that the referee has been shown. It doesn't follow the board,
+// since a change that slips in behind the dialog hasn't been read.
+data Request { event_id: Int, ruling: Ruling, seen: Int }
+
+var requested: Request? = none
+
+pub view RulingButton(event_id: Int, ruling: Ruling, seen: Int, children: view(), ...button) {
+  <button on.click={@requested = Request { event_id, ruling, seen }} ...>children()</button>
+}
+
+// The layout draws this once, so it stays open even if someone else's change removes its button.
+pub view RulingDialog() {
+  if @requested is some(request) {
+    <AlertDialog class="ruling" aria-label="Ruling" on.close={@requested = none}>
+      <RulingForm request={request}/>
+    </AlertDialog>
+  }
+}
+
+view RulingForm(request: Request) {
+  var seen = request.seen
+  live preview = Server.rulings.preview(request.event_id, request.ruling, @seen)
+  live can_sign = @preview is some(shown) and shown.missed.is_empty() and shown.problem is none
+
+  <form
+    on.submit={
+      await Server.rulings.sign(request.event_id, request.ruling, @seen, form)
+      toasts.show("Signed and entered in the history.", kind: :success)
+      @requested = none
+    }
+  >
+    if @preview is some(shown) {
+      <h2>{shown.question}</h2>
+      <Forecast preview={shown} on.catch_up={@seen = shown.latest_entry}/>
+    } else {
+      <p class="skeleton">"Working out what this would do…"</p>
+    }
+    <ReasonField suggestions={usual_reasons(request.ruling)}/>
+    <footer>
+      <button type="button" on.click={@requested = none}>"Cancel"</button>
+      <button class="primary" disabled={not @can_sign}><Icon name={icons.signature}/>"Sign"</button>
+    </footer>
+  </form>
+}
+
+view Forecast(preview: Preview, on.catch_up) {
+  if not preview.missed.is_empty() {
+    <div class="notice missed" role="alert">
+      <b>"This happened after your screen was drawn"</b>
+      <ul>
+        for i, line in preview.missed key i { <li>{line}</li> }
+      </ul>
+      <button type="button" class="small" on.click={on.catch_up()}>"I've read this"</button>
+    </div>
+  }
+  if preview.problem is some(problem) {
+    <p class="notice problem">{problem}</p>
+  } else {
+    <div class="forecast">
+      <h3 class="eyebrow">"If you sign"</h3>
+      <ConsequenceList consequences={preview.consequences}/>
+    </div>
+  }
+}
+
+view ReasonField(suggestions: List<Text>) {
+  var reason = ""
+
+  <div class="field">
+    <label for="reason">"Reason"</label>
+    <Combobox
+      id="reason"
+      name="reason"
+      text={@reason}
+      options={suggestions.filter(it => text_search.contains(it, @reason) and it != @reason)}
+      on.input={@reason = value}
+      on.pick={@reason = value}
+      autofocus
+    >
+      view row(suggestion) { {suggestion} }
+    </Combobox>
+    <small class="muted">"Every coach can read this, and it stays in the history for good."</small>
+  </div>
+}
+
+fn usual_reasons(ruling: Ruling) -> List<Text> {
+  match ruling {
+    :confirm_heat(_) => ["Readings checked against the order of finish"]
+    :disqualify(_) => [
+      "False start",
+      "Did not touch the wall at the turn",
+      "Touched with one hand",
+      "Underwater past 15 m",
+      "Illegal kick",
+    ]
+    :reinstate(_) => ["Protest upheld", "The judge's slip named the wrong lane"]
+  }
+}

@@ -1,0 +1,95 @@
+// What the board shows, and what the referee does from it.
+import test_tabs { becomes_true, css }
+import server/scenarios
+import ./desk { ada, bea, cleo, dot, eve, open_desk }
+import ./main { play }
+import ./people { invited }
+
+with scenarios, test_tabs
+
+test "the standings give each place, time and gap, and follow the referee's rulings" {
+  play(() => {
+    desk = open_desk()
+    desk.touch([(ada, "61.00"), (bea, "59.90"), (cleo, "61.25")])
+    tab = invited("Cy").0.open_tab("/events/1")
+    expect tab.texts(css(".standings .official")) == ["–", "–", "–", "–", "–"]
+    expect tab.count(css(".above-cut")) == 0
+
+    desk.rule(:confirm_heat(1))
+    desk.touch([(dot, "61.25"), (eve, "58.00")])
+    desk.rule(:disqualify(eve))
+    desk.rule(:confirm_heat(2))
+    expect becomes_true(15s, () => tab.has_text(css("aside"), "Heat 2 made official"))
+    expect tab.texts(css(".standings .swimmer b")) == ["Bea", "Ada", "Cleo", "Dot", "Eve"]
+    expect tab.texts(css(".standings .place")) == ["1", "2", "=3", "=3", "DQ"]
+    expect tab.texts(css(".standings .official"))
+      == ["59.90", "1:01.00", "1:01.25", "1:01.25", "58.00"]
+    expect tab.texts(css(".standings .gap")) == ["−1.10", "+0.00", "+0.25", "+0.25"]
+    expect tab.texts(css(".standings .lamp"))
+      == ["In the final", "In the final", "Outside the final", "Outside the final", "Disqualified"]
+    expect tab.texts(css(".above-cut .swimmer b")) == ["Ada"]
+    expect tab.texts(css(".stats dd")) == ["2 of 2", "2", "1:01.00"]
+  })
+}
+
+test "the referee sees whom a heat would move, gives a reason and signs" {
+  play(() => {
+    desk = open_desk()
+    desk.touch([(ada, "61.00"), (bea, "60.00"), (cleo, "62.00")])
+    desk.rule(:confirm_heat(1))
+    desk.touch([(dot, "60.50"), (eve, "63.00")])
+    expect not desk.operator.open_tab("/events/1?tab=heats").is_visible("Confirm heat 2")
+    tab = desk.referee.open_tab("/events/1?tab=heats", browser: "desk")
+    tab.click("Confirm heat 2")
+    moves: List<Text> = ["Dot into the final (2nd)", "Ada out of the final (2nd → 3rd)"]
+    expect tab.texts(css(".forecast .move")) == moves
+    expect tab.texts(css(".forecast .ripple")) == ["1 other swimmer's standing changed."]
+
+    tab.click("Sign")
+    expect tab.is_visible("Give a reason, in up to 300 characters.")
+    tab.type("Reason", "All agreed")
+    tab.click("Sign")
+    expect not tab.is_visible("Confirm heat 2")
+    tab.click("History")
+    expect tab.texts(css(".entry:first-child .move")) == moves
+    expect tab.texts(css(".entry:first-child .reason")) == ["All agreed"]
+    expect tab.texts(css(".entry:first-child .signer")) == ["Meet referee, referee"]
+  })
+}
+
+test "a ruling that's overtaken on its way is refused, and the referee reads why before signing" {
+  play(() => {
+    desk = open_desk()
+    desk.touch([(ada, "61.00"), (bea, "60.00"), (cleo, "62.00")])
+    tab = desk.referee.open_tab("/events/1?tab=heats")
+    tab.click("Confirm heat 1")
+    tab.type("Reason", "All agreed")
+    tab.set_network(:late_request(2s))
+    tab.click("Sign")
+    desk.rule(:disqualify(bea))
+    tab.set_network(:ok)
+    expect becomes_true(15s, () => tab.has_text(css("dialog"), "this ruling wasn't made"))
+    expect becomes_true(15s, () => tab.is_visible("I've read this"))
+    expect desk.standings().starts_with("Ada waiting, Bea disqualified")
+    expect tab.texts(css(".missed li")) == ["Bea disqualified, by Meet referee"]
+    expect tab.is_disabled("Sign") and tab.value("Reason") == "All agreed"
+
+    tab.click("I've read this")
+    tab.click("Sign")
+    expect desk.standings().starts_with("Ada 1 in_final, Bea disqualified, Cleo 2 in_final")
+  })
+}
+
+test "a ruling whose reply is lost is made once, and isn't taken for an outdated one" {
+  play(() => {
+    desk = open_desk()
+    desk.touch([(dot, "60.50"), (eve, "63.00")])
+    tab = desk.referee.open_tab("/events/1?tab=heats")
+    tab.click("Confirm heat 2")
+    tab.type("Reason", "All agreed")
+    tab.set_network(each(:lost_request(1), :lost_reply(1)), only: "/_calls/rulings/sign")
+    tab.click("Sign")
+    expect becomes_true(45s, () => tab.is_visible("Signed and entered in the history."))
+    expect desk.board().latest_entry == 3
+  })
+}
