@@ -36,3 +36,20 @@ pub fn Position.order(self) -> (Int, Int) {
     none => if @status is :waiting { (2, 0) } else { (1, Int(@status)) }
   }
 }
+
+// As a scoreboard would have it.
+pub fn Position.short_words(self) -> Text {
+  match @place {
+    some(place) => ordinal(place)
+    none => if @status is :disqualified { "DQ" } else { "–" }
+  }
+}
+
+// As in "8th → 9th".
+pub fn Position.words_to(self, after: Position) -> Text {
+  if @status is :waiting or @words() == after.words() {
+    after.words()
+  } else {
+    "{@words()} → {after.words()}"
+  }
+}

@@ -1,7 +1,7 @@
 @import "stet/look";
 
 /* The page is a scoreboard in a dark pool hall. The build works out its colors from this one. */
-@palette { color: #22d3ee }
+@palette { color: #22d3ee; gray: cool }
 
 :root {
   --radius: 8px;
@@ -51,7 +51,15 @@ fieldset[name=code] { display: contents }
 .doubtful { color: var(--red); text-shadow: 0 0 .7em #ff7d8a88 }
 .unlit { color: var(--muted-foreground); opacity: .6 }
 .lane-number { display: inline-grid; place-items: center; width: 1.75rem; height: 1.75rem; border: 1px solid #3ee0f755; border-radius: 50%; color: var(--water); font-family: var(--font-digits) }
-.swimmer small { margin-left: .6em; color: var(--muted-foreground); font-weight: 400 }
+.swimmer a, .move a, .crumbs a { color: inherit; text-decoration: none }
+.swimmer a:hover, .move a:hover, .crumbs a:hover { color: var(--water); text-decoration: underline }
+.crumbs a { color: var(--water) }
+.board :is(th, td) { padding-inline: .6rem; background: var(--card) }
+.board :is(th, td):first-child { padding-left: 1rem }
+.board :is(th, td):last-child { padding-right: 1rem }
+.totals { display: flex; gap: 2rem; white-space: nowrap }
+.totals > div { padding: 0; border: 0 }
+.swimmer small { color: var(--muted-foreground); font-weight: 400 }
 .time-fields { display: grid; grid-template-columns: repeat(auto-fit, minmax(6rem, 1fr)); gap: .75rem }
 .time-fields input, .time-field { font-family: var(--font-digits); color: var(--amber) }
 
@@ -104,3 +112,27 @@ fieldset[name=code] { display: contents }
 .notice { --tone: var(--amber); display: grid; gap: .5rem; justify-items: start; margin: 0; padding: .75rem 1rem; border: 1px solid color-mix(in srgb, var(--tone) 55%, transparent); border-radius: var(--radius); background: color-mix(in srgb, var(--tone) 9%, var(--card)) }
 .notice > * { margin: 0 }
 .problem { --tone: var(--red) }
+
+/* A swimmer's story */
+.scoreboard { display: grid; grid-template-columns: 1.3fr 1.7fr repeat(4, 1fr); margin: 0 }
+.scoreboard > div { display: grid; gap: .35rem; align-content: start; padding: 1.1rem 1.25rem }
+.scoreboard > div + div { border-left: 1px solid var(--border) }
+.scoreboard dd { margin: 0; font-size: 1.25rem; line-height: 1.1 }
+.scoreboard .place, .scoreboard .official { font-size: 2.6rem }
+.impact { display: flex; flex-wrap: wrap; align-items: baseline; gap: .2rem .75rem; padding: .45rem .75rem; border: 1px solid color-mix(in srgb, var(--tone) 45%, transparent); border-radius: var(--radius); background: color-mix(in srgb, var(--tone) 9%, var(--card)) }
+.impact b { color: var(--tone); font-size: 1.05rem }
+.place-chart { margin: 0 }
+.plot { position: relative; height: 9rem; margin: 2.25rem 0 2rem }
+.plot ol { display: flex; height: 100%; margin: 0; padding: 0; list-style: none }
+.plot li { position: relative; flex: 1; margin: 0; text-align: center }
+.step { position: absolute; inset-inline: 2px; translate: 0 -100%; border-bottom: 3px solid var(--tone); color: var(--tone); text-shadow: 0 0 .7em var(--tone) }
+.plot small { position: absolute; inset-inline: 0; top: calc(100% + .6rem); color: var(--muted-foreground); font-size: .68rem; white-space: nowrap }
+.cut-line { position: absolute; inset-inline: 0; border-top: 1px dashed #3ee0f7aa; color: var(--water); font-size: .7rem }
+@media (max-width: 62rem) {
+  .scoreboard { grid-template-columns: repeat(4, 1fr) }
+  .scoreboard > div, .scoreboard > div + div { padding: .75rem .6rem; border: 0 }
+  .scoreboard .headline-figure { grid-column: span 2 }
+  .scoreboard dd { font-size: 1rem }
+  .scoreboard .place, .scoreboard .official { font-size: 2.1rem }
+  .scoreboard dt { letter-spacing: .03em }
+}

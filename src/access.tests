@@ -39,7 +39,7 @@ const for_visitors =
 
 const for_coaches = """
   {for_visitors} /_calls/account/me /_calls/account/change_password /_calls/meets/*
-  /_calls/events/*
+  /_calls/events/* /_calls/story/*
   """
 
 fn set_up_users(name: Str) -> Customer {

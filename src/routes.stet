@@ -10,6 +10,7 @@ import ./reset
 import ./rulings
 import ./setup
 import ./state { database }
+import ./story
 import ./timing
 
 // To keep one user from filling the server, add `calls_per_tenant` (`stet doc OVERLOAD`).
@@ -28,6 +29,7 @@ pub fn add(edit router: backend.Router) {
   reset.add_routes(edit router)
   rulings.add_routes(edit router)
   setup.add_routes(edit router)
+  story.add_routes(edit router)
   timing.add_routes(edit router)
   backend.add_sign_out(edit router, database)
   router.background(() => account_mail.send_codes(database))

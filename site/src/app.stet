@@ -9,6 +9,7 @@ import ./meet_screen
 import ./meets_screen
 import ./people_screen
 import ./reset_screens
+import ./swimmer_screen
 import ./sign_in { SignInForm }
 
 // The page's settings, which an ordinary app leaves as they are.

@@ -3,22 +3,25 @@ import icons { Icon }
 import locale
 import widgets/relative_time { RelativeTime }
 import ../../src/history { Consequences, Crossing, EntryKind, Move, ShownEntry, Signer }
+import ./figures { swim_address }
 
-pub view EntryList(entries: [ShownEntry]) {
+pub view EntryList(event_id: Int, entries: [ShownEntry]) {
   if entries.is_empty() { <p class="empty">"Nothing has been recorded yet."</p> }
   <ol class="timeline">
-    for entry in entries { <EntryCard entry={entry}/> }
+    for entry in entries { <EntryCard event_id={event_id} entry={entry}/> }
   </ol>
 }
 
-view EntryCard(entry: ShownEntry) {
+// `children` go under the headline.
+pub view EntryCard(event_id: Int, entry: ShownEntry, children: view()) {
   <li class="entry entry-{entry.kind.name}">
     <span class="entry-mark"><KindIcon kind={entry.kind}/></span>
     <div class="entry-body">
       <h3>{entry.headline} <span class="entry-number">" #{entry.number}"</span></h3>
+      children()
       if not entry.detail.is_empty() { <p class="entry-detail">{entry.detail}</p> }
       if entry.reason is some(reason) { <p class="reason">{reason}</p> }
-      <ConsequenceList consequences={entry.consequences}/>
+      <ConsequenceList event_id={event_id} consequences={entry.consequences}/>
       if entry.answer is some(answer) { <span class="badge answer">{answer}</span> }
       <Signed signer={entry.signer}/>
     </div>
@@ -34,12 +37,13 @@ view KindIcon(kind: EntryKind) {
   }
 }
 
-pub view ConsequenceList(consequences: Consequences) {
+// With an `event_id`, each name is a link to that swimmer's story.
+pub view ConsequenceList(consequences: Consequences, event_id: Int? = none) {
   Consequences { moves, others_moved } = consequences
 
   if not moves.is_empty() {
     <ul class="moves">
-      for move in moves { <MoveLine move={move}/> }
+      for move in moves { <MoveLine move={move} event_id={event_id}/> }
     </ul>
   }
   if moves.all(move => move.crossing is none) { <p class="ripple">"No change to the final."</p> }
@@ -56,7 +60,7 @@ table crossing_words(crossing: Crossing) -> Str {
   :out_of_final  => "out of the final"
 }
 
-view MoveLine(move: Move) {
+view MoveLine(move: Move, event_id: Int?) {
   <li class="move move-{move.crossing?.name else "place"}">
     match move.crossing {
       some(:into_final) => <Icon name={icons.arrow_up}/>
@@ -65,17 +69,16 @@ view MoveLine(move: Move) {
       none => <Icon name={icons.arrow_right}/>
     }
     <span>
-      <b>{move.swimmer}</b>
+      if event_id is some(id) {
+        <a href={swim_address(id, move.spot)}><b>{move.swimmer}</b></a>
+      } else {
+        <b>{move.swimmer}</b>
+      }
       if move.crossing is some(crossing) { " " <em>{crossing_words(crossing)}</em> }
       " "
-      <small>"({places(move)})"</small>
+      <small>"({move.before.words_to(move.after)})"</small>
     </span>
   </li>
-}
-
-fn places(move: Move) -> Text {
-  (before, after) = (move.before.words(), move.after.words())
-  if move.before.status is :waiting or before == after { after } else { "{before} → {after}" }
 }
 
 pub view Signed(signer: Signer) {

@@ -21,7 +21,7 @@ view EventScreen(id: Int, edit tab: Tab = :standings) at "/events/{id}" in Shell
   <main class="flow">
     <header>
       <hgroup>
-        <p><a href="/meets/{@event.meet_id}">{@event.meet_name}</a></p>
+        <p class="crumbs"><a href="/meets/{@event.meet_id}">{@event.meet_name}</a></p>
         <h1>{@event.name}</h1>
       </hgroup>
       <Totals board={@board}/>
@@ -39,7 +39,7 @@ view EventScreen(id: Int, edit tab: Tab = :standings) at "/events/{id}" in Shell
       match @tab {
         :standings => <StandingsTab board={@board}/>
         :heats => <HeatsTab board={@board}/>
-        :history => <EntryList entries={@board.history}/>
+        :history => <EntryList event_id={id} entries={@board.history}/>
       }
     </tabs.Panel>
   </main>

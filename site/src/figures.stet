@@ -1,12 +1,20 @@
 // The small pieces that the board is made of.
 import icons { Icon }
+import ../../share/pool { Spot }
 import ../../share/position { Position, Status }
 import ../../share/readings { Device }
 import ../../share/times
 import ../../src/events { LaneRow }
 
-pub view Swimmer(lane: LaneRow) {
-  <span class="swimmer"><b>{lane.swimmer}</b> <small>{lane.club}</small></span>
+pub fn swim_address(event_id: Int, spot: Spot) -> Href {
+  "/events/{event_id}/heats/{spot.heat}/lanes/{spot.lane}"
+}
+
+pub view Swimmer(event_id: Int, lane: LaneRow) {
+  <span class="swimmer">
+    <a href={swim_address(event_id, lane.spot)}><b>{lane.swimmer}</b></a>
+    <small>{lane.club}</small>
+  </span>
 }
 
 pub view Reading(lane: LaneRow, device: Device) {
@@ -33,7 +41,7 @@ pub view Place(lane: LaneRow) {
   <span class="digits place">
     match lane.position.place {
       some(place) => if lane.is_tied { "={place}" } else { "{place}" }
-      none => if lane.position.status is :disqualified { "DQ" } else { "–" }
+      none => "{lane.position.short_words()}"
     }
   </span>
 }

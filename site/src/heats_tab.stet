@@ -72,7 +72,7 @@ view HeatCard(board: Board, heat: Heat, on.enter: Spot) {
       view cell(lane, field) {
         match field {
           "lane" => <span class="lane-number">{lane.spot.lane}</span>
-          "swimmer" => <Swimmer lane={lane}/>
+          "swimmer" => <Swimmer event_id={board.event.id} lane={lane}/>
           "official" => <OfficialTime position={lane.position}/>
           "actions" => <LaneButtons board={board} lane={lane} on.enter={on.enter(lane.spot)}/>
           else => if Device.from_name(field) is some(device) {

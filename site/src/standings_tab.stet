@@ -12,7 +12,7 @@ pub view StandingsTab(board: Board) {
     <Standings board={board}/>
     <aside class="stack">
       <h2 class="eyebrow">"Latest changes"</h2>
-      <EntryList entries={@rulings[..min(@rulings.size, 4)]}/>
+      <EntryList event_id={board.event.id} entries={@rulings[..min(@rulings.size, 4)]}/>
     </aside>
   </div>
 }
@@ -61,7 +61,7 @@ view Standings(board: Board) {
 view StandingsCell(board: Board, lane: LaneRow, field: Str) {
   match field {
     "place" => <Place lane={lane}/>
-    "swimmer" => <Swimmer lane={lane}/>
+    "swimmer" => <Swimmer event_id={board.event.id} lane={lane}/>
     "heat" => <span class="digits muted">"{lane.spot.heat} / {lane.spot.lane}"</span>
     "time" => <OfficialTime position={lane.position}/>
     "gap" => if lane.position.place is not none

@@ -1,0 +1,105 @@
+// One swim, and the story of how it came to stand where it does.
+import icons { Icon }
+import locale
+import ../../share/pool { Heat, LaneNumber, Spot }
+import ../../share/readings { Device }
+import ../../src/story { Chapter, Story }
+import ./entry_card { EntryCard }
+import ./figures { OfficialTime, Reading, StatusBadge }
+import ./layout { Shell }
+import ./place_chart { PlaceChart }
+import ./ruling_dialog { RulingButton }
+
+view SwimmerScreen(
+  id: Int,
+  heat: Heat,
+  lane: LaneNumber,
+) at "/events/{id}/heats/{heat}/lanes/{lane}" in Shell {
+  live story = await Server.story.of_swim(id, Spot { heat, lane })
+  live swim = @story.lane
+
+  <title>"{@swim.swimmer}, {@story.event.name}"</title>
+  <main class="flow">
+    <header>
+      <hgroup>
+        <p class="crumbs">
+          <a href="/meets/{@story.event.meet_id}">{@story.event.meet_name}</a>
+          " / "
+          <a href="/events/{id}">{@story.event.name}</a>
+        </p>
+        <h1>{@swim.swimmer}</h1>
+        <p>"{@swim.club}, {@swim.spot.words()}"</p>
+      </hgroup>
+      <div class="row actions"><Actions story={@story}/></div>
+    </header>
+    <Scoreboard story={@story}/>
+    <div class="with-aside">
+      <div class="stack">
+        <h2 class="eyebrow">"The whole story, newest first"</h2>
+        if @story.chapters.is_empty() { <p class="empty">"This lane hasn't been entered yet."</p> }
+        <ol class="timeline">
+          for chapter in @story.chapters key chapter.entry.number {
+            <ChapterCard event_id={id} chapter={chapter}/>
+          }
+        </ol>
+      </div>
+      <aside class="stack">
+        <PlaceChart chapters={@story.chapters} final_size={@story.event.final_size}/>
+      </aside>
+    </div>
+  </main>
+}
+
+view Scoreboard(story: Story) {
+  live swim = story.lane
+
+  <dl class="board scoreboard is-{@swim.position.status.name}">
+    <div class="headline-figure">
+      <dt class="eyebrow">"Place"</dt>
+      <dd class="digits place">{@swim.position.short_words()}</dd>
+      <dd><StatusBadge status={@swim.position.status}/></dd>
+    </div>
+    <div class="headline-figure">
+      <dt class="eyebrow">"Official time"</dt>
+      <dd><OfficialTime position={@swim.position}/></dd>
+    </div>
+    for device in Device.all key device {
+      <div>
+        <dt class="eyebrow">{device.title}</dt><dd><Reading lane={@swim} device={device}/></dd>
+      </div>
+    }
+  </dl>
+}
+
+view Actions(story: Story) {
+  (event_id, swim, seen) = (story.event.id, story.lane, story.latest_entry)
+
+  if story.allowed.has(:rule) and swim.readings is not none {
+    if swim.position.status is :disqualified {
+      <RulingButton event_id={event_id} ruling={:reinstate(swim.spot)} seen={seen}>
+        <Icon name={icons.rotate_ccw}/>
+        "Reinstate"
+      </RulingButton>
+    } else {
+      <RulingButton class="danger" event_id={event_id} ruling={:disqualify(swim.spot)} seen={seen}>
+        <Icon name={icons.ban}/>
+        "Disqualify"
+      </RulingButton>
+    }
+  }
+}
+
+view ChapterCard(event_id: Int, chapter: Chapter) {
+  <EntryCard event_id={event_id} entry={chapter.entry}>
+    if chapter.move is some(move) {
+      <div class="impact is-{move.after.status.name}">
+        <b class="digits">{move.before.words_to(move.after)}</b>
+        if chapter.causes.is_empty() {
+          <span>"Their own swim"</span>
+        } else {
+          <span>"Because {locale.list(chapter.causes)}"</span>
+        }
+      </div>
+    }
+  </EntryCard>
+}

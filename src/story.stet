@@ -1,0 +1,83 @@
+// One swimmer's story: every entry about their swim, and every entry about someone else's that
+// moved them.
+import calls
+import server/backend { User }
+import ../share/pool { Spot }
+import ../share/position { Position }
+import ../share/times
+import ./access { Action }
+import ./events { EventTitle, LaneRow }
+import ./history { Move, ShownEntry }
+import ./records { Effect, Entry }
+import ./sheet { Sheet }
+import ./state { State }
+
+pub data Chapter {
+  entry: ShownEntry,
+  is_own: Bool,        // whether the entry is about this swim
+  move: Move?,         // what it did to this swimmer
+  causes: List<Text>,  // who passed them or fell back, if it's about someone else's
+}
+
+pub data Story {
+  event: EventTitle,
+  lane: LaneRow,
+  chapters: List<Chapter>,  // newest first
+  latest_entry: Int,
+  allowed: List<Action>,
+}
+
+// allow(mass-assignment): a Spot only says which lane is meant.
+export query of_swim(user: User, db: State, event_id: Int, spot: Spot) -> Story {
+  results = sheet.load(db, event_id)
+  lane = events.lane_rows(db, results).first_where(row => row.spot == spot)
+    else fail calls.not_found("Nobody is in {spot.words()}.")
+  chapters = history.newest_first(db, event_id, results).filter_map(shown => {
+    chapter(results, spot, try db.history.get((event_id, shown.number)), shown)
+  })
+
+  Story {
+    event: events.title(db, event_id),
+    lane,
+    chapters,
+    latest_entry: db.latest_entry(event_id),
+    allowed: access.allowed(user),
+  }
+}
+
+// Returns none if the entry has nothing to do with this swimmer.
+fn chapter(results: Sheet, spot: Spot, entry: Entry, shown: ShownEntry) -> Chapter? {
+  is_own = entry.lanes.has(spot)
+  effect = entry.effects.first_where(it => it.spot == spot)
+  if effect is none and not is_own { return none }
+
+  var causes = List<Text>()
+  if not is_own and effect is some(mine) {
+    causes = entry.effects.filter_map(theirs => cause(results, mine, theirs))
+  }
+
+  Chapter { entry: shown, is_own, move: effect.map(it => history.move_of(results, it)), causes }
+}
+
+type Relation = ahead | level | behind
+
+// Someone who has no place counts as behind.
+fn relation(theirs: Position, mine: Position) -> Relation {
+  (their_place, my_place) = (theirs.place else return :behind, mine.place else return :ahead)
+  if their_place == my_place { return :level }
+  if their_place < my_place { :ahead } else { :behind }
+}
+
+fn cause(results: Sheet, mine: Effect, theirs: Effect) -> Text? {
+  now = relation(theirs.after, mine.after)
+  if now == relation(theirs.before, mine.before) { return none }
+
+  name = results.name_in(theirs.spot)
+  if theirs.after.place is none { return "{name} left the standings" }
+  time = times.show_or_none(theirs.after.time)
+  match now {
+    :ahead => "{name} went ahead with {time}"
+    :level => "{name} is now level, with {time}"
+    :behind => "{name} dropped behind with {time}"
+  }
+}

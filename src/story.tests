@@ -1,0 +1,75 @@
+import test_tabs { css }
+import server/scenarios
+import ./desk { bea, eve, open_desk }
+import ./main { play }
+import ./people { invited }
+
+with scenarios, test_tabs
+
+test "a coach opens a swimmer, and finds the other swims that moved her" {
+  play(() => {
+    desk = open_desk().after_heats()
+    desk.rule(:disqualify(eve))  // This is behind Ada, so it isn't part of her story.
+    desk.rule(:disqualify(bea))
+    desk.rule(:reinstate(bea))
+
+    tab = invited("Cy").0.open_tab("/events/1")
+    tab.click(css(".standings a", text: "Ada"))
+    expect tab.texts(css(".scoreboard dd"))
+      == ["3rd", "Outside the final", "1:01.00", "1:01.00", "–", "–", "–"]
+    expect tab.texts(css(".entry h3")) == [
+      "Bea reinstated #10",
+      "Bea disqualified #9",
+      "Heat 2 made official #7",
+      "Heat 1 made official #4",
+      "Readings entered for Ada #1",
+    ]
+    expect tab.texts(css(".impact b")) == ["2nd → 3rd", "3rd → 2nd", "2nd → 3rd", "2nd"]
+    expect tab.texts(css(".impact span")) == [
+      "Because Bea went ahead with 1:00.00",
+      "Because Bea left the standings",
+      "Because Dot went ahead with 1:00.50",
+      "Their own swim",
+    ]
+    expect tab.count(css(".actions button")) == 0
+  })
+}
+
+test "the chart draws places in the final above the cut, and the rest below it" {
+  play(() => {
+    desk = open_desk().after_heats()
+    desk.rule(:disqualify(bea))
+    tab = desk.referee.open_tab("/events/1/heats/1/lanes/3")
+    expect tab.texts(css(".step")) == ["2nd", "3rd", "2nd"]
+    cut = tab.bounding_box(css(".cut-line")).y
+    expect tab.bounding_boxes(css(".step")).map(box => box.y + box.height < cut)
+      == [true, false, true]
+  })
+}
+
+test "the referee disqualifies and reinstates from a swimmer's screen" {
+  play(() => {
+    tab = open_desk().after_heats().referee.open_tab("/events/1/heats/1/lanes/4")
+    tab.click("Disqualify")
+    expect tab.texts(css(".forecast .move"))
+      == ["Ada into the final (3rd → 2nd)", "Bea out of the final (1st → disqualified)"]
+    tab.type("Reason", "False start")
+    tab.click("Sign")
+    expect tab.texts(css(".scoreboard .place")) == ["DQ"]
+
+    tab.click("Reinstate")
+    tab.type("Reason", "Wrong lane")
+    tab.click("Sign")
+    expect tab.texts(css(".step")) == ["1st", "DQ", "1st"]
+    expect tab.texts(css(".answer")) == ["Reversed by #9"]
+  })
+}
+
+test "a lane that hasn't been swum has no story yet, and an empty one says so" {
+  play(() => {
+    tab = open_desk().referee.open_tab("/events/1/heats/1/lanes/4")
+    expect tab.is_visible("This lane hasn't been entered yet.") and not tab.is_visible("Disqualify")
+    tab.visit("/events/1/heats/1/lanes/9")
+    expect tab.is_visible("Nobody is in heat 1, lane 9.")
+  })
+}
