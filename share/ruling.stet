@@ -2,7 +2,13 @@
 import json { Json }
 import ./pool { Heat, Spot }
 
-pub type Ruling = confirm_heat(Heat) | disqualify(Spot) | reinstate(Spot)
+pub type Ruling =
+  | confirm_heat(Heat)
+  | disqualify(Spot)
+  | reinstate(Spot)
+  | approve(Spot)
+  | reject(Spot)
+  | reverse_correction(Spot)
 
 pub Ruling is Json
 
@@ -10,6 +16,10 @@ pub Ruling is Json
 pub fn Ruling.depends_on(self, spot: Spot) -> Bool {
   match self {
     :confirm_heat(heat) => spot.heat == heat
-    :disqualify(lane) | :reinstate(lane) => spot == lane
+    :disqualify(lane)
+      | :reinstate(lane)
+      | :approve(lane)
+      | :reject(lane)
+      | :reverse_correction(lane) => spot == lane
   }
 }

@@ -76,6 +76,7 @@ fieldset[name=code] { display: contents }
 .signed { color: var(--muted-foreground); font-size: .82rem }
 .entry-heat { --tone: var(--water) }
 .entry-disqualification { --tone: var(--red) }
+.entry-proposal, .entry-correction, .entry-reversal { --tone: var(--amber) }
 .entry-reinstatement { --tone: var(--green) }
 .reason { padding-left: .6rem; border-left: 2px solid var(--tone, var(--border)) }
 .moves { display: grid; gap: .25rem; margin: 0; padding: 0; list-style: none; font-size: .9rem }
@@ -111,6 +112,11 @@ fieldset[name=code] { display: contents }
 .forecast { display: grid; gap: .5rem; padding: .75rem 1rem; border: 1px solid var(--border); border-radius: var(--radius); background: var(--background) }
 .notice { --tone: var(--amber); display: grid; gap: .5rem; justify-items: start; margin: 0; padding: .75rem 1rem; border: 1px solid color-mix(in srgb, var(--tone) 55%, transparent); border-radius: var(--radius); background: color-mix(in srgb, var(--tone) 9%, var(--card)) }
 .notice > * { margin: 0 }
+.call { display: flex; flex-wrap: wrap; align-items: center; gap: .75rem }
+.call > svg { flex: none; font-size: 1.25rem; color: var(--tone) }
+.call > div:first-of-type { flex: 1 1 14rem; display: grid; gap: .15rem }
+.call p { margin: 0 }
+.call .entry-detail, .forecast .entry-detail { margin: 0; color: var(--amber); font-size: 1rem; white-space: nowrap }
 .problem { --tone: var(--red) }
 
 /* A swimmer's story */

@@ -7,7 +7,7 @@ import ./desk { ada }
 import ./main { play }
 import ./people { invited }
 import ./setup { meet_day }
-import ./timing { TypedReadings }
+import ./timing { TypedCorrection, TypedReadings }
 import ./rulings
 
 // Everyone who is signed in shares one register, so this tests the roles. It finds each export by
@@ -65,4 +65,5 @@ fn hold_a_meet(referee: TestClient, name: Str) {
   typed = TypedReadings { pad: "60.00", watch_1: "60.01", watch_2: "60.02", watch_3: "60.03" }
   referee.send(Server.timing.enter(event, ada, Seen.of("Ada"), typed))
   referee.send(Server.rulings.sign(event, :confirm_heat(1), 1, "Checked"))
+  referee.send(Server.timing.propose(event, ada, TypedCorrection { time: "59.00", reason: "Soft" }))
 }

@@ -8,7 +8,7 @@ import ./account { signed_in }
 import ./events { Board }
 import ./people { invited }
 import ./setup { meet_day }
-import ./timing { TypedReadings }
+import ./timing { TypedCorrection, TypedReadings }
 import ./rulings
 
 // Five swimmers, for two places in the final.
@@ -51,6 +51,15 @@ pub fn Desk.touch(self, times: [(Spot, TypedTime)]) {
 // Rules from a screen that's up to date.
 pub fn Desk.rule(self, ruling: Ruling) {
   @referee.send(Server.rulings.sign(event, ruling, @board().latest_entry, "As seen from the deck"))
+}
+
+pub fn Desk.propose(self, spot: Spot, time: TypedTime) {
+  @operator.send(Server.timing.propose(event, spot, TypedCorrection { time, reason: "Soft touch" }))
+}
+
+pub fn Desk.correct(self, spot: Spot, time: TypedTime) {
+  @propose(spot, time)
+  @rule(:approve(spot))
 }
 
 // Swims and confirms both heats, in seven entries. The order is Bea, Dot, Ada, Cleo and Eve.

@@ -17,6 +17,8 @@ pub data LaneRow {
   readings: Readings?,
   position: Position,
   is_tied: Bool,
+  is_corrected: Bool,
+  proposal: Int?,  // the number of the entry, if a correction is waiting
 }
 
 pub LaneRow is fields.Fields
@@ -85,5 +87,7 @@ fn lane_row(db: State, lane: Lane, position: Position, all: [Position]) -> LaneR
     readings: lane.readings,
     position,
     is_tied: position.place is not none and all.count(it => it.place == position.place) > 1,
+    is_corrected: lane.result is some(official) and not official.corrections.is_empty(),
+    proposal: lane.proposal?.entry,
   }
 }

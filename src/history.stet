@@ -5,11 +5,19 @@ import ../share/readings { Device, Readings }
 import ../share/roles { Role }
 import ../share/ruling { Ruling }
 import ../share/times
-import ./records { Deed, Effect, Entry, Signature }
+import ./records { Deed, Effect, Entry, Retiming, Signature }
 import ./sheet { Sheet }
 import ./state { State }
 
-pub type EntryKind = readings | heat | disqualification | reinstatement
+pub type EntryKind =
+  | readings
+  | heat
+  | disqualification
+  | reinstatement
+  | proposal
+  | correction
+  | rejection
+  | reversal
 
 pub data Signer { name: Text, role: Role, at: Moment }
 
@@ -44,7 +52,7 @@ pub fn newest_first(db: State, event_id: Int, sheet: Sheet) -> List<ShownEntry> 
   for row in db.history.all().under(event_id).reversed() {
     (number, entry) = (row.key().1, row.value())
     if entry.deed is :ruled(decision) and decision.answers is some(earlier) {
-      answers[earlier] = "Reversed by #{number}"
+      answers[earlier] = "{verdict(decision.ruling)} by #{number}"
     }
 
     shown.push(ShownEntry {
@@ -98,10 +106,14 @@ table crossing(before: Status, after: Status) -> Crossing? {
 fn kind(deed: Deed) -> EntryKind {
   match deed {
     :entered(_, _) => :readings
+    :proposed(_, _, _) => :proposal
     :ruled(decision) => match decision.ruling {
       :confirm_heat(_) => :heat
       :disqualify(_) => :disqualification
       :reinstate(_) => :reinstatement
+      :approve(_) => :correction
+      :reject(_) => :rejection
+      :reverse_correction(_) => :reversal
     }
   }
 }
@@ -109,6 +121,7 @@ fn kind(deed: Deed) -> EntryKind {
 pub fn headline(sheet: Sheet, deed: Deed) -> Text {
   match deed {
     :entered(spot, _) => "Readings entered for {sheet.name_in(spot)}"
+    :proposed(spot, _, _) => "Correction proposed for {sheet.name_in(spot)}"
     :ruled(decision) => ruling_headline(sheet, decision.ruling)
   }
 }
@@ -118,13 +131,32 @@ fn ruling_headline(sheet: Sheet, ruling: Ruling) -> Text {
     :confirm_heat(heat) => "Heat {heat} made official"
     :disqualify(spot) => "{sheet.name_in(spot)} disqualified"
     :reinstate(spot) => "{sheet.name_in(spot)} reinstated"
+    :approve(spot) => "Correction approved for {sheet.name_in(spot)}"
+    :reject(spot) => "Correction rejected for {sheet.name_in(spot)}"
+    :reverse_correction(spot) => "Correction reversed for {sheet.name_in(spot)}"
   }
 }
 
 fn detail(deed: Deed) -> Text {
   match deed {
     :entered(_, readings) => readings_words(readings)
-    :ruled(_) => ""
+    :proposed(_, retiming, _) => retiming_words(retiming)
+    :ruled(decision) => retiming_words(decision.retiming)
+  }
+}
+
+pub fn retiming_words(retiming: Retiming?) -> Text {
+  Retiming { from, to } = retiming else return ""
+  if from == to { return "Stays at {times.show_or_none(to)}" }
+  "{times.show_or_none(from)} → {times.show_or_none(to)}"
+}
+
+// What a ruling does to the entry that it answers.
+fn verdict(ruling: Ruling) -> Str {
+  match ruling {
+    :approve(_) => "Approved"
+    :reject(_) => "Rejected"
+    else => "Reversed"
   }
 }
 

@@ -2,12 +2,12 @@
 import calls
 import ../share/pool { Spot }
 import ../share/ruling { Ruling }
-import ./records { Effect, Result }
+import ./records { Correction, Effect, Result, Retiming }
 import ./sheet { Lane, Sheet }
 
 // `lanes` are those that the ruling is about, as it leaves them. `answers` is the number of the
 // entry that it decides or reverses.
-pub data Outcome { lanes: List<Lane>, answers: Int? = none }
+pub data Outcome { lanes: List<Lane>, answers: Int? = none, retiming: Retiming? = none }
 
 // `number` is the one that the ruling's own entry will have.
 pub fn of(sheet: Sheet, ruling: Ruling, number: Int) -> Outcome {
@@ -15,6 +15,9 @@ pub fn of(sheet: Sheet, ruling: Ruling, number: Int) -> Outcome {
     :confirm_heat(heat) => confirm_heat(sheet, heat)
     :disqualify(spot) => disqualify(sheet.lane(spot), number)
     :reinstate(spot) => reinstate(sheet.lane(spot))
+    :approve(spot) => approve(sheet.lane(spot), number)
+    :reject(spot) => reject(sheet.lane(spot))
+    :reverse_correction(spot) => reverse_correction(sheet.lane(spot))
   }
 }
 
@@ -40,6 +43,10 @@ fn confirm_heat(sheet: Sheet, heat: Int) -> Outcome {
     fail calls.invalid("Heat {heat} has no lanes left to confirm.")
   }
 
+  if waiting.first_where(lane => lane.proposal is not none) is some(disputed) {
+    fail calls.invalid("Decide the correction for {disputed.swimmer} first.")
+  }
+
   Outcome { lanes: waiting.map(lane => with_result(lane, lane.result_so_far())) }
 }
 
@@ -58,6 +65,32 @@ fn reinstate(lane: Lane) -> Outcome {
   answers =
     result.disqualification.take() else fail calls.invalid("{lane.swimmer} isn't disqualified.")
   Outcome { lanes: [with_result(lane, result)], answers }
+}
+
+fn approve(lane: Lane, number: Int) -> Outcome {
+  proposal = open_proposal(lane)
+  var result = lane.result_so_far()
+  retiming = Retiming { from: result.time(), to: proposal.time }
+  result.corrections.push(Correction { entry: number, time: proposal.time })
+  Outcome { lanes: [Lane { ..lane, proposal: none, result }], answers: proposal.entry, retiming }
+}
+
+fn reject(lane: Lane) -> Outcome {
+  (proposal, time) = (open_proposal(lane), lane.result_so_far().time())
+  retiming = Retiming { from: time, to: time }
+  Outcome { lanes: [Lane { ..lane, proposal: none }], answers: proposal.entry, retiming }
+}
+
+fn open_proposal(lane: Lane) -> Correction {
+  lane.proposal else fail calls.invalid("No correction is waiting for {lane.swimmer}.")
+}
+
+fn reverse_correction(lane: Lane) -> Outcome {
+  var result = lane.result_so_far()
+  undone = result.corrections.pop()
+    else fail calls.invalid("{lane.swimmer}'s time has no correction to reverse.")
+  retiming = Retiming { from: undone.time, to: result.time() }
+  Outcome { lanes: [with_result(lane, result)], answers: undone.entry, retiming }
 }
 
 fn with_result(lane: Lane, take result: Result) -> Lane { Lane { ..lane, result } }

@@ -19,18 +19,23 @@ pub data Signature { user_id: Text, name: Name, role: Role, at: Moment }
 
 pub type Deed =
   | entered(spot: Spot, readings: Readings)  // just the readings that this entry added
+  | proposed(spot: Spot, retiming: Retiming, reason: Reason)
   | ruled(Decision)
+
+pub data Retiming { from: Time?, to: Time? }
 
 pub data Decision {
   ruling: Ruling,
   reason: Reason,
   seen: Int,      // the newest entry that the referee's screen had
   answers: Int?,  // the entry that this one decides or reverses
+  retiming: Retiming? = none,
 }
 
 pub fn Deed.reason(self) -> Text? {
   match self {
     :entered(_, _) => none
+    :proposed(_, _, reason) => reason
     :ruled(decision) => decision.reason
   }
 }

@@ -6,10 +6,10 @@ import ../share/pool { Spot }
 import ../share/readings { Device, Readings }
 import ../share/roles
 import ../share/ruling { Ruling }
-import ../share/times
+import ../share/times { Time }
 import ../share/words { Reason }
 import ./outcome
-import ./records { Decision, Entry, Signature }
+import ./records { Correction, Decision, Entry, Retiming, Signature }
 import ./sheet
 import ./state { State }
 
@@ -41,6 +41,32 @@ fn check_adds_to(saved: Readings, added: Readings, swimmer: Str) {
   }
 }
 
+pub fn propose(
+  edit db: State,
+  signature: Signature,
+  event_id: Int,
+  spot: Spot,
+  time: Time?,
+  reason: Reason,
+) {
+  lane = sheet.load(db, event_id).lane(spot)
+  retiming = Retiming { from: lane.result_so_far().time(), to: time }
+  if lane.proposal is not none {
+    fail calls.invalid("A correction for {lane.swimmer} is already waiting for the referee.")
+  }
+
+  if retiming.from == retiming.to {
+    fail calls.invalid("{lane.swimmer}'s time is already {times.show_or_none(time)}.")
+  }
+
+  db.proposals.insert((event_id, spot), Correction { entry: db.latest_entry(event_id) + 1, time })
+  append(edit db, event_id, Entry {
+    deed: :proposed(spot, retiming, reason),
+    lanes: [spot],
+    signature,
+  })
+}
+
 // `seen` is the number of the newest entry that the referee's screen had.
 pub fn rule(
   edit db: State,
@@ -59,9 +85,10 @@ pub fn rule(
   ruled = outcome.of(before, ruling, latest + 1)
   for lane in ruled.lanes {
     if lane.result is some(official) { db.results.put((event_id, lane.spot), official) }
+    if lane.proposal is none { db.proposals.remove((event_id, lane.spot)) }
   }
 
-  decision = Decision { ruling, reason, seen, answers: ruled.answers }
+  decision = Decision { ruling, reason, seen, answers: ruled.answers, retiming: ruled.retiming }
   effects = ruled.effects(before)
   append(edit db, event_id, Entry {
     deed: :ruled(decision),

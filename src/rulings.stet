@@ -28,6 +28,7 @@ pub data Preview {
   missed: List<Text>,  // what the referee has to read first, if their screen is out of date
   latest_entry: Int,
   problem: Text? = none,  // why the ruling can't be made as things stand
+  detail: Text = "",
   consequences: Consequences = Consequences { moves: [], others_moved: 0 },
 }
 
@@ -47,6 +48,7 @@ export query preview(user: User, db: State, event_id: Int, ruling: Ruling, seen:
 
   Preview {
     ..asked,
+    detail: history.retiming_words(ruled.retiming),
     consequences: history.consequences(before, ruled.spots(), ruled.effects(before)),
   }
 }
@@ -56,5 +58,8 @@ fn question(before: Sheet, ruling: Ruling) -> Text {
     :confirm_heat(heat) => "Make heat {heat} official?"
     :disqualify(spot) => "Disqualify {before.lane(spot).swimmer}?"
     :reinstate(spot) => "Reinstate {before.lane(spot).swimmer}?"
+    :approve(spot) => "Approve the correction for {before.lane(spot).swimmer}?"
+    :reject(spot) => "Reject the correction for {before.lane(spot).swimmer}?"
+    :reverse_correction(spot) => "Reverse the correction for {before.lane(spot).swimmer}?"
   }
 }

@@ -3,11 +3,18 @@ import calls
 import ../share/pool { FinalSize, Spot }
 import ../share/position { Position }
 import ../share/readings { Readings }
-import ./records { Result }
+import ./records { Correction, Result }
 import ./standings
 import ./state { State }
 
-pub data Lane { spot: Spot, swimmer: Text, club_id: Text, readings: Readings?, result: Result? }
+pub data Lane {
+  spot: Spot,
+  swimmer: Text,
+  club_id: Text,
+  readings: Readings?,
+  proposal: Correction?,
+  result: Result?,
+}
 
 // The lanes are in order of heat and lane.
 pub data Sheet { final_size: FinalSize, lanes: List<Lane> }
@@ -20,6 +27,7 @@ pub fn load(db: State, event_id: Int) -> Sheet {
       swimmer: swim.swimmer,
       club_id: swim.club_id,
       readings: db.readings.get(key),
+      proposal: db.proposals.get(key),
       result: db.results.get(key),
     }
   })

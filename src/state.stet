@@ -8,7 +8,7 @@ import ../share/readings { Readings }
 import ../share/roles { Role }
 import ../share/words { Name }
 import ./audit
-import ./records { Entry, Event, Meet, Result, Swim }
+import ./records { Correction, Entry, Event, Meet, Result, Swim }
 
 pub type State {
   // By user id. These are shown to others, and email addresses aren't.
@@ -18,6 +18,7 @@ pub type State {
   pub clubs: store.Table<Text, Name> = store.Table(),  // by the name's `unicode.name_key`
   pub swims: store.Table<(Int, Spot), Swim> = store.Table(),  // by event and spot
   pub readings: store.Table<(Int, Spot), Readings> = store.Table(),
+  pub proposals: store.Table<(Int, Spot), Correction> = store.Table(),  // those still open
   pub results: store.Table<(Int, Spot), Result> = store.Table(),
   pub history: store.Table<(Int, Int), Entry> = store.Table(),  // by event, and numbered from 1
 }
@@ -68,7 +69,7 @@ pub State is saved_state.Stored {
   // This runs after every change, whichever mutation made it. If a rule is broken, nothing is
   // saved. state.tests breaks each of them on purpose.
   fn rules(before: State, after: State, edit tx: saved_state.Tx) {
-    State { names, meets, events, clubs, swims, readings, results, history } = after
+    State { names, meets, events, clubs, swims, readings, proposals, results, history } = after
     is_referee = tx.role >= Role.referee.rank
 
     only_own_name = names.all_changes(before.names, (member_id, _, _) => member_id == tx.user_id)
@@ -94,6 +95,7 @@ pub State is saved_state.Stored {
 
     is_official = tx.role >= Role.operator.rank
     officials_keep_time = readings.all_changes(before.readings, (_, _, _) => is_official)
+      and proposals.all_changes(before.proposals, (_, _, _) => is_official)
       and history.all_changes(before.history, (_, _, _) => is_official)
     kept_officials = tx.keeps_rule("only officials write in the register", officials_keep_time)
     proved require kept_officials

@@ -4,6 +4,7 @@ import server/backend { Tx }
 import ../share/pool { Spot }
 import ../share/readings { Readings }
 import ../share/times { Time, TypedTime }
+import ../share/words { Reason }
 import ./access
 import ./register
 import ./state { State }
@@ -39,6 +40,22 @@ export mutation enter(
 
   check_time_or_tick(readings.time(), typed.is_no_time)
   register.enter(edit db, register.sign(db, tx), event_id, spot, readings)
+}
+
+pub data TypedCorrection { time: TypedTime?, is_no_time: Bool = false, reason: Reason }
+
+// allow(mass-assignment): a Spot only says which lane is meant.
+export mutation propose(
+  edit db: State,
+  edit tx: Tx,
+  event_id: Int,
+  spot: Spot,
+  typed: TypedCorrection,
+) {
+  access.permit(tx.role, :keep_time)
+  time = time_in(typed.time)
+  check_time_or_tick(time, typed.is_no_time)
+  register.propose(edit db, register.sign(db, tx), event_id, spot, time, typed.reason)
 }
 
 fn time_in(field: TypedTime?) -> Time? { times.of_typed(try field) }

@@ -34,6 +34,10 @@ view KindIcon(kind: EntryKind) {
     :heat => <Icon name={icons.flag}/>
     :disqualification => <Icon name={icons.ban}/>
     :reinstatement => <Icon name={icons.rotate_ccw}/>
+    :proposal => <Icon name={icons.pencil}/>
+    :correction => <Icon name={icons.check}/>
+    :rejection => <Icon name={icons.x}/>
+    :reversal => <Icon name={icons.undo_2}/>
   }
 }
 

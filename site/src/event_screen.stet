@@ -5,6 +5,7 @@ import ../../src/events { Board }
 import ./entry_card { EntryList }
 import ./heats_tab { HeatsTab }
 import ./layout { Shell }
+import ./proposal_card { ProposalCard }
 import ./standings_tab { StandingsTab }
 
 table Tab   | title: Str {
@@ -26,6 +27,7 @@ view EventScreen(id: Int, edit tab: Tab = :standings) at "/events/{id}" in Shell
       </hgroup>
       <Totals board={@board}/>
     </header>
+    <OpenProposals board={@board}/>
     <tabs.Tabs
       id="board"
       aria-label="Board"
@@ -59,4 +61,17 @@ view Totals(board: Board) {
       </dd>
     </div>
   </dl>
+}
+
+view OpenProposals(board: Board) {
+  for lane in board.lanes {
+    entry = board.history.first_where(it => lane.proposal == it.number) else continue
+    <ProposalCard
+      event_id={board.event.id}
+      lane={lane}
+      entry={entry}
+      may_rule={board.allowed.has(:rule)}
+      seen={board.latest_entry}
+    />
+  }
 }

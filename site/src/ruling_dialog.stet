@@ -1,12 +1,11 @@
 // Where the referee signs every kind of ruling, after seeing what it would do to the final.
 import icons { Icon }
-import text_search
-import widgets/combobox { Combobox }
 import widgets/dialog { AlertDialog }
 import widgets/toasts
 import ../../share/ruling { Ruling }
 import ../../src/rulings { Preview }
 import ./entry_card { ConsequenceList }
+import ./reason_field { ReasonField }
 
 // `seen` is the newest history entry that the referee has been shown. It doesn't follow the board,
 // since a change that slips in behind the dialog hasn't been read.
@@ -68,29 +67,10 @@ view Forecast(preview: Preview, on.catch_up) {
   } else {
     <div class="forecast">
       <h3 class="eyebrow">"If you sign"</h3>
+      if not preview.detail.is_empty() { <p class="entry-detail">{preview.detail}</p> }
       <ConsequenceList consequences={preview.consequences}/>
     </div>
   }
-}
-
-view ReasonField(suggestions: List<Text>) {
-  var reason = ""
-
-  <div class="field">
-    <label for="reason">"Reason"</label>
-    <Combobox
-      id="reason"
-      name="reason"
-      text={@reason}
-      options={suggestions.filter(it => text_search.contains(it, @reason) and it != @reason)}
-      on.input={@reason = value}
-      on.pick={@reason = value}
-      autofocus
-    >
-      view row(suggestion) { {suggestion} }
-    </Combobox>
-    <small class="muted">"Every coach can read this, and it stays in the history for good."</small>
-  </div>
 }
 
 fn usual_reasons(ruling: Ruling) -> List<Text> {
@@ -104,5 +84,8 @@ fn usual_reasons(ruling: Ruling) -> List<Text> {
       "Illegal kick",
     ]
     :reinstate(_) => ["Protest upheld", "The judge's slip named the wrong lane"]
+    :approve(_) => ["The watches and the order of finish agree", "The slip shows a typing mistake"]
+    :reject(_) => ["The touchpad agrees with the order of finish"]
+    :reverse_correction(_) => ["Approved in error"]
   }
 }

@@ -8,7 +8,9 @@ import ./entry_card { EntryCard }
 import ./figures { OfficialTime, Reading, StatusBadge }
 import ./layout { Shell }
 import ./place_chart { PlaceChart }
+import ./proposal_card { ProposalCard }
 import ./ruling_dialog { RulingButton }
+import ./timing_forms { CorrectionDialog }
 
 view SwimmerScreen(
   id: Int,
@@ -33,6 +35,15 @@ view SwimmerScreen(
       <div class="row actions"><Actions story={@story}/></div>
     </header>
     <Scoreboard story={@story}/>
+    if @story.chapters.first_where(it => @swim.proposal == it.entry.number) is some(proposed) {
+      <ProposalCard
+        event_id={id}
+        lane={@swim}
+        entry={proposed.entry}
+        may_rule={@story.allowed.has(:rule)}
+        seen={@story.latest_entry}
+      />
+    }
     <div class="with-aside">
       <div class="stack">
         <h2 class="eyebrow">"The whole story, newest first"</h2>
@@ -62,6 +73,7 @@ view Scoreboard(story: Story) {
     <div class="headline-figure">
       <dt class="eyebrow">"Official time"</dt>
       <dd><OfficialTime position={@swim.position}/></dd>
+      if @swim.is_corrected { <dd><span class="lamp is-pending">"Corrected"</span></dd> }
     </div>
     for device in Device.all key device {
       <div>
@@ -72,8 +84,24 @@ view Scoreboard(story: Story) {
 }
 
 view Actions(story: Story) {
+  var is_proposing = false
+
   (event_id, swim, seen) = (story.event.id, story.lane, story.latest_entry)
 
+  if story.allowed.has(:keep_time) and swim.readings is not none and swim.proposal is none {
+    <button on.click={@is_proposing = true}>
+      <Icon name={icons.pencil}/>"Propose a correction"
+    </button>
+  }
+  if @is_proposing {
+    <CorrectionDialog event_id={event_id} lane={swim} on.close={@is_proposing = false}/>
+  }
+  if story.allowed.has(:rule) and swim.is_corrected {
+    <RulingButton event_id={event_id} ruling={:reverse_correction(swim.spot)} seen={seen}>
+      <Icon name={icons.undo_2}/>
+      "Reverse the correction"
+    </RulingButton>
+  }
   if story.allowed.has(:rule) and swim.readings is not none {
     if swim.position.status is :disqualified {
       <RulingButton event_id={event_id} ruling={:reinstate(swim.spot)} seen={seen}>

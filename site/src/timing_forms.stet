@@ -7,6 +7,7 @@ import ../../share/times
 import ../../src/events { LaneRow }
 import ../../src/timing
 import ./layout { Field }
+import ./reason_field { ReasonField }
 
 pub view ReadingsDialog(event_id: Int, lane: LaneRow, on.save: Spot, on.close) {
   <AlertDialog aria-label="Readings" on.close={on.close()}>
@@ -54,6 +55,37 @@ view ReadingsForm(event_id: Int, lane: LaneRow, on.save: Spot, on.close) {
       <button class="primary">"Save readings"</button>
     </footer>
   </form>
+}
+
+pub view CorrectionDialog(event_id: Int, lane: LaneRow, on.close) {
+  <AlertDialog aria-label="Correction" on.close={on.close()}>
+    <form
+      on.submit={
+        await Server.timing.propose(event_id, lane.spot, form)
+        on.close()
+      }
+    >
+      <hgroup>
+        <h2>"Propose a correction for {lane.swimmer}"</h2>
+        <p>"Nothing changes unless the referee approves, and the readings stay as they are."</p>
+      </hgroup>
+      <TimeField label="Corrected time" name="time" autofocus/>
+      if lane.readings?.backup() is some(backup) {
+        <p class="muted">
+          "The watches give " <b class="digits backup">{times.show(backup)}</b> "."
+        </p>
+      }
+      <NoTimeBox/>
+      <ReasonField
+        suggestions={["Soft touch, so the touchpad fired late", "Typing mistake at the console"]}
+        has_focus={false}
+      />
+      <footer>
+        <button type="button" on.click={on.close()}>"Cancel"</button>
+        <button class="primary">"Send to the referee"</button>
+      </footer>
+    </form>
+  </AlertDialog>
 }
 
 view TimeField(label: Str, ...input) {
