@@ -9,6 +9,8 @@ pub type Ruling =
   | approve(Spot)
   | reject(Spot)
   | reverse_correction(Spot)
+  | settle_swim_off(List<Spot>)  // in order of finish
+  | reverse_swim_off(Spot)       // the one that this swimmer was in
 
 pub Ruling is Json
 
@@ -21,5 +23,6 @@ pub fn Ruling.depends_on(self, spot: Spot) -> Bool {
       | :approve(lane)
       | :reject(lane)
       | :reverse_correction(lane) => spot == lane
+    :settle_swim_off(_) | :reverse_swim_off(_) => true
   }
 }

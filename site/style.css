@@ -77,6 +77,7 @@ fieldset[name=code] { display: contents }
 .entry-heat { --tone: var(--water) }
 .entry-disqualification { --tone: var(--red) }
 .entry-proposal, .entry-correction, .entry-reversal { --tone: var(--amber) }
+.entry-swim_off { --tone: var(--violet) }
 .entry-reinstatement { --tone: var(--green) }
 .reason { padding-left: .6rem; border-left: 2px solid var(--tone, var(--border)) }
 .moves { display: grid; gap: .25rem; margin: 0; padding: 0; list-style: none; font-size: .9rem }
@@ -102,6 +103,7 @@ fieldset[name=code] { display: contents }
 .struck { color: var(--red); font-weight: 400 }
 .lamp { display: inline-flex; align-items: center; gap: .5em; color: var(--tone); font-size: .85rem; white-space: nowrap }
 .lamp::before { content: ""; width: .5em; height: .5em; border-radius: 50%; background: var(--tone); box-shadow: 0 0 .6em var(--tone) }
+.tag { margin-left: .5em; padding: 0 .45em; border: 1px solid color-mix(in srgb, var(--tone) 50%, transparent); border-radius: 1em; color: var(--tone); font-size: .7rem; font-weight: 400 }
 .above-cut td { border-bottom: 2px solid var(--water) }
 .eyebrow { margin: 0; color: var(--muted-foreground); font-size: .75rem; font-weight: 600; letter-spacing: .1em; text-transform: uppercase }
 @media (max-width: 44rem) { .standings .roomy { display: none } }
@@ -117,6 +119,8 @@ fieldset[name=code] { display: contents }
 .call > div:first-of-type { flex: 1 1 14rem; display: grid; gap: .15rem }
 .call p { margin: 0 }
 .call .entry-detail, .forecast .entry-detail { margin: 0; color: var(--amber); font-size: 1rem; white-space: nowrap }
+.swim-off { --tone: var(--violet) }
+.finish-order .digits { margin-right: .75rem }
 .problem { --tone: var(--red) }
 
 /* A swimmer's story */

@@ -18,6 +18,7 @@ pub data LaneRow {
   position: Position,
   is_tied: Bool,
   is_corrected: Bool,
+  has_swum_off: Bool,
   proposal: Int?,  // the number of the entry, if a correction is waiting
 }
 
@@ -88,6 +89,7 @@ fn lane_row(db: State, lane: Lane, position: Position, all: [Position]) -> LaneR
     position,
     is_tied: position.place is not none and all.count(it => it.place == position.place) > 1,
     is_corrected: lane.result is some(official) and not official.corrections.is_empty(),
+    has_swum_off: lane.result?.swim_off is not none,
     proposal: lane.proposal?.entry,
   }
 }

@@ -1,6 +1,6 @@
 // An event's history, put into words.
 import ../share/pool { Spot }
-import ../share/position { Position, Status }
+import ../share/position { Position, Status, ordinal }
 import ../share/readings { Device, Readings }
 import ../share/roles { Role }
 import ../share/ruling { Ruling }
@@ -17,6 +17,7 @@ pub type EntryKind =
   | proposal
   | correction
   | rejection
+  | swim_off
   | reversal
 
 pub data Signer { name: Text, role: Role, at: Moment }
@@ -59,7 +60,7 @@ pub fn newest_first(db: State, event_id: Int, sheet: Sheet) -> List<ShownEntry> 
       number,
       kind: kind(entry.deed),
       headline: headline(sheet, entry.deed),
-      detail: detail(entry.deed),
+      detail: detail(sheet, entry.deed),
       reason: entry.deed.reason(),
       signer: signer(entry.signature),
       consequences: consequences(sheet, entry.lanes, entry.effects),
@@ -113,7 +114,8 @@ fn kind(deed: Deed) -> EntryKind {
       :reinstate(_) => :reinstatement
       :approve(_) => :correction
       :reject(_) => :rejection
-      :reverse_correction(_) => :reversal
+      :settle_swim_off(_) => :swim_off
+      :reverse_correction(_) | :reverse_swim_off(_) => :reversal
     }
   }
 }
@@ -134,15 +136,22 @@ fn ruling_headline(sheet: Sheet, ruling: Ruling) -> Text {
     :approve(spot) => "Correction approved for {sheet.name_in(spot)}"
     :reject(spot) => "Correction rejected for {sheet.name_in(spot)}"
     :reverse_correction(spot) => "Correction reversed for {sheet.name_in(spot)}"
+    :settle_swim_off(order) => "Swim-off won by {sheet.name_in(order[0])}"
+    :reverse_swim_off(_) => "Swim-off reversed"
   }
 }
 
-fn detail(deed: Deed) -> Text {
+fn detail(sheet: Sheet, deed: Deed) -> Text {
   match deed {
     :entered(_, readings) => readings_words(readings)
     :proposed(_, retiming, _) => retiming_words(retiming)
+    :ruled(decision) if decision.ruling is :settle_swim_off(order) => order_words(sheet, order)
     :ruled(decision) => retiming_words(decision.retiming)
   }
+}
+
+fn order_words(sheet: Sheet, order: [Spot]) -> Text {
+  List.filled_by(order.size, i => "{ordinal(i + 1)} {sheet.name_in(order[i])}").join(" · ")
 }
 
 pub fn retiming_words(retiming: Retiming?) -> Text {

@@ -2,7 +2,7 @@
 import calls
 import ../share/pool { Spot }
 import ../share/ruling { Ruling }
-import ./records { Correction, Effect, Result, Retiming }
+import ./records { Correction, Effect, Result, Retiming, SwimOffFinish }
 import ./sheet { Lane, Sheet }
 
 // `lanes` are those that the ruling is about, as it leaves them. `answers` is the number of the
@@ -18,6 +18,8 @@ pub fn of(sheet: Sheet, ruling: Ruling, number: Int) -> Outcome {
     :approve(spot) => approve(sheet.lane(spot), number)
     :reject(spot) => reject(sheet.lane(spot))
     :reverse_correction(spot) => reverse_correction(sheet.lane(spot))
+    :settle_swim_off(order) => settle_swim_off(sheet, order, number)
+    :reverse_swim_off(spot) => reverse_swim_off(sheet, sheet.lane(spot))
   }
 }
 
@@ -91,6 +93,39 @@ fn reverse_correction(lane: Lane) -> Outcome {
     else fail calls.invalid("{lane.swimmer}'s time has no correction to reverse.")
   retiming = Retiming { from: undone.time, to: result.time() }
   Outcome { lanes: [with_result(lane, result)], answers: undone.entry, retiming }
+}
+
+fn settle_swim_off(sheet: Sheet, order: [Spot], number: Int) -> Outcome {
+  tied = sheet.tied_for_last_place()
+  if tied.is_empty() {
+    fail calls.invalid("Nobody is tied for the last place in the final.")
+  }
+
+  if sheet.lanes.any(lane => lane.result is none) {
+    fail calls.invalid("A swim-off has to wait until every lane of the event is official.")
+  }
+
+  if order.sorted() != tied.map(lane => lane.spot) {
+    names = tied.map(lane => copy lane.swimmer).join(" and ")
+    fail calls.invalid("The swim-off is between {names}, and each needs one place.")
+  }
+
+  lanes = List.filled_by(order.size, i => {
+    with_swim_off(sheet.lane(order[i]), SwimOffFinish { entry: number, finish: i + 1 })
+  })
+
+  Outcome { lanes }
+}
+
+fn reverse_swim_off(sheet: Sheet, lane: Lane) -> Outcome {
+  answers = lane.result?.swim_off?.entry
+    else fail calls.invalid("{lane.swimmer} hasn't been in a swim-off.")
+  rivals = sheet.lanes.filter(it => it.result?.swim_off?.entry == answers)
+  Outcome { lanes: rivals.map(rival => with_swim_off(rival, none)), answers }
+}
+
+fn with_swim_off(lane: Lane, swim_off: SwimOffFinish?) -> Lane {
+  with_result(lane, Result { ..lane.result_so_far(), swim_off })
 }
 
 fn with_result(lane: Lane, take result: Result) -> Lane { Lane { ..lane, result } }

@@ -1,5 +1,6 @@
 // What the referee does.
 import server/backend { Tx, User }
+import ../share/pool { Spot }
 import ../share/ruling { Ruling }
 import ../share/words { Reason }
 import ./access
@@ -23,11 +24,14 @@ export mutation sign(
   register.rule(edit db, register.sign(db, tx), event_id, ruling, seen, reason)
 }
 
+pub data Contender { spot: Spot, swimmer: Text }
+
 pub data Preview {
   question: Text,
   missed: List<Text>,  // what the referee has to read first, if their screen is out of date
   latest_entry: Int,
-  problem: Text? = none,  // why the ruling can't be made as things stand
+  contenders: List<Contender>,  // those who are tied for the last place in the final
+  problem: Text? = none,        // why the ruling can't be made as things stand
   detail: Text = "",
   consequences: Consequences = Consequences { moves: [], others_moved: 0 },
 }
@@ -41,7 +45,9 @@ export query preview(user: User, db: State, event_id: Int, ruling: Ruling, seen:
     "{history.headline(before, entry.deed)}, by {entry.signature.name}"
   })
 
-  asked = Preview { question: question(before, ruling), missed, latest_entry }
+  contenders =
+    before.tied_for_last_place().map(it => Contender { spot: it.spot, swimmer: it.swimmer })
+  asked = Preview { question: question(before, ruling), missed, latest_entry, contenders }
   ruled = outcome.of(before, ruling, latest_entry + 1) catch refusal {
     return Preview { ..asked, problem: refusal.message }
   }
@@ -61,5 +67,7 @@ fn question(before: Sheet, ruling: Ruling) -> Text {
     :approve(spot) => "Approve the correction for {before.lane(spot).swimmer}?"
     :reject(spot) => "Reject the correction for {before.lane(spot).swimmer}?"
     :reverse_correction(spot) => "Reverse the correction for {before.lane(spot).swimmer}?"
+    :settle_swim_off(_) => "How did the swim-off finish?"
+    :reverse_swim_off(spot) => "Reverse the swim-off that {before.lane(spot).swimmer} was in?"
   }
 }

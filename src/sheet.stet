@@ -50,6 +50,16 @@ pub fn Sheet.positions(self) -> List<Position> {
   standings.positions(@lanes.map(lane => copy lane.result), @final_size)
 }
 
+pub fn Sheet.tied_for_last_place(self) -> List<Lane> {
+  positions = @positions()
+  var tied = List<Lane>()
+  for i, lane in @lanes {
+    if positions[i].status is :swim_off { tied.push(lane) }
+  }
+
+  tied
+}
+
 // The lane's official result, or else the one that its readings would give it.
 pub fn Lane.result_so_far(self) -> Result {
   entered = @readings else fail calls.invalid("{@swimmer}'s lane hasn't been entered yet.")

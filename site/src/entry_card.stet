@@ -37,6 +37,7 @@ view KindIcon(kind: EntryKind) {
     :proposal => <Icon name={icons.pencil}/>
     :correction => <Icon name={icons.check}/>
     :rejection => <Icon name={icons.x}/>
+    :swim_off => <Icon name={icons.equal}/>
     :reversal => <Icon name={icons.undo_2}/>
   }
 }

@@ -7,6 +7,7 @@ import ./heats_tab { HeatsTab }
 import ./layout { Shell }
 import ./proposal_card { ProposalCard }
 import ./standings_tab { StandingsTab }
+import ./swim_off { SwimOffFlag }
 
 table Tab   | title: Str {
   standings | "Standings"
@@ -28,6 +29,7 @@ view EventScreen(id: Int, edit tab: Tab = :standings) at "/events/{id}" in Shell
       <Totals board={@board}/>
     </header>
     <OpenProposals board={@board}/>
+    <SwimOffFlag board={@board}/>
     <tabs.Tabs
       id="board"
       aria-label="Board"

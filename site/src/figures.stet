@@ -13,6 +13,8 @@ pub fn swim_address(event_id: Int, spot: Spot) -> Href {
 pub view Swimmer(event_id: Int, lane: LaneRow) {
   <span class="swimmer">
     <a href={swim_address(event_id, lane.spot)}><b>{lane.swimmer}</b></a>
+    if lane.is_corrected { <span class="tag is-pending">"corrected"</span> }
+    if lane.has_swum_off { <span class="tag is-swim_off">"swim-off"</span> }
     <small>{lane.club}</small>
   </span>
 }

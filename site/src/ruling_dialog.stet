@@ -1,4 +1,5 @@
 // Where the referee signs every kind of ruling, after seeing what it would do to the final.
+import calls
 import icons { Icon }
 import widgets/dialog { AlertDialog }
 import widgets/toasts
@@ -6,6 +7,7 @@ import ../../share/ruling { Ruling }
 import ../../src/rulings { Preview }
 import ./entry_card { ConsequenceList }
 import ./reason_field { ReasonField }
+import ./swim_off { FinishOrder }
 
 // `seen` is the newest history entry that the referee has been shown. It doesn't follow the board,
 // since a change that slips in behind the dialog hasn't been read.
@@ -28,18 +30,27 @@ pub view RulingDialog() {
 
 view RulingForm(request: Request) {
   var seen = request.seen
-  live preview = Server.rulings.preview(request.event_id, request.ruling, @seen)
+  var ruling = request.ruling
+  live preview = Server.rulings.preview(request.event_id, @ruling, @seen)
+  live on_screen = calls.keep_previous(@preview)
   live can_sign = @preview is some(shown) and shown.missed.is_empty() and shown.problem is none
 
   <form
     on.submit={
-      await Server.rulings.sign(request.event_id, request.ruling, @seen, form)
+      await Server.rulings.sign(request.event_id, @ruling, @seen, form)
       toasts.show("Signed and entered in the history.", kind: :success)
       @requested = none
     }
   >
-    if @preview is some(shown) {
+    if @on_screen.value is some(shown) {
       <h2>{shown.question}</h2>
+      if @ruling is :settle_swim_off(order) {
+        <FinishOrder
+          order={order}
+          contenders={shown.contenders}
+          on.change={@ruling = :settle_swim_off(value)}
+        />
+      }
       <Forecast preview={shown} on.catch_up={@seen = shown.latest_entry}/>
     } else {
       <p class="skeleton">"Working out what this would do…"</p>
@@ -86,6 +97,7 @@ fn usual_reasons(ruling: Ruling) -> List<Text> {
     :reinstate(_) => ["Protest upheld", "The judge's slip named the wrong lane"]
     :approve(_) => ["The watches and the order of finish agree", "The slip shows a typing mistake"]
     :reject(_) => ["The touchpad agrees with the order of finish"]
-    :reverse_correction(_) => ["Approved in error"]
+    :settle_swim_off(_) => ["Swim-off swum and judged"]
+    :reverse_correction(_) | :reverse_swim_off(_) => ["Signed in error"]
   }
 }

@@ -102,6 +102,12 @@ view Actions(story: Story) {
       "Reverse the correction"
     </RulingButton>
   }
+  if story.allowed.has(:rule) and swim.has_swum_off {
+    <RulingButton event_id={event_id} ruling={:reverse_swim_off(swim.spot)} seen={seen}>
+      <Icon name={icons.undo_2}/>
+      "Reverse the swim-off"
+    </RulingButton>
+  }
   if story.allowed.has(:rule) and swim.readings is not none {
     if swim.position.status is :disqualified {
       <RulingButton event_id={event_id} ruling={:reinstate(swim.spot)} seen={seen}>

@@ -1,0 +1,66 @@
+// The flag for a tie at the last place in the final, and the list that settles it.
+import icons { Icon }
+import locale
+import extra/sortable { Sortable }
+import ../../share/pool { Spot }
+import ../../share/position { ordinal }
+import ../../share/times
+import ../../src/events { Board }
+import ../../src/rulings { Contender }
+import ./ruling_dialog { RulingButton }
+
+pub view SwimOffFlag(board: Board) {
+  live tied = board.lanes.filter(lane => lane.position.status is :swim_off)
+  live places_left =
+    board.event.final_size - board.lanes.count(lane => lane.position.status is :in_final)
+
+  if @tied.first() is some(first) {
+    <div class="notice call swim-off">
+      <Icon name={icons.equal}/>
+      <div>
+        <p><b>"Swim-off needed"</b></p>
+        <p>
+          "{locale.list(@tied.map(lane => copy lane.swimmer))} are tied at "
+          "{times.show_or_none(first.position.time)}, with "
+          "{@places_left.with_noun("place", "places")} left in the final."
+        </p>
+      </div>
+      if board.progress.official_heats < board.progress.heats {
+        <span class="muted">"The remaining heats may still settle it."</span>
+      } else if board.allowed.has(:rule) {
+        <RulingButton
+          event_id={board.event.id}
+          ruling={:settle_swim_off(@tied.map(lane => lane.spot))}
+          seen={board.latest_entry}
+        >
+          "Record the swim-off"
+        </RulingButton>
+      }
+    </div>
+  }
+}
+
+pub view FinishOrder(order: List<Spot>, contenders: List<Contender>, on.change: List<Spot>) {
+  live rows = order.filter_map(spot => contenders.first_where(it => it.spot == spot))
+
+  fn reorder(move: sortable.Move<Spot>) {
+    var moved = copy order
+    move.apply(edit moved, spot => spot)
+    on.change(moved)
+  }
+
+  <p class="muted">"Drag them into the order that they finished in."</p>
+  <Sortable
+    class="finish-order"
+    items={@rows}
+    id={contender => contender.spot}
+    name={contender => contender.swimmer}
+    label="Order of finish"
+    on.move={reorder(value)}
+  >
+    view row(contender) {
+      <span class="digits lit">{ordinal((order.find(contender.spot) else 0) + 1)}</span>
+      <b>{contender.swimmer}</b>
+    }
+  </Sortable>
+}

@@ -1,0 +1,84 @@
+// A tie for the last place in the final.
+import test_tabs { css }
+import server/scenarios
+import ../share/pool { Spot }
+import ./desk { Desk, ada, bea, cleo, dot, eve, open_desk }
+import ./main { play }
+
+with scenarios
+
+// Ada and Dot are then level in second place.
+fn tied_desk() -> Desk {
+  desk = open_desk().after_heats()
+  desk.correct(ada, "60.50")
+  desk
+}
+
+test "a tie for the last place is flagged, and the referee records who won" with test_tabs {
+  play(() => {
+    desk = tied_desk()
+    expect desk.last_moves() == ["Ada into_swim_off", "Dot into_swim_off"]
+    console = desk.operator.open_tab("/events/1/heats/2/lanes/3")
+    expect console.texts(css(".impact span"))[0] == "Because Ada is now level, with 1:00.50"
+    console.visit("/events/1")
+    expect console.texts(css(".swim-off p"))
+      == ["Swim-off needed", "Ada and Dot are tied at 1:00.50, with 1 place left in the final."]
+    expect not console.is_visible("Record the swim-off")
+
+    tab = desk.referee.open_tab("/events/1", browser: "desk")
+    expect tab.texts(css(".standings .place")) == ["1", "=2", "=2", "4", "5"]
+    tab.click("Record the swim-off")
+    tab.drag(css(".finish-order li", showing: "Dot"), css(".finish-order li", showing: "Ada"))
+    expect test_tabs.becomes_true(5s, () => {
+      tab.texts(css(".forecast .move"))
+        == ["Dot into the final (2nd)", "Ada out of the final (2nd → 3rd)"]
+    })
+
+    tab.type("Reason", "Swum after event 4")
+    tab.click("Sign")
+    expect tab.texts(css(".standings .swimmer b")) == ["Bea", "Dot", "Ada", "Cleo", "Eve"]
+    expect tab.texts(css(".standings .tag")) == ["swim-off", "corrected", "swim-off"]
+    expect tab.count(css(".swim-off")) == 0
+    expect desk.board().history[0].detail == "1st Dot · 2nd Ada"
+  })
+}
+
+test "a swim-off has to rank just those who are tied, once each" {
+  play(() => {
+    desk = tied_desk()
+    order: List<Spot> = each([], [ada], [ada, ada], [ada, bea], [ada, dot, cleo], [ada, dot, ada])
+    expect desk.rule(:settle_swim_off(order)) fails e
+      and e.message == "The swim-off is between Ada and Dot, and each needs one place."
+  })
+}
+
+test "a swim-off needs a tie, and waits until every lane is official" {
+  play(() => {
+    desk = open_desk()
+    expect desk.rule(:settle_swim_off([])) fails e and e.message.contains("Nobody is tied")
+    desk.touch([(ada, "61.00"), (bea, "60.00"), (cleo, "61.00")])
+    desk.rule(:confirm_heat(1))
+    expect desk.standings().starts_with("Ada 2 swim_off, Bea 1 in_final, Cleo 2 swim_off")
+    expect desk.rule(:settle_swim_off([ada, cleo])) fails e and e.message.contains("every lane")
+  })
+}
+
+test "a newcomer to the tie brings the flag back, and so does reversing the swim-off"
+    with test_tabs {
+  play(() => {
+    desk = tied_desk()
+    desk.rule(:settle_swim_off([dot, ada]))
+    desk.correct(eve, "60.50")
+    expect desk.last_moves() == ["Ada into_swim_off", "Dot into_swim_off", "Eve into_swim_off"]
+    desk.rule(:reverse_correction(eve))
+    expect desk.standings() == "Ada 3 out, Bea 1 in_final, Cleo 4 out, Dot 2 in_final, Eve 5 out"
+
+    tab = desk.referee.open_tab("/events/1/heats/1/lanes/3")
+    tab.click("Reverse the swim-off")
+    tab.type("Reason", "The order was misheard")
+    tab.click("Sign")
+    expect desk.last_moves() == ["Ada into_swim_off", "Dot into_swim_off"]
+    expect desk.rule(:reverse_swim_off(dot)) fails e
+      and e.message == "Dot hasn't been in a swim-off."
+  })
+}
