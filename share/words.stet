@@ -3,6 +3,7 @@ import unicode
 
 pub type Name = Text where has_words(it, 100), "Enter a name of up to 100 characters."
 pub type Reason = Text where has_words(it, 300), "Give a reason, in up to 300 characters."
+pub type NoteText = Text where has_words(it, 1_000), "Write a note of up to 1,000 characters."
 
 // Unicode's blanks count as empty too, so a no-break space can't stand in for words.
 fn has_words(text: Str, max_characters: Int) -> Bool {

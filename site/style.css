@@ -104,6 +104,7 @@ fieldset[name=code] { display: contents }
 .lamp { display: inline-flex; align-items: center; gap: .5em; color: var(--tone); font-size: .85rem; white-space: nowrap }
 .lamp::before { content: ""; width: .5em; height: .5em; border-radius: 50%; background: var(--tone); box-shadow: 0 0 .6em var(--tone) }
 .tag { margin-left: .5em; padding: 0 .45em; border: 1px solid color-mix(in srgb, var(--tone) 50%, transparent); border-radius: 1em; color: var(--tone); font-size: .7rem; font-weight: 400 }
+.yours { --tone: var(--water) }
 .above-cut td { border-bottom: 2px solid var(--water) }
 .eyebrow { margin: 0; color: var(--muted-foreground); font-size: .75rem; font-weight: 600; letter-spacing: .1em; text-transform: uppercase }
 @media (max-width: 44rem) { .standings .roomy { display: none } }
@@ -131,6 +132,10 @@ fieldset[name=code] { display: contents }
 .scoreboard .place, .scoreboard .official { font-size: 2.6rem }
 .impact { display: flex; flex-wrap: wrap; align-items: baseline; gap: .2rem .75rem; padding: .45rem .75rem; border: 1px solid color-mix(in srgb, var(--tone) 45%, transparent); border-radius: var(--radius); background: color-mix(in srgb, var(--tone) 9%, var(--card)) }
 .impact b { color: var(--tone); font-size: 1.05rem }
+.notes .eyebrow svg { margin-right: .5em; vertical-align: -.12em }
+.note { display: grid; gap: .2rem }
+.notes p { margin: 0 }
+.note-text { white-space: pre-wrap; overflow-wrap: anywhere }
 .place-chart { margin: 0 }
 .plot { position: relative; height: 9rem; margin: 2.25rem 0 2rem }
 .plot ol { display: flex; height: 100%; margin: 0; padding: 0; list-style: none }

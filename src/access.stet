@@ -1,8 +1,11 @@
-// Who may do what. Everyone who is signed in may read the register. Queries and mutations ask here
-// about the rest, and don't test the user themselves.
+// Who may do what. Everyone who is signed in may read the register, apart from its notes. Queries
+// and mutations ask here about the rest, and don't test the user themselves.
 import calls
 import server/backend { User }
+import server/private_rows { Private }
 import ../share/roles { Role }
+import ./records { Note }
+import ./state { State }
 
 pub type Action = set_up | keep_time | rule
 
@@ -27,3 +30,21 @@ pub fn permit(rank: Int, action: Action) {
 
 // The page offers just these, so it doesn't test roles itself.
 pub fn allowed(user: User) -> List<Action> { Action.all.filter(action => may(user.role, action)) }
+
+// The club whose swimmers are this user's own. Officials have none, even if they used to coach.
+pub fn club_of(db: State, user: User) -> Text? {
+  if roles.with_rank(user.role) is :coach { db.coaches.get(user.id) } else { none }
+}
+
+pub fn may_read_notes(db: State, user: User, club_id: Str) -> Bool {
+  may(user.role, :keep_time) or club_of(db, user) == club_id
+}
+
+// This is the only way to look inside a saved note, as a claim in main.stet says.
+pub fn read_note(db: State, user: User, stored: Private<Note>) -> Note? {
+  claim (result is not none)
+    == (user.role >= Role.operator.rank or db.coaches.row(user.id) == stored.owner)
+
+  if not may_read_notes(db, user, stored.owner) { return none }
+  stored.read(private_rows.read_as(stored.owner))
+}

@@ -9,6 +9,7 @@ import ./people { invited }
 import ./setup { meet_day }
 import ./timing { TypedCorrection, TypedReadings }
 import ./rulings
+import ./notes
 
 // Everyone who is signed in shares one register, so this tests the roles. It finds each export by
 // itself, and fails if a role can use one that isn't listed for it below.
@@ -39,7 +40,7 @@ const for_visitors =
 
 const for_coaches = """
   {for_visitors} /_calls/account/me /_calls/account/change_password /_calls/meets/*
-  /_calls/events/* /_calls/story/*
+  /_calls/events/* /_calls/story/* /_calls/notes/on_swim
   """
 
 fn set_up_users(name: Str) -> Customer {
@@ -53,7 +54,7 @@ fn set_up_users(name: Str) -> Customer {
     refused: [
       (leaver, "/_calls/* except {for_visitors}"),
       (coach, "/_calls/* except {for_coaches}"),
-      (operator, "/_calls/* except {for_coaches} /_calls/timing/*"),
+      (operator, "/_calls/* except {for_coaches} /_calls/timing/* /_calls/notes/add"),
     ],
   }
 }
@@ -65,5 +66,6 @@ fn hold_a_meet(referee: TestClient, name: Str) {
   typed = TypedReadings { pad: "60.00", watch_1: "60.01", watch_2: "60.02", watch_3: "60.03" }
   referee.send(Server.timing.enter(event, ada, Seen.of("Ada"), typed))
   referee.send(Server.rulings.sign(event, :confirm_heat(1), 1, "Checked"))
+  referee.send(Server.notes.add(event, ada, "A note for {name}"))
   referee.send(Server.timing.propose(event, ada, TypedCorrection { time: "59.00", reason: "Soft" }))
 }

@@ -21,7 +21,7 @@ test "a proposal changes nothing until it's approved, and the reading stays even
     console.click("Send to the referee")
     expect console.texts(css(".scoreboard .official")) == ["1:02.00"]
     expect console.texts(css(".proposal .entry-detail")) == ["1:02.00 → 1:00.20"]
-    expect console.count(css("main button")) == 0
+    expect console.texts(css("main button")) == ["Add the note"]
 
     tab = desk.referee.open_tab("/events/1", browser: "desk")
     tab.click("Approve the correction for Cleo")

@@ -14,6 +14,7 @@ pub data LaneRow {
   key spot: Spot,
   swimmer: Text,
   club: Text,
+  is_own: Bool,  // whether the reader coaches this swimmer
   readings: Readings?,
   position: Position,
   is_tied: Bool,
@@ -42,7 +43,7 @@ export query board(user: User, db: State, id: Int) -> Board {
   results = sheet.load(db, id)
   Board {
     event: title(db, id),
-    lanes: lane_rows(db, results),
+    lanes: lane_rows(db, user, results),
     progress: progress(results),
     cut: cut(results),
     history: history.newest_first(db, id, results),
@@ -75,16 +76,20 @@ pub fn cut(results: Sheet) -> Time? {
   ranked.get(results.final_size - 1)
 }
 
-pub fn lane_rows(db: State, results: Sheet) -> List<LaneRow> {
+pub fn lane_rows(db: State, user: User, results: Sheet) -> List<LaneRow> {
   positions = results.positions()
-  List.filled_by(results.lanes.size, i => lane_row(db, results.lanes[i], positions[i], positions))
+  List.filled_by(
+    results.lanes.size,
+    i => lane_row(db, user, results.lanes[i], positions[i], positions),
+  )
 }
 
-fn lane_row(db: State, lane: Lane, position: Position, all: [Position]) -> LaneRow {
+fn lane_row(db: State, user: User, lane: Lane, position: Position, all: [Position]) -> LaneRow {
   LaneRow {
     spot: lane.spot,
     swimmer: lane.swimmer,
     club: db.clubs.get(lane.club_id) else panic("a club is added with its first swimmer"),
+    is_own: access.club_of(db, user) == lane.club_id,
     readings: lane.readings,
     position,
     is_tied: position.place is not none and all.count(it => it.place == position.place) > 1,

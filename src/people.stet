@@ -3,6 +3,7 @@
 //
 // Nothing here sets a password or an address, since whoever can do that can sign in as anyone, and
 // read what's private to them. People choose their own passwords, by a link that's mailed to them.
+import calls
 import server/backend { After, Staff, Tx }
 import server/members
 import server/password_reset
@@ -29,6 +30,7 @@ pub data Person {
   name: Text,
   email: Text,
   role: Role,
+  club_id: Text?,
   is_invited: Bool,
   is_disabled: Bool,
   may_change: Bool,
@@ -40,27 +42,42 @@ export query list(staff: Staff) -> List<Person> {
     name: account.name_of(database.state(), member.id),
     email: member.name,
     role: roles.with_rank(member.role),
+    club_id: database.state().coaches.get(member.id),
     is_invited: member.invited,
     is_disabled: member.disabled,
     may_change: member.id != staff.id,
   })
 }
 
+pub data Club { key id: Text, name: Text }
+
+// Every club that has been on a start list.
+export query clubs(_: Staff, db: State) -> List<Club> {
+  db.clubs.all().map(row => Club { id: row.key(), name: row.value() })
+}
+
 // Adds a member, and mails them a link. Until they've used it, inviting them again sends a new one.
 // Checking the mail settings needs a port, which a transaction can't use. So this returns `After`,
 // and Invitation's `save` is the transaction.
-export mutation invite(_: Staff, name: Name, email: Text, role: Role) -> After<Invitation, ()> {
+export mutation invite(
+  _: Staff,
+  name: Name,
+  email: Text,
+  role: Role,
+  club_id: Text? = none,
+) -> After<Invitation, ()> {
   account_mail.check_can_send()
-  After(Invitation { name, email, role })
+  After(Invitation { name, email, role, club_id })
 }
 
-data Invitation { name: Name, email: Text, role: Role }
+data Invitation { name: Name, email: Text, role: Role, club_id: Text? }
 
 Invitation is backend.Change {
   fn save(self, staff: Staff, edit db: State, edit tx: Tx) {
     member = password_reset.invite(edit tx, @email, members.as_staff(staff), database)
     members.set_role(edit tx, member.id, @role.rank, members.as_staff(staff), database)
     db.names.put(member.id, @name)
+    put_club(edit db, member.id, @club_id)
   }
 }
 
@@ -68,10 +85,23 @@ Invitation is backend.Change {
 export mutation withdraw(staff: Staff, edit db: State, edit tx: Tx, id: Text) {
   members.withdraw_invitation(edit tx, id, members.as_staff(staff), database)
   db.names.remove(id)
+  db.coaches.remove(id)
 }
 
 export mutation set_role(staff: Staff, edit _db: State, edit tx: Tx, id: Text, role: Role) {
   members.set_role(edit tx, id, role.rank, members.as_staff(staff), database)
+}
+
+// This decides whose notes a coach can read.
+export mutation set_club(_: Staff, edit db: State, id: Text, club_id: Text?) {
+  if not db.names.has(id) { fail calls.not_found("That account has been deleted.") }
+  put_club(edit db, id, club_id)
+}
+
+fn put_club(edit db: State, user_id: Str, club_id: Text?) {
+  id = club_id else return db.coaches.remove(user_id)
+  if not db.clubs.has(id) { fail calls.not_found("That club isn't on any start list.") }
+  db.coaches.put(user_id, id)
 }
 
 // For someone who has left. They're signed out and can't sign in, and their rows stay.

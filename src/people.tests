@@ -8,9 +8,9 @@ import ./reset
 import ../share/roles { Role }
 
 // Returns someone whom the referee has invited, and their account's id.
-pub fn invited(name: Str, role: Role = :coach) -> (TestClient, Text) {
+pub fn invited(name: Str, role: Role = :coach, club_id: Text? = none) -> (TestClient, Text) {
   (referee, since) = (signed_in("referee"), checkpoint())
-  referee.send(Server.people.invite(name, email_of(name), role))
+  referee.send(Server.people.invite(name, email_of(name), role, club_id))
   anonymous().send(Server.reset.set_password(mailed_code(name, since), "a-password"))
   (signed_in(name), id_of(referee, name))
 }

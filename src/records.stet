@@ -6,7 +6,7 @@ import ../share/readings { Readings }
 import ../share/roles { Role }
 import ../share/ruling { Ruling }
 import ../share/times { Time }
-import ../share/words { Name, Reason }
+import ../share/words { Name, NoteText, Reason }
 
 pub data Meet { name: Name, date: time.Date }
 pub data Event { meet_id: Int, name: Name, final_size: FinalSize }
@@ -64,3 +64,5 @@ pub data Correction { entry: Int, time: Time? }
 pub data SwimOffFinish { entry: Int, finish: Int }
 
 pub fn Result.time(self) -> Time? { (@corrections.last() else return @recorded).time }
+
+pub data Note { text: NoteText, signature: Signature }

@@ -5,6 +5,7 @@ import ./account
 import ./account_mail
 import ./events
 import ./meets
+import ./notes
 import ./people
 import ./reset
 import ./rulings
@@ -25,6 +26,7 @@ pub fn add(edit router: backend.Router) {
   account.add_routes(edit router)
   events.add_routes(edit router)
   meets.add_routes(edit router)
+  notes.add_routes(edit router)
   people.add_routes(edit router)
   reset.add_routes(edit router)
   rulings.add_routes(edit router)

@@ -1,6 +1,7 @@
 // What the server saves, and the rules that every change has to follow.
 import calls
 import server/members
+import server/private_rows { Private }
 import server/saved_state
 import server/store
 import ../share/pool { Spot }
@@ -8,7 +9,7 @@ import ../share/readings { Readings }
 import ../share/roles { Role }
 import ../share/words { Name }
 import ./audit
-import ./records { Correction, Entry, Event, Meet, Result, Swim }
+import ./records { Correction, Entry, Event, Meet, Note, Result, Swim }
 
 pub type State {
   // By user id. These are shown to others, and email addresses aren't.
@@ -16,11 +17,15 @@ pub type State {
   pub meets: store.Table<Int, Meet> = store.Table(),  // numbered from 1
   pub events: store.Table<Int, Event, store.InMemory, EventIndexes> = store.Table(),  // likewise
   pub clubs: store.Table<Text, Name> = store.Table(),  // by the name's `unicode.name_key`
+  pub coaches: store.Table<Text, Text> = store.Table(),  // their club's id, by user id
   pub swims: store.Table<(Int, Spot), Swim> = store.Table(),  // by event and spot
   pub readings: store.Table<(Int, Spot), Readings> = store.Table(),
   pub proposals: store.Table<(Int, Spot), Correction> = store.Table(),  // those still open
   pub results: store.Table<(Int, Spot), Result> = store.Table(),
   pub history: store.Table<(Int, Int), Entry> = store.Table(),  // by event, and numbered from 1
+
+  // By event and spot, and numbered from 1. A note's owner is the swimmer's club.
+  pub notes: store.Table<(Int, Spot, Int), Private<Note>> = store.Table(),
 }
 
 pub State is store.Tables
@@ -69,7 +74,20 @@ pub State is saved_state.Stored {
   // This runs after every change, whichever mutation made it. If a rule is broken, nothing is
   // saved. state.tests breaks each of them on purpose.
   fn rules(before: State, after: State, edit tx: saved_state.Tx) {
-    State { names, meets, events, clubs, swims, readings, proposals, results, history } = after
+    State {
+      names,
+      meets,
+      events,
+      clubs,
+      coaches,
+      swims,
+      readings,
+      proposals,
+      results,
+      history,
+      notes,
+    } = after
+
     is_referee = tx.role >= Role.referee.rank
 
     only_own_name = names.all_changes(before.names, (member_id, _, _) => member_id == tx.user_id)
@@ -78,6 +96,7 @@ pub State is saved_state.Stored {
     referee_sets_up = meets.all_changes(before.meets, (_, _, _) => is_referee)
       and events.all_changes(before.events, (_, _, _) => is_referee)
       and clubs.all_changes(before.clubs, (_, _, _) => is_referee)
+      and coaches.all_changes(before.coaches, (_, _, _) => is_referee)
       and swims.all_changes(before.swims, (_, _, _) => is_referee)
     kept_setup = tx.keeps_rule("only the referee sets up a meet", referee_sets_up)
     proved require kept_setup
@@ -96,6 +115,7 @@ pub State is saved_state.Stored {
     is_official = tx.role >= Role.operator.rank
     officials_keep_time = readings.all_changes(before.readings, (_, _, _) => is_official)
       and proposals.all_changes(before.proposals, (_, _, _) => is_official)
+      and notes.all_changes(before.notes, (_, _, _) => is_official)
       and history.all_changes(before.history, (_, _, _) => is_official)
     kept_officials = tx.keeps_rule("only officials write in the register", officials_keep_time)
     proved require kept_officials
@@ -131,5 +151,11 @@ pub State is saved_state.Stored {
     is_informed =
       history.all_changes(before.history, (key, _, _) => audit.is_informed(after, key.0, key.1))
     tx.guard_rule("no ruling is made from an outdated screen", is_informed)
+
+    notes_are_filed = notes.all_changes(before.notes, (key, old_note, new_note) => {
+      old_note is none and new_note?.owner == swims.get((key.0, key.1))?.club_id
+    })
+
+    tx.guard_rule("a note is for the swimmer's own club, and stays as written", notes_are_filed)
   }
 }

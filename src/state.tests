@@ -3,6 +3,7 @@
 
 import time
 import ../share/position { Position }
+import ../share/words { NoteText }
 import ./records { Decision, Effect, Signature }
 
 const spot = Spot { heat: 1, lane: 4 }
@@ -15,7 +16,12 @@ fn saved_rows() -> State {
   rows.swims.insert((1, spot), Swim { swimmer: "Ada", club_id: "otters" })
   rows.readings.insert((1, spot), Readings { pad: 6000 })
   rows.history.insert((1, 1), entry_by("otto"))
+  rows.notes.insert((1, spot, 1), note_for("otters", "Cramp"))
   rows
+}
+
+fn note_for(club_id: Str, text: NoteText) -> Private<Note> {
+  Private(club_id, Note { text, signature: entry_by("ann").signature })
 }
 
 fn entry_by(user_id: Str, at: Moment = Moment.epoch()) -> Entry {
@@ -43,6 +49,7 @@ test "only the referee sets up a meet" {
   expect broken_rule(:referee, db => db.meets.put(2, meet)) == ""
   (role, rule) = (each(Role.coach, Role.operator), "only the referee sets up a meet")
   expect broken_rule(role, db => db.meets.put(2, meet)) == rule
+  expect broken_rule(role, db => db.coaches.put("ann", "otters")) == rule
   expect broken_rule(role, db => db.clubs.put("herons", "Herons")) == rule
   expect broken_rule(role, db => db.events.put(2, Event { meet_id: 1, name: "IM", final_size: 8 }))
     == rule
@@ -123,4 +130,15 @@ test "the history records every move in the standings, and no others" {
 test "no ruling is made from an outdated screen" {
   expect broken_rule(:referee, db => confirm(edit db, [into_final], seen: each(0, 2)))
     == "no ruling is made from an outdated screen"
+}
+
+test "a note is written by an official, for the swimmer's own club, and stays as written" {
+  rule = "a note is for the swimmer's own club, and stays as written"
+  note = note_for("otters", "Better now")
+  expect broken_rule(:operator, db => db.notes.put((1, spot, 2), note)) == ""
+  expect broken_rule(:coach, db => db.notes.put((1, spot, 2), note))
+    == "only officials write in the register"
+  expect broken_rule(:referee, db => db.notes.put((1, spot, 2), note_for("herons", "Hm"))) == rule
+  expect broken_rule(:referee, db => db.notes.put((1, spot, 1), note)) == rule
+  expect broken_rule(:referee, db => db.notes.remove((1, spot, 1))) == rule
 }

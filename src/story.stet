@@ -30,7 +30,7 @@ pub data Story {
 // allow(mass-assignment): a Spot only says which lane is meant.
 export query of_swim(user: User, db: State, event_id: Int, spot: Spot) -> Story {
   results = sheet.load(db, event_id)
-  lane = events.lane_rows(db, results).first_where(row => row.spot == spot)
+  lane = events.lane_rows(db, user, results).first_where(row => row.spot == spot)
     else fail calls.not_found("Nobody is in {spot.words()}.")
   chapters = history.newest_first(db, event_id, results).filter_map(shown => {
     chapter(results, spot, try db.history.get((event_id, shown.number)), shown)

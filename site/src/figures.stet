@@ -11,8 +11,9 @@ pub fn swim_address(event_id: Int, spot: Spot) -> Href {
 }
 
 pub view Swimmer(event_id: Int, lane: LaneRow) {
-  <span class="swimmer">
+  <span class="swimmer" class.own={lane.is_own}>
     <a href={swim_address(event_id, lane.spot)}><b>{lane.swimmer}</b></a>
+    if lane.is_own { <span class="tag yours">"yours"</span> }
     if lane.is_corrected { <span class="tag is-pending">"corrected"</span> }
     if lane.has_swum_off { <span class="tag is-swim_off">"swim-off"</span> }
     <small>{lane.club}</small>

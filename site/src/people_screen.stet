@@ -1,25 +1,26 @@
 // The referee's list of accounts. Anyone else's query is refused, and they get the error page.
 import avatar { Avatar }
 import ../../share/roles { Role }
-import ../../src/people { Person }
+import ../../src/people { Club, Person }
 import ./layout { Field, Shell }
 
 view PeopleScreen() at "/people" in Shell {
   live everyone = await Server.people.list()
+  live clubs = await Server.people.clubs()
 
   <title>"People"</title>
   <main class="flow">
     <h1>"People"</h1>
     <div class="with-aside">
       <ul class="list card">
-        for person in @everyone { <PersonRow person={person}/> }
+        for person in @everyone { <PersonRow person={person} clubs={@clubs}/> }
       </ul>
-      <InviteForm/>
+      <InviteForm clubs={@clubs}/>
     </div>
   </main>
 }
 
-view InviteForm() {
+view InviteForm(clubs: List<Club>) {
   <form
     class="card"
     on.submit={
@@ -31,6 +32,13 @@ view InviteForm() {
     <Field label="Their name" name="name" required autocomplete="off"/>
     <Field label="Their email" name="email" type="email" required autocomplete="off"/>
     <label>"Their role" <select name="role"><RoleOptions/></select></label>
+    <label>
+      "Their club, if they coach"
+      <select name="club_id"><ClubOptions clubs={clubs}/></select>
+      <small>
+        "A coach reads the notes on this club's swimmers. Clubs come from the start lists."
+      </small>
+    </label>
     <p class="muted">"A referee can demote or disable any other referee, including you."</p>
     <button class="primary">"Invite"</button>
   </form>
@@ -40,7 +48,12 @@ view RoleOptions() {
   for role in Role.all key role { <option value={role}>{role.title}</option> }
 }
 
-view PersonRow(person: Person) {
+view ClubOptions(clubs: List<Club>) {
+  <option value="">"No club"</option>
+  for club in clubs { <option value={club.id}>{club.name}</option> }
+}
+
+view PersonRow(person: Person, clubs: List<Club>) {
   live role = Server.people.set_role.pending_for(person.id)?.role else person.role
 
   <li class="person" tabindex="-1">
@@ -53,6 +66,7 @@ view PersonRow(person: Person) {
         if person.is_disabled { ", disabled" }
       </small>
     </div>
+    if person.role is :coach { <ClubPicker person={person} clubs={clubs}/> }
     if person.may_change {
       <select
         aria-label="Role of {person.email}"
@@ -66,6 +80,21 @@ view PersonRow(person: Person) {
       <span class="badge">{person.role.title}</span>
     }
   </li>
+}
+
+view ClubPicker(person: Person, clubs: List<Club>) {
+  live club_id = match Server.people.set_club.pending_for(person.id) {
+    some(pending) => pending.club_id else ""
+    none => person.club_id else ""
+  }
+
+  <select
+    aria-label="Club of {person.email}"
+    value={@club_id}
+    on.change={Server.people.set_club(person.id, if value.is_empty() { none } else { value })}
+  >
+    <ClubOptions clubs={clubs}/>
+  </select>
 }
 
 view AccountButtons(person: Person) {

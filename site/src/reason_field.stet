@@ -18,6 +18,8 @@ pub view ReasonField(suggestions: List<Text>, has_focus: Bool = true) {
     >
       view row(suggestion) { {suggestion} }
     </Combobox>
-    <small class="muted">"Every coach can read this, and it stays in the history for good."</small>
+    <small class="muted">
+      "Every coach can read this, for good. Put anything private in a note instead."
+    </small>
   </div>
 }

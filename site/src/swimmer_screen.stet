@@ -7,10 +7,12 @@ import ../../src/story { Chapter, Story }
 import ./entry_card { EntryCard }
 import ./figures { OfficialTime, Reading, StatusBadge }
 import ./layout { Shell }
+import ./notes_card { NotesCard }
 import ./place_chart { PlaceChart }
 import ./proposal_card { ProposalCard }
 import ./ruling_dialog { RulingButton }
 import ./timing_forms { CorrectionDialog }
+import ../../src/notes
 
 view SwimmerScreen(
   id: Int,
@@ -18,6 +20,7 @@ view SwimmerScreen(
   lane: LaneNumber,
 ) at "/events/{id}/heats/{heat}/lanes/{lane}" in Shell {
   live story = await Server.story.of_swim(id, Spot { heat, lane })
+  live notes = await Server.notes.on_swim(id, Spot { heat, lane })
   live swim = @story.lane
 
   <title>"{@swim.swimmer}, {@story.event.name}"</title>
@@ -56,6 +59,12 @@ view SwimmerScreen(
       </div>
       <aside class="stack">
         <PlaceChart chapters={@story.chapters} final_size={@story.event.final_size}/>
+        <NotesCard
+          event_id={id}
+          lane={@swim}
+          notes={@notes}
+          may_write={@story.allowed.has(:keep_time)}
+        />
       </aside>
     </div>
   </main>

@@ -1,0 +1,82 @@
+import test_tabs { becomes_true, css }
+import server/scenarios { anonymous }
+import server/two_worlds
+import ./desk { ada, event, open_desk }
+import ./main { play }
+import ./people { invited }
+import ./story
+
+with scenarios
+
+const secret = "She said that her shoulder hurt"
+
+test "a note reaches the officials and the swimmer's own coach, and no other" with test_tabs {
+  play(() => {
+    desk = open_desk().after_heats()
+    console = desk.operator.open_tab("/events/1/heats/1/lanes/3")
+    console.type("New note", secret)
+    console.click("Add the note")
+    desk.referee.send(Server.notes.add(event, ada, "First aid has seen her"))
+    expect console.value("New note") == ""
+
+    own = invited("Olga", club_id: "otters").0.open_tab("/events/1", browser: "own")
+    expect own.texts(css(".swimmer.own b")) == ["Ada", "Cleo"]
+    own.visit("/events/1/heats/1/lanes/3")
+    expect own.texts(css(".note-text")) == [secret, "First aid has seen her"]
+    expect own.texts(css(".note .signer")) == ["Otto, timing operator", "Meet referee, referee"]
+    expect not own.is_visible("Add the note")
+    own.visit("/events/1/heats/1/lanes/5")
+    expect own.is_visible("There are no notes on this swim.")
+
+    rival = invited("Hal", club_id: each(some("herons"), none)).0
+    other = rival.open_tab("/events/1/heats/1/lanes/3", browser: "other")
+    expect other.is_visible("Only the officials and the coaches of Otters can read these.")
+    expect not other.received_text().contains("shoulder")
+  })
+}
+
+test "a coach who is moved to another club loses the old one's notes" with test_tabs {
+  play(() => {
+    desk = open_desk().after_heats()
+    desk.operator.send(Server.notes.add(event, ada, secret))
+    (coach, _) = invited("Olga", club_id: "otters")
+    stand = coach.open_tab("/events/1/heats/1/lanes/3")
+    expect stand.is_visible(secret)
+    desk.referee.open_tab("/people", browser: "desk")
+      .type("Club of olga@example.com", each("Herons", "No club"))
+    expect coach.send(Server.notes.on_swim(event, ada)) is none
+    expect becomes_true(15s, () => not stand.is_visible(secret))
+  })
+}
+
+test "a coach can't write a note or choose their own club" {
+  play(() => {
+    desk = open_desk()
+    expect desk.operator.send(Server.notes.add(event, ada, secret)) fails e
+      and e.message == "A note has to wait until Ada's lane has been entered."
+    desk.touch([(ada, "61.00")])
+    (coach, id) = invited("Olga", club_id: "otters")
+    expect coach.send(Server.notes.add(event, ada, secret)) fails e and e.kind is :forbidden
+    expect coach.send(Server.people.set_club(id, "herons")) fails e and e.kind is :forbidden
+    expect desk.referee.send(Server.people.set_club(id, "sharks")) fails e and e.kind is :not_found
+  })
+}
+
+// This plays the scene with the note and without it, and fails if anything that the outsiders are
+// sent is different.
+test "another club's coach can't tell that there is a note" {
+  set_time_limit(5m)
+  two_worlds.run(play, worlds => {
+    desk = open_desk().after_heats()
+    outsiders = [invited("Hal", club_id: "herons").0, invited("Cy").0, anonymous()]
+    _ = worlds.secretly(owner: desk.operator, outsiders: outsiders, () => {
+      desk.operator.post_call(Server.notes.add(event, ada, secret))
+    })
+
+    desk.rule(:disqualify(ada))
+    for outsider in outsiders {
+      _ = outsider.post_call(Server.notes.on_swim(event, ada))
+      _ = outsider.post_call(Server.story.of_swim(event, ada))
+    }
+  })
+}
