@@ -1,10 +1,23 @@
 // Checks a change against the history that it adds, for `State.rules`. This works from the saved
 // rows alone, and not from the code that wrote them.
+import server/saved_state { Tx }
 import ../share/pool { Spot }
 import ../share/position { Position }
+import ../share/roles
 import ./records { Entry }
 import ./standings
 import ./state { State }
+
+// A sample meet may begin with made-up names and times, in the change that adds it.
+pub fn is_signed(before: State, after: State, tx: Tx, event_id: Int, number: Int) -> Bool {
+  signature = after.history.get((event_id, number))?.signature else return false
+  meet_id = after.events.get(event_id)?.meet_id else return false
+  is_new_sample = not before.meets.has(meet_id) and after.meets.get(meet_id)?.is_sample == true
+  is_true = signature.at == tx.now
+    and signature.role == roles.with_rank(tx.role)
+    and before.names.get(tx.user_id) == signature.name
+  signature.user_id == tx.user_id and (is_true or is_new_sample)
+}
 
 // Whether the new entries' effects lead from everyone's old position to their new one.
 pub fn explains_standings(before: State, after: State, event_id: Int) -> Bool {

@@ -4,7 +4,7 @@ import server/backend { User }
 import ./access
 import ./state { State }
 
-pub data ListedMeet { key id: Int, name: Text, date: time.Date }
+pub data ListedMeet { key id: Int, name: Text, date: time.Date, is_sample: Bool }
 pub data MeetList { meets: List<ListedMeet>, may_set_up: Bool }
 
 // The meet that was added last comes first.
@@ -15,7 +15,7 @@ export query list(user: User, db: State) -> MeetList {
 
 fn listed(db: State, id: Int) -> ListedMeet {
   meet = db.meet(id)
-  ListedMeet { id, name: meet.name, date: meet.date }
+  ListedMeet { id, name: meet.name, date: meet.date, is_sample: meet.is_sample }
 }
 
 pub data EventSummary { key id: Int, name: Text, swimmers: Int }

@@ -8,7 +8,7 @@ import ../share/ruling { Ruling }
 import ../share/times { Time }
 import ../share/words { Name, NoteText, Reason }
 
-pub data Meet { name: Name, date: time.Date }
+pub data Meet { name: Name, date: time.Date, is_sample: Bool = false }
 pub data Event { meet_id: Int, name: Name, final_size: FinalSize }
 
 // One line of an event's start list.

@@ -9,6 +9,7 @@ import ./notes
 import ./people
 import ./reset
 import ./rulings
+import ./sample
 import ./setup
 import ./state { database }
 import ./story
@@ -30,6 +31,7 @@ pub fn add(edit router: backend.Router) {
   people.add_routes(edit router)
   reset.add_routes(edit router)
   rulings.add_routes(edit router)
+  sample.add_routes(edit router)
   setup.add_routes(edit router)
   story.add_routes(edit router)
   timing.add_routes(edit router)

@@ -12,9 +12,7 @@ import ./state { State }
 
 export mutation add_meet(edit db: State, edit tx: Tx, name: Name, date: time.Date) -> Int {
   access.permit(tx.role, :set_up)
-  id = db.meets.size() + 1
-  db.meets.insert(id, Meet { name, date })
-  id
+  put_meet(edit db, Meet { name, date })
 }
 
 export mutation add_event(
@@ -27,10 +25,7 @@ export mutation add_event(
 ) -> Int {
   access.permit(tx.role, :set_up)
   _ = db.meet(meet_id)
-  id = db.events.size() + 1
-  db.events.insert(id, Event { meet_id, name, final_size })
-  add_starters(edit db, id, start_list)
-  id
+  put_event(edit db, meet_id, name, final_size, start_list)
 }
 
 export mutation add_swimmers(edit db: State, edit tx: Tx, event_id: Int, start_list: Text) {
@@ -56,6 +51,25 @@ export mutation remove_swimmer(
   }
 
   db.swims.remove((event_id, spot))
+}
+
+pub fn put_meet(edit db: State, take meet: Meet) -> Int {
+  id = db.meets.size() + 1
+  db.meets.insert(id, meet)
+  id
+}
+
+pub fn put_event(
+  edit db: State,
+  meet_id: Int,
+  name: Name,
+  final_size: FinalSize,
+  start_list: Str,
+) -> Int {
+  id = db.events.size() + 1
+  db.events.insert(id, Event { meet_id, name, final_size })
+  add_starters(edit db, id, start_list)
+  id
 }
 
 fn add_starters(edit db: State, event_id: Int, text: Str) {

@@ -40,6 +40,8 @@ pub fn State.meet(self, id: Int) -> Meet {
   @meets.get(id) else fail calls.not_found("There's no such meet.")
 }
 
+pub fn State.has_sample(self) -> Bool { @meets.all().values().any(meet => meet.is_sample) }
+
 pub fn State.events_of(self, meet_id: Int) -> List<Int> {
   @events.all_with_key(it => it.meet, meet_id).keys()
 }
@@ -124,10 +126,9 @@ pub State is saved_state.Stored {
     kept_history = tx.keeps_rule("a history entry is never changed or removed", history_stays)
     proved require kept_history
 
-    is_signed = history.all_new_values(
+    is_signed = history.all_changes(
       before.history,
-      entry => entry.signature,
-      signature => { signature.user_id == tx.user_id and signature.at == tx.now },
+      (key, _, _) => audit.is_signed(before, after, tx, key.0, key.1),
     )
     tx.guard_rule("an entry is signed by whoever makes it", is_signed)
 

@@ -11,7 +11,8 @@ const day = time.date(Moment.epoch())
 
 fn saved_rows() -> State {
   var rows = State {}
-  rows.meets.insert(1, Meet { name: "Gala", date: day })
+  rows.names.insert("ann", "Ann")
+  rows.meets.insert(1, Meet { name: "Gala", date: day, is_sample: true })
   rows.events.insert(1, Event { meet_id: 1, name: "100 Free", final_size: 1 })
   rows.swims.insert((1, spot), Swim { swimmer: "Ada", club_id: "otters" })
   rows.readings.insert((1, spot), Readings { pad: 6000 })
@@ -24,8 +25,13 @@ fn note_for(club_id: Str, text: NoteText) -> Private<Note> {
   Private(club_id, Note { text, signature: entry_by("ann").signature })
 }
 
-fn entry_by(user_id: Str, at: Moment = Moment.epoch()) -> Entry {
-  signature = Signature { user_id, name: "Someone", role: :operator, at }
+fn entry_by(
+  user_id: Str,
+  name: Name = "Ann",
+  role: Role = :operator,
+  at: Moment = Moment.epoch(),
+) -> Entry {
+  signature = Signature { user_id, name, role, at }
   Entry { deed: :entered(spot, Readings { pad: 6000 }), lanes: [spot], signature }
 }
 
@@ -86,7 +92,12 @@ test "an entry is signed by the official who makes it, at that time" {
   expect broken_rule(:coach, db => db.history.put((1, 2), entry_by("ann")))
     == "only officials write in the register"
 
-  forged = each(entry_by("otto"), entry_by("ann", at: Moment.epoch() + 1m))
+  forged = each(
+    entry_by("otto"),
+    entry_by("ann", name: "Otto"),
+    entry_by("ann", role: :referee),
+    entry_by("ann", at: Moment.epoch() + 1m),
+  )
   expect broken_rule(:operator, db => db.history.put((1, 2), forged))
     == "an entry is signed by whoever makes it"
 }
@@ -98,15 +109,15 @@ const into_final = Effect {
 }
 
 // Makes the saved lane official, with an entry that says this.
-fn confirm(edit db: State, effects: List<Effect>, seen: Int = 1) {
+fn confirm(edit db: State, effects: List<Effect>, seen: Int = 1, role: Role = :referee) {
   decision = Decision { ruling: :confirm_heat(1), reason: "Checked", seen, answers: none }
   db.results.put((1, spot), Result { recorded: 6000 })
-  db.history.put((1, 2), Entry { ..entry_by("ann"), deed: :ruled(decision), effects })
+  db.history.put((1, 2), Entry { ..entry_by("ann", role: role), deed: :ruled(decision), effects })
 }
 
 test "only the referee changes an official result, and only by a ruling" {
   expect broken_rule(:referee, db => confirm(edit db, [into_final])) == ""
-  expect broken_rule(:operator, db => confirm(edit db, [into_final]))
+  expect broken_rule(:operator, db => confirm(edit db, [into_final], role: :operator))
     == "only the referee changes an official result"
   expect broken_rule(:referee, db => db.results.put((1, spot), Result { recorded: 6000 }))
     == "a result only changes by a ruling in the history"

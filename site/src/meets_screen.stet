@@ -2,6 +2,7 @@
 import locale
 import router
 import ../../src/meets
+import ../../src/sample
 import ../../src/setup
 import ./layout { Field, Shell }
 
@@ -23,8 +24,26 @@ view MeetsScreen() at "/" in Shell {
         </li>
       }
     </ul>
+    if @list.may_set_up and not @list.meets.any(meet => meet.is_sample) { <SampleOffer/> }
     if @list.may_set_up { <NewMeetForm/> }
   </main>
+}
+
+view SampleOffer() {
+  <div class="card stack">
+    <h2>"Try it first"</h2>
+    <p class="muted">
+      "The sample is a made-up morning of heats, with a correction to decide, a tie to settle and a heat still to time. Like any meet, it stays in the register."
+    </p>
+    <button
+      on.click={
+        id = await Server.sample.load()
+        router.push("/meets/{id}")
+      }
+    >
+      "Load the sample meet"
+    </button>
+  </div>
 }
 
 view NewMeetForm() {
