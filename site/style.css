@@ -39,7 +39,15 @@ fieldset[name=code] { display: contents }
 
 /* A meet */
 .event-cards { display: grid; grid-template-columns: repeat(auto-fill, minmax(17rem, 1fr)); gap: 1rem; padding: 0; list-style: none }
-.event-card { position: relative; display: grid; gap: .75rem; align-content: start }
+.board.event-card { position: relative; display: grid; gap: .5rem; align-content: start; margin: 0; padding: 1rem 1.25rem }
+.event-card > * { margin: 0 }
+.event-card h2 a { color: inherit; text-decoration: none }
+.event-card h2 a::after { content: ""; position: absolute; inset: 0 }
+.event-card:hover, .event-card:focus-within { border-color: var(--water) }
+.cut-time b { font-size: 1.9rem }
+.flags { display: flex; flex-wrap: wrap; gap: .25rem 1rem; padding: 0; list-style: none }
+.flags li { margin: 0 }
+.finder > footer { padding: .6rem 1rem }
 .start-list { min-height: 9rem; font-family: var(--font-digits) }
 
 /* The board */

@@ -65,8 +65,8 @@ pub fn title(db: State, id: Int) -> EventTitle {
 }
 
 pub fn progress(results: Sheet) -> Progress {
-  heats = Set.of(results.lanes.map(lane => lane.spot.heat))
-  unofficial = Set.of(results.lanes.filter(lane => lane.result is none).map(lane => lane.spot.heat))
+  heats = results.heats_with(_ => true)
+  unofficial = results.heats_with(lane => lane.result is none)
   Progress { heats: heats.size, official_heats: heats.size - unofficial.size }
 }
 

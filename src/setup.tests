@@ -40,13 +40,13 @@ test "a start list with a mistake adds nobody, and a swimmer can be taken off on
     expect referee.send(Server.setup.add_swimmers(event, "1,2,Bea,Otters\n1,3,ADA,otters")) fails e
       and e.message.starts_with("ADA is in this event twice.")
     referee.send(Server.setup.add_swimmers(event, "1,2,Ada,Herons"))
-    expect referee.send(Server.meets.overview(meet)).events[0].swimmers == 2
+    expect referee.send(Server.meets.overview(meet)).swims.size == 2
 
     spot = Spot { heat: 1, lane: 2 }
     expect referee.send(Server.setup.remove_swimmer(event, spot, Seen.of("Bea"))) fails e
       and e.code == "changed_elsewhere"
     referee.send(Server.setup.remove_swimmer(event, spot, Seen.of("Ada")))
-    expect referee.send(Server.meets.overview(meet)).events[0].swimmers == 1
+    expect referee.send(Server.meets.overview(meet)).swims.size == 1
   })
 }
 

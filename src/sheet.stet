@@ -1,6 +1,6 @@
 // An event's results sheet: all that's known about each of its lanes, as one plain value.
 import calls
-import ../share/pool { FinalSize, Spot }
+import ../share/pool { FinalSize, Heat, Spot }
 import ../share/position { Position }
 import ../share/readings { Readings }
 import ./records { Correction, Result }
@@ -48,6 +48,10 @@ pub fn Sheet.name_in(self, spot: Spot) -> Text {
 
 pub fn Sheet.positions(self) -> List<Position> {
   standings.positions(@lanes.map(lane => copy lane.result), @final_size)
+}
+
+pub fn Sheet.heats_with(self, is_wanted: fn(Lane) -> Bool) -> Set<Heat> {
+  Set.of(@lanes.filter(is_wanted).map(lane => lane.spot.heat))
 }
 
 pub fn Sheet.tied_for_last_place(self) -> List<Lane> {

@@ -38,7 +38,11 @@ pub view Shell(children: view()) in Layout {
     <header>
       <a class="brand" href="/"><Brand/></a>
       <nav>
-        <a href="/" aria-current={if @section == "" { "page" }}>
+        <a href="/" aria-current={if @section == "" or @section == "events" { "page" }}>
+          <Icon name={icons.timer}/>
+          "Board"
+        </a>
+        <a href="/meets" aria-current={if @section == "meets" { "page" }}>
           <Icon name={icons.calendar_days}/>
           "Meets"
         </a>

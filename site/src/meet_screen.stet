@@ -1,38 +1,107 @@
 // One meet at a glance.
 import icons { Icon }
 import locale
-import ../../src/meets { EventSummary }
+import ../../share/times
+import ../../src/meets { EventSummary, MeetChange, Overview }
+import ./entry_card { EntryCard }
 import ./layout { Shell }
+import ./meets_screen { MeetChooser }
 import ./setup_forms { NewEventDialog }
+import ./swimmer_finder { SwimmerFinder }
+
+view HomeScreen() at "/" in Shell {
+  live current = await Server.meets.current()
+  live list = await Server.meets.list()
+
+  if @current is some(overview) {
+    <MeetOverview key={overview.meet.id} overview={overview}/>
+  } else {
+    <MeetChooser list={@list}/>
+  }
+}
 
 view MeetScreen(id: Int) at "/meets/{id}" in Shell {
   live overview = await Server.meets.overview(id)
+
+  <MeetOverview overview={@overview}/>
+}
+
+view MeetOverview(overview: Overview) {
   var is_adding = false
 
-  <title>{@overview.meet.name}</title>
+  <title>{overview.meet.name}</title>
   <main class="flow">
     <header>
       <hgroup>
-        <h1>{@overview.meet.name}</h1>
-        <p>{locale.date(@overview.meet.date, :long)}</p>
+        <h1>{overview.meet.name}</h1>
+        <p>
+          {locale.date(overview.meet.date, :long)}
+          if overview.meet.is_sample { " · A sample, in which everyone is made up" }
+        </p>
       </hgroup>
-      if @overview.may_set_up {
+      if overview.may_set_up {
         <button on.click={@is_adding = true}><Icon name={icons.plus}/>"Add an event"</button>
       }
     </header>
-    if @overview.events.is_empty() { <p class="empty">"This meet has no events yet."</p> }
-    <ul class="event-cards">
-      for event in @overview.events { <EventCard event={event}/> }
-    </ul>
+    if overview.events.is_empty() {
+      <p class="empty">"This meet has no events yet."</p>
+    } else {
+      <ul class="event-cards">
+        for event in overview.events { <EventCard event={event}/> }
+      </ul>
+      <div class="with-aside">
+        <SwimmerFinder swims={overview.swims}/>
+        <LatestChanges changes={overview.changes}/>
+      </div>
+    }
   </main>
   if @is_adding {
-    <NewEventDialog meet_id={id} on.close={@is_adding = false}/>
+    <NewEventDialog meet_id={overview.meet.id} on.close={@is_adding = false}/>
   }
 }
 
 view EventCard(event: EventSummary) {
-  <li class="card event-card">
+  <li class="board event-card">
     <h2><a href="/events/{event.id}">{event.name}</a></h2>
-    <p class="muted">{event.swimmers.with_noun("swimmer", "swimmers")}</p>
+    <p class="cut-time">
+      if event.cut is some(cut) {
+        <b class="digits lit">{times.show(cut)}</b>
+        <span class="muted">" to qualify"</span>
+      } else {
+        <b class="digits unlit">"–:––.––"</b>
+        <span class="muted">" the final isn't full"</span>
+      }
+    </p>
+    <ul class="flags">
+      is_done = event.progress.official_heats == event.progress.heats
+      <li class="lamp" class.is-in_final={is_done} class.is-waiting={not is_done}>
+        "{event.progress.official_heats} of {event.progress.heats.with_noun("heat", "heats")} official"
+      </li>
+      if event.heats_to_confirm > 0 {
+        <li class="lamp is-pending">
+          "{event.heats_to_confirm.with_noun("heat", "heats")} to confirm"
+        </li>
+      }
+      if event.corrections_to_decide > 0 {
+        <li class="lamp is-pending">
+          "{event.corrections_to_decide.with_noun("correction", "corrections")} to decide"
+        </li>
+      }
+      if event.needs_swim_off { <li class="lamp is-swim_off">"Swim-off needed"</li> }
+    </ul>
   </li>
+}
+
+view LatestChanges(changes: List<MeetChange>) {
+  <aside class="stack">
+    <h2 class="eyebrow">"Latest changes"</h2>
+    if changes.is_empty() { <p class="empty">"No result is official yet."</p> }
+    <ol class="timeline">
+      for change in changes key (change.event_id, change.entry.number) {
+        <EntryCard event_id={change.event_id} entry={change.entry}>
+          <p class="crumbs"><a href="/events/{change.event_id}">{change.event}</a></p>
+        </EntryCard>
+      }
+    </ol>
+  </aside>
 }

@@ -1,31 +1,37 @@
 // Every meet in the register, and where the referee starts a new one.
 import locale
 import router
-import ../../src/meets
+import ../../src/meets { MeetList }
 import ../../src/sample
 import ../../src/setup
 import ./layout { Field, Shell }
 
-view MeetsScreen() at "/" in Shell {
+view MeetsScreen() at "/meets" in Shell {
   live list = await Server.meets.list()
 
+  <MeetChooser list={@list}/>
+}
+
+pub view MeetChooser(list: MeetList) {
   <title>"Meets"</title>
-  <main class="flow narrow">
+  <main class="flow">
     <h1>"Meets"</h1>
-    if @list.meets.is_empty() { <p class="empty">"No meet has been set up yet."</p> }
-    <ul class="list">
-      for meet in @list.meets {
-        <li>
-          <div>
-            <a href="/meets/{meet.id}">{meet.name}</a> <small>
+    <div class="with-aside">
+      <div class="stack">
+        if list.meets.is_empty() { <p class="empty">"No meet has been set up yet."</p> }
+        for meet in list.meets {
+          <div class="board event-card">
+            <h2><a href="/meets/{meet.id}">{meet.name}</a></h2>
+            <p class="muted">
               {locale.date(meet.date, :long)}
-            </small>
+              if meet.is_sample { " · Sample" }
+            </p>
           </div>
-        </li>
-      }
-    </ul>
-    if @list.may_set_up and not @list.meets.any(meet => meet.is_sample) { <SampleOffer/> }
-    if @list.may_set_up { <NewMeetForm/> }
+        }
+        if list.may_set_up and not list.meets.any(meet => meet.is_sample) { <SampleOffer/> }
+      </div>
+      if list.may_set_up { <NewMeetForm/> }
+    </div>
   </main>
 }
 

@@ -1,0 +1,63 @@
+import test_tabs { becomes_true, css }
+import server/scenarios
+import ./account { signed_in }
+import ./main { play }
+import ./people { invited }
+import ./sample
+import ./setup { meet_day }
+
+with scenarios
+
+test "a meet's screen shows what each event is waiting for, and the latest changes" with test_tabs {
+  play(() => {
+    referee = signed_in("referee")
+    _ = referee.send(Server.sample.load())
+    tab = referee.open_tab("/")
+    expect tab.texts(css(".cut-time b")) == ["1:01.04", "1:12.36", "–:––.––"]
+    expect tab.texts(css(".flags li")) == [
+      "3 of 3 heats official",
+      "1 correction to decide",
+      "2 of 2 heats official",
+      "Swim-off needed",
+      "1 of 3 heats official",
+      "1 heat to confirm",
+    ]
+    expect tab.texts(css("aside .entry h3")) == [
+      "Correction proposed for Elin Sato #26",
+      "Heat 1 made official #6",
+      "Correction approved for Priya Raman #25",
+      "Correction proposed for Priya Raman #24",
+      "Felix Oyama disqualified #15",
+    ]
+  })
+}
+
+test "a coach starts from their own club's swims, and can find anyone's" with test_tabs {
+  play(() => {
+    _ = signed_in("referee").send(Server.sample.load())
+    tab = invited("Olga", club_id: "harbor otters").0.open_tab("/")
+    expect Set.of(tab.texts(css(".finder .swimmer small"))) == Set.of(["Harbor Otters"])
+    tab.type("Find a swimmer", "maya")
+    expect becomes_true(5s, () => tab.texts(css(".finder .place")) == ["9", "–"])
+    expect tab.texts(css(".finder .official")) == ["1:01.18", "–"]
+
+    tab.click("Only my club")
+    tab.type("Find a swimmer", "zoe")
+    expect becomes_true(5s, () => tab.texts(css(".finder .swimmer b")) == ["Zoë Castellan"])
+    tab.click(css(".finder .swimmer a"))
+    expect tab.address() == "/events/1/heats/3/lanes/6"
+  })
+}
+
+test "the first screen has the real meet that's nearest to today" {
+  play(() => {
+    referee = signed_in("referee")
+    expect referee.send(Server.meets.current()) is none
+    for (name, days_away) in [("Last year", -365), ("Yesterday", -1), ("Next month", 30)] {
+      _ = referee.send(Server.setup.add_meet(name, meet_day.plus_days(days_away) else never))
+    }
+
+    _ = referee.send(Server.sample.load())
+    expect referee.send(Server.meets.current())?.meet.name == "Yesterday"
+  })
+}
