@@ -14,7 +14,7 @@
 }
 
 @media screen {
-  :root { --background: #040b14; --card: #091624; --popover: #0c1c2d; --border: #17304a }
+  :root { --background: #040b14; --card: #091624; --popover: #0c1c2d; --border: #17304a; --muted: #0f2134; --secondary: #142a41; --accent: #17304a }
   body { background: radial-gradient(70rem 26rem at 50% -6rem, #0b3550, transparent) no-repeat var(--background) }
 }
 
@@ -22,11 +22,13 @@
 .wordmark { display: inline-flex; align-items: center; gap: .5rem; color: var(--water); font-weight: 700; white-space: nowrap; text-shadow: 0 0 .9em #3ee0f799 }
 .me { display: flex; align-items: center; gap: .5rem; color: inherit; text-decoration: none; line-height: 1.2 }
 .me small { display: block; color: var(--muted-foreground) }
+main.flow > :is(.with-aside, .notice, [role=tablist]) { margin-top: 1.5rem }
 .with-aside { display: grid; grid-template-columns: minmax(0, 1fr) 23rem; gap: 1.5rem; align-items: start }
-@media (max-width: 62rem) { .with-aside { grid-template-columns: minmax(0, 1fr) } }
+@media (max-width: 62rem) { main.flow > :is(.with-aside, .notice, [role=tablist]) { margin-top: 1.5rem }
+.with-aside { grid-template-columns: minmax(0, 1fr) } }
 
 /* Accounts */
-.doorway { padding-top: 12vh }
+.doorway { padding-block: 12vh 2rem }
 .person { flex-wrap: wrap }
 .person select { width: auto }
 .sign-in { width: 100%; max-width: 24rem; margin-inline: auto }
@@ -38,12 +40,13 @@
 fieldset[name=code] { display: contents }
 
 /* A meet */
-.event-cards { display: grid; grid-template-columns: repeat(auto-fill, minmax(17rem, 1fr)); gap: 1rem; padding: 0; list-style: none }
+.event-cards { display: grid; grid-template-columns: repeat(auto-fit, minmax(17rem, 1fr)); gap: 1rem; padding: 0; list-style: none }
 .board.event-card { position: relative; display: grid; gap: .5rem; align-content: start; margin: 0; padding: 1rem 1.25rem }
 .event-card > * { margin: 0 }
 .event-card h2 a { color: inherit; text-decoration: none }
 .event-card h2 a::after { content: ""; position: absolute; inset: 0 }
 .event-card:hover, .event-card:focus-within { border-color: var(--water) }
+.cut-time { display: flex; align-items: baseline; gap: .6rem }
 .cut-time b { font-size: 1.9rem }
 .flags { display: flex; flex-wrap: wrap; gap: .25rem 1rem; padding: 0; list-style: none }
 .flags li { margin: 0 }
@@ -62,13 +65,17 @@ fieldset[name=code] { display: contents }
 .swimmer a, .move a, .crumbs a { color: inherit; text-decoration: none }
 .swimmer a:hover, .move a:hover, .crumbs a:hover { color: var(--water); text-decoration: underline }
 .crumbs a { color: var(--water) }
-.board :is(th, td) { padding-inline: .6rem; background: var(--card) }
+.board :is(th, td) { padding-inline: .6rem; background: none; vertical-align: middle }
+.board tbody tr:hover { background: var(--muted) }
+.board :has(> table) { background: none }
 .board :is(th, td):first-child { padding-left: 1rem }
 .board :is(th, td):last-child { padding-right: 1rem }
 .totals { display: flex; gap: 2rem; white-space: nowrap }
 .totals > div { padding: 0; border: 0 }
 .swimmer small { color: var(--muted-foreground); font-weight: 400 }
-.time-fields { display: grid; grid-template-columns: repeat(auto-fit, minmax(6rem, 1fr)); gap: .75rem }
+.time-fields { display: grid; grid-template-columns: repeat(3, 1fr); gap: .75rem }
+.time-fields > :first-child { grid-column: 1 / -1 }
+.time-fields > :first-child input { font-size: 1.5rem }
 .time-fields input, .time-field { font-family: var(--font-digits); color: var(--amber) }
 
 /* History */
@@ -81,7 +88,7 @@ fieldset[name=code] { display: contents }
 .entry h3 { font-size: 1rem }
 .entry-number { color: var(--muted-foreground); font-size: .8rem; font-weight: 400 }
 .entry-detail { font-family: var(--font-digits); font-size: .9rem }
-.signed { color: var(--muted-foreground); font-size: .82rem }
+.signed { display: flex; flex-wrap: wrap; gap: 0 .75em; color: var(--muted-foreground); font-size: .82rem }
 .entry-heat { --tone: var(--water) }
 .entry-disqualification { --tone: var(--red) }
 .entry-proposal, .entry-correction, .entry-reversal { --tone: var(--amber) }
@@ -96,6 +103,10 @@ fieldset[name=code] { display: contents }
 .move-into_final { --tone: var(--green) }
 .move-into_swim_off { --tone: var(--violet) }
 .move-out_of_final { --tone: var(--red) }
+.signer { color: var(--foreground); opacity: .8 }
+.many-moves { padding: 0; border: 0; font-size: .9rem }
+.many-moves summary { padding: 0; color: var(--water); font-weight: 400 }
+.many-moves .moves { margin-top: .35rem }
 .ripple { margin: 0; color: var(--muted-foreground); font-size: .85rem }
 
 /* Standings */
@@ -111,17 +122,18 @@ fieldset[name=code] { display: contents }
 .struck { color: var(--red); font-weight: 400 }
 .lamp { display: inline-flex; align-items: center; gap: .5em; color: var(--tone); font-size: .85rem; white-space: nowrap }
 .lamp::before { content: ""; width: .5em; height: .5em; border-radius: 50%; background: var(--tone); box-shadow: 0 0 .6em var(--tone) }
-.tag { margin-left: .5em; padding: 0 .45em; border: 1px solid color-mix(in srgb, var(--tone) 50%, transparent); border-radius: 1em; color: var(--tone); font-size: .7rem; font-weight: 400 }
+.tag { display: inline-block; margin-left: .5em; padding: 0 .45em; border: 1px solid color-mix(in srgb, var(--tone) 50%, transparent); border-radius: 1em; color: var(--tone); font-size: .7rem; font-weight: 400 }
 .yours { --tone: var(--water) }
 .above-cut td { border-bottom: 2px solid var(--water) }
 .eyebrow { margin: 0; color: var(--muted-foreground); font-size: .75rem; font-weight: 600; letter-spacing: .1em; text-transform: uppercase }
-@media (max-width: 44rem) { .standings .roomy { display: none } }
+.standings tr.is-in_final { background: linear-gradient(90deg, #4ff0a614, transparent 30%) }
+.standings tr.is-swim_off { background: linear-gradient(90deg, #d0a2ff22, transparent 60%) }
 
 /* Rulings */
 .ruling { width: 34rem }
 .field { display: grid; gap: .35rem }
 .forecast { display: grid; gap: .5rem; padding: .75rem 1rem; border: 1px solid var(--border); border-radius: var(--radius); background: var(--background) }
-.notice { --tone: var(--amber); display: grid; gap: .5rem; justify-items: start; margin: 0; padding: .75rem 1rem; border: 1px solid color-mix(in srgb, var(--tone) 55%, transparent); border-radius: var(--radius); background: color-mix(in srgb, var(--tone) 9%, var(--card)) }
+.notice { --tone: var(--amber); display: grid; gap: .5rem; justify-items: start; padding: .75rem 1rem; border: 1px solid color-mix(in srgb, var(--tone) 55%, transparent); border-radius: var(--radius); background: color-mix(in srgb, var(--tone) 6%, var(--background)) }
 .notice > * { margin: 0 }
 .call { display: flex; flex-wrap: wrap; align-items: center; gap: .75rem }
 .call > svg { flex: none; font-size: 1.25rem; color: var(--tone) }
@@ -133,7 +145,7 @@ fieldset[name=code] { display: contents }
 .problem { --tone: var(--red) }
 
 /* A swimmer's story */
-.scoreboard { display: grid; grid-template-columns: 1.3fr 1.7fr repeat(4, 1fr); margin: 0 }
+.scoreboard { display: grid; grid-template-columns: 1.3fr 1.7fr repeat(4, 1fr) }
 .scoreboard > div { display: grid; gap: .35rem; align-content: start; padding: 1.1rem 1.25rem }
 .scoreboard > div + div { border-left: 1px solid var(--border) }
 .scoreboard dd { margin: 0; font-size: 1.25rem; line-height: 1.1 }
@@ -145,12 +157,13 @@ fieldset[name=code] { display: contents }
 .notes p { margin: 0 }
 .note-text { white-space: pre-wrap; overflow-wrap: anywhere }
 .place-chart { margin: 0 }
-.plot { position: relative; height: 9rem; margin: 2.25rem 0 2rem }
+.plot { position: relative; height: 8rem; margin: 2.25rem 0 3.75rem }
 .plot ol { display: flex; height: 100%; margin: 0; padding: 0; list-style: none }
 .plot li { position: relative; flex: 1; margin: 0; text-align: center }
 .step { position: absolute; inset-inline: 2px; translate: 0 -100%; border-bottom: 3px solid var(--tone); color: var(--tone); text-shadow: 0 0 .7em var(--tone) }
-.plot small { position: absolute; inset-inline: 0; top: calc(100% + .6rem); color: var(--muted-foreground); font-size: .68rem; white-space: nowrap }
-.cut-line { position: absolute; inset-inline: 0; border-top: 1px dashed #3ee0f7aa; color: var(--water); font-size: .7rem }
+.step.below { translate: none; border-top: 3px solid var(--tone); border-bottom: 0 }
+.plot small { position: absolute; inset-inline: 0; top: calc(100% + 1.9rem); color: var(--muted-foreground); font-size: .68rem; white-space: nowrap }
+.cut-line { position: absolute; inset-inline: 0; border-top: 1px dashed #3ee0f7aa }
 @media (max-width: 62rem) {
   .scoreboard { grid-template-columns: repeat(4, 1fr) }
   .scoreboard > div, .scoreboard > div + div { padding: .75rem .6rem; border: 0 }
@@ -158,4 +171,22 @@ fieldset[name=code] { display: contents }
   .scoreboard dd { font-size: 1rem }
   .scoreboard .place, .scoreboard .official { font-size: 2.1rem }
   .scoreboard dt { letter-spacing: .03em }
+}
+
+/* On a phone, the tables keep what's read at a glance, and each lane of a heat becomes a block. */
+@media (max-width: 44rem) {
+  .totals { gap: 1.25rem }
+  .totals dt { font-size: .8rem }
+  .totals dd { font-size: 1.35rem }
+  .standings :is(th, td):is(:nth-child(3), :nth-child(n + 5)) { display: none }
+  .finder :is(th, td):is(:nth-child(2), :nth-child(5)) { display: none }
+  .heat thead { display: none }
+  .heat :is(table, tbody) { display: block; min-width: 0 }
+  .heat tbody tr { display: grid; grid-template-columns: 2.25rem repeat(4, 1fr); gap: .4rem .25rem; align-items: center; height: auto; padding: .6rem .75rem; border-top: 1px solid var(--border) }
+  .board.heat tbody td { display: block; width: auto; min-width: 0; max-width: none; height: auto; padding: 0; border: 0; text-align: left; overflow: visible }
+  .heat td:nth-child(1) { grid-row: 1 / 3 }
+  .heat td:nth-child(2) { grid-column: 2 / 5 }
+  .heat td:nth-child(7) { grid-area: 1 / 5; justify-self: end }
+  .heat td:nth-child(8) { grid-column: 2 / -1 }
+  .heat td:nth-child(8):not(:has(button)) { display: none }
 }

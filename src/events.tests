@@ -43,7 +43,7 @@ test "the referee sees whom a heat would move, gives a reason and signs" {
     tab.click("Confirm heat 2")
     moves: List<Text> = ["Dot into the final (2nd)", "Ada out of the final (2nd → 3rd)"]
     expect tab.texts(css(".forecast .move")) == moves
-    expect tab.texts(css(".forecast .ripple")) == ["1 other swimmer's standing changed."]
+    expect tab.texts(css(".forecast .ripple")) == ["1 other swimmer changed place."]
 
     tab.click("Sign")
     expect tab.is_visible("Give a reason, in up to 300 characters.")

@@ -19,6 +19,9 @@ test "the sample says why Maya was eighth ten minutes ago, and is now ninth" wit
       == ["Priya Raman into the final (12th → 8th)", "Maya Lindqvist out of the final (8th → 9th)"]
     expect tab.texts(css(".entry:first-child time")) == ["9 minutes ago"]
 
+    expect tab.texts(css(".many-moves summary"))
+      == ["4 into the final, 4 out of the final", "6 into the final, 4 out of the final"]
+
     tab.visit("/events/2")
     expect tab.texts(css(".is-swim_off .swimmer b")) == ["Jonas Ekberg", "Mateo Quill"]
   })

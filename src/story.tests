@@ -29,7 +29,7 @@ test "a coach opens a swimmer, and finds the other swims that moved her" {
       "Because Bea went ahead with 1:00.00",
       "Because Bea left the standings",
       "Because Dot went ahead with 1:00.50",
-      "Their own swim",
+      "From the ruling on this swim",
     ]
     expect tab.count(css(".actions button")) == 0
   })

@@ -21,7 +21,11 @@ pub view EntryCard(event_id: Int, entry: ShownEntry, children: view()) {
       children()
       if not entry.detail.is_empty() { <p class="entry-detail">{entry.detail}</p> }
       if entry.reason is some(reason) { <p class="reason">{reason}</p> }
-      <ConsequenceList event_id={event_id} consequences={entry.consequences}/>
+      if entry.kind is :proposal {
+        <p class="ripple">"A proposal alone doesn't change the final."</p>
+      } else {
+        <ConsequenceList event_id={event_id} consequences={entry.consequences}/>
+      }
       if entry.answer is some(answer) { <span class="badge answer">{answer}</span> }
       <Signed signer={entry.signer}/>
     </div>
@@ -42,19 +46,24 @@ view KindIcon(kind: EntryKind) {
   }
 }
 
-// With an `event_id`, each name is a link to that swimmer's story.
+// With an `event_id`, each name is a link to that swimmer's story, and a long list is folded.
 pub view ConsequenceList(consequences: Consequences, event_id: Int? = none) {
   Consequences { moves, others_moved } = consequences
 
   if not moves.is_empty() {
-    <ul class="moves">
-      for move in moves { <MoveLine move={move} event_id={event_id}/> }
-    </ul>
+    if event_id is not none and moves.size > 4 {
+      <details class="many-moves">
+        <summary>{tally(moves)}</summary>
+        <MoveList moves={moves} event_id={event_id}/>
+      </details>
+    } else {
+      <MoveList moves={moves} event_id={event_id}/>
+    }
   }
   if moves.all(move => move.crossing is none) { <p class="ripple">"No change to the final."</p> }
   if others_moved > 0 {
     <p class="ripple">
-      "{others_moved.with_noun("other swimmer's standing", "other swimmers' standings")} changed."
+      "{others_moved.with_noun("other swimmer", "other swimmers")} changed place."
     </p>
   }
 }
@@ -63,6 +72,22 @@ table crossing_words(crossing: Crossing) -> Str {
   :into_final    => "into the final"
   :into_swim_off => "into a swim-off"
   :out_of_final  => "out of the final"
+}
+
+// As in "4 into the final, 3 out of the final".
+fn tally(moves: [Move]) -> Text {
+  parts = Crossing.all.filter_map(crossing => {
+    count = moves.count(move => move.crossing == crossing)
+    if count == 0 { none } else { "{count} {crossing_words(crossing)}" }
+  })
+
+  parts.join(", ")
+}
+
+view MoveList(moves: List<Move>, event_id: Int?) {
+  <ul class="moves">
+    for move in moves { <MoveLine move={move} event_id={event_id}/> }
+  </ul>
 }
 
 view MoveLine(move: Move, event_id: Int?) {
@@ -89,7 +114,7 @@ view MoveLine(move: Move, event_id: Int?) {
 pub view Signed(signer: Signer) {
   <p class="signed">
     <span class="signer">"{signer.name}, {signer.role.title.lower_ascii()}"</span>
-    " · {locale.moment_time(signer.at)} · "
+    <span>{locale.date_time(signer.at)}</span>
     <RelativeTime at={signer.at} is_past={true}/>
   </p>
 }

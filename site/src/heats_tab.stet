@@ -46,8 +46,8 @@ pub view HeatsTab(board: Board) {
 
 fn heat_columns() -> List<data_table.Column> {
   var columns: List<data_table.Column> = [
-    data_table.column("lane", "Lane", width: 64, cell_class: "card-top", has_data: false),
-    data_table.column("swimmer", "Swimmer", sortable: false, cell_class: "card-top"),
+    data_table.column("lane", "Lane", width: 64, has_data: false),
+    data_table.column("swimmer", "Swimmer", sortable: false, cell_class: "wrap"),
   ]
   for device in Device.all {
     columns.push(
@@ -64,11 +64,11 @@ fn heat_columns() -> List<data_table.Column> {
 
 view HeatCard(board: Board, heat: Heat, on.enter: Spot) {
   live lanes = board.lanes.filter(lane => lane.spot.heat == heat)
-  live table = data_table.table(@lanes, lane => lane.spot.words(), heat_columns(), is_paged: false)
+  live table = data_table.table(@lanes, lane => lane.spot.words(), heat_columns())
 
   <section class="board heat" data-heat={heat}>
     <header><h2>"Heat {heat}"</h2><HeatStatus board={board} heat={heat} lanes={@lanes}/></header>
-    <data_table.Table table={@table} label="Heat {heat}">
+    <data_table.Table table={@table} label="Heat {heat}" cards={false}>
       view cell(lane, field) {
         match field {
           "lane" => <span class="lane-number">{lane.spot.lane}</span>
@@ -76,6 +76,7 @@ view HeatCard(board: Board, heat: Heat, on.enter: Spot) {
           "official" => <OfficialTime position={lane.position}/>
           "actions" => <LaneButtons board={board} lane={lane} on.enter={on.enter(lane.spot)}/>
           else => if Device.from_name(field) is some(device) {
+            <small class="narrow-only">{device.title}</small>
             <Reading lane={lane} device={device}/>
           }
         }

@@ -66,10 +66,10 @@ view EventCard(event: EventSummary) {
     <p class="cut-time">
       if event.cut is some(cut) {
         <b class="digits lit">{times.show(cut)}</b>
-        <span class="muted">" to qualify"</span>
+        <span class="muted">"to qualify"</span>
       } else {
         <b class="digits unlit">"–:––.––"</b>
-        <span class="muted">" the final isn't full"</span>
+        <span class="muted">"no cut yet"</span>
       }
     </p>
     <ul class="flags">

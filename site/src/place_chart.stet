@@ -11,21 +11,28 @@ const max_steps = 6
 pub view PlaceChart(chapters: List<Chapter>, final_size: Int) {
   live steps = latest_steps(chapters)
 
-  // The chart has a row for each place down to this one, which is for having none.
-  live lowest = max(final_size, @steps.filter_map(step => step.position.place).max() else 0) + 1
+  live places = @steps.filter_map(step => step.position.place)
+
+  // The cut is always in view, and the bottom row is for having no place.
+  live top = min(final_size, @places.min() else final_size)
+  live bottom = max(final_size, @places.max() else final_size) + 1
+
+  fn percent_down(place: F64) -> F64 { 100.0 * (place - F64(@top)) / F64(@bottom - @top) }
 
   if not @steps.is_empty() {
     <figure class="card place-chart">
       <figcaption class="eyebrow">"Place after each change"</figcaption>
       <div class="plot">
-        <div class="cut-line" style.top="{(200 * final_size - 100) / (2 * max(1, @lowest - 1))}%">
-          <span>"Top {final_size}"</span>
-        </div>
+        <div class="cut-line" style.top="{percent_down(F64(final_size) + 0.5)}%"></div>
         <ol>
           for step in @steps {
-            row = (step.position.place else @lowest) - 1
+            place = step.position.place else @bottom
             <li class="is-{step.position.status.name}">
-              <b class="digits step" style.top="{100 * row / max(1, @lowest - 1)}%">
+              <b
+                class="digits step"
+                class.below={place > final_size}
+                style.top="{percent_down(F64(place))}%"
+              >
                 {step.position.short_words()}
               </b>
               <small>{locale.moment_time(step.at)}</small>
@@ -33,6 +40,7 @@ pub view PlaceChart(chapters: List<Chapter>, final_size: Int) {
           }
         </ol>
       </div>
+      <p class="ripple">"The top {final_size} are above the dashed line."</p>
     </figure>
   }
 }

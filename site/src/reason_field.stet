@@ -10,6 +10,7 @@ pub view ReasonField(suggestions: List<Text>, has_focus: Bool = true) {
     <Combobox
       id="reason"
       name="reason"
+      placeholder="Type one, or press ↓ for the usual ones"
       text={@reason}
       options={suggestions.filter(it => text_search.contains(it, @reason) and it != @reason)}
       on.input={@reason = value}

@@ -35,6 +35,8 @@ pub view SignInForm() {
       <button on.click={@is_joining = not @is_joining}>
         if @is_joining { "Back" } else { "Create an account" }
       </button>
+    } else {
+      <p class="muted">"No account yet? Ask the meet's referee to invite you."</p>
     }
   </div>
 }

@@ -17,14 +17,17 @@ pub view StandingsTab(board: Board) {
   </div>
 }
 
+// One page, with room for a full start list.
+const whole_field = data_table.Query { page_size: 300 }
+
 fn standings_columns() -> List<data_table.Column> {
   [
-    data_table.column("place", "Place", width: 76, has_data: false),
-    data_table.column("swimmer", "Swimmer", sortable: false),
-    data_table.column("heat", "Heat / lane", cell_class: "roomy", has_data: false),
+    data_table.column("place", "Place", has_data: false),
+    data_table.column("swimmer", "Swimmer", sortable: false, cell_class: "wrap"),
+    data_table.column("heat", "Heat / lane", has_data: false),
     data_table.column("time", "Time", numeric: true, has_data: false),
-    data_table.column("gap", "To the cut", numeric: true, cell_class: "roomy", has_data: false),
-    data_table.column("status", "Final", cell_class: "roomy", has_data: false),
+    data_table.column("gap", "To the cut", numeric: true, has_data: false),
+    data_table.column("status", "Final", has_data: false),
   ]
 }
 
@@ -32,7 +35,7 @@ view Standings(board: Board) {
   live ranked = board.lanes.sorted_by(lane => lane.position.order())
   live last_in = @ranked.last_where(lane => lane.position.status is :in_final | :swim_off)
   live table =
-    data_table.table(@ranked, lane => lane.spot.words(), standings_columns(), is_paged: false)
+    data_table.table(@ranked, lane => lane.spot.words(), standings_columns(), whole_field)
 
   <section class="board standings">
     <data_table.Table

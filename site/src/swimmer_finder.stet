@@ -5,11 +5,13 @@ import ./figures { OfficialTime, Place, StatusBadge, Swimmer }
 
 fn finder_columns() -> List<data_table.Column> {
   [
-    data_table.column("lane.swimmer", "Swimmer", also_shows: ["lane.club", "event"]),
-    data_table.column("event", "Event", cell_class: "roomy"),
+    data_table.column("lane.swimmer", "Swimmer", cell_class: "wrap", also_shows: [
+      "lane.club", "event",
+    ]),
+    data_table.column("event", "Event"),
     data_table.column("lane.position.place", "Place", searchable: false),
     data_table.column("lane.position.time", "Time", searchable: false),
-    data_table.column("status", "Final", cell_class: "roomy", has_data: false),
+    data_table.column("status", "Final", has_data: false),
   ]
 }
 
@@ -39,7 +41,10 @@ pub view SwimmerFinder(swims: List<MeetSwim>) {
     <data_table.Table table={@table} label="Swimmers" cards={false}>
       view cell(swim, field) {
         match field {
-          "lane.swimmer" => <Swimmer event_id={swim.event_id} lane={swim.lane}/>
+          "lane.swimmer" => {
+            <Swimmer event_id={swim.event_id} lane={swim.lane}/>
+            <small class="narrow-only">{swim.event}</small>
+          }
           "event" => <span class="muted">{swim.event}</span>
           "lane.position.place" => <span class="is-{swim.lane.position.status.name}">
             <Place lane={swim.lane}/>

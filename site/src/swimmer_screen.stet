@@ -138,7 +138,7 @@ view ChapterCard(event_id: Int, chapter: Chapter) {
       <div class="impact is-{move.after.status.name}">
         <b class="digits">{move.before.words_to(move.after)}</b>
         if chapter.causes.is_empty() {
-          <span>"Their own swim"</span>
+          <span>"From the ruling on this swim"</span>
         } else {
           <span>"Because {locale.list(chapter.causes)}"</span>
         }
