@@ -1,9 +1,10 @@
+import calls { Edit }
 import test_tabs { becomes_true, css }
 import server/scenarios { anonymous }
 import server/two_worlds
 import ./desk { ada, event, open_desk }
 import ./main { play }
-import ./people { invited }
+import ./people { Duty, invited }
 import ./story
 
 with scenarios
@@ -42,11 +43,16 @@ test "a coach who is moved to another club loses the old one's notes" with test_
     (coach, _) = invited("Olga", club_id: "otters")
     stand = coach.open_tab("/events/1/heats/1/lanes/3")
     expect stand.is_visible(secret)
-    desk.referee.open_tab("/people", browser: "desk")
-      .type("Club of olga@example.com", each("Herons", "No club"))
+    office = desk.referee.open_tab("/people", browser: "desk")
+    office.type("Club of olga@example.com", each("Herons", "No club"))
+    office.click("Save olga@example.com")
     expect coach.send(Server.notes.on_swim(event, ada)) is none
     expect becomes_true(15s, () => not stand.is_visible(secret))
   })
+}
+
+fn move_to(club_id: Text) -> Edit<Duty> {
+  Edit.of(Duty { role: :coach, club_id: "otters" }, Duty { role: :coach, club_id })
 }
 
 test "a coach can't write a note or choose their own club" {
@@ -57,8 +63,10 @@ test "a coach can't write a note or choose their own club" {
     desk.touch([(ada, "61.00")])
     (coach, id) = invited("Olga", club_id: "otters")
     expect coach.send(Server.notes.add(event, ada, secret)) fails e and e.kind is :forbidden
-    expect coach.send(Server.people.set_club(id, "herons")) fails e and e.kind is :forbidden
-    expect desk.referee.send(Server.people.set_club(id, "sharks")) fails e and e.kind is :not_found
+    expect coach.send(Server.people.set_duty(id, move_to("herons"))) fails e
+      and e.kind is :forbidden
+    expect desk.referee.send(Server.people.set_duty(id, move_to("sharks"))) fails e
+      and e.kind is :not_found
   })
 }
 

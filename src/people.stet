@@ -3,7 +3,7 @@
 //
 // Nothing here sets a password or an address, since whoever can do that can sign in as anyone, and
 // read what's private to them. People choose their own passwords, by a link that's mailed to them.
-import calls
+import calls { Edit }
 import server/backend { After, Staff, Tx }
 import server/members
 import server/password_reset
@@ -25,12 +25,14 @@ pub fn add_first_referee() {
   )
 }
 
+// What someone does at a meet. The club decides whose notes a coach can read.
+pub data Duty { role: Role, club_id: Text? }
+
 pub data Person {
   key id: Text,
   name: Text,
   email: Text,
-  role: Role,
-  club_id: Text?,
+  duty: Duty,
   is_invited: Bool,
   is_disabled: Bool,
   may_change: Bool,
@@ -41,8 +43,7 @@ export query list(staff: Staff) -> List<Person> {
     id: member.id,
     name: account.name_of(database.state(), member.id),
     email: member.name,
-    role: roles.with_rank(member.role),
-    club_id: database.state().coaches.get(member.id),
+    duty: duty_of(database.state(), member),
     is_invited: member.invited,
     is_disabled: member.disabled,
     may_change: member.id != staff.id,
@@ -88,14 +89,22 @@ export mutation withdraw(staff: Staff, edit db: State, edit tx: Tx, id: Text) {
   db.coaches.remove(id)
 }
 
-export mutation set_role(staff: Staff, edit _db: State, edit tx: Tx, id: Text, role: Role) {
-  members.set_role(edit tx, id, role.rank, members.as_staff(staff), database)
+export mutation set_duty(
+  staff: Staff,
+  edit db: State,
+  edit tx: Tx,
+  id: Text,
+  duty: Edit<Duty>,
+) -> Duty {
+  member = tx.members.get(id) else fail calls.not_found("That account has been deleted.")
+  chosen = duty.over(duty_of(db, member))
+  members.set_role(edit tx, id, chosen.role.rank, members.as_staff(staff), database)
+  put_club(edit db, id, chosen.club_id)
+  chosen
 }
 
-// This decides whose notes a coach can read.
-export mutation set_club(_: Staff, edit db: State, id: Text, club_id: Text?) {
-  if not db.names.has(id) { fail calls.not_found("That account has been deleted.") }
-  put_club(edit db, id, club_id)
+fn duty_of(db: State, member: members.Member) -> Duty {
+  Duty { role: roles.with_rank(member.role), club_id: db.coaches.get(member.id) }
 }
 
 fn put_club(edit db: State, user_id: Str, club_id: Text?) {

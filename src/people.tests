@@ -33,6 +33,8 @@ test "the referee invites another, demotes them, and disables them" with scenari
     ann = signed_in("ann")
     expect ann.send(Server.people.list()).size == 2
     desk.type("Role of ann@example.com", "Timing operator")
+    expect ann.send(Server.account.me()).role is :referee
+    desk.click("Save ann@example.com")
     expect ann.send(Server.people.list()) fails e and e.kind is :forbidden
     desk.click("Disable ann@example.com")
     expect ann.send(Server.people.list()) fails e and e.kind is :signed_out
@@ -44,7 +46,9 @@ test "an operator can't invite anyone, change an account or take another name" w
     ((ann, ann_id), (_, bo_id)) = (invited("ann", :operator), invited("bo"))
     inviting = Server.people.invite("cy", "cy@example.com", :coach)
     expect ann.send(inviting) fails e and e.kind is :forbidden
-    expect ann.send(Server.people.set_role(ann_id, :referee)) fails e and e.kind is :forbidden
+    promotion =
+      Edit.of(Duty { role: :operator, club_id: none }, Duty { role: :referee, club_id: none })
+    expect ann.send(Server.people.set_duty(ann_id, promotion)) fails e and e.kind is :forbidden
     expect ann.send(Server.people.set_disabled(bo_id, true)) fails e and e.kind is :forbidden
     expect ann.send(Server.account.rename(Edit.of("ann", "Ruth"))) fails e and e.kind is :forbidden
   })

@@ -1,5 +1,6 @@
 // The referee's list of accounts. Anyone else's query is refused, and they get the error page.
 import avatar { Avatar }
+import editing { Draft }
 import ../../share/roles { Role }
 import ../../src/people { Club, Person }
 import ./layout { Field, Shell }
@@ -54,8 +55,6 @@ view ClubOptions(clubs: List<Club>) {
 }
 
 view PersonRow(person: Person, clubs: List<Club>) {
-  live role = Server.people.set_role.pending_for(person.id)?.role else person.role
-
   <li class="person" tabindex="-1">
     <Avatar name={person.name}/>
     <div>
@@ -66,35 +65,35 @@ view PersonRow(person: Person, clubs: List<Club>) {
         if person.is_disabled { ", disabled" }
       </small>
     </div>
-    if person.role is :coach { <ClubPicker person={person} clubs={clubs}/> }
     if person.may_change {
-      <select
-        aria-label="Role of {person.email}"
-        value={@role}
-        on.change={Server.people.set_role(person.id, value)}
-      >
-        <RoleOptions/>
-      </select>
+      <DutyForm person={person} clubs={clubs}/>
       <AccountButtons person={person}/>
     } else {
-      <span class="badge">{person.role.title}</span>
+      <span class="badge">{person.duty.role.title}</span>
     }
   </li>
 }
 
-view ClubPicker(person: Person, clubs: List<Club>) {
-  live club_id = match Server.people.set_club.pending_for(person.id) {
-    some(pending) => pending.club_id else ""
-    none => person.club_id else ""
-  }
+// Nothing is saved until Save is pressed, so passing over "Referee" in the list grants nothing.
+view DutyForm(person: Person, clubs: List<Club>) {
+  var draft = Draft.of(person.duty)
 
-  <select
-    aria-label="Club of {person.email}"
-    value={@club_id}
-    on.change={Server.people.set_club(person.id, if value.is_empty() { none } else { value })}
+  <form
+    class="row"
+    edits={edit @draft}
+    key={person.id}
+    on.submit={await Server.people.set_duty(person.id, form)}
   >
-    <ClubOptions clubs={clubs}/>
-  </select>
+    if @draft.role.value() is some(:coach) {
+      <select aria-label="Club of {person.email}" value={edit @draft.club_id}>
+        <ClubOptions clubs={clubs}/>
+      </select>
+    }
+    <select aria-label="Role of {person.email}" value={edit @draft.role}><RoleOptions/></select>
+    if @draft.value() != person.duty {
+      <button class="primary small" aria-label="Save {person.email}">"Save"</button>
+    }
+  </form>
 }
 
 view AccountButtons(person: Person) {
