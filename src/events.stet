@@ -27,7 +27,7 @@ pub LaneRow is fields.Fields
 
 pub data EventTitle { id: Int, name: Text, meet_id: Int, meet_name: Text, final_size: Int }
 
-pub data Progress { heats: Int, official_heats: Int }
+pub data Progress { heats: Int, official_heats: Int, heats_to_confirm: Int }
 
 pub data Board {
   event: EventTitle,
@@ -67,7 +67,12 @@ pub fn title(db: State, id: Int) -> EventTitle {
 pub fn progress(results: Sheet) -> Progress {
   heats = results.heats_with(_ => true)
   unofficial = results.heats_with(lane => lane.result is none)
-  Progress { heats: heats.size, official_heats: heats.size - unofficial.size }
+  unfinished = results.heats_with(lane => lane.readings is none)
+  Progress {
+    heats: heats.size,
+    official_heats: heats.size - unofficial.size,
+    heats_to_confirm: unofficial.size - unfinished.size,
+  }
 }
 
 // The time that holds the last place in the final, once there are enough times to fill it.

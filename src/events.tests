@@ -4,6 +4,7 @@ import server/scenarios
 import ./desk { ada, bea, cleo, dot, eve, open_desk }
 import ./main { play }
 import ./people { invited }
+import ./timing { TypedReadings }
 
 with scenarios, test_tabs
 
@@ -91,5 +92,34 @@ test "a ruling whose reply is lost is made once, and isn't taken for an outdated
     tab.click("Sign")
     expect becomes_true(45s, () => tab.is_visible("Signed and entered in the history."))
     expect desk.board().latest_entry == 3
+  })
+}
+
+test "the referee is led to a heat that's waiting, and warned of a doubtful touchpad" {
+  play(() => {
+    desk = open_desk()
+    desk.enter(dot, TypedReadings { pad: "61.00", watch_1: "60.50" })
+    tab = desk.referee.open_tab("/events/1")
+    expect tab.count(css(".heats-waiting")) == 0
+    desk.enter(eve, TypedReadings { pad: "63.00", watch_1: "62.90" })
+    expect becomes_true(15s, () => tab.is_visible("1 heat is timed, and waiting for the referee."))
+    tab.click("See the readings")
+    expect tab.texts(css(".heat header .lamp"))
+      == ["0 of 3 lanes entered", "Waiting for the referee"]
+    tab.click("Confirm heat 2")
+    expect tab.has_text(css(".caution"), "from the watches for Dot.")
+  })
+}
+
+test "the history narrows to rulings, or to what changed the final" {
+  play(() => {
+    desk = open_desk().after_heats()
+    desk.correct(eve, "62.90")
+    tab = desk.operator.open_tab("/events/1?tab=history")
+    expect tab.count(css(".entry")) == 9
+    tab.click("Rulings")
+    expect tab.texts(css(".entry-number")) == ["#9", "#7", "#4"]
+    tab.click("Changes to the final")
+    expect tab.texts(css(".entry-number")) == ["#7", "#4"]
   })
 }

@@ -31,7 +31,6 @@ pub data EventSummary {
   name: Text,
   progress: Progress,
   cut: Time?,
-  heats_to_confirm: Int,
   corrections_to_decide: Int,
   needs_swim_off: Bool,
 }
@@ -83,14 +82,11 @@ fn overview_of(user: User, db: State, id: Int) -> Overview {
 }
 
 fn summary(id: Int, name: Str, results: Sheet) -> EventSummary {
-  unofficial = results.heats_with(lane => lane.result is none)
-  unfinished = results.heats_with(lane => lane.readings is none)
   EventSummary {
     id,
     name,
     progress: events.progress(results),
     cut: events.cut(results),
-    heats_to_confirm: unofficial.size - unfinished.size,
     corrections_to_decide: results.lanes.count(lane => lane.proposal is not none),
     needs_swim_off: not results.tied_for_last_place().is_empty(),
   }

@@ -7,7 +7,7 @@ import ./access
 import ./history { Consequences }
 import ./outcome
 import ./register
-import ./sheet { Sheet }
+import ./sheet { Lane, Sheet }
 import ./state { State }
 
 // `seen` is the number of the newest history entry that the referee's screen had.
@@ -33,6 +33,8 @@ pub data Preview {
   contenders: List<Contender>,  // those who are tied for the last place in the final
   problem: Text? = none,        // why the ruling can't be made as things stand
   detail: Text = "",
+  // swimmers whose touchpad would stand, though it's far from the watches
+  doubtful: List<Text> = [],
   consequences: Consequences = Consequences { moves: [], others_moved: 0 },
 }
 
@@ -55,8 +57,13 @@ export query preview(user: User, db: State, event_id: Int, ruling: Ruling, seen:
   Preview {
     ..asked,
     detail: history.retiming_words(ruled.retiming),
+    doubtful: if ruling is :confirm_heat(_) { doubtful_in(ruled.lanes) } else { [] },
     consequences: history.consequences(before, ruled.spots(), ruled.effects(before)),
   }
+}
+
+fn doubtful_in(lanes: [Lane]) -> List<Text> {
+  lanes.filter(lane => lane.readings?.is_doubtful() == true).map(lane => copy lane.swimmer)
 }
 
 fn question(before: Sheet, ruling: Ruling) -> Text {

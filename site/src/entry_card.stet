@@ -6,7 +6,9 @@ import ../../src/history { Consequences, Crossing, EntryKind, Move, ShownEntry, 
 import ./figures { swim_address }
 
 pub view EntryList(event_id: Int, entries: [ShownEntry]) {
-  if entries.is_empty() { <p class="empty">"Nothing has been recorded yet."</p> }
+  if entries.is_empty() {
+    <p class="empty">"Nothing like this has been recorded yet."</p>
+  }
   <ol class="timeline">
     for entry in entries { <EntryCard event_id={event_id} entry={entry}/> }
   </ol>

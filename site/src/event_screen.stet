@@ -1,9 +1,10 @@
 // An event's board.
+import icons { Icon }
 import widgets/tabs
 import ../../share/times
 import ../../src/events { Board }
-import ./entry_card { EntryList }
 import ./heats_tab { HeatsTab }
+import ./history_tab { HistoryTab }
 import ./layout { Shell }
 import ./proposal_card { ProposalCard }
 import ./standings_tab { StandingsTab }
@@ -30,6 +31,9 @@ view EventScreen(id: Int, edit tab: Tab = :standings) at "/events/{id}" in Shell
     </header>
     <OpenProposals board={@board}/>
     <SwimOffFlag board={@board}/>
+    if @tab is not :heats and @board.progress.heats_to_confirm > 0 {
+      <HeatsWaiting count={@board.progress.heats_to_confirm} on.open={@tab = :heats}/>
+    }
     <tabs.Tabs
       id="board"
       aria-label="Board"
@@ -43,7 +47,7 @@ view EventScreen(id: Int, edit tab: Tab = :standings) at "/events/{id}" in Shell
       match @tab {
         :standings => <StandingsTab board={@board}/>
         :heats => <HeatsTab board={@board}/>
-        :history => <EntryList event_id={id} entries={@board.history}/>
+        :history => <HistoryTab board={@board}/>
       }
     </tabs.Panel>
   </main>
@@ -76,4 +80,14 @@ view OpenProposals(board: Board) {
       seen={board.latest_entry}
     />
   }
+}
+
+view HeatsWaiting(count: Int, on.open) {
+  <div class="notice call heats-waiting">
+    <Icon name={icons.flag}/>
+    <div>
+      <p>"{count.with_noun("heat is", "heats are")} timed, and waiting for the referee."</p>
+    </div>
+    <button on.click={on.open()}>"See the readings"</button>
+  </div>
 }

@@ -77,9 +77,9 @@ view EventCard(event: EventSummary) {
       <li class="lamp" class.is-in_final={is_done} class.is-waiting={not is_done}>
         "{event.progress.official_heats} of {event.progress.heats.with_noun("heat", "heats")} official"
       </li>
-      if event.heats_to_confirm > 0 {
+      if event.progress.heats_to_confirm > 0 {
         <li class="lamp is-pending">
-          "{event.heats_to_confirm.with_noun("heat", "heats")} to confirm"
+          "{event.progress.heats_to_confirm.with_noun("heat", "heats")} to confirm"
         </li>
       }
       if event.corrections_to_decide > 0 {

@@ -1,6 +1,7 @@
 // Where the referee signs every kind of ruling, after seeing what it would do to the final.
 import calls
 import icons { Icon }
+import locale
 import widgets/dialog { AlertDialog }
 import widgets/toasts
 import ../../share/ruling { Ruling }
@@ -72,6 +73,11 @@ view Forecast(preview: Preview, on.catch_up) {
       </ul>
       <button type="button" class="small" on.click={on.catch_up()}>"I've read this"</button>
     </div>
+  }
+  if not preview.doubtful.is_empty() {
+    <p class="notice caution">
+      "The touchpad is more than 0.30 s from the watches for {locale.list(preview.doubtful)}. Signing makes the touchpad's time official."
+    </p>
   }
   if preview.problem is some(problem) {
     <p class="notice problem">{problem}</p>
