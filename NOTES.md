@@ -37,5 +37,5 @@
 - Swimmers with the same time share a place, and the next place is skipped.
 - A swim-off is recorded once every lane of the event is official, as a finishing order with no ties. It counts for as long as everyone with that time took part in it, so a newcomer to the tie brings the flag back.
 - Corrections to one lane are reversed newest first.
-- A swimmer can be taken off a start list until their lane has been entered. An event's name and the size of its final can't be changed.
+- A swimmer can be taken off a start list until their lane has been entered. An event's name and the size of its final can be changed until its first reading.
 - A coach has one club at a time. Two club names that differ only in case are the same club.

@@ -1,10 +1,11 @@
 // What the board shows of an event.
 import fields
 import server/backend { User }
-import ../share/pool { Spot }
+import ../share/pool { FinalSize, Spot }
 import ../share/position { Position }
 import ../share/readings { Readings }
 import ../share/times { Time }
+import ../share/words { Name }
 import ./access { Action }
 import ./history { ShownEntry }
 import ./sheet { Lane, Sheet }
@@ -25,7 +26,7 @@ pub data LaneRow {
 
 pub LaneRow is fields.Fields
 
-pub data EventTitle { id: Int, name: Text, meet_id: Int, meet_name: Text, final_size: Int }
+pub data EventTitle { id: Int, name: Name, meet_id: Int, meet_name: Text, final_size: FinalSize }
 
 pub data Progress { heats: Int, official_heats: Int, heats_to_confirm: Int }
 

@@ -1,5 +1,5 @@
 // How the referee sets up a meet, its events and their start lists.
-import calls { Seen }
+import calls { Edit, Seen }
 import time
 import unicode
 import server/backend { Tx }
@@ -26,6 +26,25 @@ export mutation add_event(
   access.permit(tx.role, :set_up)
   _ = db.meet(meet_id)
   put_event(edit db, meet_id, name, final_size, start_list)
+}
+
+pub data EventDetails { name: Name, final_size: FinalSize }
+
+export mutation change_event(
+  edit db: State,
+  edit tx: Tx,
+  id: Int,
+  details: Edit<EventDetails>,
+) -> EventDetails {
+  access.permit(tx.role, :set_up)
+  saved = db.event(id)
+  if db.latest_entry(id) > 0 {
+    fail calls.invalid("This event has readings now, so its name and its final can't be changed.")
+  }
+
+  chosen = details.over(EventDetails { name: saved.name, final_size: saved.final_size })
+  db.events.put(id, Event { ..saved, name: chosen.name, final_size: chosen.final_size })
+  chosen
 }
 
 export mutation add_swimmers(edit db: State, edit tx: Tx, event_id: Int, start_list: Text) {

@@ -1,6 +1,7 @@
 import test_tabs { css }
 import server/scenarios { anonymous }
 import ./account { signed_in }
+import ./desk { ada, open_desk }
 import ./main { play }
 import ./meets
 import ./people { invited }
@@ -56,5 +57,23 @@ test "nobody else can set up a meet, and a visitor can't list them" {
     expect member.send(Server.setup.add_meet("Gala", meet_day)) fails e
       and e.message == "Only the referee can set up a meet."
     expect anonymous().send(Server.meets.list()) fails e and e.kind is :signed_out
+  })
+}
+
+test "an event's final can be resized until its first reading" with test_tabs {
+  play(() => {
+    desk = open_desk()
+    tab = desk.referee.open_tab("/events/1?tab=heats")
+    tab.click("Edit the event")
+    tab.type("Places in the final", "3")
+    tab.click("Save")
+    expect desk.board().event.final_size == 3
+
+    tab.click("Edit the event")
+    tab.type("Places in the final", "4")
+    desk.touch([(ada, "61.00")])
+    tab.click("Save")
+    expect tab.has_text(css("dialog"), "This event has readings now")
+    expect desk.board().event.final_size == 3
   })
 }

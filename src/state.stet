@@ -142,7 +142,7 @@ pub State is saved_state.Stored {
 
     tx.guard_rule("a result only changes by a ruling in the history", is_ruled)
 
-    is_explained = events.all_old_rows(before.events, _ => false)
+    is_explained = events.all_changes(before.events, (id, _, _) => before.latest_entry(id) == 0)
       and history.all_changes(
         before.history,
         (key, _, _) => audit.explains_standings(before, after, key.0),

@@ -9,13 +9,12 @@ import ../../src/events { Board, LaneRow }
 import ../../src/setup
 import ./figures { OfficialTime, Reading, Swimmer }
 import ./ruling_dialog { RulingButton }
-import ./setup_forms { AddSwimmersDialog }
+import ./setup_forms { AddSwimmersDialog, EditEventDialog }
 import ./timing_forms { ReadingsDialog }
 
 pub view HeatsTab(board: Board) {
   live heats = Set.of(board.lanes.map(lane => lane.spot.heat)).into_list()
   var entering: Spot? = none
-  var is_adding = false
 
   // An operator goes down the heat without touching the mouse.
   fn go_to_next_lane(after: Spot) {
@@ -28,12 +27,7 @@ pub view HeatsTab(board: Board) {
   for heat in @heats key heat {
     <HeatCard board={board} heat={heat} on.enter={@entering = value}/>
   }
-  if board.allowed.has(:set_up) {
-    <div><button on.click={@is_adding = true}><Icon name={icons.plus}/>"Add swimmers"</button></div>
-  }
-  if @is_adding {
-    <AddSwimmersDialog event_id={board.event.id} on.close={@is_adding = false}/>
-  }
+  if board.allowed.has(:set_up) { <SetupButtons board={board}/> }
   if board.lanes.first_where(lane => @entering == lane.spot) is some(lane) {
     <ReadingsDialog
       event_id={board.event.id}
@@ -41,6 +35,24 @@ pub view HeatsTab(board: Board) {
       on.save={go_to_next_lane(value)}
       on.close={@entering = none}
     />
+  }
+}
+
+view SetupButtons(board: Board) {
+  var is_adding = false
+  var is_editing = false
+
+  <div class="row">
+    <button on.click={@is_adding = true}><Icon name={icons.plus}/>"Add swimmers"</button>
+    if board.latest_entry == 0 {
+      <button on.click={@is_editing = true}>"Edit the event"</button>
+    }
+  </div>
+  if @is_adding {
+    <AddSwimmersDialog event_id={board.event.id} on.close={@is_adding = false}/>
+  }
+  if @is_editing {
+    <EditEventDialog event={board.event} on.close={@is_editing = false}/>
   }
 }
 

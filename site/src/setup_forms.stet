@@ -1,6 +1,8 @@
 // The referee's forms for setting up an event.
+import editing { Draft }
 import widgets/dialog { AlertDialog }
-import ../../src/setup
+import ../../src/events { EventTitle }
+import ../../src/setup { EventDetails }
 import ./layout { Field }
 
 pub view NewEventDialog(meet_id: Int, on.close) {
@@ -18,6 +20,29 @@ pub view NewEventDialog(meet_id: Int, on.close) {
       <footer>
         <button type="button" on.click={on.close()}>"Cancel"</button>
         <button class="primary">"Add the event"</button>
+      </footer>
+    </form>
+  </AlertDialog>
+}
+
+pub view EditEventDialog(event: EventTitle, on.close) {
+  var draft = Draft.of(EventDetails { name: event.name, final_size: event.final_size })
+
+  <AlertDialog aria-label="Edit the event" on.close={on.close()}>
+    <form
+      edits={edit @draft}
+      key={event.id}
+      on.submit={
+        await Server.setup.change_event(event.id, form)
+        on.close()
+      }
+    >
+      <h2>"Edit the event"</h2>
+      <Field label="Event" value={edit @draft.name} required autofocus/>
+      <Field label="Places in the final" type="number" value={edit @draft.final_size} required/>
+      <footer>
+        <button type="button" on.click={on.close()}>"Cancel"</button>
+        <button class="primary">"Save"</button>
       </footer>
     </form>
   </AlertDialog>
