@@ -32,17 +32,20 @@ export query of_swim(user: User, db: State, event_id: Int, spot: Spot) -> Story 
   results = sheet.load(db, event_id)
   lane = events.lane_rows(db, user, results).first_where(row => row.spot == spot)
     else fail calls.not_found("Nobody is in {spot.words()}.")
-  chapters = history.newest_first(db, event_id, results).filter_map(shown => {
-    chapter(results, spot, try db.history.get((event_id, shown.number)), shown)
-  })
 
   Story {
     event: events.title(db, event_id),
     lane,
-    chapters,
+    chapters: chapters_of(db, event_id, results, spot),
     latest_entry: db.latest_entry(event_id),
     allowed: access.allowed(user),
   }
+}
+
+pub fn chapters_of(db: State, event_id: Int, results: Sheet, spot: Spot) -> List<Chapter> {
+  history.newest_first(db, event_id, results).filter_map(shown => {
+    chapter(results, spot, try db.history.get((event_id, shown.number)), shown)
+  })
 }
 
 // Returns none if the entry has nothing to do with this swimmer.
