@@ -49,6 +49,10 @@ pub fn Readings.is_doubtful(self) -> Bool {
 
 // Whether every reading in `earlier` is still here, as it was.
 pub fn Readings.keeps(self, earlier: Readings) -> Bool {
+  claim result == every device: Device {
+    earlier.of(device) is none or @of(device) == earlier.of(device)
+  }
+
   (earlier.pad is none or @pad == earlier.pad)
     and (earlier.watch_1 is none or @watch_1 == earlier.watch_1)
     and (earlier.watch_2 is none or @watch_2 == earlier.watch_2)

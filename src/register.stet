@@ -76,6 +76,15 @@ pub fn rule(
   seen: Int,
   reason: Reason,
 ) {
+  // A ruling is only made if the referee's screen had every earlier ruling in the event.
+  claim if succeeds {
+    every number: Int {
+      if (old db).history.row((event_id, number)) is some(entry) and entry.deed is :ruled(_) {
+        number <= seen
+      }
+    }
+  }
+
   before = sheet.load(db, event_id)
   latest = db.latest_entry(event_id)
   if seen < 0 or seen > latest or not missed(db, event_id, ruling, seen).is_empty() {

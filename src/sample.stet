@@ -23,8 +23,12 @@ export mutation load(edit db: State, edit tx: Tx) -> Int {
   meet = Meet { name: "Larkhaven Invitational", date: time.date(tx.now), is_sample: true }
   meet_id = setup.put_meet(edit db, meet)
   for event in sample_story.events() {
+    invariant keeps_record(db, old db)
+
     event_id = setup.put_event(edit db, meet_id, event.name, 8, event.start_list)
     for (minutes_ago, step) in event.steps {
+      invariant keeps_record(db, old db)
+
       take_step(edit db, event_id, signature(step, tx.user_id, tx.now - 1m * minutes_ago), step)
     }
   }
@@ -41,8 +45,12 @@ fn signature(step: Step, user_id: Str, at: Moment) -> Signature {
 }
 
 fn take_step(edit db: State, event_id: Int, signed: Signature, step: Step) {
+  claim if succeeds { keeps_record(db, old db) }
+
   match step {
     :heat(heat, finishes) => for i, finish in finishes {
+      invariant keeps_record(db, old db)
+
       lane = LaneNumber.of(i + 1) else panic("the sample's pool has six lanes")
       register.enter(edit db, signed, event_id, Spot { heat, lane }, readings_near(finish))
     }
@@ -62,4 +70,21 @@ fn readings_near(pad: Time) -> Readings {
     watch_2: Time.of(pad - pad % 13),
     watch_3: Time.of(pad + 2 - pad % 7 * 2),
   }
+}
+
+// What `State.rules` needs to know of the loops above: no reading or entry has been lost.
+spec fn keeps_record(db: State, earlier: State) -> Bool {
+  keeps_readings = every key: (Int, Spot) {
+    if earlier.readings.row(key) is some(saved) {
+      db.readings.row(key) is some(now) and now.keeps(saved)
+    }
+  }
+
+  keeps_history = every key: (Int, Int) {
+    if earlier.history.row(key) is some(saved) {
+      db.history.row(key) is some(now) and identical(now, saved)
+    }
+  }
+
+  keeps_readings and keeps_history
 }

@@ -14,6 +14,7 @@ fn Mark.beats(self, other: Mark) -> Bool {
 // Gives each lane's position. A lane that isn't official yet has no result.
 pub fn positions(results: [Result?], final_size: FinalSize) -> List<Position> {
   claim result.size == results.size
+  claim every i, it in result { it.time == results[i]?.time() }
 
   // A lane has a place just when it has an official time and isn't disqualified.
   claim every i, it in result {
@@ -25,6 +26,13 @@ pub fn positions(results: [Result?], final_size: FinalSize) -> List<Position> {
 
   claim every it in result {
     (it.place is not none) == (it.status is :in_final | :swim_off | :out)
+  }
+
+  // A swimmer's place is one more than the number who are placed ahead of them.
+  claim every a in result {
+    if a.place is some(place) {
+      place == 1 + result.count(b => b.place is some(other) and other < place)
+    }
   }
 
   // The final never has too many swimmers.
@@ -71,7 +79,15 @@ pub fn positions(results: [Result?], final_size: FinalSize) -> List<Position> {
         == count_ahead_or_level(marks, mark)
     }
   } by {
-    place_is_shared_by_level(marks, all, i)
+    places_follow_marks(marks, all, i)
+  }
+
+  prove every i in 0..all.size {
+    if all[i].place is some(place) {
+      place == 1 + all.count(b => b.place is some(other) and other < place)
+    }
+  } by {
+    places_follow_marks(marks, all, i)
   }
 
   proof finalists_fit(marks, final_size)
@@ -158,8 +174,8 @@ spec fn slowest(marks: [Mark?]) -> Mark? {
   if marks[0] is some(first) and other.beats(first) { marks[0] } else { some(other) }
 }
 
-// Those who share a swimmer's place are just those who are level with them.
-proof fn place_is_shared_by_level(marks: [Mark?], all: [Position], at: Int) {
+// Those who share a swimmer's place are level with them, and those with a better one are ahead.
+proof fn places_follow_marks(marks: [Mark?], all: [Position], at: Int) {
   require 0 <= at < marks.size and all.size == marks.size
   require every i, lane in marks {
     if lane is some(mark) {
@@ -174,8 +190,18 @@ proof fn place_is_shared_by_level(marks: [Mark?], all: [Position], at: Int) {
       == count_ahead_or_level(marks, mark)
   }
 
-  if marks[at] is some(mark) {
+  claim if all[at].place is some(place) {
+    place == 1 + all.count(b => b.place is some(other) and other < place)
+  }
+
+  if marks[at] is some(mark) and all[at].place is some(place) {
     prove every i in 0..all.size { (all[i].place == all[at].place) == (marks[i] == marks[at]) }
     prove all.count(b => b.place == all[at].place) == marks.count(it => it == marks[at])
+    prove every i in 0..all.size {
+      (all[i].place is some(other) and other < place)
+        == (marks[i] is some(rival) and rival.beats(mark))
+    }
+
+    prove all.count(b => b.place is some(other) and other < place) == count_ahead(marks, mark)
   }
 }

@@ -38,6 +38,7 @@ view RulingForm(request: Request) {
 
   <form
     on.submit={
+      // allow(unchecked-edit): the reason replaces nothing, and the server checks `seen`.
       await Server.rulings.sign(request.event_id, @ruling, @seen, form)
       toasts.show("Signed and entered in the history.", kind: :success)
       @requested = none
