@@ -1,0 +1,81 @@
+#!/usr/bin/env python3
+"""Holds a meet of 30 events, one with 300 swimmers, and reads it back after a kill."""
+import contextlib, http.client, json, os, subprocess, sys, tempfile, time
+
+EMAIL, PASSWORD = "referee@example.com", "a-long-password"
+
+
+class Client:
+    def __init__(self, port):
+        self.connection = http.client.HTTPConnection("127.0.0.1", port, timeout=60)
+        self.headers = {"content-type": "application/json", "origin": f"http://127.0.0.1:{port}"}
+        self.call("account/sign_in", email=EMAIL, password=PASSWORD)
+
+    def call(self, name, /, **arguments):
+        self.connection.request("POST", f"/_calls/{name}", json.dumps(arguments), self.headers)
+        reply = self.connection.getresponse()
+        body = reply.read()
+        assert reply.status == 200, (name, reply.status, body)
+        if cookie := reply.getheader("set-cookie"):
+            self.headers["cookie"] = cookie.split(";")[0]
+        return json.loads(body)
+
+
+@contextlib.contextmanager
+def serving(folder):
+    settings = {"DATA": folder, "ADMIN_EMAIL": EMAIL, "ADMIN_PASSWORD": PASSWORD}
+    server = subprocess.Popen([os.environ["PROGRAM"]], env=os.environ | settings, stderr=subprocess.DEVNULL)
+    try:
+        yield connect(int(os.environ["PORT"]))
+    finally:
+        server.kill()
+        server.wait()
+
+
+def connect(port):
+    for _ in range(300):
+        with contextlib.suppress(ConnectionRefusedError):
+            return Client(port)
+        time.sleep(0.1)
+    sys.exit("the server didn't start")
+
+
+def hold_event(referee, meet, heats):
+    """Each swimmer is faster than the last, so every heat moves everyone before it."""
+    lines = [f"{h},{l},Swimmer {h}-{l},Club {l}" for h in range(1, heats + 1) for l in range(1, 11)]
+    event = referee.call(
+        "setup/add_event", meet_id=meet, name="100 Free", final_size=8, start_list="\n".join(lines)
+    )
+    for heat in range(1, heats + 1):
+        for lane in range(1, 11):
+            referee.call(
+                "timing/enter",
+                event_id=event,
+                spot={"heat": heat, "lane": lane},
+                swimmer=f"Swimmer {heat}-{lane}",
+                typed={"pad": str(5900 - heat * 10 - lane)},
+            )
+        ruling = {"confirm_heat": heat}
+        referee.call("rulings/sign", event_id=event, ruling=ruling, seen=heat * 11 - 1, reason="Checked")
+
+
+def timed(referee, name, /, **arguments):
+    start = time.monotonic()
+    result = referee.call(name, **arguments)
+    print(f"{name}: {time.monotonic() - start:.3f} s, {len(json.dumps(result)) // 1000} KB")
+    return result
+
+
+with tempfile.TemporaryDirectory() as folder:
+    with serving(folder) as referee:
+        meet = referee.call("setup/add_meet", name="Nationals", date="2027-03-01")
+        for heats in [30] + [3] * 29:
+            hold_event(referee, meet, heats)
+
+    with serving(folder) as referee:
+        board = timed(referee, "events/board", id=1)
+        assert [lane["position"]["place"] for lane in board["lanes"]] == list(range(300, 0, -1))
+        story = timed(referee, "story/of_swim", event_id=1, spot={"heat": 1, "lane": 10})
+        places = [chapter["move"]["after"]["place"] for chapter in story["chapters"][:-1]]
+        assert places == list(range(291, 0, -10))
+        assert len(timed(referee, "meets/overview", id=meet)["swims"]) == 300 + 29 * 30
