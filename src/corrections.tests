@@ -4,7 +4,7 @@ import server/scenarios
 import ./desk { ada, bea, cleo, dot, eve, event, open_desk }
 import ./main { play }
 import ./people { invited }
-import ./timing { TypedCorrection }
+import ./timing { TypedCorrection, TypedReadings }
 import ./rulings
 
 with scenarios
@@ -13,9 +13,11 @@ test "a proposal changes nothing until it's approved, and the reading stays even
     with test_tabs {
   play(() => {
     desk = open_desk().after_heats()
+    desk.enter(cleo, TypedReadings { watch_1: "60.18", watch_2: "60.23" })
     console = desk.operator.open_tab("/events/1/heats/1/lanes/5")
     expect console.texts(css(".actions button")) == ["Propose a correction"]
     console.click("Propose a correction")
+    expect console.texts(css(".backup")) == ["1:00.20"]
     console.type("Corrected time", "1:00.20")
     console.type("Reason", "Soft touch")
     console.click("Send to the referee")
@@ -33,7 +35,7 @@ test "a proposal changes nothing until it's approved, and the reading stays even
     expect tab.texts(css(".standings .swimmer b")) == ["Bea", "Cleo", "Dot", "Ada", "Eve"]
     expect tab.count(css(".proposal")) == 0
 
-    expect becomes_true(15s, () => console.is_visible("Approved by #9"))
+    expect becomes_true(15s, () => console.is_visible("Approved by #10"))
     expect console.texts(css(".scoreboard .digits"))[..3] == ["2nd", "1:00.20", "1:02.00"]
   })
 }

@@ -30,6 +30,12 @@ test "the standings give each place, time and gap, and follow the referee's ruli
       == ["In the final", "In the final", "Outside the final", "Outside the final", "Disqualified"]
     expect tab.texts(css(".above-cut .swimmer b")) == ["Ada"]
     expect tab.texts(css(".stats dd")) == ["2 of 2", "2", "1:01.00"]
+    expect tab.texts(css(".standings td:nth-child(3)"))
+      == ["1 / 4", "1 / 3", "1 / 5", "2 / 3", "2 / 4"]
+
+    tab.click("Heats")
+    expect tab.texts(css(".heat .official")) == ["1:01.00", "59.90", "1:01.25", "1:01.25", "58.00"]
+    expect tab.texts(css(".heat .struck")) == ["58.00"]
   })
 }
 

@@ -73,3 +73,19 @@ test "a lane that hasn't been swum has no story yet, and an empty one says so" {
     expect tab.is_visible("Nobody is in heat 1, lane 9.")
   })
 }
+
+test "a long story keeps every chapter, and its chart has the latest" {
+  play(() => {
+    desk = open_desk().after_heats()
+    for _ in 0..2 {
+      desk.rule(:disqualify(bea))
+      desk.rule(:reinstate(bea))
+    }
+
+    desk.correct(bea, "61.50")
+    tab = desk.operator.open_tab("/events/1/heats/1/lanes/3")
+    expect tab.count(css(".impact")) == 7
+    expect tab.texts(css(".impact span"))[0] == "Because Bea dropped behind with 1:01.50"
+    expect tab.texts(css(".step")) == ["3rd", "2nd", "3rd", "2nd", "3rd", "2nd"]
+  })
+}
