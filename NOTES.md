@@ -8,7 +8,7 @@
 ## Rules that must always hold
 1. A reading is never changed or removed once it's entered, and nor is whose swim it was.
 2. A history entry is never changed or removed. A reversal is a new entry.
-3. Every entry is signed by whoever made it, at the time that they made it. Only a sample meet begins with made-up names and times.
+3. Every entry is signed by whoever made it, at the time that they made it. Only a sample meet begins with made-up names, roles and times.
 4. Only the referee changes an official result, and always with a reason.
 5. Every change to anyone's time, place or spot in the final is recorded in the entry that caused it.
 6. A ruling made from an outdated screen is refused, and nothing is altered.
@@ -33,9 +33,13 @@
 - A reading that comes after a lane is official doesn't change its result. That takes a correction.
 - A lane has one open proposal at a time, and a proposal has to differ from the lane's time.
 - A heat can be confirmed once each of its lanes has been entered, and its open proposals are decided.
-- A screen is outdated for a ruling if the event has had another ruling since, or a lane that the ruling is about has had a reading or a proposal.
+- A screen is outdated for a ruling if the event has had another ruling since, or a lane that the ruling is about has had a reading or a proposal. A swim-off is about every lane.
 - Swimmers with the same time share a place, and the next place is skipped.
 - A swim-off is recorded once every lane of the event is official, as a finishing order with no ties. It counts for as long as everyone with that time took part in it, so a newcomer to the tie brings the flag back.
 - Corrections to one lane are reversed newest first.
 - A swimmer can be taken off a start list until their lane has been entered. An event's name and the size of its final can be changed until its first reading.
+- A note can be written once its lane has been entered, and can't be edited or removed.
+- A referee can change the name that they sign with. Earlier entries keep the name that they were signed with.
+- The first screen shows the meet that's nearest to today, and the sample only if there's no other. The sample can be loaded once, and no meet can be removed.
+- An event has up to 30 heats of 10 lanes, and a final of up to 10. A time is under an hour, and is typed with both decimals.
 - A coach has one club at a time. Two club names that differ only in case are the same club.
