@@ -30,6 +30,8 @@ main.flow > :is(.with-aside, .notice, [role=tablist]) { margin-top: 1.5rem }
 /* Accounts */
 .doorway { padding-block: 12vh 2rem }
 .person { flex-wrap: wrap }
+.person > div { flex: 1 1 11rem }
+.person form { flex: 0 1 auto; width: auto; justify-content: end }
 .person select { width: auto }
 .sign-in { width: 100%; max-width: 24rem; margin-inline: auto }
 .signed-out { visibility: hidden }

@@ -74,7 +74,8 @@ pub State is saved_state.Stored {
   staff_role = Role.referee.rank
 
   // This runs after every change, whichever mutation made it. If a rule is broken, nothing is
-  // saved. state.tests breaks each of them on purpose.
+  // saved. Those with a `proved require` are proved for every mutation too, and state.tests breaks
+  // each one on purpose.
   fn rules(before: State, after: State, edit tx: saved_state.Tx) {
     State {
       names,
@@ -142,6 +143,7 @@ pub State is saved_state.Stored {
 
     tx.guard_rule("a result only changes by a ruling in the history", is_ruled)
 
+    // An event is fixed once it has a history, since resizing its final would move people silently.
     is_explained = events.all_changes(before.events, (id, _, _) => before.latest_entry(id) == 0)
       and history.all_changes(
         before.history,
