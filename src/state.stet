@@ -137,6 +137,14 @@ pub State is saved_state.Stored {
     kept_results = tx.keeps_rule("only the referee changes an official result", referee_rules)
     proved require kept_results
 
+    // A rejection changes no result, so the rule above doesn't cover it.
+    referee_signs = history.all_changes(before.history, (_, _, entry) => {
+      is_referee or entry?.deed is not some(:ruled(_))
+    })
+
+    kept_rulings = tx.keeps_rule("only the referee makes a ruling", referee_signs)
+    proved require kept_rulings
+
     is_ruled = results.all_changes(before.results, (key, _, _) => {
       audit.has_new_ruling(before, after, key.0, key.1)
     })

@@ -123,6 +123,17 @@ test "only the referee changes an official result, and only by a ruling" {
     == "a result only changes by a ruling in the history"
 }
 
+test "only the referee makes a ruling, even one that changes no result" {
+  expect broken_rule(:referee, db => reject(edit db, :referee)) == ""
+  expect broken_rule(:operator, db => reject(edit db, :operator))
+    == "only the referee makes a ruling"
+}
+
+fn reject(edit db: State, role: Role) {
+  decision = Decision { ruling: :reject(spot), reason: "The pad is right", seen: 1, answers: none }
+  db.history.put((1, 2), Entry { ..entry_by("ann", role: role), deed: :ruled(decision) })
+}
+
 test "the history records every move in the standings, and no others" {
   rule = "the history records every move in the standings"
   elsewhere = Position { status: :out, place: 2, time: 6000 }
