@@ -40,7 +40,8 @@ pub fn may_read_notes(db: State, user: User, club_id: Str) -> Bool {
   may(user.role, :keep_time) or club_of(db, user) == club_id
 }
 
-// This is the only way to look inside a saved note, as a claim in main.stet says.
+// This is the only way for a query or a mutation to look inside a saved note, as a claim in
+// main.stet says.
 pub fn read_note(db: State, user: User, stored: Private<Note>) -> Note? {
   claim (result is not none)
     == (user.role >= Role.operator.rank or db.coaches.row(user.id) == stored.owner)

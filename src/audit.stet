@@ -4,19 +4,28 @@ import server/saved_state { Tx }
 import ../share/pool { Spot }
 import ../share/position { Position }
 import ../share/roles
-import ./records { Entry }
+import ./records { Entry, Signature }
 import ./standings
 import ./state { State }
 
-// A sample meet may begin with made-up names and times, in the change that adds it.
-pub fn is_signed(before: State, after: State, tx: Tx, event_id: Int, number: Int) -> Bool {
-  signature = after.history.get((event_id, number))?.signature else return false
-  meet_id = after.events.get(event_id)?.meet_id else return false
-  is_new_sample = not before.meets.has(meet_id) and after.meets.get(meet_id)?.is_sample == true
+// Whether the signature is that of whoever makes this change. A sample meet may begin with made-up
+// names, roles and times, in the change that adds it.
+pub fn is_signed(before: State, after: State, tx: Tx, event_id: Int, signature: Signature) -> Bool {
   is_true = signature.at == tx.now
     and signature.role == roles.with_rank(tx.role)
     and before.names.get(tx.user_id) == signature.name
-  signature.user_id == tx.user_id and (is_true or is_new_sample)
+  signature.user_id == tx.user_id and (is_true or is_in_new_sample(before, after, event_id))
+}
+
+fn is_in_new_sample(before: State, after: State, event_id: Int) -> Bool {
+  meet_id = after.events.get(event_id)?.meet_id else return false
+  not before.meets.has(meet_id) and after.meets.get(meet_id)?.is_sample == true
+}
+
+// Whether this is the change that loads the sample.
+pub fn loads_sample(before: State, after: State) -> Bool {
+  newest = after.meets.size()
+  not before.meets.has(newest) and after.meets.get(newest)?.is_sample == true
 }
 
 // Whether the new entries' effects lead from everyone's old position to their new one.

@@ -17,8 +17,10 @@ import ./people
 import ./routes
 import ./state { database }
 
-// Only access.read_note can look inside a saved note.
-claim never uses private_rows.read_as except [access.read_note]
+// Only access.read_note can look inside a saved note, apart from the rule that checks its
+// signature.
+claim never uses private_rows.read_as except [access.read_note, state.State.rules]
+claim never uses private_rows.Private.read_for_index
 
 fn main() {
   system.private_file_modes()  // so that this machine's other users can't read what it saves

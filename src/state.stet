@@ -127,11 +127,16 @@ pub State is saved_state.Stored {
     kept_history = tx.keeps_rule("a history entry is never changed or removed", history_stays)
     proved require kept_history
 
-    is_signed = history.all_changes(
-      before.history,
-      (key, _, _) => audit.is_signed(before, after, tx, key.0, key.1),
-    )
-    tx.guard_rule("an entry is signed by whoever makes it", is_signed)
+    // The sample is a whole morning's work in one change. It has to pass every rule, but the proofs
+    // of those that name this leave it out.
+    is_left_out = tx.skips_proof or audit.loads_sample(before, after)
+
+    entries_are_signed = history.all_changes(before.history, (key, _, new_row) => {
+      new_row is some(entry) and audit.is_signed(before, after, tx, key.0, entry.signature)
+    })
+
+    tx.guard_rule("an entry is signed by whoever makes it", entries_are_signed)
+    proved require entries_are_signed or is_left_out
 
     referee_rules = results.all_changes(before.results, (_, _, _) => is_referee)
     kept_results = tx.keeps_rule("only the referee changes an official result", referee_rules)
@@ -163,10 +168,22 @@ pub State is saved_state.Stored {
       history.all_changes(before.history, (key, _, _) => audit.is_informed(after, key.0, key.1))
     tx.guard_rule("no ruling is made from an outdated screen", is_informed)
 
+    // Until a lane has been entered, it could go to another club's swimmer.
     notes_are_filed = notes.all_changes(before.notes, (key, old_note, new_note) => {
-      old_note is none and new_note?.owner == swims.get((key.0, key.1))?.club_id
+      lane = (key.0, key.1)
+      old_note is none and readings.has(lane) and new_note?.owner == swims.get(lane)?.club_id
     })
 
     tx.guard_rule("a note is for the swimmer's own club, and stays as written", notes_are_filed)
+    proved require notes_are_filed or is_left_out
+
+    notes_are_signed = notes.all_changes(before.notes, (key, _, new_row) => {
+      stored = new_row else return false
+      stored.read(private_rows.read_as(stored.owner)) is some(note)
+        and audit.is_signed(before, after, tx, key.0, note.signature)
+    })
+
+    tx.guard_rule("a note is signed by whoever writes it", notes_are_signed)
+    proved require notes_are_signed or is_left_out
   }
 }

@@ -7,6 +7,7 @@ import ../share/words { NoteText }
 import ./records { Decision, Effect, Signature }
 
 const spot = Spot { heat: 1, lane: 4 }
+const unswum = Spot { heat: 2, lane: 4 }
 const day = time.date(Moment.epoch())
 
 fn saved_rows() -> State {
@@ -15,14 +16,15 @@ fn saved_rows() -> State {
   rows.meets.insert(1, Meet { name: "Gala", date: day, is_sample: true })
   rows.events.insert(1, Event { meet_id: 1, name: "100 Free", final_size: 1 })
   rows.swims.insert((1, spot), Swim { swimmer: "Ada", club_id: "otters" })
+  rows.swims.insert((1, unswum), Swim { swimmer: "Bea", club_id: "otters" })
   rows.readings.insert((1, spot), Readings { pad: 6000 })
   rows.history.insert((1, 1), entry_by("otto"))
   rows.notes.insert((1, spot, 1), note_for("otters", "Cramp"))
   rows
 }
 
-fn note_for(club_id: Str, text: NoteText) -> Private<Note> {
-  Private(club_id, Note { text, signature: entry_by("ann").signature })
+fn note_for(club_id: Str, text: NoteText, signed_as: Entry = entry_by("ann")) -> Private<Note> {
+  Private(club_id, Note { text, signature: signed_as.signature })
 }
 
 fn entry_by(
@@ -92,14 +94,19 @@ test "an entry is signed by the official who makes it, at that time" {
   expect broken_rule(:coach, db => db.history.put((1, 2), entry_by("ann")))
     == "only officials write in the register"
 
-  forged = each(
+  forged = forgery()
+  expect broken_rule(:operator, db => db.history.put((1, 2), forged))
+    == "an entry is signed by whoever makes it"
+}
+
+// An entry that Ann, an operator, has signed falsely in one way.
+fn forgery() -> Entry {
+  each(
     entry_by("otto"),
     entry_by("ann", name: "Otto"),
     entry_by("ann", role: :referee),
     entry_by("ann", at: Moment.epoch() + 1m),
   )
-  expect broken_rule(:operator, db => db.history.put((1, 2), forged))
-    == "an entry is signed by whoever makes it"
 }
 
 const into_final = Effect {
@@ -163,4 +170,28 @@ test "a note is written by an official, for the swimmer's own club, and stays as
   expect broken_rule(:referee, db => db.notes.put((1, spot, 2), note_for("herons", "Hm"))) == rule
   expect broken_rule(:referee, db => db.notes.put((1, spot, 1), note)) == rule
   expect broken_rule(:referee, db => db.notes.remove((1, spot, 1))) == rule
+  expect broken_rule(:operator, db => db.notes.put((1, unswum, 1), note)) == rule
+}
+
+test "a note is signed by the official who writes it, at that time" {
+  note = note_for("otters", "Better now", signed_as: forgery())
+  expect broken_rule(:operator, db => db.notes.put((1, spot, 2), note))
+    == "a note is signed by whoever writes it"
+}
+
+test "only a sample that's being added has made-up signatures, and they have its loader's id" {
+  rule = "an entry is signed by whoever makes it"
+  made_up = entry_by("ann", name: "Sam", at: Moment.epoch() - 1h)
+  expect broken_rule(:referee, db => add_meet(edit db, true, made_up)) == ""
+  expect broken_rule(:referee, db => add_meet(edit db, false, made_up)) == rule
+  expect broken_rule(:referee, db => add_meet(edit db, true, entry_by("otto"))) == rule
+}
+
+// Adds a meet whose one lane has been entered.
+fn add_meet(edit db: State, is_sample: Bool, entry: Entry) {
+  db.meets.put(2, Meet { name: "Open", date: day, is_sample })
+  db.events.put(2, Event { meet_id: 2, name: "IM", final_size: 8 })
+  db.swims.put((2, spot), Swim { swimmer: "Ada", club_id: "otters" })
+  db.readings.put((2, spot), Readings { pad: 6000 })
+  db.history.put((2, 1), entry)
 }
