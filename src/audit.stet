@@ -3,6 +3,7 @@
 import server/saved_state { Tx }
 import ../share/pool { Spot }
 import ../share/position { Position }
+import ../share/readings { Device, Readings }
 import ../share/roles
 import ./records { Entry, Signature }
 import ./standings
@@ -41,6 +42,34 @@ pub fn explains_standings(before: State, after: State, event_id: Int) -> Bool {
   replayed == positions(after, event_id)
 }
 
+// Whether the lane has a new entry for its readings, and each new reading is in such an entry.
+pub fn explains_readings(before: State, after: State, event_id: Int, spot: Spot) -> Bool {
+  earlier = before.readings.get((event_id, spot)) else Readings {}
+  later = after.readings.get((event_id, spot)) else return false
+  entries = new_entries(before, after, event_id)
+  entries.any(entry => readings_in(entry, spot) is not none) and Device.all.all(device => {
+    later.of(device) == earlier.of(device)
+      or entries.any(entry => readings_in(entry, spot)?.of(device) == later.of(device))
+  })
+}
+
+fn readings_in(entry: Entry, spot: Spot) -> Readings? {
+  :entered(lane, added) = entry.deed else return none
+  if lane == spot and entry.lanes.has(spot) { added } else { none }
+}
+
+// Whether the lane's proposal is that of a new entry, or a new ruling has closed it.
+pub fn explains_proposal(before: State, after: State, event_id: Int, spot: Spot) -> Bool {
+  open =
+    after.proposals.get((event_id, spot)) else return has_new_ruling(before, after, event_id, spot)
+  entry = after.history.get((event_id, open.entry)) else return false
+  :proposed(lane, retiming, _) = entry.deed else return false
+  open.entry > before.latest_entry(event_id)
+    and lane == spot
+    and entry.lanes.has(spot)
+    and retiming.to == open.time
+}
+
 pub fn has_new_ruling(before: State, after: State, event_id: Int, spot: Spot) -> Bool {
   new_entries(before, after, event_id)
     .any(entry => entry.deed is :ruled(_) and entry.lanes.has(spot))
@@ -54,6 +83,10 @@ pub fn is_informed(db: State, event_id: Int, number: Int) -> Bool {
 }
 
 fn new_entries(before: State, after: State, event_id: Int) -> List<Entry> {
+  claim if after.history.row((event_id, before.latest_entry(event_id) + 1)) is some(first) {
+    result.has(first)
+  }
+
   after.history.all().under(event_id).after((event_id, before.latest_entry(event_id))).values()
 }
 

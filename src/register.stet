@@ -10,7 +10,7 @@ import ../share/times { Time }
 import ../share/words { Reason }
 import ./outcome
 import ./records { Correction, Decision, Entry, Retiming, Signature }
-import ./sheet
+import ./sheet { Lane }
 import ./state { State }
 
 pub fn sign(db: State, tx: Tx) -> Signature {
@@ -92,11 +92,7 @@ pub fn rule(
   }
 
   ruled = outcome.of(before, ruling, latest + 1)
-  for lane in ruled.lanes {
-    if lane.result is some(official) { db.results.put((event_id, lane.spot), official) }
-    if lane.proposal is none { db.proposals.remove((event_id, lane.spot)) }
-  }
-
+  save_lanes(edit db, event_id, ruled.lanes)
   decision = Decision { ruling, reason, seen, answers: ruled.answers, retiming: ruled.retiming }
   effects = ruled.effects(before)
   append(edit db, event_id, Entry {
@@ -105,6 +101,19 @@ pub fn rule(
     signature,
     effects,
   })
+}
+
+fn save_lanes(edit db: State, event_id: Int, lanes: [Lane]) {
+  claim identical(db, State { ..old db, results: db.results, proposals: db.proposals })
+  claim every key: (Int, Spot) {
+    db.proposals.row(key) == (old db).proposals.row(key)
+      or (db.proposals.row(key) is none and key.0 == event_id and lanes.any(it => it.spot == key.1))
+  }
+
+  for lane in lanes {
+    if lane.result is some(official) { db.results.put((event_id, lane.spot), official) }
+    if lane.proposal is none { db.proposals.remove((event_id, lane.spot)) }
+  }
 }
 
 const outdated = "Your screen was out of date, so this ruling wasn't made and nothing was changed. Read what has happened since, and then decide again."

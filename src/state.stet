@@ -138,6 +138,21 @@ pub State is saved_state.Stored {
     tx.guard_rule("an entry is signed by whoever makes it", entries_are_signed)
     proved require entries_are_signed or is_left_out
 
+    // It's the entry that signs a reading or a proposal, and that outdates the referee's screen.
+    is_entered = readings.all_changes(before.readings, (key, _, _) => {
+      audit.explains_readings(before, after, key.0, key.1)
+    })
+
+    tx.guard_rule("a new reading has an entry that says the same", is_entered)
+    proved require is_entered or is_left_out
+
+    is_proposed = proposals.all_changes(before.proposals, (key, _, _) => {
+      audit.explains_proposal(before, after, key.0, key.1)
+    })
+
+    tx.guard_rule("a proposal is made by an entry, and closed by a ruling", is_proposed)
+    proved require is_proposed or is_left_out
+
     referee_rules = results.all_changes(before.results, (_, _, _) => is_referee)
     kept_results = tx.keeps_rule("only the referee changes an official result", referee_rules)
     proved require kept_results

@@ -4,7 +4,7 @@
 import time
 import ../share/position { Position }
 import ../share/words { NoteText }
-import ./records { Decision, Effect, Signature }
+import ./records { Decision, Effect, Retiming, Signature }
 
 const spot = Spot { heat: 1, lane: 4 }
 const unswum = Spot { heat: 2, lane: 4 }
@@ -39,7 +39,10 @@ fn entry_by(
 
 // Returns the rule that stops "ann" from making this edit in that role, or "" if none does.
 fn broken_rule(role: Role, make_edit: fn(edit State)) -> Text {
-  before = saved_rows()
+  broken_rule_from(saved_rows(), role, make_edit)
+}
+
+fn broken_rule_from(before: State, role: Role, make_edit: fn(edit State)) -> Text {
   var after = copy before, tx = saved_state.fake_tx("ann", Moment.epoch(), role.rank)
   make_edit(edit after)
   saved_state.run_rules(before, after, edit tx)
@@ -70,10 +73,76 @@ test "a reading is never changed or removed, even by the referee" {
   expect broken_rule(:referee, db => db.readings.put((1, spot), Readings {})) == rule
   expect broken_rule(:referee, db => db.readings.remove((1, spot))) == rule
 
-  filled_in = Readings { pad: 6000, watch_1: 6010 }
-  expect broken_rule(:operator, db => db.readings.put((1, spot), filled_in)) == ""
+  expect broken_rule(:operator, db => add_watch(edit db, entry_by("ann"))) == ""
   expect broken_rule(:coach, db => db.readings.put((1, spot), filled_in))
     == "only officials write in the register"
+}
+
+const late_watch = Readings { watch_1: 6010 }
+const filled_in = Readings { pad: 6000, watch_1: 6010 }
+
+// Fills in the saved lane's first watch, with an entry that's signed as this one is.
+fn add_watch(edit db: State, signed_as: Entry) {
+  db.readings.put((1, spot), filled_in)
+  db.history.put((1, 2), Entry { ..signed_as, deed: :entered(spot, late_watch) })
+}
+
+test "a new reading has an entry that says the same" {
+  rule = "a new reading has an entry that says the same"
+  expect broken_rule(:operator, db => db.readings.put((1, spot), filled_in)) == rule
+  expect broken_rule(:operator, db => db.readings.put((1, unswum), Readings {})) == rule
+
+  honest = Entry { ..entry_by("ann"), deed: :entered(spot, late_watch) }
+  entry = each(
+    Entry { ..honest, deed: :entered(spot, Readings { watch_1: 6011 }) },
+    Entry { ..honest, deed: :entered(spot, Readings { watch_2: 6010 }) },
+    Entry { ..honest, deed: :entered(unswum, late_watch) },
+    Entry { ..honest, lanes: [] },  // This would outdate no screen.
+  )
+
+  misreported = broken_rule(:operator, db => {
+    db.readings.put((1, spot), filled_in)
+    db.history.put((1, 2), entry)
+  })
+
+  expect misreported == rule
+}
+
+// Proposes 59.00 for the saved lane, in the event's second entry.
+fn propose(edit db: State, role: Role = :operator, lanes: List<Spot> = [spot]) {
+  retiming = Retiming { from: 6000, to: 5900 }
+  signed = entry_by("ann", role: role)
+  db.history.put((1, 2), Entry { ..signed, deed: :proposed(spot, retiming, "Soft touch"), lanes })
+  db.proposals.put((1, spot), Correction { entry: 2, time: 5900 })
+}
+
+test "a proposal is made by an entry that says the same" {
+  rule = "a proposal is made by an entry, and closed by a ruling"
+  expect broken_rule(:operator, db => propose(edit db)) == ""
+  expect broken_rule(:operator, db => propose(edit db, lanes: [unswum])) == rule
+
+  (lane, proposal) = each(
+    (spot, Correction { entry: 2, time: 5800 }),
+    (spot, Correction { entry: 1, time: 5900 }),
+    (spot, Correction { entry: 3, time: 5900 }),
+    (unswum, Correction { entry: 2, time: 5900 }),
+  )
+
+  misreported = broken_rule(:operator, db => {
+    propose(edit db)
+    db.proposals.put((1, lane), proposal)
+  })
+
+  expect misreported == rule
+}
+
+test "an open proposal isn't changed or dropped without a ruling" {
+  rule = "a proposal is made by an entry, and closed by a ruling"
+  var rows = saved_rows()
+  propose(edit rows)
+  expect broken_rule_from(rows, :referee, db => db.proposals.remove((1, spot))) == rule
+  faster = Correction { entry: 2, time: 5800 }
+  expect broken_rule_from(rows, :referee, db => db.proposals.put((1, spot), faster)) == rule
 }
 
 test "a lane that has been entered keeps its swimmer" {
@@ -90,12 +159,12 @@ test "a history entry is never changed or removed, even by the referee" {
 }
 
 test "an entry is signed by the official who makes it, at that time" {
-  expect broken_rule(:operator, db => db.history.put((1, 2), entry_by("ann"))) == ""
+  expect broken_rule(:operator, db => add_watch(edit db, entry_by("ann"))) == ""
   expect broken_rule(:coach, db => db.history.put((1, 2), entry_by("ann")))
     == "only officials write in the register"
 
   forged = forgery()
-  expect broken_rule(:operator, db => db.history.put((1, 2), forged))
+  expect broken_rule(:operator, db => add_watch(edit db, forged))
     == "an entry is signed by whoever makes it"
 }
 
@@ -136,9 +205,13 @@ test "only the referee makes a ruling, even one that changes no result" {
     == "only the referee makes a ruling"
 }
 
+// Makes a proposal, and rejects it.
 fn reject(edit db: State, role: Role) {
-  decision = Decision { ruling: :reject(spot), reason: "The pad is right", seen: 1, answers: none }
-  db.history.put((1, 2), Entry { ..entry_by("ann", role: role), deed: :ruled(decision) })
+  propose(edit db, role: role)
+  retiming = Retiming { from: 6000, to: 6000 }
+  decision = Decision { ruling: :reject(spot), reason: "It stands", seen: 2, answers: 2, retiming }
+  db.history.put((1, 3), Entry { ..entry_by("ann", role: role), deed: :ruled(decision) })
+  db.proposals.remove((1, spot))
 }
 
 test "the history records every move in the standings, and no others" {
