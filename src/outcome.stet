@@ -11,6 +11,12 @@ pub data Outcome { lanes: List<Lane>, answers: Int? = none, retiming: Retiming? 
 
 // `number` is the one that the ruling's own entry will have.
 pub fn of(sheet: Sheet, ruling: Ruling, number: Int) -> Outcome {
+  claim if succeeds {
+    every now in result.lanes {
+      any was in sheet.lanes { was.spot == now.spot and keeps_first_time(was, now) }
+    }
+  }
+
   match ruling {
     :confirm_heat(heat) => confirm_heat(sheet, heat)
     :disqualify(spot) => disqualify(sheet.lane(spot), number)
@@ -120,8 +126,12 @@ fn settle_swim_off(sheet: Sheet, order: [Spot], number: Int) -> Outcome {
 fn reverse_swim_off(sheet: Sheet, lane: Lane) -> Outcome {
   answers = lane.result?.swim_off?.entry
     else fail calls.invalid("{lane.swimmer} hasn't been in a swim-off.")
-  rivals = sheet.lanes.filter(it => it.result?.swim_off?.entry == answers)
-  Outcome { lanes: rivals.map(rival => with_swim_off(rival, none)), answers }
+  var lanes = List<Lane>()
+  for rival in sheet.lanes {
+    if rival.result?.swim_off?.entry == answers { lanes.push(with_swim_off(rival, none)) }
+  }
+
+  Outcome { lanes, answers }
 }
 
 fn with_swim_off(lane: Lane, swim_off: SwimOffFinish?) -> Lane {
@@ -129,3 +139,11 @@ fn with_swim_off(lane: Lane, swim_off: SwimOffFinish?) -> Lane {
 }
 
 fn with_result(lane: Lane, take result: Result) -> Lane { Lane { ..lane, result } }
+
+// A lane becomes official with the time that its readings give, and that stays recorded.
+pub spec fn keeps_first_time(was: Lane, now: Lane) -> Bool {
+  later = now.result else return was.result is none
+  earlier =
+    was.result else return was.readings is some(entered) and later.recorded == entered.time()
+  later.recorded == earlier.recorded
+}

@@ -110,6 +110,13 @@ fn save_lanes(edit db: State, event_id: Int, lanes: [Lane]) {
       or (db.proposals.row(key) is none and key.0 == event_id and lanes.any(it => it.spot == key.1))
   }
 
+  claim every key: (Int, Spot) {
+    db.results.row(key) == (old db).results.row(key)
+      or (db.results.row(key) is not none
+        and key.0 == event_id
+        and lanes.any(it => it.spot == key.1 and it.result == db.results.row(key)))
+  }
+
   for lane in lanes {
     if lane.result is some(official) { db.results.put((event_id, lane.spot), official) }
     if lane.proposal is none { db.proposals.remove((event_id, lane.spot)) }

@@ -20,6 +20,10 @@ pub data Lane {
 pub data Sheet { final_size: FinalSize, lanes: List<Lane> }
 
 pub fn load(db: State, event_id: Int) -> Sheet {
+  claim if succeeds {
+    every lane in result.lanes { lane.is_saved_in(db, event_id) }
+  }
+
   lanes = db.swims.all().under(event_id).map(row => {
     (key, swim) = (row.key(), row.value())
     Lane {
@@ -33,6 +37,12 @@ pub fn load(db: State, event_id: Int) -> Sheet {
   })
 
   Sheet { final_size: db.event(event_id).final_size, lanes }
+}
+
+pub spec fn Lane.is_saved_in(self, db: State, event_id: Int) -> Bool {
+  @readings == db.readings.row((event_id, @spot))
+    and @proposal == db.proposals.row((event_id, @spot))
+    and @result == db.results.row((event_id, @spot))
 }
 
 pub fn Sheet.lane(self, spot: Spot) -> Lane {

@@ -170,6 +170,17 @@ pub State is saved_state.Stored {
     })
 
     tx.guard_rule("a result only changes by a ruling in the history", is_ruled)
+    proved require is_ruled or is_left_out
+
+    first_time_stays = results.all_changes(before.results, (key, old_row, new_row) => {
+      later = new_row else return false
+      earlier =
+        old_row else return readings.get(key) is some(entered) and later.recorded == entered.time()
+      later.recorded == earlier.recorded
+    })
+
+    tx.guard_rule("a result keeps the time that its readings gave", first_time_stays)
+    proved require first_time_stays or is_left_out
 
     // An event is fixed once it has a history, since resizing its final would move people silently.
     is_explained = events.all_changes(before.events, (id, _, _) => before.latest_entry(id) == 0)

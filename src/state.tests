@@ -199,6 +199,32 @@ test "only the referee changes an official result, and only by a ruling" {
     == "a result only changes by a ruling in the history"
 }
 
+test "a result starts with the time that its readings give, and keeps it" {
+  rule = "a result keeps the time that its readings gave"
+  misread = broken_rule(:referee, db => {
+    confirm(edit db, [into_final])
+    db.results.put((1, spot), Result { recorded: 5900 })
+  })
+
+  expect misread == rule
+
+  var rows = saved_rows()
+  confirm(edit rows, [into_final])
+  rewritten: Result? = each(Result { recorded: 5900, disqualification: 3 }, none)
+  decision = Decision { ruling: :disqualify(spot), reason: "Turn", seen: 2, answers: none }
+  entry = Entry { ..entry_by("ann", role: :referee), deed: :ruled(decision) }
+  overwritten = broken_rule_from(rows, :referee, db => {
+    db.history.put((1, 3), entry)
+    if rewritten is some(row) {
+      db.results.put((1, spot), row)
+    } else {
+      db.results.remove((1, spot))
+    }
+  })
+
+  expect overwritten == rule
+}
+
 test "only the referee makes a ruling, even one that changes no result" {
   expect broken_rule(:referee, db => reject(edit db, :referee)) == ""
   expect broken_rule(:operator, db => reject(edit db, :operator))
