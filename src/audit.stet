@@ -2,11 +2,10 @@
 // rows alone, and not from the code that wrote them.
 import server/saved_state { Tx }
 import ../share/pool { Spot }
-import ../share/position { Position }
 import ../share/readings { Device, Readings }
 import ../share/roles
 import ./records { Entry, Signature }
-import ./standings
+import ./replay { Lane, Rows }
 import ./state { State }
 
 // Whether the signature is that of whoever makes this change. A sample meet may begin with made-up
@@ -29,17 +28,31 @@ pub fn loads_sample(before: State, after: State) -> Bool {
   not before.meets.has(newest) and after.meets.get(newest)?.is_sample == true
 }
 
-// Whether the new entries' effects lead from everyone's old position to their new one.
-pub fn explains_standings(before: State, after: State, event_id: Int) -> Bool {
-  var replayed = positions(before, event_id)
-  for entry in new_entries(before, after, event_id) {
-    for effect in entry.effects {
-      if effect.before != (replayed.get(effect.spot) else Position {}) { return false }
-      replayed[effect.spot] = effect.after
-    }
+// Whether a new entry carries on its event's numbering, with no gap.
+pub fn is_in_sequence(before: State, after: State, event_id: Int, number: Int) -> Bool {
+  before.latest_entry(event_id) < number <= after.latest_entry(event_id)
+}
+
+// Whether doing just what the new entries say gives the event's new rows.
+pub fn explains_rows(before: State, after: State, event_id: Int) -> Bool {
+  var rows = rows_in(before, after, event_id) else return false
+  for i, entry in new_entries(before, after, event_id) {
+    rows = rows.after(before.latest_entry(event_id) + 1 + i, entry) else return false
   }
 
-  replayed == positions(after, event_id)
+  rows_in(after, after, event_id) == rows
+}
+
+// Whether each new entry lists just the moves that it caused.
+pub fn explains_standings(before: State, after: State, event_id: Int) -> Bool {
+  var rows = rows_in(before, after, event_id) else return false
+  for i, entry in new_entries(before, after, event_id) {
+    next = rows.after(before.latest_entry(event_id) + 1 + i, entry) else return false
+    if entry.effects != rows.moves_to(next) { return false }
+    rows = next
+  }
+
+  true
 }
 
 // Whether the lane has a new entry for its readings, and each new reading is in such an entry.
@@ -90,13 +103,14 @@ fn new_entries(before: State, after: State, event_id: Int) -> List<Entry> {
   after.history.all().under(event_id).after((event_id, before.latest_entry(event_id))).values()
 }
 
-fn positions(db: State, event_id: Int) -> Map<Spot, Position> {
-  var by_spot = Map<Spot, Position>()
-  event = db.events.get(event_id) else return by_spot
-  rows = db.results.all().under(event_id).to_list()
-  for i, position in standings.positions(rows.map(row => some(copy row.1)), event.final_size) {
-    by_spot[rows[i].0.1] = position
-  }
+// The event and its start list come from `set_up`, since the change may have added them.
+fn rows_in(db: State, set_up: State, event_id: Int) -> Rows? {
+  lanes = set_up.swims.all().under(event_id).keys().map(key => Lane {
+    spot: key.1,
+    readings: db.readings.get(key),
+    proposal: db.proposals.get(key),
+    result: db.results.get(key),
+  })
 
-  by_spot
+  Rows { final_size: (try set_up.events.get(event_id)).final_size, lanes }
 }

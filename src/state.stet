@@ -182,12 +182,20 @@ pub State is saved_state.Stored {
     tx.guard_rule("a result keeps the time that its readings gave", first_time_stays)
     proved require first_time_stays or is_left_out
 
+    // These two look at all of an event's new entries at once, so they only run for the newest.
+    is_accurate = history.all_changes(before.history, (key, _, _) => {
+      audit.is_in_sequence(before, after, key.0, key.1)
+        and (key.1 < after.latest_entry(key.0) or audit.explains_rows(before, after, key.0))
+    })
+
+    tx.guard_rule("an entry does just what it says", is_accurate)
+
     // An event is fixed once it has a history, since resizing its final would move people silently.
     is_explained = events.all_changes(before.events, (id, _, _) => before.latest_entry(id) == 0)
-      and history.all_changes(
-        before.history,
-        (key, _, _) => audit.explains_standings(before, after, key.0),
-      )
+      and history.all_changes(before.history, (key, _, _) => {
+        key.1 < after.latest_entry(key.0) or audit.explains_standings(before, after, key.0)
+      })
+
     tx.guard_rule("the history records every move in the standings", is_explained)
 
     is_informed =

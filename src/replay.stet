@@ -1,0 +1,130 @@
+// What each kind of history entry may do to an event's lanes, for src/audit.stet. It's the check on
+// src/register.stet and src/outcome.stet, so it mustn't call them.
+import ../share/pool { FinalSize, Spot }
+import ../share/position { Position }
+import ../share/readings { Device, Readings }
+import ./records { Correction, Decision, Deed, Effect, Entry, Result, Retiming, SwimOffFinish }
+import ./standings
+
+pub data Lane { spot: Spot, readings: Readings?, proposal: Correction?, result: Result? }
+
+// An event's rows. The lanes are in order of heat and lane.
+pub data Rows { final_size: FinalSize, lanes: List<Lane> }
+
+// Returns the rows as the entry leaves them, or none if it couldn't be made or misstates something.
+pub fn Rows.after(self, number: Int, entry: Entry) -> Rows? {
+  named = @lanes.filter(lane => is_about(entry.deed, lane)).map(lane => lane.spot)
+  if named.is_empty() or entry.lanes.sorted() != named { return none }
+  if entry.deed is :ruled(decision) and decision.ruling is :settle_swim_off(order) {
+    if not @calls_for_swim_off(order) { return none }
+  }
+
+  var lanes = List<Lane>()
+  for lane in @lanes {
+    lanes.push(if named.has(lane.spot) { try lane.after(number, entry.deed) } else { copy lane })
+  }
+
+  Rows { final_size: @final_size, lanes }
+}
+
+// Every change to anyone's time, place or spot in the final.
+pub fn Rows.moves_to(self, next: Rows) -> List<Effect> {
+  var moves = List<Effect>()
+  if @results() == next.results() { return moves }
+  (before, after) = (@positions(), next.positions())
+  for i, lane in @lanes {
+    if before[i] != after[i] {
+      moves.push(Effect { spot: lane.spot, before: before[i], after: after[i] })
+    }
+  }
+
+  moves
+}
+
+fn Rows.results(self) -> List<Result?> { @lanes.map(lane => copy lane.result) }
+
+fn Rows.positions(self) -> List<Position> { standings.positions(@results(), @final_size) }
+
+fn Rows.calls_for_swim_off(self, order: [Spot]) -> Bool {
+  for i, position in @positions() {
+    turns = if position.status is :swim_off { 1 } else { 0 }
+    if position.status is :waiting or order.count(it => it == @lanes[i].spot) != turns {
+      return false
+    }
+  }
+
+  order.all(spot => @lanes.any(lane => lane.spot == spot))
+}
+
+fn is_about(deed: Deed, lane: Lane) -> Bool {
+  match deed {
+    :entered(spot, _) | :proposed(spot, _, _) => spot == lane.spot
+    :ruled(decision) => match decision.ruling {
+      :confirm_heat(heat) => lane.spot.heat == heat and lane.result is none
+      :disqualify(spot)
+        | :reinstate(spot)
+        | :approve(spot)
+        | :reject(spot)
+        | :reverse_correction(spot) => spot == lane.spot
+      :settle_swim_off(order) => order.has(lane.spot)
+      :reverse_swim_off(spot) =>
+        spot == lane.spot or (lane.result?.swim_off is some(it) and decision.answers == it.entry)
+    }
+  }
+}
+
+fn Lane.after(self, number: Int, deed: Deed) -> Lane? {
+  match deed {
+    :entered(_, added) => {
+      saved = @readings else return Lane { ..self, readings: added }
+      overlaps = Device.all.any(it => added.of(it) is not none and saved.of(it) is not none)
+      if overlaps or added == (Readings {}) { return none }
+      Lane { ..self, readings: saved.filled_from(added) }
+    }
+    :proposed(_, retiming, _) => {
+      time = (try @standing_result()).time()
+      if @proposal is not none or retiming.from != time or retiming.to == time { return none }
+      Lane { ..self, proposal: Correction { entry: number, time: retiming.to } }
+    }
+    :ruled(decision) => @after_ruling(number, decision)
+  }
+}
+
+// Each ruling changes one part of a result, and its entry has to say which entry that answers and
+// what became of the time.
+fn Lane.after_ruling(self, number: Int, decision: Decision) -> Lane? {
+  var result = try @standing_result(), proposal = @proposal
+  var answers: Int? = none, is_about_time = false
+  from = result.time()
+  match decision.ruling {
+    :confirm_heat(_) => if proposal is not none { return none }
+    :disqualify(_) => if replace(edit result.disqualification, number) is not none { return none }
+    :reinstate(_) => answers = try result.disqualification.take()
+    :approve(_) => {
+      approved = try proposal.take()
+      result.corrections.push(Correction { entry: number, time: approved.time })
+      (answers, is_about_time) = (approved.entry, true)
+    }
+    :reject(_) => (answers, is_about_time) = ((try proposal.take()).entry, true)
+    :reverse_correction(_) =>
+      (answers, is_about_time) = ((try result.corrections.pop()).entry, true)
+    :settle_swim_off(order) => result.swim_off = SwimOffFinish {
+      entry: number,
+      finish: try order.find(@spot) + 1,
+    }
+    :reverse_swim_off(_) => answers = (try result.swim_off.take()).entry
+  }
+
+  retiming: Retiming? = if is_about_time { Retiming { from, to: result.time() } } else { none }
+  if decision.answers != answers or decision.retiming != retiming { return none }
+
+  // A rejection is the one ruling that doesn't make its lane official.
+  if decision.ruling is :reject(_) { return Lane { ..self, proposal } }
+  Lane { ..self, proposal, result }
+}
+
+// The official result, or the one that the readings would give. It's none until they're entered.
+fn Lane.standing_result(self) -> Result? {
+  entered = try @readings
+  copy (@result else Result { recorded: entered.time() })
+}

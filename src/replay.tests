@@ -1,0 +1,176 @@
+// Each test has the register make a real entry, and then tampers with the change before it's saved.
+import server/saved_state
+import ../share/ruling { Ruling }
+import ../share/times { Time }
+import ./desk { ada, bea, cleo, dot }
+import ./records { Event, Meet, Signature, Swim }
+import ./register
+import ./setup { meet_day }
+import ./state { State }
+
+const ruth = Signature { user_id: "ruth", name: "Ruth", role: :referee, at: Moment.epoch() }
+const misstated = "an entry does just what it says"
+
+// Ada and Bea are tied for the only place. Cleo has a corrected time, a disqualification and an
+// open proposal.
+fn saved_rows() -> State {
+  var db = State {}
+  db.names.insert("ruth", "Ruth")
+  db.meets.insert(1, Meet { name: "Gala", date: meet_day })
+  db.events.insert(1, Event { meet_id: 1, name: "100 Free", final_size: 1 })
+  swim(edit db, ada, 6000)
+  swim(edit db, bea, 6000)
+  swim(edit db, cleo, 6100)
+  sign(edit db, :confirm_heat(1))
+  register.propose(edit db, ruth, 1, cleo, 6200, "Early touch")
+  sign(edit db, :approve(cleo))
+  sign(edit db, :disqualify(cleo))
+  register.propose(edit db, ruth, 1, cleo, 6300, "Earlier still")
+  db
+}
+
+fn swim(edit db: State, spot: Spot, pad: Time) {
+  db.swims.insert((1, spot), Swim { swimmer: spot.words(), club_id: "otters" })
+  register.enter(edit db, ruth, 1, spot, Readings { pad })
+}
+
+fn sign(edit db: State, ruling: Ruling) {
+  register.rule(edit db, ruth, 1, ruling, db.latest_entry(1), "So ruled")
+}
+
+fn broken_rule(before: State, after: State) -> Text {
+  var tx = saved_state.fake_tx("ruth", Moment.epoch(), ruth.role.rank)
+  saved_state.run_rules(before, after, edit tx)
+  if tx.broken_rule is some(rule) { "{rule.text()}" } else { "" }
+}
+
+data Change { before: State, after: State, spot: Spot }
+
+// Tries each kind of ruling. `spot` is a lane that it's about.
+fn a_ruling() -> Change {
+  (ruling, spot): (Ruling, Spot) = each(
+    (:confirm_heat(2), dot),
+    (:disqualify(ada), ada),
+    (:reinstate(cleo), cleo),
+    (:approve(cleo), cleo),
+    (:reject(cleo), cleo),
+    (:reverse_correction(cleo), cleo),
+    (:settle_swim_off([bea, ada]), ada),
+    (:reverse_swim_off(bea), ada),
+  )
+
+  var before = saved_rows()
+  if ruling is :confirm_heat(_) { swim(edit before, dot, 5900) }
+  if ruling is :reverse_swim_off(_) { sign(edit before, :settle_swim_off([ada, bea])) }
+  var after = copy before
+  sign(edit after, ruling)
+  expect broken_rule(before, after) == ""
+  Change { before, after, spot }
+}
+
+fn rewrite_newest(edit db: State, rewrite: fn(edit Entry)) {
+  expect db.history.update((1, db.latest_entry(1)), rewrite)
+}
+
+type Part = time | disqualification | swim_off
+
+test "a ruling changes no more of its lane's result than it says" {
+  (Change { before, after, spot }, part) =
+    (a_ruling(), each(Part.time, :disqualification, :swim_off))
+  var tampered = copy after
+  _ = tampered.results.update((1, spot), official => match part {
+    :time => official.corrections.push(Correction { entry: 1, time: 9000 })
+    :disqualification => official.disqualification = 1
+    :swim_off => official.swim_off = SwimOffFinish { entry: 1, finish: 1 }
+  })
+
+  expect broken_rule(before, tampered) == misstated
+}
+
+test "a ruling that's in the history is carried out" {
+  Change { before, after, .. } = a_ruling()
+  var only_written = copy before
+  number = after.latest_entry(1)
+  only_written.history.insert((1, number), after.history.get((1, number)) else panic("it's new"))
+  expect broken_rule(before, only_written) == misstated
+}
+
+type Lie = extra_lane | answers | retiming
+
+test "a ruling's entry is true about its lanes, what it answers and the time" {
+  (Change { before, after, .. }, lie) = (a_ruling(), each(Lie.extra_lane, :answers, :retiming))
+  var tampered = copy after
+  rewrite_newest(edit tampered, entry => {
+    if edit entry.deed is :ruled(decision) {
+      if lie is :answers { decision.answers = 1 }
+      if lie is :retiming { decision.retiming = Retiming { from: 6200, to: 1 } }
+    }
+
+    if lie is :extra_lane {
+      entry.lanes.push(if entry.lanes.has(cleo) { bea } else { cleo })
+    }
+  })
+
+  expect broken_rule(before, tampered) == misstated
+}
+
+test "a swim-off is saved in its entry's order, and only for those who are tied" {
+  before = saved_rows()
+  var after = copy before
+  sign(edit after, :settle_swim_off([ada, bea]))
+  order: List<Spot> = each([bea, ada], [ada, bea, cleo], [ada, bea, ada], [ada, bea, dot])
+  if order.has(cleo) {
+    finish = SwimOffFinish { entry: after.latest_entry(1), finish: 3 }
+    _ = after.results.update((1, cleo), official => official.swim_off = finish)
+    rewrite_newest(edit after, entry => entry.lanes.push(cleo))
+  }
+
+  rewrite_newest(edit after, entry => {
+    if edit entry.deed is :ruled(decision) { decision.ruling = :settle_swim_off(order) }
+  })
+
+  expect broken_rule(before, after) == misstated
+}
+
+test "an entry can't report a reading or a proposal that wasn't saved" {
+  before = saved_rows()
+  deed: Deed = each(
+    :entered(ada, Readings { watch_1: 6010 }),
+    :entered(ada, Readings { pad: each(5900, 6000) }),
+    :entered(ada, Readings {}),
+    :proposed(ada, Retiming { from: 6000, to: 5900 }, "Soft touch"),
+  )
+
+  var after = copy before
+  after.history.insert((1, 9), Entry { deed, lanes: [ada], signature: ruth })
+  expect broken_rule(before, after) == misstated
+}
+
+test "a proposal gives the lane's real time" {
+  before = saved_rows()
+  var after = copy before
+  register.propose(edit after, ruth, 1, ada, 5900, "Soft touch")
+  expect broken_rule(before, after) == ""
+  retiming = Retiming { from: 7000, to: 5900 }
+  rewrite_newest(edit after, entry => entry.deed = :proposed(ada, retiming, "Soft touch"))
+  expect broken_rule(before, after) == misstated
+}
+
+test "an entry can't be slipped in before the others, or leave a gap" {
+  before = saved_rows()
+  var after = copy before
+  entry = Entry { deed: :entered(ada, Readings {}), lanes: [ada], signature: ruth }
+  after.history.insert((1, each(0, 10)), entry)
+  expect broken_rule(before, after) == misstated
+}
+
+test "a move is recorded in the entry that caused it, and not in a neighbor" {
+  before = saved_rows()
+  var after = copy before, moves = List<Effect>()
+  sign(edit after, :disqualify(ada))
+  register.enter(edit after, ruth, 1, bea, Readings { watch_1: 6010 })
+  expect broken_rule(before, after) == ""
+  _ = after.history.update((1, 9), entry => moves = replace(edit entry.effects, []))
+  rewrite_newest(edit after, entry => entry.effects = moves)
+  expect broken_rule(before, after) == "the history records every move in the standings"
+}
