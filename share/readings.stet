@@ -31,10 +31,21 @@ pub fn Readings.of(self, device: Device) -> Time? {
   }
 }
 
-pub fn Readings.time(self) -> Time? { @pad else return @backup() }
+pub fn Readings.time(self) -> Time? {
+  claim result == if @pad is none { @backup() } else { @pad }
+
+  @pad else return @backup()
+}
 
 // The time that the watches agree on.
 pub fn Readings.backup(self) -> Time? {
+  claim match (@watch_1, @watch_2, @watch_3) {
+    (some(a), some(b), some(c)) => result is some(it) and it == max(min(a, b), min(max(a, b), c))
+    (some(a), some(b), none) | (some(a), none, some(b)) | (none, some(a), some(b)) =>
+      result is some(it) and it == (a + b) / 2
+    (only, none, none) | (none, only, none) | (none, none, only) => result == only
+  }
+
   match [@watch_1, @watch_2, @watch_3].filter_map(watch => watch).sorted() {
     [only] => only
     [faster, slower] => (faster + slower) / 2

@@ -63,6 +63,11 @@ pub data Result {
 pub data Correction { entry: Int, time: Time? }
 pub data SwimOffFinish { entry: Int, finish: Int }
 
-pub fn Result.time(self) -> Time? { (@corrections.last() else return @recorded).time }
+pub fn Result.time(self) -> Time? {
+  claim result
+    == if @corrections.is_empty() { @recorded } else { @corrections[@corrections.size - 1].time }
+
+  (@corrections.last() else return @recorded).time
+}
 
 pub data Note { text: NoteText, signature: Signature }

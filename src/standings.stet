@@ -67,6 +67,34 @@ pub fn positions(results: [Result?], final_size: FinalSize) -> List<Position> {
     }
   }
 
+  // If everyone with a time was in one swim-off, they're placed in the order that they finished it.
+  // Otherwise they all share a place.
+  claim every i, a in result {
+    every j, b in result {
+      if a.place is some(a_place) and b.place is some(b_place) and a.time == b.time {
+        if results[i]?.swim_off is some(mine) and all_swam_off(results, a.time, mine.entry) {
+          results[j]?.swim_off is some(theirs)
+            and (a_place < b_place) == (mine.finish < theirs.finish)
+        } else {
+          a == b
+        }
+      }
+    }
+  }
+
+  // Of two swimmers with the same time, one only gets the better of the other by having beaten them
+  // in the same swim-off.
+  claim every i, a in result {
+    every j, b in result {
+      if a.time == b.time and b.place is not none and is_better_off(a, b) {
+        results[i]?.swim_off is some(mine)
+          and results[j]?.swim_off is some(theirs)
+          and mine.entry == theirs.entry
+          and mine.finish < theirs.finish
+      }
+    }
+  }
+
   marks = results.map(lane => mark_of(lane, results))
   all = List.filled_by(results.size, i => match marks[i] {
     some(mark) => placed(mark, marks, final_size)
@@ -88,6 +116,15 @@ pub fn positions(results: [Result?], final_size: FinalSize) -> List<Position> {
     }
   } by {
     places_follow_marks(marks, all, i)
+  }
+
+  // Whoever is ahead of a swimmer, or level with them, is ahead of anyone that they beat.
+  prove every i in 0..all.size {
+    every j in 0..all.size {
+      if marks[i] is some(mark) and marks[j] is some(other) and mark.beats(other) {
+        count_ahead(marks, mark) < count_ahead_or_level(marks, mark) <= count_ahead(marks, other)
+      }
+    }
   }
 
   proof finalists_fit(marks, final_size)
@@ -143,6 +180,21 @@ fn unplaced(lane: Result?) -> Position {
   official = lane else return Position {}
   status: Status = if official.disqualification is none { :no_time } else { :disqualified }
   Position { status, time: official.time() }
+}
+
+// Whether everyone who has this time, and isn't disqualified, was in that entry's swim-off.
+spec fn all_swam_off(results: [Result?], time: Time?, entry: Int) -> Bool {
+  every lane in results {
+    if lane is some(official) and official.disqualification is none and official.time() == time {
+      official.swim_off?.entry == entry
+    }
+  }
+}
+
+spec fn is_better_off(a: Position, b: Position) -> Bool {
+  (a.place is some(mine) and b.place is some(theirs) and mine < theirs)
+    or (a.status is :in_final and b.status is not :in_final)
+    or (a.status is :swim_off and b.status is :out)
 }
 
 spec fn qualifies(lane: Mark?, marks: [Mark?], final_size: FinalSize) -> Bool {

@@ -29,6 +29,10 @@ test "a swim-off settles a tie, until someone who didn't swim in it joins the ti
   expect board([swam_off(9, 2), winner], 1) == "1 in_final, 2 out"
 }
 
+test "finishes in two different swim-offs don't break a tie" {
+  expect board([swam_off(10, 1, entry: 5), swam_off(10, 2)], 1) == "1 swim_off, 1 swim_off"
+}
+
 test "a lane with no time, a disqualified one and an unofficial one take no place" {
   results: [Result?] = [
     Result { recorded: 5, disqualification: 3 },
