@@ -41,6 +41,40 @@ pub data Board {
 }
 
 export query board(user: User, db: State, id: Int) -> Board {
+  // The board has everyone on the start list, with the time that's saved for them.
+  claim if succeeds {
+    every spot: Spot {
+      (db.swims.row((id, spot)) is not none) == result.lanes.any(lane => lane.spot == spot)
+    }
+  }
+
+  claim if succeeds {
+    every lane in result.lanes {
+      lane.position.time == db.results.row((id, lane.spot))?.time()
+    }
+  }
+
+  // Its final is no larger than the event's, and nobody is in it ahead of someone faster.
+  claim if succeeds {
+    db.events.row(id) is some(event)
+      and result.lanes.count(lane => lane.position.status is :in_final) <= event.final_size
+  }
+
+  claim if succeeds {
+    every finalist in result.lanes {
+      every other in result.lanes {
+        if finalist.position.status is :in_final
+            and db.results.row((id, other.spot)) is some(official)
+            and official.disqualification is none
+            and official.time() is some(time)
+            and time <= (finalist.position.time else 0) {
+          other.position.status is :in_final
+            or (time == finalist.position.time and official.swim_off is not none)
+        }
+      }
+    }
+  }
+
   results = sheet.load(db, id)
   Board {
     event: title(db, id),
@@ -83,6 +117,11 @@ pub fn cut(results: Sheet) -> Time? {
 }
 
 pub fn lane_rows(db: State, user: User, results: Sheet) -> List<LaneRow> {
+  claim result.size == results.lanes.size
+  claim every i, row in result {
+    row.spot == results.lanes[i].spot and row.position == results.positions()[i]
+  }
+
   positions = results.positions()
   List.filled_by(
     results.lanes.size,

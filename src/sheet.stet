@@ -24,8 +24,14 @@ pub fn load(db: State, event_id: Int) -> Sheet {
     every lane in result.lanes { lane.is_saved_in(db, event_id) }
   }
 
-  lanes = db.swims.all().under(event_id).map(row => {
-    (key, swim) = (row.key(), row.value())
+  claim if succeeds {
+    db.events.row(event_id)?.final_size == result.final_size and every spot: Spot {
+      (db.swims.row((event_id, spot)) is not none) == result.lanes.any(lane => lane.spot == spot)
+    }
+  }
+
+  swims = db.swims.all().under(event_id).to_list()
+  lanes = swims.map(((key, swim)) => {
     Lane {
       spot: key.1,
       swimmer: swim.swimmer,
