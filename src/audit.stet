@@ -90,9 +90,21 @@ pub fn has_new_ruling(before: State, after: State, event_id: Int, spot: Spot) ->
 
 // Whether the entry is anything but a ruling that was made from an outdated screen.
 pub fn is_informed(db: State, event_id: Int, number: Int) -> Bool {
+  claim result
+    == if db.history.row((event_id, number))?.deed is some(:ruled(made)) {
+      0 <= made.seen < number and every earlier: Int {
+        if made.seen < earlier < number and db.history.row((event_id, earlier)) is some(entry) {
+          not entry.bears_on(made.ruling)
+        }
+      }
+    } else {
+      true
+    }
+
   some(:ruled(decision)) = db.history.get((event_id, number))?.deed else return true
-  unseen = db.history.all().after((event_id, decision.seen)).before((event_id, number)).values()
-  0 <= decision.seen < number and not unseen.any(entry => entry.bears_on(decision.ruling))
+  unseen = db.entries_after(event_id, decision.seen)
+  0 <= decision.seen < number
+    and not unseen.any(((key, entry)) => key.1 < number and entry.bears_on(decision.ruling))
 }
 
 fn new_entries(before: State, after: State, event_id: Int) -> List<Entry> {

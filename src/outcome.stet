@@ -17,6 +17,11 @@ pub fn of(sheet: Sheet, ruling: Ruling, number: Int) -> Outcome {
     }
   }
 
+  // A ruling never touches a lane whose new readings wouldn't outdate it.
+  claim if succeeds {
+    every lane in result.lanes { ruling.depends_on(lane.spot) }
+  }
+
   match ruling {
     :confirm_heat(heat) => confirm_heat(sheet, heat)
     :disqualify(spot) => disqualify(sheet.lane(spot), number)

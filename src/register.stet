@@ -85,9 +85,35 @@ pub fn rule(
     }
   }
 
+  // Nor can it have missed a reading or a proposal for a lane that the ruling's entry names. A
+  // swim-off, or its reversal, can't have missed one for any lane.
+  claim if succeeds {
+    db.history.row((event_id, (old db).latest_entry(event_id) + 1)) is some(made)
+      and every number: Int {
+        if (old db).history.row((event_id, number)) is some(unseen) and number > seen {
+          every spot in unseen.lanes {
+            not made.lanes.has(spot) and ruling is not (:settle_swim_off(_) | :reverse_swim_off(_))
+          }
+        }
+      }
+  }
+
+  // A ruling that's refused alters nothing.
+  claim if fails { identical(db, old db) }
+
+  // If the screen had the whole history, and the ruling is possible, then it's made.
+  claim if seen == (old db).latest_entry(event_id)
+      and (every number: Int {
+        number <= seen or (old db).history.row((event_id, number)) is none
+      })
+      and sheet.load(old db, event_id) returns shown
+      and outcome.of(shown, ruling, seen + 1) returns _ {
+    succeeds
+  }
+
   before = sheet.load(db, event_id)
   latest = db.latest_entry(event_id)
-  if seen < 0 or seen > latest or not missed(db, event_id, ruling, seen).is_empty() {
+  if not is_up_to_date(db, event_id, ruling, seen) {
     fail calls.invalid(outdated).with_code("changed_elsewhere")
   }
 
@@ -125,10 +151,34 @@ fn save_lanes(edit db: State, event_id: Int, lanes: [Lane]) {
 
 const outdated = "Your screen was out of date, so this ruling wasn't made and nothing was changed. Read what has happened since, and then decide again."
 
+fn is_up_to_date(db: State, event_id: Int, ruling: Ruling, seen: Int) -> Bool {
+  claim result
+    == (0 <= seen <= db.latest_entry(event_id) and has_missed_nothing(db, event_id, ruling, seen))
+
+  0 <= seen <= db.latest_entry(event_id) and missed(db, event_id, ruling, seen).is_empty()
+}
+
+spec fn has_missed_nothing(db: State, event_id: Int, ruling: Ruling, seen: Int) -> Bool {
+  every number: Int {
+    if number > seen and db.history.row((event_id, number)) is some(entry) {
+      not entry.bears_on(ruling)
+    }
+  }
+}
+
 // The entries after `seen` that the referee would have to read before making this ruling.
 pub fn missed(db: State, event_id: Int, ruling: Ruling, seen: Int) -> List<Entry> {
-  unseen = db.history.all().under(event_id).after((event_id, seen)).values()
-  unseen.filter(entry => entry.bears_on(ruling))
+  claim result.is_empty() == has_missed_nothing(db, event_id, ruling, seen)
+
+  unseen = db.entries_after(event_id, seen)
+  var found = List<Entry>()
+  for at, row in unseen {
+    invariant found.is_empty() == every it in unseen[..at] { not it.1.bears_on(ruling) }
+
+    if row.1.bears_on(ruling) { found.push(row.1) }
+  }
+
+  found
 }
 
 fn append(edit db: State, event_id: Int, take entry: Entry) {

@@ -57,6 +57,21 @@ pub fn State.swim(self, event_id: Int, spot: Spot) -> Swim {
 // The number of an event's newest history entry, or 0 if it has none.
 pub fn State.latest_entry(self, event_id: Int) -> Int { @history.count_under(event_id) }
 
+// An event's entries whose numbers are above `seen`, oldest first and with their keys.
+pub fn State.entries_after(self, event_id: Int, seen: Int) -> List<((Int, Int), Entry)> {
+  claim every row in result {
+    row.0.0 == event_id and row.0.1 > seen and @history.row((event_id, row.0.1)) == row.1
+  }
+
+  claim every number: Int {
+    if number > seen and @history.row((event_id, number)) is some(entry) {
+      any row in result { row.0.1 == number and row.1 == entry }
+    }
+  }
+
+  @history.all().under(event_id).after((event_id, seen)).to_list()
+}
+
 pub const database = saved_state.Database<State>.new()
 
 // Users sign in with an email address that they've shown is theirs. Their session is in a cookie.
@@ -201,6 +216,7 @@ pub State is saved_state.Stored {
     is_informed =
       history.all_changes(before.history, (key, _, _) => audit.is_informed(after, key.0, key.1))
     tx.guard_rule("no ruling is made from an outdated screen", is_informed)
+    proved require is_informed or is_left_out
 
     // Until a lane has been entered, it could go to another club's swimmer.
     notes_are_filed = notes.all_changes(before.notes, (key, old_note, new_note) => {
