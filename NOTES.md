@@ -4,6 +4,7 @@
 - **Is a ruling's reason one of the "officials' notes"?** We took it not to be. Coaches are promised explanations, so every coach reads every reason. A note is a separate text, and the forms say who will read each.
 - **Does entering a reading make a result?** We took it not to, since only the referee changes an official result. A lane has no place until the referee confirms its heat or rules on it.
 - **May the referee do an operator's work?** We allow it, for a small meet that's short of hands. The history then shows one name on both the proposal and the approval.
+- **Should reversing a second swim-off bring back the first?** It doesn't today. A swimmer's later swim-off replaces their earlier one for good, so the tie is flagged again and the referee records the order afresh. Nobody gets a place unsigned that way, but the first swim-off isn't marked as reversed in the history.
 
 ## Rules that must always hold
 1. A reading is never changed or removed once it's entered, and nor is whose swim it was.
@@ -32,10 +33,11 @@
 - A lane is marked for checking when its touchpad and its watches are more than 0.30 s apart.
 - A reading that comes after a lane is official doesn't change its result. That takes a correction.
 - A lane has one open proposal at a time, and a proposal has to differ from the lane's time.
+- Disqualifying a swimmer or approving their correction makes their lane official, even before its heat is confirmed. Rejecting a correction doesn't.
 - A heat can be confirmed once each of its lanes has been entered, and its open proposals are decided.
 - A screen is outdated for a ruling if the event has had another ruling since, or a lane that the ruling is about has had a reading or a proposal. A swim-off is about every lane.
 - Swimmers with the same time share a place, and the next place is skipped.
-- A swim-off is recorded once every lane of the event is official, as a finishing order with no ties. It counts for as long as everyone with that time took part in it, so a newcomer to the tie brings the flag back.
+- A swim-off is recorded once every lane of the event is official, as a finishing order with no ties. It counts for as long as everyone with that time took part in it, so a newcomer to the tie brings the flag back. A later swim-off replaces it for those who swim in both.
 - Corrections to one lane are reversed newest first.
 - A swimmer can be taken off a start list until their lane has been entered. An event's name and the size of its final can be changed until its first reading.
 - A note can be written once its lane has been entered, and can't be edited or removed.

@@ -1,155 +1,175 @@
-// Plays generated meets on the register and on a plain model of the rules, and compares the two.
+// Plays generated meets on the register and on the plain model in model.tests, and compares the
+// two after every step.
 import server/saved_state
-import ../share/pool { FinalSize }
-import ../share/position { Position, Status }
+import ../share/position { Position }
 import ./records { Event, Meet, Swim }
 import ./story
 import ./desk { ada, bea, cleo, dot, eve }
+import ./model { CloseTime, Model, Slip, Verdict, Who, everyone }
 import ./setup { meet_day }
 
 const spots = [ada, bea, cleo, dot, eve]
+const ruth = Signature { user_id: "ruth", name: "Ruth", role: :referee, at: Moment.epoch() }
+const otto = Signature { user_id: "otto", name: "Otto", role: :operator, at: Moment.epoch() }
 
-type Who = Int where 0 <= it < 5
-type CloseTime = Int where 1 <= it <= 3  // With so few, ties are common.
+type SmallFinal = Int where 1 <= it <= 4
+type Lag = Int where 1 <= it <= 3  // how many entries the referee's screen has missed
 
+// The steps that do two things make it likely that a ruling has something to decide.
 type Step =
+  | enter(Who, Slip)
+  | late_reading(Who, Device, CloseTime)
+  | propose(Who, CloseTime?)
   | correct(Who, CloseTime?)
-  | reverse_correction(Who)
-  | disqualify(Who)
-  | reinstate(Who)
+  | turn_down(Who, CloseTime?)
   | swim_off(is_backward: Bool)
-  | reverse_swim_off(Who)
+  | rule(Verdict)
+  | rule_late(Verdict, Lag)
+  | overtaken(Verdict, by: Who, CloseTime)
 
-// `times` has each time that they've been given, and `swim_off` is which one and their finish.
-data Swimmer { times: List<Time?>, is_disqualified: Bool = false, swim_off: (Int, Int)? = none }
+data Both { db: State, model: Model }
 
-fn Swimmer.time(self) -> Time? { @times[@times.size - 1] }
-
-// Goes from the fastest time to the slowest, handing out places until the final is full.
-fn model_positions(swimmers: [Swimmer], final_size: Int) -> List<Position> {
-  var board = swimmers.map(it => Position {
-    status: if it.is_disqualified { :disqualified } else { :no_time },
-    time: it.time(),
-  })
-
-  var placed = 0
-  for time in 1..=3 {
-    for group in groups_with(swimmers, time) {
-      var status = Status.swim_off
-      if placed >= final_size { status = :out }
-      if placed + group.size <= final_size { status = :in_final }
-      for who in group { board[who] = Position { status, place: placed + 1, time } }
-      placed += group.size
-    }
-  }
-
-  board
-}
-
-// Those with this time are one group, unless they all swam off together.
-fn groups_with(swimmers: [Swimmer], time: Time) -> List<List<Int>> {
-  level =
-    everyone().filter(who => not swimmers[who].is_disqualified and swimmers[who].time() == time)
-  swim_offs = Set.of(level.map(who => swimmers[who].swim_off?.0))
-  if swim_offs.size > 1 or swim_offs.has(none) { return [level] }
-  level.sorted_by(who => swimmers[who].swim_off?.1 else 0).map(who => List.filled(1, who))
-}
-
-fn everyone() -> List<Int> { [0, 1, 2, 3, 4] }
-
-// Returns the ruling that the step stands for, and whether the model accepts it.
-fn model_step(
-  edit swimmers: List<Swimmer>,
-  step: Step,
-  serial: Int,
-  tied: [Int],
-) -> (Ruling, Bool) {
-  match step {
-    :correct(who, time) => {
-      is_new = swimmers[who].time() != time
-      if is_new { swimmers[who].times.push(time) }
-      (:approve(spots[who]), is_new)
-    }
-    :reverse_correction(who) => (
-      :reverse_correction(spots[who]),
-      swimmers[who].times.size > 1 and swimmers[who].times.pop() is not none,
-    )
-    :disqualify(who) =>
-      (:disqualify(spots[who]), not replace(edit swimmers[who].is_disqualified, true))
-    :reinstate(who) => (:reinstate(spots[who]), replace(edit swimmers[who].is_disqualified, false))
-    :swim_off(is_backward) => {
-      order = if is_backward { tied.reversed() } else { tied.map(who => who) }
-      for finish, who in order { swimmers[who].swim_off = (serial, finish) }
-      (:settle_swim_off(order.map(who => spots[who])), not tied.is_empty())
-    }
-    :reverse_swim_off(who) => {
-      which = swimmers[who].swim_off?.0
-      for edit swimmer in swimmers {
-        if swimmer.swim_off?.0 == which { swimmer.swim_off = none }
-      }
-
-      (:reverse_swim_off(spots[who]), which is not none)
-    }
-  }
-}
-
-const signed = Signature { user_id: "ruth", name: "Ruth", role: :referee, at: Moment.epoch() }
-
-fn official_heats(final_size: FinalSize, pads: [CloseTime; 5]) -> State {
+fn start(final_size: SmallFinal) -> Both {
   var db = State {}
   db.names.insert("ruth", "Ruth")
+  db.names.insert("otto", "Otto")
   db.meets.insert(1, Meet { name: "Gala", date: meet_day })
   db.events.insert(1, Event { meet_id: 1, name: "100 Free", final_size })
   for who, spot in spots {
     db.swims.insert((1, spot), Swim { swimmer: "Swimmer {who}", club_id: "otters" })
-    enter(edit db, signed, 1, spot, Readings { pad: pads[who] })
   }
 
-  rule(edit db, signed, 1, :confirm_heat(1), 5, "Checked")
-  rule(edit db, signed, 1, :confirm_heat(2), 6, "Checked")
-  db
+  Both { db, model: Model { final_size } }
 }
 
-fn take_step(edit db: State, step: Step, ruling: Ruling) {
-  if step is :correct(who, time) { propose(edit db, signed, 1, spots[who], time, "Soft touch") }
-  rule(edit db, signed, 1, ruling, db.latest_entry(1), "So ruled")
-}
-
-type SmallFinal = Int where 1 <= it <= 4
-
-test "standings, history and stories agree with a plain model" (
+test "an event whose lanes are all official agrees with a plain model" (
   final_size: SmallFinal,
   pads: [CloseTime; 5],
   steps: List<Step>,
 ) {
   set_time_limit(120s)
-  var db = official_heats(final_size, pads)
-  var swimmers = pads.map(pad => Swimmer { times: [pad] })
-  for serial, step in steps {
-    (saved, before) = (copy db, model_positions(swimmers, final_size))
-    tied = everyone().filter(who => before[who].status is :swim_off)
-    (ruling, is_accepted) = model_step(edit swimmers, step, serial, tied)
-    expect is_accepted != (take_step(edit db, step, ruling) fails _)
+  var both = start(final_size)
+  for who in everyone() { both.enter(who, [pads[who], none, none, none]) }
+  both.rule(:confirm_heat_of(0))
+  both.rule(:confirm_heat_of(4))
+  for step in steps { both.take_step(step) }
+}
 
-    after = model_positions(swimmers, final_size)
-    expect sheet.load(db, 1).positions() == after
-    if is_accepted { expect_explained(db, before, after) }
-
-    var tx = saved_state.fake_tx("ruth", Moment.epoch(), signed.role.rank)
-    saved_state.run_rules(saved, db, edit tx)
-    expect tx.broken_rule is none
+test "an event that's partly swum agrees with a plain model" (
+  final_size: SmallFinal,
+  slips: [Slip?; 5],
+  steps: List<Step>,
+) {
+  set_time_limit(120s)
+  var both = start(final_size)
+  for who in everyone() {
+    if slips[who] is some(slip) { both.enter(who, slip) }
   }
+
+  for step in steps { both.take_step(step) }
+}
+
+fn Both.take_step(edit self, step: Step) {
+  match step {
+    :enter(who, slip) => @enter(who, slip)
+    :late_reading(who, device, time) => {
+      var slip: Slip = [none; 4]
+      slip[Int(device)] = time
+      @enter(who, slip)
+    }
+    :propose(who, time) => @propose(who, time)
+    :correct(who, time) | :turn_down(who, time) => {
+      @propose(who, time)
+      @rule(if step is :correct(_, _) { :approve(who) } else { :reject(who) })
+    }
+    :swim_off(is_backward) =>
+      @rule(:swim_off(if is_backward { @model.tied().reversed() } else { @model.tied() }))
+    :rule(verdict) => @rule(verdict)
+    :rule_late(verdict, lag) => @rule(verdict, lag: lag)
+    :overtaken(verdict, who, time) => {
+      seen = @model.history.size
+      @propose(who, time)
+      @rule(verdict, lag: @model.history.size - seen)
+    }
+  }
+}
+
+fn Both.enter(edit self, who: Who, slip: Slip) {
+  before = copy self
+  is_accepted = @model.enter(who, slip)
+  expect is_accepted != (enter(edit @db, otto, 1, spots[who], readings_of(slip)) fails _)
+  @expect_agreement(before, otto)
+}
+
+fn readings_of(slip: Slip) -> Readings {
+  Readings { pad: slip[0], watch_1: slip[1], watch_2: slip[2], watch_3: slip[3] }
+}
+
+fn Both.propose(edit self, who: Who, time: CloseTime?) {
+  before = copy self
+  is_accepted = @model.propose(who, time)
+  expect is_accepted != (propose(edit @db, otto, 1, spots[who], time, "Soft touch") fails _)
+  @expect_agreement(before, otto)
+}
+
+fn Both.rule(edit self, verdict: Verdict, lag: Int = 0) {
+  (before, seen) = (copy self, @model.history.size - lag)
+  var is_refused = false, is_outdated = false
+  rule(edit @db, ruth, 1, ruling_of(verdict), seen, "So ruled") catch refusal {
+    (is_refused, is_outdated) = (true, refusal.code == "changed_elsewhere")
+  }
+
+  expect is_outdated == @model.is_outdated(verdict, seen)
+  expect is_refused != @model.rule(verdict, seen)
+  @expect_agreement(before, ruth)
+}
+
+fn ruling_of(verdict: Verdict) -> Ruling {
+  match verdict {
+    :confirm_heat_of(who) => :confirm_heat(spots[who].heat)
+    :approve(who) => :approve(spots[who])
+    :reject(who) => :reject(spots[who])
+    :reverse_correction(who) => :reverse_correction(spots[who])
+    :disqualify(who) => :disqualify(spots[who])
+    :reinstate(who) => :reinstate(spots[who])
+    :swim_off(order) => :settle_swim_off(order.map(who => spots[who]))
+    :reverse_swim_off(who) => :reverse_swim_off(spots[who])
+  }
+}
+
+fn Both.expect_agreement(self, before: Both, signer: Signature) {
+  results = sheet.load(@db, 1)
+  expect @db.latest_entry(1) == @model.history.size
+  if @model.history.size == before.model.history.size {
+    expect results == sheet.load(before.db, 1)
+    return
+  }
+
+  expect results.positions() == @model.positions()
+  for who, swimmer in @model.swimmers {
+    expect results.lanes[who].readings == swimmer.slip.map(readings_of)
+    expect results.lanes[who].proposal.map(it => it.time) == swimmer.proposed.first()
+  }
+
+  expect_explained(@db, before.model.positions(), @model.positions())
+
+  // The rules for saving mustn't refuse a fair change.
+  var tx = saved_state.fake_tx(signer.user_id, Moment.epoch(), signer.role.rank)
+  saved_state.run_rules(before.db, @db, edit tx)
+  expect tx.broken_rule is none
 }
 
 // Everyone who moved finds the newest entry in their story, as their own or with a cause.
 fn expect_explained(db: State, before: [Position], after: [Position]) {
+  results = sheet.load(db, 1)
   for who, spot in spots {
-    newest = copy story.chapters_of(db, 1, sheet.load(db, 1), spot)[0]
-    is_told = newest.entry.number == db.latest_entry(1) and newest.move is not none
-    expect is_told == (before[who] != after[who])
-    if is_told {
-      expect newest.move?.before == before[who] and newest.move?.after == after[who]
-      expect newest.is_own or not newest.causes.is_empty()
+    chapters = story.chapters_of(db, 1, results, spot)
+    newest =
+      chapters.first_where(it => it.entry.number == db.latest_entry(1) and it.move is not none)
+    expect (newest is not none) == (before[who] != after[who])
+    if newest is some(told) {
+      expect told.move?.before == before[who] and told.move?.after == after[who]
+      expect told.is_own or not told.causes.is_empty()
     }
   }
 }

@@ -82,3 +82,16 @@ test "a newcomer to the tie brings the flag back, and so does reversing the swim
       and e.message == "Dot hasn't been in a swim-off."
   })
 }
+
+test "a second swim-off replaces the first, which doesn't come back if the second is reversed" {
+  play(() => {
+    desk = tied_desk()
+    desk.rule(:settle_swim_off([dot, ada]))
+    desk.correct(eve, "60.50")
+    desk.rule(:settle_swim_off([ada, eve, dot]))
+    desk.rule(:reverse_correction(eve))
+    expect desk.standings() == "Ada 2 in_final, Bea 1 in_final, Cleo 4 out, Dot 3 out, Eve 5 out"
+    desk.rule(:reverse_swim_off(ada))
+    expect desk.last_moves() == ["Ada into_swim_off", "Dot into_swim_off"]
+  })
+}

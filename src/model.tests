@@ -1,0 +1,185 @@
+// A plain model of one event of five swimmers, written from NOTES.md. It calls none of the
+// register's code. The first three swim in heat 1, and the others in heat 2.
+import ../share/position { Position, Status }
+import ../share/times { Time }
+
+pub type Who = Int where 0 <= it < 5
+pub type CloseTime = Int where 1 <= it <= 3  // With so few, ties are common.
+
+// What an operator types: the touchpad and then the three watches.
+pub type Slip = [CloseTime?; 4]
+
+pub type Verdict =
+  | confirm_heat_of(Who)
+  | approve(Who)
+  | reject(Who)
+  | reverse_correction(Who)
+  | disqualify(Who)
+  | reinstate(Who)
+  | swim_off(order: List<Who>)
+  | reverse_swim_off(Who)
+
+// `times` has each official time that they've been given, and `swim_off` is which one and their
+// finish.
+pub data Swimmer {
+  slip: Slip? = none,
+  proposed: List<Time?> = [],  // at most one
+  times: List<Time?> = [],
+  is_disqualified: Bool = false,
+  swim_off: (Int, Int)? = none,
+}
+
+// `history` has the lane of each reading or proposal, and none for each ruling.
+pub data Model {
+  final_size: Int,
+  swimmers: List<Swimmer> = List.filled(5, Swimmer {}),
+  history: List<Who?> = [],
+}
+
+pub fn everyone() -> List<Who> { [0, 1, 2, 3, 4] }
+
+fn heat_of(who: Who) -> List<Who> { if who < 3 { [0, 1, 2] } else { [3, 4] } }
+
+fn Swimmer.is_official(self) -> Bool { not @times.is_empty() }
+
+fn Swimmer.time(self) -> Time? {
+  if @is_official() { return @times[@times.size - 1] }
+  slip = try @slip
+  if slip[0] is some(pad) { return pad }
+  watches = slip[1..].filter_map(watch => watch).sorted()
+  match watches.size {
+    0 => none
+    3 => watches[1]
+    else => Time.of(watches.sum() / watches.size)
+  }
+}
+
+// Each of these three returns whether it's accepted, and changes nothing if it isn't.
+pub fn Model.enter(edit self, who: Who, typed: Slip) -> Bool {
+  var slip = typed
+  if @swimmers[who].slip is some(saved) {
+    if typed.all(reading => reading is none) { return false }
+    for i, reading in saved {
+      if reading is none { continue }
+      if typed[i] is not none { return false }
+      slip[i] = reading
+    }
+  }
+
+  @swimmers[who].slip = slip
+  @history.push(who)
+  true
+}
+
+pub fn Model.propose(edit self, who: Who, time: Time?) -> Bool {
+  edit swimmer = @swimmers[who]
+  if swimmer.slip is none or not swimmer.proposed.is_empty() or swimmer.time() == time {
+    return false
+  }
+
+  swimmer.proposed.push(time)
+  @history.push(who)
+  true
+}
+
+pub fn Model.rule(edit self, verdict: Verdict, seen: Int) -> Bool {
+  var ruled = copy self
+  if @is_outdated(verdict, seen) or not ruled.carry_out(verdict) { return false }
+  ruled.history.push(none)
+  self = ruled
+  true
+}
+
+pub fn Model.is_outdated(self, verdict: Verdict, seen: Int) -> Bool {
+  about: List<Who> = match verdict {
+    :confirm_heat_of(who) => heat_of(who)
+    :approve(who) | :reject(who) | :reverse_correction(who) | :disqualify(who) | :reinstate(who) =>
+      [who]
+    :swim_off(_) | :reverse_swim_off(_) => everyone()
+  }
+
+  seen < 0 or @history[seen..].any(lane => lane is not some(who) or about.has(who))
+}
+
+fn Model.carry_out(edit self, verdict: Verdict) -> Bool {
+  match verdict {
+    :confirm_heat_of(one) => {
+      waiting = heat_of(one).filter(who => not @swimmers[who].is_official())
+      for who in waiting {
+        if not @swimmers[who].proposed.is_empty() or not @make_official(who) { return false }
+      }
+
+      not waiting.is_empty()
+    }
+    :approve(who) => {
+      time = @swimmers[who].proposed.pop() else return false
+      _ = @make_official(who)
+      @swimmers[who].times.push(time)
+      true
+    }
+    :reject(who) => @swimmers[who].proposed.pop() is not none
+    :reverse_correction(who) =>
+      @swimmers[who].times.size > 1 and @swimmers[who].times.pop() is not none
+    :disqualify(who) =>
+      @make_official(who) and not replace(edit @swimmers[who].is_disqualified, true)
+    :reinstate(who) => replace(edit @swimmers[who].is_disqualified, false)
+    :swim_off(order) => {
+      is_due = @swimmers.all(it => it.is_official()) and order.sorted() == @tied()
+      for finish, who in order { @swimmers[who].swim_off = (@history.size, finish) }
+      is_due and not order.is_empty()
+    }
+    :reverse_swim_off(who) => {
+      which = @swimmers[who].swim_off?.0
+      for edit swimmer in @swimmers {
+        if swimmer.swim_off?.0 == which { swimmer.swim_off = none }
+      }
+
+      which is not none
+    }
+  }
+}
+
+// Returns false if the lane hasn't been entered.
+fn Model.make_official(edit self, who: Who) -> Bool {
+  edit swimmer = @swimmers[who]
+  if not swimmer.is_official() { swimmer.times = [swimmer.time()] }
+  swimmer.slip is not none
+}
+
+pub fn Model.tied(self) -> List<Who> {
+  board = @positions()
+  everyone().filter(who => board[who].status is :swim_off)
+}
+
+// Goes from the fastest time to the slowest, handing out places until the final is full.
+pub fn Model.positions(self) -> List<Position> {
+  var board = @swimmers.map(it => {
+    if not it.is_official() { return Position {} }
+    Position { status: if it.is_disqualified { :disqualified } else { :no_time }, time: it.time() }
+  })
+
+  var placed = 0
+  for time in 1..=3 {
+    for group in @groups_with(time) {
+      var status = Status.swim_off
+      if placed >= @final_size { status = :out }
+      if placed + group.size <= @final_size { status = :in_final }
+      for who in group { board[who] = Position { status, place: placed + 1, time } }
+      placed += group.size
+    }
+  }
+
+  board
+}
+
+// Those with this time are one group, unless they all swam off together.
+fn Model.groups_with(self, time: Time) -> List<List<Who>> {
+  level = everyone().filter(who => {
+    swimmer = @swimmers[who]
+    swimmer.is_official() and not swimmer.is_disqualified and swimmer.time() == time
+  })
+
+  swim_offs = Set.of(level.map(who => @swimmers[who].swim_off?.0))
+  if swim_offs.size > 1 or swim_offs.has(none) { return [level] }
+  level.sorted_by(who => @swimmers[who].swim_off?.1 else 0).map(who => List.filled(1, who))
+}
