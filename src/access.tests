@@ -1,13 +1,17 @@
-import calls { Seen }
+import calls { Edit, Seen }
 import server/access_test { Customer }
+import server/request_search
 import server/scenarios { TestClient, anonymous }
 import server/two_worlds
 import ./account { signed_in }
-import ./desk { ada }
+import ../share/roles { Role }
+import ../share/ruling { Ruling }
+import ./desk { ada, bea, open_desk }
 import ./main { play }
-import ./people { invited }
-import ./setup { meet_day }
+import ./people { Duty, invited }
+import ./setup { EventDetails, meet_day }
 import ./timing { TypedCorrection, TypedReadings }
+import ./events
 import ./rulings
 import ./notes
 
@@ -18,18 +22,29 @@ test "each role is refused whatever isn't meant for it" with scenarios {
   access_test.run(play, set_up_users, [:shared("/*")])
 }
 
+// This replays the set-up's requests as other people, in other orders and with other values.
+test "no request breaks a rule or gets a 500" (seed: request_search.Seed) with scenarios {
+  set_time_limit(5m)
+
+  // Nobody may join, and setting a password takes a code that's been mailed.
+  never_save: [Str] = ["POST /_calls/account/join", "POST /_calls/reset/set_password"]
+  request_search.run(play, seed, set_up_users, except: never_save)
+}
+
 // This plays a scene twice, changing only a secret, and fails if any route then sends an outsider
 // something different.
 test "only the referee can tell what someone's email address is" with scenarios {
   set_time_limit(5m)
   two_worlds.run(play, worlds => {
-    (referee, (bo, _)) = (signed_in("referee"), invited("bo", :operator))
+    desk = open_desk().after_heats()
     _ = worlds.secretly_either(
-      owner: referee,
-      outsiders: [bo, anonymous()],
-      () => referee.post_call(Server.people.invite("Ann", "ann@example.com", :coach)),
-      () => referee.post_call(Server.people.invite("Ann", "amy@example.com", :coach)),
+      owner: desk.referee,
+      outsiders: [copy desk.operator, anonymous()],
+      () => desk.referee.post_call(Server.people.invite("Ann", "ann@example.com", :coach)),
+      () => desk.referee.post_call(Server.people.invite("Ann", "amy@example.com", :coach)),
     )
+
+    desk.try_calls([copy desk.operator, anonymous()])
   })
 }
 
@@ -49,6 +64,7 @@ fn set_up_users(name: Str) -> Customer {
   (leaver, leaver_id) = invited("left-{name}", :referee)
   referee.send(Server.people.set_disabled(leaver_id, true))
   hold_a_meet(referee, name)
+  give_each_duty(referee, name)
   Customer {
     people: [referee, copy operator, copy coach],
     refused: [
@@ -59,13 +75,47 @@ fn set_up_users(name: Str) -> Customer {
   }
 }
 
-// The test can't guess these requests, so it copies them.
+// The test can't guess these requests, so it copies them. There's one of each kind of ruling.
 fn hold_a_meet(referee: TestClient, name: Str) {
   meet = referee.send(Server.setup.add_meet("Gala of {name}", meet_day))
-  event = referee.send(Server.setup.add_event(meet, "100 Free", 1, "1,3,Ada,{name}"))
+  event = referee.send(Server.setup.add_event(meet, "100 Free", 2, "1,3,Ada,{name}"))
+  details = EventDetails { name: "100 Free", final_size: 2 }
+  referee.send(Server.setup.add_swimmers(event, "1,4,Bea,{name}"))
+  _ = referee.send(Server.setup.change_event(event, Edit.of(details, EventDetails {
+    ..details,
+    final_size: 1,
+  })))
+
   typed = TypedReadings { pad: "60.00", watch_1: "60.01", watch_2: "60.02", watch_3: "60.03" }
   referee.send(Server.timing.enter(event, ada, Seen.of("Ada"), typed))
-  referee.send(Server.rulings.sign(event, :confirm_heat(1), 1, "Checked"))
+  referee.send(Server.timing.enter(event, bea, Seen.of("Bea"), typed))
   referee.send(Server.notes.add(event, ada, "A note for {name}"))
-  referee.send(Server.timing.propose(event, ada, TypedCorrection { time: "59.00", reason: "Soft" }))
+  rulings: [Ruling] = [
+    :confirm_heat(1),
+    :settle_swim_off([bea, ada]),
+    :reverse_swim_off(ada),
+    :disqualify(ada),
+    :reinstate(ada),
+    :reject(ada),
+    :approve(ada),
+    :reverse_correction(ada),
+  ]
+
+  proposing = Server.timing.propose(event, ada, TypedCorrection { time: "59.00", reason: "Soft" })
+  for ruling in rulings {
+    if ruling is :reject(_) | :approve(_) { referee.send(proposing) }
+    seen = referee.send(Server.events.board(event)).latest_entry
+    referee.send(Server.rulings.sign(event, ruling, seen, "Checked"))
+  }
+
+  referee.send(proposing)
+}
+
+fn give_each_duty(referee: TestClient, name: Str) {
+  (_, id) = invited("spare-{name}")
+  var duty = Duty { role: :coach, club_id: none }
+  for role in [Role.operator, :referee, :coach] {
+    chosen = Duty { role, club_id: if role is :coach { name } else { none } }
+    duty = referee.send(Server.people.set_duty(id, Edit.of(duty, chosen)))
+  }
 }

@@ -1,5 +1,5 @@
 // A small meet for scenes to start from, and the steps that they share.
-import calls { Seen }
+import calls { Edit, ExportCall, Seen }
 import server/scenarios { TestClient }
 import ../share/pool { Heat, LaneNumber, Spot }
 import ../share/ruling { Ruling }
@@ -7,9 +7,11 @@ import ../share/times { TypedTime }
 import ./account { signed_in }
 import ./events { Board }
 import ./people { invited }
-import ./setup { meet_day }
+import ./setup { EventDetails, meet_day }
 import ./timing { TypedCorrection, TypedReadings }
+import ./notes
 import ./rulings
+import ./story
 
 // Five swimmers, for two places in the final.
 const start_list = """
@@ -69,6 +71,30 @@ pub fn Desk.after_heats(take self) -> Desk {
   @touch([(dot, "60.50"), (eve, "63.00")])
   @rule(:confirm_heat(2))
   self
+}
+
+// Has each person try the calls whose arguments a two-worlds test can't guess, after the heats. The
+// referee then sends any that was refused, to show that only the role was wrong.
+pub fn Desk.try_calls(self, people: [TestClient]) {
+  @try_call(people, Server.notes.on_swim(event, ada))
+  @try_call(people, Server.story.of_swim(event, ada))
+  @try_call(people, Server.rulings.preview(event, :disqualify(ada), 0))
+
+  details = EventDetails { name: "200 Free", final_size: 2 }
+  unswum = @referee.send(Server.setup.add_event(1, details.name, details.final_size, start_list))
+  resized = Edit.of(details, EventDetails { ..details, final_size: 3 })
+  @try_call(people, Server.setup.change_event(unswum, resized))
+  @try_call(people, Server.setup.add_swimmers(event, "3, 3, Fay, Otters"))
+  watch = TypedReadings { watch_1: "61.05" }
+  @try_call(people, Server.timing.enter(event, ada, Seen.of("Ada"), watch))
+  correction = TypedCorrection { time: "59.00", reason: "Soft touch" }
+  @try_call(people, Server.timing.propose(event, ada, correction))
+  @try_call(people, Server.rulings.sign(event, :approve(ada), @board().latest_entry, "Agreed"))
+}
+
+fn Desk.try_call<T: Owned>(self, people: [TestClient], call: ExportCall<T>) {
+  statuses = people.map(person => person.post_call(call).status())
+  expect statuses.has(200) or @referee.post_call(call).status() == 200
 }
 
 // Each lane's place and status, in the start list's order.

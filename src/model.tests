@@ -38,7 +38,9 @@ pub data Model {
 
 pub fn everyone() -> List<Who> { [0, 1, 2, 3, 4] }
 
-fn heat_of(who: Who) -> List<Who> { if who < 3 { [0, 1, 2] } else { [3, 4] } }
+fn heat_of(who: Who) -> List<Who> {
+  if who < 3 { [0, 1, 2] } else { [3, 4] }
+}
 
 fn Swimmer.is_official(self) -> Bool { not @times.is_empty() }
 
@@ -93,8 +95,11 @@ pub fn Model.rule(edit self, verdict: Verdict, seen: Int) -> Bool {
 pub fn Model.is_outdated(self, verdict: Verdict, seen: Int) -> Bool {
   about: List<Who> = match verdict {
     :confirm_heat_of(who) => heat_of(who)
-    :approve(who) | :reject(who) | :reverse_correction(who) | :disqualify(who) | :reinstate(who) =>
-      [who]
+    :approve(who)
+      | :reject(who)
+      | :reverse_correction(who)
+      | :disqualify(who)
+      | :reinstate(who) => [who]
     :swim_off(_) | :reverse_swim_off(_) => everyone()
   }
 

@@ -5,7 +5,6 @@ import server/two_worlds
 import ./desk { ada, event, open_desk }
 import ./main { play }
 import ./people { Duty, invited }
-import ./story
 
 with scenarios
 
@@ -82,9 +81,6 @@ test "another club's coach can't tell that there is a note" {
     })
 
     desk.rule(:disqualify(ada))
-    for outsider in outsiders {
-      _ = outsider.post_call(Server.notes.on_swim(event, ada))
-      _ = outsider.post_call(Server.story.of_swim(event, ada))
-    }
+    desk.try_calls(outsiders)
   })
 }
