@@ -1,4 +1,3 @@
-import tasks
 import server/scenarios { anonymous, kill, start }
 import ./desk { ada, bea, cleo, dot, eve, event, open_desk }
 import ./main { play }
@@ -81,20 +80,19 @@ test "a reading only outdates a ruling that's about its lane" {
   })
 }
 
-test "of several referees who rule at once, only one is heard" {
+test "through any crash, a ruling is saved whole or not at all, and is kept once it's accepted" {
   play(() => {
-    simulate(only: [], () => {
-      desk = open_desk().after_heats()
-      referees = [copy desk.referee, invited("Ruth", :referee).0, invited("Raj", :referee).0]
-      (seen, spots) = (desk.board().latest_entry, [ada, bea, dot])
-      replies = tasks.map_index(3, i => {
-        referees[i].post_call(Server.rulings.sign(event, :disqualify(spots[i]), seen, "Turn"))
-      })
-
-      expect replies.count(reply => reply.status() == 200) == 1
-      expect desk.board().lanes.count(lane => lane.position.status is :disqualified) == 1
-      expect desk.board().latest_entry == seen + 1
-    })
+    desk = open_desk().after_heats()
+    before = desk.board()
+    ruling = Server.rulings.sign(event, :disqualify(bea), before.latest_entry, "Turn")
+    is_accepted = simulate(() => not (desk.referee.send(ruling) fails _))
+    if desk.board() == before {
+      expect not is_accepted
+    } else {
+      expect desk.board().latest_entry == before.latest_entry + 1
+      expect desk.standings().starts_with("Ada 2 in_final, Bea disqualified")
+      expect desk.last_moves() == ["Ada into_final", "Bea out_of_final"]
+    }
   })
 }
 

@@ -1,4 +1,3 @@
-import tasks
 import test_tabs { css }
 import server/scenarios { kill, start }
 import ./desk { ada, bea, event, open_desk }
@@ -56,24 +55,6 @@ test "a late watch can be filled in, but no reading can be overwritten" {
       and e.message.ends_with("but not both.")
     expect desk.board().lanes[0].readings == Readings { pad: 6000, watch_1: 6010 }
     expect desk.board().history.size == 2
-  })
-}
-
-test "of two operators who enter a lane at once, one is refused" {
-  play(() => {
-    simulate(only: [], () => {
-      desk = open_desk()
-      operators = [copy desk.operator, invited("Pia", :operator).0]
-      replies = tasks.map_index(2, i => {
-        typed = TypedReadings { pad: if i == 0 { "60.00" } else { "61.00" } }
-        operators[i].post_call(Server.timing.enter(event, ada, Seen.of("Ada"), typed))
-      })
-
-      expect replies.count(reply => reply.status() == 200) == 1
-      expect desk.board().lanes[0].readings?.pad
-        == if replies[0].status() == 200 { 6000 } else { 6100 }
-      expect desk.board().history.size == 1
-    })
   })
 }
 

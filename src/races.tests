@@ -1,0 +1,112 @@
+// Several officials act at once. A simulation only tries about ten orders of a scene this long, so
+// each test also generates when each caller starts.
+import calls { Seen }
+import tasks
+import server/scenarios { Reply, wait }
+import ./desk { ada, bea, dot, eve, event, open_desk }
+import ./main { play }
+import ./people { invited }
+import ./timing { TypedCorrection, TypedReadings }
+import ./rulings
+import ./setup
+
+with scenarios
+
+type Delay = Int where 0 <= it <= 7  // in milliseconds
+
+// Starts each call after its own delay, and returns the replies.
+fn race(delays: [Delay], call: concurrent fn(Int) -> Reply) -> List<Reply> {
+  simulate(only: [], () => {
+    tasks.map_index(delays.size, i => {
+      wait(1ms * delays[i])
+      call(i)
+    })
+  })
+}
+
+// Which call was accepted. All the others have to have been refused.
+fn only_winner(replies: [Reply]) -> Int {
+  expect replies.count(reply => 400 <= reply.status() < 500) == replies.size - 1
+  replies.find_where(reply => reply.status() == 200) else panic("no call was accepted")
+}
+
+test "of several referees who rule at once, only one is heard" (delays: [Delay; 3]) {
+  play(() => {
+    desk = open_desk().after_heats()
+    referees = [copy desk.referee, invited("Ruth", :referee).0, invited("Raj", :referee).0]
+    (seen, spots) = (desk.board().latest_entry, [ada, bea, dot])
+    replies = race(delays, i => {
+      referees[i].post_call(Server.rulings.sign(event, :disqualify(spots[i]), seen, "Turn"))
+    })
+
+    (board, winner) = (desk.board(), only_winner(replies))
+    expect replies.count(reply => reply.contains("changed_elsewhere")) == 2
+    expect board.lanes.filter(it => it.position.status is :disqualified).map(it => it.spot)
+      == [spots[winner]]
+    expect board.history[0].signer.name == ["Meet referee", "Ruth", "Raj"][winner]
+    expect board.latest_entry == seen + 1
+  })
+}
+
+test "of two operators who enter a lane at once, one is refused" (delays: [Delay; 2]) {
+  play(() => {
+    desk = open_desk()
+    operators = [copy desk.operator, invited("Pia", :operator).0]
+    replies = race(delays, i => {
+      typed = TypedReadings { pad: if i == 0 { "60.00" } else { "61.00" } }
+      operators[i].post_call(Server.timing.enter(event, ada, Seen.of("Ada"), typed))
+    })
+
+    (board, winner) = (desk.board(), only_winner(replies))
+    expect board.lanes[0].readings?.pad == [6000, 6100][winner]
+    expect board.history.map(entry => copy entry.signer.name) == [["Otto", "Pia"][winner]]
+  })
+}
+
+test "a heat is never confirmed over a touchpad or a proposal that the referee hasn't seen" (
+  delays: [Delay; 2],
+  is_proposal: Bool,
+) {
+  play(() => {
+    desk = open_desk()
+    desk.enter(dot, TypedReadings { watch_1: "60.50" })
+    desk.touch([(eve, "63.00")])
+    late = if is_proposal {
+      Server.timing.propose(event, dot, TypedCorrection { time: "59.00", reason: "Slow thumb" })
+    } else {
+      Server.timing.enter(event, dot, Seen.of("Dot"), TypedReadings { pad: "59.00" })
+    }
+
+    confirming = Server.rulings.sign(event, :confirm_heat(2), 2, "Checked")
+    replies = race(delays, i => {
+      if i == 0 { desk.referee.post_call(confirming) } else { desk.operator.post_call(late) }
+    })
+
+    board = desk.board()
+    expect replies[1].status() == 200 and board.history[0].signer.name == "Otto"
+    if replies[0].status() == 200 {
+      expect board.lanes[3].position.time == 6050 and board.latest_entry == 4
+    } else {
+      expect replies[0].contains("changed_elsewhere")
+      expect board.lanes[3].position.status is :waiting and board.latest_entry == 3
+    }
+  })
+}
+
+test "a swimmer is either taken off the start list or timed, and never both" (delays: [Delay; 2]) {
+  play(() => {
+    desk = open_desk()
+    removing = Server.setup.remove_swimmer(event, ada, Seen.of("Ada"))
+    entering = Server.timing.enter(event, ada, Seen.of("Ada"), TypedReadings { pad: "60.00" })
+    replies = race(delays, i => {
+      if i == 0 { desk.referee.post_call(removing) } else { desk.operator.post_call(entering) }
+    })
+
+    board = desk.board()
+    if only_winner(replies) == 0 {
+      expect board.lanes[0].swimmer == "Bea" and board.latest_entry == 0
+    } else {
+      expect board.lanes[0].readings?.pad == 6000 and board.latest_entry == 1
+    }
+  })
+}
