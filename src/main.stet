@@ -13,7 +13,9 @@ import server/http
 import server/private_rows
 import server/saved_state
 import ./access
+import ./notes
 import ./people
+import ./privacy
 import ./routes
 import ./state { database }
 
@@ -21,6 +23,9 @@ import ./state { database }
 // signature.
 claim never uses private_rows.read_as except [access.read_note, state.State.rules]
 claim never uses private_rows.Private.read_for_index
+
+// No other query or mutation can even tell that there is one. privacy.stet has the rest.
+claim never uses state.State.notes_on except [notes.on_swim]
 
 fn main() {
   system.private_file_modes()  // so that this machine's other users can't read what it saves

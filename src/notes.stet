@@ -17,14 +17,24 @@ pub data ShownNote { key number: Int, text: Text, signer: Signer }
 // allow(mass-assignment): a Spot only says which lane is meant.
 export query on_swim(user: User, db: State, event_id: Int, spot: Spot) -> List<ShownNote>? {
   if not access.may_read_notes(db, user, db.swim(event_id, spot).club_id) { return none }
-  db.notes.all().under((event_id, spot)).to_list().filter_map(((key, stored)) => {
-    note = try access.read_note(db, user, stored)
-    ShownNote { number: key.2, text: note.text, signer: history.signer(note.signature) }
-  })
+  shown(db.notes_on(event_id, spot).map(stored => access.read_note(db, user, try stored)))
+}
+
+fn shown(notes: [Note?]) -> List<ShownNote> {
+  var all = List<ShownNote>()
+  for i, readable in notes {
+    note = readable else continue
+    all.push(ShownNote { number: i + 1, text: note.text, signer: history.signer(note.signature) })
+  }
+
+  all
 }
 
 // allow(mass-assignment): a Spot only says which lane is meant.
 export mutation add(edit db: State, edit tx: Tx, event_id: Int, spot: Spot, text: NoteText) {
+  // A note leaves no trace in anything that every coach reads.
+  claim db.differs_only_in_notes(old db)
+
   access.permit(tx.role, :keep_time)
   write(edit db, register.sign(db, tx), event_id, spot, text)
 }
@@ -37,6 +47,5 @@ pub fn write(edit db: State, signature: Signature, event_id: Int, spot: Spot, te
     fail calls.invalid("A note has to wait until {swim.swimmer}'s lane has been entered.")
   }
 
-  number = db.notes.count_under((event_id, spot)) + 1
-  db.notes.insert((event_id, spot, number), Private(swim.club_id, Note { text, signature }))
+  db.add_note(event_id, spot, Private(swim.club_id, Note { text, signature }))
 }

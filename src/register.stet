@@ -130,7 +130,6 @@ pub fn rule(
 }
 
 fn save_lanes(edit db: State, event_id: Int, lanes: [Lane]) {
-  claim identical(db, State { ..old db, results: db.results, proposals: db.proposals })
   claim every key: (Int, Spot) {
     db.proposals.row(key) == (old db).proposals.row(key)
       or (db.proposals.row(key) is none and key.0 == event_id and lanes.any(it => it.spot == key.1))

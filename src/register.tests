@@ -2,11 +2,11 @@
 // two after every step.
 import server/saved_state
 import ../share/position { Position }
-import ./records { Event, Meet, Swim }
+import ./records { Swim }
+import ./state { one_event }
 import ./story
 import ./desk { ada, bea, cleo, dot, eve }
 import ./model { CloseTime, Model, Slip, Verdict, Who, everyone }
-import ./setup { meet_day }
 
 const spots = [ada, bea, cleo, dot, eve]
 const ruth = Signature { user_id: "ruth", name: "Ruth", role: :referee, at: Moment.epoch() }
@@ -30,11 +30,9 @@ type Step =
 data Both { db: State, model: Model }
 
 fn start(final_size: SmallFinal) -> Both {
-  var db = State {}
+  var db = one_event(final_size)
   db.names.insert("ruth", "Ruth")
   db.names.insert("otto", "Otto")
-  db.meets.insert(1, Meet { name: "Gala", date: meet_day })
-  db.events.insert(1, Event { meet_id: 1, name: "100 Free", final_size })
   for who, spot in spots {
     db.swims.insert((1, spot), Swim { swimmer: "Swimmer {who}", club_id: "otters" })
   }

@@ -3,10 +3,9 @@ import server/saved_state
 import ../share/ruling { Ruling }
 import ../share/times { Time }
 import ./desk { ada, bea, cleo, dot }
-import ./records { Event, Meet, Signature, Swim }
+import ./records { Signature, Swim }
 import ./register
-import ./setup { meet_day }
-import ./state { State }
+import ./state { State, one_event }
 
 const ruth = Signature { user_id: "ruth", name: "Ruth", role: :referee, at: Moment.epoch() }
 const misstated = "an entry does just what it says"
@@ -14,10 +13,8 @@ const misstated = "an entry does just what it says"
 // Ada and Bea are tied for the only place. Cleo has a corrected time, a disqualification and an
 // open proposal.
 fn saved_rows() -> State {
-  var db = State {}
+  var db = one_event(1)
   db.names.insert("ruth", "Ruth")
-  db.meets.insert(1, Meet { name: "Gala", date: meet_day })
-  db.events.insert(1, Event { meet_id: 1, name: "100 Free", final_size: 1 })
   swim(edit db, ada, 6000)
   swim(edit db, bea, 6000)
   swim(edit db, cleo, 6100)

@@ -24,8 +24,9 @@ pub type State {
   pub results: store.Table<(Int, Spot), Result> = store.Table(),
   pub history: store.Table<(Int, Int), Entry> = store.Table(),  // by event, and numbered from 1
 
-  // By event and spot, and numbered from 1. A note's owner is the swimmer's club.
-  pub notes: store.Table<(Int, Spot, Int), Private<Note>> = store.Table(),
+  // By event and spot, and numbered from 1. A note's owner is the swimmer's club. Even a count
+  // of these is a secret, so other files can only read them by `notes_on`.
+  notes: store.Table<(Int, Spot, Int), Private<Note>> = store.Table(),
 }
 
 pub State is store.Tables
@@ -70,6 +71,20 @@ pub fn State.entries_after(self, event_id: Int, seen: Int) -> List<((Int, Int), 
   }
 
   @history.all().under(event_id).after((event_id, seen)).to_list()
+}
+
+// A swim's notes, oldest first. A claim in main.stet says who may call this.
+pub fn State.notes_on(self, event_id: Int, spot: Spot) -> List<Private<Note>?> {
+  numbers = List.filled_by(@notes.count_under((event_id, spot)), i => i + 1)
+  numbers.map(number => @notes.get((event_id, spot, number)))
+}
+
+pub fn State.add_note(edit self, event_id: Int, spot: Spot, take note: Private<Note>) {
+  @notes.insert((event_id, spot, @notes.count_under((event_id, spot)) + 1), note)
+}
+
+pub spec fn State.differs_only_in_notes(self, earlier: State) -> Bool {
+  identical(self, State { ..earlier, notes: @notes })
 }
 
 pub const database = saved_state.Database<State>.new()

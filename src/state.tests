@@ -2,6 +2,7 @@
 // would notice if a rule were weakened or removed.
 
 import time
+import ../share/pool { FinalSize }
 import ../share/position { Position }
 import ../share/words { NoteText }
 import ./records { Decision, Effect, Retiming, Signature }
@@ -10,11 +11,17 @@ const spot = Spot { heat: 1, lane: 4 }
 const unswum = Spot { heat: 2, lane: 4 }
 const day = time.date(Moment.epoch())
 
-fn saved_rows() -> State {
+// A register with one event, which has no swimmers yet.
+pub fn one_event(final_size: FinalSize, is_sample: Bool = false) -> State {
   var rows = State {}
+  rows.meets.insert(1, Meet { name: "Gala", date: day, is_sample })
+  rows.events.insert(1, Event { meet_id: 1, name: "100 Free", final_size })
+  rows
+}
+
+fn saved_rows() -> State {
+  var rows = one_event(1, is_sample: true)
   rows.names.insert("ann", "Ann")
-  rows.meets.insert(1, Meet { name: "Gala", date: day, is_sample: true })
-  rows.events.insert(1, Event { meet_id: 1, name: "100 Free", final_size: 1 })
   rows.swims.insert((1, spot), Swim { swimmer: "Ada", club_id: "otters" })
   rows.swims.insert((1, unswum), Swim { swimmer: "Bea", club_id: "otters" })
   rows.readings.insert((1, spot), Readings { pad: 6000 })
