@@ -2,7 +2,7 @@ import calls { Edit }
 import test_tabs { becomes_true, css }
 import server/scenarios { anonymous }
 import server/two_worlds
-import ./desk { ada, event, open_desk }
+import ./desk { ada, bea, cleo, event, open_desk }
 import ./main { play }
 import ./people { Duty, invited }
 
@@ -82,5 +82,55 @@ test "another club's coach can't tell that there is a note" {
 
     desk.rule(:disqualify(ada))
     desk.try_calls(outsiders)
+  })
+}
+
+// Olga may read the notes on Ada and Cleo, which come before and after the secret one on Bea. Pia
+// could read them all until she stopped being an operator, and Hal until he left the Herons.
+test "nor can a coach who has notes of their own, or who could once have read it" {
+  set_time_limit(5m)
+  two_worlds.run(play, worlds => {
+    desk = open_desk().after_heats()
+    olga = invited("Olga", club_id: "otters").0
+    ((pia, pia_id), (hal, hal_id)) = (invited("Pia", :operator), invited("Hal", club_id: "herons"))
+    desk.operator.send(Server.notes.add(event, ada, "First aid has seen her"))
+    pia.send(Server.notes.add(event, bea, "Slow to the blocks"))
+    pikes = Duty { role: :coach, club_id: "pikes" }
+    for (id, was) in [
+      (pia_id, Duty { role: :operator, club_id: none }),
+      (hal_id, Duty { role: :coach, club_id: "herons" }),
+    ] {
+      _ = desk.referee.send(Server.people.set_duty(id, Edit.of(was, pikes)))
+    }
+
+    outsiders = [olga, pia, hal]
+    _ = worlds.secretly(owner: desk.operator, outsiders: outsiders, () => {
+      desk.operator.post_call(Server.notes.add(event, bea, secret))
+    })
+
+    desk.operator.send(Server.notes.add(event, cleo, "Wore the wrong cap"))
+    expect outsiders[0].send(Server.notes.on_swim(event, cleo))?.size == 1
+    for outsider in outsiders {
+      expect outsider.send(Server.notes.on_swim(event, bea)) is none
+    }
+
+    desk.try_calls(outsiders)
+  })
+}
+
+// A page follows each save as it happens, which could itself give a note away.
+test "a note sends nothing to the open page of another club's coach" with test_tabs {
+  play(() => {
+    desk = open_desk().after_heats()
+    address = each("/meets/1", "/events/1", "/events/1/heats/1/lanes/3")
+    stand = invited("Hal", club_id: "herons").0.open_tab(address)
+    test_tabs.wait(3s)
+    received = stand.received_text()
+    desk.operator.send(Server.notes.add(event, ada, secret))
+    test_tabs.wait(3s)
+    expect stand.received_text() == received
+
+    desk.rule(:disqualify(ada))
+    expect becomes_true(3s, () => stand.received_text().contains("Ada disqualified"))
   })
 }
