@@ -156,9 +156,43 @@ test "a proposal gives the lane's real time" {
 test "an entry can't be slipped in before the others, or leave a gap" {
   before = saved_rows()
   var after = copy before
-  entry = Entry { deed: :entered(ada, Readings {}), lanes: [ada], signature: ruth }
-  after.history.insert((1, each(0, 10)), entry)
+  register.enter(edit after, ruth, 1, ada, Readings { watch_1: 6010 })
+  entry = after.history.get((1, 9)) else panic("it's new")
+  number = each(0, 10)
+  if number == 10 { after.history.remove((1, 9)) }
+  after.history.insert((1, number), entry)
   expect broken_rule(before, after) == misstated
+}
+
+fn ruled(ruling: Ruling) -> Deed {
+  :ruled(Decision { ruling, reason: "So ruled", seen: 0, answers: none })
+}
+
+// Whether the entry could be made in an event that has just these lanes, and one place.
+fn can_make(lanes: List<Lane>, deed: Deed, about: List<Spot>) -> Bool {
+  Rows { final_size: 1, lanes }.after(9, Entry { deed, lanes: about, signature: ruth }) is not none
+}
+
+test "an entry that the register would refuse can't be replayed either" {
+  entered = Lane { spot: ada, readings: Readings { pad: 6000 }, proposal: none, result: none }
+  disputed = Lane { ..entered, proposal: Correction { entry: 2, time: 5800 } }
+  expect can_make([entered], ruled(:confirm_heat(1)), [ada])
+  expect not can_make([disputed], ruled(:confirm_heat(1)), [ada])
+  expect not can_make([entered], ruled(:confirm_heat(2)), [])
+
+  faster: Deed = :proposed(ada, Retiming { from: 6000, to: 5900 }, "Soft touch")
+  expect can_make([entered], faster, [ada]) and not can_make([disputed], faster, [ada])
+  expect not can_make([entered], :proposed(ada, Retiming { from: 6000, to: 6000 }, "Same"), [ada])
+
+  official = Lane { ..entered, result: Result { recorded: 6000 } }
+  disqualified = Lane { ..entered, result: Result { recorded: 6000, disqualification: 3 } }
+  expect can_make([official], ruled(:disqualify(ada)), [ada])
+  expect not can_make([disqualified], ruled(:disqualify(ada)), [ada])
+
+  tied: List<Lane> = [official, Lane { ..official, spot: bea }]
+  swim_off = ruled(:settle_swim_off([ada, bea]))
+  expect can_make(tied, swim_off, [ada, bea])
+  expect not can_make(tied + [Lane { ..entered, spot: cleo }], swim_off, [ada, bea])
 }
 
 test "a move is recorded in the entry that caused it, and not in a neighbor" {
