@@ -9,8 +9,8 @@
 ## Rules that must always hold
 1. A reading is never changed or removed once it's entered, and nor is whose swim it was.
 2. A history entry is never changed or removed. A reversal is a new entry.
-3. Every entry is signed by whoever made it, at the time that they made it. Only a sample meet begins with made-up names, roles and times.
-4. Only the referee changes an official result, and always with a reason.
+3. Every reading, proposal and ruling has an entry that says just what was done. Every entry and note is signed by whoever made it, at the time that they made it. Only a sample meet begins with made-up names, roles and times.
+4. Only the referee makes a ruling or changes an official result, and always with a reason. The time that a lane became official with stays on record beneath any corrections.
 5. Every change to anyone's time, place or spot in the final is recorded in the entry that caused it.
 6. A ruling made from an outdated screen is refused, and nothing is altered.
 7. The final never has more swimmers than places, and nobody is in it ahead of someone faster.

@@ -14,27 +14,46 @@ It needs Node 22.15 or later. Choose a password of your own:
 Nobody can join uninvited. A referee can demote or disable any other referee.
 
 ## What's proved, and what's tested
-**Proved for every mutation,** taking the store's library on trust:
+Run the proofs with `stet prove`, and the tests with `stet test --scripts`. The proofs take the store's library on trust, along with who it says is signed in. They're about this build's changes, and not rows that were saved some other way.
+
+**Proved for every mutation,** and checked again on every save:
 - A saved reading or history entry is never changed or removed.
-- Only a referee changes an official result, a meet, an event, a start list or a coach's club.
+- Only a referee makes a ruling, even a rejection, or changes an official result, a meet, an event, a start list or a coach's club.
 - Only an operator or a referee writes a reading, a proposal, an entry or a note.
 
+**Proved for every mutation but the one that loads the sample,** and checked on every save, including that one:
+- Each entry and note has its maker's id, name, role and time. The sample has its loader's id, with made-up names, roles and times.
+- A new reading or proposal comes with a new entry that says the same, and only a ruling closes a proposal.
+- A result only changes along with a ruling that names its lane. It's never removed, and it keeps the time that its readings gave when it became official, beneath any corrections.
+- No ruling is saved from an outdated screen. That the page says truly which entries it had is only tested.
+- A note is filed under its swimmer's club, on a lane that has been entered, and is never changed or removed.
+
 **Proved of the one function that does the job:**
-- Given each lane's official time, nobody is placed ahead of someone faster, a place is one more than the number ahead, and the final never has too many swimmers. A swim-off is flagged just when a place within the final is shared by more swimmers than there's room for. Equal times share a place unless both swimmers have been in a swim-off. Working out the official time, the order that a swim-off gives, and passing the right lanes in are only tested.
-- A ruling is only made if it says that its screen had every earlier ruling in the event. That a new reading or proposal outdates it too, and that the page says truly what it had, are only tested.
-- A saved note opens just for an official, or for a coach of the club that it's filed under, and no other code can look inside one.
+- A lane's time is its touchpad's, or else its watches' as NOTES.md says. Its official time is its newest correction's, if it has one.
+- Given each lane's result, nobody is placed ahead of someone faster, a place is one more than the number ahead, and the final never has too many swimmers. A swim-off is flagged just when a place within the final is shared by more swimmers than there's room for.
+- If everyone who is placed with one time was in the same swim-off, they're placed in the order that's saved for it. Otherwise they share a place. So a loser is never ahead of the winner, and two different swim-offs never break a tie.
+- The board that's sent for an event has everyone on its start list with their saved time, no more finalists than the event has places, and nobody in the final ahead of someone faster. What the other screens are sent is only tested.
+- A ruling is refused if its screen lacked any earlier ruling in the event, or a reading or a proposal for a lane that it names, or for any lane if it's about a swim-off. A refused ruling alters nothing. One that's possible, from a screen with the whole history, is made.
+- A saved note opens just for an official, or for a coach of the club that it's filed under. The only other code that can look inside one is the check of its signature.
+- A coach gets the same reply or refusal for any swim's notes, whether or not another club's swimmer has a note. No other query reads the notes, unless src/state.stet is given a new way to, and writing one changes no other table. This says nothing of how long a reply takes, and that an open page is sent nothing is only tested.
 
 **Checked on every save,** which is refused whole if a check fails:
-- Each entry has its maker's id, name, role and time. The sample begins with made-up names, roles and times.
-- Each change to a result has a ruling, and the entries record every move in the standings.
-- A lane that has been entered keeps its swimmer, and a note is filed under that swimmer's club.
+- Each entry does just what it says. src/replay.stet carries it out on the old rows, apart from the code that made it, and has to get the new ones. So a ruling changes only its own part of its own lanes, and a swim-off is saved in its entry's order, for just those who are tied.
+- Each entry lists exactly the moves that it caused, and entries are numbered with no gaps.
+- A lane that has been entered keeps its swimmer, and an event with a history keeps its name and its final.
 - A ruling or a proposal has a reason that isn't blank.
 
-**Only tested:** what each ruling does, which is also compared with a plain model on generated meets; the wording of stories; that another club's coach can't tell from any reply that a note exists; races, lost replies and restarts; and the whole page. Run them with `stet test --scripts`, and the proofs with `stet prove`.
+**Only tested:**
+- That fair readings, proposals and rulings are accepted, and the rest refused. Generated meets are compared with a plain model, and include partly swum events, watches, late readings, rejections and outdated screens.
+- Which exports each role may call, and that generated requests never break a rule or get a 500.
+- That no route gives away a note or an email address, by playing scenes with and without it.
+- Four races, each with about two hundred timings under `--thorough`, a crash during a ruling, lost replies and restarts.
+- The preview of a ruling, the wording of stories, and the whole page.
 
 ## Finding your way
 - src/records.stet has the saved rows, src/state.stet the rules for changing them, and src/access.stet who may do what.
 - src/standings.stet ranks an event, src/outcome.stet works out what a ruling does, and src/register.stet writes it down. src/history.stet and src/story.stet put it into words.
+- src/audit.stet and src/replay.stet check each change against its history, and src/privacy.stet has the proof about notes.
 - site/src/ is the page, which starts in app.stet. share/ has what both sides use.
 - After changing a saved type, run `stet accept` and commit saved/.
 

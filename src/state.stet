@@ -73,7 +73,8 @@ pub fn State.entries_after(self, event_id: Int, seen: Int) -> List<((Int, Int), 
   @history.all().under(event_id).after((event_id, seen)).to_list()
 }
 
-// A swim's notes, oldest first. A claim in main.stet says who may call this.
+// A swim's notes, oldest first. They're fetched by number, since a proof can't compare two walks of
+// a table. A claim in main.stet says who may call this.
 pub fn State.notes_on(self, event_id: Int, spot: Spot) -> List<Private<Note>?> {
   numbers = List.filled_by(@notes.count_under((event_id, spot)), i => i + 1)
   numbers.map(number => @notes.get((event_id, spot, number)))
@@ -104,8 +105,8 @@ pub State is saved_state.Stored {
   staff_role = Role.referee.rank
 
   // This runs after every change, whichever mutation made it. If a rule is broken, nothing is
-  // saved. Those with a `proved require` are proved for every mutation too, and state.tests breaks
-  // each one on purpose.
+  // saved. Those with a `proved require` are proved for every mutation too. state.tests and
+  // replay.tests break each one on purpose.
   fn rules(before: State, after: State, edit tx: saved_state.Tx) {
     State {
       names,
