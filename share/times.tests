@@ -27,3 +27,5 @@ test "what may be a slip of the finger isn't a time" {
 }
 
 test "a time reads back as it's shown" (time: Time) { expect parse(show(time)) == time }
+
+test "1:02.35 with its colon left out isn't taken for 1:42.35" { expect parse("102.35") is none }
