@@ -29,3 +29,22 @@ test "what may be a slip of the finger isn't a time" {
 test "a time reads back as it's shown" (time: Time) { expect parse(show(time)) == time }
 
 test "1:02.35 with its colon left out isn't taken for 1:42.35" { expect parse("102.35") is none }
+
+type BeforePoint = Int where 0 <= it < 6_000
+type Hundredths = Int where 0 <= it < 100
+
+test "a colon or a point never changes which time the digits mean" (
+  before_point: BeforePoint,
+  hundredths: Hundredths,
+  has_colon: Bool,
+) {
+  whole = if has_colon {
+    "{before_point / 100}:{(before_point % 100).zero_pad(2)}"
+  } else {
+    "{before_point}"
+  }
+
+  if parse("{whole}.{hundredths.zero_pad(2)}") is some(time) {
+    expect parse((before_point * 100 + hundredths).zero_pad(4)) == time
+  }
+}
