@@ -22,7 +22,9 @@ pub fn parse(text: Str) -> Time? {
 
 fn parse_seconds(text: Str) -> Int? {
   (minutes, rest) = text.cut(':')
-  seconds = rest else return number(text)
+
+  // "102.35" could be 102 seconds, or 1:02.35 from a keypad that has no colon.
+  seconds = rest else return if text.size > 2 { none } else { number(text) }
   if seconds.size != 2 or try number(seconds) >= 60 { return none }
   try number(minutes) * 60 + try number(seconds)
 }
