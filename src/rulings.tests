@@ -118,3 +118,11 @@ test "the referee can't rule without a reason, even without the page" {
 fn reason_body(reason: Str) -> Text {
   `{"event_id":1,"ruling":{"disqualify":{"heat":1,"lane":4}},"seen":7,"reason":"` + reason + `"}`
 }
+
+test "a reason that nobody can see doesn't count as one" {
+  play(() => {
+    desk = open_desk().after_heats()
+    expect desk.referee.post("/_calls/rulings/sign", reason_body("\u{200b}")).status() == 400
+    expect desk.board().latest_entry == 7
+  })
+}
