@@ -9,3 +9,24 @@ pub type NoteText = Text where has_words(it, 1_000), "Write a note of up to 1,00
 fn has_words(text: Str, max_characters: Int) -> Bool {
   not unicode.trim(text).is_empty() and text.char_count() <= max_characters
 }
+
+// Whether a reader would see anything.
+pub fn is_visible(text: Str) -> Bool { not as_seen(text).is_empty() }
+
+// The text without its invisible characters, and with one plain space for each gap.
+fn as_seen(text: Str) -> Text {
+  var shown = ""
+  for character in text.chars {
+    if character.is_space() or character == braille_blank {
+      shown.push(' ')
+    } else if not is_control(character) and not unicode.is_default_ignorable(character) {
+      shown.push_char(character)
+    }
+  }
+
+  unicode.words(shown).join(" ")
+}
+
+const braille_blank: Char = '\u{2800}'
+
+fn is_control(character: Char) -> Bool { Int(character) is 0..=0x1f | 0x7f..=0x9f }

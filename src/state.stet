@@ -146,6 +146,15 @@ pub State is saved_state.Stored {
     swims_stay = swims.all_changes(before.swims, (key, _, _) => not before.readings.has(key))
     tx.guard_rule("a lane that has been entered keeps its swimmer", swims_stay)
 
+    names_show = names.all_new_values(before.names, name => name, name => words.is_visible(name))
+      and clubs.all_new_values(before.clubs, name => name, name => words.is_visible(name))
+      and swims.all_new_values(before.swims, swim => swim.swimmer, name => words.is_visible(name))
+    reasons_show = history.all_changes(before.history, (_, _, entry) => {
+      entry?.deed.reason() is not some(reason) or words.is_visible(reason)
+    })
+
+    tx.guard_rule("a new name or reason can be seen", names_show and reasons_show)
+
     is_official = tx.role >= Role.operator.rank
     officials_keep_time = readings.all_changes(before.readings, (_, _, _) => is_official)
       and proposals.all_changes(before.proposals, (_, _, _) => is_official)

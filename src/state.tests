@@ -5,7 +5,7 @@ import time
 import ../share/pool { FinalSize }
 import ../share/position { Position }
 import ../share/words { NoteText }
-import ./records { Decision, Effect, Retiming, Signature }
+import ./records { Decision, Deed, Effect, Retiming, Signature }
 
 const spot = Spot { heat: 1, lane: 4 }
 const unswum = Spot { heat: 2, lane: 4 }
@@ -300,4 +300,24 @@ fn add_meet(edit db: State, is_sample: Bool, entry: Entry) {
   db.swims.put((2, spot), Swim { swimmer: "Ada", club_id: "otters" })
   db.readings.put((2, spot), Readings { pad: 6000 })
   db.history.put((2, 1), entry)
+}
+
+test "a new name or reason can be seen, though an old one that can't stops nothing" {
+  (rule, blank) = ("a new name or reason can be seen", "\u{200b}")
+  unnamed = Swim { swimmer: blank, club_id: "otters" }
+  expect broken_rule(:referee, db => db.names.put("bo", blank)) == rule
+  expect broken_rule(:referee, db => db.clubs.put("herons", blank)) == rule
+  expect broken_rule(:referee, db => db.swims.put((1, unswum), unnamed)) == rule
+
+  deed: Deed = each(
+    :proposed(spot, Retiming { from: 6000, to: 5900 }, blank),
+    :ruled(Decision { ruling: :confirm_heat(1), reason: blank, seen: 1, answers: none }),
+  )
+
+  entry = Entry { ..entry_by("ann", role: :referee), deed }
+  expect broken_rule(:referee, db => db.history.put((1, 2), entry)) == rule
+
+  var rows = saved_rows()
+  rows.swims.put((1, spot), unnamed)
+  expect broken_rule_from(rows, :operator, db => add_watch(edit db, entry_by("ann"))) == ""
 }
