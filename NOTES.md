@@ -40,6 +40,7 @@
 - A swim-off is recorded once every lane of the event is official, as a finishing order with no ties. It counts for as long as everyone with that time took part in it, so a newcomer to the tie brings the flag back. A later swim-off replaces it for those who swim in both.
 - Corrections to one lane are reversed newest first.
 - A swimmer can be taken off a start list until their lane has been entered. An event's name and the size of its final can be changed until its first reading.
+- A name, a reason or a note that has only blanks and invisible characters counts as empty.
 - A note can be written once its lane has been entered, and can't be edited or removed.
 - A referee can change the name that they sign with. Earlier entries keep the name that they were signed with.
 - The first screen shows the meet that's nearest to today, and the sample only if there's no other. The sample can be loaded once, and no meet can be removed.

@@ -3,7 +3,7 @@ import calls { Edit }
 import server/backend { Password, Session, Staff, User }
 import ../share/joining { anyone_may_join }
 import ../share/roles { Role }
-import ../share/words { Name }
+import ../share/words { Name, TypedName }
 import ./account_mail
 import ./state { database, State }
 
@@ -20,6 +20,7 @@ export query me(user: User, db: State) -> Me {
 // that the referee invited them by, so that an operator can't sign as somebody else.
 export mutation rename(referee: Staff, edit db: State, name: Edit<Name>) -> Name {
   new_name = name.over(db.names.get(referee.id) else panic("every account is added with a name"))
+  if not words.is_visible(new_name) { fail calls.invalid("Enter a name.") }
   db.names.put(referee.id, new_name)
   new_name
 }
@@ -30,7 +31,7 @@ export mutation rename(referee: Staff, edit db: State, name: Edit<Name>) -> Name
 // save rows.
 export mutation join(
   edit session: Session,
-  name: Name,
+  name: TypedName,
   email: Text,
   password: Password,
   code: Text?,

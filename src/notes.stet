@@ -4,7 +4,7 @@ import calls
 import server/backend { Tx, User }
 import server/private_rows { Private }
 import ../share/pool { Spot }
-import ../share/words { NoteText }
+import ../share/words { NoteText, TypedNote }
 import ./access
 import ./history { Signer }
 import ./records { Note, Signature }
@@ -31,7 +31,7 @@ fn shown(notes: [Note?]) -> List<ShownNote> {
 }
 
 // allow(mass-assignment): a Spot only says which lane is meant.
-export mutation add(edit db: State, edit tx: Tx, event_id: Int, spot: Spot, text: NoteText) {
+export mutation add(edit db: State, edit tx: Tx, event_id: Int, spot: Spot, text: TypedNote) {
   // A note leaves no trace in anything that every coach reads.
   claim db.differs_only_in_notes(old db)
 

@@ -8,7 +8,7 @@ import server/backend { After, Staff, Tx }
 import server/members
 import server/password_reset
 import ../share/roles { Role }
-import ../share/words { Name }
+import ../share/words { TypedName }
 import ./account
 import ./account_mail
 import ./state { database, State }
@@ -62,7 +62,7 @@ export query clubs(_: Staff, db: State) -> List<Club> {
 // and Invitation's `save` is the transaction.
 export mutation invite(
   _: Staff,
-  name: Name,
+  name: TypedName,
   email: Text,
   role: Role,
   club_id: Text? = none,
@@ -71,7 +71,7 @@ export mutation invite(
   After(Invitation { name, email, role, club_id })
 }
 
-data Invitation { name: Name, email: Text, role: Role, club_id: Text? }
+data Invitation { name: TypedName, email: Text, role: Role, club_id: Text? }
 
 Invitation is backend.Change {
   fn save(self, staff: Staff, edit db: State, edit tx: Tx) {

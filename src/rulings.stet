@@ -2,7 +2,7 @@
 import server/backend { Tx, User }
 import ../share/pool { Spot }
 import ../share/ruling { Ruling }
-import ../share/words { Reason }
+import ../share/words { TypedReason }
 import ./access
 import ./history { Consequences }
 import ./outcome
@@ -18,7 +18,7 @@ export mutation sign(
   event_id: Int,
   ruling: Ruling,
   seen: Int,
-  reason: Reason,
+  reason: TypedReason,
 ) {
   access.permit(tx.role, :rule)
   register.rule(edit db, register.sign(db, tx), event_id, ruling, seen, reason)

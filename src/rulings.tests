@@ -2,6 +2,7 @@ import server/scenarios { anonymous, kill, start }
 import ./desk { ada, bea, cleo, dot, eve, event, open_desk }
 import ./main { play }
 import ./people { invited }
+import ./setup
 import ./timing { TypedReadings }
 
 with scenarios
@@ -124,5 +125,31 @@ test "a reason that nobody can see doesn't count as one" {
     desk = open_desk().after_heats()
     expect desk.referee.post("/_calls/rulings/sign", reason_body("\u{200b}")).status() == 400
     expect desk.board().latest_entry == 7
+  })
+}
+
+test "nor is anything else that's typed accepted if nobody can see it" {
+  play(() => {
+    desk = open_desk().after_heats()
+    lane = `"event_id":1,"spot":{"heat":1,"lane":4}`
+    details = `{"name":"50 Free","final_size":2}`
+    _ = desk.referee.send(Server.setup.add_event(1, "50 Free", 2, "1,1,Ada,Otters"))
+    (name, body): (Str, Text) = each(
+      ("timing/propose", `{` + lane + `,"typed":{"time":"59.00","reason":"TEXT"}}`),
+      ("notes/add", `{` + lane + `,"text":"TEXT"}`),
+      ("people/invite", `{"name":"TEXT","email":"cy@example.com","role":"operator"}`),
+      ("account/rename", `{"name":{"was":"Meet referee","now":"TEXT"}}`),
+      ("setup/add_meet", `{"name":"TEXT","date":"2027-03-01"}`),
+      ("setup/add_event", `{"meet_id":1,"name":"TEXT","final_size":2,"start_list":"1,1,A,B"}`),
+      ("setup/add_swimmers", `{"event_id":1,"start_list":"3,1,TEXT,Otters"}`),
+      ("setup/add_swimmers", `{"event_id":1,"start_list":"3,1,Fay,TEXT"}`),
+      (
+        "setup/change_event",
+        `{"id":2,"details":{"was":` + details + `,"now":{"name":"TEXT","final_size":2}}}`,
+      ),
+    )
+
+    expect desk.referee.post("/_calls/{name}", body.replace("TEXT", "\u{200b}")).status() == 400
+    expect desk.referee.post("/_calls/{name}", body.replace("TEXT", "Plain")).status() == 200
   })
 }

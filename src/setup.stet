@@ -4,13 +4,13 @@ import time
 import unicode
 import server/backend { Tx }
 import ../share/pool { FinalSize, Spot }
-import ../share/words { Name }
+import ../share/words { Name, TypedName }
 import ./access
 import ./records { Event, Meet, Swim }
 import ./start_list { Starter, mistake }
 import ./state { State }
 
-export mutation add_meet(edit db: State, edit tx: Tx, name: Name, date: time.Date) -> Int {
+export mutation add_meet(edit db: State, edit tx: Tx, name: TypedName, date: time.Date) -> Int {
   access.permit(tx.role, :set_up)
   put_meet(edit db, Meet { name, date })
 }
@@ -19,7 +19,7 @@ export mutation add_event(
   edit db: State,
   edit tx: Tx,
   meet_id: Int,
-  name: Name,
+  name: TypedName,
   final_size: FinalSize,
   start_list: Text,
 ) -> Int {
@@ -43,6 +43,7 @@ export mutation change_event(
   }
 
   chosen = details.over(EventDetails { name: saved.name, final_size: saved.final_size })
+  if not words.is_visible(chosen.name) { fail calls.invalid("Enter a name.") }
   db.events.put(id, Event { ..saved, name: chosen.name, final_size: chosen.final_size })
   chosen
 }

@@ -4,9 +4,9 @@ import calls { CallError }
 import csv
 import unicode
 import ../share/pool { Heat, LaneNumber, Spot }
-import ../share/words { Name }
+import ../share/words { TypedName }
 
-pub data Starter { spot: Spot, swimmer: Name, club: Name }
+pub data Starter { spot: Spot, swimmer: TypedName, club: TypedName }
 
 pub fn parse(text: Str) -> List<Starter> {
   var reader = csv.reader(text, if text.has('\t') { '\t' } else { ',' })
@@ -39,8 +39,9 @@ fn starter_on(line: Int, cells: [Text]) -> Starter {
 
   Starter {
     spot,
-    swimmer: Name.of(swimmer) else fail mistake("Line {line} needs a name of 1 to 100 characters."),
-    club: Name.of(club) else fail mistake("Line {line} needs a club of 1 to 100 characters."),
+    swimmer: TypedName.of(swimmer)
+      else fail mistake("Line {line} needs a name of 1 to 100 characters."),
+    club: TypedName.of(club) else fail mistake("Line {line} needs a club of 1 to 100 characters."),
   }
 }
 

@@ -4,7 +4,7 @@ import server/backend { Tx }
 import ../share/pool { Spot }
 import ../share/readings { Readings }
 import ../share/times { Time, TypedTime }
-import ../share/words { Reason }
+import ../share/words { TypedReason }
 import ./access
 import ./register
 import ./state { State }
@@ -42,7 +42,7 @@ export mutation enter(
   register.enter(edit db, register.sign(db, tx), event_id, spot, readings)
 }
 
-pub data TypedCorrection { time: TypedTime?, is_no_time: Bool = false, reason: Reason }
+pub data TypedCorrection { time: TypedTime?, is_no_time: Bool = false, reason: TypedReason }
 
 // allow(mass-assignment): a Spot only says which lane is meant.
 export mutation propose(

@@ -1,7 +1,7 @@
 // Signing in and joining. Either one loads the page afresh, at the same address.
 import calls
 import ../../share/joining { anyone_may_join }
-import ../../share/words { Name }
+import ../../share/words { TypedName }
 import ../../src/account
 import ./layout { Brand, Field }
 
@@ -45,7 +45,7 @@ pub view SignInForm() {
 view JoinForm() {
   var needs_code = false
 
-  action join(name: Name, email: Text, password: Text, code: Text?) {
+  action join(name: TypedName, email: Text, password: Text, code: Text?) {
     skip if running
 
     await Server.account.join(name, email, password, code) catch error {
