@@ -5,6 +5,7 @@ import server/two_worlds
 import ./desk { ada, bea, cleo, event, open_desk }
 import ./main { play }
 import ./people { Duty, invited }
+import ./setup
 
 with scenarios
 
@@ -132,5 +133,18 @@ test "a note sends nothing to the open page of another club's coach" with test_t
 
     desk.rule(:disqualify(ada))
     expect becomes_true(3s, () => stand.received_text().contains("Ada disqualified"))
+  })
+}
+
+test "a coach reads the notes on her swimmer, even if the club was pasted with a no-break space" {
+  play(() => {
+    desk = open_desk()
+    desk.referee.send(Server.setup.add_swimmers(event, "3, 1, Fay, Kestrel Bay"))
+    coach = invited("Kay", club_id: "kestrel bay").0
+    desk.referee.send(Server.setup.add_swimmers(event, "3, 2, Gia, Kestrel\u{a0}Bay"))
+    gia = Spot { heat: 3, lane: 2 }
+    desk.touch([(gia, "61.00")])
+    desk.operator.send(Server.notes.add(event, gia, secret))
+    expect coach.send(Server.notes.on_swim(event, gia))?.size == 1
   })
 }
