@@ -5,6 +5,7 @@ import ./desk { ada, open_desk }
 import ./main { play }
 import ./meets
 import ./people { invited }
+import ./state { one_event }
 
 with scenarios
 
@@ -76,4 +77,40 @@ test "an event's final can be resized until its first reading" with test_tabs {
     expect tab.has_text(css("dialog"), "This event has readings now")
     expect desk.board().event.final_size == 3
   })
+}
+
+table Gap  | text: Str {
+  space    | " "
+  no_break | "\u{a0}"
+  thin     | "\u{2009}"
+}
+
+table Hidden  | text: Str {
+  zero_width  | "\u{200b}"
+  soft_hyphen | "\u{ad}"
+  direction   | "\u{200e}"
+}
+
+// One way to write a name of two words, which a reader couldn't tell from another but for its case.
+data Spelling { gap: Gap, second_gap: Gap?, hidden: [Hidden?; 3], is_upper: Bool }
+
+fn Spelling.of(self, first: Str, second: Str) -> Text {
+  (hidden, gap) =
+    (@hidden.map(it => Text(it?.text else "")), @gap.text + (@second_gap?.text else ""))
+  written: Text = "{hidden[0]}{first}{hidden[1]}{gap}{second}{hidden[2]}"
+  if @is_upper { unicode.upper(written) } else { written }
+}
+
+test "names that look alike are one club or one swimmer, and no others are" (
+  first: Spelling,
+  second: Spelling,
+) {
+  var db = one_event(8)
+  (club, other_club) = (second.of("Sea", "Lions"), second.of("Séa", "Lions"))
+  add_starters(edit db, 1, "1,1,{first.of("Ada", "Voss")},{first.of("Sea", "Lions")}")
+  add_starters(edit db, 1, "1,2,Bea,{club}\n1,3,Cleo,SeaLions\n1,4,Dot,{other_club}")
+  clubs = db.swims.all().values().map(swim => copy swim.club_id)
+  expect clubs[0] == clubs[1] and Set.of(clubs).size == 3
+  expect add_starters(edit db, 1, "1,5,{second.of("Ada", "Voss")},{club}") fails e
+    and e.message.contains("in this event twice")
 }
