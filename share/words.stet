@@ -19,6 +19,10 @@ fn has_words(text: Str, max_characters: Int) -> Bool {
 // Whether a reader would see anything.
 pub fn is_visible(text: Str) -> Bool { not as_seen(text).is_empty() }
 
+// Two names have the same key if they differ only in case, in the gaps between their words, or in
+// characters that can't be seen.
+pub fn key_of(name: Str) -> Text { unicode.name_key(as_seen(name)) }
+
 // The text without its invisible characters, and with one plain space for each gap.
 fn as_seen(text: Str) -> Text {
   var shown = ""

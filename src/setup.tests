@@ -1,4 +1,5 @@
 import test_tabs { css }
+import unicode
 import server/scenarios { anonymous }
 import ./account { signed_in }
 import ./desk { ada, open_desk }
@@ -113,4 +114,11 @@ test "names that look alike are one club or one swimmer, and no others are" (
   expect clubs[0] == clubs[1] and Set.of(clubs).size == 3
   expect add_starters(edit db, 1, "1,5,{second.of("Ada", "Voss")},{club}") fails e
     and e.message.contains("in this event twice")
+}
+
+test "a club that an older register saved with odd spacing keeps its id, and so its coaches" {
+  var db = one_event(8)
+  db.clubs.insert("sea  lions", "Sea  Lions")
+  add_starters(edit db, 1, "1,1,Ada,{each("Sea  Lions", "Sea Lions")}")
+  expect db.swim(1, Spot { heat: 1, lane: 1 }).club_id == "sea  lions" and db.clubs.size() == 1
 }

@@ -16,7 +16,7 @@ pub type State {
   pub names: store.Table<Text, Name> = store.Table(),
   pub meets: store.Table<Int, Meet> = store.Table(),  // numbered from 1
   pub events: store.Table<Int, Event, store.InMemory, EventIndexes> = store.Table(),  // likewise
-  pub clubs: store.Table<Text, Name> = store.Table(),  // by the name's `unicode.name_key`
+  pub clubs: store.Table<Text, Name> = store.Table(),  // by the name's `words.key_of`
   pub coaches: store.Table<Text, Text> = store.Table(),  // their club's id, by user id
   pub swims: store.Table<(Int, Spot), Swim> = store.Table(),  // by event and spot
   pub readings: store.Table<(Int, Spot), Readings> = store.Table(),
