@@ -72,3 +72,11 @@ test "the first referee chooses the name that they sign with" with scenarios, te
     expect referee.send(Server.account.me()).name == "Ruth Okafor"
   })
 }
+
+test "one referee can't sign under another's name" with scenarios {
+  play(() => {
+    (ruth, _) = invited("Ruth", :referee)
+    expect ruth.send(Server.account.rename(Edit.of("Ruth", "Meet referee"))) fails e
+      and e.message.starts_with("Someone else already has that name.")
+  })
+}
