@@ -37,6 +37,12 @@ pub EventIndexes is store.Indexes<Int, Event> {
   fn add_keys(edit self, _id: Int, event: Event) { @meet.add(event.meet_id) }
 }
 
+// Whether any account but this user's has a name that looks like this one.
+pub fn State.is_name_taken(self, name: Str, user_id: Str) -> Bool {
+  key = words.key_of(name)
+  @names.all().to_list().any(((id, other)) => id != user_id and words.key_of(other) == key)
+}
+
 pub fn State.meet(self, id: Int) -> Meet {
   @meets.get(id) else fail calls.not_found("There's no such meet.")
 }
@@ -124,8 +130,18 @@ pub State is saved_state.Stored {
 
     is_referee = tx.role >= Role.referee.rank
 
-    only_own_name = names.all_changes(before.names, (member_id, _, _) => member_id == tx.user_id)
-    tx.guard_rule("only the referee can set someone else's name", only_own_name or is_referee)
+    only_joins = names.all_changes(before.names, (member_id, old_name, _) => {
+      member_id == tx.user_id and old_name is none
+    })
+
+    tx.guard_rule("only the referee changes a name, or gives someone one", only_joins or is_referee)
+
+    // A name is all that a reader is shown of who signed.
+    names_differ = names.all_changes(before.names, (member_id, _, new_name) => {
+      new_name is not some(name) or not after.is_name_taken(name, member_id)
+    })
+
+    tx.guard_rule("nobody is given another account's name", names_differ)
 
     referee_sets_up = meets.all_changes(before.meets, (_, _, _) => is_referee)
       and events.all_changes(before.events, (_, _, _) => is_referee)

@@ -56,10 +56,23 @@ fn broken_rule_from(before: State, role: Role, make_edit: fn(edit State)) -> Tex
   if tx.broken_rule is some(rule) { "{rule.text()}" } else { "" }
 }
 
-test "only the referee can set someone else's name" {
-  expect broken_rule(:referee, db => db.names.put("bo", "Bo")) == ""
-  expect broken_rule(each(:coach, :operator), db => db.names.put("bo", "Bo"))
-    == "only the referee can set someone else's name"
+test "only the referee changes a name, or gives someone one" {
+  user_id = each("ann", "bo")
+  expect broken_rule(:referee, db => db.names.put(user_id, "Bo")) == ""
+  expect broken_rule(each(:coach, :operator), db => db.names.put(user_id, "Bo"))
+    == "only the referee changes a name, or gives someone one"
+  expect broken_rule_from(State {}, :coach, db => db.names.put("ann", "Ann")) == ""
+}
+
+test "nobody is given another account's name, though two who already share one can work" {
+  name: Name = each("Ann", "ANN ", "A\u{200b}nn")
+  expect broken_rule(:referee, db => db.names.put("bo", name))
+    == "nobody is given another account's name"
+  expect broken_rule(:referee, db => db.names.put("ann", name)) == ""
+
+  var rows = saved_rows()
+  rows.names.put("bo", name)
+  expect broken_rule_from(rows, :operator, db => add_watch(edit db, entry_by("ann"))) == ""
 }
 
 test "only the referee sets up a meet" {
