@@ -1,5 +1,6 @@
 // Joining, signing in, and a user's own account.
 import calls { Edit }
+import error
 import server/backend { Password, Session, Staff, User }
 import ../share/joining { anyone_may_join }
 import ../share/roles { Role }
@@ -8,6 +9,14 @@ import ./account_mail
 import ./state { database, State }
 
 pub fn name_of(db: State, user_id: Str) -> Text { db.names.get(user_id) else "" }
+
+pub fn put_name(edit db: State, user_id: Str, name: TypedName) {
+  if db.is_name_taken(name, user_id) {
+    fail calls.invalid("Someone else already has that name. If there are two, add an initial.")
+  }
+
+  db.names.put(user_id, name)
+}
 
 pub data Me { name: Name, role: Role }
 
@@ -20,8 +29,7 @@ export query me(user: User, db: State) -> Me {
 // that the referee invited them by, so that an operator can't sign as somebody else.
 export mutation rename(referee: Staff, edit db: State, name: Edit<Name>) -> Name {
   new_name = name.over(db.names.get(referee.id) else panic("every account is added with a name"))
-  if not words.is_visible(new_name) { fail calls.invalid("Enter a name.") }
-  db.names.put(referee.id, new_name)
+  put_name(edit db, referee.id, TypedName.of(new_name) else fail calls.invalid("Enter a name."))
   new_name
 }
 
@@ -41,7 +49,7 @@ export mutation join(
   if not anyone_may_join { fail calls.forbidden("You need an invitation to join.") }
   account_mail.check_can_send()
   backend.sign_up_with_code(edit session, email, password, code, database, (draft, user) => {
-    draft.state.names.insert(user.id, name)
+    put_name(edit draft.state, user.id, name) catch _ { fail error.conflict(code: "taken") }
   })
 }
 

@@ -8,7 +8,7 @@ import server/backend { After, Staff, Tx }
 import server/members
 import server/password_reset
 import ../share/roles { Role }
-import ../share/words { TypedName }
+import ../share/words { Name, TypedName }
 import ./account
 import ./account_mail
 import ./state { database, State }
@@ -21,8 +21,21 @@ pub fn add_first_referee() {
     "ADMIN_PASSWORD",
     database,
     Role.referee.rank,
-    (draft, referee) => { draft.state.names.insert(referee.id, "Meet referee") },
+    (draft, referee) => {
+      draft.state.names.insert(referee.id, stand_in_name(draft.state, referee.id))
+    },
   )
+}
+
+// An earlier referee who was added this way may never have chosen a name of their own.
+fn stand_in_name(db: State, user_id: Str) -> Name {
+  var name: Name = "Meet referee", number = 1
+  while db.is_name_taken(name, user_id) {
+    number += 1
+    name = "Meet referee {number}"
+  }
+
+  name
 }
 
 // What someone does at a meet. The club decides whose notes a coach can read.
@@ -77,7 +90,7 @@ Invitation is backend.Change {
   fn save(self, staff: Staff, edit db: State, edit tx: Tx) {
     member = password_reset.invite(edit tx, @email, members.as_staff(staff), database)
     members.set_role(edit tx, member.id, @role.rank, members.as_staff(staff), database)
-    db.names.put(member.id, @name)
+    account.put_name(edit db, member.id, @name)
     put_club(edit db, member.id, @club_id)
   }
 }

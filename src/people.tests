@@ -1,6 +1,6 @@
 import calls { Edit }
 import test_tabs { open_tab }
-import server/scenarios { TestClient, anonymous, checkpoint }
+import server/scenarios { TestClient, anonymous, checkpoint, start }
 import ./account { email_of, mailed_code, signed_in }
 import ./main { play }
 import ./people
@@ -78,5 +78,26 @@ test "one referee can't sign under another's name" with scenarios {
     (ruth, _) = invited("Ruth", :referee)
     expect ruth.send(Server.account.rename(Edit.of("Ruth", "Meet referee"))) fails e
       and e.message.starts_with("Someone else already has that name.")
+  })
+}
+
+test "nobody is invited under a name that's taken, but an invitation can be sent again"
+    with scenarios {
+  play(() => {
+    referee = signed_in("referee")
+    for _ in 0..2 {
+      referee.send(Server.people.invite("Ann Lee", "ann@example.com", :coach))
+    }
+
+    expect referee.send(Server.people.invite("ann  lee", "lee@example.com", :operator)) fails e
+      and e.message.starts_with("Someone else already has that name.")
+    expect referee.send(Server.people.list()).size == 2
+  })
+}
+
+test "a referee who is added to recover the register gets a name of their own" with scenarios {
+  play(() => {
+    start(["ADMIN_EMAIL=spare@example.com"])
+    expect signed_in("spare").send(Server.account.me()).name == "Meet referee 2"
   })
 }
