@@ -1,6 +1,6 @@
 import test_tabs { css }
 import server/scenarios
-import ./desk { bea, eve, open_desk }
+import ./desk { ada, bea, cleo, dot, eve, open_desk }
 import ./main { play }
 import ./people { invited }
 
@@ -87,5 +87,21 @@ test "a long story keeps every chapter, and its chart has the latest" {
     expect tab.count(css(".impact")) == 7
     expect tab.texts(css(".impact span"))[0] == "Because Bea dropped behind with 1:01.50"
     expect tab.texts(css(".step")) == ["3rd", "2nd", "3rd", "2nd", "3rd", "2nd"]
+  })
+}
+
+test "a story says so when an earlier swim-off is what moves her" {
+  play(() => {
+    desk = open_desk().after_heats()
+    desk.correct(ada, "60.50")
+    desk.rule(:settle_swim_off([dot, ada]))
+    desk.correct(cleo, "59.00")  // From here on, Dot stays third.
+    desk.correct(eve, "60.50")
+    desk.rule(:disqualify(eve))
+    tab = desk.operator.open_tab("/events/1/heats/1/lanes/3")
+    expect tab.texts(css(".impact"))[..2] == [
+      "3rd → 4th Because the swim-off against Dot counts again and Eve left the standings",
+      "4th → 3rd Because the swim-off against Dot no longer counts and Eve is now level, with 1:00.50",
+    ]
   })
 }
