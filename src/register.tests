@@ -157,7 +157,7 @@ fn Both.expect_agreement(self, before: Both, signer: Signature) {
   expect tx.broken_rule is none
 }
 
-// Everyone who moved finds the newest entry in their story, as their own or with a cause.
+// Everyone who moved finds the newest entry in their story, as their own or with its causes.
 fn expect_explained(db: State, before: [Position], after: [Position]) {
   results = sheet.load(db, 1)
   for who, spot in spots {
@@ -168,6 +168,25 @@ fn expect_explained(db: State, before: [Position], after: [Position]) {
     if newest is some(told) {
       expect told.move?.before == before[who] and told.move?.after == after[who]
       expect told.is_own or not told.causes.is_empty()
+      if not told.is_own { expect_causes(told.causes, who, before, after) }
     }
   }
+}
+
+// A story names each rival who has passed the swimmer, drawn level or fallen back, and nobody else.
+// If the two have the same time and are apart, only their swim-off can explain that.
+fn expect_causes(causes: [Text], who: Who, before: [Position], after: [Position]) {
+  for rival in everyone() {
+    told = causes.filter(cause => cause.contains("Swimmer {rival}"))
+    expect told.size == if lead(before, rival, who) == lead(after, rival, who) { 0 } else { 1 }
+    is_swum_off = after[rival].place is not none
+      and after[rival].time == after[who].time
+      and after[rival].place != after[who].place
+    if is_swum_off { expect told.all(cause => cause.contains("swim-off")) }
+  }
+}
+
+// This is 1 if the rival is ahead, 0 if they're level, and -1 if they're behind or have no place.
+fn lead(board: [Position], rival: Who, who: Who) -> Int {
+  ((board[who].place else 99) - (board[rival].place else 99)).clamp(-1, 1)
 }
