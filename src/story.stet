@@ -43,20 +43,44 @@ export query of_swim(user: User, db: State, event_id: Int, spot: Spot) -> Story 
 }
 
 pub fn chapters_of(db: State, event_id: Int, results: Sheet, spot: Spot) -> List<Chapter> {
-  history.newest_first(db, event_id, results).filter_map(shown => {
-    chapter(results, spot, try db.history.get((event_id, shown.number)), shown)
-  })
+  var chapters = List<Chapter>(), positions = results.positions()
+  for shown in history.newest_first(db, event_id, results) {
+    entry = db.history.get((event_id, shown.number)) else panic("it has just been listed")
+    everyone = undo(results, edit positions, entry)
+    if chapter(results, spot, entry, shown, everyone) is some(told) { chapters.push(told) }
+  }
+
+  chapters
+}
+
+// Winds the positions back to before the entry, and returns everyone's change. That includes those
+// who didn't move, since a swim-off can put one of them ahead of someone who did.
+fn undo(results: Sheet, edit positions: List<Position>, entry: Entry) -> List<Effect> {
+  earlier = Map.of(entry.effects, effect => (effect.spot, effect.before))
+  var everyone = List<Effect>()
+  for i, lane in results.lanes {
+    before = earlier.get(lane.spot) else positions[i]
+    everyone.push(Effect { spot: lane.spot, before, after: replace(edit positions[i], before) })
+  }
+
+  everyone
 }
 
 // Returns none if the entry has nothing to do with this swimmer.
-fn chapter(results: Sheet, spot: Spot, entry: Entry, shown: ShownEntry) -> Chapter? {
+fn chapter(
+  results: Sheet,
+  spot: Spot,
+  entry: Entry,
+  shown: ShownEntry,
+  everyone: [Effect],
+) -> Chapter? {
   is_own = entry.lanes.has(spot)
   effect = entry.effects.first_where(it => it.spot == spot)
   if effect is none and not is_own { return none }
 
   var causes = List<Text>()
   if not is_own and effect is some(mine) {
-    causes = entry.effects.filter_map(theirs => cause(results, mine, theirs))
+    causes = everyone.filter_map(theirs => cause(results, mine, theirs))
   }
 
   Chapter { entry: shown, is_own, move: effect.map(it => history.move_of(results, it)), causes }
@@ -71,12 +95,22 @@ fn relation(theirs: Position, mine: Position) -> Relation {
   if their_place < my_place { :ahead } else { :behind }
 }
 
+// Nothing else separates two swimmers who have the same time.
+fn is_by_swim_off(theirs: Position, mine: Position) -> Bool {
+  theirs.place is not none and theirs.place != mine.place and theirs.time == mine.time
+}
+
 fn cause(results: Sheet, mine: Effect, theirs: Effect) -> Text? {
   now = relation(theirs.after, mine.after)
   if now == relation(theirs.before, mine.before) { return none }
 
   name = results.name_in(theirs.spot)
   if theirs.after.place is none { return "{name} left the standings" }
+  if is_by_swim_off(theirs.after, mine.after) { return "the swim-off against {name} counts again" }
+  if now is :level and is_by_swim_off(theirs.before, mine.before) {
+    return "the swim-off against {name} no longer counts"
+  }
+
   time = times.show_or_none(theirs.after.time)
   match now {
     :ahead => "{name} went ahead with {time}"
