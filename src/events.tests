@@ -129,3 +129,17 @@ test "the history narrows to rulings, or to what changed the final" {
     expect tab.texts(css(".entry-number")) == ["#7", "#4"]
   })
 }
+
+test "the referee is shown a new proposal's time and reason before saying that they've read it" {
+  play(() => {
+    desk = open_desk().after_heats()
+    desk.propose(ada, "50.00")
+    tab = desk.referee.open_tab("/events/1")
+    tab.click("Reject the correction for Ada")
+    desk.rule(:reject(ada))
+    desk.propose(ada, "60.90")
+    expect becomes_true(15s, () => tab.count(css(".missed li")) == 2)
+    expect tab.texts(css(".missed li"))[1]
+      == "Correction proposed for Ada, by Otto · 1:01.00 → 1:00.90 · Soft touch"
+  })
+}
