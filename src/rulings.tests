@@ -1,5 +1,6 @@
 import server/scenarios { anonymous, kill, start }
 import ./desk { ada, bea, cleo, dot, eve, event, open_desk }
+import ./history { EntryKind }
 import ./main { play }
 import ./people { invited }
 import ./setup
@@ -151,5 +152,32 @@ test "nor is anything else that's typed accepted if nobody can see it" {
 
     expect desk.referee.post("/_calls/{name}", body.replace("TEXT", "\u{200b}")).status() == 400
     expect desk.referee.post("/_calls/{name}", body.replace("TEXT", "Plain")).status() == 200
+  })
+}
+
+test "a preview says all that the history does about each entry that the referee has missed" {
+  play(() => {
+    desk = open_desk().after_heats()
+    desk.correct(ada, "60.50")
+    desk.rule(:settle_swim_off([dot, ada]))
+    desk.propose(eve, "59.00")
+    rest: [Ruling] = [
+      :reject(eve),
+      :reverse_swim_off(ada),
+      :reverse_correction(ada),
+      :disqualify(bea),
+      :reinstate(bea),
+    ]
+    for ruling in rest { desk.rule(ruling) }
+
+    entries = desk.board().history.reversed()
+    expect Set.of(entries.map(entry => entry.kind)).size == EntryKind.all.size
+    missed = desk.referee.send(Server.rulings.preview(event, :reverse_swim_off(ada), 0)).missed
+    expect missed.size == entries.size
+    for i, entry in entries {
+      for part in [entry.headline, entry.detail, entry.reason else "", entry.signer.name] {
+        expect missed[i].contains(part)
+      }
+    }
   })
 }
