@@ -78,7 +78,8 @@ test "a ruling that's overtaken on its way is refused, and the referee reads why
     expect becomes_true(15s, () => tab.has_text(css("dialog"), "this ruling wasn't made"))
     expect becomes_true(15s, () => tab.is_visible("I've read this"))
     expect desk.standings().starts_with("Ada waiting, Bea disqualified")
-    expect tab.texts(css(".missed li")) == ["Bea disqualified, by Meet referee"]
+    expect tab.texts(css(".missed li"))
+      == ["Bea disqualified, by Meet referee · As seen from the deck"]
     expect tab.is_disabled("Sign") and tab.value("Reason") == "All agreed"
 
     tab.click("I've read this")

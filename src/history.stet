@@ -120,7 +120,17 @@ fn kind(deed: Deed) -> EntryKind {
   }
 }
 
-pub fn headline(sheet: Sheet, deed: Deed) -> Text {
+// What was done, by whom and why, for a referee who has missed the entry.
+pub fn line(sheet: Sheet, entry: Entry) -> Text {
+  parts: [Text] = [
+    "{headline(sheet, entry.deed)}, by {entry.signature.name}",
+    detail(sheet, entry.deed),
+    entry.deed.reason() else "",
+  ]
+  parts.filter(part => not part.is_empty()).join(" · ")
+}
+
+fn headline(sheet: Sheet, deed: Deed) -> Text {
   match deed {
     :entered(spot, _) => "Readings entered for {sheet.name_in(spot)}"
     :proposed(spot, _, _) => "Correction proposed for {sheet.name_in(spot)}"

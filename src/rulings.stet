@@ -43,10 +43,7 @@ pub data Preview {
 export query preview(user: User, db: State, event_id: Int, ruling: Ruling, seen: Int) -> Preview {
   access.permit(user.role, :rule)
   (before, latest_entry) = (sheet.load(db, event_id), db.latest_entry(event_id))
-  missed = register.missed(db, event_id, ruling, seen).map(entry => {
-    "{history.headline(before, entry.deed)}, by {entry.signature.name}"
-  })
-
+  missed = register.missed(db, event_id, ruling, seen).map(entry => history.line(before, entry))
   contenders =
     before.tied_for_last_place().map(it => Contender { spot: it.spot, swimmer: it.swimmer })
   asked = Preview { question: question(before, ruling), missed, latest_entry, contenders }
