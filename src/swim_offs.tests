@@ -95,3 +95,17 @@ test "a second swim-off replaces the first, which doesn't come back if the secon
     expect desk.last_moves() == ["Ada into_swim_off", "Dot into_swim_off"]
   })
 }
+
+test "a swim-off can still be signed after someone joins the tie behind its dialog" with test_tabs {
+  play(() => {
+    desk = tied_desk()
+    tab = desk.referee.open_tab("/events/1")
+    tab.click("Record the swim-off")
+    desk.correct(eve, "60.50")
+    expect test_tabs.becomes_true(15s, () => tab.count(css(".missed li")) == 2)
+    test_tabs.wait(1s)
+    tab.click("I've read this")
+    expect tab.texts(css(".finish-order b")) == ["Ada", "Dot", "Eve"]
+    expect not tab.is_disabled("Sign")
+  })
+}
