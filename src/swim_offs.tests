@@ -109,3 +109,24 @@ test "a swim-off can still be signed after someone joins the tie behind its dial
     expect not tab.is_disabled("Sign")
   })
 }
+
+test "whoever joins or leaves the tie meanwhile, the swim-off that's signed is the one that's listed"
+    with test_tabs {
+  play(() => {
+    desk = tied_desk()
+    desk.correct(cleo, "60.50")
+    tab = desk.referee.open_tab("/events/1")
+    tab.click("Record the swim-off")
+    tab.type("Reason", "Swum after event 4")
+    (leaver, joiner): (Spot?, Spot?) = each((ada, none), (none, eve), (cleo, eve))
+    if leaver is some(spot) { desk.rule(:disqualify(spot)) }
+    if joiner is some(spot) { desk.correct(spot, "60.50") }
+    test_tabs.wait(3s)
+    tab.click("I've read this")
+
+    listed = tab.texts(css(".finish-order b"))
+    tab.click("Sign")
+    swum = desk.board().lanes.filter(it => it.has_swum_off).sorted_by(it => it.position.order())
+    expect swum.map(lane => copy lane.swimmer) == listed
+  })
+}
