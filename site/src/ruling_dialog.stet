@@ -36,6 +36,15 @@ view RulingForm(request: Request) {
   live on_screen = calls.keep_previous(@preview)
   live can_sign = @preview is some(shown) and shown.missed.is_empty() and shown.problem is none
 
+  // What the referee has just read may have changed who is tied.
+  fn catch_up(shown: Preview) {
+    @seen = shown.latest_entry
+    if @ruling is :settle_swim_off(order) {
+      tied = shown.contenders.map(contender => contender.spot)
+      @ruling = :settle_swim_off(tied.sorted_by(spot => order.find(spot) else order.size))
+    }
+  }
+
   <form
     on.submit={
       // allow(unchecked-edit): the reason replaces nothing, and the server checks `seen`.
@@ -53,7 +62,7 @@ view RulingForm(request: Request) {
           on.change={@ruling = :settle_swim_off(value)}
         />
       }
-      <Forecast preview={shown} on.catch_up={@seen = shown.latest_entry}/>
+      <Forecast preview={shown} on.catch_up={catch_up(shown)}/>
     } else {
       <p class="skeleton">"Working out what this would do…"</p>
     }
