@@ -1,5 +1,6 @@
 import server/scenarios { anonymous, kill, start }
 import ./desk { ada, bea, cleo, dot, eve, event, open_desk }
+import ./events { Board }
 import ./history { EntryKind }
 import ./main { play }
 import ./people { invited }
@@ -180,4 +181,40 @@ test "a preview says all that the history does about each entry that the referee
       }
     }
   })
+}
+
+type Turn = confirm | disqualify | reinstate | use_watch | use_pad | reverse
+
+test "any ruling that places a swimmer by a doubtful touchpad warns of it, and no other does" (
+  turns: [Turn; 5],
+) {
+  set_time_limit(120s)
+  play(() => {
+    desk = open_desk()
+    desk.enter(dot, TypedReadings { pad: "59.00", watch_1: "61.00" })
+    desk.enter(eve, TypedReadings { pad: "63.00", watch_1: "63.30" })
+    for turn in turns {
+      if turn is :use_watch | :use_pad {
+        desk.propose(dot, if turn is :use_pad { "59.00" } else { "61.00" }) catch _ { continue }
+      }
+
+      ruling: Ruling = match turn {
+        :confirm => :confirm_heat(2)
+        :disqualify => :disqualify(dot)
+        :reinstate => :reinstate(dot)
+        :use_watch | :use_pad => :approve(dot)
+        :reverse => :reverse_correction(dot)
+      }
+
+      before = desk.board()
+      shown = desk.referee.send(Server.rulings.preview(event, ruling, before.latest_entry))
+      if shown.problem is none { desk.rule(ruling) }
+      is_newly_placed = is_placed_by_pad(desk.board()) and not is_placed_by_pad(before)
+      expect shown.doubtful.join(", ") == if is_newly_placed { "Dot" } else { "" }
+    }
+  })
+}
+
+fn is_placed_by_pad(board: Board) -> Bool {
+  board.lanes.any(lane => lane.position.place is not none and lane.position.time == 5900)
 }
