@@ -30,7 +30,7 @@
 - Nobody joins by themselves. The referee invites each person.
 - A lane has a touchpad and three watches. A reading that's left blank can be filled in later, once. A lane with no reading at all is entered as "no time".
 - A lane's time is its touchpad's. Without that, it's the middle of three watches, the average of two with the thousandths dropped, or the only one.
-- A lane is marked for checking when its touchpad and its watches are more than 0.30 s apart.
+- A lane is marked for checking when its touchpad and its watches are more than 0.30 s apart. The referee is warned before any ruling that would newly place its swimmer by that touchpad.
 - A reading that comes after a lane is official doesn't change its result. That takes a correction.
 - A lane has one open proposal at a time, and a proposal has to differ from the lane's time.
 - Disqualifying a swimmer or approving their correction makes their lane official, even before its heat is confirmed. Rejecting a correction doesn't.

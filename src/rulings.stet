@@ -33,7 +33,7 @@ pub data Preview {
   contenders: List<Contender>,  // those who are tied for the last place in the final
   problem: Text? = none,        // why the ruling can't be made as things stand
   detail: Text = "",
-  // swimmers whose touchpad would stand, though it's far from the watches
+  // swimmers whom this would place by their touchpad, though it's far from the watches
   doubtful: List<Text> = [],
   consequences: Consequences = Consequences { moves: [], others_moved: 0 },
 }
@@ -54,13 +54,23 @@ export query preview(user: User, db: State, event_id: Int, ruling: Ruling, seen:
   Preview {
     ..asked,
     detail: history.retiming_words(ruled.retiming),
-    doubtful: if ruling is :confirm_heat(_) { doubtful_in(ruled.lanes) } else { [] },
+    doubtful: newly_doubtful(before, ruled.lanes),
     consequences: history.consequences(before, ruled.spots(), ruled.effects(before)),
   }
 }
 
-fn doubtful_in(lanes: [Lane]) -> List<Text> {
-  lanes.filter(lane => lane.readings?.is_doubtful() == true).map(lane => copy lane.swimmer)
+fn newly_doubtful(before: Sheet, ruled: [Lane]) -> List<Text> {
+  ruled
+    .filter(lane => has_doubtful_place(lane) and not has_doubtful_place(before.lane(lane.spot)))
+    .map(lane => copy lane.swimmer)
+}
+
+fn has_doubtful_place(lane: Lane) -> Bool {
+  lane.readings is some(readings)
+    and readings.is_doubtful()
+    and lane.result is some(official)
+    and official.disqualification is none
+    and official.time() == readings.pad
 }
 
 fn question(before: Sheet, ruling: Ruling) -> Text {

@@ -86,7 +86,7 @@ view Forecast(preview: Preview, on.catch_up) {
   }
   if not preview.doubtful.is_empty() {
     <p class="notice caution">
-      "The touchpad is more than 0.30 s from the watches for {locale.list(preview.doubtful)}. Signing makes the touchpad's time official."
+      "The touchpad is more than 0.30 s from the watches for {locale.list(preview.doubtful)}. Signing gives them a place by the touchpad's time."
     </p>
   }
   if preview.problem is some(problem) {
