@@ -1,6 +1,7 @@
 import test_tabs { becomes_true, css }
 import server/scenarios
-import ./account { signed_in }
+import ../share/words { Name }
+import ./account { sign_in_by_form, signed_in }
 import ./main { play }
 import ./people { invited }
 import ./sample
@@ -59,5 +60,28 @@ test "the first screen has the real meet that's nearest to today" {
 
     _ = referee.send(Server.sample.load())
     expect referee.send(Server.meets.current())?.meet.name == "Yesterday"
+  })
+}
+
+// The heading of the first screen in that zone, so long after Monday 09:00 UTC. There's a meet on
+// each day from Sunday to Wednesday.
+fn first_screen(zone: Str, later: Duration) -> List<Text> {
+  referee = signed_in("referee")
+  for i, name in ["Sunday", "Monday", "Tuesday", "Wednesday"] {
+    _ = referee.send(Server.setup.add_meet(Name(name), meet_day.plus_days(i - 1) else never))
+  }
+
+  scenarios.wait(later)
+  tab = test_tabs.open_blank_tab()
+  tab.set_time_zone(zone)
+  tab.visit("/")
+  sign_in_by_form(tab, "referee", "a-password")
+  tab.texts(css("h1"))
+}
+
+test "at five in the afternoon in California, the first screen still has that day's meet"
+    with test_tabs {
+  play(() => {
+    expect first_screen("America/Los_Angeles", 16h) == ["Monday"]
   })
 }
