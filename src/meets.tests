@@ -1,4 +1,4 @@
-import test_tabs { becomes_true, css }
+import test_tabs { BrowserTab, becomes_true, css }
 import server/scenarios
 import ../share/words { Name }
 import ./account { sign_in_by_form, signed_in }
@@ -63,9 +63,9 @@ test "the first screen has the real meet that's nearest to today" {
   })
 }
 
-// The heading of the first screen in that zone, so long after Monday 09:00 UTC. There's a meet on
+// Opens the first screen in that zone, so long after Monday 09:00 UTC. There's a meet on
 // each day from Sunday to Wednesday.
-fn first_screen(zone: Str, later: Duration) -> List<Text> {
+fn first_screen(zone: Str, later: Duration) -> BrowserTab {
   referee = signed_in("referee")
   for i, name in ["Sunday", "Monday", "Tuesday", "Wednesday"] {
     _ = referee.send(Server.setup.add_meet(Name(name), meet_day.plus_days(i - 1) else never))
@@ -76,12 +76,23 @@ fn first_screen(zone: Str, later: Duration) -> List<Text> {
   tab.set_time_zone(zone)
   tab.visit("/")
   sign_in_by_form(tab, "referee", "a-password")
-  tab.texts(css("h1"))
+  tab
 }
 
 test "at five in the afternoon in California, the first screen still has that day's meet"
     with test_tabs {
   play(() => {
-    expect first_screen("America/Los_Angeles", 16h) == ["Monday"]
+    expect first_screen("America/Los_Angeles", 16h).texts(css("h1")) == ["Monday"]
+  })
+}
+
+test "the first screen changes to the next day's meet at the reader's own midnight" with test_tabs {
+  play(() => {
+    (zone, hours_to_midnight) =
+      each(("Australia/Sydney", 4), ("UTC", 15), ("Europe/Berlin", 14), ("America/New_York", 20))
+    tab = first_screen(zone, 1h * hours_to_midnight - 2m)
+    expect tab.texts(css("h1")) == ["Monday"]
+    test_tabs.wait(4m)
+    expect tab.texts(css("h1")) == ["Tuesday"]
   })
 }
