@@ -43,6 +43,6 @@
 - A name, a reason or a note that has only blanks and invisible characters counts as empty.
 - A note can be written once its lane has been entered, and can't be edited or removed.
 - A referee can change the name that they sign with. Earlier entries keep the name that they were signed with. Nobody can be given a name that another account has, so a namesake adds an initial.
-- The first screen shows the meet that's nearest to today, and the sample only if there's no other. The sample can be loaded once, and no meet can be removed.
+- The first screen shows the meet that's nearest to the reader's own date, and the sample only if there's no other. The sample can be loaded once, and no meet can be removed.
 - An event has up to 30 heats of 10 lanes, and a final of up to 10. A time is under an hour, and is typed with both decimals. One such as 102.35 is refused, since it could mean 1:02.35 or 1:42.35.
 - A coach has one club at a time. Two club names that differ only in case, in the gaps between their words or in invisible characters are the same club.

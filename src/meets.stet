@@ -1,7 +1,7 @@
 // The meets that the register holds, and each one at a glance.
 import fields
 import time
-import server/backend { Now, User }
+import server/backend { User }
 import ../share/times { Time }
 import ./access
 import ./events { LaneRow, Progress }
@@ -53,11 +53,10 @@ const changes_shown = 5
 
 export query overview(user: User, db: State, id: Int) -> Overview { overview_of(user, db, id) }
 
-// The meet that's nearest to today. Any real one comes before the sample.
-export query current(user: User, db: State, now: Now) -> Overview? {
-  meet = try newest_first(db).min_by(it => {
-    (it.is_sample, time.days_between(it.date, time.date(now)).abs())
-  })
+// The meet that's nearest to the reader's own date. Any real one comes before the sample.
+export query current(user: User, db: State, today: time.Date) -> Overview? {
+  meet =
+    try newest_first(db).min_by(it => { (it.is_sample, time.days_between(it.date, today).abs()) })
 
   overview_of(user, db, meet.id)
 }

@@ -53,13 +53,13 @@ test "a coach starts from their own club's swims, and can find anyone's" with te
 test "the first screen has the real meet that's nearest to today" {
   play(() => {
     referee = signed_in("referee")
-    expect referee.send(Server.meets.current()) is none
+    expect referee.send(Server.meets.current(meet_day)) is none
     for (name, days_away) in [("Last year", -365), ("Yesterday", -1), ("Next month", 30)] {
       _ = referee.send(Server.setup.add_meet(name, meet_day.plus_days(days_away) else never))
     }
 
     _ = referee.send(Server.sample.load())
-    expect referee.send(Server.meets.current())?.meet.name == "Yesterday"
+    expect referee.send(Server.meets.current(meet_day))?.meet.name == "Yesterday"
   })
 }
 

@@ -1,6 +1,7 @@
 // One meet at a glance.
 import icons { Icon }
 import locale
+import time
 import ../../share/times
 import ../../src/meets { EventSummary, MeetChange, Overview }
 import ./entry_card { EntryCard }
@@ -10,14 +11,29 @@ import ./setup_forms { NewEventDialog }
 import ./swimmer_finder { SwimmerFinder }
 
 view HomeScreen() at "/" in Shell {
-  live current = await Server.meets.current()
+  var today = local_today()
   live list = await Server.meets.list()
+  live current = Server.meets.current(@today)
 
-  if @current is some(overview) {
-    <MeetOverview key={overview.meet.id} overview={overview}/>
-  } else {
-    <MeetChooser list={@list}/>
+  task follow_date {
+    loop {
+      await sleep(1m)
+      @today = local_today()
+    }
   }
+
+  if @current is some(some(overview)) {
+    <MeetOverview key={overview.meet.id} overview={overview}/>
+  } else if @list.meets.is_empty() or @current.failure is not none {
+    <MeetChooser list={@list}/>
+  } else {
+    <main class="flow"><p class="skeleton">"Finding today's meet…"</p></main>
+  }
+}
+
+fn local_today() -> time.Date {
+  now = Clock.now()
+  locale.local_date(now) else time.date(now)
 }
 
 view MeetScreen(id: Int) at "/meets/{id}" in Shell {
