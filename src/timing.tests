@@ -101,3 +101,16 @@ test "a coach has no buttons on the heats, and can't enter readings without them
     expect coach.send(entering) fails e and e.kind is :forbidden
   })
 }
+
+test "each screen that marks a touchpad says why, with no need to hover" with test_tabs {
+  play(() => {
+    desk = open_desk()
+    desk.enter(ada, TypedReadings { pad: "60.00" })
+    tab = desk.operator.open_tab(each("/events/1?tab=heats", "/events/1/heats/1/lanes/3"))
+    explanation = "This marks a touchpad that's more than 0.30 s from the watches."
+    expect not tab.is_visible(explanation)
+    desk.enter(ada, TypedReadings { watch_1: "61.00" })
+    expect test_tabs.becomes_true(15s, () => tab.count(css(".doubtful")) == 1)
+    expect tab.is_visible(explanation)
+  })
+}
