@@ -62,6 +62,8 @@ fieldset[name=code] { display: contents }
 .digits svg { vertical-align: -.12em; margin-right: .3em }
 .reading-pad { color: var(--water); text-shadow: 0 0 .7em #3ee0f788 }
 .doubtful { color: var(--red); text-shadow: 0 0 .7em #ff7d8a88 }
+.doubt-key svg { margin-right: .4em; color: var(--red) }
+.heat .doubt-key { margin: 0; padding: .6rem 1rem }
 .unlit { color: var(--muted-foreground); opacity: .6 }
 .lane-number { display: inline-grid; place-items: center; width: 1.75rem; height: 1.75rem; border: 1px solid #3ee0f755; border-radius: 50%; color: var(--water); font-family: var(--font-digits) }
 .swimmer a, .move a, .crumbs a { color: inherit; text-decoration: none }

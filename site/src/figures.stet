@@ -40,6 +40,15 @@ pub view Reading(lane: LaneRow, device: Device) {
   }
 }
 
+pub view DoubtKey(lanes: [LaneRow]) {
+  if lanes.any(lane => lane.readings?.is_doubtful() == true) {
+    <p class="muted doubt-key">
+      <Icon name={icons.triangle_alert}/>
+      "This marks a touchpad that's more than 0.30 s from the watches."
+    </p>
+  }
+}
+
 pub view Place(lane: LaneRow) {
   <span class="digits place">
     match lane.position.place {

@@ -7,7 +7,7 @@ import ../../share/pool { Heat, Spot }
 import ../../share/readings { Device }
 import ../../src/events { Board, LaneRow }
 import ../../src/setup
-import ./figures { OfficialTime, Reading, Swimmer }
+import ./figures { DoubtKey, OfficialTime, Reading, Swimmer }
 import ./ruling_dialog { RulingButton }
 import ./setup_forms { AddSwimmersDialog, EditEventDialog }
 import ./timing_forms { ReadingsDialog }
@@ -94,6 +94,7 @@ view HeatCard(board: Board, heat: Heat, on.enter: Spot) {
         }
       }
     </data_table.Table>
+    <DoubtKey lanes={@lanes}/>
   </section>
 }
 

@@ -5,7 +5,7 @@ import ../../share/pool { Heat, LaneNumber, Spot }
 import ../../share/readings { Device }
 import ../../src/story { Chapter, Story }
 import ./entry_card { EntryCard }
-import ./figures { OfficialTime, Reading, StatusBadge }
+import ./figures { DoubtKey, OfficialTime, Reading, StatusBadge }
 import ./layout { Shell }
 import ./notes_card { NotesCard }
 import ./place_chart { PlaceChart }
@@ -38,6 +38,7 @@ view SwimmerScreen(
       <div class="row actions"><Actions story={@story}/></div>
     </header>
     <Scoreboard story={@story}/>
+    <DoubtKey lanes={[@swim]}/>
     if @story.chapters.first_where(it => @swim.proposal == it.entry.number) is some(proposed) {
       <ProposalCard
         event_id={id}
