@@ -1,8 +1,10 @@
 import test_tabs { css }
 import server/scenarios
+import ../share/times { TypedTime }
 import ./desk { ada, bea, cleo, dot, eve, open_desk }
 import ./main { play }
 import ./people { invited }
+import ./timing { TypedReadings }
 
 with scenarios, test_tabs
 
@@ -103,5 +105,24 @@ test "a story says so when an earlier swim-off is what moves her" {
       "3rd → 4th Because the swim-off against Dot counts again and Eve left the standings",
       "4th → 3rd Because the swim-off against Dot no longer counts and Eve is now level, with 1:00.50",
     ]
+  })
+}
+
+test "on a phone, the last watch's time isn't cut off" {
+  play(() => {
+    desk = open_desk()
+    watch: TypedTime = "1:01.09"
+    desk.enter(ada, TypedReadings {
+      pad: "1:01.79",
+      watch_1: watch,
+      watch_2: watch,
+      watch_3: watch,
+    })
+
+    tab = desk.operator.open_tab("/events/1/heats/1/lanes/3")
+    tab.resize(390, 800)
+    (board, last) =
+      (tab.bounding_box(css(".scoreboard")), tab.bounding_box(css(".reading-watch_3")))
+    expect last.x + last.width <= board.x + board.width
   })
 }
