@@ -1,4 +1,4 @@
-import test_tabs { css }
+import test_tabs { BrowserTab, css }
 import server/scenarios
 import ../share/times { TypedTime }
 import ./desk { ada, bea, cleo, dot, eve, open_desk }
@@ -125,4 +125,46 @@ test "on a phone, the last watch's time isn't cut off" {
       (tab.bounding_box(css(".scoreboard")), tab.bounding_box(css(".reading-watch_3")))
     expect last.x + last.width <= board.x + board.width
   })
+}
+
+test "at any width, the longest times fit on a swimmer's scoreboard and in their heat" {
+  set_time_limit(120s)
+  play(() => {
+    desk = open_desk()
+    watch: TypedTime = "58:58.08"
+    desk.enter(ada, TypedReadings {
+      pad: "59:59.99",
+      watch_1: watch,
+      watch_2: watch,
+      watch_3: watch,
+    })
+
+    desk.touch([(bea, "60.00"), (cleo, "62.00")])
+    desk.rule(:confirm_heat(1))
+    tab = desk.operator.open_tab("/events/1/heats/1/lanes/3")
+    for width in [320, 360, 390, 480, 700, 720, 1000, 1400] {
+      tab.resize(width, 800)
+      expect_times_fit(tab, ".scoreboard")
+    }
+
+    tab.visit("/events/1?tab=heats")
+    for width in [320, 360, 390, 480, 700] {  // A wider heat is a table, which scrolls.
+      tab.resize(width, 800)
+      expect_times_fit(tab, ".heat[data-heat='1']")
+    }
+  })
+}
+
+// Each figure is inside the board, and clear of the others.
+fn expect_times_fit(tab: BrowserTab, board: Str) {
+  (frame, figures) = (tab.bounding_box(css(board)), tab.bounding_boxes(css("{board} .digits")))
+  for i, figure in figures {
+    expect figure.x + figure.width <= frame.x + frame.width
+    for other in figures[..i] {
+      expect other.x + other.width <= figure.x
+        or other.y + other.height <= figure.y
+        or figure.x + figure.width <= other.x
+        or figure.y + figure.height <= other.y
+    }
+  }
 }
