@@ -150,7 +150,7 @@ fieldset[name=code] { display: contents }
 
 /* A swimmer's story */
 .scoreboard { display: grid; grid-template-columns: 1.3fr 1.7fr repeat(4, 1fr) }
-.scoreboard > div { display: grid; gap: .35rem; align-content: start; padding: 1.1rem 1.25rem }
+.scoreboard > div { display: grid; gap: .35rem; align-content: start; padding: 1.1rem min(1.25rem, 1.4vw) }
 .scoreboard > div + div { border-left: 1px solid var(--border) }
 .scoreboard dd { margin: 0; font-size: 1.25rem; line-height: 1.1 }
 .scoreboard .place, .scoreboard .official { font-size: 2.6rem }
@@ -193,4 +193,15 @@ fieldset[name=code] { display: contents }
   .heat td:nth-child(7) { grid-area: 1 / 5; justify-self: end }
   .heat td:nth-child(8) { grid-column: 2 / -1 }
   .heat td:nth-child(8):not(:has(button)) { display: none }
+}
+
+/* Four readings don't fit across an upright phone. */
+@media (max-width: 30rem) {
+  .scoreboard { grid-template-columns: 1fr 1fr }
+  .scoreboard .headline-figure { grid-column: auto }
+  .scoreboard .place, .scoreboard .official { font-size: min(2.1rem, 8vw) }
+  .heat tbody tr { grid-template-columns: 2.25rem 1fr 1fr }
+  .heat td:nth-child(1) { grid-row: 1 / 4 }
+  .heat td:nth-child(2) { grid-column: 2 }
+  .heat td:nth-child(7) { grid-area: 1 / 3; justify-self: start }
 }
