@@ -41,7 +41,7 @@ pub data Board {
 }
 
 export query board(user: User, db: State, id: Int) -> Board {
-  // The board has everyone on the start list, with the time that's saved for them.
+  // The board has everyone on the start list, with the name and the time that are saved for them.
   claim if succeeds {
     every spot: Spot {
       (db.swims.row((id, spot)) is not none) == result.lanes.any(lane => lane.spot == spot)
@@ -50,7 +50,8 @@ export query board(user: User, db: State, id: Int) -> Board {
 
   claim if succeeds {
     every lane in result.lanes {
-      lane.position.time == db.results.row((id, lane.spot))?.time()
+      lane.swimmer == db.swims.row((id, lane.spot))?.swimmer
+        and lane.position.time == db.results.row((id, lane.spot))?.time()
     }
   }
 
@@ -119,7 +120,9 @@ pub fn cut(results: Sheet) -> Time? {
 pub fn lane_rows(db: State, user: User, results: Sheet) -> List<LaneRow> {
   claim result.size == results.lanes.size
   claim every i, row in result {
-    row.spot == results.lanes[i].spot and row.position == results.positions()[i]
+    row.spot == results.lanes[i].spot
+      and row.swimmer == results.lanes[i].swimmer
+      and row.position == results.positions()[i]
   }
 
   positions = results.positions()

@@ -46,7 +46,8 @@ pub fn load(db: State, event_id: Int) -> Sheet {
 }
 
 pub spec fn Lane.is_saved_in(self, db: State, event_id: Int) -> Bool {
-  @readings == db.readings.row((event_id, @spot))
+  @swimmer == db.swims.row((event_id, @spot))?.swimmer
+    and @readings == db.readings.row((event_id, @spot))
     and @proposal == db.proposals.row((event_id, @spot))
     and @result == db.results.row((event_id, @spot))
 }
