@@ -4,7 +4,11 @@
 - **Is a ruling's reason one of the "officials' notes"?** We took it not to be. Coaches are promised explanations, so every coach reads every reason. A note is a separate text, and the forms say who will read each.
 - **Does entering a reading make a result?** We took it not to, since only the referee changes an official result. A lane has no place until the referee confirms its heat or rules on it.
 - **May the referee do an operator's work?** We allow it, for a small meet that's short of hands. The history then shows one name on both the proposal and the approval.
-- **Should reversing a second swim-off bring back the first?** It doesn't today. A swimmer's later swim-off replaces their earlier one for good, so the tie is flagged again and the referee records the order afresh. Nobody gets a place unsigned that way, but the first swim-off isn't marked as reversed in the history.
+- **Should reversing a second swim-off bring back the first?** It doesn't today. A swimmer's later swim-off replaces their earlier one for good, so the tie is flagged again and the referee records the order afresh. Nobody gets a place unsigned that way, but the first swim-off isn't marked as reversed in the history. It can happen with no reversal too: if Ada beats Bea, and beats Cleo while Bea is disqualified, then Ada and Bea are flagged again once they're the only two in the tie. The alternative is to keep every swim-off, and go by the newest that all of the tie swam in.
+- **Should a swim-off still count if both swimmers are corrected to the same new time?** It does today, with no new flag. The alternative is to tie it to the time that it settled.
+- **Should a disqualification before the heat is confirmed fix the lane's time?** It does today. If only a watch had been entered, and the touchpad comes before she's reinstated, she's placed by the watch until someone proposes a correction. That can cost her the final. The alternative is for a reinstatement to leave her waiting for the heat's confirmation.
+- **Should start lists have a history, and be correctable?** Adding or removing a swimmer leaves no entry. Once a lane is entered, its name and club can't be changed, so a misspelled club shuts her own coach out of her notes, and a wrong one opens them to another. The alternative is a signed entry for each, which would move the notes too.
+- **May a name be used again once its owner has changed theirs?** It may today, and so may one that only resembles another, as with a Cyrillic letter. Either takes a referee, and the entry still has the real account's id, though no screen shows it. The alternative is to show a fixed number beside each signature.
 
 ## Rules that must always hold
 1. A reading is never changed or removed once it's entered, and nor is whose swim it was.

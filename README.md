@@ -26,13 +26,13 @@ Run the proofs with `stet prove`, and the tests with `stet test --scripts`. The 
 - A new reading or proposal comes with a new entry that says the same, and only a ruling closes a proposal.
 - A result only changes along with a ruling that names its lane. It's never removed, and it keeps the time that its readings gave when it became official, beneath any corrections.
 - No ruling is saved from an outdated screen. That the page says truly which entries it had is only tested.
-- A note is filed under its swimmer's club, on a lane that has been entered, and is never changed or removed.
+- A note is filed under its swimmer's club, on a lane that has been entered, and is never changed or removed. Telling which club a start list means is only tested.
 
 **Proved of the one function that does the job:**
 - A lane's time is its touchpad's, or else its watches' as NOTES.md says. Its official time is its newest correction's, if it has one.
 - Given each lane's result, nobody is placed ahead of someone faster, a place is one more than the number ahead, and the final never has too many swimmers. A swim-off is flagged just when a place within the final is shared by more swimmers than there's room for.
-- If everyone who is placed with one time was in the same swim-off, they're placed in the order that's saved for it. Otherwise they share a place. So a loser is never ahead of the winner, and two different swim-offs never break a tie.
-- The board that's sent for an event has everyone on its start list with their saved time, no more finalists than the event has places, and nobody in the final ahead of someone faster. What the other screens are sent is only tested.
+- If everyone who is placed with one time was in the same swim-off, they're placed in the order that's saved for it. Otherwise they share a place. So while they have the same time, a loser is never ahead of the winner, and two different swim-offs never break a tie.
+- The board that's sent for an event has everyone on its start list with their saved name and time, no more finalists than the event has places, and nobody in the final ahead of someone faster. What the other screens are sent is only tested.
 - A ruling is refused if its screen lacked any earlier ruling in the event, or a reading or a proposal for a lane that it names, or for any lane if it's about a swim-off. A refused ruling alters nothing. One that's possible, from a screen with the whole history, is made.
 - A saved note opens just for an official, or for a coach of the club that it's filed under. The only other code that can look inside one is the check of its signature.
 - A coach gets the same reply or refusal for any swim's notes, whether or not another club's swimmer has a note. No other query reads the notes, unless src/state.stet is given a new way to, and writing one changes no other table. This says nothing of how long a reply takes, and that an open page is sent nothing is only tested.
@@ -41,14 +41,16 @@ Run the proofs with `stet prove`, and the tests with `stet test --scripts`. The 
 - Each entry does just what it says. src/replay.stet carries it out on the old rows, apart from the code that made it, and has to get the new ones. So a ruling changes only its own part of its own lanes, and a swim-off is saved in its entry's order, for just those who are tied.
 - Each entry lists exactly the moves that it caused, and entries are numbered with no gaps.
 - A lane that has been entered keeps its swimmer, and an event with a history keeps its name and its final.
-- A ruling or a proposal has a reason that isn't blank.
+- A new reason, and a new name for a person, a swimmer or a club, has something in it that can be seen.
+- Nobody is given a name that another account has, and only a referee changes one.
 
 **Only tested:**
 - That fair readings, proposals and rulings are accepted, and the rest refused. Generated meets are compared with a plain model, and include partly swum events, watches, late readings, rejections and outdated screens.
 - Which exports each role may call, and that generated requests never break a rule or get a 500.
 - That no route gives away a note or an email address, by playing scenes with and without it.
 - Four races, each with about two hundred timings under `--thorough`, a crash during a ruling, lost replies and restarts.
-- The preview of a ruling, the wording of stories, and the whole page.
+- That a story names just the rivals who passed a swimmer, drew level or fell back, on those generated meets.
+- Reading a typed time, the preview of a ruling with its warnings, and the whole page.
 
 ## Finding your way
 - src/records.stet has the saved rows, src/state.stet the rules for changing them, and src/access.stet who may do what.
