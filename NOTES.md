@@ -1,14 +1,9 @@
 # Notes
 
 ## Open questions
-- **Is a ruling's reason one of the "officials' notes"?** We took it not to be. Coaches are promised explanations, so every coach reads every reason. A note is a separate text, and the forms say who will read each.
-- **Does entering a reading make a result?** We took it not to, since only the referee changes an official result. A lane has no place until the referee confirms its heat or rules on it.
-- **May the referee do an operator's work?** We allow it, for a small meet that's short of hands. The history then shows one name on both the proposal and the approval.
 - **Should reversing a second swim-off bring back the first?** It doesn't today. A swimmer's later swim-off replaces their earlier one for good, so the tie is flagged again and the referee records the order afresh. Nobody gets a place unsigned that way, but the first swim-off isn't marked as reversed in the history. It can happen with no reversal too: if Ada beats Bea, and beats Cleo while Bea is disqualified, then Ada and Bea are flagged again once they're the only two in the tie. The alternative is to keep every swim-off, and go by the newest that all of the tie swam in.
-- **Should a swim-off still count if both swimmers are corrected to the same new time?** It does today, with no new flag. The alternative is to tie it to the time that it settled.
 - **Should a disqualification before the heat is confirmed fix the lane's time?** It does today. If only a watch had been entered, and the touchpad comes before she's reinstated, she's placed by the watch until someone proposes a correction. That can cost her the final. The alternative is for a reinstatement to leave her waiting for the heat's confirmation.
-- **Should start lists have a history, and be correctable?** Adding or removing a swimmer leaves no entry. Once a lane is entered, its name and club can't be changed, so a misspelled club shuts her own coach out of her notes, and a wrong one opens them to another. The alternative is a signed entry for each, which would move the notes too.
-- **May a name be used again once its owner has changed theirs?** It may today, and so may one that only resembles another, as with a Cyrillic letter. Either takes a referee, and the entry still has the real account's id, though no screen shows it. The alternative is to show a fixed number beside each signature.
+- **Should start lists be correctable?** Once a lane is entered, its name and club can't be changed, so a misspelled club shuts her own coach out of her notes, and a wrong one opens them to another. The alternative is a signed entry for each, which would move the notes too.
 
 ## Rules that must always hold
 1. A reading is never changed or removed once it's entered, and nor is whose swim it was.
@@ -32,6 +27,9 @@
 
 ## Other rules that a user would notice
 - Nobody joins by themselves. The referee invites each person.
+- Every coach reads every reason. A note is a separate text, and the forms say who will read each.
+- The referee may do an operator's work. The history then shows one name on both the proposal and the approval.
+- Readings alone give no place. A lane has none until the referee confirms its heat or rules on it.
 - A lane has a touchpad and three watches. A reading that's left blank can be filled in later, once. A lane with no reading at all is entered as "no time".
 - A lane's time is its touchpad's. Without that, it's the middle of three watches, the average of two with the thousandths dropped, or the only one.
 - A lane is marked for checking when its touchpad and its watches are more than 0.30 s apart. The referee is warned before any ruling that would newly place its swimmer by that touchpad.
@@ -42,11 +40,12 @@
 - A screen is outdated for a ruling if the event has had another ruling since, or a lane that the ruling is about has had a reading or a proposal. A swim-off is about every lane.
 - Swimmers with the same time share a place, and the next place is skipped.
 - A swim-off is recorded once every lane of the event is official, as a finishing order with no ties. It counts for as long as everyone with that time took part in it, so a newcomer to the tie brings the flag back. A later swim-off replaces it for those who swim in both.
+- A swim-off still counts if its swimmers are corrected to the same new time, since a whole heat's times can be adjusted together.
 - Corrections to one lane are reversed newest first.
-- A swimmer can be taken off a start list until their lane has been entered. An event's name and the size of its final can be changed until its first reading.
+- A swimmer can be taken off a start list until their lane has been entered, and changing the list before then needs no entry. An event's name and the size of its final can be changed until its first reading.
 - A name, a reason or a note that has only blanks and invisible characters counts as empty.
 - A note can be written once its lane has been entered, and can't be edited or removed.
-- A referee can change the name that they sign with. Earlier entries keep the name that they were signed with. Nobody can be given a name that another account has, so a namesake adds an initial.
+- A referee can change the name that they sign with. Earlier entries keep the name that they were signed with. Nobody can be given a name that another account has, so a namesake adds an initial. A referee can take a name that its owner has given up, or one that only resembles another.
 - The first screen shows the meet that's nearest to the reader's own date, and the sample only if there's no other. The sample can be loaded once, and no meet can be removed.
 - An event has up to 30 heats of 10 lanes, and a final of up to 10. A time is under an hour, and is typed with both decimals. One such as 102.35 is refused, since it could mean 1:02.35 or 1:42.35.
 - A coach has one club at a time. Two club names that differ only in case, in the gaps between their words or in invisible characters are the same club.

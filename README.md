@@ -13,6 +13,8 @@ It needs Node 22.15 or later. Choose a password of your own:
 
 Nobody can join uninvited. A referee can demote or disable any other referee.
 
+A signature's name doesn't prove who signed. No two accounts have the same name at once, but a referee can take one that its owner has given up, or one that only looks like another, as with a Cyrillic letter. The entry still has the real account's id, though no screen shows it.
+
 ## What's proved, and what's tested
 Run the proofs with `stet prove`, and the tests with `stet test --scripts`. The proofs take the store's library on trust, along with who it says is signed in. They're about this build's changes, and not rows that were saved some other way.
 
