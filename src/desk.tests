@@ -1,7 +1,7 @@
 // A small meet for scenes to start from, and the steps that they share.
 import calls { Edit, ExportCall, Seen }
 import server/scenarios { TestClient }
-import ../share/pool { Heat, LaneNumber, Spot }
+import ../share/pool { FinalSize, Heat, LaneNumber, Spot }
 import ../share/ruling { Ruling }
 import ../share/times { TypedTime }
 import ./account { signed_in }
@@ -31,10 +31,17 @@ pub const eve = Spot { heat: 2, lane: 4 }
 
 pub data Desk { referee: TestClient, operator: TestClient }
 
-pub fn open_desk() -> Desk {
+pub fn open_desk() -> Desk { desk_for(start_list, 2) }
+
+// One heat of these Otters, for one place in the final. They're in Ada's lane and those after it.
+pub fn one_heat(names: [Str]) -> Desk {
+  desk_for(List.filled_by(names.size, i => "1, {ada.lane + i}, {names[i]}, Otters").join("\n"), 1)
+}
+
+pub fn desk_for(starters: Str, final_size: FinalSize) -> Desk {
   referee = signed_in("referee")
   meet = referee.send(Server.setup.add_meet("Spring Gala", meet_day))
-  _ = referee.send(Server.setup.add_event(meet, "100 Free", 2, start_list))
+  _ = referee.send(Server.setup.add_event(meet, "100 Free", final_size, starters))
   Desk { referee, operator: invited("Otto", :operator).0 }
 }
 

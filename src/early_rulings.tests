@@ -1,0 +1,81 @@
+// Rulings on a lane whose heat hasn't been confirmed.
+import test_tabs { css }
+import server/scenarios
+import ../share/times { Time }
+import ./desk { Desk, ada, bea, one_heat }
+import ./main { play }
+import ./timing { TypedReadings }
+
+with scenarios
+
+// Ada's touchpad hasn't come in yet.
+fn desk_without_touchpad() -> Desk {
+  desk = one_heat(["Ada", "Bea"])
+  desk.enter(ada, TypedReadings { watch_1: "1:00.10" })
+  desk.touch([(bea, "1:00.00")])
+  desk
+}
+
+fn time_of_ada(desk: Desk) -> Time? { desk.board().lanes[0].position.time }
+
+test "a swimmer who was disqualified early is reinstated with the time that was confirmed" {
+  play(() => {
+    desk = desk_without_touchpad()
+    desk.rule(:disqualify(ada))
+    expect desk.standings() == "Ada disqualified, Bea waiting"
+    desk.touch([(ada, "59.90")])
+    desk.rule(:confirm_heat(1))
+    expect desk.standings() == "Ada disqualified, Bea 1 in_final"
+
+    desk.rule(:reinstate(ada))
+    expect desk.standings() == "Ada 1 in_final, Bea 2 out" and time_of_ada(desk) == 5990
+    expect desk.last_moves() == ["Ada into_final", "Bea out_of_final"]
+  })
+}
+
+test "a swimmer who is reinstated before her heat is confirmed waits with the rest" {
+  play(() => {
+    desk = desk_without_touchpad()
+    desk.rule(:disqualify(ada))
+    desk.touch([(ada, "59.90")])
+    desk.rule(:reinstate(ada))
+    expect desk.standings() == "Ada waiting, Bea waiting"
+
+    desk.rule(:confirm_heat(1))
+    expect desk.standings() == "Ada 1 in_final, Bea 2 out" and time_of_ada(desk) == 5990
+    desk.enter(ada, TypedReadings { watch_2: "1:00.20" })
+    expect desk.standings() == "Ada 1 in_final, Bea 2 out" and time_of_ada(desk) == 5990
+  })
+}
+
+test "reversing an early correction gives the time that was confirmed" {
+  play(() => {
+    desk = desk_without_touchpad()
+    desk.correct(ada, "1:00.05")
+    expect desk.standings() == "Ada 1 in_final, Bea waiting"
+    desk.touch([(ada, "59.90")])
+    desk.rule(:confirm_heat(1))
+    expect desk.standings() == "Ada 2 out, Bea 1 in_final" and time_of_ada(desk) == 6005
+
+    desk.rule(:reverse_correction(ada))
+    expect desk.standings() == "Ada 1 in_final, Bea 2 out" and time_of_ada(desk) == 5990
+  })
+}
+
+test "a heat whose lanes have all been ruled on is still confirmed, and a swim-off waits for that"
+    with test_tabs {
+  play(() => {
+    desk = desk_without_touchpad()
+    desk.correct(ada, "59.00")
+    desk.correct(bea, "59.00")
+    expect desk.rule(:settle_swim_off([ada, bea])) fails e and e.message.contains("every lane")
+
+    tab = desk.referee.open_tab("/events/1?tab=heats")
+    expect tab.texts(css(".totals dd"))[0] == "0 of 1" and not tab.is_visible("Record the swim-off")
+    tab.click("Confirm heat 1")
+    tab.type("Reason", "Checked")
+    tab.click("Sign")
+    expect tab.texts(css(".heat .official")) == ["59.00", "59.00"]
+    expect tab.texts(css(".heat .lamp")) == ["Official"] and tab.is_visible("Record the swim-off")
+  })
+}
