@@ -19,12 +19,12 @@ pub type Verdict =
   | swim_off(order: List<Who>)
   | reverse_swim_off(Who)
 
-// `times` has each official time that they've been given, and `swim_off` is which one and their
-// finish.
+// `swim_off` is which one and their finish.
 pub data Swimmer {
   slip: Slip? = none,
   proposed: List<Time?> = [],  // at most one
-  times: List<Time?> = [],
+  confirmed: Slip? = none,     // the slip as it was when their heat was confirmed
+  corrections: List<Time?> = [],
   is_disqualified: Bool = false,
   swim_off: (Int, Int)? = none,
 }
@@ -42,11 +42,13 @@ fn heat_of(who: Who) -> List<Who> {
   if who < 3 { [0, 1, 2] } else { [3, 4] }
 }
 
-fn Swimmer.is_official(self) -> Bool { not @times.is_empty() }
+fn Swimmer.is_confirmed(self) -> Bool { @confirmed is not none }
+
+fn Swimmer.is_timed(self) -> Bool { @is_confirmed() or not @corrections.is_empty() }
 
 fn Swimmer.time(self) -> Time? {
-  if @is_official() { return @times[@times.size - 1] }
-  slip = try @slip
+  if not @corrections.is_empty() { return @corrections[@corrections.size - 1] }
+  slip = @confirmed else try @slip
   if slip[0] is some(pad) { return pad }
   watches = slip[1..].filter_map(watch => watch).sorted()
   match watches.size {
@@ -109,27 +111,27 @@ pub fn Model.is_outdated(self, verdict: Verdict, seen: Int) -> Bool {
 fn Model.carry_out(edit self, verdict: Verdict) -> Bool {
   match verdict {
     :confirm_heat_of(one) => {
-      waiting = heat_of(one).filter(who => not @swimmers[who].is_official())
+      waiting = heat_of(one).filter(who => not @swimmers[who].is_confirmed())
       for who in waiting {
-        if not @swimmers[who].proposed.is_empty() or not @make_official(who) { return false }
+        edit swimmer = @swimmers[who]
+        if swimmer.slip is none or not swimmer.proposed.is_empty() { return false }
+        swimmer.confirmed = swimmer.slip
       }
 
       not waiting.is_empty()
     }
     :approve(who) => {
       time = @swimmers[who].proposed.pop() else return false
-      _ = @make_official(who)
-      @swimmers[who].times.push(time)
+      @swimmers[who].corrections.push(time)
       true
     }
     :reject(who) => @swimmers[who].proposed.pop() is not none
-    :reverse_correction(who) =>
-      @swimmers[who].times.size > 1 and @swimmers[who].times.pop() is not none
+    :reverse_correction(who) => @swimmers[who].corrections.pop() is not none
     :disqualify(who) =>
-      @make_official(who) and not replace(edit @swimmers[who].is_disqualified, true)
+      @swimmers[who].slip is not none and not replace(edit @swimmers[who].is_disqualified, true)
     :reinstate(who) => replace(edit @swimmers[who].is_disqualified, false)
     :swim_off(order) => {
-      is_due = @swimmers.all(it => it.is_official()) and order.sorted() == @tied()
+      is_due = @swimmers.all(it => it.is_confirmed()) and order.sorted() == @tied()
       for finish, who in order { @swimmers[who].swim_off = (@history.size, finish) }
       is_due and not order.is_empty()
     }
@@ -144,13 +146,6 @@ fn Model.carry_out(edit self, verdict: Verdict) -> Bool {
   }
 }
 
-// Returns false if the lane hasn't been entered.
-fn Model.make_official(edit self, who: Who) -> Bool {
-  edit swimmer = @swimmers[who]
-  if not swimmer.is_official() { swimmer.times = [swimmer.time()] }
-  swimmer.slip is not none
-}
-
 pub fn Model.tied(self) -> List<Who> {
   board = @positions()
   everyone().filter(who => board[who].status is :swim_off)
@@ -159,8 +154,9 @@ pub fn Model.tied(self) -> List<Who> {
 // Goes from the fastest time to the slowest, handing out places until the final is full.
 pub fn Model.positions(self) -> List<Position> {
   var board = @swimmers.map(it => {
-    if not it.is_official() { return Position {} }
-    Position { status: if it.is_disqualified { :disqualified } else { :no_time }, time: it.time() }
+    time = if it.is_timed() { it.time() } else { none }
+    if it.is_disqualified { return Position { status: :disqualified, time } }
+    Position { status: if it.is_timed() { :no_time } else { :waiting }, time }
   })
 
   var placed = 0
@@ -181,7 +177,7 @@ pub fn Model.positions(self) -> List<Position> {
 fn Model.groups_with(self, time: Time) -> List<List<Who>> {
   level = everyone().filter(who => {
     swimmer = @swimmers[who]
-    swimmer.is_official() and not swimmer.is_disqualified and swimmer.time() == time
+    swimmer.is_timed() and not swimmer.is_disqualified and swimmer.time() == time
   })
 
   swim_offs = Set.of(level.map(who => @swimmers[who].swim_off?.0))

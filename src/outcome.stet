@@ -17,6 +17,15 @@ pub fn of(sheet: Sheet, ruling: Ruling, number: Int) -> Outcome {
     }
   }
 
+  // Only confirming a heat fixes the time that a lane's readings give.
+  claim if succeeds and ruling is not :confirm_heat(_) {
+    every now in result.lanes {
+      any was in sheet.lanes {
+        was.spot == now.spot and now.result?.recorded == was.result?.recorded
+      }
+    }
+  }
+
   // A ruling never touches a lane whose new readings wouldn't outdate it.
   claim if succeeds {
     every lane in result.lanes { ruling.depends_on(lane.spot) }

@@ -22,6 +22,7 @@ type Step =
   | propose(Who, CloseTime?)
   | correct(Who, CloseTime?)
   | turn_down(Who, CloseTime?)
+  | bar_for_a_while(Who, Device, CloseTime)  // with a reading before they're reinstated
   | swim_off(is_backward: Bool)
   | rule(Verdict)
   | rule_late(Verdict, Lag)
@@ -79,6 +80,11 @@ fn Both.take_step(edit self, step: Step) {
     :correct(who, time) | :turn_down(who, time) => {
       @propose(who, time)
       @rule(if step is :correct(_, _) { :approve(who) } else { :reject(who) })
+    }
+    :bar_for_a_while(who, device, time) => {
+      @rule(:disqualify(who))
+      @take_step(:late_reading(who, device, time))
+      @rule(:reinstate(who))
     }
     :swim_off(is_backward) =>
       @rule(:swim_off(if is_backward { @model.tied().reversed() } else { @model.tied() }))
