@@ -2,14 +2,13 @@
 
 ## Open questions
 - **Should reversing a second swim-off bring back the first?** It doesn't today. A swimmer's later swim-off replaces their earlier one for good, so the tie is flagged again and the referee records the order afresh. Nobody gets a place unsigned that way, but the first swim-off isn't marked as reversed in the history. It can happen with no reversal too: if Ada beats Bea, and beats Cleo while Bea is disqualified, then Ada and Bea are flagged again once they're the only two in the tie. The alternative is to keep every swim-off, and go by the newest that all of the tie swam in.
-- **Should a disqualification before the heat is confirmed fix the lane's time?** It does today. If only a watch had been entered, and the touchpad comes before she's reinstated, she's placed by the watch until someone proposes a correction. That can cost her the final. The alternative is for a reinstatement to leave her waiting for the heat's confirmation.
 - **Should start lists be correctable?** Once a lane is entered, its name and club can't be changed, so a misspelled club shuts her own coach out of her notes, and a wrong one opens them to another. The alternative is a signed entry for each, which would move the notes too.
 
 ## Rules that must always hold
 1. A reading is never changed or removed once it's entered, and nor is whose swim it was.
 2. A history entry is never changed or removed. A reversal is a new entry.
 3. Every reading, proposal and ruling has an entry that says just what was done. Every entry and note is signed by whoever made it, at the time that they made it. Only a sample meet begins with made-up names, roles and times.
-4. Only the referee makes a ruling or changes an official result, and always with a reason. The time that a lane became official with stays on record beneath any corrections.
+4. Only the referee makes a ruling or changes an official result, and always with a reason. Only confirming a heat fixes the time that a lane's readings give. That time then never changes, and stays on record beneath any corrections.
 5. Every change to anyone's time, place or spot in the final is recorded in the entry that caused it.
 6. A ruling made from an outdated screen is refused, and nothing is altered.
 7. The final never has more swimmers than places, and nobody is in it ahead of someone faster.
@@ -29,17 +28,18 @@
 - Nobody joins by themselves. The referee invites each person.
 - Every coach reads every reason. A note is a separate text, and the forms say who will read each.
 - The referee may do an operator's work. The history then shows one name on both the proposal and the approval.
-- Readings alone give no place. A lane has none until the referee confirms its heat or rules on it.
+- Readings alone give no place. A lane has none until the referee confirms its heat or approves a correction to it.
 - A lane has a touchpad and three watches. A reading that's left blank can be filled in later, once. A lane with no reading at all is entered as "no time".
 - A lane's time is its touchpad's. Without that, it's the middle of three watches, the average of two with the thousandths dropped, or the only one.
 - A lane is marked for checking when its touchpad and its watches are more than 0.30 s apart. The referee is warned before any ruling that would newly place its swimmer by that touchpad.
-- A reading that comes after a lane is official doesn't change its result. That takes a correction.
+- A reading that comes after a lane is confirmed doesn't change its result. That takes a correction.
 - A lane has one open proposal at a time, and a proposal has to differ from the lane's time.
-- Disqualifying a swimmer or approving their correction makes their lane official, even before its heat is confirmed. Rejecting a correction doesn't.
-- A heat can be confirmed once each of its lanes has been entered, and its open proposals are decided.
+- A disqualification or an approved correction takes effect at once, even before its heat is confirmed. If it's undone before then, and no other stands, the swimmer waits with no place. A swimmer who is only disqualified has no official time until the heat is confirmed.
+- A heat can be confirmed once each of its lanes has been entered, and its open proposals are decided. Confirming takes in lanes that have been ruled on, even if the heat has no others, and leaves their rulings standing.
+- A lane that was already official in a meet that an earlier version saved counts as confirmed.
 - A screen is outdated for a ruling if the event has had another ruling since, or a lane that the ruling is about has had a reading or a proposal. A swim-off is about every lane.
 - Swimmers with the same time share a place, and the next place is skipped.
-- A swim-off is recorded once every lane of the event is official, as a finishing order with no ties. It counts for as long as everyone with that time took part in it, so a newcomer to the tie brings the flag back. A later swim-off replaces it for those who swim in both.
+- A swim-off is recorded once every lane of the event is confirmed, as a finishing order with no ties. It counts for as long as everyone with that time took part in it, so a newcomer to the tie brings the flag back. A later swim-off replaces it for those who swim in both.
 - A swim-off still counts if its swimmers are corrected to the same new time, since a whole heat's times can be adjusted together.
 - Corrections to one lane are reversed newest first.
 - A swimmer can be taken off a start list until their lane has been entered, and changing the list before then needs no entry. An event's name and the size of its final can be changed until its first reading.

@@ -26,12 +26,13 @@ Run the proofs with `stet prove`, and the tests with `stet test --scripts`. The 
 **Proved for every mutation but the one that loads the sample,** and checked on every save, including that one:
 - Each entry and note has its maker's id, name, role and time. The sample has its loader's id, with made-up names, roles and times.
 - A new reading or proposal comes with a new entry that says the same, and only a ruling closes a proposal.
-- A result only changes along with a ruling that names its lane. It's never removed, and it keeps the time that its readings gave when it became official, beneath any corrections.
+- A result only changes along with a ruling that names its lane. It's never removed, and it keeps the time that its readings gave when it was confirmed, beneath any corrections.
 - No ruling is saved from an outdated screen. That the page says truly which entries it had is only tested.
 - A note is filed under its swimmer's club, on a lane that has been entered, and is never changed or removed. Telling which club a start list means is only tested.
 
 **Proved of the one function that does the job:**
 - A lane's time is its touchpad's, or else its watches' as NOTES.md says. Its official time is its newest correction's, if it has one.
+- Only confirming a heat fixes the time that a lane's readings give. Until then, the lane waits unless a correction or a disqualification stands.
 - Given each lane's result, nobody is placed ahead of someone faster, a place is one more than the number ahead, and the final never has too many swimmers. A swim-off is flagged just when a place within the final is shared by more swimmers than there's room for.
 - If everyone who is placed with one time was in the same swim-off, they're placed in the order that's saved for it. Otherwise they share a place. So while they have the same time, a loser is never ahead of the winner, and two different swim-offs never break a tie.
 - The board that's sent for an event has everyone on its start list with their saved name and time, no more finalists than the event has places, and nobody in the final ahead of someone faster. What the other screens are sent is only tested.

@@ -10,7 +10,7 @@ pub table Status | title: Str {
   disqualified   | "Disqualified"
 }
 
-// A disqualified swimmer keeps their time, but has no place.
+// A disqualified swimmer keeps any official time, but has no place.
 pub data Position { status: Status = :waiting, place: Int? = none, time: Time? = none }
 
 // As in "8th", or else why there's no place.

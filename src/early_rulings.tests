@@ -62,6 +62,23 @@ test "reversing an early correction gives the time that was confirmed" {
   })
 }
 
+test "a swimmer waits only once none of her early rulings stands" with test_tabs {
+  play(() => {
+    desk = desk_without_touchpad()
+    desk.correct(ada, "1:00.05")
+    desk.rule(:disqualify(ada))
+    desk.rule(:reinstate(ada))
+    expect desk.standings() == "Ada 1 in_final, Bea waiting"
+
+    desk.rule(:disqualify(ada))
+    desk.rule(:reverse_correction(ada))
+    tab = desk.operator.open_tab("/events/1/heats/1/lanes/3")
+    expect tab.texts(css(".headline-figure dd")) == ["DQ", "Disqualified", "–"]
+    desk.rule(:reinstate(ada))
+    expect desk.standings() == "Ada waiting, Bea waiting"
+  })
+}
+
 test "a heat whose lanes have all been ruled on is still confirmed, and a swim-off waits for that"
     with test_tabs {
   play(() => {

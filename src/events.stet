@@ -18,6 +18,7 @@ pub data LaneRow {
   is_own: Bool,  // whether the reader coaches this swimmer
   readings: Readings?,
   position: Position,
+  is_confirmed: Bool,
   is_tied: Bool,
   is_corrected: Bool,
   has_swum_off: Bool,
@@ -102,7 +103,7 @@ pub fn title(db: State, id: Int) -> EventTitle {
 
 pub fn progress(results: Sheet) -> Progress {
   heats = results.heats_with(_ => true)
-  unofficial = results.heats_with(lane => lane.result is none)
+  unofficial = results.heats_with(lane => not lane.is_confirmed())
   unfinished = results.heats_with(lane => lane.readings is none)
   Progress {
     heats: heats.size,
@@ -140,6 +141,7 @@ fn lane_row(db: State, user: User, lane: Lane, position: Position, all: [Positio
     is_own: access.club_of(db, user) == lane.club_id,
     readings: lane.readings,
     position,
+    is_confirmed: lane.is_confirmed(),
     is_tied: position.place is not none and all.count(it => it.place == position.place) > 1,
     is_corrected: lane.result is some(official) and not official.corrections.is_empty(),
     has_swum_off: lane.result?.swim_off is not none,

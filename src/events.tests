@@ -145,11 +145,13 @@ test "the referee is shown a new proposal's time and reason before saying that t
   })
 }
 
-test "a reinstatement warns of a doubtful touchpad, which confirming the heat then won't" {
+test "a reinstatement warns of a doubtful touchpad, which confirming the heat didn't" {
   play(() => {
     desk = open_desk()
     desk.enter(dot, TypedReadings { pad: "16.00", watch_1: "61.00" })
+    desk.touch([(eve, "63.00")])
     desk.rule(:disqualify(dot))
+    desk.rule(:confirm_heat(2))
     tab = desk.referee.open_tab("/events/1/heats/2/lanes/3")
     tab.click("Reinstate")
     expect tab.count(css(".caution")) == 1 and tab.has_text(css(".caution"), "watches for Dot.")

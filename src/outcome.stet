@@ -2,7 +2,7 @@
 import calls
 import ../share/pool { Spot }
 import ../share/ruling { Ruling }
-import ./records { Correction, Effect, Result, Retiming, SwimOffFinish }
+import ./records { Correction, Effect, Recorded, Result, Retiming, SwimOffFinish }
 import ./sheet { Lane, Sheet }
 
 // `lanes` are those that the ruling is about, as it leaves them. `answers` is the number of the
@@ -13,16 +13,7 @@ pub data Outcome { lanes: List<Lane>, answers: Int? = none, retiming: Retiming? 
 pub fn of(sheet: Sheet, ruling: Ruling, number: Int) -> Outcome {
   claim if succeeds {
     every now in result.lanes {
-      any was in sheet.lanes { was.spot == now.spot and keeps_first_time(was, now) }
-    }
-  }
-
-  // Only confirming a heat fixes the time that a lane's readings give.
-  claim if succeeds and ruling is not :confirm_heat(_) {
-    every now in result.lanes {
-      any was in sheet.lanes {
-        was.spot == now.spot and now.result?.recorded == was.result?.recorded
-      }
+      any was in sheet.lanes { was.spot == now.spot and keeps_first_time(was, now, ruling) }
     }
   }
 
@@ -60,7 +51,7 @@ pub fn Outcome.effects(self, sheet: Sheet) -> List<Effect> {
 pub fn Outcome.spots(self) -> List<Spot> { @lanes.map(lane => lane.spot) }
 
 fn confirm_heat(sheet: Sheet, heat: Int) -> Outcome {
-  waiting = sheet.lanes.filter(lane => lane.spot.heat == heat and lane.result is none)
+  waiting = sheet.lanes.filter(lane => lane.spot.heat == heat and not lane.is_confirmed())
   if waiting.is_empty() {
     fail calls.invalid("Heat {heat} has no lanes left to confirm.")
   }
@@ -69,7 +60,14 @@ fn confirm_heat(sheet: Sheet, heat: Int) -> Outcome {
     fail calls.invalid("Decide the correction for {disputed.swimmer} first.")
   }
 
-  Outcome { lanes: waiting.map(lane => with_result(lane, lane.result_so_far())) }
+  Outcome { lanes: waiting.map(lane => confirmed(lane)) }
+}
+
+fn confirmed(lane: Lane) -> Lane {
+  with_result(lane, Result {
+    ..lane.result_so_far(),
+    recorded: Recorded { time: lane.entered().time() },
+  })
 }
 
 fn disqualify(lane: Lane, number: Int) -> Outcome {
@@ -92,13 +90,13 @@ fn reinstate(lane: Lane) -> Outcome {
 fn approve(lane: Lane, number: Int) -> Outcome {
   proposal = open_proposal(lane)
   var result = lane.result_so_far()
-  retiming = Retiming { from: result.time(), to: proposal.time }
+  retiming = Retiming { from: lane.time_so_far(), to: proposal.time }
   result.corrections.push(Correction { entry: number, time: proposal.time })
   Outcome { lanes: [Lane { ..lane, proposal: none, result }], answers: proposal.entry, retiming }
 }
 
 fn reject(lane: Lane) -> Outcome {
-  (proposal, time) = (open_proposal(lane), lane.result_so_far().time())
+  (proposal, time) = (open_proposal(lane), lane.time_so_far())
   retiming = Retiming { from: time, to: time }
   Outcome { lanes: [Lane { ..lane, proposal: none }], answers: proposal.entry, retiming }
 }
@@ -111,8 +109,9 @@ fn reverse_correction(lane: Lane) -> Outcome {
   var result = lane.result_so_far()
   undone = result.corrections.pop()
     else fail calls.invalid("{lane.swimmer}'s time has no correction to reverse.")
-  retiming = Retiming { from: undone.time, to: result.time() }
-  Outcome { lanes: [with_result(lane, result)], answers: undone.entry, retiming }
+  reversed = with_result(lane, result)
+  retiming = Retiming { from: undone.time, to: reversed.time_so_far() }
+  Outcome { lanes: [reversed], answers: undone.entry, retiming }
 }
 
 fn settle_swim_off(sheet: Sheet, order: [Spot], number: Int) -> Outcome {
@@ -121,8 +120,8 @@ fn settle_swim_off(sheet: Sheet, order: [Spot], number: Int) -> Outcome {
     fail calls.invalid("Nobody is tied for the last place in the final.")
   }
 
-  if sheet.lanes.any(lane => lane.result is none) {
-    fail calls.invalid("A swim-off has to wait until every lane of the event is official.")
+  if sheet.lanes.any(lane => not lane.is_confirmed()) {
+    fail calls.invalid("A swim-off has to wait until every lane of the event is confirmed.")
   }
 
   if order.sorted() != tied.map(lane => lane.spot) {
@@ -154,10 +153,12 @@ fn with_swim_off(lane: Lane, swim_off: SwimOffFinish?) -> Lane {
 
 fn with_result(lane: Lane, take result: Result) -> Lane { Lane { ..lane, result } }
 
-// A lane becomes official with the time that its readings give, and that stays recorded.
-pub spec fn keeps_first_time(was: Lane, now: Lane) -> Bool {
+// Only confirming a heat fixes the time that a lane's readings give, and that then stays recorded.
+pub spec fn keeps_first_time(was: Lane, now: Lane, ruling: Ruling) -> Bool {
   later = now.result else return was.result is none
-  earlier =
-    was.result else return was.readings is some(entered) and later.recorded == entered.time()
-  later.recorded == earlier.recorded
+  if was.result?.recorded is none and ruling == :confirm_heat(was.spot.heat) {
+    was.readings is some(entered) and later.recorded is some(it) and it.time == entered.time()
+  } else {
+    later.recorded == was.result?.recorded
+  }
 }

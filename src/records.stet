@@ -1,5 +1,6 @@
 // The rows that the register saves.
 import time
+import server/store
 import ../share/pool { FinalSize, Spot }
 import ../share/position { Position }
 import ../share/readings { Readings }
@@ -52,22 +53,55 @@ pub fn Entry.bears_on(self, ruling: Ruling) -> Bool {
   @deed is :ruled(_) or @lanes.any(spot => ruling.depends_on(spot))
 }
 
-// A lane's official result. Each `entry` here is the number of the history entry that did it.
+// What the referee has ruled about a lane. Each `entry` here is the number of the history entry
+// that did it.
 pub data Result {
-  recorded: Time?,                     // what the readings gave when the lane became official
+  recorded: Recorded? = none,          // none until the lane's heat is confirmed
   corrections: List<Correction> = [],  // those that haven't been reversed, oldest first
   disqualification: Int? = none,
   swim_off: SwimOffFinish? = none,
 }
 
+// What a lane's readings gave when it was confirmed.
+pub data Recorded { time: Time? }
+
 pub data Correction { entry: Int, time: Time? }
 pub data SwimOffFinish { entry: Int, finish: Int }
 
+// Whether the lane has an official time, even if that's "no time".
+pub fn Result.is_timed(self) -> Bool { @recorded is not none or not @corrections.is_empty() }
+
 pub fn Result.time(self) -> Time? {
   claim result
-    == if @corrections.is_empty() { @recorded } else { @corrections[@corrections.size - 1].time }
+    == if @corrections.is_empty() {
+      @recorded?.time
+    } else {
+      @corrections[@corrections.size - 1].time
+    }
 
-  (@corrections.last() else return @recorded).time
+  (@corrections.last() else return @recorded?.time).time
 }
+
+// Every lane that has a result of the first version counts as confirmed.
+pub Result is store.Row {
+  version = 2
+  fn upgrade(take old: ResultV1) -> Result {
+    Result {
+      recorded: Recorded { time: old.recorded },
+      corrections: old.corrections,
+      disqualification: old.disqualification,
+      swim_off: old.swim_off,
+    }
+  }
+}
+
+data ResultV1 {
+  recorded: Time?,
+  corrections: List<Correction> = [],
+  disqualification: Int? = none,
+  swim_off: SwimOffFinish? = none,
+}
+
+pub ResultV1 is store.Row
 
 pub data Note { text: NoteText, signature: Signature }

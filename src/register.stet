@@ -50,7 +50,7 @@ pub fn propose(
   reason: Reason,
 ) {
   lane = sheet.load(db, event_id).lane(spot)
-  retiming = Retiming { from: lane.result_so_far().time(), to: time }
+  retiming = Retiming { from: lane.time_so_far(), to: time }
   if lane.proposal is not none {
     fail calls.invalid("A correction for {lane.swimmer} is already waiting for the referee.")
   }

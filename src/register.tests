@@ -151,6 +151,7 @@ fn Both.expect_agreement(self, before: Both, signer: Signature) {
 
   expect results.positions() == @model.positions()
   for who, swimmer in @model.swimmers {
+    expect results.lanes[who].is_confirmed() == (swimmer.confirmed is not none)
     expect results.lanes[who].readings == swimmer.slip.map(readings_of)
     expect results.lanes[who].proposal.map(it => it.time) == swimmer.proposed.first()
   }

@@ -3,7 +3,10 @@
 import ../share/pool { FinalSize, Spot }
 import ../share/position { Position }
 import ../share/readings { Device, Readings }
-import ./records { Correction, Decision, Deed, Effect, Entry, Result, Retiming, SwimOffFinish }
+import ../share/times { Time }
+import ./records {
+  Correction, Decision, Deed, Effect, Entry, Recorded, Result, Retiming, SwimOffFinish,
+}
 import ./standings
 
 pub data Lane { spot: Spot, readings: Readings?, proposal: Correction?, result: Result? }
@@ -48,7 +51,7 @@ fn Rows.positions(self) -> List<Position> { standings.positions(@results(), @fin
 fn Rows.calls_for_swim_off(self, order: [Spot]) -> Bool {
   for i, position in @positions() {
     turns = if position.status is :swim_off { 1 } else { 0 }
-    if position.status is :waiting or order.count(it => it == @lanes[i].spot) != turns {
+    if not @lanes[i].is_confirmed() or order.count(it => it == @lanes[i].spot) != turns {
       return false
     }
   }
@@ -60,7 +63,7 @@ fn is_about(deed: Deed, lane: Lane) -> Bool {
   match deed {
     :entered(spot, _) | :proposed(spot, _, _) => spot == lane.spot
     :ruled(decision) => match decision.ruling {
-      :confirm_heat(heat) => lane.spot.heat == heat and lane.result is none
+      :confirm_heat(heat) => lane.spot.heat == heat and not lane.is_confirmed()
       :disqualify(spot)
         | :reinstate(spot)
         | :approve(spot)
@@ -82,7 +85,7 @@ fn Lane.after(self, number: Int, deed: Deed) -> Lane? {
       Lane { ..self, readings: saved.filled_from(added) }
     }
     :proposed(_, retiming, _) => {
-      time = (try @standing_result()).time()
+      time = time_with(try @readings, @result else Result {})
       if @proposal is not none or retiming.from != time or retiming.to == time { return none }
       Lane { ..self, proposal: Correction { entry: number, time: retiming.to } }
     }
@@ -93,11 +96,15 @@ fn Lane.after(self, number: Int, deed: Deed) -> Lane? {
 // Each ruling changes one part of a result, and its entry has to say which entry that answers and
 // what became of the time.
 fn Lane.after_ruling(self, number: Int, decision: Decision) -> Lane? {
-  var result = try @standing_result(), proposal = @proposal
+  entered = try @readings
+  var result = copy (@result else Result {}), proposal = @proposal
   var answers: Int? = none, is_about_time = false
-  from = result.time()
+  from = time_with(entered, result)
   match decision.ruling {
-    :confirm_heat(_) => if proposal is not none { return none }
+    :confirm_heat(_) => {
+      if proposal is not none { return none }
+      result.recorded = Recorded { time: entered.time() }
+    }
     :disqualify(_) => if replace(edit result.disqualification, number) is not none { return none }
     :reinstate(_) => answers = try result.disqualification.take()
     :approve(_) => {
@@ -115,16 +122,18 @@ fn Lane.after_ruling(self, number: Int, decision: Decision) -> Lane? {
     :reverse_swim_off(_) => answers = (try result.swim_off.take()).entry
   }
 
-  retiming: Retiming? = if is_about_time { Retiming { from, to: result.time() } } else { none }
+  to = time_with(entered, result)
+  retiming: Retiming? = if is_about_time { Retiming { from, to } } else { none }
   if decision.answers != answers or decision.retiming != retiming { return none }
 
-  // A rejection is the one ruling that doesn't make its lane official.
+  // A rejection is the one ruling that doesn't give its lane a result.
   if decision.ruling is :reject(_) { return Lane { ..self, proposal } }
   Lane { ..self, proposal, result }
 }
 
-// The official result, or the one that the readings would give. It's none until they're entered.
-fn Lane.standing_result(self) -> Result? {
-  entered = try @readings
-  copy (@result else Result { recorded: entered.time() })
+fn Lane.is_confirmed(self) -> Bool { @result?.recorded is not none }
+
+// The official time, or the one that the readings would give.
+fn time_with(entered: Readings, result: Result) -> Time? {
+  if result.is_timed() { result.time() } else { entered.time() }
 }

@@ -84,6 +84,16 @@ test "a ruling changes no more of its lane's result than it says" {
   expect broken_rule(before, tampered) == misstated
 }
 
+test "a disqualification doesn't fix the time of a lane that's still to be confirmed" {
+  var before = saved_rows()
+  swim(edit before, dot, 5900)
+  var after = copy before
+  sign(edit after, :disqualify(dot))
+  expect broken_rule(before, after) == ""
+  _ = after.results.update((1, dot), early => early.recorded = Recorded { time: 5900 })
+  expect broken_rule(before, after) == misstated
+}
+
 test "a ruling that's in the history is carried out" {
   Change { before, after, .. } = a_ruling()
   var only_written = copy before
@@ -184,15 +194,20 @@ test "an entry that the register would refuse can't be replayed either" {
   expect can_make([entered], faster, [ada]) and not can_make([disputed], faster, [ada])
   expect not can_make([entered], :proposed(ada, Retiming { from: 6000, to: 6000 }, "Same"), [ada])
 
-  official = Lane { ..entered, result: Result { recorded: 6000 } }
-  disqualified = Lane { ..entered, result: Result { recorded: 6000, disqualification: 3 } }
+  official = Lane { ..entered, result: Result { recorded: Recorded { time: 6000 } } }
+  disqualified = Lane {
+    ..entered,
+    result: Result { recorded: Recorded { time: 6000 }, disqualification: 3 },
+  }
+
   expect can_make([official], ruled(:disqualify(ada)), [ada])
   expect not can_make([disqualified], ruled(:disqualify(ada)), [ada])
 
   tied: List<Lane> = [official, Lane { ..official, spot: bea }]
   swim_off = ruled(:settle_swim_off([ada, bea]))
   expect can_make(tied, swim_off, [ada, bea])
-  expect not can_make(tied + [Lane { ..entered, spot: cleo }], swim_off, [ada, bea])
+  early: Result? = each(none, Result { disqualification: 3 })
+  expect not can_make(tied + [Lane { ..entered, spot: cleo, result: early }], swim_off, [ada, bea])
 }
 
 test "a move is recorded in the entry that caused it, and not in a neighbor" {

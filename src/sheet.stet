@@ -3,6 +3,7 @@ import calls
 import ../share/pool { FinalSize, Heat, Spot }
 import ../share/position { Position }
 import ../share/readings { Readings }
+import ../share/times { Time }
 import ./records { Correction, Result }
 import ./standings
 import ./state { State }
@@ -81,8 +82,20 @@ pub fn Sheet.tied_for_last_place(self) -> List<Lane> {
   tied
 }
 
-// The lane's official result, or else the one that its readings would give it.
+pub fn Lane.is_confirmed(self) -> Bool { @result?.recorded is not none }
+
+pub fn Lane.entered(self) -> Readings {
+  @readings else fail calls.invalid("{@swimmer}'s lane hasn't been entered yet.")
+}
+
+// What has been ruled about a lane that's been entered, which may be nothing yet.
 pub fn Lane.result_so_far(self) -> Result {
-  entered = @readings else fail calls.invalid("{@swimmer}'s lane hasn't been entered yet.")
-  copy (@result else Result { recorded: entered.time() })
+  _ = @entered()
+  copy (@result else Result {})
+}
+
+// The lane's official time, or else the one that its readings would give it.
+pub fn Lane.time_so_far(self) -> Time? {
+  result = @result_so_far()
+  if result.is_timed() { result.time() } else { @entered().time() }
 }

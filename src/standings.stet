@@ -11,7 +11,7 @@ fn Mark.beats(self, other: Mark) -> Bool {
   @time < other.time or (@time == other.time and @tie_break < other.tie_break)
 }
 
-// Gives each lane's position. A lane that isn't official yet has no result.
+// Gives each lane's position. A lane that has never been ruled on has no result.
 pub fn positions(results: [Result?], final_size: FinalSize) -> List<Position> {
   claim result.size == results.size
   claim every i, it in result { it.time == results[i]?.time() }
@@ -26,6 +26,15 @@ pub fn positions(results: [Result?], final_size: FinalSize) -> List<Position> {
 
   claim every it in result {
     (it.place is not none) == (it.status is :in_final | :swim_off | :out)
+  }
+
+  // A lane waits just when it isn't confirmed, and no correction or disqualification stands.
+  claim every i, it in result {
+    (it.status is :waiting)
+      == (results[i] is not some(ruled)
+        or (ruled.recorded is none
+          and ruled.corrections.is_empty()
+          and ruled.disqualification is none))
   }
 
   // A swimmer's place is one more than the number who are placed ahead of them.
@@ -178,8 +187,11 @@ fn count_ahead_or_level(marks: [Mark?], mark: Mark) -> Int {
 
 fn unplaced(lane: Result?) -> Position {
   official = lane else return Position {}
-  status: Status = if official.disqualification is none { :no_time } else { :disqualified }
-  Position { status, time: official.time() }
+  if official.disqualification is not none {
+    return Position { status: :disqualified, time: official.time() }
+  }
+
+  Position { status: if official.is_timed() { :no_time } else { :waiting } }
 }
 
 // Whether everyone who has this time, and isn't disqualified, was in that entry's swim-off.

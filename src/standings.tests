@@ -1,9 +1,9 @@
-import ./records { Correction, SwimOffFinish }
+import ./records { Correction, Recorded, SwimOffFinish }
 
-fn swam(time: Time) -> Result? { Result { recorded: time } }
+fn swam(time: Time) -> Result? { Result { recorded: Recorded { time: time } } }
 
 fn swam_off(time: Time, finish: Int, entry: Int = 9) -> Result? {
-  Result { recorded: time, swim_off: SwimOffFinish { entry, finish } }
+  Result { recorded: Recorded { time: time }, swim_off: SwimOffFinish { entry, finish } }
 }
 
 fn board(results: [Result?], final_size: FinalSize) -> Text {
@@ -35,8 +35,8 @@ test "finishes in two different swim-offs don't break a tie" {
 
 test "a lane with no time, a disqualified one and an unofficial one take no place" {
   results: [Result?] = [
-    Result { recorded: 5, disqualification: 3 },
-    Result { recorded: none },
+    Result { recorded: Recorded { time: 5 }, disqualification: 3 },
+    Result { recorded: Recorded { time: none } },
     none,
     swam(10),
   ]
@@ -48,5 +48,6 @@ test "the newest correction gives the time" {
     Correction { entry: 2, time: 5 },
     Correction { entry: 4, time: 20 },
   ]
-  expect board([Result { recorded: 1, corrections }, swam(10)], 1) == "2 out, 1 in_final"
+  expect board([Result { recorded: Recorded { time: 1 }, corrections }, swam(10)], 1)
+    == "2 out, 1 in_final"
 }

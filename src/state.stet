@@ -230,9 +230,9 @@ pub State is saved_state.Stored {
 
     first_time_stays = results.all_changes(before.results, (key, old_row, new_row) => {
       later = new_row else return false
-      earlier =
-        old_row else return readings.get(key) is some(entered) and later.recorded == entered.time()
-      later.recorded == earlier.recorded
+      if old_row?.recorded is some(earlier) { return later.recorded == earlier }
+      later.recorded is not some(fixed)
+        or (readings.get(key) is some(entered) and fixed.time == entered.time())
     })
 
     tx.guard_rule("a result keeps the time that its readings gave", first_time_stays)

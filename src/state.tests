@@ -5,7 +5,7 @@ import time
 import ../share/pool { FinalSize }
 import ../share/position { Position }
 import ../share/words { NoteText }
-import ./records { Decision, Deed, Effect, Retiming, Signature }
+import ./records { Decision, Deed, Effect, Recorded, Retiming, Signature }
 
 const spot = Spot { heat: 1, lane: 4 }
 const unswum = Spot { heat: 2, lane: 4 }
@@ -207,7 +207,7 @@ const into_final = Effect {
 // Makes the saved lane official, with an entry that says this.
 fn confirm(edit db: State, effects: List<Effect>, seen: Int = 1, role: Role = :referee) {
   decision = Decision { ruling: :confirm_heat(1), reason: "Checked", seen, answers: none }
-  db.results.put((1, spot), Result { recorded: 6000 })
+  db.results.put((1, spot), Result { recorded: Recorded { time: 6000 } })
   db.history.put((1, 2), Entry { ..entry_by("ann", role: role), deed: :ruled(decision), effects })
 }
 
@@ -215,22 +215,27 @@ test "only the referee changes an official result, and only by a ruling" {
   expect broken_rule(:referee, db => confirm(edit db, [into_final])) == ""
   expect broken_rule(:operator, db => confirm(edit db, [into_final], role: :operator))
     == "only the referee changes an official result"
-  expect broken_rule(:referee, db => db.results.put((1, spot), Result { recorded: 6000 }))
-    == "a result only changes by a ruling in the history"
+  expect broken_rule(:referee, db => db.results.put((1, spot), Result {
+    recorded: Recorded { time: 6000 },
+  })) == "a result only changes by a ruling in the history"
 }
 
 test "a result starts with the time that its readings give, and keeps it" {
   rule = "a result keeps the time that its readings gave"
   misread = broken_rule(:referee, db => {
     confirm(edit db, [into_final])
-    db.results.put((1, spot), Result { recorded: 5900 })
+    db.results.put((1, spot), Result { recorded: Recorded { time: 5900 } })
   })
 
   expect misread == rule
 
   var rows = saved_rows()
   confirm(edit rows, [into_final])
-  rewritten: Result? = each(Result { recorded: 5900, disqualification: 3 }, none)
+  rewritten: Result? = each(
+    Result { recorded: Recorded { time: 5900 }, disqualification: 3 },
+    Result { disqualification: 3 },
+    none,
+  )
   decision = Decision { ruling: :disqualify(spot), reason: "Turn", seen: 2, answers: none }
   entry = Entry { ..entry_by("ann", role: :referee), deed: :ruled(decision) }
   overwritten = broken_rule_from(rows, :referee, db => {

@@ -52,7 +52,7 @@ test "a swim-off has to rank just those who are tied, once each" {
   })
 }
 
-test "a swim-off needs a tie, and waits until every lane is official" {
+test "a swim-off needs a tie, and waits until every lane is confirmed" {
   play(() => {
     desk = open_desk()
     expect desk.rule(:settle_swim_off([])) fails e and e.message.contains("Nobody is tied")

@@ -1,7 +1,7 @@
 // The small pieces that the board is made of.
 import icons { Icon }
 import ../../share/pool { Spot }
-import ../../share/position { Position, Status }
+import ../../share/position { Status }
 import ../../share/readings { Device }
 import ../../share/times
 import ../../src/events { LaneRow }
@@ -58,12 +58,13 @@ pub view Place(lane: LaneRow) {
   </span>
 }
 
-pub view OfficialTime(position: Position) {
-  match (position.status, position.time) {
-    (:waiting, _) => <span class="digits official unlit">"–"</span>
+pub view OfficialTime(lane: LaneRow) {
+  match (lane.position.status, lane.position.time) {
     (:disqualified, some(time)) => <s class="digits official struck">{times.show(time)}</s>
     (_, some(time)) => <span class="digits official lit">{times.show(time)}</span>
-    (_, none) => <span class="digits official unlit">"NT"</span>
+    (_, none) => <span class="digits official unlit">
+      if lane.is_confirmed or lane.is_corrected { "NT" } else { "–" }
+    </span>
   }
 }
 

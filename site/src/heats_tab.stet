@@ -85,7 +85,7 @@ view HeatCard(board: Board, heat: Heat, on.enter: Spot) {
         match field {
           "lane" => <span class="lane-number">{lane.spot.lane}</span>
           "swimmer" => <Swimmer event_id={board.event.id} lane={lane}/>
-          "official" => <OfficialTime position={lane.position}/>
+          "official" => <OfficialTime lane={lane}/>
           "actions" => <LaneButtons board={board} lane={lane} on.enter={on.enter(lane.spot)}/>
           else => if Device.from_name(field) is some(device) {
             <small class="narrow-only">{device.title}</small>
@@ -101,7 +101,7 @@ view HeatCard(board: Board, heat: Heat, on.enter: Spot) {
 view HeatStatus(board: Board, heat: Heat, lanes: List<LaneRow>) {
   entered = lanes.count(lane => lane.readings is not none)
 
-  if lanes.all(lane => lane.position.status is not :waiting) {
+  if lanes.all(lane => lane.is_confirmed) {
     <span class="lamp is-in_final">"Official"</span>
   } else if entered < lanes.size {
     <span class="lamp is-waiting">"{entered} of {lanes.size} lanes entered"</span>

@@ -66,7 +66,7 @@ view StandingsCell(board: Board, lane: LaneRow, field: Str) {
     "place" => <Place lane={lane}/>
     "swimmer" => <Swimmer event_id={board.event.id} lane={lane}/>
     "heat" => <span class="digits muted">"{lane.spot.heat} / {lane.spot.lane}"</span>
-    "time" => <OfficialTime position={lane.position}/>
+    "time" => <OfficialTime lane={lane}/>
     "gap" => if lane.position.place is not none
         and lane.position.time is some(time)
         and board.cut is some(cut) {

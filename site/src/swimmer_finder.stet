@@ -49,7 +49,7 @@ pub view SwimmerFinder(swims: List<MeetSwim>) {
           "lane.position.place" => <span class="is-{swim.lane.position.status.name}">
             <Place lane={swim.lane}/>
           </span>
-          "lane.position.time" => <OfficialTime position={swim.lane.position}/>
+          "lane.position.time" => <OfficialTime lane={swim.lane}/>
           else => <StatusBadge status={swim.lane.position.status}/>
         }
       }

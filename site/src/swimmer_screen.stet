@@ -82,7 +82,7 @@ view Scoreboard(story: Story) {
     </div>
     <div class="headline-figure">
       <dt class="eyebrow">"Official time"</dt>
-      <dd><OfficialTime position={@swim.position}/></dd>
+      <dd><OfficialTime lane={@swim}/></dd>
       if @swim.is_corrected { <dd><span class="lamp is-pending">"Corrected"</span></dd> }
     </div>
     for device in Device.all key device {
