@@ -2,7 +2,7 @@
 import test_tabs { css }
 import server/scenarios
 import ../share/pool { Spot }
-import ./desk { Desk, ada, bea, cleo, dot, eve, open_desk }
+import ./desk { Desk, ada, bea, cleo, dot, eve, one_heat, open_desk }
 import ./main { play }
 
 with scenarios
@@ -128,5 +128,54 @@ test "whoever joins or leaves the tie meanwhile, the swim-off that's signed is t
     tab.click("Sign")
     swum = desk.board().lanes.filter(it => it.has_swum_off).sorted_by(it => it.position.order())
     expect swum.map(lane => copy lane.swimmer) == listed
+  })
+}
+
+// Ada has beaten Bea for the only place, in entry 5, and Cleo is a second behind them.
+fn desk_after_swim_off() -> Desk {
+  desk = one_heat(["Ada", "Bea", "Cleo"])
+  desk.touch([(ada, "1:00.00"), (bea, "1:00.00"), (cleo, "1:01.00")])
+  desk.rule(:confirm_heat(1))
+  desk.rule(:settle_swim_off([ada, bea]))
+  desk
+}
+
+const all_flagged = "Ada 1 swim_off, Bea 1 swim_off, Cleo 1 swim_off"
+
+test "reversing a second swim-off leaves the first standing" with test_tabs {
+  play(() => {
+    desk = desk_after_swim_off()
+    desk.correct(cleo, "1:00.00")
+    desk.rule(:settle_swim_off([cleo, bea, ada]))
+    tab = desk.referee.open_tab("/events/1/heats/1/lanes/3")
+    tab.click("Reverse the swim-off")
+    tab.type("Reason", "Cleo shouldn't have swum")
+    tab.click("Sign")
+    expect desk.standings() == all_flagged
+
+    desk.rule(:reverse_correction(cleo))
+    expect desk.standings() == "Ada 1 in_final, Bea 2 out, Cleo 3 out"
+    swim_offs = desk.board().history.filter(entry => entry.kind is :swim_off)
+    expect swim_offs.map(entry => "#{entry.number} {entry.answer else "stands"}")
+      == ["#8 Reversed by #9", "#5 stands"]
+  })
+}
+
+// Ada has also beaten Cleo, in entry 9, while Bea was disqualified. All three are now tied.
+fn desk_after_two_swim_offs() -> Desk {
+  desk = desk_after_swim_off()
+  desk.rule(:disqualify(bea))
+  desk.correct(cleo, "1:00.00")
+  desk.rule(:settle_swim_off([ada, cleo]))
+  desk.rule(:reinstate(bea))
+  desk
+}
+
+test "two swim-offs aren't combined, and the first counts once only its swimmers are tied" {
+  play(() => {
+    desk = desk_after_two_swim_offs()
+    expect desk.standings() == all_flagged
+    desk.rule(:disqualify(cleo))
+    expect desk.standings() == "Ada 1 in_final, Bea 2 out, Cleo disqualified"
   })
 }
