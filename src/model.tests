@@ -19,14 +19,12 @@ pub type Verdict =
   | swim_off(order: List<Who>)
   | reverse_swim_off(Who)
 
-// `swim_off` is which one and their finish.
 pub data Swimmer {
   slip: Slip? = none,
   proposed: List<Time?> = [],  // at most one
   confirmed: Slip? = none,     // the slip as it was when their heat was confirmed
   corrections: List<Time?> = [],
   is_disqualified: Bool = false,
-  swim_off: (Int, Int)? = none,
 }
 
 // `history` has the lane of each reading or proposal, and none for each ruling.
@@ -34,6 +32,7 @@ pub data Model {
   final_size: Int,
   swimmers: List<Swimmer> = List.filled(5, Swimmer {}),
   history: List<Who?> = [],
+  swim_offs: List<List<Who>> = [],  // the order of each that stands, oldest first
 }
 
 pub fn everyone() -> List<Who> { [0, 1, 2, 3, 4] }
@@ -132,16 +131,13 @@ fn Model.carry_out(edit self, verdict: Verdict) -> Bool {
     :reinstate(who) => replace(edit @swimmers[who].is_disqualified, false)
     :swim_off(order) => {
       is_due = @swimmers.all(it => it.is_confirmed()) and order.sorted() == @tied()
-      for finish, who in order { @swimmers[who].swim_off = (@history.size, finish) }
+      @swim_offs.push(order)
       is_due and not order.is_empty()
     }
     :reverse_swim_off(who) => {
-      which = @swimmers[who].swim_off?.0
-      for edit swimmer in @swimmers {
-        if swimmer.swim_off?.0 == which { swimmer.swim_off = none }
-      }
-
-      which is not none
+      newest = @swim_offs.find_last_where(order => order.has(who)) else return false
+      _ = @swim_offs.remove(newest)
+      true
     }
   }
 }
@@ -173,14 +169,13 @@ pub fn Model.positions(self) -> List<Position> {
   board
 }
 
-// Those with this time are one group, unless they all swam off together.
+// Those with this time are one group, unless they all swam off together. The newest such counts.
 fn Model.groups_with(self, time: Time) -> List<List<Who>> {
   level = everyone().filter(who => {
     swimmer = @swimmers[who]
     swimmer.is_timed() and not swimmer.is_disqualified and swimmer.time() == time
   })
 
-  swim_offs = Set.of(level.map(who => @swimmers[who].swim_off?.0))
-  if swim_offs.size > 1 or swim_offs.has(none) { return [level] }
-  level.sorted_by(who => @swimmers[who].swim_off?.1 else 0).map(who => List.filled(1, who))
+  order = @swim_offs.last_where(it => level.all(who => it.has(who))) else return [level]
+  order.filter(who => level.has(who)).map(who => List.filled(1, who))
 }

@@ -68,6 +68,30 @@ test "an event that's partly swum agrees with a plain model" (
   for step in steps { both.take_step(step) }
 }
 
+// Each round disqualifies or reinstates someone, and then settles any tie or reverses a swim-off.
+type Sequel = forward | backward | reverse(Who)
+
+test "an event with swim-off after swim-off agrees with a plain model" (
+  is_final_of_two: Bool,
+  rounds: [(Who, Sequel); 16],
+) {
+  set_time_limit(120s)
+  var both = start(if is_final_of_two { 2 } else { 1 })
+  for who in everyone() { both.enter(who, [1, none, none, none]) }
+  both.rule(:confirm_heat_of(0))
+  both.rule(:confirm_heat_of(4))
+  both.rule(:disqualify(3))
+  both.rule(:disqualify(4))
+  for (who, sequel) in rounds {
+    is_out = both.model.swimmers[who].is_disqualified
+    both.rule(if is_out { :reinstate(who) } else { :disqualify(who) })
+    match sequel {
+      :forward | :backward => both.take_step(:swim_off(sequel is :backward))
+      :reverse(swimmer) => both.rule(:reverse_swim_off(swimmer))
+    }
+  }
+}
+
 fn Both.take_step(edit self, step: Step) {
   match step {
     :enter(who, slip) => @enter(who, slip)
