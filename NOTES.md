@@ -1,7 +1,7 @@
 # Notes
 
 ## Open questions
-- **Should reversing a second swim-off bring back the first?** It doesn't today. A swimmer's later swim-off replaces their earlier one for good, so the tie is flagged again and the referee records the order afresh. Nobody gets a place unsigned that way, but the first swim-off isn't marked as reversed in the history. It can happen with no reversal too: if Ada beats Bea, and beats Cleo while Bea is disqualified, then Ada and Bea are flagged again once they're the only two in the tie. The alternative is to keep every swim-off, and go by the newest that all of the tie swam in.
+- **Should a swim-off that an earlier version had already forgotten be brought back?** It isn't today. That version kept only each swimmer's latest one. Bringing back the others could move a swimmer into the final with no entry, and saved meets have to open with the same standings. So such a tie is flagged, and the referee records the order again from the history. Nobody gets a wrong place that way.
 - **Should start lists be correctable?** Once a lane is entered, its name and club can't be changed, so a misspelled club shuts her own coach out of her notes, and a wrong one opens them to another. The alternative is a signed entry for each, which would move the notes too.
 
 ## Rules that must always hold
@@ -39,7 +39,9 @@
 - A lane that was already official in a meet that an earlier version saved counts as confirmed.
 - A screen is outdated for a ruling if the event has had another ruling since, or a lane that the ruling is about has had a reading or a proposal. A swim-off is about every lane.
 - Swimmers with the same time share a place, and the next place is skipped.
-- A swim-off is recorded once every lane of the event is confirmed, as a finishing order with no ties. It counts for as long as everyone with that time took part in it, so a newcomer to the tie brings the flag back. A later swim-off replaces it for those who swim in both.
+- A swim-off is recorded once every lane of the event is confirmed, as a finishing order with no ties.
+- Every swim-off stands until it's reversed. A tie goes by the newest standing one in which all of the tied swimmers swam. With no such one they share the place, so a newcomer to the tie brings the flag back. Separate swim-offs are never combined.
+- Reversing from a swimmer's page undoes her newest standing swim-off, for all who swam in it, and no other.
 - A swim-off still counts if its swimmers are corrected to the same new time, since a whole heat's times can be adjusted together.
 - Corrections to one lane are reversed newest first.
 - A swimmer can be taken off a start list until their lane has been entered, and changing the list before then needs no entry. An event's name and the size of its final can be changed until its first reading.

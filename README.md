@@ -34,7 +34,7 @@ Run the proofs with `stet prove`, and the tests with `stet test --scripts`. The 
 - A lane's time is its touchpad's, or else its watches' as NOTES.md says. Its official time is its newest correction's, if it has one.
 - Only confirming a heat fixes the time that a lane's readings give. Until then, the lane waits unless a correction or a disqualification stands.
 - Given each lane's result, nobody is placed ahead of someone faster, a place is one more than the number ahead, and the final never has too many swimmers. A swim-off is flagged just when a place within the final is shared by more swimmers than there's room for.
-- If everyone who is placed with one time was in the same swim-off, they're placed in the order that's saved for it. Otherwise they share a place. So while they have the same time, a loser is never ahead of the winner, and two different swim-offs never break a tie.
+- Those who are placed with one time are in the order of the newest swim-off that's saved for all of them. With no such one, they share a place, so two different swim-offs never break a tie.
 - The board that's sent for an event has everyone on its start list with their saved name and time, no more finalists than the event has places, and nobody in the final ahead of someone faster. What the other screens are sent is only tested.
 - A ruling is refused if its screen lacked any earlier ruling in the event, or a reading or a proposal for a lane that it names, or for any lane if it's about a swim-off. A refused ruling alters nothing. One that's possible, from a screen with the whole history, is made.
 - A saved note opens just for an official, or for a coach of the club that it's filed under. The only other code that can look inside one is the check of its signature.

@@ -10,7 +10,7 @@ pub type Ruling =
   | reject(Spot)
   | reverse_correction(Spot)
   | settle_swim_off(List<Spot>)  // in order of finish
-  | reverse_swim_off(Spot)       // the one that this swimmer was in
+  | reverse_swim_off(Spot)       // this swimmer's newest that stands
 
 pub Ruling is Json
 

@@ -71,7 +71,7 @@ export query board(user: User, db: State, id: Int) -> Board {
             and official.time() is some(time)
             and time <= (finalist.position.time else 0) {
           other.position.status is :in_final
-            or (time == finalist.position.time and official.swim_off is not none)
+            or (time == finalist.position.time and not official.swim_offs.is_empty())
         }
       }
     }
@@ -144,7 +144,7 @@ fn lane_row(db: State, user: User, lane: Lane, position: Position, all: [Positio
     is_confirmed: lane.is_confirmed(),
     is_tied: position.place is not none and all.count(it => it.place == position.place) > 1,
     is_corrected: lane.result is some(official) and not official.corrections.is_empty(),
-    has_swum_off: lane.result?.swim_off is not none,
+    has_swum_off: lane.result?.swim_offs.is_empty() == false,
     proposal: lane.proposal?.entry,
   }
 }

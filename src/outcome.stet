@@ -130,25 +130,26 @@ fn settle_swim_off(sheet: Sheet, order: [Spot], number: Int) -> Outcome {
   }
 
   lanes = List.filled_by(order.size, i => {
-    with_swim_off(sheet.lane(order[i]), SwimOffFinish { entry: number, finish: i + 1 })
+    lane = sheet.lane(order[i])
+    var result = lane.result_so_far()
+    result.swim_offs.push(SwimOffFinish { entry: number, finish: i + 1 })
+    with_result(lane, result)
   })
 
   Outcome { lanes }
 }
 
 fn reverse_swim_off(sheet: Sheet, lane: Lane) -> Outcome {
-  answers = lane.result?.swim_off?.entry
+  answers = lane.result?.swim_offs.last()?.entry
     else fail calls.invalid("{lane.swimmer} hasn't been in a swim-off.")
-  var lanes = List<Lane>()
-  for rival in sheet.lanes {
-    if rival.result?.swim_off?.entry == answers { lanes.push(with_swim_off(rival, none)) }
-  }
-
-  Outcome { lanes, answers }
+  rivals = sheet.lanes.filter(rival => rival.result?.finish_in(answers) is not none)
+  Outcome { lanes: rivals.map(rival => without_swim_off(rival, answers)), answers }
 }
 
-fn with_swim_off(lane: Lane, swim_off: SwimOffFinish?) -> Lane {
-  with_result(lane, Result { ..lane.result_so_far(), swim_off })
+fn without_swim_off(lane: Lane, entry: Int) -> Lane {
+  var result = lane.result_so_far()
+  result.swim_offs.retain(it => it.entry != entry)
+  with_result(lane, result)
 }
 
 fn with_result(lane: Lane, take result: Result) -> Lane { Lane { ..lane, result } }

@@ -56,10 +56,10 @@ pub fn Entry.bears_on(self, ruling: Ruling) -> Bool {
 // What the referee has ruled about a lane. Each `entry` here is the number of the history entry
 // that did it.
 pub data Result {
-  recorded: Recorded? = none,          // none until the lane's heat is confirmed
-  corrections: List<Correction> = [],  // those that haven't been reversed, oldest first
+  recorded: Recorded? = none,           // none until the lane's heat is confirmed
+  corrections: List<Correction> = [],   // those that haven't been reversed, oldest first
+  swim_offs: List<SwimOffFinish> = [],  // likewise
   disqualification: Int? = none,
-  swim_off: SwimOffFinish? = none,
 }
 
 // What a lane's readings gave when it was confirmed.
@@ -82,7 +82,15 @@ pub fn Result.time(self) -> Time? {
   (@corrections.last() else return @recorded?.time).time
 }
 
-// Every lane that has a result of the first version counts as confirmed.
+// Where the swimmer came in that entry's swim-off, if they swam in it and it stands.
+pub fn Result.finish_in(self, entry: Int) -> Int? {
+  claim (result is none) == (every it in @swim_offs { it.entry != entry })
+  claim if result is some(finish) { @swim_offs.has(SwimOffFinish { entry, finish }) }
+
+  @swim_offs.first_where(it => it.entry == entry)?.finish
+}
+
+// A result of the first version counts as confirmed. It had room for just one swim-off.
 pub Result is store.Row {
   version = 2
   fn upgrade(take old: ResultV1) -> Result {
@@ -90,7 +98,7 @@ pub Result is store.Row {
       recorded: Recorded { time: old.recorded },
       corrections: old.corrections,
       disqualification: old.disqualification,
-      swim_off: old.swim_off,
+      swim_offs: if old.swim_off is some(newest) { [newest] } else { [] },
     }
   }
 }

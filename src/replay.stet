@@ -70,8 +70,8 @@ fn is_about(deed: Deed, lane: Lane) -> Bool {
         | :reject(spot)
         | :reverse_correction(spot) => spot == lane.spot
       :settle_swim_off(order) => order.has(lane.spot)
-      :reverse_swim_off(spot) =>
-        spot == lane.spot or (lane.result?.swim_off is some(it) and decision.answers == it.entry)
+      :reverse_swim_off(spot) => spot == lane.spot
+        or (decision.answers is some(entry) and lane.result?.finish_in(entry) is not none)
     }
   }
 }
@@ -115,11 +115,13 @@ fn Lane.after_ruling(self, number: Int, decision: Decision) -> Lane? {
     :reject(_) => (answers, is_about_time) = ((try proposal.take()).entry, true)
     :reverse_correction(_) =>
       (answers, is_about_time) = ((try result.corrections.pop()).entry, true)
-    :settle_swim_off(order) => result.swim_off = SwimOffFinish {
-      entry: number,
-      finish: try order.find(@spot) + 1,
+    :settle_swim_off(order) =>
+      result.swim_offs.push(SwimOffFinish { entry: number, finish: try order.find(@spot) + 1 })
+    :reverse_swim_off(spot) if spot == @spot => answers = (try result.swim_offs.pop()).entry
+    :reverse_swim_off(_) => {  // A rival may have swum off again since.
+      at = try result.swim_offs.find_where(it => decision.answers == it.entry)
+      answers = result.swim_offs.remove(at).entry
     }
-    :reverse_swim_off(_) => answers = (try result.swim_off.take()).entry
   }
 
   to = time_with(entered, result)

@@ -78,7 +78,7 @@ test "a ruling changes no more of its lane's result than it says" {
   _ = tampered.results.update((1, spot), official => match part {
     :time => official.corrections.push(Correction { entry: 1, time: 9000 })
     :disqualification => official.disqualification = 1
-    :swim_off => official.swim_off = SwimOffFinish { entry: 1, finish: 1 }
+    :swim_off => official.swim_offs.push(SwimOffFinish { entry: 1, finish: 1 })
   })
 
   expect broken_rule(before, tampered) == misstated
@@ -128,13 +128,35 @@ test "a swim-off is saved in its entry's order, and only for those who are tied"
   order: List<Spot> = each([bea, ada], [ada, bea, cleo], [ada, bea, ada], [ada, bea, dot])
   if order.has(cleo) {
     finish = SwimOffFinish { entry: after.latest_entry(1), finish: 3 }
-    _ = after.results.update((1, cleo), official => official.swim_off = finish)
+    _ = after.results.update((1, cleo), official => official.swim_offs.push(finish))
     rewrite_newest(edit after, entry => entry.lanes.push(cleo))
   }
 
   rewrite_newest(edit after, entry => {
     if edit entry.deed is :ruled(decision) { decision.ruling = :settle_swim_off(order) }
   })
+
+  expect broken_rule(before, after) == misstated
+}
+
+test "a swim-off is reversed newest first for its swimmer, and takes no other with it" {
+  var before = saved_rows()
+  sign(edit before, :settle_swim_off([ada, bea]))
+  swim(edit before, dot, 6000)
+  sign(edit before, :confirm_heat(2))
+  sign(edit before, :disqualify(bea))
+  sign(edit before, :settle_swim_off([ada, dot]))
+  var after = copy before
+  sign(edit after, :reverse_swim_off(bea))
+  expect broken_rule(before, after) == ""
+
+  if each(true, false) {
+    _ = after.results.update((1, ada), official => official.swim_offs.clear())
+  } else {
+    rewrite_newest(edit after, entry => {
+      if edit entry.deed is :ruled(decision) { decision.ruling = :reverse_swim_off(ada) }
+    })
+  }
 
   expect broken_rule(before, after) == misstated
 }

@@ -72,22 +72,31 @@ pub fn positions(results: [Result?], final_size: FinalSize) -> List<Position> {
   claim every i, a in result {
     every b in result {
       is_tie = a.place is not none and b.place is not none and a.time == b.time
-      if is_tie and results[i]?.swim_off is none { a == b }
+      if is_tie and results[i]?.swim_offs.is_empty() == true { a == b }
     }
   }
 
-  // If everyone with a time was in one swim-off, they're placed in the order that they finished it.
-  // Otherwise they all share a place.
+  // Those who have one time are placed as they finished the newest swim-off that they were all in.
   claim every i, a in result {
     every j, b in result {
-      if a.place is some(a_place) and b.place is some(b_place) and a.time == b.time {
-        if results[i]?.swim_off is some(mine) and all_swam_off(results, a.time, mine.entry) {
-          results[j]?.swim_off is some(theirs)
-            and (a_place < b_place) == (mine.finish < theirs.finish)
-        } else {
-          a == b
+      every entry: Int {
+        if a.place is some(a_place)
+            and b.place is some(b_place)
+            and a.time == b.time
+            and is_newest_for_all(results, a.time, entry) {
+          results[i]?.finish_in(entry) is some(mine)
+            and results[j]?.finish_in(entry) is some(theirs)
+            and (a_place < b_place) == (mine < theirs)
         }
       }
+    }
+  }
+
+  // If there's no such swim-off, they all share a place.
+  claim every a in result {
+    every b in result {
+      is_tie = a.place is not none and b.place is not none and a.time == b.time
+      if is_tie and (every entry: Int { not all_swam_off(results, a.time, entry) }) { a == b }
     }
   }
 
@@ -96,10 +105,11 @@ pub fn positions(results: [Result?], final_size: FinalSize) -> List<Position> {
   claim every i, a in result {
     every j, b in result {
       if a.time == b.time and b.place is not none and is_better_off(a, b) {
-        results[i]?.swim_off is some(mine)
-          and results[j]?.swim_off is some(theirs)
-          and mine.entry == theirs.entry
-          and mine.finish < theirs.finish
+        any entry: Int {
+          results[i]?.finish_in(entry) is some(mine)
+            and results[j]?.finish_in(entry) is some(theirs)
+            and mine < theirs
+        }
       }
     }
   }
@@ -109,6 +119,18 @@ pub fn positions(results: [Result?], final_size: FinalSize) -> List<Position> {
     some(mark) => placed(mark, marks, final_size)
     none => unplaced(results[i])
   })
+
+  // Each tie-break is a finish in the newest swim-off of all who have that time, if there is one.
+  prove every i in 0..all.size {
+    if marks[i] is some(mark) and results[i] is some(official) {
+      match deciding_swim_off(official, mark.time, results) {
+        some(entry) => is_newest_for_all(results, mark.time, entry)
+          and official.finish_in(entry) == mark.tie_break
+        none => mark.tie_break == 0
+          and every entry: Int { not all_swam_off(results, mark.time, entry) }
+      }
+    }
+  }
 
   prove every i in 0..all.size {
     if marks[i] is some(mark) {
@@ -152,15 +174,26 @@ fn ranked_time(lane: Result?) -> Time? {
   if official.disqualification is none { official.time() } else { none }
 }
 
-// A swim-off only settles a tie if everyone with that time swam in it.
 fn mark_of(lane: Result?, results: [Result?]) -> Mark? {
   time = try ranked_time(lane)
-  swim_off = lane?.swim_off else return Mark { time, tie_break: 0 }
-  is_settled = results.all(other => {
-    ranked_time(other) != time or other?.swim_off?.entry == swim_off.entry
+  entry = deciding_swim_off(try lane, time, results) else return Mark { time, tie_break: 0 }
+  Mark { time, tie_break: lane?.finish_in(entry) else panic("it's one of this lane's swim-offs") }
+}
+
+// The newest of a swimmer's swim-offs that everyone with their time swam in.
+fn deciding_swim_off(official: Result, time: Time, results: [Result?]) -> Int? {
+  claim if result is some(entry) { all_swam_off(results, time, entry) }
+  claim every entry: Int {
+    if official.finish_in(entry) is not none and all_swam_off(results, time, entry) {
+      result is some(newest) and entry <= newest
+    }
+  }
+
+  shared = official.swim_offs.filter(it => {
+    results.all(other => ranked_time(other) != time or other?.finish_in(it.entry) is not none)
   })
 
-  Mark { time, tie_break: if is_settled { swim_off.finish } else { 0 } }
+  shared.map(it => it.entry).max()
 }
 
 fn placed(mark: Mark, marks: [Mark?], final_size: FinalSize) -> Position {
@@ -198,8 +231,14 @@ fn unplaced(lane: Result?) -> Position {
 spec fn all_swam_off(results: [Result?], time: Time?, entry: Int) -> Bool {
   every lane in results {
     if lane is some(official) and official.disqualification is none and official.time() == time {
-      official.swim_off?.entry == entry
+      official.finish_in(entry) is not none
     }
+  }
+}
+
+spec fn is_newest_for_all(results: [Result?], time: Time?, entry: Int) -> Bool {
+  all_swam_off(results, time, entry) and every later: Int {
+    if later > entry { not all_swam_off(results, time, later) }
   }
 }
 

@@ -3,7 +3,7 @@ import ./records { Correction, Recorded, SwimOffFinish }
 fn swam(time: Time) -> Result? { Result { recorded: Recorded { time: time } } }
 
 fn swam_off(time: Time, finish: Int, entry: Int = 9) -> Result? {
-  Result { recorded: Recorded { time: time }, swim_off: SwimOffFinish { entry, finish } }
+  Result { recorded: Recorded { time: time }, swim_offs: [SwimOffFinish { entry, finish }] }
 }
 
 fn board(results: [Result?], final_size: FinalSize) -> Text {
@@ -31,6 +31,19 @@ test "a swim-off settles a tie, until someone who didn't swim in it joins the ti
 
 test "finishes in two different swim-offs don't break a tie" {
   expect board([swam_off(10, 1, entry: 5), swam_off(10, 2)], 1) == "1 swim_off, 1 swim_off"
+}
+
+// Each pair is a swim-off's entry and this swimmer's finish in it.
+fn swam_in(finishes: [(Int, Int)]) -> Result? {
+  swim_offs = finishes.map(((entry, finish)) => SwimOffFinish { entry, finish })
+  Result { recorded: Recorded { time: 10 }, swim_offs }
+}
+
+test "a tie goes by the newest swim-off that all of it swam in" {
+  (ada, bea) = (swam_in([(5, 1), (7, 2), (9, 1)]), swam_in([(5, 2), (7, 1)]))
+  expect board([ada, bea], 1) == "2 out, 1 in_final"
+  expect board([ada, bea, swam_in([(5, 3), (9, 2)])], 1) == "1 in_final, 2 out, 3 out"
+  expect board([ada, bea, swam_in([(9, 2)])], 1) == "1 swim_off, 1 swim_off, 1 swim_off"
 }
 
 test "a lane with no time, a disqualified one and an unofficial one take no place" {

@@ -83,7 +83,7 @@ test "a newcomer to the tie brings the flag back, and so does reversing the swim
   })
 }
 
-test "a second swim-off replaces the first, which doesn't come back if the second is reversed" {
+test "a second swim-off outranks the first, which counts again if the second is reversed" {
   play(() => {
     desk = tied_desk()
     desk.rule(:settle_swim_off([dot, ada]))
@@ -92,7 +92,7 @@ test "a second swim-off replaces the first, which doesn't come back if the secon
     desk.rule(:reverse_correction(eve))
     expect desk.standings() == "Ada 2 in_final, Bea 1 in_final, Cleo 4 out, Dot 3 out, Eve 5 out"
     desk.rule(:reverse_swim_off(ada))
-    expect desk.last_moves() == ["Ada into_swim_off", "Dot into_swim_off"]
+    expect desk.last_moves() == ["Dot into_final", "Ada out_of_final"]
   })
 }
 
@@ -177,5 +177,25 @@ test "two swim-offs aren't combined, and the first counts once only its swimmers
     expect desk.standings() == all_flagged
     desk.rule(:disqualify(cleo))
     expect desk.standings() == "Ada 1 in_final, Bea 2 out, Cleo disqualified"
+  })
+}
+
+test "reversing undoes that swimmer's newest swim-off for all who swam in it, and no other" {
+  play(() => {
+    desk = desk_after_two_swim_offs()
+    desk.rule(:reverse_swim_off(bea))
+    desk.rule(:disqualify(bea))
+    expect desk.standings() == "Ada 1 in_final, Bea disqualified, Cleo 2 out"
+    desk.rule(:reverse_swim_off(ada))
+    expect desk.board().lanes.all(lane => not lane.has_swum_off)
+  })
+}
+
+test "a swim-off still counts if its swimmers are corrected to the same new time" {
+  play(() => {
+    desk = desk_after_swim_off()
+    desk.correct(bea, "59.50")
+    desk.correct(ada, "59.50")
+    expect desk.standings() == "Ada 1 in_final, Bea 2 out, Cleo 3 out"
   })
 }
