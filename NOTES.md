@@ -41,7 +41,8 @@
 - Swimmers with the same time share a place, and the next place is skipped.
 - A swim-off is recorded once every lane of the event is confirmed, as a finishing order with no ties.
 - Every swim-off stands until it's reversed. A tie goes by the newest standing one in which all of the tied swimmers swam. With no such one they share the place, so a newcomer to the tie brings the flag back. Separate swim-offs are never combined.
-- Reversing from a swimmer's page undoes her newest standing swim-off, for all who swam in it, and no other.
+- Reversing from a swimmer's page undoes her newest standing swim-off, for all who swam in it, and no other. The referee sees its number and its order before signing.
+- Once an event has had more than one swim-off, a story gives the number of the one that moved the swimmer.
 - A swim-off still counts if its swimmers are corrected to the same new time, since a whole heat's times can be adjusted together.
 - Corrections to one lane are reversed newest first.
 - A swimmer can be taken off a start list until their lane has been entered, and changing the list before then needs no entry. An event's name and the size of its final can be changed until its first reading.

@@ -143,7 +143,9 @@ fieldset[name=code] { display: contents }
 .call > svg { flex: none; font-size: 1.25rem; color: var(--tone) }
 .call > div:first-of-type { flex: 1 1 14rem; display: grid; gap: .15rem }
 .call p { margin: 0 }
-.call .entry-detail, .forecast .entry-detail { margin: 0; color: var(--amber); font-size: 1rem; white-space: nowrap }
+.call .entry-detail, .forecast .entry-detail { margin: 0; color: var(--amber); font-size: 1rem }
+.call .entry-detail { white-space: nowrap }
+.forecast .entry-detail { overflow-wrap: anywhere }
 .swim-off { --tone: var(--violet) }
 .finish-order .digits { margin-right: .75rem }
 .problem { --tone: var(--red) }

@@ -151,7 +151,7 @@ fn ruling_headline(sheet: Sheet, ruling: Ruling) -> Text {
   }
 }
 
-fn detail(sheet: Sheet, deed: Deed) -> Text {
+pub fn detail(sheet: Sheet, deed: Deed) -> Text {
   match deed {
     :entered(_, readings) => readings_words(readings)
     :proposed(_, retiming, _) => retiming_words(retiming)

@@ -5,7 +5,7 @@ import ../share/ruling { Ruling }
 import ../share/words { TypedReason }
 import ./access
 import ./history { Consequences }
-import ./outcome
+import ./outcome { Outcome }
 import ./register
 import ./sheet { Lane, Sheet }
 import ./state { State }
@@ -53,10 +53,18 @@ export query preview(user: User, db: State, event_id: Int, ruling: Ruling, seen:
 
   Preview {
     ..asked,
-    detail: history.retiming_words(ruled.retiming),
+    detail: detail(db, event_id, before, ruling, ruled),
     doubtful: newly_doubtful(before, ruled.lanes),
     consequences: history.consequences(before, ruled.spots(), ruled.effects(before)),
   }
+}
+
+fn detail(db: State, event_id: Int, before: Sheet, ruling: Ruling, ruled: Outcome) -> Text {
+  if ruling is :reverse_swim_off(_) and ruled.answers is some(undone) {
+    return "Undoes swim-off #{undone}: {history.detail(before, db.entry(event_id, undone).deed)}"
+  }
+
+  history.retiming_words(ruled.retiming)
 }
 
 fn newly_doubtful(before: Sheet, ruled: [Lane]) -> List<Text> {

@@ -64,6 +64,11 @@ pub fn State.swim(self, event_id: Int, spot: Spot) -> Swim {
 // The number of an event's newest history entry, or 0 if it has none.
 pub fn State.latest_entry(self, event_id: Int) -> Int { @history.count_under(event_id) }
 
+// For a number that the register itself has given out.
+pub fn State.entry(self, event_id: Int, number: Int) -> Entry {
+  @history.get((event_id, number)) else panic("an entry is never removed")
+}
+
 // An event's entries whose numbers are above `seen`, oldest first and with their keys.
 pub fn State.entries_after(self, event_id: Int, seen: Int) -> List<((Int, Int), Entry)> {
   claim every row in result {

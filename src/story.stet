@@ -44,13 +44,43 @@ export query of_swim(user: User, db: State, event_id: Int, spot: Spot) -> Story 
 
 pub fn chapters_of(db: State, event_id: Int, results: Sheet, spot: Spot) -> List<Chapter> {
   var chapters = List<Chapter>(), positions = results.positions()
-  for shown in history.newest_first(db, event_id, results) {
-    entry = db.history.get((event_id, shown.number)) else panic("it has just been listed")
+  listed = history.newest_first(db, event_id, results)
+  swim_offs = swim_offs_in(db, event_id, listed)
+  for shown in listed {
+    entry = db.entry(event_id, shown.number)
     everyone = undo(results, edit positions, entry)
-    if chapter(results, spot, entry, shown, everyone) is some(told) { chapters.push(told) }
+    told = chapter(results, spot, entry, shown, everyone, swim_offs) else continue
+    chapters.push(told)
   }
 
   chapters
+}
+
+// `entry` and `reversal` are the numbers of the entries that signed it and undid it.
+data SwimOff { entry: Int, reversal: Int?, lanes: List<Spot> }
+
+// Both lists are newest first.
+fn swim_offs_in(db: State, event_id: Int, listed: [ShownEntry]) -> List<SwimOff> {
+  var reversals = Map<Int, Int>(), swim_offs = List<SwimOff>()
+  for shown in listed {
+    if shown.kind is not :swim_off | :reversal { continue }
+    (number, entry) = (shown.number, db.entry(event_id, shown.number))
+    if entry.deed is :ruled(decision) and decision.answers is some(undone) {
+      reversals[undone] = number
+    } else {
+      swim_offs.push(SwimOff { entry: number, reversal: reversals.get(number), lanes: entry.lanes })
+    }
+  }
+
+  swim_offs
+}
+
+// Says which swim-off settled this tie just after that entry, if the event has had more than one.
+fn cite(swim_offs: [SwimOff], number: Int, tied: [Spot]) -> Text {
+  if swim_offs.size < 2 { return "" }
+  standing = swim_offs.filter(it => it.entry <= number < (it.reversal else Int.max_value()))
+  deciding = standing.first_where(it => tied.all(spot => it.lanes.has(spot))) else return ""
+  " (#{deciding.entry})"
 }
 
 // Winds the positions back to before the entry, and returns everyone's change. That includes those
@@ -73,6 +103,7 @@ fn chapter(
   entry: Entry,
   shown: ShownEntry,
   everyone: [Effect],
+  swim_offs: [SwimOff],
 ) -> Chapter? {
   is_own = entry.lanes.has(spot)
   effect = entry.effects.first_where(it => it.spot == spot)
@@ -80,7 +111,14 @@ fn chapter(
 
   var causes = List<Text>()
   if not is_own and effect is some(mine) {
-    causes = everyone.filter_map(theirs => cause(results, mine, theirs))
+    tied_before = everyone.filter(it => has_same_time(it.before, mine.before)).map(it => it.spot)
+    tied_after = everyone.filter(it => has_same_time(it.after, mine.after)).map(it => it.spot)
+    cited = Cited {
+      before: cite(swim_offs, shown.number - 1, tied_before),
+      after: cite(swim_offs, shown.number, tied_after),
+    }
+
+    causes = everyone.filter_map(theirs => cause(results, mine, theirs, cited))
   }
 
   Chapter { entry: shown, is_own, move: effect.map(it => history.move_of(results, it)), causes }
@@ -95,20 +133,29 @@ fn relation(theirs: Position, mine: Position) -> Relation {
   if their_place < my_place { :ahead } else { :behind }
 }
 
-// Nothing else separates two swimmers who have the same time.
-fn is_by_swim_off(theirs: Position, mine: Position) -> Bool {
-  theirs.place is not none and theirs.place != mine.place and theirs.time == mine.time
+fn has_same_time(theirs: Position, mine: Position) -> Bool {
+  theirs.place is not none and theirs.time == mine.time
 }
 
-fn cause(results: Sheet, mine: Effect, theirs: Effect) -> Text? {
+// Nothing else separates two swimmers who have the same time.
+fn is_by_swim_off(theirs: Position, mine: Position) -> Bool {
+  has_same_time(theirs, mine) and theirs.place != mine.place
+}
+
+data Cited { before: Text, after: Text }
+
+fn cause(results: Sheet, mine: Effect, theirs: Effect, cited: Cited) -> Text? {
   now = relation(theirs.after, mine.after)
   if now == relation(theirs.before, mine.before) { return none }
 
   name = results.name_in(theirs.spot)
   if theirs.after.place is none { return "{name} left the standings" }
-  if is_by_swim_off(theirs.after, mine.after) { return "the swim-off against {name} counts again" }
+  if is_by_swim_off(theirs.after, mine.after) {
+    return "the swim-off against {name} counts again{cited.after}"
+  }
+
   if now is :level and is_by_swim_off(theirs.before, mine.before) {
-    return "the swim-off against {name} no longer counts"
+    return "the swim-off against {name} no longer counts{cited.before}"
   }
 
   time = times.show_or_none(theirs.after.time)

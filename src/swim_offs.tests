@@ -2,8 +2,9 @@
 import test_tabs { css }
 import server/scenarios
 import ../share/pool { Spot }
-import ./desk { Desk, ada, bea, cleo, dot, eve, one_heat, open_desk }
+import ./desk { Desk, ada, bea, cleo, dot, eve, event, one_heat, open_desk }
 import ./main { play }
+import ./story
 
 with scenarios
 
@@ -149,6 +150,8 @@ test "reversing a second swim-off leaves the first standing" with test_tabs {
     desk.rule(:settle_swim_off([cleo, bea, ada]))
     tab = desk.referee.open_tab("/events/1/heats/1/lanes/3")
     tab.click("Reverse the swim-off")
+    expect tab.texts(css(".forecast .entry-detail"))
+      == ["Undoes swim-off #8: 1st Cleo · 2nd Bea · 3rd Ada"]
     tab.type("Reason", "Cleo shouldn't have swum")
     tab.click("Sign")
     expect desk.standings() == all_flagged
@@ -158,6 +161,8 @@ test "reversing a second swim-off leaves the first standing" with test_tabs {
     swim_offs = desk.board().history.filter(entry => entry.kind is :swim_off)
     expect swim_offs.map(entry => "#{entry.number} {entry.answer else "stands"}")
       == ["#8 Reversed by #9", "#5 stands"]
+    expect desk.referee.send(Server.story.of_swim(event, bea)).chapters[0].causes[0]
+      == "the swim-off against Ada counts again (#5)"
   })
 }
 
@@ -171,12 +176,20 @@ fn desk_after_two_swim_offs() -> Desk {
   desk
 }
 
-test "two swim-offs aren't combined, and the first counts once only its swimmers are tied" {
+test "two swim-offs aren't combined, and the first counts once only its swimmers are tied"
+    with test_tabs {
   play(() => {
     desk = desk_after_two_swim_offs()
     expect desk.standings() == all_flagged
     desk.rule(:disqualify(cleo))
     expect desk.standings() == "Ada 1 in_final, Bea 2 out, Cleo disqualified"
+
+    tab = desk.operator.open_tab("/events/1/heats/1/lanes/4")
+    expect tab.texts(css(".impact span"))[0]
+      == "Because the swim-off against Ada counts again (#5) and Cleo left the standings"
+    tab.visit("/events/1/heats/1/lanes/3")
+    expect tab.texts(css(".impact span"))[1]
+      == "Because Bea is now level, with 1:00.00 and the swim-off against Cleo no longer counts (#9)"
   })
 }
 
@@ -197,5 +210,26 @@ test "a swim-off still counts if its swimmers are corrected to the same new time
     desk.correct(bea, "59.50")
     desk.correct(ada, "59.50")
     expect desk.standings() == "Ada 1 in_final, Bea 2 out, Cleo 3 out"
+  })
+}
+
+test "a story names the newer swim-off when that takes over from an older one" {
+  play(() => {
+    desk = one_heat(["Ada", "Bea", "Cleo", "Dot"])
+    fourth = Spot { heat: 1, lane: 6 }
+    desk.touch([(ada, "1:00.00"), (bea, "1:00.00"), (cleo, "1:00.00"), (fourth, "1:01.00")])
+    desk.rule(:confirm_heat(1))
+    desk.rule(:settle_swim_off([ada, bea, cleo]))
+    desk.rule(:disqualify(cleo))
+    desk.correct(fourth, "1:00.00")
+    desk.rule(:settle_swim_off([bea, ada, fourth]))
+    desk.rule(:reverse_correction(fourth))
+    desk.rule(:reinstate(cleo))
+    desk.rule(:disqualify(cleo))
+    chapters = desk.referee.send(Server.story.of_swim(event, ada)).chapters
+    expect chapters[..2].map(chapter => chapter.causes.join(", ")) == [
+      "the swim-off against Bea counts again (#10)",
+      "the swim-off against Bea counts again (#6)",
+    ]
   })
 }
