@@ -4,6 +4,7 @@ import calls
 import server/backend { Tx, User }
 import server/private_rows { Private }
 import ../share/pool { Spot }
+import ../share/roles { Role }
 import ../share/words { NoteText, TypedNote }
 import ./access
 import ./history { Signer }
@@ -16,6 +17,17 @@ pub data ShownNote { key number: Int, text: Text, signer: Signer }
 // Returns the notes oldest first, or none if this user may not read them.
 // allow(mass-assignment): a Spot only says which lane is meant.
 export query on_swim(user: User, db: State, event_id: Int, spot: Spot) -> List<ShownNote>? {
+  // The officials and the coaches of the club that the swimmer is in now get all of her notes.
+  // Nobody else gets any.
+  claim if succeeds {
+    if user.role >= Role.operator.rank
+        or db.coaches.row(user.id) == db.swims.row((event_id, spot))?.club_id {
+      result?.size == db.notes_on(event_id, spot).count(note => note is not none)
+    } else {
+      result is none
+    }
+  }
+
   if not access.may_read_notes(db, user, db.swim(event_id, spot).club_id) { return none }
   shown(db.notes_on(event_id, spot).map(stored => access.read_note(db, user, try stored)))
 }
