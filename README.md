@@ -37,7 +37,7 @@ Run the proofs with `stet prove`, and the tests with `stet test --scripts`. The 
 - Those who are placed with one time are in the order of the newest swim-off that's saved for all of them. With no such one, they share a place, so two different swim-offs never break a tie.
 - The board that's sent for an event has everyone on its start list with their saved name and time, no more finalists than the event has places, and nobody in the final ahead of someone faster. What the other screens are sent is only tested.
 - A ruling is refused if its screen lacked any earlier ruling in the event, or a reading or a proposal for a lane that it names, or for any lane if it's about a swim-off. A refused ruling alters nothing. One that's possible, from a screen with the whole history, is made.
-- A saved note opens just for an official, or for a coach of the club that it's filed under. The only other code that can look inside one is the check of its signature.
+- All of a swim's notes open for an official, or for a coach of the club that its swimmer is in now, and none opens for anyone else. The only other code that can look inside one is the check of its signature.
 - A coach gets the same reply or refusal for any swim's notes, whether or not another club's swimmer has a note. No other query reads the notes, unless src/state.stet is given a new way to, and writing one changes no other table. This says nothing of how long a reply takes, and that an open page is sent nothing is only tested.
 
 **Checked on every save,** which is refused whole if a check fails:

@@ -2,7 +2,8 @@
 // and mutations ask here about the rest, and don't test the user themselves.
 import calls
 import server/backend { User }
-import server/private_rows { Private }
+import server/private_rows
+import ../share/pool { Spot }
 import ../share/roles { Role }
 import ./records { Note }
 import ./state { State }
@@ -36,16 +37,14 @@ pub fn club_of(db: State, user: User) -> Text? {
   if roles.with_rank(user.role) is :coach { db.coaches.get(user.id) } else { none }
 }
 
-pub fn may_read_notes(db: State, user: User, club_id: Str) -> Bool {
-  may(user.role, :keep_time) or club_of(db, user) == club_id
-}
-
-// This is the only way for a query or a mutation to look inside a saved note, as a claim in
-// main.stet says.
-pub fn read_note(db: State, user: User, stored: Private<Note>) -> Note? {
-  claim (result is not none)
-    == (user.role >= Role.operator.rank or db.coaches.row(user.id) == stored.owner)
-
-  if not may_read_notes(db, user, stored.owner) { return none }
-  stored.read(private_rows.read_as(stored.owner))
+// Returns a swim's notes, or none if they're closed to this user. That goes by the club that the
+// swimmer is in now, and not the one that a note was filed under. This is the only way for a query
+// or a mutation to look inside a saved note, as a claim in main.stet says.
+pub fn read_notes(db: State, user: User, event_id: Int, spot: Spot) -> List<Note?>? {
+  club_id = db.swim(event_id, spot).club_id
+  if not may(user.role, :keep_time) and club_of(db, user) != club_id { return none }
+  db.notes_on(event_id, spot).map(row => {
+    stored = try row
+    stored.read(private_rows.read_as(stored.owner))
+  })
 }

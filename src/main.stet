@@ -19,13 +19,14 @@ import ./privacy
 import ./routes
 import ./state { database }
 
-// Only access.read_note can look inside a saved note, apart from the rule that checks its
+// Only access.read_notes can look inside a saved note, apart from the rule that checks its
 // signature.
-claim never uses private_rows.read_as except [access.read_note, state.State.rules]
+claim never uses private_rows.read_as except [access.read_notes, state.State.rules]
 claim never uses private_rows.Private.read_for_index
 
 // No other query or mutation can even tell that there is one. privacy.stet has the rest.
-claim never uses state.State.notes_on except [notes.on_swim]
+claim never uses state.State.notes_on except [access.read_notes]
+claim never uses access.read_notes except [notes.on_swim]
 
 fn main() {
   system.private_file_modes()  // so that this machine's other users can't read what it saves

@@ -28,8 +28,7 @@ export query on_swim(user: User, db: State, event_id: Int, spot: Spot) -> List<S
     }
   }
 
-  if not access.may_read_notes(db, user, db.swim(event_id, spot).club_id) { return none }
-  shown(db.notes_on(event_id, spot).map(stored => access.read_note(db, user, try stored)))
+  shown(try access.read_notes(db, user, event_id, spot))
 }
 
 fn shown(notes: [Note?]) -> List<ShownNote> {

@@ -24,8 +24,9 @@ pub type State {
   pub results: store.Table<(Int, Spot), Result> = store.Table(),
   pub history: store.Table<(Int, Int), Entry> = store.Table(),  // by event, and numbered from 1
 
-  // By event and spot, and numbered from 1. A note's owner is the swimmer's club. Even a count
-  // of these is a secret, so other files can only read them by `notes_on`.
+  // By event and spot, and numbered from 1. A note's owner is the club that the swimmer had when
+  // it was written. Even a count of these is a secret, so other files can only read them by
+  // `notes_on`.
   notes: store.Table<(Int, Spot, Int), Private<Note>> = store.Table(),
 }
 
