@@ -2,10 +2,9 @@
 
 ## Open questions
 - **Should a swim-off that an earlier version had already forgotten be brought back?** It isn't today. That version kept only each swimmer's latest one. Bringing back the others could move a swimmer into the final with no entry, and saved meets have to open with the same standings. So such a tie is flagged, and the referee records the order again from the history. Nobody gets a wrong place that way.
-- **Should start lists be correctable?** Once a lane is entered, its name and club can't be changed, so a misspelled club shuts her own coach out of her notes, and a wrong one opens them to another. The alternative is a signed entry for each, which would move the notes too.
 
 ## Rules that must always hold
-1. A reading is never changed or removed once it's entered, and nor is whose swim it was.
+1. A reading is never changed or removed once it's entered. Whose swim it was changes only by the referee's signed entry.
 2. A history entry is never changed or removed. A reversal is a new entry.
 3. Every reading, proposal and ruling has an entry that says just what was done. Every entry and note is signed by whoever made it, at the time that they made it. Only a sample meet begins with made-up names, roles and times.
 4. Only the referee makes a ruling or changes an official result, and always with a reason. Only confirming a heat fixes the time that a lane's readings give. That time then never changes, and stays on record beneath any corrections.
@@ -13,7 +12,7 @@
 6. A ruling made from an outdated screen is refused, and nothing is altered.
 7. The final never has more swimmers than places, and nobody is in it ahead of someone faster.
 8. A tie for the last place in the final is flagged for a swim-off, and is never broken by name, heat or lane.
-9. A coach reads officials' notes only for their own club's swimmers, and can't tell whether anyone else has one.
+9. A coach reads officials' notes only for swimmers who are now in their club, and can't tell whether anyone else has one.
 10. Only the referee sets up meets, events and start lists, and says who coaches which club.
 
 | | Visitor | Coach | Timing operator | Referee |
@@ -21,7 +20,7 @@
 | See standings, readings, history and reasons | no | yes | yes | yes |
 | Read officials' notes | no | their own club's | all | all |
 | Enter readings, propose corrections, write notes | no | no | yes | yes |
-| Confirm a heat, approve or reject a correction, disqualify, reinstate, record a swim-off, reverse | no | no | no | yes |
+| Confirm a heat, approve or reject a correction, disqualify, reinstate, record a swim-off, reverse, correct a name or club | no | no | no | yes |
 | Set up meets, load the sample, invite people | no | no | no | yes |
 
 ## Other rules that a user would notice
@@ -46,6 +45,9 @@
 - A swim-off still counts if its swimmers are corrected to the same new time, since a whole heat's times can be adjusted together.
 - Corrections to one lane are reversed newest first.
 - A swimmer can be taken off a start list until their lane has been entered, and changing the list before then needs no entry. An event's name and the size of its final can be changed until its first reading.
+- The referee can correct an entered lane's name or club, in that one event. It's a ruling, and its entry has the old and new values. It moves nobody, and doesn't make the lane official. To undo it, the referee corrects it again.
+- The new name and club follow the start list's rules, so a club that's new is added, and nobody is listed twice. A correction that changes nothing a reader could see is refused. A name's capitals can be corrected, but a club keeps the spelling that it was first given.
+- Readings, rulings and notes stay with a lane that's corrected. All of its notes are then open to the new club's coaches and closed to the old club's, even on a page that's already open.
 - A name, a reason or a note that has only blanks and invisible characters counts as empty.
 - A note can be written once its lane has been entered, and can't be edited or removed.
 - A referee can change the name that they sign with. Earlier entries keep the name that they were signed with. Nobody can be given a name that another account has, so a namesake adds an initial. A referee can take a name that its owner has given up, or one that only resembles another.

@@ -1,6 +1,6 @@
 # Swim Meet Results Register
 
-The official record of a meet's heat times and rulings. Timing operators enter each lane's touchpad and watches, and propose corrections. The referee confirms heats, decides corrections, disqualifies, reinstates and records swim-offs, and sees whom a ruling would move before signing it. Coaches follow the standings, and open any swimmer to find every change that moved them, including changes to other people's swims. NOTES.md has the rules, and the questions that the brief leaves open.
+The official record of a meet's heat times and rulings. Timing operators enter each lane's touchpad and watches, and propose corrections. The referee confirms heats, decides corrections, disqualifies, reinstates, records swim-offs and corrects a swimmer's name or club, and sees whom a ruling would move before signing it. Coaches follow the standings, and open any swimmer to find every change that moved them, including changes to other people's swims. NOTES.md has the rules, and the questions that the brief leaves open.
 
 ## Starting it
 It needs Node 22.15 or later. Choose a password of your own:
@@ -28,7 +28,8 @@ Run the proofs with `stet prove`, and the tests with `stet test --scripts`. The 
 - A new reading or proposal comes with a new entry that says the same, and only a ruling closes a proposal.
 - A result only changes along with a ruling that names its lane. It's never removed, and it keeps the time that its readings gave when it was confirmed, beneath any corrections.
 - No ruling is saved from an outdated screen. That the page says truly which entries it had is only tested.
-- A note is filed under its swimmer's club, on a lane that has been entered, and is never changed or removed. Telling which club a start list means is only tested.
+- A lane that has been entered only changes its swimmer's name or club along with a ruling that gives the old and new values, and it keeps the name that it was first entered under. Telling which club a start list or a correction means is only tested.
+- A note is written on a lane that has been entered, and is never changed or removed.
 
 **Proved of the one function that does the job:**
 - A lane's time is its touchpad's, or else its watches' as NOTES.md says. Its official time is its newest correction's, if it has one.
@@ -37,13 +38,14 @@ Run the proofs with `stet prove`, and the tests with `stet test --scripts`. The 
 - Those who are placed with one time are in the order of the newest swim-off that's saved for all of them. With no such one, they share a place, so two different swim-offs never break a tie.
 - The board that's sent for an event has everyone on its start list with their saved name and time, no more finalists than the event has places, and nobody in the final ahead of someone faster. What the other screens are sent is only tested.
 - A ruling is refused if its screen lacked any earlier ruling in the event, or a reading or a proposal for a lane that it names, or for any lane if it's about a swim-off. A refused ruling alters nothing. One that's possible, from a screen with the whole history, is made.
+- Correcting a name or a club changes no reading, proposal or result.
 - All of a swim's notes open for an official, or for a coach of the club that its swimmer is in now, and none opens for anyone else. The only other code that can look inside one is the check of its signature.
 - A coach gets the same reply or refusal for any swim's notes, whether or not another club's swimmer has a note. No other query reads the notes, unless src/state.stet is given a new way to, and writing one changes no other table. This says nothing of how long a reply takes, and that an open page is sent nothing is only tested.
 
 **Checked on every save,** which is refused whole if a check fails:
 - Each entry does just what it says. src/replay.stet carries it out on the old rows, apart from the code that made it, and has to get the new ones. So a ruling changes only its own part of its own lanes, and a swim-off is saved in its entry's order, for just those who are tied.
 - Each entry lists exactly the moves that it caused, and entries are numbered with no gaps.
-- A lane that has been entered keeps its swimmer, and an event with a history keeps its name and its final.
+- An event with a history keeps its name and its final.
 - A new reason, and a new name for a person, a swimmer or a club, has something in it that can be seen.
 - Nobody is given a name that another account has, and only a referee changes one.
 

@@ -9,8 +9,9 @@ pub type Ruling =
   | approve(Spot)
   | reject(Spot)
   | reverse_correction(Spot)
-  | settle_swim_off(List<Spot>)  // in order of finish
-  | reverse_swim_off(Spot)       // this swimmer's newest that stands
+  | settle_swim_off(List<Spot>)                    // in order of finish
+  | reverse_swim_off(Spot)                         // this swimmer's newest that stands
+  | relist(spot: Spot, swimmer: Text, club: Text)  // corrects who swam, to this as it was typed
 
 pub Ruling is Json
 
@@ -22,7 +23,8 @@ pub fn Ruling.depends_on(self, spot: Spot) -> Bool {
       | :reinstate(lane)
       | :approve(lane)
       | :reject(lane)
-      | :reverse_correction(lane) => spot == lane
+      | :reverse_correction(lane)
+      | :relist(lane, _, _) => spot == lane
     :settle_swim_off(_) | :reverse_swim_off(_) => true
   }
 }

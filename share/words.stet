@@ -19,6 +19,11 @@ fn has_words(text: Str, max_characters: Int) -> Bool {
 // Whether a reader would see anything.
 pub fn is_visible(text: Str) -> Bool { not as_seen(text).is_empty() }
 
+// Whether a reader would see no difference. Unlike a key, this tells capitals apart.
+pub fn look_the_same(one: Str, other: Str) -> Bool {
+  unicode.nfc(as_seen(one)) == unicode.nfc(as_seen(other))
+}
+
 // Two names have the same key if they differ only in case, in the gaps between their words, or in
 // characters that can't be seen.
 pub fn key_of(name: Str) -> Text { unicode.name_key(as_seen(name)) }

@@ -93,7 +93,7 @@ fieldset[name=code] { display: contents }
 .entry-number { color: var(--muted-foreground); font-size: .8rem; font-weight: 400 }
 .entry-detail { font-family: var(--font-digits); font-size: .9rem }
 .signed { display: flex; flex-wrap: wrap; gap: 0 .75em; color: var(--muted-foreground); font-size: .82rem }
-.entry-heat { --tone: var(--water) }
+.entry-heat, .entry-relisting { --tone: var(--water) }
 .entry-disqualification { --tone: var(--red) }
 .entry-proposal, .entry-correction, .entry-reversal { --tone: var(--amber) }
 .entry-swim_off { --tone: var(--violet) }

@@ -99,6 +99,7 @@ fn hold_a_meet(referee: TestClient, name: Str) {
     :reject(ada),
     :approve(ada),
     :reverse_correction(ada),
+    :relist(bea, "Bee", name),
   ]
 
   proposing = Server.timing.propose(event, ada, TypedCorrection { time: "59.00", reason: "Soft" })

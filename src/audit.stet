@@ -37,10 +37,18 @@ pub fn is_in_sequence(before: State, after: State, event_id: Int, number: Int) -
 pub fn explains_rows(before: State, after: State, event_id: Int) -> Bool {
   var rows = rows_in(before, after, event_id) else return false
   for i, entry in new_entries(before, after, event_id) {
+    if not names_real_clubs(after, entry) { return false }
     rows = rows.after(before.latest_entry(event_id) + 1 + i, entry) else return false
   }
 
   rows_in(after, after, event_id) == rows
+}
+
+fn names_real_clubs(db: State, entry: Entry) -> Bool {
+  :ruled(decision) = entry.deed else return true
+  change = decision.relisting else return true
+  db.clubs.get(change.from.club_id) == change.from.club
+    and db.clubs.get(change.to.club_id) == change.to.club
 }
 
 // Whether each new entry lists just the moves that it caused.
@@ -83,6 +91,20 @@ pub fn explains_proposal(before: State, after: State, event_id: Int, spot: Spot)
     and retiming.to == open.time
 }
 
+// Whether a new ruling gives the lane's old and new swimmer, and the lane still has its first name.
+pub fn explains_swim(before: State, after: State, event_id: Int, spot: Spot) -> Bool {
+  earlier = before.swims.get((event_id, spot)) else return false
+  later = after.swims.get((event_id, spot)) else return false
+  later.entered_as == (earlier.entered_as else earlier.swimmer)
+    and new_entries(before, after, event_id).any(entry => {
+      entry.lanes.has(spot)
+        and entry.deed is :ruled(decision)
+        and decision.relisting is some(change)
+        and change.from.is_of(earlier)
+        and change.to.is_of(later)
+    })
+}
+
 pub fn has_new_ruling(before: State, after: State, event_id: Int, spot: Spot) -> Bool {
   new_entries(before, after, event_id)
     .any(entry => entry.deed is :ruled(_) and entry.lanes.has(spot))
@@ -119,6 +141,7 @@ fn new_entries(before: State, after: State, event_id: Int) -> List<Entry> {
 fn rows_in(db: State, set_up: State, event_id: Int) -> Rows? {
   lanes = set_up.swims.all().under(event_id).keys().map(key => Lane {
     spot: key.1,
+    swim: db.swims.get(key) else set_up.swims.get(key) else panic("it has just been listed"),
     readings: db.readings.get(key),
     proposal: db.proposals.get(key),
     result: db.results.get(key),

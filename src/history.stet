@@ -5,7 +5,7 @@ import ../share/readings { Device, Readings }
 import ../share/roles { Role }
 import ../share/ruling { Ruling }
 import ../share/times
-import ./records { Deed, Effect, Entry, Retiming, Signature }
+import ./records { Deed, Effect, Entry, Relisting, Retiming, Signature }
 import ./sheet { Sheet }
 import ./state { State }
 
@@ -19,6 +19,7 @@ pub type EntryKind =
   | rejection
   | swim_off
   | reversal
+  | relisting
 
 pub data Signer { name: Text, role: Role, at: Moment }
 
@@ -116,6 +117,7 @@ fn kind(deed: Deed) -> EntryKind {
       :reject(_) => :rejection
       :settle_swim_off(_) => :swim_off
       :reverse_correction(_) | :reverse_swim_off(_) => :reversal
+      :relist(_, _, _) => :relisting
     }
   }
 }
@@ -148,6 +150,7 @@ fn ruling_headline(sheet: Sheet, ruling: Ruling) -> Text {
     :reverse_correction(spot) => "Correction reversed for {sheet.name_in(spot)}"
     :settle_swim_off(order) => "Swim-off won by {sheet.name_in(order[0])}"
     :reverse_swim_off(_) => "Swim-off reversed"
+    :relist(spot, _, _) => "Name or club corrected for {sheet.name_in(spot)}"
   }
 }
 
@@ -156,6 +159,7 @@ pub fn detail(sheet: Sheet, deed: Deed) -> Text {
     :entered(_, readings) => readings_words(readings)
     :proposed(_, retiming, _) => retiming_words(retiming)
     :ruled(decision) if decision.ruling is :settle_swim_off(order) => order_words(sheet, order)
+    :ruled(decision) if decision.relisting is some(change) => relisting_words(change)
     :ruled(decision) => retiming_words(decision.retiming)
   }
 }
@@ -168,6 +172,11 @@ pub fn retiming_words(retiming: Retiming?) -> Text {
   Retiming { from, to } = retiming else return ""
   if from == to { return "Stays at {times.show_or_none(to)}" }
   "{times.show_or_none(from)} → {times.show_or_none(to)}"
+}
+
+pub fn relisting_words(change: Relisting) -> Text {
+  Relisting { from, to } = change
+  "{from.swimmer}, {from.club} → {to.swimmer}, {to.club}"
 }
 
 // What a ruling does to the entry that it answers.

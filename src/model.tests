@@ -6,6 +6,8 @@ import ../share/times { Time }
 pub type Who = Int where 0 <= it < 5
 pub type CloseTime = Int where 1 <= it <= 3  // With so few, ties are common.
 
+pub type Club = otters | seals
+
 // What an operator types: the touchpad and then the three watches.
 pub type Slip = [CloseTime?; 4]
 
@@ -18,8 +20,10 @@ pub type Verdict =
   | reinstate(Who)
   | swim_off(order: List<Who>)
   | reverse_swim_off(Who)
+  | change_club(Who, Club)
 
 pub data Swimmer {
+  club: Club = :otters,
   slip: Slip? = none,
   proposed: List<Time?> = [],  // at most one
   confirmed: Slip? = none,     // the slip as it was when their heat was confirmed
@@ -100,7 +104,8 @@ pub fn Model.is_outdated(self, verdict: Verdict, seen: Int) -> Bool {
       | :reject(who)
       | :reverse_correction(who)
       | :disqualify(who)
-      | :reinstate(who) => [who]
+      | :reinstate(who)
+      | :change_club(who, _) => [who]
     :swim_off(_) | :reverse_swim_off(_) => everyone()
   }
 
@@ -129,6 +134,8 @@ fn Model.carry_out(edit self, verdict: Verdict) -> Bool {
     :disqualify(who) =>
       @swimmers[who].slip is not none and not replace(edit @swimmers[who].is_disqualified, true)
     :reinstate(who) => replace(edit @swimmers[who].is_disqualified, false)
+    :change_club(who, club) =>
+      @swimmers[who].slip is not none and replace(edit @swimmers[who].club, club) != club
     :swim_off(order) => {
       is_due = @swimmers.all(it => it.is_confirmed()) and order.sorted() == @tied()
       @swim_offs.push(order)

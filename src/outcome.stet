@@ -1,16 +1,26 @@
 // Works out what a ruling would do to an event, or why it can't be made. Nothing here saves.
 import calls
+import unicode
 import ../share/pool { Spot }
 import ../share/ruling { Ruling }
-import ./records { Correction, Effect, Recorded, Result, Retiming, SwimOffFinish }
+import ../share/words { TypedName }
+import ./records {
+  Correction, Effect, Listing, Recorded, Relisting, Result, Retiming, SwimOffFinish,
+}
 import ./sheet { Lane, Sheet }
+import ./start_list { Clubs }
 
 // `lanes` are those that the ruling is about, as it leaves them. `answers` is the number of the
 // entry that it decides or reverses.
-pub data Outcome { lanes: List<Lane>, answers: Int? = none, retiming: Retiming? = none }
+pub data Outcome {
+  lanes: List<Lane>,
+  answers: Int? = none,
+  retiming: Retiming? = none,
+  relisting: Relisting? = none,
+}
 
 // `number` is the one that the ruling's own entry will have.
-pub fn of(sheet: Sheet, ruling: Ruling, number: Int) -> Outcome {
+pub fn of(sheet: Sheet, clubs: Clubs, ruling: Ruling, number: Int) -> Outcome {
   claim if succeeds {
     every now in result.lanes {
       any was in sheet.lanes { was.spot == now.spot and keeps_first_time(was, now, ruling) }
@@ -22,6 +32,18 @@ pub fn of(sheet: Sheet, ruling: Ruling, number: Int) -> Outcome {
     every lane in result.lanes { ruling.depends_on(lane.spot) }
   }
 
+  // Correcting a name or a club leaves the lane's readings, proposal and result as they were.
+  claim if succeeds and ruling is :relist(_, _, _) {
+    every now in result.lanes {
+      any was in sheet.lanes {
+        was.spot == now.spot
+          and was.readings == now.readings
+          and was.proposal == now.proposal
+          and was.result == now.result
+      }
+    }
+  }
+
   match ruling {
     :confirm_heat(heat) => confirm_heat(sheet, heat)
     :disqualify(spot) => disqualify(sheet.lane(spot), number)
@@ -31,6 +53,7 @@ pub fn of(sheet: Sheet, ruling: Ruling, number: Int) -> Outcome {
     :reverse_correction(spot) => reverse_correction(sheet.lane(spot))
     :settle_swim_off(order) => settle_swim_off(sheet, order, number)
     :reverse_swim_off(spot) => reverse_swim_off(sheet, sheet.lane(spot))
+    :relist(spot, swimmer, club) => relist(sheet, sheet.lane(spot), clubs, swimmer, club)
   }
 }
 
@@ -150,6 +173,33 @@ fn without_swim_off(lane: Lane, entry: Int) -> Lane {
   var result = lane.result_so_far()
   result.swim_offs.retain(it => it.entry != entry)
   with_result(lane, result)
+}
+
+fn relist(sheet: Sheet, lane: Lane, clubs: Clubs, typed_swimmer: Str, typed_club: Str) -> Outcome {
+  _ = lane.entered()
+  (swimmer, club) = (as_name(typed_swimmer, "name"), as_name(typed_club, "club"))
+  club_id = start_list.club_id_for(clubs, club)
+  from = Listing {
+    swimmer: lane.swimmer,
+    club_id: lane.club_id,
+    club: clubs.get(lane.club_id) else panic("a club is added with its first swimmer"),
+  }
+
+  if club_id == from.club_id and words.look_the_same(swimmer, from.swimmer) {
+    fail calls.invalid("This lane is already listed as {from.swimmer} of {from.club}.")
+  }
+
+  others = sheet.lanes.filter(it => it.spot != lane.spot).map(it => it.swim())
+  if start_list.repeat_in(others, swimmer, club_id) is some(problem) { fail calls.invalid(problem) }
+
+  to = Listing { swimmer, club_id, club: clubs.get(club_id) else club }
+  relisted = Lane { ..lane, swimmer, club_id, entered_as: lane.entered_as else lane.swimmer }
+  Outcome { lanes: [relisted], relisting: Relisting { from, to } }
+}
+
+fn as_name(typed: Str, what: Str) -> TypedName {
+  TypedName.of(unicode.trim(typed))
+    else fail calls.invalid("Enter a {what} of up to 100 characters.")
 }
 
 fn with_result(lane: Lane, take result: Result) -> Lane { Lane { ..lane, result } }

@@ -12,8 +12,9 @@ import ../share/words { Name, NoteText, Reason }
 pub data Meet { name: Name, date: time.Date, is_sample: Bool = false }
 pub data Event { meet_id: Int, name: Name, final_size: FinalSize }
 
-// One line of an event's start list.
-pub data Swim { swimmer: Name, club_id: Text }
+// One line of an event's start list. Once it's been corrected, `entered_as` is the name that the
+// lane was first entered under.
+pub data Swim { swimmer: Name, club_id: Text, entered_as: Name? = none }
 
 // The name and the role are as they were at the time, whatever becomes of the account.
 pub data Signature { user_id: Text, name: Name, role: Role, at: Moment }
@@ -25,12 +26,20 @@ pub type Deed =
 
 pub data Retiming { from: Time?, to: Time? }
 
+pub data Listing { swimmer: Name, club_id: Text, club: Name }
+pub data Relisting { from: Listing, to: Listing }
+
+pub fn Listing.is_of(self, swim: Swim) -> Bool {
+  @swimmer == swim.swimmer and @club_id == swim.club_id
+}
+
 pub data Decision {
   ruling: Ruling,
   reason: Reason,
   seen: Int,      // the newest entry that the referee's screen had
   answers: Int?,  // the entry that this one decides or reverses
   retiming: Retiming? = none,
+  relisting: Relisting? = none,
 }
 
 pub fn Deed.reason(self) -> Text? {

@@ -1,5 +1,5 @@
-// The only code that writes readings, results and history. Each function adds one signed entry, or
-// fails.
+// The only code that writes readings, results and history, or changes who swam in a lane that has
+// been entered. Each function adds one signed entry, or fails.
 import calls
 import server/backend { Tx }
 import ../share/pool { Spot }
@@ -98,6 +98,15 @@ pub fn rule(
       }
   }
 
+  // Correcting a name or a club changes no reading, proposal or result, and so moves nobody.
+  claim if ruling is :relist(_, _, _) {
+    every key: (Int, Spot) {
+      db.readings.row(key) == (old db).readings.row(key)
+        and db.proposals.row(key) == (old db).proposals.row(key)
+        and db.results.row(key) == (old db).results.row(key)
+    }
+  }
+
   // A ruling that's refused alters nothing.
   claim if fails { identical(db, old db) }
 
@@ -107,7 +116,7 @@ pub fn rule(
         number <= seen or (old db).history.row((event_id, number)) is none
       })
       and sheet.load(old db, event_id) returns shown
-      and outcome.of(shown, ruling, seen + 1) returns _ {
+      and outcome.of(shown, (old db).clubs, ruling, seen + 1) returns _ {
     succeeds
   }
 
@@ -117,9 +126,22 @@ pub fn rule(
     fail calls.invalid(outdated).with_code("changed_elsewhere")
   }
 
-  ruled = outcome.of(before, ruling, latest + 1)
+  ruled = outcome.of(before, db.clubs, ruling, latest + 1)
   save_lanes(edit db, event_id, ruled.lanes)
-  decision = Decision { ruling, reason, seen, answers: ruled.answers, retiming: ruled.retiming }
+  if ruled.relisting is some(change) {
+    db.add_club(change.to.club_id, change.to.club)
+    db.swims.put((event_id, ruled.lanes[0].spot), ruled.lanes[0].swim())
+  }
+
+  decision = Decision {
+    ruling,
+    reason,
+    seen,
+    answers: ruled.answers,
+    retiming: ruled.retiming,
+    relisting: ruled.relisting,
+  }
+
   effects = ruled.effects(before)
   append(edit db, event_id, Entry {
     deed: :ruled(decision),

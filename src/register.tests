@@ -34,6 +34,7 @@ fn start(final_size: SmallFinal) -> Both {
   var db = one_event(final_size)
   db.names.insert("ruth", "Ruth")
   db.names.insert("otto", "Otto")
+  db.clubs.insert("otters", "Otters")
   for who, spot in spots {
     db.swims.insert((1, spot), Swim { swimmer: "Swimmer {who}", club_id: "otters" })
   }
@@ -162,6 +163,7 @@ fn ruling_of(verdict: Verdict) -> Ruling {
     :reinstate(who) => :reinstate(spots[who])
     :swim_off(order) => :settle_swim_off(order.map(who => spots[who]))
     :reverse_swim_off(who) => :reverse_swim_off(spots[who])
+    :change_club(who, club) => :relist(spots[who], "Swimmer {who}", club.name)
   }
 }
 
@@ -175,6 +177,7 @@ fn Both.expect_agreement(self, before: Both, signer: Signature) {
 
   expect results.positions() == @model.positions()
   for who, swimmer in @model.swimmers {
+    expect results.lanes[who].club_id == swimmer.club.name
     expect results.lanes[who].is_confirmed() == (swimmer.confirmed is not none)
     expect results.lanes[who].readings == swimmer.slip.map(readings_of)
     expect results.lanes[who].proposal.map(it => it.time) == swimmer.proposed.first()

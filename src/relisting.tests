@@ -1,9 +1,14 @@
 // Correcting the name or the club of a lane that has been entered.
-import server/scenarios
-import ./desk { Desk, ada, bea, desk_for, event }
+import server/scenarios { TestClient }
+import ../share/ruling { Ruling }
+import ./desk { Desk, ada, bea, desk_for, event, one_heat }
 import ./main { play }
 import ./people { invited }
+import ./events
 import ./notes
+import ./rulings
+import ./setup
+import ./story
 
 with scenarios
 
@@ -18,14 +23,103 @@ fn mislisted_desk() -> Desk {
   desk
 }
 
+fn mend(desk: Desk) {
+  ruling: Ruling = :relist(ada, "Ada Lindh", "Otters")
+  desk.referee.send(Server.rulings.sign(event, ruling, desk.board().latest_entry, "Entry form"))
+}
+
 test "once her club is corrected, a swimmer's notes go to her own coach and no other" {
   play(() => {
     desk = mislisted_desk()
     (otter, seal) = (invited("Olga", club_id: "otters").0, invited("Sam", club_id: "seals").0)
-    ruling = `{"relist":{"spot":{"heat":1,"lane":3},"swimmer":"Ada Lindh","club":"Otters"}}`
-    body = `{"event_id":1,"seen":3,"reason":"Entry form","ruling":` + ruling + `}`
+    mend(desk)
+    desk.operator.send(Server.notes.add(event, ada, "Better now"))
+    expect notes_on_ada(otter) == [secret, "Better now"].join(" / ") and notes_on_ada(seal) is none
+    expect seal.post_call(Server.notes.on_swim(event, ada)).body
+      == seal.post_call(Server.notes.on_swim(event, bea)).body
+
+    desk.rule(:relist(ada, "Ada Lindh", "Seals"))
+    expect notes_on_ada(seal) == [secret, "Better now"].join(" / ") and notes_on_ada(otter) is none
+  })
+}
+
+fn notes_on_ada(reader: TestClient) -> Text? {
+  (try reader.send(Server.notes.on_swim(event, ada))).map(note => copy note.text).join(" / ")
+}
+
+test "the correction moves nobody, and its entry has both names and both clubs" {
+  play(() => {
+    desk = mislisted_desk()
+    mend(desk)
+    board = desk.board()
+    expect desk.standings() == "Ada Lindh 1 in_final, Bea 2 out"
+    expect board.lanes[0].position.time == 5990 and board.lanes[0].club == "Otters"
+    entry = board.history[0]
+    expect entry.detail == "Ada Lind, Seals → Ada Lindh, Otters"
+    expect entry.reason == "Entry form" and entry.signer.name == "Meet referee"
+    expect entry.consequences.moves.is_empty() and entry.consequences.others_moved == 0
+    expect desk.referee.send(Server.story.of_swim(event, ada)).chapters[0].entry == entry
+  })
+}
+
+test "it needs an entered lane, doesn't make it official, and covers just the one event" {
+  play(() => {
+    desk = one_heat(["Ada", "Bea"])
+    other = desk.referee.send(Server.setup.add_event(1, "50 Free", 1, "1, 3, Ada, Otters"))
+    expect mend(desk) fails e and e.message == "Ada's lane hasn't been entered yet."
+    desk.touch([(ada, "59.90")])
+    desk.propose(ada, "59.00")
+    mend(desk)
+    expect desk.standings() == "Ada Lindh waiting, Bea waiting"
+    expect desk.board().lanes[0].proposal == 2
+    expect desk.referee.send(Server.events.board(other)).lanes[0].swimmer == "Ada"
+  })
+}
+
+test "the start list's rules apply, and a correction has to change something" {
+  play(() => {
+    desk = one_heat(["Ada", "Bea", "Cleo"])
+    desk.touch([(ada, "59.90"), (bea, "1:00.00")])
+    unchanged = "This lane is already listed as Ada of Otters."
+    (swimmer, club, refusal): (Text, Text, Text) = each(
+      ("Bea", "Otters", "Bea is in this event twice. If there are two, add an initial."),
+      ("CLEO", "otters", "CLEO is in this event twice. If there are two, add an initial."),
+      ("Ada", "Otters", unchanged),
+      (" A\u{200b}da", "OTTERS ", unchanged),
+      ("\u{200b}", "Pikes", "Enter a name of up to 100 characters."),
+      ("a".repeat(101), "Pikes", "Enter a name of up to 100 characters."),
+      ("Ada", " ", "Enter a club of up to 100 characters."),
+    )
+
+    before = desk.board()
+    expect desk.rule(:relist(ada, swimmer, club)) fails e and e.message == refusal
+    expect desk.board() == before and desk.referee.send(Server.people.clubs()).size == 1
+
+    desk.rule(:relist(ada, "ADA", " otters"))
+    desk.rule(:relist(ada, " Bea ", " Sea Lions "))
+    expect desk.board().history[..2].map(entry => copy entry.detail)
+      == ["ADA, Otters → Bea, Sea Lions", "Ada, Otters → ADA, Otters"]
+  })
+}
+
+test "it takes the referee, a reason and a screen that's up to date" {
+  play(() => {
+    desk = one_heat(["Ada", "Bea"])
+    desk.touch([(ada, "59.90"), (bea, "1:00.00")])
+    desk.rule(:disqualify(bea))
+    before = desk.board()
+    ruling: Ruling = :relist(ada, "Ada Lindh", "Seals")
+    for other in [copy desk.operator, invited("Olga", club_id: "otters").0] {
+      expect other.send(Server.rulings.sign(event, ruling, 3, "Entry form")) fails e
+        and e.kind is :forbidden
+    }
+
+    expect desk.referee.send(Server.rulings.sign(event, ruling, 2, "Entry form")) fails e
+      and e.code == "changed_elsewhere"
+    typed = `{"relist":[{"heat":1,"lane":3},"Ada Lindh","Seals"]}`
+    body = `{"event_id":1,"seen":3,"reason":"WHY","ruling":` + typed + `}`
+    expect desk.referee.post("/_calls/rulings/sign", body.replace("WHY", "")).status() == 400
+    expect desk.board() == before
     expect desk.referee.post("/_calls/rulings/sign", body).status() == 200
-    expect otter.send(Server.notes.on_swim(event, ada))?.size == 1
-    expect seal.send(Server.notes.on_swim(event, ada)) is none
   })
 }

@@ -1,15 +1,24 @@
 // What each kind of history entry may do to an event's lanes, for src/audit.stet. It's the check on
 // src/register.stet and src/outcome.stet, so it mustn't call them.
+import unicode
 import ../share/pool { FinalSize, Spot }
 import ../share/position { Position }
 import ../share/readings { Device, Readings }
 import ../share/times { Time }
+import ../share/words
 import ./records {
-  Correction, Decision, Deed, Effect, Entry, Recorded, Result, Retiming, SwimOffFinish,
+  Correction, Decision, Deed, Effect, Entry, Recorded, Relisting, Result, Retiming, Swim,
+  SwimOffFinish,
 }
 import ./standings
 
-pub data Lane { spot: Spot, readings: Readings?, proposal: Correction?, result: Result? }
+pub data Lane {
+  spot: Spot,
+  swim: Swim,
+  readings: Readings?,
+  proposal: Correction?,
+  result: Result?,
+}
 
 // An event's rows. The lanes are in order of heat and lane.
 pub data Rows { final_size: FinalSize, lanes: List<Lane> }
@@ -68,7 +77,8 @@ fn is_about(deed: Deed, lane: Lane) -> Bool {
         | :reinstate(spot)
         | :approve(spot)
         | :reject(spot)
-        | :reverse_correction(spot) => spot == lane.spot
+        | :reverse_correction(spot)
+        | :relist(spot, _, _) => spot == lane.spot
       :settle_swim_off(order) => order.has(lane.spot)
       :reverse_swim_off(spot) => spot == lane.spot
         or (decision.answers is some(entry) and lane.result?.finish_in(entry) is not none)
@@ -97,7 +107,7 @@ fn Lane.after(self, number: Int, deed: Deed) -> Lane? {
 // what became of the time.
 fn Lane.after_ruling(self, number: Int, decision: Decision) -> Lane? {
   entered = try @readings
-  var result = copy (@result else Result {}), proposal = @proposal
+  var result = copy (@result else Result {}), proposal = @proposal, swim = copy @swim
   var answers: Int? = none, is_about_time = false
   from = time_with(entered, result)
   match decision.ruling {
@@ -122,15 +132,25 @@ fn Lane.after_ruling(self, number: Int, decision: Decision) -> Lane? {
       at = try result.swim_offs.find_where(it => decision.answers == it.entry)
       answers = result.swim_offs.remove(at).entry
     }
+    :relist(_, swimmer, club) => swim = try relisted(@swim, try decision.relisting, swimmer, club)
   }
 
   to = time_with(entered, result)
   retiming: Retiming? = if is_about_time { Retiming { from, to } } else { none }
   if decision.answers != answers or decision.retiming != retiming { return none }
+  if decision.relisting is not none and decision.ruling is not :relist(_, _, _) { return none }
 
-  // A rejection is the one ruling that doesn't give its lane a result.
-  if decision.ruling is :reject(_) { return Lane { ..self, proposal } }
+  // These two don't give their lane a result.
+  if decision.ruling is :reject(_) | :relist(_, _, _) { return Lane { ..self, swim, proposal } }
   Lane { ..self, proposal, result }
+}
+
+// The entry has to go from the swimmer who was saved to the one who was typed.
+fn relisted(swim: Swim, change: Relisting, swimmer: Str, club: Str) -> Swim? {
+  Relisting { from, to } = change
+  is_as_typed = to.swimmer == unicode.trim(swimmer) and words.key_of(to.club) == words.key_of(club)
+  if not from.is_of(swim) or not is_as_typed or from == to { return none }
+  Swim { swimmer: to.swimmer, club_id: to.club_id, entered_as: swim.entered_as else swim.swimmer }
 }
 
 fn Lane.is_confirmed(self) -> Bool { @result?.recorded is not none }

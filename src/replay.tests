@@ -15,6 +15,7 @@ const misstated = "an entry does just what it says"
 fn saved_rows() -> State {
   var db = one_event(1)
   db.names.insert("ruth", "Ruth")
+  db.clubs.insert("otters", "Otters")
   swim(edit db, ada, 6000)
   swim(edit db, bea, 6000)
   swim(edit db, cleo, 6100)
@@ -54,6 +55,7 @@ fn a_ruling() -> Change {
     (:reverse_correction(cleo), cleo),
     (:settle_swim_off([bea, ada]), ada),
     (:reverse_swim_off(bea), ada),
+    (:relist(cleo, "Cleo", "Seals"), cleo),
   )
 
   var before = saved_rows()
@@ -161,6 +163,42 @@ test "a swim-off is reversed newest first for its swimmer, and takes no other wi
   expect broken_rule(before, after) == misstated
 }
 
+test "a ruling leaves its lane with no other swimmer than it says, and with its first name" {
+  Change { before, after, spot } = a_ruling()
+  var tampered = copy after
+  swim = after.swim(1, spot)
+  tampered.swims.put(
+    (1, spot),
+    each(
+      Swim { ..swim, swimmer: "Zoe" },
+      Swim { ..swim, club_id: "pikes" },
+      Swim { ..swim, entered_as: "Zoe" },
+    ),
+  )
+
+  expect broken_rule(before, tampered)
+    == "a lane that has been entered only changes its swimmer by a ruling"
+}
+
+test "a corrected name or club is the one that was typed, and the entry names the real clubs" {
+  before = saved_rows()
+  var after = copy before
+  sign(edit after, :relist(ada, "Ada", "Seals"))
+  lie = each(0..4)
+  rewrite_newest(edit after, entry => {
+    if edit entry.deed is :ruled(decision) and edit decision.relisting is some(change) {
+      match lie {
+        0 => decision.ruling = :relist(ada, "Zoe", "Seals")
+        1 => decision.ruling = :relist(ada, "Ada", "Pikes")
+        2 => change.from.club = "Pikes"
+        else => change.to.club = "SEALS"
+      }
+    }
+  })
+
+  expect broken_rule(before, after) == misstated
+}
+
 test "an entry can't report a reading or a proposal that wasn't saved" {
   before = saved_rows()
   deed: Deed = each(
@@ -206,7 +244,15 @@ fn can_make(lanes: List<Lane>, deed: Deed, about: List<Spot>) -> Bool {
 }
 
 test "an entry that the register would refuse can't be replayed either" {
-  entered = Lane { spot: ada, readings: Readings { pad: 6000 }, proposal: none, result: none }
+  listed = Swim { swimmer: "Ada", club_id: "otters" }
+  entered = Lane {
+    spot: ada,
+    swim: listed,
+    readings: Readings { pad: 6000 },
+    proposal: none,
+    result: none,
+  }
+
   disputed = Lane { ..entered, proposal: Correction { entry: 2, time: 5800 } }
   expect can_make([entered], ruled(:confirm_heat(1)), [ada])
   expect not can_make([disputed], ruled(:confirm_heat(1)), [ada])

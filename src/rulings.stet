@@ -47,7 +47,7 @@ export query preview(user: User, db: State, event_id: Int, ruling: Ruling, seen:
   contenders =
     before.tied_for_last_place().map(it => Contender { spot: it.spot, swimmer: it.swimmer })
   asked = Preview { question: question(before, ruling), missed, latest_entry, contenders }
-  ruled = outcome.of(before, ruling, latest_entry + 1) catch refusal {
+  ruled = outcome.of(before, db.clubs, ruling, latest_entry + 1) catch refusal {
     return Preview { ..asked, problem: refusal.message }
   }
 
@@ -64,6 +64,7 @@ fn detail(db: State, event_id: Int, before: Sheet, ruling: Ruling, ruled: Outcom
     return "Undoes swim-off #{undone}: {history.detail(before, db.entry(event_id, undone).deed)}"
   }
 
+  if ruled.relisting is some(change) { return history.relisting_words(change) }
   history.retiming_words(ruled.retiming)
 }
 
@@ -91,5 +92,6 @@ fn question(before: Sheet, ruling: Ruling) -> Text {
     :reverse_correction(spot) => "Reverse the correction for {before.lane(spot).swimmer}?"
     :settle_swim_off(_) => "How did the swim-off finish?"
     :reverse_swim_off(spot) => "Reverse the swim-off that {before.lane(spot).swimmer} was in?"
+    :relist(spot, _, _) => "Correct the name or club of {before.lane(spot).swimmer}?"
   }
 }

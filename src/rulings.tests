@@ -168,6 +168,7 @@ test "a preview says all that the history does about each entry that the referee
       :reverse_correction(ada),
       :disqualify(bea),
       :reinstate(bea),
+      :relist(bea, "Bee", "Pikes"),
     ]
     for ruling in rest { desk.rule(ruling) }
 

@@ -93,20 +93,15 @@ pub fn put_event(
 
 fn add_starters(edit db: State, event_id: Int, text: Str) {
   for starter in start_list.parse(text) {
-    club_id = find_or_add_club(edit db, starter.club)
+    invariant every key: (Int, Spot) {
+      (old db).swims.row(key) is none or db.swims.row(key) == (old db).swims.row(key)
+    }
+
+    club_id = start_list.club_id_for(db.clubs, starter.club)
+    db.add_club(club_id, starter.club)
     check_is_new(db, event_id, starter, club_id)
     db.swims.insert((event_id, starter.spot), Swim { swimmer: starter.swimmer, club_id })
   }
-}
-
-fn find_or_add_club(edit db: State, name: Name) -> Text {
-  key = words.key_of(name)
-  if db.clubs.has(key) { return key }
-
-  // In an older register, a club's id may still have the odd spacing that it was first typed with.
-  if db.clubs.all().keys().first_where(id => words.key_of(id) == key) is some(id) { return copy id }
-  db.clubs.insert(key, name)
-  key
 }
 
 fn check_is_new(db: State, event_id: Int, starter: Starter, club_id: Str) {
@@ -114,9 +109,8 @@ fn check_is_new(db: State, event_id: Int, starter: Starter, club_id: Str) {
     fail mistake("{taken.swimmer} and {starter.swimmer} can't both be in {starter.spot.words()}.")
   }
 
-  name = words.key_of(starter.swimmer)
   swims = db.swims.all().under(event_id).values()
-  if swims.any(swim => swim.club_id == club_id and words.key_of(swim.swimmer) == name) {
-    fail mistake("{starter.swimmer} is in this event twice. If there are two, add an initial.")
+  if start_list.repeat_in(swims, starter.swimmer, club_id) is some(problem) {
+    fail mistake(problem)
   }
 }

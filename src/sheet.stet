@@ -4,14 +4,16 @@ import ../share/pool { FinalSize, Heat, Spot }
 import ../share/position { Position }
 import ../share/readings { Readings }
 import ../share/times { Time }
-import ./records { Correction, Result }
+import ../share/words { Name }
+import ./records { Correction, Result, Swim }
 import ./standings
 import ./state { State }
 
 pub data Lane {
   spot: Spot,
-  swimmer: Text,
+  swimmer: Name,
   club_id: Text,
+  entered_as: Name?,
   readings: Readings?,
   proposal: Correction?,
   result: Result?,
@@ -37,6 +39,7 @@ pub fn load(db: State, event_id: Int) -> Sheet {
       spot: key.1,
       swimmer: swim.swimmer,
       club_id: swim.club_id,
+      entered_as: swim.entered_as,
       readings: db.readings.get(key),
       proposal: db.proposals.get(key),
       result: db.results.get(key),
@@ -47,7 +50,7 @@ pub fn load(db: State, event_id: Int) -> Sheet {
 }
 
 pub spec fn Lane.is_saved_in(self, db: State, event_id: Int) -> Bool {
-  @swimmer == db.swims.row((event_id, @spot))?.swimmer
+  @swim() == db.swims.row((event_id, @spot))
     and @readings == db.readings.row((event_id, @spot))
     and @proposal == db.proposals.row((event_id, @spot))
     and @result == db.results.row((event_id, @spot))
@@ -80,6 +83,10 @@ pub fn Sheet.tied_for_last_place(self) -> List<Lane> {
   }
 
   tied
+}
+
+pub fn Lane.swim(self) -> Swim {
+  Swim { swimmer: @swimmer, club_id: @club_id, entered_as: @entered_as }
 }
 
 pub fn Lane.is_confirmed(self) -> Bool { @result?.recorded is not none }

@@ -1,10 +1,12 @@
 // Reads a start list that's typed, or pasted from a spreadsheet. Each line has a heat, a lane, a
-// swimmer and a club.
+// swimmer and a club. A correction to one of its lines follows the same rules.
 import calls { CallError }
 import csv
 import unicode
+import server/store
 import ../share/pool { Heat, LaneNumber, Spot }
-import ../share/words { TypedName }
+import ../share/words { Name, TypedName }
+import ./records { Swim }
 
 pub data Starter { spot: Spot, swimmer: TypedName, club: TypedName }
 
@@ -43,6 +45,27 @@ fn starter_on(line: Int, cells: [Text]) -> Starter {
       else fail mistake("Line {line} needs a name of 1 to 100 characters."),
     club: TypedName.of(club) else fail mistake("Line {line} needs a club of 1 to 100 characters."),
   }
+}
+
+pub type Clubs = store.Table<Text, Name>
+
+// The id that the club with this name has, or will have once it's added.
+pub fn club_id_for(clubs: Clubs, name: Str) -> Text {
+  key = words.key_of(name)
+  if clubs.has(key) { return key }
+
+  // In an older register, a club's id may still have the odd spacing that it was first typed with.
+  copy (clubs.all().keys().first_where(id => words.key_of(id) == key) else key)
+}
+
+// Returns what to say if this swimmer is already one of the others.
+pub fn repeat_in(others: [Swim], swimmer: Str, club_id: Str) -> Text? {
+  name = words.key_of(swimmer)
+  if not others.any(it => it.club_id == club_id and words.key_of(it.swimmer) == name) {
+    return none
+  }
+
+  "{swimmer} is in this event twice. If there are two, add an initial."
 }
 
 // The form shows this under its start list.

@@ -62,6 +62,11 @@ pub fn State.swim(self, event_id: Int, spot: Spot) -> Swim {
   @swims.get((event_id, spot)) else fail calls.not_found("Nobody is in {spot.words()}.")
 }
 
+// A club keeps the name that it was first typed with.
+pub fn State.add_club(edit self, id: Str, name: Name) {
+  if not @clubs.has(id) { @clubs.insert(id, name) }
+}
+
 // The number of an event's newest history entry, or 0 if it has none.
 pub fn State.latest_entry(self, event_id: Int) -> Int { @history.count_under(event_id) }
 
@@ -165,8 +170,18 @@ pub State is saved_state.Stored {
     kept_readings = tx.keeps_rule("a reading is never changed or removed", readings_stay)
     proved require kept_readings
 
-    swims_stay = swims.all_changes(before.swims, (key, _, _) => not before.readings.has(key))
-    tx.guard_rule("a lane that has been entered keeps its swimmer", swims_stay)
+    // The sample is a whole morning's work in one change. It has to pass every rule, but the proofs
+    // of those that name this leave it out.
+    is_left_out = tx.skips_proof or audit.loads_sample(before, after)
+
+    swims_stay = swims.all_changes(before.swims, (key, old_row, _) => {
+      old_row is none
+        or not before.readings.has(key)
+        or audit.explains_swim(before, after, key.0, key.1)
+    })
+
+    tx.guard_rule("a lane that has been entered only changes its swimmer by a ruling", swims_stay)
+    proved require swims_stay or is_left_out
 
     names_show = names.all_new_values(before.names, name => name, name => words.is_visible(name))
       and clubs.all_new_values(before.clubs, name => name, name => words.is_visible(name))
@@ -188,10 +203,6 @@ pub State is saved_state.Stored {
     history_stays = history.all_old_rows(before.history, _ => false)
     kept_history = tx.keeps_rule("a history entry is never changed or removed", history_stays)
     proved require kept_history
-
-    // The sample is a whole morning's work in one change. It has to pass every rule, but the proofs
-    // of those that name this leave it out.
-    is_left_out = tx.skips_proof or audit.loads_sample(before, after)
 
     entries_are_signed = history.all_changes(before.history, (key, _, new_row) => {
       new_row is some(entry) and audit.is_signed(before, after, tx, key.0, entry.signature)

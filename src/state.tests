@@ -165,8 +165,8 @@ test "an open proposal isn't changed or dropped without a ruling" {
   expect broken_rule_from(rows, :referee, db => db.proposals.put((1, spot), faster)) == rule
 }
 
-test "a lane that has been entered keeps its swimmer" {
-  rule = "a lane that has been entered keeps its swimmer"
+test "a lane that has been entered keeps its swimmer, unless there's a ruling" {
+  rule = "a lane that has been entered only changes its swimmer by a ruling"
   other = Swim { swimmer: "Bea", club_id: "otters" }
   expect broken_rule(:referee, db => db.swims.put((1, spot), other)) == rule
   expect broken_rule(:referee, db => db.swims.remove((1, spot))) == rule

@@ -45,6 +45,7 @@ view KindIcon(kind: EntryKind) {
     :rejection => <Icon name={icons.x}/>
     :swim_off => <Icon name={icons.equal}/>
     :reversal => <Icon name={icons.undo_2}/>
+    :relisting => <Icon name={icons.user_pen}/>
   }
 }
 

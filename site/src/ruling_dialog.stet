@@ -115,5 +115,6 @@ fn usual_reasons(ruling: Ruling) -> List<Text> {
     :reject(_) => ["The touchpad agrees with the order of finish"]
     :settle_swim_off(_) => ["Swim-off swum and judged"]
     :reverse_correction(_) | :reverse_swim_off(_) => ["Signed in error"]
+    :relist(_, _, _) => ["The entry form shows a mistake in the start list"]
   }
 }
