@@ -47,6 +47,7 @@
 - A swimmer can be taken off a start list until their lane has been entered, and changing the list before then needs no entry. An event's name and the size of its final can be changed until its first reading.
 - The referee can correct an entered lane's name or club, in that one event. It's a ruling, and its entry has the old and new values. It moves nobody, and doesn't make the lane official. To undo it, the referee corrects it again.
 - The new name and club follow the start list's rules, so a club that's new is added, and nobody is listed twice. A correction that changes nothing a reader could see is refused. A name's capitals can be corrected, but a club keeps the spelling that it was first given.
+- After a correction, screens use the new name, even in earlier entries. The boards and her own page also show the name that her lane was first entered under, and a search finds her by either.
 - Readings, rulings and notes stay with a lane that's corrected. All of its notes are then open to the new club's coaches and closed to the old club's, even on a page that's already open.
 - A name, a reason or a note that has only blanks and invisible characters counts as empty.
 - A note can be written once its lane has been entered, and can't be edited or removed.

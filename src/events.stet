@@ -14,6 +14,7 @@ import ./state { State }
 pub data LaneRow {
   key spot: Spot,
   swimmer: Text,
+  entered_as: Text?,  // the name that the lane was first entered under, if that's another
   club: Text,
   is_own: Bool,  // whether the reader coaches this swimmer
   readings: Readings?,
@@ -137,6 +138,7 @@ fn lane_row(db: State, user: User, lane: Lane, position: Position, all: [Positio
   LaneRow {
     spot: lane.spot,
     swimmer: lane.swimmer,
+    entered_as: if lane.entered_as == lane.swimmer { none } else { lane.entered_as },
     club: db.clubs.get(lane.club_id) else panic("a club is added with its first swimmer"),
     is_own: access.club_of(db, user) == lane.club_id,
     readings: lane.readings,

@@ -7,6 +7,7 @@ import ./desk { ada, bea, dot, eve, event, open_desk }
 import ./main { play }
 import ./people { invited }
 import ./timing { TypedCorrection, TypedReadings }
+import ./notes
 import ./rulings
 import ./setup
 
@@ -108,5 +109,29 @@ test "a swimmer is either taken off the start list or timed, and never both" (de
     } else {
       expect board.lanes[0].readings?.pad == 6000 and board.latest_entry == 1
     }
+  })
+}
+
+test "of two referees who correct swimmers to one name, one is heard, and a note isn't lost" (
+  delays: [Delay; 3],
+) {
+  play(() => {
+    desk = open_desk().after_heats()
+    (referees, spots) = ([copy desk.referee, invited("Ruth", :referee).0], [ada, bea])
+    (coach, seen) = (invited("Pat", club_id: "pikes").0, desk.board().latest_entry)
+    replies = race(delays, i => {
+      if i == 2 {
+        return desk.operator.post_call(Server.notes.add(event, ada, "Cramp"))
+      }
+
+      ruling = Server.rulings.sign(event, :relist(spots[i], "Zoe", "Pikes"), seen, "Entry form")
+      referees[i].post_call(ruling)
+    })
+
+    winner = only_winner(replies[..2])
+    expect desk.board().lanes.filter(it => it.swimmer == "Zoe").map(it => it.spot)
+      == [spots[winner]]
+    expect coach.send(Server.notes.on_swim(event, ada))?.size
+      == if winner == 0 { some(1) } else { none }
   })
 }

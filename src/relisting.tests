@@ -1,7 +1,9 @@
 // Correcting the name or the club of a lane that has been entered.
+import test_tabs { becomes_true, css }
 import server/scenarios { TestClient }
+import server/two_worlds
 import ../share/ruling { Ruling }
-import ./desk { Desk, ada, bea, desk_for, event, one_heat }
+import ./desk { Desk, ada, bea, desk_for, event, one_heat, open_desk }
 import ./main { play }
 import ./people { invited }
 import ./events
@@ -121,5 +123,70 @@ test "it takes the referee, a reason and a screen that's up to date" {
     expect desk.referee.post("/_calls/rulings/sign", body.replace("WHY", "")).status() == 400
     expect desk.board() == before
     expect desk.referee.post("/_calls/rulings/sign", body).status() == 200
+  })
+}
+
+test "the referee corrects her from her page, and both coaches' open pages follow" with test_tabs {
+  play(() => {
+    desk = mislisted_desk()
+    address = "/events/1/heats/1/lanes/3"
+    otter = invited("Olga", club_id: "otters").0.open_tab(address, browser: "otter")
+    seal = invited("Sam", club_id: "seals").0.open_tab(address, browser: "seal")
+    expect seal.is_visible(secret) and not otter.is_visible(secret)
+
+    tab = desk.referee.open_tab(address)
+    tab.click("Correct the name or club")
+    expect tab.value("Name") == "Ada Lind" and tab.value("Club") == "Seals"
+    expect tab.is_focused("Name") and tab.is_disabled("Sign")
+    tab.type("Name", "Ada Lindh")
+    tab.type("Club", "ott")
+    tab.click(css("[role=option]", text: "Otters"))
+    expect tab.texts(css(".forecast .entry-detail")) == ["Ada Lind, Seals → Ada Lindh, Otters"]
+    tab.type("Reason", "Entry form")
+    tab.click("Sign")
+    expect tab.texts(css("main hgroup > *"))[1..]
+      == ["Ada Lindh", "Otters, heat 1, lane 3", "First entered as Ada Lind"]
+    expect tab.texts(css(".entry-relisting .entry-detail"))
+      == ["Ada Lind, Seals → Ada Lindh, Otters"]
+
+    expect becomes_true(15s, () => otter.is_visible(secret) and not seal.is_visible(secret))
+    expect seal.is_visible("Only the officials and the coaches of Otters can read these.")
+  })
+}
+
+test "the boards show the name that a lane was first entered under, while it has another"
+    with test_tabs {
+  play(() => {
+    desk = mislisted_desk()
+    mend(desk)
+    desk.rule(:relist(ada, "Ada Voss", "Otters"))
+    desk.rule(:relist(bea, "Bea", "Pikes"))
+    tab = desk.operator.open_tab(each("/events/1", "/events/1?tab=heats", "/meets/1"))
+    expect tab.texts(css(".swimmer b")) == ["Ada Voss", "Bea"]
+    expect tab.texts(css(".swimmer small")) == ["Otters", "First entered as Ada Lind", "Pikes"]
+
+    tab.visit("/meets/1")
+    tab.type("Find a swimmer", "Lind")
+    expect becomes_true(5s, () => tab.texts(css(".swimmer b")) == ["Ada Voss"])
+    desk.rule(:relist(ada, "Ada Lind", "Otters"))
+    expect desk.board().lanes[0].entered_as is none
+  })
+}
+
+// This plays the scene with the second note and without it, and fails if anything that the old
+// club's coach is sent is different.
+test "the old club's coach can't tell whether she has had another note" {
+  set_time_limit(5m)
+  two_worlds.run(play, worlds => {
+    desk = open_desk().after_heats()
+    outsiders = [invited("Olga", club_id: "otters").0]
+    desk.operator.send(Server.notes.add(event, ada, "First aid has seen her"))
+    desk.rule(:relist(ada, "Ada", "Herons"))
+    _ = worlds.secretly(owner: desk.operator, outsiders: outsiders, () => {
+      desk.operator.post_call(Server.notes.add(event, ada, secret))
+    })
+
+    desk.rule(:relist(ada, "Ada", "Pikes"))
+    desk.try_calls(outsiders)
   })
 }

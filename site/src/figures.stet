@@ -17,6 +17,7 @@ pub view Swimmer(event_id: Int, lane: LaneRow) {
     if lane.is_corrected { <span class="tag is-pending">"corrected"</span> }
     if lane.has_swum_off { <span class="tag is-swim_off">"swim-off"</span> }
     <small>{lane.club}</small>
+    if lane.entered_as is some(name) { <small>"First entered as {name}"</small> }
   </span>
 }
 

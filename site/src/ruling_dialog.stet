@@ -7,6 +7,7 @@ import widgets/toasts
 import ../../share/ruling { Ruling }
 import ../../src/rulings { Preview }
 import ./entry_card { ConsequenceList }
+import ./listing_fields { ListingFields }
 import ./reason_field { ReasonField }
 import ./swim_off { FinishOrder }
 
@@ -62,11 +63,24 @@ view RulingForm(request: Request) {
           on.change={@ruling = :settle_swim_off(value)}
         />
       }
+    }
+    if @ruling is :relist(spot, swimmer, club) {
+      <ListingFields
+        swimmer={swimmer}
+        club={club}
+        on.swimmer={@ruling = :relist(spot, value, club)}
+        on.club={@ruling = :relist(spot, swimmer, value)}
+      />
+    }
+    if @on_screen.value is some(shown) {
       <Forecast preview={shown} on.catch_up={catch_up(shown)}/>
     } else {
       <p class="skeleton">"Working out what this would do…"</p>
     }
-    <ReasonField suggestions={usual_reasons(request.ruling)}/>
+    <ReasonField
+      suggestions={usual_reasons(request.ruling)}
+      has_focus={request.ruling is not :relist(_, _, _)}
+    />
     <footer>
       <button type="button" on.click={@requested = none}>"Cancel"</button>
       <button class="primary" disabled={not @can_sign}><Icon name={icons.signature}/>"Sign"</button>

@@ -6,7 +6,7 @@ import ./figures { OfficialTime, Place, StatusBadge, Swimmer }
 fn finder_columns() -> List<data_table.Column> {
   [
     data_table.column("lane.swimmer", "Swimmer", cell_class: "wrap", also_shows: [
-      "lane.club", "event",
+      "lane.club", "lane.entered_as", "event",
     ]),
     data_table.column("event", "Event"),
     data_table.column("lane.position.place", "Place", searchable: false),

@@ -34,6 +34,7 @@ view SwimmerScreen(
         </p>
         <h1>{@swim.swimmer}</h1>
         <p>"{@swim.club}, {@swim.spot.words()}"</p>
+        if @swim.entered_as is some(name) { <p>"First entered as {name}"</p> }
       </hgroup>
       <div class="row actions"><Actions story={@story}/></div>
     </header>
@@ -119,6 +120,14 @@ view Actions(story: Story) {
     </RulingButton>
   }
   if story.allowed.has(:rule) and swim.readings is not none {
+    <RulingButton
+      event_id={event_id}
+      ruling={:relist(swim.spot, swim.swimmer, swim.club)}
+      seen={seen}
+    >
+      <Icon name={icons.user_pen}/>
+      "Correct the name or club"
+    </RulingButton>
     if swim.position.status is :disqualified {
       <RulingButton event_id={event_id} ruling={:reinstate(swim.spot)} seen={seen}>
         <Icon name={icons.rotate_ccw}/>
