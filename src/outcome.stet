@@ -178,13 +178,14 @@ fn without_swim_off(lane: Lane, entry: Int) -> Lane {
 fn relist(sheet: Sheet, lane: Lane, clubs: Clubs, typed_swimmer: Str, typed_club: Str) -> Outcome {
   _ = lane.entered()
   (swimmer, club) = (as_name(typed_swimmer, "name"), as_name(typed_club, "club"))
-  club_id = start_list.club_id_for(clubs, club)
   from = Listing {
     swimmer: lane.swimmer,
     club_id: lane.club_id,
     club: clubs.get(lane.club_id) else panic("a club is added with its first swimmer"),
   }
 
+  // An older register may have two clubs that look alike, and correcting a name mustn't swap them.
+  club_id = if club == from.club { copy from.club_id } else { start_list.club_id_for(clubs, club) }
   if club_id == from.club_id and words.look_the_same(swimmer, from.swimmer) {
     fail calls.invalid("This lane is already listed as {from.swimmer} of {from.club}.")
   }

@@ -2,13 +2,18 @@
 import test_tabs { becomes_true, css }
 import server/scenarios { TestClient }
 import server/two_worlds
+import ../share/readings { Readings }
 import ../share/ruling { Ruling }
 import ./desk { Desk, ada, bea, desk_for, event, one_heat, open_desk }
 import ./main { play }
 import ./people { invited }
 import ./events
 import ./notes
+import ./outcome
+import ./records { Swim }
 import ./rulings
+import ./sheet
+import ./state { one_event }
 import ./setup
 import ./story
 
@@ -189,4 +194,40 @@ test "the old club's coach can't tell whether she has had another note" {
     desk.rule(:relist(ada, "Ada", "Pikes"))
     desk.try_calls(outsiders)
   })
+}
+
+test "a dialog that has caught up doesn't undo what another referee has just corrected"
+    with test_tabs {
+  play(() => {
+    desk = mislisted_desk()
+    tab = desk.referee.open_tab("/events/1/heats/1/lanes/3")
+    tab.click("Correct the name or club")
+    tab.type("Reason", "Entry form")
+    if each(true, false) {
+      tab.type("Name", "Ada Lindh")
+      desk.rule(:relist(ada, "Ada Lind", "Otters"))
+    } else {
+      tab.type("Club", "Otters")
+      desk.rule(:relist(ada, "Ada Lindh", "Seals"))
+    }
+
+    test_tabs.wait(3s)
+    expect tab.is_disabled("Sign")
+    tab.click("I've read this")
+    tab.click("Sign")
+    board = desk.board()
+    expect board.latest_entry == 5
+    expect board.lanes[0].swimmer == "Ada Lindh" and board.lanes[0].club == "Otters"
+  })
+}
+
+test "correcting a name leaves her in her club, though an older register has one that looks alike" {
+  var db = one_event(1)
+  db.clubs.insert("sea lions", "Sea Lions")
+  db.clubs.insert("sea  lions", "Sea  Lions")
+  db.swims.insert((1, ada), Swim { swimmer: "Ada", club_id: "sea  lions" })
+  db.readings.insert((1, ada), Readings {})
+  (club, id) = each(("Sea  Lions", "sea  lions"), ("Sea Lions", "sea lions"))
+  ruled = outcome.of(sheet.load(db, 1), db.clubs, :relist(ada, "Ada Lindh", club), 2)
+  expect ruled.lanes[0].club_id == id
 }

@@ -26,11 +26,14 @@ export mutation sign(
 
 pub data Contender { spot: Spot, swimmer: Text }
 
+pub data Listed { swimmer: Text, club: Text }
+
 pub data Preview {
   question: Text,
   missed: List<Text>,  // what the referee has to read first, if their screen is out of date
   latest_entry: Int,
   contenders: List<Contender>,  // those who are tied for the last place in the final
+  listed: Listed?,              // how the lane is listed now, if the ruling corrects that
   problem: Text? = none,        // why the ruling can't be made as things stand
   detail: Text = "",
   // swimmers whom this would place by their touchpad, though it's far from the watches
@@ -46,7 +49,8 @@ export query preview(user: User, db: State, event_id: Int, ruling: Ruling, seen:
   missed = register.missed(db, event_id, ruling, seen).map(entry => history.line(before, entry))
   contenders =
     before.tied_for_last_place().map(it => Contender { spot: it.spot, swimmer: it.swimmer })
-  asked = Preview { question: question(before, ruling), missed, latest_entry, contenders }
+  listed = listed_now(db, before, ruling)
+  asked = Preview { question: question(before, ruling), missed, latest_entry, contenders, listed }
   ruled = outcome.of(before, db.clubs, ruling, latest_entry + 1) catch refusal {
     return Preview { ..asked, problem: refusal.message }
   }
@@ -57,6 +61,12 @@ export query preview(user: User, db: State, event_id: Int, ruling: Ruling, seen:
     doubtful: newly_doubtful(before, ruled.lanes),
     consequences: history.consequences(before, ruled.spots(), ruled.effects(before)),
   }
+}
+
+fn listed_now(db: State, before: Sheet, ruling: Ruling) -> Listed? {
+  :relist(spot, _, _) = ruling else return none
+  lane = before.lane(spot)
+  Listed { swimmer: lane.swimmer, club: try db.clubs.get(lane.club_id) }
 }
 
 fn detail(db: State, event_id: Int, before: Sheet, ruling: Ruling, ruled: Outcome) -> Text {

@@ -33,16 +33,29 @@ pub view RulingDialog() {
 view RulingForm(request: Request) {
   var seen = request.seen
   var ruling = request.ruling
+  var untouched = request.ruling
   live preview = Server.rulings.preview(request.event_id, @ruling, @seen)
   live on_screen = calls.keep_previous(@preview)
   live can_sign = @preview is some(shown) and shown.missed.is_empty() and shown.problem is none
 
-  // What the referee has just read may have changed who is tied.
+  // What the referee has just read may have changed who is tied, or a field that they've left
+  // alone.
   fn catch_up(shown: Preview) {
     @seen = shown.latest_entry
     if @ruling is :settle_swim_off(order) {
       tied = shown.contenders.map(contender => contender.spot)
       @ruling = :settle_swim_off(tied.sorted_by(spot => order.find(spot) else order.size))
+    }
+
+    if @ruling is :relist(spot, swimmer, club)
+        and @untouched is :relist(_, old_swimmer, old_club)
+        and shown.listed is some(now) {
+      @ruling = :relist(
+        spot,
+        if swimmer == old_swimmer { now.swimmer } else { swimmer },
+        if club == old_club { now.club } else { club },
+      )
+      @untouched = :relist(spot, now.swimmer, now.club)
     }
   }
 
