@@ -1,7 +1,7 @@
 # Notes
 
 ## Open questions
-- **Should a swim-off that an earlier version had already forgotten be brought back?** It isn't today. That version kept only each swimmer's latest one. Bringing back the others could move a swimmer into the final with no entry, and saved meets have to open with the same standings. So such a tie is flagged, and the referee records the order again from the history. Nobody gets a wrong place that way.
+- **Should a saved event in which a swim-off was already passed over get it back?** It doesn't today. Counting it now could put a swimmer in the final with no entry, and saved meets have to open with the same standings. So in an event where an earlier version ever left a tie level that a standing swim-off should have settled, each swimmer keeps only the one that it had saved for her. The tie stays flagged, and the referee records the order again from the history. In every other saved event, all of the standing swim-offs count.
 
 ## Rules that must always hold
 1. A reading is never changed or removed once it's entered. Whose swim it was changes only by the referee's signed entry.

@@ -7,6 +7,7 @@ import ../share/roles
 import ./records { Entry, Signature }
 import ./replay { Lane, Rows }
 import ./state { State }
+import ./swim_offs
 
 // Whether the signature is that of whoever makes this change. A sample meet may begin with made-up
 // names, roles and times, in the change that adds it.
@@ -139,12 +140,13 @@ fn new_entries(before: State, after: State, event_id: Int) -> List<Entry> {
 
 // The event and its start list come from `set_up`, since the change may have added them.
 fn rows_in(db: State, set_up: State, event_id: Int) -> Rows? {
+  to_recall = swim_offs.to_recall(db, event_id)
   lanes = set_up.swims.all().under(event_id).keys().map(key => Lane {
     spot: key.1,
     swim: db.swims.get(key) else set_up.swims.get(key) else panic("it has just been listed"),
     readings: db.readings.get(key),
     proposal: db.proposals.get(key),
-    result: db.results.get(key),
+    result: swim_offs.recalled(db.results.get(key), key.1, to_recall),
   })
 
   Rows { final_size: (try set_up.events.get(event_id)).final_size, lanes }

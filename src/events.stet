@@ -72,7 +72,8 @@ export query board(user: User, db: State, id: Int) -> Board {
             and official.time() is some(time)
             and time <= (finalist.position.time else 0) {
           other.position.status is :in_final
-            or (time == finalist.position.time and not official.swim_offs.is_empty())
+            or (time == finalist.position.time
+              and (official.is_upgraded or not official.swim_offs.is_empty()))
         }
       }
     }

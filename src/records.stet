@@ -69,6 +69,7 @@ pub data Result {
   corrections: List<Correction> = [],   // those that haven't been reversed, oldest first
   swim_offs: List<SwimOffFinish> = [],  // likewise
   disqualification: Int? = none,
+  is_upgraded: Bool = false,  // If so, `swim_offs` may lack some, which src/swim_offs.stet recalls.
 }
 
 // What a lane's readings gave when it was confirmed.
@@ -108,6 +109,7 @@ pub Result is store.Row {
       corrections: old.corrections,
       disqualification: old.disqualification,
       swim_offs: if old.swim_off is some(newest) { [newest] } else { [] },
+      is_upgraded: true,
     }
   }
 }

@@ -127,10 +127,11 @@ pub fn rule(
   }
 
   ruled = outcome.of(before, db.clubs, ruling, latest + 1)
-  save_lanes(edit db, event_id, ruled.lanes)
   if ruled.relisting is some(change) {
     db.add_club(change.to.club_id, change.to.club)
     db.swims.put((event_id, ruled.lanes[0].spot), ruled.lanes[0].swim())
+  } else {
+    save_lanes(edit db, event_id, ruled.lanes)
   }
 
   decision = Decision {

@@ -77,19 +77,118 @@ test "an event with swim-off after swim-off agrees with a plain model" (
   rounds: [(Who, Sequel); 16],
 ) {
   set_time_limit(120s)
+  var both = all_tied(is_final_of_two)
+  for (who, sequel) in rounds {
+    both.rule(in_or_out(both.model, who))
+    both.rule(verdict_for(both.model, sequel))
+  }
+}
+
+fn all_tied(is_final_of_two: Bool) -> Both {
   var both = start(if is_final_of_two { 2 } else { 1 })
   for who in everyone() { both.enter(who, [1, none, none, none]) }
   both.rule(:confirm_heat_of(0))
   both.rule(:confirm_heat_of(4))
   both.rule(:disqualify(3))
   both.rule(:disqualify(4))
-  for (who, sequel) in rounds {
-    is_out = both.model.swimmers[who].is_disqualified
-    both.rule(if is_out { :reinstate(who) } else { :disqualify(who) })
-    match sequel {
-      :forward | :backward => both.take_step(:swim_off(sequel is :backward))
-      :reverse(swimmer) => both.rule(:reverse_swim_off(swimmer))
-    }
+  both
+}
+
+fn in_or_out(model: Model, who: Who) -> Verdict {
+  if model.swimmers[who].is_disqualified { :reinstate(who) } else { :disqualify(who) }
+}
+
+fn verdict_for(model: Model, sequel: Sequel) -> Verdict {
+  match sequel {
+    :forward => :swim_off(model.tied())
+    :backward => :swim_off(model.tied().reversed())
+    :reverse(who) => :reverse_swim_off(who)
+  }
+}
+
+test "an event that the earlier version saved opens as it was, and has its swim-offs back" (
+  is_final_of_two: Bool,
+  earlier: [(Who, Sequel); 8],
+  later: [(Who, Sequel); 8],
+) {
+  set_time_limit(120s)
+  var both = all_tied(is_final_of_two), was_right = true
+  for (who, sequel) in earlier {
+    was_right = both.rule_forgetfully(in_or_out(both.model, who))
+      and both.rule_forgetfully(verdict_for(both.model, sequel))
+    if not was_right { break }
+  }
+
+  both.upgrade()
+  for (who, sequel) in later {
+    both.rule_after_upgrade(in_or_out(both.model, who), was_right)
+    both.rule_after_upgrade(:change_club(who, :seals), was_right)
+    both.rule_after_upgrade(verdict_for(both.model, sequel), was_right)
+  }
+}
+
+test "a saved event's first swim-off counts again, unless it has already been passed over" {
+  var both = all_tied(false)
+  verdicts: [Verdict] = [
+    :disqualify(2),
+    :swim_off([0, 1]),
+    :disqualify(1),
+    :reinstate(2),
+    :swim_off([0, 2]),
+    :reinstate(1),
+  ]
+  for verdict in verdicts { expect both.rule_forgetfully(verdict) }
+
+  if each(true, false) {
+    both.upgrade()
+    both.rule(:disqualify(2))
+    expect sheet.load(both.db, 1).positions()[0].status is :in_final
+  } else {
+    expect not both.rule_forgetfully(:disqualify(2))
+    both.upgrade()
+    both.rule_after_upgrade(:change_club(0, :seals), false)
+    expect sheet.load(both.db, 1).positions()[0].status is :swim_off
+  }
+}
+
+// The standings have to stay as they were.
+fn Both.upgrade(edit self) {
+  saved = sheet.load(@db, 1).positions()
+  for spot in spots {
+    _ = @db.results.update((1, spot), row => row.is_upgraded = true)
+  }
+
+  expect sheet.load(@db, 1).positions() == saved
+}
+
+// Rules as the earlier version did, which kept only each swimmer's latest swim-off. Returns whether
+// the standings are still right.
+fn Both.rule_forgetfully(edit self, verdict: Verdict) -> Bool {
+  seen = @db.latest_entry(1)
+  rule(edit @db, ruth, 1, ruling_of(verdict), seen, "So ruled") catch _ { return true }
+  expect @model.rule(verdict, seen)
+  for spot in spots {
+    _ = @db.results.update(
+      (1, spot),
+      row => row.swim_offs.remove_range(0, max(0, row.swim_offs.size - 1)),
+    )
+  }
+
+  sheet.load(@db, 1).positions() == @model.positions()
+}
+
+// If the earlier version had gone wrong, a tie may be flagged again, but is never settled wrongly.
+fn Both.rule_after_upgrade(edit self, verdict: Verdict, was_right: Bool) {
+  if was_right { return @rule(verdict) }
+  (before, seen) = (copy @db, @db.latest_entry(1))
+  rule(edit @db, ruth, 1, ruling_of(verdict), seen, "So ruled") catch _ { return }
+  expect @model.rule(verdict, seen)
+  expect_saved(before, @db, ruth)
+  (shown, right) = (sheet.load(@db, 1).positions(), @model.positions())
+  for who in everyone() {
+    expect everyone().all(
+      rival => lead(shown, rival, who) is 0 or lead(shown, rival, who) == lead(right, rival, who)
+    )
   }
 }
 
@@ -184,10 +283,13 @@ fn Both.expect_agreement(self, before: Both, signer: Signature) {
   }
 
   expect_explained(@db, before.model.positions(), @model.positions())
+  expect_saved(before.db, @db, signer)
+}
 
-  // The rules for saving mustn't refuse a fair change.
+// The rules for saving mustn't refuse a fair change.
+fn expect_saved(before: State, after: State, signer: Signature) {
   var tx = saved_state.fake_tx(signer.user_id, Moment.epoch(), signer.role.rank)
-  saved_state.run_rules(before.db, @db, edit tx)
+  saved_state.run_rules(before, after, edit tx)
   expect tx.broken_rule is none
 }
 

@@ -8,6 +8,7 @@ import ../share/words { Name }
 import ./records { Correction, Result, Swim }
 import ./standings
 import ./state { State }
+import ./swim_offs
 
 pub data Lane {
   spot: Spot,
@@ -34,6 +35,7 @@ pub fn load(db: State, event_id: Int) -> Sheet {
   }
 
   swims = db.swims.all().under(event_id).to_list()
+  to_recall = swim_offs.to_recall(db, event_id)
   lanes = swims.map(((key, swim)) => {
     Lane {
       spot: key.1,
@@ -42,7 +44,7 @@ pub fn load(db: State, event_id: Int) -> Sheet {
       entered_as: swim.entered_as,
       readings: db.readings.get(key),
       proposal: db.proposals.get(key),
-      result: db.results.get(key),
+      result: swim_offs.recalled(db.results.get(key), key.1, to_recall),
     }
   })
 
@@ -53,7 +55,7 @@ pub spec fn Lane.is_saved_in(self, db: State, event_id: Int) -> Bool {
   @swim() == db.swims.row((event_id, @spot))
     and @readings == db.readings.row((event_id, @spot))
     and @proposal == db.proposals.row((event_id, @spot))
-    and @result == db.results.row((event_id, @spot))
+    and swim_offs.is_recall_of(@result, db.results.row((event_id, @spot)))
 }
 
 pub fn Sheet.lane(self, spot: Spot) -> Lane {

@@ -11,6 +11,7 @@ import ./history { Move, ShownEntry }
 import ./records { Effect, Entry }
 import ./sheet { Sheet }
 import ./state { State }
+import ./swim_offs { SwimOff }
 
 pub data Chapter {
   entry: ShownEntry,
@@ -44,43 +45,24 @@ export query of_swim(user: User, db: State, event_id: Int, spot: Spot) -> Story 
 
 pub fn chapters_of(db: State, event_id: Int, results: Sheet, spot: Spot) -> List<Chapter> {
   var chapters = List<Chapter>(), positions = results.positions()
-  listed = history.newest_first(db, event_id, results)
-  swim_offs = swim_offs_in(db, event_id, listed)
-  for shown in listed {
+  swum = swim_offs.oldest_first(db, event_id)
+  for shown in history.newest_first(db, event_id, results) {
     entry = db.entry(event_id, shown.number)
     everyone = undo(results, edit positions, entry)
-    told = chapter(results, spot, entry, shown, everyone, swim_offs) else continue
+    told = chapter(results, spot, entry, shown, everyone, swum) else continue
     chapters.push(told)
   }
 
   chapters
 }
 
-// `entry` and `reversal` are the numbers of the entries that signed it and undid it.
-data SwimOff { entry: Int, reversal: Int?, lanes: List<Spot> }
-
-// Both lists are newest first.
-fn swim_offs_in(db: State, event_id: Int, listed: [ShownEntry]) -> List<SwimOff> {
-  var reversals = Map<Int, Int>(), swim_offs = List<SwimOff>()
-  for shown in listed {
-    if shown.kind is not :swim_off | :reversal { continue }
-    (number, entry) = (shown.number, db.entry(event_id, shown.number))
-    if entry.deed is :ruled(decision) and decision.answers is some(undone) {
-      reversals[undone] = number
-    } else {
-      swim_offs.push(SwimOff { entry: number, reversal: reversals.get(number), lanes: entry.lanes })
-    }
-  }
-
-  swim_offs
-}
-
 // Says which swim-off settled this tie just after that entry, if the event has had more than one.
-fn cite(swim_offs: [SwimOff], number: Int, tied: [Spot]) -> Text {
-  if swim_offs.size < 2 { return "" }
-  standing = swim_offs.filter(it => it.entry <= number < (it.reversal else Int.max_value()))
-  deciding = standing.first_where(it => tied.all(spot => it.lanes.has(spot))) else return ""
-  " (#{deciding.entry})"
+fn cite(swum: [SwimOff], number: Int, tied: [Spot]) -> Text {
+  if swum.size > 1 and swim_offs.deciding(swum, number, tied) is some(entry) {
+    " (#{entry})"
+  } else {
+    ""
+  }
 }
 
 // Winds the positions back to before the entry, and returns everyone's change. That includes those
@@ -103,7 +85,7 @@ fn chapter(
   entry: Entry,
   shown: ShownEntry,
   everyone: [Effect],
-  swim_offs: [SwimOff],
+  swum: [SwimOff],
 ) -> Chapter? {
   is_own = entry.lanes.has(spot)
   effect = entry.effects.first_where(it => it.spot == spot)
@@ -114,8 +96,8 @@ fn chapter(
     tied_before = everyone.filter(it => has_same_time(it.before, mine.before)).map(it => it.spot)
     tied_after = everyone.filter(it => has_same_time(it.after, mine.after)).map(it => it.spot)
     cited = Cited {
-      before: cite(swim_offs, shown.number - 1, tied_before),
-      after: cite(swim_offs, shown.number, tied_after),
+      before: cite(swum, shown.number - 1, tied_before),
+      after: cite(swum, shown.number, tied_after),
     }
 
     causes = everyone.filter_map(theirs => cause(results, mine, theirs, cited))
