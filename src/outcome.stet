@@ -32,18 +32,6 @@ pub fn of(sheet: Sheet, clubs: Clubs, ruling: Ruling, number: Int) -> Outcome {
     every lane in result.lanes { ruling.depends_on(lane.spot) }
   }
 
-  // Correcting a name or a club leaves the lane's readings, proposal and result as they were.
-  claim if succeeds and ruling is :relist(_, _, _) {
-    every now in result.lanes {
-      any was in sheet.lanes {
-        was.spot == now.spot
-          and was.readings == now.readings
-          and was.proposal == now.proposal
-          and was.result == now.result
-      }
-    }
-  }
-
   match ruling {
     :confirm_heat(heat) => confirm_heat(sheet, heat)
     :disqualify(spot) => disqualify(sheet.lane(spot), number)

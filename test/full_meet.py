@@ -71,10 +71,15 @@ with tempfile.TemporaryDirectory() as folder:
         meet = referee.call("setup/add_meet", name="Nationals", date="2027-03-01")
         for heats in [30] + [3] * 29:
             hold_event(referee, meet, heats)
+        ruling = {"relist": [{"heat": 30, "lane": 10}, "é" * 100, "ü" * 100]}
+        timed(referee, "rulings/sign", event_id=1, ruling=ruling, seen=330, reason="Entry form")
 
     with serving(folder) as referee:
         board = timed(referee, "events/board", id=1)
         assert [lane["position"]["place"] for lane in board["lanes"]] == list(range(300, 0, -1))
+        winner = board["lanes"][-1]
+        assert (winner["swimmer"], winner["club"]) == ("é" * 100, "ü" * 100)
+        assert winner["entered_as"] == "Swimmer 30-10"
         story = timed(referee, "story/of_swim", event_id=1, spot={"heat": 1, "lane": 10})
         places = [chapter["move"]["after"]["place"] for chapter in story["chapters"][:-1]]
         assert places == list(range(291, 0, -10))
