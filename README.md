@@ -35,7 +35,7 @@ Run the proofs with `stet prove`, and the tests with `stet test --scripts`. The 
 - A lane's time is its touchpad's, or else its watches' as NOTES.md says. Its official time is its newest correction's, if it has one.
 - Only confirming a heat fixes the time that a lane's readings give. Until then, the lane waits unless a correction or a disqualification stands.
 - Given each lane's result, nobody is placed ahead of someone faster, a place is one more than the number ahead, and the final never has too many swimmers. A swim-off is flagged just when a place within the final is shared by more swimmers than there's room for.
-- Those who are placed with one time are in the order of the newest swim-off that's saved for all of them. With no such one, they share a place, so two different swim-offs never break a tie.
+- Given each lane's result, those who are placed with one time are in the order of the newest swim-off that they all have. With no such one, they share a place, so two different swim-offs never break a tie.
 - The board that's sent for an event has everyone on its start list with their saved name and time, no more finalists than the event has places, and nobody in the final ahead of someone faster. What the other screens are sent is only tested.
 - A ruling is refused if its screen lacked any earlier ruling in the event, or a reading or a proposal for a lane that it names, or for any lane if it's about a swim-off. A refused ruling alters nothing. One that's possible, from a screen with the whole history, is made.
 - Correcting a name or a club changes no reading, proposal or result.
@@ -43,23 +43,24 @@ Run the proofs with `stet prove`, and the tests with `stet test --scripts`. The 
 - A coach gets the same reply or refusal for any swim's notes, whether or not another club's swimmer has a note. No other query reads the notes, unless src/state.stet is given a new way to, and writing one changes no other table. This says nothing of how long a reply takes, and that an open page is sent nothing is only tested.
 
 **Checked on every save,** which is refused whole if a check fails:
-- Each entry does just what it says. src/replay.stet carries it out on the old rows, apart from the code that made it, and has to get the new ones. So a ruling changes only its own part of its own lanes, and a swim-off is saved in its entry's order, for just those who are tied.
+- Each entry does just what it says. src/replay.stet carries it out on the old rows, apart from the code that made it, and has to get the new ones. So a ruling changes only its own part of its own lanes, and a swim-off is saved in its entry's order, for just those who are tied. It stays until it's reversed, which takes out no other.
 - Each entry lists exactly the moves that it caused, and entries are numbered with no gaps.
 - An event with a history keeps its name and its final.
 - A new reason, and a new name for a person, a swimmer or a club, has something in it that can be seen.
 - Nobody is given a name that another account has, and only a referee changes one.
 
 **Only tested:**
-- That fair readings, proposals and rulings are accepted, and the rest refused. Generated meets are compared with a plain model, and include partly swum events, watches, late readings, rejections and outdated screens.
+- That fair readings, proposals and rulings are accepted, and the rest refused. Generated meets are compared with a plain model, and include partly swum events, watches, late readings, early rulings, rejections, runs of swim-offs, changes of club and outdated screens.
+- That a meet which an earlier version saved opens with the same standings, and gets back its swim-offs as NOTES.md says. The checks on saving share the code that reads those back.
 - Which exports each role may call, and that generated requests never break a rule or get a 500.
 - That no route gives away a note or an email address, by playing scenes with and without it.
-- Four races, each with about two hundred timings under `--thorough`, a crash during a ruling, lost replies and restarts.
-- That a story names just the rivals who passed a swimmer, drew level or fell back, on those generated meets.
+- Five races, each with about two hundred timings under `--thorough`, a crash during a ruling, lost replies and restarts.
+- That a story names just the rivals who passed a swimmer, drew level or fell back, on those generated meets. Which swim-off it names is tested by examples.
 - Reading a typed time, the preview of a ruling with its warnings, and the whole page.
 
 ## Finding your way
 - src/records.stet has the saved rows, src/state.stet the rules for changing them, and src/access.stet who may do what.
-- src/standings.stet ranks an event, src/outcome.stet works out what a ruling does, and src/register.stet writes it down. src/history.stet and src/story.stet put it into words.
+- src/standings.stet ranks an event, src/outcome.stet works out what a ruling does, and src/register.stet writes it down. src/history.stet and src/story.stet put it into words, and src/swim_offs.stet reads swim-offs from the history.
 - src/audit.stet and src/replay.stet check each change against its history, and src/privacy.stet has the proof about notes.
 - site/src/ is the page, which starts in app.stet. share/ has what both sides use.
 - After changing a saved type, run `stet accept` and commit saved/.
@@ -73,5 +74,6 @@ For a hosting service, run `stet release --verify --target x86_64-linux-gnu` and
 - HOST=0.0.0.0 serves other machines, and PORT is 8080 by default. HOSTS lists the names that people call it by, separated by commas, such as notes.example.com or a router's nas.lan or nas.fritz.box. The server refuses any other, apart from an address or a local name such as localhost.
 - STET_BEHIND_PROXY=https says that a proxy in front of it handles TLS. With no proxy, as on a local network, set it to `none`. Passwords and cookies then travel unencrypted.
 - DATA is the folder that it saves in, which has to be on a disk that lasts. After the first start, set DATA_THERE=1, so that it won't start empty if that disk is missing. Back it up with `out/backup --from FOLDER --to NEW_FOLDER`, and never with cp.
+- Take a backup before upgrading, since an earlier release may refuse what a later one has saved.
 - ADMIN_EMAIL and ADMIN_PASSWORD add a referee. Use an address that's yours, since its mail can reset the password. If no referee can sign in, a new address adds another.
 - SMTP is the mail relay's HOST:PORT, and SMTP_LOGIN is user:password@HOST if it needs a login. MAIL_FROM is the sender's address, and SITE_URL is where a mail's links lead.
