@@ -1,26 +1,30 @@
 # Notes
 
 ## Open questions
-- **Should a saved event in which a swim-off was already passed over get it back?** It doesn't today. Counting it now could put a swimmer in the final with no entry, and saved meets have to open with the same standings. So in an event where an earlier version ever left a tie level that a standing swim-off should have settled, each swimmer keeps only the one that it had saved for her. The tie stays flagged, and the referee records the order again from the history. In every other saved event, all of the standing swim-offs count.
+- **Should a swimmer who is added to the heats after declaring make the final provisional again?** She doesn't today. Adding her isn't a ruling, so the list stays current until a ruling puts her in the final or among the reserves.
+- **Should correcting a reserve's time supersede the list, if she keeps her spot?** It does today, since the list gives each reserve's name, club and time.
 
 ## Rules that must always hold
 1. A reading is never changed or removed once it's entered. Whose swim it was changes only by the referee's signed entry.
 2. A history entry is never changed or removed. A reversal is a new entry.
 3. Every reading, proposal and ruling has an entry that says just what was done. Every entry and note is signed by whoever made it, at the time that they made it. Only a sample meet begins with made-up names, roles and times.
 4. Only the referee makes a ruling or changes an official result, and always with a reason. Only confirming a heat fixes the time that a lane's readings give. That time then never changes, and stays on record beneath any corrections.
-5. Every change to anyone's time, place or spot in the final is recorded in the entry that caused it.
+5. Every change to anyone's time, place, or spot in the final or as a reserve is recorded in the entry that caused it. Entries that an earlier version saved say nothing of reserves.
 6. A ruling made from an outdated screen is refused, and nothing is altered.
-7. The final never has more swimmers than places, and nobody is in it ahead of someone faster.
+7. The final never has more swimmers than places. A withdrawn swimmer is never a finalist or a reserve, and among the other placed swimmers nobody qualifies ahead of someone faster.
 8. A tie for the last place in the final is flagged for a swim-off, and is never broken by name, heat or lane.
 9. A coach reads officials' notes only for swimmers who are now in their club, and can't tell whether anyone else has one.
 10. Only the referee sets up meets, events and start lists, and says who coaches which club.
+11. A final's start list never changes once it's issued, and a current one has exactly the present finalists, each in her seeded lane.
+12. A lane's swim-offs are those on record, and only one of those breaks a tie for the final. That includes meets that the first version saved.
+13. A meet that an earlier version saved opens undeclared, with the same times, places, finalists and history.
 
 | | Visitor | Coach | Timing operator | Referee |
 |-|-|-|-|-|
-| See standings, readings, history and reasons | no | yes | yes | yes |
+| See standings, readings, history, reasons and finals' start lists | no | yes | yes | yes |
 | Read officials' notes | no | their own club's | all | all |
 | Enter readings, propose corrections, write notes | no | no | yes | yes |
-| Confirm a heat, approve or reject a correction, disqualify, reinstate, record a swim-off, reverse, correct a name or club | no | no | no | yes |
+| Confirm a heat, approve or reject a correction, disqualify, reinstate, record a swim-off, reverse, correct a name or club, withdraw, declare a final | no | no | no | yes |
 | Set up meets, load the sample, invite people | no | no | no | yes |
 
 ## Other rules that a user would notice
@@ -36,18 +40,29 @@
 - A disqualification or an approved correction takes effect at once, even before its heat is confirmed. If it's undone before then, and no other stands, the swimmer waits with no place. A swimmer who is only disqualified has no official time until the heat is confirmed.
 - A heat can be confirmed once each of its lanes has been entered, and its open proposals are decided. Confirming takes in lanes that have been ruled on, even if the heat has no others, and leaves their rulings standing.
 - A lane that was already official in a meet that an earlier version saved counts as confirmed.
-- A screen is outdated for a ruling if the event has had another ruling since, or a lane that the ruling is about has had a reading or a proposal. A swim-off is about every lane.
+- A screen is outdated for a ruling if the event has had another ruling since, or a lane that the ruling is about has had a reading or a proposal. A swim-off or a declaration is about every lane.
 - Swimmers with the same time share a place, and the next place is skipped.
-- A swim-off is recorded once every lane of the event is confirmed, as a finishing order with no ties.
+- A swim-off is recorded once every lane of the event is confirmed, as a finishing order with no ties. It's between those who are tied for the last place or, if nobody is, those who are tied for reserve.
 - Every swim-off stands until it's reversed. A tie goes by the newest standing one in which all of the tied swimmers swam. With no such one they share the place, so a newcomer to the tie brings the flag back. Separate swim-offs are never combined.
-- Reversing from a swimmer's page undoes her newest standing swim-off, for all who swam in it, and no other. The referee sees its number and its order before signing.
+- In an event where the first version ever left a tie level that a standing swim-off should have settled, each swimmer keeps only the swim-off that it had saved for her. The tie stays flagged, and the referee records the order again. In every other saved event, all of the standing swim-offs count.
+- Reversing a swim-off from a swimmer's page undoes her newest standing swim-off, for all who swam in it, and no other. The referee sees its number and its order before signing.
 - Once an event has had more than one swim-off, a story gives the number of the one that moved the swimmer.
 - A swim-off still counts if its swimmers are corrected to the same new time, since a whole heat's times can be adjusted together.
 - Corrections to one lane are reversed newest first.
+- Any swimmer with a place can be withdrawn from the final, even if she isn't in it. Nobody's time or place changes. It stands until it's reversed, which can be done even while she has no place.
+- Places count withdrawn swimmers. The qualifying order goes by the same rules without them, and decides the final, the reserves, the time to qualify and who swims off. So a swim-off that a withdrawn swimmer missed can settle the final while its swimmers still share her place.
+- The two after the final's places in the qualifying order are first and second reserve. Those who are level for either spot are all tied for reserve, unless they're tied for the last place. Behind two who are tied for one last place, the next swimmer is second reserve.
+- A swimmer's story says whose withdrawal moved her into or out of the final, a swim-off or a reserve's spot.
+- The referee can declare the final once every lane is confirmed, no correction is waiting, the last place isn't tied and someone is in the final, unless a list is current. That issues its start list, numbered from 1 in each event, with each finalist's lane, name, club and time, and then the reserves.
+- The final has as many lanes as places. The first qualifier gets the middle lane, or the lower of two, and the rest go outward, higher first. Spare lanes stay empty.
+- Finalists who are level draw lots, and the referee enters that order at each declaration. The entry records it, and it decides only lanes.
+- A ruling supersedes the current list if it changes the finalists, their order, the reserves, or a name, club or time on the list. Leaving two finalists level, by reversing their swim-off, changes their order. The referee is warned before signing, and the entry says so.
+- A superseded list stays readable as it was issued, and is marked, on paper too. Undoing the ruling doesn't bring it back. Declaring again seeds afresh, and that entry and their stories show who gained, changed or lost a lane since the list before.
+- The final is called provisional whenever no list is current. Otherwise a finalist's page gives her lane.
 - A swimmer can be taken off a start list until their lane has been entered, and changing the list before then needs no entry. An event's name and the size of its final can be changed until its first reading.
 - The referee can correct an entered lane's name or club, in that one event. It's a ruling, and its entry has the old and new values. It moves nobody, and doesn't make the lane official. To undo it, the referee corrects it again.
 - The new name and club follow the start list's rules, so a club that's new is added, and nobody is listed twice. A correction that changes nothing a reader could see is refused. A name's capitals can be corrected, but a club keeps the spelling that it was first given.
-- After a correction, screens use the new name, even in earlier entries. The boards and her own page also show the name that her lane was first entered under, and a search finds her by either.
+- After a correction, screens use the new name, even in earlier entries, but not on a final's start list that has been issued. The boards and her own page also show the name that her lane was first entered under, and a search finds her by either.
 - Readings, rulings and notes stay with a lane that's corrected. All of its notes are then open to the new club's coaches and closed to the old club's, even on a page that's already open.
 - A name, a reason or a note that has only blanks and invisible characters counts as empty.
 - A note can be written once its lane has been entered, and can't be edited or removed.
