@@ -8,9 +8,10 @@ pub table Status | title: Str {
   out            | "Outside the final"
   no_time        | "No time"
   disqualified   | "Disqualified"
+  withdrawn      | "Withdrawn"
 }
 
-// A disqualified swimmer keeps any official time, but has no place.
+// A disqualified swimmer keeps any official time, but has no place. A withdrawn one keeps both.
 pub data Position { status: Status = :waiting, place: Int? = none, time: Time? = none }
 
 // As in "8th", or else why there's no place.

@@ -12,6 +12,8 @@ pub type Ruling =
   | settle_swim_off(List<Spot>)                    // in order of finish
   | reverse_swim_off(Spot)                         // this swimmer's newest that stands
   | relist(spot: Spot, swimmer: Text, club: Text)  // corrects who swam, to this as it was typed
+  | withdraw(Spot)
+  | reverse_withdrawal(Spot)
 
 pub Ruling is Json
 
@@ -24,7 +26,9 @@ pub fn Ruling.depends_on(self, spot: Spot) -> Bool {
       | :approve(lane)
       | :reject(lane)
       | :reverse_correction(lane)
-      | :relist(lane, _, _) => spot == lane
+      | :relist(lane, _, _)
+      | :withdraw(lane)
+      | :reverse_withdrawal(lane) => spot == lane
     :settle_swim_off(_) | :reverse_swim_off(_) => true
   }
 }

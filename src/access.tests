@@ -100,6 +100,8 @@ fn hold_a_meet(referee: TestClient, name: Str) {
     :approve(ada),
     :reverse_correction(ada),
     :relist(bea, "Bee", name),
+    :withdraw(bea),
+    :reverse_withdrawal(bea),
   ]
 
   proposing = Server.timing.propose(event, ada, TypedCorrection { time: "59.00", reason: "Soft" })

@@ -2,10 +2,11 @@
 import calls { Edit, ExportCall, Seen }
 import server/scenarios { TestClient }
 import ../share/pool { FinalSize, Heat, LaneNumber, Spot }
+import ../share/position { Status }
 import ../share/ruling { Ruling }
 import ../share/times { TypedTime }
 import ./account { signed_in }
-import ./events { Board }
+import ./events { Board, LaneRow }
 import ./people { invited }
 import ./setup { EventDetails, meet_day }
 import ./timing { TypedCorrection, TypedReadings }
@@ -36,6 +37,22 @@ pub fn open_desk() -> Desk { desk_for(start_list, 2) }
 // One heat of these Otters, for one place in the final. They're in Ada's lane and those after it.
 pub fn one_heat(names: [Str]) -> Desk {
   desk_for(List.filled_by(names.size, i => "1, {ada.lane + i}, {names[i]}, Otters").join("\n"), 1)
+}
+
+// A confirmed heat of seven Otters, a second apart from Ada's 59.00, in eight entries.
+pub fn heat_of_seven(final_size: FinalSize = 4) -> Desk {
+  starters = seven.map(name => "1, {lane_of(name).lane}, {name}, Otters")
+  desk = desk_for(starters.join("\n"), final_size)
+  for i, name in seven { desk.touch([(lane_of(name), TypedTime("{59 + i}.00"))]) }
+  desk.rule(:confirm_heat(1))
+  desk
+}
+
+const seven: List<Text> = ["Ada", "Bea", "Cleo", "Dot", "Eve", "Fay", "Gia"]
+
+// Where one of those seven swam.
+pub fn lane_of(name: Str) -> Spot {
+  Spot { heat: 1, lane: LaneNumber((seven.find(name) else panic("she's one of the seven")) + 1) }
 }
 
 pub fn desk_for(starters: Str, final_size: FinalSize) -> Desk {
@@ -118,4 +135,24 @@ pub fn Desk.standings(self) -> Text {
 pub fn Desk.last_moves(self) -> List<Text> {
   @board().history[0].consequences.moves
     .filter_map(move => "{move.swimmer} {(try move.crossing).name}")
+}
+
+pub fn Desk.row(self, name: Str) -> LaneRow {
+  copy (@board().lanes.first_where(lane => lane.swimmer == name) else panic("she's listed"))
+}
+
+// Those who have this status, in the start list's order.
+pub fn Desk.named(self, status: Status) -> Text {
+  @board().lanes.filter(it => it.position.status == status).map(it => copy it.swimmer).join(" ")
+}
+
+// Returns why the ruling is refused, having checked that it alters nothing.
+pub fn Desk.refusal(self, ruling: Ruling) -> Text {
+  before = @board()
+  @rule(ruling) catch refusal {
+    expect @board() == before
+    return refusal.message
+  }
+
+  panic("the ruling was made")
 }

@@ -23,6 +23,7 @@ pub data LaneRow {
   is_tied: Bool,
   is_corrected: Bool,
   has_swum_off: Bool,
+  is_withdrawn: Bool,  // even while the swimmer has no place
   proposal: Int?,  // the number of the entry, if a correction is waiting
 }
 
@@ -57,7 +58,8 @@ export query board(user: User, db: State, id: Int) -> Board {
     }
   }
 
-  // Its final is no larger than the event's, and nobody is in it ahead of someone faster.
+  // Its final is no larger than the event's, and nobody is in it ahead of someone faster who hasn't
+  // withdrawn.
   claim if succeeds {
     db.events.row(id) is some(event)
       and result.lanes.count(lane => lane.position.status is :in_final) <= event.final_size
@@ -69,6 +71,7 @@ export query board(user: User, db: State, id: Int) -> Board {
         if finalist.position.status is :in_final
             and db.results.row((id, other.spot)) is some(official)
             and official.disqualification is none
+            and official.withdrawal is none
             and official.time() is some(time)
             and time <= (finalist.position.time else 0) {
           other.position.status is :in_final
@@ -116,8 +119,8 @@ pub fn progress(results: Sheet) -> Progress {
 
 // The time that holds the last place in the final, once there are enough times to fill it.
 pub fn cut(results: Sheet) -> Time? {
-  ranked = results.positions().filter(it => it.place is not none).filter_map(it => it.time).sorted()
-  ranked.get(results.final_size - 1)
+  ranked = results.positions().filter(it => it.place is not none and it.status is not :withdrawn)
+  ranked.filter_map(it => it.time).sorted().get(results.final_size - 1)
 }
 
 pub fn lane_rows(db: State, user: User, results: Sheet) -> List<LaneRow> {
@@ -148,6 +151,7 @@ fn lane_row(db: State, user: User, lane: Lane, position: Position, all: [Positio
     is_tied: position.place is not none and all.count(it => it.place == position.place) > 1,
     is_corrected: lane.result is some(official) and not official.corrections.is_empty(),
     has_swum_off: lane.result?.swim_offs.is_empty() == false,
+    is_withdrawn: lane.result?.withdrawal is not none,
     proposal: lane.proposal?.entry,
   }
 }

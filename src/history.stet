@@ -20,6 +20,7 @@ pub type EntryKind =
   | swim_off
   | reversal
   | relisting
+  | withdrawal
 
 pub data Signer { name: Text, role: Role, at: Moment }
 
@@ -116,8 +117,9 @@ fn kind(deed: Deed) -> EntryKind {
       :approve(_) => :correction
       :reject(_) => :rejection
       :settle_swim_off(_) => :swim_off
-      :reverse_correction(_) | :reverse_swim_off(_) => :reversal
+      :reverse_correction(_) | :reverse_swim_off(_) | :reverse_withdrawal(_) => :reversal
       :relist(_, _, _) => :relisting
+      :withdraw(_) => :withdrawal
     }
   }
 }
@@ -151,6 +153,8 @@ fn ruling_headline(sheet: Sheet, ruling: Ruling) -> Text {
     :settle_swim_off(order) => "Swim-off won by {sheet.name_in(order[0])}"
     :reverse_swim_off(_) => "Swim-off reversed"
     :relist(spot, _, _) => "Name or club corrected for {sheet.name_in(spot)}"
+    :withdraw(spot) => "{sheet.name_in(spot)} withdrawn from the final"
+    :reverse_withdrawal(spot) => "Withdrawal reversed for {sheet.name_in(spot)}"
   }
 }
 

@@ -42,6 +42,8 @@ pub fn of(sheet: Sheet, clubs: Clubs, ruling: Ruling, number: Int) -> Outcome {
     :settle_swim_off(order) => settle_swim_off(sheet, order, number)
     :reverse_swim_off(spot) => reverse_swim_off(sheet, sheet.lane(spot))
     :relist(spot, swimmer, club) => relist(sheet, sheet.lane(spot), clubs, swimmer, club)
+    :withdraw(spot) => withdraw(sheet.lane(spot), number)
+    :reverse_withdrawal(spot) => reverse_withdrawal(sheet.lane(spot))
   }
 }
 
@@ -95,6 +97,23 @@ fn reinstate(lane: Lane) -> Outcome {
   var result = lane.result_so_far()
   answers =
     result.disqualification.take() else fail calls.invalid("{lane.swimmer} isn't disqualified.")
+  Outcome { lanes: [with_result(lane, result)], answers }
+}
+
+fn withdraw(lane: Lane, number: Int) -> Outcome {
+  var result = lane.result_so_far()
+  if result.withdrawal is not none { fail calls.invalid("{lane.swimmer} has already withdrawn.") }
+  if result.disqualification is not none or result.time() is none {
+    fail calls.invalid("{lane.swimmer} has no place, so can't be withdrawn from the final.")
+  }
+
+  result.withdrawal = number
+  Outcome { lanes: [with_result(lane, result)] }
+}
+
+fn reverse_withdrawal(lane: Lane) -> Outcome {
+  var result = lane.result_so_far()
+  answers = result.withdrawal.take() else fail calls.invalid("{lane.swimmer} hasn't withdrawn.")
   Outcome { lanes: [with_result(lane, result)], answers }
 }
 

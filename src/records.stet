@@ -69,6 +69,7 @@ pub data Result {
   corrections: List<Correction> = [],   // those that haven't been reversed, oldest first
   swim_offs: List<SwimOffFinish> = [],  // likewise
   disqualification: Int? = none,
+  withdrawal: Int? = none,
   is_upgraded: Bool = false,  // If so, `swim_offs` may lack some, which src/swim_offs.stet recalls.
 }
 

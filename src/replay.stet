@@ -6,11 +6,11 @@ import ../share/position { Position }
 import ../share/readings { Device, Readings }
 import ../share/times { Time }
 import ../share/words
+import ./qualifying
 import ./records {
   Correction, Decision, Deed, Effect, Entry, Recorded, Relisting, Result, Retiming, Swim,
   SwimOffFinish,
 }
-import ./standings
 
 pub data Lane {
   spot: Spot,
@@ -55,7 +55,7 @@ pub fn Rows.moves_to(self, next: Rows) -> List<Effect> {
 
 fn Rows.results(self) -> List<Result?> { @lanes.map(lane => copy lane.result) }
 
-fn Rows.positions(self) -> List<Position> { standings.positions(@results(), @final_size) }
+fn Rows.positions(self) -> List<Position> { qualifying.positions(@results(), @final_size) }
 
 fn Rows.calls_for_swim_off(self, order: [Spot]) -> Bool {
   for i, position in @positions() {
@@ -78,7 +78,9 @@ fn is_about(deed: Deed, lane: Lane) -> Bool {
         | :approve(spot)
         | :reject(spot)
         | :reverse_correction(spot)
-        | :relist(spot, _, _) => spot == lane.spot
+        | :relist(spot, _, _)
+        | :withdraw(spot)
+        | :reverse_withdrawal(spot) => spot == lane.spot
       :settle_swim_off(order) => order.has(lane.spot)
       :reverse_swim_off(spot) => spot == lane.spot
         or (decision.answers is some(entry) and lane.result?.finish_in(entry) is not none)
@@ -133,6 +135,11 @@ fn Lane.after_ruling(self, number: Int, decision: Decision) -> Lane? {
       answers = result.swim_offs.remove(at).entry
     }
     :relist(_, swimmer, club) => swim = try relisted(@swim, try decision.relisting, swimmer, club)
+    :withdraw(_) => {
+      if result.disqualification is not none or result.time() is none { return none }
+      if replace(edit result.withdrawal, number) is not none { return none }
+    }
+    :reverse_withdrawal(_) => answers = try result.withdrawal.take()
   }
 
   to = time_with(entered, result)

@@ -56,11 +56,14 @@ fn a_ruling() -> Change {
     (:settle_swim_off([bea, ada]), ada),
     (:reverse_swim_off(bea), ada),
     (:relist(cleo, "Cleo", "Seals"), cleo),
+    (:withdraw(ada), ada),
+    (:reverse_withdrawal(ada), ada),
   )
 
   var before = saved_rows()
   if ruling is :confirm_heat(_) { swim(edit before, dot, 5900) }
   if ruling is :reverse_swim_off(_) { sign(edit before, :settle_swim_off([ada, bea])) }
+  if ruling is :reverse_withdrawal(_) { sign(edit before, :withdraw(ada)) }
   var after = copy before
   sign(edit after, ruling)
   expect broken_rule(before, after) == ""
@@ -71,16 +74,17 @@ fn rewrite_newest(edit db: State, rewrite: fn(edit Entry)) {
   expect db.history.update((1, db.latest_entry(1)), rewrite)
 }
 
-type Part = time | disqualification | swim_off
+type Part = time | disqualification | swim_off | withdrawal
 
 test "a ruling changes no more of its lane's result than it says" {
   (Change { before, after, spot }, part) =
-    (a_ruling(), each(Part.time, :disqualification, :swim_off))
+    (a_ruling(), each(Part.time, :disqualification, :swim_off, :withdrawal))
   var tampered = copy after
   _ = tampered.results.update((1, spot), official => match part {
     :time => official.corrections.push(Correction { entry: 1, time: 9000 })
     :disqualification => official.disqualification = 1
     :swim_off => official.swim_offs.push(SwimOffFinish { entry: 1, finish: 1 })
+    :withdrawal => official.withdrawal = 1
   })
 
   expect broken_rule(before, tampered) == misstated
@@ -270,6 +274,16 @@ test "an entry that the register would refuse can't be replayed either" {
 
   expect can_make([official], ruled(:disqualify(ada)), [ada])
   expect not can_make([disqualified], ruled(:disqualify(ada)), [ada])
+
+  withdrawn = Lane {
+    ..entered,
+    result: Result { recorded: Recorded { time: 6000 }, withdrawal: 3 },
+  }
+
+  expect can_make([official], ruled(:withdraw(ada)), [ada])
+  expect [entered, disqualified, withdrawn].all(it => not can_make([it], ruled(:withdraw(ada)), [
+    ada,
+  ]))
 
   tied: List<Lane> = [official, Lane { ..official, spot: bea }]
   swim_off = ruled(:settle_swim_off([ada, bea]))

@@ -103,5 +103,7 @@ fn question(before: Sheet, ruling: Ruling) -> Text {
     :settle_swim_off(_) => "How did the swim-off finish?"
     :reverse_swim_off(spot) => "Reverse the swim-off that {before.lane(spot).swimmer} was in?"
     :relist(spot, _, _) => "Correct the name or club of {before.lane(spot).swimmer}?"
+    :withdraw(spot) => "Withdraw {before.lane(spot).swimmer} from the final?"
+    :reverse_withdrawal(spot) => "Reverse the withdrawal of {before.lane(spot).swimmer}?"
   }
 }

@@ -169,6 +169,8 @@ test "a preview says all that the history does about each entry that the referee
       :disqualify(bea),
       :reinstate(bea),
       :relist(bea, "Bee", "Pikes"),
+      :withdraw(bea),
+      :reverse_withdrawal(bea),
     ]
     for ruling in rest { desk.rule(ruling) }
 

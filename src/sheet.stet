@@ -5,8 +5,8 @@ import ../share/position { Position }
 import ../share/readings { Readings }
 import ../share/times { Time }
 import ../share/words { Name }
+import ./qualifying
 import ./records { Correction, Result, Swim }
-import ./standings
 import ./state { State }
 import ./swim_offs
 
@@ -70,7 +70,7 @@ pub fn Sheet.name_in(self, spot: Spot) -> Text {
 }
 
 pub fn Sheet.positions(self) -> List<Position> {
-  standings.positions(@lanes.map(lane => copy lane.result), @final_size)
+  qualifying.positions(@lanes.map(lane => copy lane.result), @final_size)
 }
 
 pub fn Sheet.heats_with(self, is_wanted: fn(Lane) -> Bool) -> Set<Heat> {

@@ -1,4 +1,5 @@
-// Turns an event's official results into places, and decides who is in the final.
+// Ranks official results, and says which of them fit in the final. This knows nothing of
+// withdrawals, so other files go through src/qualifying.stet.
 import ../share/pool { FinalSize }
 import ../share/position { Position, Status }
 import ../share/times { Time }

@@ -46,6 +46,7 @@ view KindIcon(kind: EntryKind) {
     :swim_off => <Icon name={icons.equal}/>
     :reversal => <Icon name={icons.undo_2}/>
     :relisting => <Icon name={icons.user_pen}/>
+    :withdrawal => <Icon name={icons.user_minus}/>
   }
 }
 

@@ -141,7 +141,8 @@ fn usual_reasons(ruling: Ruling) -> List<Text> {
     :approve(_) => ["The watches and the order of finish agree", "The slip shows a typing mistake"]
     :reject(_) => ["The touchpad agrees with the order of finish"]
     :settle_swim_off(_) => ["Swim-off swum and judged"]
-    :reverse_correction(_) | :reverse_swim_off(_) => ["Signed in error"]
+    :reverse_correction(_) | :reverse_swim_off(_) | :reverse_withdrawal(_) => ["Signed in error"]
     :relist(_, _, _) => ["The entry form shows a mistake in the start list"]
+    :withdraw(_) => ["Withdrawn by the coach"]
   }
 }

@@ -1,0 +1,79 @@
+// Withdrawing from the final.
+import server/scenarios
+import ./desk { event, heat_of_seven, lane_of, open_desk }
+import ./main { play }
+import ./people { invited }
+import ./rulings
+
+with scenarios
+
+const bea = lane_of("Bea")
+const dot = lane_of("Dot")
+const eve = lane_of("Eve")
+const fay = lane_of("Fay")
+
+test "a withdrawal lets the next swimmer in, changes no place, and stands until it's reversed" {
+  play(() => {
+    desk = heat_of_seven()
+    desk.rule(:withdraw(bea))
+    withdrawn = "Ada 1 in_final, Bea 2 withdrawn, Cleo 3 in_final, Dot 4 in_final, Eve 5 in_final, Fay 6 out, Gia 7 out"
+    expect desk.standings() == withdrawn
+    expect desk.row("Bea").position.time == 6000 and desk.board().cut == 6300
+    expect desk.last_moves() == ["Bea out_of_final", "Eve into_final"]
+
+    desk.rule(:disqualify(bea))
+    expect desk.row("Bea").is_withdrawn
+    desk.rule(:reinstate(bea))
+    desk.correct(bea, "59.50")
+    expect desk.standings() == withdrawn
+
+    desk.rule(:reverse_withdrawal(bea))
+    expect desk.named(:in_final) == "Ada Bea Cleo Dot" and desk.board().cut == 6200
+    expect desk.board().history.first_where(it => it.number == 9)?.answer == "Reversed by #14"
+  })
+}
+
+test "a swim-off leaves out a withdrawn swimmer, who still shares its swimmers' place" {
+  play(() => {
+    desk = heat_of_seven()
+    desk.correct(eve, "1:02.00")
+    desk.correct(fay, "1:02.00")
+    expect desk.named(:swim_off) == "Dot Eve Fay"
+    desk.rule(:withdraw(fay))
+    expect desk.refusal(:settle_swim_off([eve, dot, fay]))
+      == "The swim-off is between Dot and Eve, and each needs one place."
+
+    desk.rule(:settle_swim_off([eve, dot]))
+    expect desk.standings().ends_with("Dot 4 out, Eve 4 in_final, Fay 4 withdrawn, Gia 7 out")
+    desk.rule(:reverse_withdrawal(fay))
+    expect desk.named(:swim_off) == "Dot Eve Fay"
+  })
+}
+
+test "only a swimmer who has a place can be withdrawn, and only once" {
+  play(() => {
+    desk = heat_of_seven()
+    desk.rule(:disqualify(bea))
+    expect desk.refusal(:withdraw(bea)) == "Bea has no place, so can't be withdrawn from the final."
+    expect desk.refusal(:reverse_withdrawal(fay)) == "Fay hasn't withdrawn."
+    desk.rule(:withdraw(fay))
+    expect desk.refusal(:withdraw(fay)) == "Fay has already withdrawn."
+  })
+}
+
+test "a swimmer can't be withdrawn while her lane waits" {
+  play(() => {
+    waiting = open_desk()
+    waiting.touch([(desk.ada, "61.00")])
+    expect waiting.refusal(:withdraw(desk.ada)).contains("has no place")
+  })
+}
+
+test "an operator or a coach can't withdraw a swimmer" {
+  play(() => {
+    desk = heat_of_seven()
+    (before, caller) = (desk.board(), each(copy desk.operator, invited("Cy").0))
+    call = Server.rulings.sign(event, :withdraw(bea), before.latest_entry, "She's ill")
+    expect caller.post_call(call).status() == 403 and desk.board() == before
+  })
+}
