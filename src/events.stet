@@ -24,7 +24,7 @@ pub data LaneRow {
   is_corrected: Bool,
   has_swum_off: Bool,
   is_withdrawn: Bool,  // even while the swimmer has no place
-  proposal: Int?,  // the number of the entry, if a correction is waiting
+  proposal: Int?,      // the number of the entry, if a correction is waiting
 }
 
 pub LaneRow is fields.Fields

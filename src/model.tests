@@ -21,6 +21,8 @@ pub type Verdict =
   | swim_off(order: List<Who>)
   | reverse_swim_off(Who)
   | change_club(Who, Club)
+  | withdraw(Who)
+  | reverse_withdrawal(Who)
 
 pub data Swimmer {
   club: Club = :otters,
@@ -29,6 +31,7 @@ pub data Swimmer {
   confirmed: Slip? = none,     // the slip as it was when their heat was confirmed
   corrections: List<Time?> = [],
   is_disqualified: Bool = false,
+  is_withdrawn: Bool = false,
 }
 
 // `history` has the lane of each reading or proposal, and none for each ruling.
@@ -105,7 +108,9 @@ pub fn Model.is_outdated(self, verdict: Verdict, seen: Int) -> Bool {
       | :reverse_correction(who)
       | :disqualify(who)
       | :reinstate(who)
-      | :change_club(who, _) => [who]
+      | :change_club(who, _)
+      | :withdraw(who)
+      | :reverse_withdrawal(who) => [who]
     :swim_off(_) | :reverse_swim_off(_) => everyone()
   }
 
@@ -136,6 +141,9 @@ fn Model.carry_out(edit self, verdict: Verdict) -> Bool {
     :reinstate(who) => replace(edit @swimmers[who].is_disqualified, false)
     :change_club(who, club) =>
       @swimmers[who].slip is not none and replace(edit @swimmers[who].club, club) != club
+    :withdraw(who) =>
+      @positions()[who].place is not none and not replace(edit @swimmers[who].is_withdrawn, true)
+    :reverse_withdrawal(who) => replace(edit @swimmers[who].is_withdrawn, false)
     :swim_off(order) => {
       is_due = @swimmers.all(it => it.is_confirmed()) and order.sorted() == @tied()
       @swim_offs.push(order)
@@ -154,7 +162,7 @@ pub fn Model.tied(self) -> List<Who> {
   everyone().filter(who => board[who].status is :swim_off)
 }
 
-// Goes from the fastest time to the slowest, handing out places until the final is full.
+// Hands out places to everyone, and then spots in the final to those who haven't withdrawn.
 pub fn Model.positions(self) -> List<Position> {
   var board = @swimmers.map(it => {
     time = if it.is_timed() { it.time() } else { none }
@@ -163,22 +171,38 @@ pub fn Model.positions(self) -> List<Position> {
   })
 
   var placed = 0
-  for time in 1..=3 {
-    for group in @groups_with(time) {
-      var status = Status.swim_off
-      if placed >= @final_size { status = :out }
-      if placed + group.size <= @final_size { status = :in_final }
-      for who in group { board[who] = Position { status, place: placed + 1, time } }
-      placed += group.size
+  for group in @ranking(everyone()) {
+    for who in group {
+      board[who] = Position { ..board[who], status: :withdrawn, place: placed + 1 }
     }
+
+    placed += group.size
+  }
+
+  var ahead = 0
+  for group in @qualifying_order() {
+    var status = Status.swim_off
+    if ahead >= @final_size { status = :out }
+    if ahead + group.size <= @final_size { status = :in_final }
+    for who in group { board[who].status = status }
+    ahead += group.size
   }
 
   board
 }
 
+pub fn Model.qualifying_order(self) -> List<List<Who>> {
+  @ranking(everyone().filter(who => not @swimmers[who].is_withdrawn))
+}
+
+// From the fastest to the slowest, in groups that are level.
+fn Model.ranking(self, field: [Who]) -> List<List<Who>> {
+  @groups_with(field, 1) + @groups_with(field, 2) + @groups_with(field, 3)
+}
+
 // Those with this time are one group, unless they all swam off together. The newest such counts.
-fn Model.groups_with(self, time: Time) -> List<List<Who>> {
-  level = everyone().filter(who => {
+fn Model.groups_with(self, field: [Who], time: Time) -> List<List<Who>> {
+  level = field.filter(who => {
     swimmer = @swimmers[who]
     swimmer.is_timed() and not swimmer.is_disqualified and swimmer.time() == time
   })

@@ -24,6 +24,7 @@ type Step =
   | turn_down(Who, CloseTime?)
   | bar_for_a_while(Who, Device, CloseTime)  // with a reading before they're reinstated
   | swim_off(is_backward: Bool)
+  | withdraw_or_return(Who)
   | rule(Verdict)
   | rule_late(Verdict, Lag)
   | overtaken(Verdict, by: Who, CloseTime)
@@ -82,6 +83,24 @@ test "an event with swim-off after swim-off agrees with a plain model" (
     both.rule(in_or_out(both.model, who))
     both.rule(verdict_for(both.model, sequel))
   }
+}
+
+test "an event with withdrawals among its swim-offs agrees with a plain model" (
+  is_final_of_two: Bool,
+  rounds: [(Who, Bool, Sequel); 16],
+) {
+  set_time_limit(120s)
+  var both = all_tied(is_final_of_two)
+  for (who, is_withdrawal, sequel) in rounds {
+    both.rule(
+      if is_withdrawal { withdraw_or_return(both.model, who) } else { in_or_out(both.model, who) }
+    )
+    both.rule(verdict_for(both.model, sequel))
+  }
+}
+
+fn withdraw_or_return(model: Model, who: Who) -> Verdict {
+  if model.swimmers[who].is_withdrawn { :reverse_withdrawal(who) } else { :withdraw(who) }
 }
 
 fn all_tied(is_final_of_two: Bool) -> Both {
@@ -212,6 +231,7 @@ fn Both.take_step(edit self, step: Step) {
     }
     :swim_off(is_backward) =>
       @rule(:swim_off(if is_backward { @model.tied().reversed() } else { @model.tied() }))
+    :withdraw_or_return(who) => @rule(withdraw_or_return(@model, who))
     :rule(verdict) => @rule(verdict)
     :rule_late(verdict, lag) => @rule(verdict, lag: lag)
     :overtaken(verdict, who, time) => {
@@ -263,6 +283,8 @@ fn ruling_of(verdict: Verdict) -> Ruling {
     :swim_off(order) => :settle_swim_off(order.map(who => spots[who]))
     :reverse_swim_off(who) => :reverse_swim_off(spots[who])
     :change_club(who, club) => :relist(spots[who], "Swimmer {who}", club.name)
+    :withdraw(who) => :withdraw(spots[who])
+    :reverse_withdrawal(who) => :reverse_withdrawal(spots[who])
   }
 }
 
@@ -282,7 +304,7 @@ fn Both.expect_agreement(self, before: Both, signer: Signature) {
     expect results.lanes[who].proposal.map(it => it.time) == swimmer.proposed.first()
   }
 
-  expect_explained(@db, before.model.positions(), @model.positions())
+  expect_explained(@db, before.model, @model)
   expect_saved(before.db, @db, signer)
 }
 
@@ -294,8 +316,8 @@ fn expect_saved(before: State, after: State, signer: Signature) {
 }
 
 // Everyone who moved finds the newest entry in their story, as their own or with its causes.
-fn expect_explained(db: State, before: [Position], after: [Position]) {
-  results = sheet.load(db, 1)
+fn expect_explained(db: State, was: Model, now: Model) {
+  (results, before, after) = (sheet.load(db, 1), was.positions(), now.positions())
   for who, spot in spots {
     chapters = story.chapters_of(db, 1, results, spot)
     newest =
@@ -304,22 +326,37 @@ fn expect_explained(db: State, before: [Position], after: [Position]) {
     if newest is some(told) {
       expect told.move?.before == before[who] and told.move?.after == after[who]
       expect told.is_own or not told.causes.is_empty()
-      if not told.is_own { expect_causes(told.causes, who, before, after) }
+      if not told.is_own { expect_causes(told.causes, who, was, now) }
     }
   }
 }
 
-// A story names each rival who has passed the swimmer, drawn level or fallen back, and nobody else.
-// If the two have the same time and are apart, only their swim-off can explain that.
-fn expect_causes(causes: [Text], who: Who, before: [Position], after: [Position]) {
+// A story names each rival who has withdrawn or come back, or has passed the swimmer, drawn level
+// or fallen back by place or in the qualifying order, and nobody else. If the two have the same
+// time and are apart, only their swim-off can explain that.
+fn expect_causes(causes: [Text], who: Who, was: Model, now: Model) {
+  (before, after) = (was.positions(), now.positions())
   for rival in everyone() {
     told = causes.filter(cause => cause.contains("Swimmer {rival}"))
-    expect told.size == if lead(before, rival, who) == lead(after, rival, who) { 0 } else { 1 }
+    if was.swimmers[rival].is_withdrawn != now.swimmers[rival].is_withdrawn {
+      expect told.size == 1 and told[0].contains("withdr")
+      continue
+    }
+
+    has_moved = lead(before, rival, who) != lead(after, rival, who)
+      or (not now.swimmers[who].is_withdrawn
+        and lead(ranks(was), rival, who) != lead(ranks(now), rival, who))
+    expect told.size == if has_moved { 1 } else { 0 }
     is_swum_off = after[rival].place is not none
       and after[rival].time == after[who].time
       and after[rival].place != after[who].place
     if is_swum_off { expect told.all(cause => cause.contains("swim-off")) }
   }
+}
+
+fn ranks(model: Model) -> List<Position> {
+  order = model.qualifying_order()
+  everyone().map(who => Position { place: order.find_where(group => group.has(who)) })
 }
 
 // This is 1 if the rival is ahead, 0 if they're level, and -1 if they're behind or have no place.

@@ -46,14 +46,27 @@ export query of_swim(user: User, db: State, event_id: Int, spot: Spot) -> Story 
 pub fn chapters_of(db: State, event_id: Int, results: Sheet, spot: Spot) -> List<Chapter> {
   var chapters = List<Chapter>(), positions = results.positions()
   swum = swim_offs.oldest_first(db, event_id)
+  kept = swum.map(it => as_kept(db, event_id, results, it))
   for shown in history.newest_first(db, event_id, results) {
     entry = db.entry(event_id, shown.number)
     everyone = undo(results, edit positions, entry)
-    told = chapter(results, spot, entry, shown, everyone, swum) else continue
+    told = chapter(results, spot, entry, shown, everyone, swum, kept) else continue
     chapters.push(told)
   }
 
   chapters
+}
+
+// Leaves out of a swim-off anyone whose result the first version dropped it from.
+fn as_kept(db: State, event_id: Int, results: Sheet, swim_off: SwimOff) -> SwimOff {
+  holders = Set.of(match swim_off.reversal {
+    some(reversal) => db.entry(event_id, reversal).lanes
+    none => results.lanes
+      .filter(it => it.result?.finish_in(swim_off.entry) is not none)
+      .map(it => it.spot)
+  })
+
+  SwimOff { ..swim_off, order: swim_off.order.filter(spot => holders.has(spot)) }
 }
 
 // Says which swim-off settled this tie just after that entry, if the event has had more than one.
@@ -86,6 +99,7 @@ fn chapter(
   shown: ShownEntry,
   everyone: [Effect],
   swum: [SwimOff],
+  kept: [SwimOff],
 ) -> Chapter? {
   is_own = entry.lanes.has(spot)
   effect = entry.effects.first_where(it => it.spot == spot)
@@ -93,17 +107,80 @@ fn chapter(
 
   var causes = List<Text>()
   if not is_own and effect is some(mine) {
-    tied_before = everyone.filter(it => has_same_time(it.before, mine.before)).map(it => it.spot)
-    tied_after = everyone.filter(it => has_same_time(it.after, mine.after)).map(it => it.spot)
-    cited = Cited {
-      before: cite(swum, shown.number - 1, tied_before),
-      after: cite(swum, shown.number, tied_after),
+    by_place = causes_among(results, spot, everyone, swum, shown.number)
+    qualifying = in_qualifying_order(everyone, mine, kept, shown.number)
+    by_order = causes_among(results, spot, qualifying, kept, shown.number)
+    for i, theirs in everyone {
+      causes.push(withdrawal(results, theirs) else by_place[i] else by_order[i] else continue)
     }
-
-    causes = everyone.filter_map(theirs => cause(results, mine, theirs, cited))
   }
 
   Chapter { entry: shown, is_own, move: effect.map(it => history.move_of(results, it)), causes }
+}
+
+fn withdrawal(results: Sheet, theirs: Effect) -> Text? {
+  if theirs.before.place is none or theirs.after.place is none { return none }
+  match (theirs.before.status is :withdrawn, theirs.after.status is :withdrawn) {
+    (false, true) => "{results.name_in(theirs.spot)} withdrew"
+    (true, false) => "{results.name_in(theirs.spot)}'s withdrawal was reversed"
+    else => none
+  }
+}
+
+// Everyone's change, with places that compare with this swimmer's as the qualifying order does.
+// Her tie may go by another swim-off there, since a withdrawn swimmer needn't have been in it.
+fn in_qualifying_order(
+  everyone: [Effect],
+  mine: Effect,
+  kept: [SwimOff],
+  number: Int,
+) -> List<Effect> {
+  if mine.after.status is :withdrawn { return copy everyone }
+  spots = everyone.map(it => it.spot)
+  before = without_withdrawn(spots, everyone.map(it => it.before), mine.before, kept, number - 1)
+  after = without_withdrawn(spots, everyone.map(it => it.after), mine.after, kept, number)
+  List.filled_by(spots.size, i => Effect { spot: spots[i], before: before[i], after: after[i] })
+}
+
+fn without_withdrawn(
+  spots: [Spot],
+  take positions: List<Position>,
+  mine: Position,
+  kept: [SwimOff],
+  number: Int,
+) -> List<Position> {
+  same_time = List.filled_by(spots.size, i => i).filter(i => has_same_time(positions[i], mine))
+  tied = same_time.filter(i => positions[i].status is not :withdrawn)
+  if tied.size < same_time.size {
+    best = same_time.filter_map(i => positions[i].place).min() else panic("they have places")
+    entry = swim_offs.deciding(kept, number, tied.map(i => spots[i]))
+    order = kept.first_where(it => entry == it.entry)?.order else []
+    finishers = order.filter(spot => tied.any(i => spots[i] == spot))
+    for i in tied {
+      positions[i].place = best + (finishers.find(spots[i]) else 0)
+    }
+  }
+
+  positions.map(it => if it.status is :withdrawn { Position {} } else { it })
+}
+
+// For each of them, how they passed the swimmer in this spot, drew level or fell back, if they did.
+fn causes_among(
+  results: Sheet,
+  spot: Spot,
+  everyone: [Effect],
+  swum: [SwimOff],
+  number: Int,
+) -> List<Text?> {
+  mine = everyone.first_where(it => it.spot == spot) else panic("everyone includes her")
+  tied_before = everyone.filter(it => has_same_time(it.before, mine.before)).map(it => it.spot)
+  tied_after = everyone.filter(it => has_same_time(it.after, mine.after)).map(it => it.spot)
+  cited = Cited {
+    before: cite(swum, number - 1, tied_before),
+    after: cite(swum, number, tied_after),
+  }
+
+  everyone.map(theirs => cause(results, mine, theirs, cited))
 }
 
 type Relation = ahead | level | behind

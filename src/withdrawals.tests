@@ -1,9 +1,11 @@
 // Withdrawing from the final.
 import server/scenarios
-import ./desk { event, heat_of_seven, lane_of, open_desk }
+import ../share/pool { Spot }
+import ./desk { Desk, event, heat_of_seven, lane_of, open_desk }
 import ./main { play }
 import ./people { invited }
 import ./rulings
+import ./story
 
 with scenarios
 
@@ -11,6 +13,10 @@ const bea = lane_of("Bea")
 const dot = lane_of("Dot")
 const eve = lane_of("Eve")
 const fay = lane_of("Fay")
+
+fn latest_causes(desk: Desk, spot: Spot) -> List<Text> {
+  desk.referee.send(Server.story.of_swim(event, spot)).chapters[0].causes
+}
 
 test "a withdrawal lets the next swimmer in, changes no place, and stands until it's reversed" {
   play(() => {
@@ -20,6 +26,7 @@ test "a withdrawal lets the next swimmer in, changes no place, and stands until 
     expect desk.standings() == withdrawn
     expect desk.row("Bea").position.time == 6000 and desk.board().cut == 6300
     expect desk.last_moves() == ["Bea out_of_final", "Eve into_final"]
+    expect latest_causes(desk, eve) == ["Bea withdrew"]
 
     desk.rule(:disqualify(bea))
     expect desk.row("Bea").is_withdrawn
@@ -47,6 +54,8 @@ test "a swim-off leaves out a withdrawn swimmer, who still shares its swimmers' 
     expect desk.standings().ends_with("Dot 4 out, Eve 4 in_final, Fay 4 withdrawn, Gia 7 out")
     desk.rule(:reverse_withdrawal(fay))
     expect desk.named(:swim_off) == "Dot Eve Fay"
+    expect latest_causes(desk, eve)
+      == ["the swim-off against Dot no longer counts", "Fay's withdrawal was reversed"]
   })
 }
 
