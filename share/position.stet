@@ -11,8 +11,19 @@ pub table Status | title: Str {
   withdrawn      | "Withdrawn"
 }
 
+pub table Reserve | title: Str {
+  first           | "First reserve"
+  second          | "Second reserve"
+  tied            | "Tied for reserve"
+}
+
 // A disqualified swimmer keeps any official time, but has no place. A withdrawn one keeps both.
-pub data Position { status: Status = :waiting, place: Int? = none, time: Time? = none }
+pub data Position {
+  status: Status = :waiting,
+  place: Int? = none,
+  time: Time? = none,
+  reserve: Reserve? = none,  // Entries that an earlier version saved never have one.
+}
 
 // As in "8th", or else why there's no place.
 pub fn Position.words(self) -> Text { ordinal(@place else return @status.title.lower_ascii()) }

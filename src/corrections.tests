@@ -28,8 +28,11 @@ test "a proposal changes nothing until it's approved, and the reading stays even
     tab = desk.referee.open_tab("/events/1", browser: "desk")
     tab.click("Approve the correction for Cleo")
     expect tab.texts(css(".forecast .entry-detail")) == ["1:02.00 → 1:00.20"]
-    expect tab.texts(css(".forecast .move"))
-      == ["Cleo into the final (4th → 2nd)", "Dot out of the final (2nd → 3rd)"]
+    expect tab.texts(css(".forecast .move")) == [
+      "Cleo into the final (4th → 2nd)",
+      "Dot out of the final, first reserve (2nd → 3rd)",
+      "Ada second reserve (3rd → 4th)",
+    ]
     tab.type("Reason", "The watches agree")
     tab.click("Sign")
     expect tab.texts(css(".standings .swimmer b")) == ["Bea", "Cleo", "Dot", "Ada", "Eve"]

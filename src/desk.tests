@@ -156,3 +156,8 @@ pub fn Desk.refusal(self, ruling: Ruling) -> Text {
 
   panic("the ruling was made")
 }
+
+// As in "Eve first, Fay second", in the start list's order.
+pub fn Desk.reserves(self) -> Text {
+  @board().lanes.filter_map(it => "{it.swimmer} {(try it.position.reserve).name}").join(", ")
+}

@@ -48,9 +48,13 @@ test "the referee sees whom a heat would move, gives a reason and signs" {
     expect not desk.operator.open_tab("/events/1?tab=heats").is_visible("Confirm heat 2")
     tab = desk.referee.open_tab("/events/1?tab=heats", browser: "desk")
     tab.click("Confirm heat 2")
-    moves: List<Text> = ["Dot into the final (2nd)", "Ada out of the final (2nd → 3rd)"]
+    moves: List<Text> = [
+      "Dot into the final (2nd)",
+      "Ada out of the final, first reserve (2nd → 3rd)",
+      "Cleo second reserve (3rd → 4th)",
+    ]
     expect tab.texts(css(".forecast .move")) == moves
-    expect tab.texts(css(".forecast .ripple")) == ["1 other swimmer changed place."]
+    expect tab.count(css(".forecast .ripple")) == 0
 
     tab.click("Sign")
     expect tab.is_visible("Give a reason, in up to 300 characters.")

@@ -35,8 +35,9 @@ pub data Move {
   crossing: Crossing?,
 }
 
-// `moves` has each swimmer whose spot in the final changes, and any that a ruling singles out.
-// Those who only go up or down the standings are counted, and their own stories have the rest.
+// `moves` has each swimmer whose spot in the final or as a reserve changes, and any that a ruling
+// singles out. Those who only go up or down the standings are counted, and their own stories have
+// the rest.
 pub data Consequences { moves: List<Move>, others_moved: Int }
 
 pub data ShownEntry {
@@ -80,7 +81,11 @@ pub fn signer(signature: Signature) -> Signer {
 pub fn consequences(sheet: Sheet, lanes: [Spot], effects: [Effect]) -> Consequences {
   all = effects.map(effect => move_of(sheet, effect))
   moves = all
-    .filter(move => move.crossing is not none or lanes == [move.spot])
+    .filter(
+      move => move.crossing is not none
+        or move.before.reserve != move.after.reserve
+        or lanes == [move.spot]
+    )
     .sorted_by(move => move.after.place else Int.max_value())
   others = all.filter(move => not moves.has(move) and not lanes.has(move.spot))
   Consequences { moves, others_moved: others.size }

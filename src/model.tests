@@ -1,6 +1,6 @@
 // A plain model of one event of five swimmers, written from NOTES.md. It calls none of the
 // register's code. The first three swim in heat 1, and the others in heat 2.
-import ../share/position { Position, Status }
+import ../share/position { Position, Reserve, Status }
 import ../share/times { Time }
 
 pub type Who = Int where 0 <= it < 5
@@ -159,7 +159,9 @@ fn Model.carry_out(edit self, verdict: Verdict) -> Bool {
 
 pub fn Model.tied(self) -> List<Who> {
   board = @positions()
-  everyone().filter(who => board[who].status is :swim_off)
+  for_last_place = everyone().filter(who => board[who].status is :swim_off)
+  if not for_last_place.is_empty() { return for_last_place }
+  everyone().filter(who => board[who].reserve == :tied)
 }
 
 // Hands out places to everyone, and then spots in the final to those who haven't withdrawn.
@@ -186,6 +188,16 @@ pub fn Model.positions(self) -> List<Position> {
     if ahead + group.size <= @final_size { status = :in_final }
     for who in group { board[who].status = status }
     ahead += group.size
+  }
+
+  // Whoever's group covers each of the next two spots has it.
+  spots = @qualifying_order().flat_map(group => List.filled(group.size, copy group))
+  for i, alone in [Reserve.first, :second] {
+    group = spots.get(@final_size + i) else continue
+    for who in group {
+      if board[who].status is :swim_off { continue }
+      board[who].reserve = if group.size == 1 { alone } else { :tied }
+    }
   }
 
   board

@@ -47,7 +47,7 @@ pub fn of(sheet: Sheet, clubs: Clubs, ruling: Ruling, number: Int) -> Outcome {
   }
 }
 
-// Lists every swimmer whose time, place or spot in the final the outcome changes.
+// Lists every swimmer whose time, place, or spot in the final or as a reserve the outcome changes.
 pub fn Outcome.effects(self, sheet: Sheet) -> List<Effect> {
   lanes = sheet.lanes.map(lane => copy (@lanes.first_where(it => it.spot == lane.spot) else lane))
   (before, after) = (sheet.positions(), Sheet { ..sheet, lanes }.positions())
@@ -145,9 +145,9 @@ fn reverse_correction(lane: Lane) -> Outcome {
 }
 
 fn settle_swim_off(sheet: Sheet, order: [Spot], number: Int) -> Outcome {
-  tied = sheet.tied_for_last_place()
+  tied = sheet.next_to_swim_off()
   if tied.is_empty() {
-    fail calls.invalid("Nobody is tied for the last place in the final.")
+    fail calls.invalid("Nobody is tied for the last place in the final, or for reserve.")
   }
 
   if sheet.lanes.any(lane => not lane.is_confirmed()) {

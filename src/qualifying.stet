@@ -1,7 +1,7 @@
-// Decides who is in the final. Places count every swimmer, and the qualifying order counts only
-// those who haven't withdrawn.
+// Decides who is in the final, and who the reserves are. Places count every swimmer, and the
+// qualifying order counts only those who haven't withdrawn.
 import ../share/pool { FinalSize }
-import ../share/position { Position }
+import ../share/position { Position, Reserve }
 import ./records { Result }
 import ./standings
 
@@ -22,6 +22,13 @@ pub fn positions(results: [Result?], final_size: FinalSize) -> List<Position> {
   List.filled_by(results.size, i => {
     if places[i].place is none { return places[i] }
     if ranks[i].place is none { return Position { ..places[i], status: :withdrawn } }
-    Position { ..places[i], status: ranks[i].status }
+    Position { ..places[i], status: ranks[i].status, reserve: reserve(ranks[i], ranks, final_size) }
   })
+}
+
+fn reserve(rank: Position, ranks: [Position], final_size: FinalSize) -> Reserve? {
+  beyond = try rank.place - final_size
+  if beyond is not 1 | 2 { return none }
+  if ranks.count(it => it.place == rank.place) > 1 { return :tied }
+  if beyond == 1 { :first } else { :second }
 }

@@ -170,6 +170,36 @@ test "a saved event's first swim-off counts again, unless it has already been pa
   }
 }
 
+test "after a withdrawal, a story doesn't cite a swim-off that the earlier version passed over" {
+  var both = all_tied(false)
+  earlier: [Verdict] = [
+    :disqualify(2),
+    :swim_off([0, 1]),
+    :disqualify(1),
+    :reinstate(2),
+    :swim_off([0, 2]),
+    :reinstate(1),
+  ]
+  for verdict in earlier { expect both.rule_forgetfully(verdict) }
+  expect not both.rule_forgetfully(:disqualify(2))
+  both.upgrade()
+
+  // Swimmer 3 is put ahead, and then joins the tie, which is level either way.
+  for who in [0, 1, 2] {
+    propose(edit both.db, otto, 1, spots[who], 2, "Soft touch")
+    rule(edit both.db, ruth, 1, :approve(spots[who]), both.db.latest_entry(1), "So ruled")
+  }
+
+  propose(edit both.db, otto, 1, dot, 2, "Soft touch")
+  later: [Ruling] = [:reinstate(cleo), :withdraw(cleo), :reinstate(dot), :approve(dot)]
+  for ruling in later {
+    rule(edit both.db, ruth, 1, ruling, both.db.latest_entry(1), "So ruled")
+  }
+
+  expect story.chapters_of(both.db, 1, sheet.load(both.db, 1), bea)[0].causes
+    == ["Swimmer 3 is now level, with 0.02"]
+}
+
 // The standings have to stay as they were.
 fn Both.upgrade(edit self) {
   saved = sheet.load(@db, 1).positions()

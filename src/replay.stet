@@ -39,7 +39,7 @@ pub fn Rows.after(self, number: Int, entry: Entry) -> Rows? {
   Rows { final_size: @final_size, lanes }
 }
 
-// Every change to anyone's time, place or spot in the final.
+// Every change to anyone's time, place, or spot in the final or as a reserve.
 pub fn Rows.moves_to(self, next: Rows) -> List<Effect> {
   var moves = List<Effect>()
   if @results() == next.results() { return moves }
@@ -58,8 +58,16 @@ fn Rows.results(self) -> List<Result?> { @lanes.map(lane => copy lane.result) }
 fn Rows.positions(self) -> List<Position> { qualifying.positions(@results(), @final_size) }
 
 fn Rows.calls_for_swim_off(self, order: [Spot]) -> Bool {
-  for i, position in @positions() {
-    turns = if position.status is :swim_off { 1 } else { 0 }
+  positions = @positions()
+  is_last_place_tied = positions.any(it => it.status is :swim_off)
+  for i, position in positions {
+    is_tied = if is_last_place_tied {
+      position.status is :swim_off
+    } else {
+      position.reserve == :tied
+    }
+
+    turns = if is_tied { 1 } else { 0 }
     if not @lanes[i].is_confirmed() or order.count(it => it == @lanes[i].spot) != turns {
       return false
     }

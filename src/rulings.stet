@@ -32,7 +32,7 @@ pub data Preview {
   question: Text,
   missed: List<Text>,  // what the referee has to read first, if their screen is out of date
   latest_entry: Int,
-  contenders: List<Contender>,  // those who are tied for the last place in the final
+  contenders: List<Contender>,  // those who would be in a swim-off
   listed: Listed?,              // how the lane is listed now, if the ruling corrects that
   problem: Text? = none,        // why the ruling can't be made as things stand
   detail: Text = "",
@@ -47,8 +47,7 @@ export query preview(user: User, db: State, event_id: Int, ruling: Ruling, seen:
   access.permit(user.role, :rule)
   (before, latest_entry) = (sheet.load(db, event_id), db.latest_entry(event_id))
   missed = register.missed(db, event_id, ruling, seen).map(entry => history.line(before, entry))
-  contenders =
-    before.tied_for_last_place().map(it => Contender { spot: it.spot, swimmer: it.swimmer })
+  contenders = before.next_to_swim_off().map(it => Contender { spot: it.spot, swimmer: it.swimmer })
   listed = listed_now(db, before, ruling)
   asked = Preview { question: question(before, ruling), missed, latest_entry, contenders, listed }
   ruled = outcome.of(before, db.clubs, ruling, latest_entry + 1) catch refusal {

@@ -35,7 +35,8 @@ test "a disqualification and its reversal each record whom they moved, and outla
     expect desk.standings()
       == "Ada 2 in_final, Bea disqualified, Cleo 3 out, Dot 1 in_final, Eve 4 out"
     expect desk.last_moves() == ["Ada into_final", "Bea out_of_final"]
-    expect desk.board().history[0].consequences.others_moved == 3
+    Consequences { moves, others_moved, .. } = desk.board().history[0].consequences
+    expect moves.map(it => copy it.swimmer) == ["Ada", "Cleo", "Eve", "Bea"] and others_moved == 1
     expect desk.rule(:disqualify(bea)) fails e and e.message == "Bea is already disqualified."
     expect desk.rule(:reinstate(ada)) fails e and e.message == "Ada isn't disqualified."
 

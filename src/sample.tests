@@ -15,12 +15,18 @@ test "the sample says why Maya was eighth ten minutes ago, and is now ninth" wit
     expect tab.texts(css("h1")) == ["Maya Lindqvist"]
     expect tab.texts(css(".step")) == ["4th", "8th", "7th", "8th", "9th"]
     expect tab.texts(css(".impact span"))[0] == "Because Priya Raman went ahead with 1:01.04"
-    expect tab.texts(css(".entry:first-child .move"))
-      == ["Priya Raman into the final (12th → 8th)", "Maya Lindqvist out of the final (8th → 9th)"]
+    expect tab.texts(css(".entry:first-child .move")) == [
+      "Priya Raman into the final (12th → 8th)",
+      "Maya Lindqvist out of the final, first reserve (8th → 9th)",
+      "Wren Ashby second reserve (9th → 10th)",
+      "Greta Novak no longer a reserve (10th → 11th)",
+    ]
     expect tab.texts(css(".entry:first-child time")) == ["9 minutes ago"]
 
-    expect tab.texts(css(".many-moves summary"))
-      == ["4 into the final, 4 out of the final", "6 into the final, 4 out of the final"]
+    expect tab.texts(css(".many-moves summary")) == [
+      "4 into the final, 4 out of the final, 4 changes of reserve",
+      "6 into the final, 4 out of the final, 2 changes of reserve",
+    ]
 
     tab.visit("/events/2")
     expect tab.texts(css(".is-swim_off .swimmer b")) == ["Jonas Ekberg", "Mateo Quill"]

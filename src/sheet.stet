@@ -78,13 +78,23 @@ pub fn Sheet.heats_with(self, is_wanted: fn(Lane) -> Bool) -> Set<Heat> {
 }
 
 pub fn Sheet.tied_for_last_place(self) -> List<Lane> {
+  @lanes_at(@positions(), it => it.status is :swim_off)
+}
+
+// Those who are tied for the last place or, if nobody is, those who are tied for reserve.
+pub fn Sheet.next_to_swim_off(self) -> List<Lane> {
   positions = @positions()
-  var tied = List<Lane>()
+  tied = @lanes_at(positions, it => it.status is :swim_off)
+  if tied.is_empty() { @lanes_at(positions, it => it.reserve == :tied) } else { tied }
+}
+
+fn Sheet.lanes_at(self, positions: [Position], is_wanted: fn(Position) -> Bool) -> List<Lane> {
+  var found = List<Lane>()
   for i, lane in @lanes {
-    if positions[i].status is :swim_off { tied.push(lane) }
+    if is_wanted(positions[i]) { found.push(lane) }
   }
 
-  tied
+  found
 }
 
 pub fn Lane.swim(self) -> Swim {

@@ -53,8 +53,13 @@ test "the referee disqualifies and reinstates from a swimmer's screen" {
   play(() => {
     tab = open_desk().after_heats().referee.open_tab("/events/1/heats/1/lanes/4")
     tab.click("Disqualify")
-    expect tab.texts(css(".forecast .move"))
-      == ["Ada into the final (3rd → 2nd)", "Bea out of the final (1st → disqualified)"]
+    expect tab.texts(css(".forecast .move")) == [
+      "Ada into the final (3rd → 2nd)",
+      "Cleo first reserve (4th → 3rd)",
+      "Eve second reserve (5th → 4th)",
+      "Bea out of the final (1st → disqualified)",
+    ]
+    expect tab.texts(css(".forecast .ripple")) == ["1 other swimmer changed place."]
     tab.type("Reason", "False start")
     tab.click("Sign")
     expect tab.texts(css(".scoreboard .place")) == ["DQ"]

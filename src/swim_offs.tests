@@ -32,7 +32,7 @@ test "a tie for the last place is flagged, and the referee records who won" with
     tab.drag(css(".finish-order li", showing: "Dot"), css(".finish-order li", showing: "Ada"))
     expect test_tabs.becomes_true(5s, () => {
       tab.texts(css(".forecast .move"))
-        == ["Dot into the final (2nd)", "Ada out of the final (2nd → 3rd)"]
+        == ["Dot into the final (2nd)", "Ada out of the final, first reserve (2nd → 3rd)"]
     })
 
     tab.type("Reason", "Swum after event 4")

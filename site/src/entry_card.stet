@@ -78,12 +78,34 @@ table crossing_words(crossing: Crossing) -> Str {
   :out_of_final  => "out of the final"
 }
 
+// What a move does apart from changing a place, as in "out of the final, first reserve".
+pub fn news(move: Move) -> Text {
+  Move { before, after, crossing, .. } = move
+  var parts = List<Text>()
+  if crossing is some(it) { parts.push(crossing_words(it)) }
+  if after.status is :withdrawn and before.status is not :withdrawn { parts.push("withdrawn") }
+  if after.reserve != before.reserve {
+    if after.reserve is some(reserve) {
+      parts.push(reserve.title.lower_ascii())
+    } else if crossing is none {
+      parts.push("no longer a reserve")
+    }
+  }
+
+  parts.join(", ")
+}
+
 // As in "4 into the final, 3 out of the final".
 fn tally(moves: [Move]) -> Text {
-  parts = Crossing.all.filter_map(crossing => {
+  var parts = Crossing.all.filter_map(crossing => {
     count = moves.count(move => move.crossing == crossing)
     if count == 0 { none } else { "{count} {crossing_words(crossing)}" }
   })
+
+  reserves = moves.count(move => move.before.reserve != move.after.reserve)
+  if reserves > 0 {
+    parts.push(reserves.with_noun("change of reserve", "changes of reserve"))
+  }
 
   parts.join(", ")
 }
@@ -108,7 +130,7 @@ view MoveLine(move: Move, event_id: Int?) {
       } else {
         <b>{move.swimmer}</b>
       }
-      if move.crossing is some(crossing) { " " <em>{crossing_words(crossing)}</em> }
+      if not news(move).is_empty() { " " <em>{news(move)}</em> }
       " "
       <small>"({move.before.words_to(move.after)})"</small>
     </span>
