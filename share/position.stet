@@ -41,11 +41,12 @@ pub fn ordinal(place: Int) -> Text {
 expect [1, 2, 3, 4, 11, 12, 13, 21, 112].map(ordinal).join(" ")
   == "1st 2nd 3rd 4th 11th 12th 13th 21st 112th"
 
-// Sorts a board by place, and then those who have none.
-pub fn Position.order(self) -> (Int, Int) {
+// Sorts a board by place, and then those who have none. Of those who share a place, the ones who
+// qualify come first.
+pub fn Position.order(self) -> (Int, Int, Int, Int) {
   match @place {
-    some(place) => (0, place)
-    none => if @status is :waiting { (2, 0) } else { (1, Int(@status)) }
+    some(place) => (0, place, Int(@status), @reserve.map(it => Int(it)) else Reserve.all.size)
+    none => if @status is :waiting { (2, 0, 0, 0) } else { (1, 0, Int(@status), 0) }
   }
 }
 

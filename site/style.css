@@ -9,6 +9,7 @@
   --water: #3ee0f7;
   --amber: #ffc247;
   --green: #4ff0a6;
+  --orange: #ffa270;
   --red: #ff7d8a;
   --violet: #d0a2ff;
 }
@@ -115,6 +116,8 @@ fieldset[name=code] { display: contents }
 
 /* Standings */
 .is-in_final { --tone: var(--green) }
+.is-reserve { --tone: var(--water) }
+.is-withdrawn, .entry-withdrawal { --tone: var(--orange) }
 .is-pending { --tone: var(--amber) }
 .is-swim_off { --tone: var(--violet) }
 .is-disqualified { --tone: var(--red) }
@@ -147,6 +150,7 @@ fieldset[name=code] { display: contents }
 .call .entry-detail { white-space: nowrap }
 .forecast .entry-detail { overflow-wrap: anywhere }
 .swim-off { --tone: var(--violet) }
+.reserve-tie { --tone: var(--water) }
 .finish-order .digits { margin-right: .75rem }
 .problem { --tone: var(--red) }
 
@@ -157,6 +161,7 @@ fieldset[name=code] { display: contents }
 .scoreboard dd { margin: 0; font-size: 1.25rem; line-height: 1.1 }
 .scoreboard .place, .scoreboard .official { font-size: 2.6rem }
 .impact { display: flex; flex-wrap: wrap; align-items: baseline; gap: .2rem .75rem; padding: .45rem .75rem; border: 1px solid color-mix(in srgb, var(--tone) 45%, transparent); border-radius: var(--radius); background: color-mix(in srgb, var(--tone) 9%, var(--card)) }
+.impact em { color: var(--tone); font-style: normal }
 .impact b { color: var(--tone); font-size: 1.05rem }
 .notes .eyebrow svg { margin-right: .5em; vertical-align: -.12em }
 .note { display: grid; gap: .2rem }

@@ -18,7 +18,7 @@ test "a coach opens a swimmer, and finds the other swims that moved her" {
     tab = invited("Cy").0.open_tab("/events/1")
     tab.click(css(".standings a", text: "Ada"))
     expect tab.texts(css(".scoreboard dd"))
-      == ["3rd", "Outside the final", "1:01.00", "1:01.00", "–", "–", "–"]
+      == ["3rd", "First reserve", "1:01.00", "1:01.00", "–", "–", "–"]
     expect tab.texts(css(".entry h3")) == [
       "Bea reinstated #10",
       "Bea disqualified #9",
@@ -107,8 +107,8 @@ test "a story says so when an earlier swim-off is what moves her" {
     desk.rule(:disqualify(eve))
     tab = desk.operator.open_tab("/events/1/heats/1/lanes/3")
     expect tab.texts(css(".impact"))[..2] == [
-      "3rd → 4th Because the swim-off against Dot counts again and Eve left the standings",
-      "4th → 3rd Because the swim-off against Dot no longer counts and Eve is now level, with 1:00.50",
+      "3rd → 4th second reserve Because the swim-off against Dot counts again and Eve left the standings",
+      "4th → 3rd tied for reserve Because the swim-off against Dot no longer counts and Eve is now level, with 1:00.50",
     ]
   })
 }

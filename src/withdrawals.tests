@@ -1,4 +1,5 @@
 // Withdrawing from the final, and who is in reserve.
+import test_tabs { css }
 import server/scenarios
 import ../share/pool { Spot }
 import ./desk { Desk, event, heat_of_seven, lane_of, open_desk }
@@ -124,5 +125,78 @@ test "an operator or a coach can't withdraw a swimmer" {
     (before, caller) = (desk.board(), each(copy desk.operator, invited("Cy").0))
     call = Server.rulings.sign(event, :withdraw(bea), before.latest_entry, "She's ill")
     expect caller.post_call(call).status() == 403 and desk.board() == before
+  })
+}
+
+test "the referee withdraws a swimmer from her page, and the next one's story says so"
+    with test_tabs {
+  play(() => {
+    desk = heat_of_seven()
+    tab = desk.referee.open_tab("/events/1/heats/1/lanes/2")
+    tab.click("Withdraw")
+    expect tab.texts(css(".forecast .move")) == [
+      "Bea out of the final, withdrawn (2nd)",
+      "Eve into the final (5th)",
+      "Fay first reserve (6th)",
+      "Gia second reserve (7th)",
+    ]
+    tab.type("Reason", "Saving herself for the relay")
+    tab.click("Sign")
+    expect tab.texts(css(".scoreboard dd"))[..3] == ["2nd", "Withdrawn", "1:00.00"]
+
+    tab.visit("/events/1/heats/1/lanes/5")
+    expect tab.texts(css(".impact"))[0] == "5th into the final Because Bea withdrew"
+    tab.visit("/events/1")
+    expect tab.texts(css(".standings .place")) == ["1", "2", "3", "4", "5", "6", "7"]
+    expect tab.texts(css(".standings .lamp"))[5..] == ["First reserve", "Second reserve"]
+    expect tab.texts(css(".standings .tag")) == ["withdrawn"]
+    expect tab.texts(css(".above-cut .swimmer b")) == ["Eve"]
+    expect tab.texts(css(".stats dd"))[2] == "1:03.00"
+
+    desk.rule(:disqualify(bea))
+    tab.visit("/events/1/heats/1/lanes/2")
+    expect tab.texts(css(".scoreboard .lamp")) == ["Disqualified", "Withdrawn"]
+    tab.click("Reverse the withdrawal")
+    tab.type("Reason", "The wrong lane")
+    tab.click("Sign")
+    expect tab.texts(css(".scoreboard .lamp")) == ["Disqualified"]
+    expect not tab.is_visible("Withdraw")
+  })
+}
+
+test "of those who share a place, the board draws its line under the one who qualifies"
+    with test_tabs {
+  play(() => {
+    desk = heat_of_seven()
+    desk.correct(eve, "1:02.00")
+    desk.correct(fay, "1:02.00")
+    desk.rule(:withdraw(fay))
+    desk.rule(:settle_swim_off([eve, dot]))
+    tab = desk.operator.open_tab("/events/1")
+    expect tab.texts(css(".standings .swimmer b"))[3..] == ["Eve", "Dot", "Fay", "Gia"]
+    expect tab.texts(css(".standings .place"))[3..] == ["=4", "=4", "=4", "7"]
+    expect tab.texts(css(".above-cut .swimmer b")) == ["Eve"]
+    expect tab.texts(css(".standings .lamp"))[4..]
+      == ["First reserve", "Withdrawn", "Second reserve"]
+  })
+}
+
+test "the board shows a tie for reserve, and the referee records its swim-off" with test_tabs {
+  play(() => {
+    desk = heat_of_seven()
+    desk.correct(gia, "1:04.00")
+    expect not desk.operator.open_tab("/events/1").is_visible("Record the swim-off")
+    tab = desk.referee.open_tab("/events/1", browser: "desk")
+    expect tab.texts(css(".standings .lamp"))[4..]
+      == ["First reserve", "Tied for reserve", "Tied for reserve"]
+    expect tab.texts(css(".reserve-tie p"))
+      == ["Fay and Gia are tied for reserve at 1:04.00, and may swim off."]
+    tab.click("Record the swim-off")
+    expect tab.texts(css(".forecast .move"))
+      == ["Fay second reserve (6th)", "Gia no longer a reserve (6th → 7th)"]
+    tab.type("Reason", "Swum after event 4")
+    tab.click("Sign")
+    expect desk.reserves() == "Eve first, Fay second" and tab.count(css(".reserve-tie")) == 0
+    expect tab.texts(css(".standings .lamp"))[6] == "Outside the final"
   })
 }

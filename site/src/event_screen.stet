@@ -8,7 +8,7 @@ import ./history_tab { HistoryTab }
 import ./layout { Shell }
 import ./proposal_card { ProposalCard }
 import ./standings_tab { StandingsTab }
-import ./swim_off { SwimOffFlag }
+import ./swim_off { ReserveTieFlag, SwimOffFlag }
 
 table Tab   | title: Str {
   standings | "Standings"
@@ -31,6 +31,7 @@ view EventScreen(id: Int, edit tab: Tab = :standings) at "/events/{id}" in Shell
     </header>
     <OpenProposals board={@board}/>
     <SwimOffFlag board={@board}/>
+    <ReserveTieFlag board={@board}/>
     if @tab is not :heats and @board.progress.heats_to_confirm > 0 {
       <HeatsWaiting count={@board.progress.heats_to_confirm} on.open={@tab = :heats}/>
     }

@@ -1,7 +1,6 @@
 // The small pieces that the board is made of.
 import icons { Icon }
 import ../../share/pool { Spot }
-import ../../share/position { Status }
 import ../../share/readings { Device }
 import ../../share/times
 import ../../src/events { LaneRow }
@@ -16,6 +15,7 @@ pub view Swimmer(event_id: Int, lane: LaneRow) {
     if lane.is_own { <span class="tag yours">"yours"</span> }
     if lane.is_corrected { <span class="tag is-pending">"corrected"</span> }
     if lane.has_swum_off { <span class="tag is-swim_off">"swim-off"</span> }
+    if lane.is_withdrawn { <span class="tag is-withdrawn">"withdrawn"</span> }
     <small>{lane.club}</small>
     if lane.entered_as is some(name) { <small>"First entered as {name}"</small> }
   </span>
@@ -69,4 +69,10 @@ pub view OfficialTime(lane: LaneRow) {
   }
 }
 
-pub view StatusBadge(status: Status) { <span class="lamp is-{status.name}">{status.title}</span> }
+pub view StatusBadge(lane: LaneRow) {
+  if lane.position.reserve is some(reserve) {
+    <span class="lamp is-reserve">{reserve.title}</span>
+  } else {
+    <span class="lamp is-{lane.position.status.name}">{lane.position.status.title}</span>
+  }
+}

@@ -72,6 +72,6 @@ view StandingsCell(board: Board, lane: LaneRow, field: Str) {
         and board.cut is some(cut) {
       <span class="digits muted gap">{times.gap(time, cut)}</span>
     }
-    else => <StatusBadge status={lane.position.status}/>
+    else => <StatusBadge lane={lane}/>
   }
 }

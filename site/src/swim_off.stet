@@ -1,11 +1,11 @@
-// The flag for a tie at the last place in the final, and the list that settles it.
+// The flags for a tie at the last place in the final or for reserve, and the list that settles one.
 import icons { Icon }
 import locale
 import extra/sortable { Sortable }
 import ../../share/pool { Spot }
 import ../../share/position { ordinal }
 import ../../share/times
-import ../../src/events { Board }
+import ../../src/events { Board, LaneRow }
 import ../../src/rulings { Contender }
 import ./ruling_dialog { RulingButton }
 
@@ -27,16 +27,41 @@ pub view SwimOffFlag(board: Board) {
       </div>
       if board.progress.official_heats < board.progress.heats {
         <span class="muted">"The remaining heats may still settle it."</span>
-      } else if board.allowed.has(:rule) {
-        <RulingButton
-          event_id={board.event.id}
-          ruling={:settle_swim_off(@tied.map(lane => lane.spot))}
-          seen={board.latest_entry}
-        >
-          "Record the swim-off"
-        </RulingButton>
+      } else {
+        <SwimOffButton board={board} tied={@tied}/>
       }
     </div>
+  }
+}
+
+// The final can be declared over this tie, so it's only shown once it could be swum off.
+pub view ReserveTieFlag(board: Board) {
+  live tied = board.lanes.filter(lane => lane.position.reserve == :tied)
+  live is_next = board.lanes.all(lane => lane.is_confirmed and lane.position.status is not :swim_off)
+
+  if @is_next and @tied.first() is some(first) {
+    <div class="notice call reserve-tie">
+      <Icon name={icons.equal}/>
+      <div>
+        <p>
+          "{locale.list(@tied.map(lane => copy lane.swimmer))} are tied for reserve at "
+          "{times.show_or_none(first.position.time)}, and may swim off."
+        </p>
+      </div>
+      <SwimOffButton board={board} tied={@tied}/>
+    </div>
+  }
+}
+
+view SwimOffButton(board: Board, tied: List<LaneRow>) {
+  if board.allowed.has(:rule) {
+    <RulingButton
+      event_id={board.event.id}
+      ruling={:settle_swim_off(tied.map(lane => lane.spot))}
+      seen={board.latest_entry}
+    >
+      "Record the swim-off"
+    </RulingButton>
   }
 }
 

@@ -50,7 +50,7 @@ pub view SwimmerFinder(swims: List<MeetSwim>) {
             <Place lane={swim.lane}/>
           </span>
           "lane.position.time" => <OfficialTime lane={swim.lane}/>
-          else => <StatusBadge status={swim.lane.position.status}/>
+          else => <StatusBadge lane={swim.lane}/>
         }
       }
     </data_table.Table>

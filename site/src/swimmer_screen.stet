@@ -4,7 +4,7 @@ import locale
 import ../../share/pool { Heat, LaneNumber, Spot }
 import ../../share/readings { Device }
 import ../../src/story { Chapter, Story }
-import ./entry_card { EntryCard }
+import ./entry_card { EntryCard, news }
 import ./figures { DoubtKey, OfficialTime, Reading, StatusBadge }
 import ./layout { Shell }
 import ./notes_card { NotesCard }
@@ -79,7 +79,10 @@ view Scoreboard(story: Story) {
     <div class="headline-figure">
       <dt class="eyebrow">"Place"</dt>
       <dd class="digits place">{@swim.position.short_words()}</dd>
-      <dd><StatusBadge status={@swim.position.status}/></dd>
+      <dd><StatusBadge lane={@swim}/></dd>
+      if @swim.is_withdrawn and @swim.position.place is none {
+        <dd><span class="lamp is-withdrawn">"Withdrawn"</span></dd>
+      }
     </div>
     <div class="headline-figure">
       <dt class="eyebrow">"Official time"</dt>
@@ -119,6 +122,17 @@ view Actions(story: Story) {
       "Reverse the swim-off"
     </RulingButton>
   }
+  if story.allowed.has(:rule) and swim.is_withdrawn {
+    <RulingButton event_id={event_id} ruling={:reverse_withdrawal(swim.spot)} seen={seen}>
+      <Icon name={icons.undo_2}/>
+      "Reverse the withdrawal"
+    </RulingButton>
+  } else if story.allowed.has(:rule) and swim.position.place is not none {
+    <RulingButton event_id={event_id} ruling={:withdraw(swim.spot)} seen={seen}>
+      <Icon name={icons.user_minus}/>
+      "Withdraw"
+    </RulingButton>
+  }
   if story.allowed.has(:rule) and swim.readings is not none {
     <RulingButton
       event_id={event_id}
@@ -147,6 +161,7 @@ view ChapterCard(event_id: Int, chapter: Chapter) {
     if chapter.move is some(move) {
       <div class="impact is-{move.after.status.name}">
         <b class="digits">{move.before.words_to(move.after)}</b>
+        if not news(move).is_empty() { <em>{news(move)}</em> }
         if chapter.causes.is_empty() {
           <span>"From the ruling on this swim"</span>
         } else {
