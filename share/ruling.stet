@@ -14,6 +14,7 @@ pub type Ruling =
   | relist(spot: Spot, swimmer: Text, club: Text)  // corrects who swam, to this as it was typed
   | withdraw(Spot)
   | reverse_withdrawal(Spot)
+  | declare(draw: List<Spot>)  // just the finalists who are level, as the lots fell
 
 pub Ruling is Json
 
@@ -29,6 +30,6 @@ pub fn Ruling.depends_on(self, spot: Spot) -> Bool {
       | :relist(lane, _, _)
       | :withdraw(lane)
       | :reverse_withdrawal(lane) => spot == lane
-    :settle_swim_off(_) | :reverse_swim_off(_) => true
+    :settle_swim_off(_) | :reverse_swim_off(_) | :declare(_) => true
   }
 }

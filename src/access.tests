@@ -100,6 +100,7 @@ fn hold_a_meet(referee: TestClient, name: Str) {
     :approve(ada),
     :reverse_correction(ada),
     :relist(bea, "Bee", name),
+    :declare([]),
     :withdraw(bea),
     :reverse_withdrawal(bea),
   ]

@@ -39,7 +39,7 @@ pub fn explains_rows(before: State, after: State, event_id: Int) -> Bool {
   var rows = rows_in(before, after, event_id) else return false
   for i, entry in new_entries(before, after, event_id) {
     if not names_real_clubs(after, entry) { return false }
-    rows = rows.after(before.latest_entry(event_id) + 1 + i, entry) else return false
+    rows = rows.after(before.latest_entry(event_id) + 1 + i, entry, after.clubs) else return false
   }
 
   rows_in(after, after, event_id) == rows
@@ -56,7 +56,7 @@ fn names_real_clubs(db: State, entry: Entry) -> Bool {
 pub fn explains_standings(before: State, after: State, event_id: Int) -> Bool {
   var rows = rows_in(before, after, event_id) else return false
   for i, entry in new_entries(before, after, event_id) {
-    next = rows.after(before.latest_entry(event_id) + 1 + i, entry) else return false
+    next = rows.after(before.latest_entry(event_id) + 1 + i, entry, after.clubs) else return false
     if entry.effects != rows.moves_to(next) { return false }
     rows = next
   }
@@ -106,6 +106,13 @@ pub fn explains_swim(before: State, after: State, event_id: Int, spot: Spot) -> 
     })
 }
 
+// Whether a new ruling says that it issues or supersedes the list with this number.
+pub fn explains_final_list(before: State, after: State, event_id: Int, number: Int) -> Bool {
+  new_entries(before, after, event_id).any(entry => {
+    entry.deed is :ruled(decision) and (decision.issues == number or decision.supersedes == number)
+  })
+}
+
 pub fn has_new_ruling(before: State, after: State, event_id: Int, spot: Spot) -> Bool {
   new_entries(before, after, event_id)
     .any(entry => entry.deed is :ruled(_) and entry.lanes.has(spot))
@@ -149,5 +156,6 @@ fn rows_in(db: State, set_up: State, event_id: Int) -> Rows? {
     result: swim_offs.recalled(db.results.get(key), key.1, to_recall),
   })
 
-  Rows { final_size: (try set_up.events.get(event_id)).final_size, lanes }
+  final_lists = db.final_lists.all().under(event_id).values()
+  Rows { final_size: (try set_up.events.get(event_id)).final_size, lanes, final_lists }
 }

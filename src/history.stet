@@ -21,6 +21,7 @@ pub type EntryKind =
   | reversal
   | relisting
   | withdrawal
+  | declaration
 
 pub data Signer { name: Text, role: Role, at: Moment }
 
@@ -125,6 +126,7 @@ fn kind(deed: Deed) -> EntryKind {
       :reverse_correction(_) | :reverse_swim_off(_) | :reverse_withdrawal(_) => :reversal
       :relist(_, _, _) => :relisting
       :withdraw(_) => :withdrawal
+      :declare(_) => :declaration
     }
   }
 }
@@ -160,6 +162,7 @@ fn ruling_headline(sheet: Sheet, ruling: Ruling) -> Text {
     :relist(spot, _, _) => "Name or club corrected for {sheet.name_in(spot)}"
     :withdraw(spot) => "{sheet.name_in(spot)} withdrawn from the final"
     :reverse_withdrawal(spot) => "Withdrawal reversed for {sheet.name_in(spot)}"
+    :declare(_) => "Final declared"
   }
 }
 

@@ -23,6 +23,7 @@ pub type Verdict =
   | change_club(Who, Club)
   | withdraw(Who)
   | reverse_withdrawal(Who)
+  | declare(draw: List<Who>)
 
 pub data Swimmer {
   club: Club = :otters,
@@ -34,12 +35,20 @@ pub data Swimmer {
   is_withdrawn: Bool = false,
 }
 
+// What a start list is drawn up from: the finalists in groups that are level, and then each
+// swimmer's spot as a reserve, club and time if she's on it.
+pub data Field { finalists: List<List<Who>>, details: List<(Reserve?, Club, Time?)?> }
+
+// `lanes` has who is in each, from lane 1 up.
+pub data StartList { field: Field, lanes: List<Who?>, is_current: Bool = true }
+
 // `history` has the lane of each reading or proposal, and none for each ruling.
 pub data Model {
   final_size: Int,
   swimmers: List<Swimmer> = List.filled(5, Swimmer {}),
   history: List<Who?> = [],
   swim_offs: List<List<Who>> = [],  // the order of each that stands, oldest first
+  lists: List<StartList> = [],
 }
 
 pub fn everyone() -> List<Who> { [0, 1, 2, 3, 4] }
@@ -96,6 +105,10 @@ pub fn Model.rule(edit self, verdict: Verdict, seen: Int) -> Bool {
   var ruled = copy self
   if @is_outdated(verdict, seen) or not ruled.carry_out(verdict) { return false }
   ruled.history.push(none)
+  if ruled.field() != @field() {
+    for edit list in ruled.lists { list.is_current = false }
+  }
+
   self = ruled
   true
 }
@@ -111,7 +124,7 @@ pub fn Model.is_outdated(self, verdict: Verdict, seen: Int) -> Bool {
       | :change_club(who, _)
       | :withdraw(who)
       | :reverse_withdrawal(who) => [who]
-    :swim_off(_) | :reverse_swim_off(_) => everyone()
+    :swim_off(_) | :reverse_swim_off(_) | :declare(_) => everyone()
   }
 
   seen < 0 or @history[seen..].any(lane => lane is not some(who) or about.has(who))
@@ -144,6 +157,7 @@ fn Model.carry_out(edit self, verdict: Verdict) -> Bool {
     :withdraw(who) =>
       @positions()[who].place is not none and not replace(edit @swimmers[who].is_withdrawn, true)
     :reverse_withdrawal(who) => replace(edit @swimmers[who].is_withdrawn, false)
+    :declare(draw) => @declare(draw)
     :swim_off(order) => {
       is_due = @swimmers.all(it => it.is_confirmed()) and order.sorted() == @tied()
       @swim_offs.push(order)
@@ -155,6 +169,53 @@ fn Model.carry_out(edit self, verdict: Verdict) -> Bool {
       true
     }
   }
+}
+
+// The lanes in the order that they're given out, for a final of one to four.
+const lane_orders: List<List<Int>> = [[1], [1, 2], [2, 3, 1], [2, 3, 1, 4]]
+
+fn Model.declare(edit self, draw: [Who]) -> Bool {
+  field = @field()
+  is_ready = @swimmers.all(it => it.is_confirmed() and it.proposed.is_empty())
+    and @positions().all(it => it.status is not :swim_off)
+    and not field.finalists.is_empty()
+    and @lists.all(list => not list.is_current)
+
+  var seeds = List<Who>(), drawn = 0
+  for group in field.finalists {
+    if group.size == 1 {
+      seeds.push(group[0])
+      continue
+    }
+
+    if drawn + group.size > draw.size { return false }
+    lots = draw[drawn..drawn + group.size]
+    if lots.sorted() != group { return false }
+    seeds.extend(lots)
+    drawn += group.size
+  }
+
+  var lanes: List<Who?> = List.filled(@final_size, none)
+  for seed, who in seeds { lanes[lane_orders[@final_size - 1][seed] - 1] = who }
+  @lists.push(StartList { field, lanes })
+  is_ready and drawn == draw.size
+}
+
+fn Model.field(self) -> Field {
+  board = @positions()
+  Field {
+    finalists: @qualifying_order().filter(group => group.any(who => board[who].status is :in_final)),
+    details: everyone().map(who => {
+      is_listed = board[who].status is :in_final or board[who].reserve is not none
+      if is_listed { some((board[who].reserve, @swimmers[who].club, board[who].time)) } else { none }
+    }),
+  }
+}
+
+// One way that the lots could fall.
+pub fn Model.draw(self, is_backward: Bool) -> List<Who> {
+  level = @field().finalists.filter(group => group.size > 1)
+  level.flat_map(group => if is_backward { group.reversed() } else { copy group })
 }
 
 pub fn Model.tied(self) -> List<Who> {

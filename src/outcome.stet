@@ -5,18 +5,21 @@ import ../share/pool { Spot }
 import ../share/ruling { Ruling }
 import ../share/words { TypedName }
 import ./records {
-  Correction, Effect, Listing, Recorded, Relisting, Result, Retiming, SwimOffFinish,
+  Correction, Effect, FinalList, Listing, Recorded, Relisting, Result, Retiming, SwimOffFinish,
 }
+import ./seeding
 import ./sheet { Lane, Sheet }
 import ./start_list { Clubs }
 
 // `lanes` are those that the ruling is about, as it leaves them. `answers` is the number of the
-// entry that it decides or reverses.
+// entry that it decides or reverses, and `supersedes` that of the list that it puts out of date.
 pub data Outcome {
   lanes: List<Lane>,
   answers: Int? = none,
   retiming: Retiming? = none,
   relisting: Relisting? = none,
+  issued: FinalList? = none,
+  supersedes: Int? = none,
 }
 
 // `number` is the one that the ruling's own entry will have.
@@ -32,7 +35,7 @@ pub fn of(sheet: Sheet, clubs: Clubs, ruling: Ruling, number: Int) -> Outcome {
     every lane in result.lanes { ruling.depends_on(lane.spot) }
   }
 
-  match ruling {
+  var ruled = match ruling {
     :confirm_heat(heat) => confirm_heat(sheet, heat)
     :disqualify(spot) => disqualify(sheet.lane(spot), number)
     :reinstate(spot) => reinstate(sheet.lane(spot))
@@ -44,13 +47,25 @@ pub fn of(sheet: Sheet, clubs: Clubs, ruling: Ruling, number: Int) -> Outcome {
     :relist(spot, swimmer, club) => relist(sheet, sheet.lane(spot), clubs, swimmer, club)
     :withdraw(spot) => withdraw(sheet.lane(spot), number)
     :reverse_withdrawal(spot) => reverse_withdrawal(sheet.lane(spot))
+    :declare(draw) => declare(sheet, clubs, draw, number)
   }
+
+  if sheet.current_list() is some(list) and not seeding.is_true_of(list, ruled.applied_to(sheet)) {
+    ruled.supersedes = sheet.final_lists.size
+  }
+
+  ruled
+}
+
+// The sheet with its lanes as the ruling leaves them.
+fn Outcome.applied_to(self, sheet: Sheet) -> Sheet {
+  lanes = sheet.lanes.map(lane => copy (@lanes.first_where(it => it.spot == lane.spot) else lane))
+  Sheet { ..sheet, lanes }
 }
 
 // Lists every swimmer whose time, place, or spot in the final or as a reserve the outcome changes.
 pub fn Outcome.effects(self, sheet: Sheet) -> List<Effect> {
-  lanes = sheet.lanes.map(lane => copy (@lanes.first_where(it => it.spot == lane.spot) else lane))
-  (before, after) = (sheet.positions(), Sheet { ..sheet, lanes }.positions())
+  (before, after) = (sheet.positions(), @applied_to(sheet).positions())
   var effects = List<Effect>()
   for i, lane in sheet.lanes {
     if before[i] != after[i] {
@@ -180,6 +195,39 @@ fn without_swim_off(lane: Lane, entry: Int) -> Lane {
   var result = lane.result_so_far()
   result.swim_offs.retain(it => it.entry != entry)
   with_result(lane, result)
+}
+
+// A declaration is about those on its list, and anyone who had a lane on the one before.
+fn declare(sheet: Sheet, clubs: Clubs, draw: [Spot], number: Int) -> Outcome {
+  if why_not_declare(sheet) is some(problem) { fail calls.invalid(problem) }
+  issued = seeding.draw_up(sheet, clubs, draw, number)
+  lanes = sheet.lanes.filter(lane => {
+    issued.lines.any(line => line.qualifier.spot == lane.spot)
+      or sheet.final_lists.last()?.lane_of(lane.spot) is not none
+  })
+
+  Outcome { lanes, issued }
+}
+
+fn why_not_declare(sheet: Sheet) -> Text? {
+  if sheet.current_list() is not none {
+    return "The final is already declared, and start list {sheet.final_lists.size} is current."
+  }
+
+  if sheet.lanes.any(lane => not lane.is_confirmed()) {
+    return "The final can't be declared until every lane of the event is confirmed."
+  }
+
+  if sheet.lanes.first_where(lane => lane.proposal is not none) is some(disputed) {
+    return "Decide the correction for {disputed.swimmer} first."
+  }
+
+  positions = sheet.positions()
+  if positions.any(it => it.status is :swim_off) {
+    return "The last place in the final is tied, so record its swim-off first."
+  }
+
+  if positions.any(it => it.status is :in_final) { none } else { "Nobody is in the final." }
 }
 
 fn relist(sheet: Sheet, lane: Lane, clubs: Clubs, typed_swimmer: Str, typed_club: Str) -> Outcome {

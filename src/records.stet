@@ -2,7 +2,7 @@
 import time
 import server/store
 import ../share/pool { FinalSize, Spot }
-import ../share/position { Position }
+import ../share/position { Position, Reserve }
 import ../share/readings { Readings }
 import ../share/roles { Role }
 import ../share/ruling { Ruling }
@@ -40,6 +40,8 @@ pub data Decision {
   answers: Int?,  // the entry that this one decides or reverses
   retiming: Retiming? = none,
   relisting: Relisting? = none,
+  issues: Int? = none,      // the number of the final's start list, if this declares it
+  supersedes: Int? = none,  // and of the one that this puts out of date
 }
 
 pub fn Deed.reason(self) -> Text? {
@@ -123,5 +125,33 @@ data ResultV1 {
 }
 
 pub ResultV1 is store.Row
+
+// A finalist or a reserve. `rank` is her place in the qualifying order.
+pub data Qualifier {
+  spot: Spot,
+  swimmer: Name,
+  club_id: Text,
+  time: Time,
+  rank: Int,
+  reserve: Reserve?,
+}
+
+// A reserve has no lane.
+pub data FinalLine { qualifier: Qualifier, club: Name, lane: Int? }
+
+// A final's start list, with its finalists as they were seeded and then its reserves. `entry` and
+// `superseded_by` are the numbers of history entries.
+pub data FinalList { entry: Int, lines: List<FinalLine>, superseded_by: Int? = none }
+
+// Whether this is still the list that was issued, and is still superseded if it was.
+pub fn FinalList.keeps(self, earlier: FinalList) -> Bool {
+  @entry == earlier.entry
+    and @lines == earlier.lines
+    and (earlier.superseded_by is none or @superseded_by == earlier.superseded_by)
+}
+
+pub fn FinalList.lane_of(self, spot: Spot) -> Int? {
+  @lines.first_where(line => line.qualifier.spot == spot)?.lane
+}
 
 pub data Note { text: NoteText, signature: Signature }

@@ -1,5 +1,5 @@
-// The only code that writes readings, results and history, or changes who swam in a lane that has
-// been entered. Each function adds one signed entry, or fails.
+// The only code that writes readings, results, history and finals' start lists, or changes who swam
+// in a lane that has been entered. Each function adds one signed entry, or fails.
 import calls
 import server/backend { Tx }
 import ../share/pool { Spot }
@@ -9,7 +9,7 @@ import ../share/ruling { Ruling }
 import ../share/times { Time }
 import ../share/words { Reason }
 import ./outcome
-import ./records { Correction, Decision, Entry, Retiming, Signature }
+import ./records { Correction, Decision, Entry, FinalList, Retiming, Signature }
 import ./sheet { Lane }
 import ./state { State }
 
@@ -86,13 +86,14 @@ pub fn rule(
   }
 
   // Nor can it have missed a reading or a proposal for a lane that the ruling's entry names. A
-  // swim-off, or its reversal, can't have missed one for any lane.
+  // swim-off, its reversal or a declaration can't have missed one for any lane.
   claim if succeeds {
     db.history.row((event_id, (old db).latest_entry(event_id) + 1)) is some(made)
       and every number: Int {
         if (old db).history.row((event_id, number)) is some(unseen) and number > seen {
           every spot in unseen.lanes {
-            not made.lanes.has(spot) and ruling is not (:settle_swim_off(_) | :reverse_swim_off(_))
+            not made.lanes.has(spot)
+              and ruling is not (:settle_swim_off(_) | :reverse_swim_off(_) | :declare(_))
           }
         }
       }
@@ -127,13 +128,19 @@ pub fn rule(
   }
 
   ruled = outcome.of(before, db.clubs, ruling, latest + 1)
-  if ruled.relisting is some(change) {
+  var issues: Int? = none
+  if ruled.issued is some(list) {
+    number = before.final_lists.size + 1
+    db.final_lists.insert((event_id, number), list)
+    issues = number
+  } else if ruled.relisting is some(change) {
     db.add_club(change.to.club_id, change.to.club)
     db.swims.put((event_id, ruled.lanes[0].spot), ruled.lanes[0].swim())
   } else {
     save_lanes(edit db, event_id, ruled.lanes)
   }
 
+  if ruled.supersedes is some(number) { supersede(edit db, event_id, number, latest + 1) }
   decision = Decision {
     ruling,
     reason,
@@ -141,6 +148,8 @@ pub fn rule(
     answers: ruled.answers,
     retiming: ruled.retiming,
     relisting: ruled.relisting,
+    issues,
+    supersedes: ruled.supersedes,
   }
 
   effects = ruled.effects(before)
@@ -150,6 +159,12 @@ pub fn rule(
     signature,
     effects,
   })
+}
+
+fn supersede(edit db: State, event_id: Int, number: Int, entry: Int) {
+  list = db.final_lists.get((event_id, number)) else panic("lists are numbered with no gaps")
+  if list.superseded_by is not none { panic("only a current list is superseded") }
+  db.final_lists.put((event_id, number), FinalList { ..list, superseded_by: entry })
 }
 
 fn save_lanes(edit db: State, event_id: Int, lanes: [Lane]) {

@@ -6,7 +6,7 @@ import ./records { Swim }
 import ./state { one_event }
 import ./story
 import ./desk { ada, bea, cleo, dot, eve }
-import ./model { CloseTime, Model, Slip, Verdict, Who, everyone }
+import ./model { CloseTime, Model, Slip, StartList, Verdict, Who, everyone }
 
 const spots = [ada, bea, cleo, dot, eve]
 const ruth = Signature { user_id: "ruth", name: "Ruth", role: :referee, at: Moment.epoch() }
@@ -25,6 +25,7 @@ type Step =
   | bar_for_a_while(Who, Device, CloseTime)  // with a reading before they're reinstated
   | swim_off(is_backward: Bool)
   | withdraw_or_return(Who)
+  | declare(is_backward: Bool)
   | rule(Verdict)
   | rule_late(Verdict, Lag)
   | overtaken(Verdict, by: Who, CloseTime)
@@ -96,6 +97,24 @@ test "an event with withdrawals among its swim-offs agrees with a plain model" (
       if is_withdrawal { withdraw_or_return(both.model, who) } else { in_or_out(both.model, who) }
     )
     both.rule(verdict_for(both.model, sequel))
+    both.take_step(:declare(is_withdrawal))
+  }
+}
+
+test "an event that's declared whenever it can be agrees with a plain model" (
+  final_size: SmallFinal,
+  pads: [CloseTime; 5],
+  rounds: [(Bool, Step); 16],
+) {
+  set_time_limit(120s)
+  var both = start(final_size)
+  for who in everyone() { both.enter(who, [pads[who], none, none, none]) }
+  both.rule(:confirm_heat_of(0))
+  both.rule(:confirm_heat_of(4))
+  for (is_backward, step) in rounds {
+    if is_backward { both.take_step(:swim_off(true)) }
+    both.take_step(:declare(is_backward))
+    both.take_step(step)
   }
 }
 
@@ -262,6 +281,7 @@ fn Both.take_step(edit self, step: Step) {
     :swim_off(is_backward) =>
       @rule(:swim_off(if is_backward { @model.tied().reversed() } else { @model.tied() }))
     :withdraw_or_return(who) => @rule(withdraw_or_return(@model, who))
+    :declare(is_backward) => @rule(:declare(@model.draw(is_backward)))
     :rule(verdict) => @rule(verdict)
     :rule_late(verdict, lag) => @rule(verdict, lag: lag)
     :overtaken(verdict, who, time) => {
@@ -315,6 +335,7 @@ fn ruling_of(verdict: Verdict) -> Ruling {
     :change_club(who, club) => :relist(spots[who], "Swimmer {who}", club.name)
     :withdraw(who) => :withdraw(spots[who])
     :reverse_withdrawal(who) => :reverse_withdrawal(spots[who])
+    :declare(draw) => :declare(draw.map(who => spots[who]))
   }
 }
 
@@ -334,8 +355,22 @@ fn Both.expect_agreement(self, before: Both, signer: Signature) {
     expect results.lanes[who].proposal.map(it => it.time) == swimmer.proposed.first()
   }
 
+  expect results.final_lists.size == @model.lists.size
+  for i, list in results.final_lists { expect_list(list, @model.lists[i]) }
   expect_explained(@db, before.model, @model)
   expect_saved(before.db, @db, signer)
+}
+
+fn expect_list(list: FinalList, right: StartList) {
+  expect (list.superseded_by is none) == right.is_current
+  for who, spot in spots {
+    expect list.lane_of(spot) == right.lanes.find(who).map(at => at + 1)
+    listed = list.lines.filter(line => line.qualifier.spot == spot)
+    expect listed.size <= 1
+      and listed.first()
+          .map(it => (it.qualifier.reserve, it.club.lower_ascii(), some(it.qualifier.time)))
+        == right.field.details[who].map(it => (it.0, Text(it.1.name), it.2))
+  }
 }
 
 // The rules for saving mustn't refuse a fair change.

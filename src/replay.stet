@@ -1,5 +1,5 @@
 // What each kind of history entry may do to an event's lanes, for src/audit.stet. It's the check on
-// src/register.stet and src/outcome.stet, so it mustn't call them.
+// src/register.stet, src/outcome.stet and src/seeding.stet, so it mustn't call them.
 import unicode
 import ../share/pool { FinalSize, Spot }
 import ../share/position { Position }
@@ -8,9 +8,10 @@ import ../share/times { Time }
 import ../share/words
 import ./qualifying
 import ./records {
-  Correction, Decision, Deed, Effect, Entry, Recorded, Relisting, Result, Retiming, Swim,
-  SwimOffFinish,
+  Correction, Decision, Deed, Effect, Entry, FinalLine, FinalList, Qualifier, Recorded, Relisting,
+  Result, Retiming, Swim, SwimOffFinish,
 }
+import ./start_list { Clubs }
 
 pub data Lane {
   spot: Spot,
@@ -21,10 +22,19 @@ pub data Lane {
 }
 
 // An event's rows. The lanes are in order of heat and lane.
-pub data Rows { final_size: FinalSize, lanes: List<Lane> }
+pub data Rows { final_size: FinalSize, lanes: List<Lane>, final_lists: List<FinalList> = [] }
 
 // Returns the rows as the entry leaves them, or none if it couldn't be made or misstates something.
-pub fn Rows.after(self, number: Int, entry: Entry) -> Rows? {
+pub fn Rows.after(self, number: Int, entry: Entry, clubs: Clubs) -> Rows? {
+  if entry.deed is :ruled(decision) and decision.ruling is :declare(draw) {
+    is_just_that = decision.issues == @final_lists.size + 1
+      and decision.supersedes is none
+      and decision.answers is none
+      and decision.retiming is none
+      and decision.relisting is none
+    return if is_just_that { @declared(number, draw, entry.lanes, clubs) } else { none }
+  }
+
   named = @lanes.filter(lane => is_about(entry.deed, lane)).map(lane => lane.spot)
   if named.is_empty() or entry.lanes.sorted() != named { return none }
   if entry.deed is :ruled(decision) and decision.ruling is :settle_swim_off(order) {
@@ -36,7 +46,69 @@ pub fn Rows.after(self, number: Int, entry: Entry) -> Rows? {
     lanes.push(if named.has(lane.spot) { try lane.after(number, entry.deed) } else { copy lane })
   }
 
-  Rows { final_size: @final_size, lanes }
+  var next = Rows { final_size: @final_size, lanes, final_lists: copy @final_lists }
+  :ruled(decision) = entry.deed else return next
+  supersedes = next.supersede_if_untrue(number)
+  if decision.issues is none and decision.supersedes == supersedes { next } else { none }
+}
+
+// Returns the number of the current list, if this entry has left it untrue.
+fn Rows.supersede_if_untrue(edit self, entry: Int) -> Int? {
+  newest = try @final_lists.last()
+  if newest.superseded_by is not none { return none }
+  listed = newest.lines.map(line => copy line.qualifier).sorted_by(it => it.spot)
+  if listed == @qualifiers() { return none }
+  @final_lists[@final_lists.size - 1].superseded_by = entry
+  @final_lists.size
+}
+
+fn Rows.declared(self, entry: Int, draw: [Spot], named: [Spot], clubs: Clubs) -> Rows? {
+  is_ready = @final_lists.all(list => list.superseded_by is not none)
+    and @lanes.all(lane => lane.is_confirmed() and lane.proposal is none)
+    and @positions().all(it => it.status is not :swim_off)
+  qualifiers = @qualifiers()
+  if not is_ready or qualifiers.is_empty() { return none }
+
+  // The lanes are taken in order of their distance from a point just above the middle one.
+  middle = (@final_size + 1) / 2
+  lanes = List.filled_by(@final_size, i => i + 1).sorted_by(it => (4 * (it - middle) - 1).abs())
+  var lines = List<FinalLine>(), lots = List<Spot>()
+  for rank in 1..=@final_size + 2 {
+    level = qualifiers.filter(it => it.rank == rank).sorted_by(it => draw.find(it.spot) else 0)
+    for qualifier in level {
+      if level.size > 1 and qualifier.reserve is none { lots.push(qualifier.spot) }
+      club = try clubs.get(qualifier.club_id)
+      lines.push(FinalLine { qualifier, club, lane: lanes.get(lines.size) })
+    }
+  }
+
+  dropped = @lanes.map(it => it.spot).filter(spot => {
+    @final_lists.last()?.lane_of(spot) is not none and qualifiers.all(it => it.spot != spot)
+  })
+
+  if lots != draw or named.sorted() != (qualifiers.map(it => it.spot) + dropped).sorted() {
+    return none
+  }
+
+  var next = copy self
+  next.final_lists.push(FinalList { entry, lines })
+  next
+}
+
+fn Rows.qualifiers(self) -> List<Qualifier> {
+  (positions, order) = (@positions(), qualifying.order(@results(), @final_size))
+  List.filled_by(@lanes.size, i => i).filter_map(i => {
+    (Lane { spot, swim, .. }, Position { status, time, reserve, .. }) = (@lanes[i], positions[i])
+    if status is not :in_final and reserve is none { return none }
+    Qualifier {
+      spot,
+      swimmer: swim.swimmer,
+      club_id: swim.club_id,
+      time: try time,
+      rank: try order[i].place,
+      reserve,
+    }
+  })
 }
 
 // Every change to anyone's time, place, or spot in the final or as a reserve.
@@ -92,6 +164,7 @@ fn is_about(deed: Deed, lane: Lane) -> Bool {
       :settle_swim_off(order) => order.has(lane.spot)
       :reverse_swim_off(spot) => spot == lane.spot
         or (decision.answers is some(entry) and lane.result?.finish_in(entry) is not none)
+      :declare(_) => false  // It changes no lane.
     }
   }
 }
@@ -148,6 +221,7 @@ fn Lane.after_ruling(self, number: Int, decision: Decision) -> Lane? {
       if replace(edit result.withdrawal, number) is not none { return none }
     }
     :reverse_withdrawal(_) => answers = try result.withdrawal.take()
+    :declare(_) => return none
   }
 
   to = time_with(entered, result)

@@ -244,7 +244,11 @@ fn ruled(ruling: Ruling) -> Deed {
 
 // Whether the entry could be made in an event that has just these lanes, and one place.
 fn can_make(lanes: List<Lane>, deed: Deed, about: List<Spot>) -> Bool {
-  Rows { final_size: 1, lanes }.after(9, Entry { deed, lanes: about, signature: ruth }) is not none
+  Rows { final_size: 1, lanes }.after(
+    9,
+    Entry { deed, lanes: about, signature: ruth },
+    one_event(1).clubs,
+  ) is not none
 }
 
 test "an entry that the register would refuse can't be replayed either" {
@@ -301,4 +305,90 @@ test "a move is recorded in the entry that caused it, and not in a neighbor" {
   _ = after.history.update((1, 9), entry => moves = replace(edit entry.effects, []))
   rewrite_newest(edit after, entry => entry.effects = moves)
   expect broken_rule(before, after) == "the history records every move in the standings"
+}
+
+// Ada and Bea are level in a final of two, which is declared in entry 5. Cleo is the reserve.
+fn a_declaration() -> Change {
+  var before = one_event(2)
+  before.names.insert("ruth", "Ruth")
+  before.clubs.insert("otters", "Otters")
+  for (spot, pad) in [(ada, 6000), (bea, 6000), (cleo, 6100)] { swim(edit before, spot, Time(pad)) }
+  sign(edit before, :confirm_heat(1))
+  var after = copy before
+  sign(edit after, :declare([bea, ada]))
+  expect broken_rule(before, after) == ""
+  Change { before, after, spot: ada }
+}
+
+test "a start list has just the present qualifiers, in the lanes that its entry's draw gives" {
+  (Change { before, after, .. }, lie) = (a_declaration(), each(0..9))
+  var tampered = copy after
+  _ = tampered.final_lists.update((1, 1), list => match lie {
+    0 => list.lines[0].lane = 2
+    1 => list.lines[2].lane = 3
+    2 => list.lines.truncate(2)
+    3 => list.lines[0].qualifier.time = 5900
+    4 => list.lines[0].club = "Seals"
+    5 => list.superseded_by = 5
+    else => {}
+  })
+
+  rewrite_newest(edit tampered, entry => {
+    if lie == 6 { entry.lanes.truncate(2) }
+    if edit entry.deed is :ruled(decision) {
+      if lie == 7 {
+        decision.ruling = :declare(each([ada, bea], [bea, ada, cleo], [bea]))
+      }
+
+      if lie == 8 { decision.answers = 1 }
+    }
+  })
+
+  expect broken_rule(before, tampered) == misstated
+}
+
+test "a ruling supersedes the list just when it leaves it untrue, and its entry says so" {
+  (is_needed, is_only_in_entry) = (each(true, false), each(true, false))
+  var before = a_declaration().after
+  swim(edit before, dot, 6200)
+  var after = copy before
+  sign(edit after, :disqualify(if is_needed { cleo } else { dot }))
+  expect broken_rule(before, after) == ""
+
+  rewrite_newest(edit after, entry => {
+    if edit entry.deed is :ruled(decision) {
+      decision.supersedes = if is_needed { none } else { 1 }
+    }
+  })
+
+  if not is_only_in_entry {
+    _ = after.final_lists.update((1, 1), it => it.superseded_by = if is_needed { none } else { 7 })
+  }
+
+  expect broken_rule(before, after)
+    == if is_needed and is_only_in_entry { unruled } else { misstated }
+}
+
+const unruled = "a final's start list is issued and superseded by a ruling"
+
+test "a start list isn't issued or superseded without a ruling" {
+  before = a_declaration().after
+  list = before.final_lists.get((1, 1)) else panic("it's been issued")
+  var after = copy before
+  after.final_lists.put((1, each(1, 2)), FinalList { ..list, superseded_by: 5 })
+  expect broken_rule(before, after) == unruled
+}
+
+test "a start list that's been issued isn't changed, removed or brought back" {
+  var before = a_declaration().after
+  sign(edit before, :withdraw(ada))
+  var after = copy before
+  match each(0..4) {
+    0 => after.final_lists.remove((1, 1))
+    1 => _ = after.final_lists.update((1, 1), list => list.superseded_by = none)
+    2 => _ = after.final_lists.update((1, 1), list => list.lines[0].qualifier.swimmer = "Zoe")
+    else => _ = after.final_lists.update((1, 1), list => list.entry = 1)
+  }
+
+  expect broken_rule(before, after) == "a final's start list never changes, or comes back"
 }

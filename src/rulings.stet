@@ -104,5 +104,6 @@ fn question(before: Sheet, ruling: Ruling) -> Text {
     :relist(spot, _, _) => "Correct the name or club of {before.lane(spot).swimmer}?"
     :withdraw(spot) => "Withdraw {before.lane(spot).swimmer} from the final?"
     :reverse_withdrawal(spot) => "Reverse the withdrawal of {before.lane(spot).swimmer}?"
+    :declare(_) => "Declare the final?"
   }
 }

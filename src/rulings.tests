@@ -170,6 +170,7 @@ test "a preview says all that the history does about each entry that the referee
       :disqualify(bea),
       :reinstate(bea),
       :relist(bea, "Bee", "Pikes"),
+      :declare([]),
       :withdraw(bea),
       :reverse_withdrawal(bea),
     ]

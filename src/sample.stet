@@ -72,7 +72,7 @@ fn readings_near(pad: Time) -> Readings {
   }
 }
 
-// What `State.rules` needs to know of the loops above: no reading or entry has been lost.
+// What `State.rules` needs to know of the loops above: no reading, entry or list has been lost.
 spec fn keeps_record(db: State, earlier: State) -> Bool {
   keeps_readings = every key: (Int, Spot) {
     if earlier.readings.row(key) is some(saved) {
@@ -86,5 +86,11 @@ spec fn keeps_record(db: State, earlier: State) -> Bool {
     }
   }
 
-  keeps_readings and keeps_history
+  keeps_lists = every key: (Int, Int) {
+    if earlier.final_lists.row(key) is some(saved) {
+      db.final_lists.row(key) is some(now) and now.keeps(saved)
+    }
+  }
+
+  keeps_readings and keeps_history and keeps_lists
 }

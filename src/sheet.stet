@@ -6,7 +6,7 @@ import ../share/readings { Readings }
 import ../share/times { Time }
 import ../share/words { Name }
 import ./qualifying
-import ./records { Correction, Result, Swim }
+import ./records { Correction, FinalList, Result, Swim }
 import ./state { State }
 import ./swim_offs
 
@@ -20,8 +20,8 @@ pub data Lane {
   result: Result?,
 }
 
-// The lanes are in order of heat and lane.
-pub data Sheet { final_size: FinalSize, lanes: List<Lane> }
+// The lanes are in order of heat and lane, and the final's start lists are oldest first.
+pub data Sheet { final_size: FinalSize, lanes: List<Lane>, final_lists: List<FinalList> }
 
 pub fn load(db: State, event_id: Int) -> Sheet {
   claim if succeeds {
@@ -48,7 +48,8 @@ pub fn load(db: State, event_id: Int) -> Sheet {
     }
   })
 
-  Sheet { final_size: db.event(event_id).final_size, lanes }
+  final_lists = db.final_lists.all().under(event_id).values()
+  Sheet { final_size: db.event(event_id).final_size, lanes, final_lists }
 }
 
 pub spec fn Lane.is_saved_in(self, db: State, event_id: Int) -> Bool {
@@ -69,8 +70,14 @@ pub fn Sheet.name_in(self, spot: Spot) -> Text {
     else panic("a lane that's been entered stays")
 }
 
-pub fn Sheet.positions(self) -> List<Position> {
-  qualifying.positions(@lanes.map(lane => copy lane.result), @final_size)
+pub fn Sheet.results(self) -> List<Result?> { @lanes.map(lane => copy lane.result) }
+
+pub fn Sheet.positions(self) -> List<Position> { qualifying.positions(@results(), @final_size) }
+
+// Only the newest of the final's start lists can be current.
+pub fn Sheet.current_list(self) -> read FinalList? {
+  newest = try @final_lists.last()
+  if newest.superseded_by is none { newest } else { none }
 }
 
 pub fn Sheet.heats_with(self, is_wanted: fn(Lane) -> Bool) -> Set<Heat> {

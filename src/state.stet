@@ -9,7 +9,7 @@ import ../share/readings { Readings }
 import ../share/roles { Role }
 import ../share/words { Name }
 import ./audit
-import ./records { Correction, Entry, Event, Meet, Note, Result, Swim }
+import ./records { Correction, Entry, Event, FinalList, Meet, Note, Result, Swim }
 
 pub type State {
   // By user id. These are shown to others, and email addresses aren't.
@@ -23,6 +23,7 @@ pub type State {
   pub proposals: store.Table<(Int, Spot), Correction> = store.Table(),  // those still open
   pub results: store.Table<(Int, Spot), Result> = store.Table(),
   pub history: store.Table<(Int, Int), Entry> = store.Table(),  // by event, and numbered from 1
+  pub final_lists: store.Table<(Int, Int), FinalList> = store.Table(),  // likewise
 
   // By event and spot, and numbered from 1. A note's owner is the club that the swimmer had when
   // it was written. Even a count of these is a secret, so other files can only read them by
@@ -136,6 +137,7 @@ pub State is saved_state.Stored {
       proposals,
       results,
       history,
+      final_lists,
       notes,
     } = after
 
@@ -254,6 +256,21 @@ pub State is saved_state.Stored {
 
     tx.guard_rule("a result keeps the time that its readings gave", first_time_stays)
     proved require first_time_stays or is_left_out
+
+    lists_stay = final_lists.all_changes(before.final_lists, (_, old_row, new_row) => {
+      earlier = old_row else return true
+      new_row is some(later) and later.keeps(earlier)
+    })
+
+    kept_lists = tx.keeps_rule("a final's start list never changes, or comes back", lists_stay)
+    proved require kept_lists
+
+    lists_are_ruled = final_lists.all_changes(before.final_lists, (key, _, _) => {
+      audit.explains_final_list(before, after, key.0, key.1)
+    })
+
+    tx.guard_rule("a final's start list is issued and superseded by a ruling", lists_are_ruled)
+    proved require lists_are_ruled or is_left_out
 
     // These two look at all of an event's new entries at once, so they only run for the newest.
     is_accurate = history.all_changes(before.history, (key, _, _) => {

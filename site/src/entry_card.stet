@@ -47,6 +47,7 @@ view KindIcon(kind: EntryKind) {
     :reversal => <Icon name={icons.undo_2}/>
     :relisting => <Icon name={icons.user_pen}/>
     :withdrawal => <Icon name={icons.user_minus}/>
+    :declaration => <Icon name={icons.clipboard_list}/>
   }
 }
 

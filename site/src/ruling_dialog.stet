@@ -144,5 +144,6 @@ fn usual_reasons(ruling: Ruling) -> List<Text> {
     :reverse_correction(_) | :reverse_swim_off(_) | :reverse_withdrawal(_) => ["Signed in error"]
     :relist(_, _, _) => ["The entry form shows a mistake in the start list"]
     :withdraw(_) => ["Withdrawn by the coach"]
+    :declare(_) => ["The time for withdrawals and protests has passed"]
   }
 }
