@@ -98,7 +98,7 @@ fieldset[name=code] { display: contents }
 .entry-disqualification { --tone: var(--red) }
 .entry-proposal, .entry-correction, .entry-reversal { --tone: var(--amber) }
 .entry-swim_off { --tone: var(--violet) }
-.entry-reinstatement { --tone: var(--green) }
+.entry-reinstatement, .entry-declaration { --tone: var(--green) }
 .reason { padding-left: .6rem; border-left: 2px solid var(--tone, var(--border)) }
 .moves { display: grid; gap: .25rem; margin: 0; padding: 0; list-style: none; font-size: .9rem }
 .move { --tone: var(--muted-foreground); display: flex; gap: .4rem; margin: 0 }
@@ -129,6 +129,7 @@ fieldset[name=code] { display: contents }
 .struck { color: var(--red); font-weight: 400 }
 .lamp { display: inline-flex; align-items: center; gap: .5em; color: var(--tone); font-size: .85rem; white-space: nowrap }
 .lamp::before { content: ""; width: .5em; height: .5em; border-radius: 50%; background: var(--tone); box-shadow: 0 0 .6em var(--tone) }
+.lamp.provisional::before { background: none; box-shadow: inset 0 0 0 1px var(--tone) }
 .tag { display: inline-block; margin-left: .5em; padding: 0 .45em; border: 1px solid color-mix(in srgb, var(--tone) 50%, transparent); border-radius: 1em; color: var(--tone); font-size: .7rem; font-weight: 400 }
 .yours { --tone: var(--water) }
 .above-cut td { border-bottom: 2px solid var(--water) }
@@ -151,6 +152,10 @@ fieldset[name=code] { display: contents }
 .forecast .entry-detail { overflow-wrap: anywhere }
 .swim-off { --tone: var(--violet) }
 .reserve-tie { --tone: var(--water) }
+.final-notice { --tone: var(--muted-foreground) }
+.final-notice.is-declared { --tone: var(--green) }
+.list-links { --gap: 0 1rem }
+.entry .supersedes { color: var(--amber); font-size: .9rem }
 .finish-order .digits { margin-right: .75rem }
 .problem { --tone: var(--red) }
 

@@ -55,7 +55,7 @@ const for_visitors =
 
 const for_coaches = """
   {for_visitors} /_calls/account/me /_calls/account/change_password /_calls/meets/*
-  /_calls/events/* /_calls/story/* /_calls/notes/on_swim
+  /_calls/events/* /_calls/finals/* /_calls/story/* /_calls/notes/on_swim
   """
 
 fn set_up_users(name: Str) -> Customer {
@@ -93,6 +93,7 @@ fn hold_a_meet(referee: TestClient, name: Str) {
   rulings: [Ruling] = [
     :confirm_heat(1),
     :settle_swim_off([bea, ada]),
+    :declare([]),
     :reverse_swim_off(ada),
     :disqualify(ada),
     :reinstate(ada),
@@ -100,7 +101,6 @@ fn hold_a_meet(referee: TestClient, name: Str) {
     :approve(ada),
     :reverse_correction(ada),
     :relist(bea, "Bee", name),
-    :declare([]),
     :withdraw(bea),
     :reverse_withdrawal(bea),
   ]

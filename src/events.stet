@@ -24,6 +24,7 @@ pub data LaneRow {
   is_corrected: Bool,
   has_swum_off: Bool,
   is_withdrawn: Bool,  // even while the swimmer has no place
+  final_lane: Int?,    // if she's a finalist on a start list that's current
   proposal: Int?,      // the number of the entry, if a correction is waiting
 }
 
@@ -33,11 +34,15 @@ pub data EventTitle { id: Int, name: Name, meet_id: Int, meet_name: Text, final_
 
 pub data Progress { heats: Int, official_heats: Int, heats_to_confirm: Int }
 
+// How many start lists the final has had. It's provisional unless the newest is current.
+pub data Declared { lists: Int, is_current: Bool }
+
 pub data Board {
   event: EventTitle,
   lanes: List<LaneRow>,  // in order of heat and lane
   progress: Progress,
   cut: Time?,
+  declared: Declared,
   history: List<ShownEntry>,
   latest_entry: Int,
   allowed: List<Action>,
@@ -88,6 +93,7 @@ export query board(user: User, db: State, id: Int) -> Board {
     lanes: lane_rows(db, user, results),
     progress: progress(results),
     cut: cut(results),
+    declared: declared(results),
     history: history.newest_first(db, id, results),
     latest_entry: db.latest_entry(id),
     allowed: access.allowed(user),
@@ -117,6 +123,10 @@ pub fn progress(results: Sheet) -> Progress {
   }
 }
 
+pub fn declared(results: Sheet) -> Declared {
+  Declared { lists: results.final_lists.size, is_current: results.current_list() is not none }
+}
+
 // The time that holds the last place in the final, once there are enough times to fill it.
 pub fn cut(results: Sheet) -> Time? {
   ranked = results.positions().filter(it => it.place is not none and it.status is not :withdrawn)
@@ -134,11 +144,18 @@ pub fn lane_rows(db: State, user: User, results: Sheet) -> List<LaneRow> {
   positions = results.positions()
   List.filled_by(
     results.lanes.size,
-    i => lane_row(db, user, results.lanes[i], positions[i], positions),
+    i => lane_row(db, user, results, results.lanes[i], positions[i], positions),
   )
 }
 
-fn lane_row(db: State, user: User, lane: Lane, position: Position, all: [Position]) -> LaneRow {
+fn lane_row(
+  db: State,
+  user: User,
+  results: Sheet,
+  lane: Lane,
+  position: Position,
+  all: [Position],
+) -> LaneRow {
   LaneRow {
     spot: lane.spot,
     swimmer: lane.swimmer,
@@ -152,6 +169,7 @@ fn lane_row(db: State, user: User, lane: Lane, position: Position, all: [Positio
     is_corrected: lane.result is some(official) and not official.corrections.is_empty(),
     has_swum_off: lane.result?.swim_offs.is_empty() == false,
     is_withdrawn: lane.result?.withdrawal is not none,
+    final_lane: results.current_list()?.lane_of(lane.spot),
     proposal: lane.proposal?.entry,
   }
 }

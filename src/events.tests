@@ -26,8 +26,13 @@ test "the standings give each place, time and gap, and follow the referee's ruli
     expect tab.texts(css(".standings .official"))
       == ["59.90", "1:01.00", "1:01.25", "1:01.25", "58.00"]
     expect tab.texts(css(".standings .gap")) == ["−1.10", "+0.00", "+0.25", "+0.25"]
-    expect tab.texts(css(".standings .lamp"))
-      == ["In the final", "In the final", "Tied for reserve", "Tied for reserve", "Disqualified"]
+    expect tab.texts(css(".standings .lamp")) == [
+      "Provisional finalist",
+      "Provisional finalist",
+      "Tied for reserve",
+      "Tied for reserve",
+      "Disqualified",
+    ]
     expect tab.texts(css(".above-cut .swimmer b")) == ["Ada"]
     expect tab.texts(css(".stats dd")) == ["2 of 2", "2", "1:01.00"]
     expect tab.texts(css(".standings td:nth-child(3)"))

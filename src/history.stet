@@ -5,7 +5,8 @@ import ../share/readings { Device, Readings }
 import ../share/roles { Role }
 import ../share/ruling { Ruling }
 import ../share/times
-import ./records { Deed, Effect, Entry, Relisting, Retiming, Signature }
+import ./records { Deed, Effect, Entry, FinalList, Relisting, Retiming, Signature }
+import ./seeding
 import ./sheet { Sheet }
 import ./state { State }
 
@@ -39,7 +40,15 @@ pub data Move {
 // `moves` has each swimmer whose spot in the final or as a reserve changes, and any that a ruling
 // singles out. Those who only go up or down the standings are counted, and their own stories have
 // the rest.
-pub data Consequences { moves: List<Move>, others_moved: Int }
+pub data Consequences {
+  moves: List<Move>,
+  others_moved: Int,
+  lane_changes: List<LaneChange> = [],  // since the list before, if this declares the final again
+  supersedes: Int? = none,              // the number of the list that this puts out of date
+}
+
+// A swimmer's lane in the final, on one start list and on the next.
+pub data LaneChange { key spot: Spot, swimmer: Text, from: Int?, to: Int? }
 
 pub data ShownEntry {
   key number: Int,
@@ -50,6 +59,7 @@ pub data ShownEntry {
   signer: Signer,
   consequences: Consequences,
   answer: Text?,  // what a later entry did with this one, as in "Reversed by #12"
+  issues: Int?,   // the number of the final's start list, if this declares it
 }
 
 pub fn newest_first(db: State, event_id: Int, sheet: Sheet) -> List<ShownEntry> {
@@ -60,6 +70,17 @@ pub fn newest_first(db: State, event_id: Int, sheet: Sheet) -> List<ShownEntry> 
       answers[earlier] = "{verdict(decision.ruling)} by #{number}"
     }
 
+    (issues, supersedes) = lists_in(entry.deed)
+    if supersedes is some(list) {
+      answers[sheet.final_lists[list - 1].entry] = "Superseded by #{number}"
+    }
+
+    changes = if issues is some(list) {
+      lane_changes(sheet, sheet.final_lists[..list - 1], sheet.final_lists[list - 1])
+    } else {
+      []
+    }
+
     shown.push(ShownEntry {
       number,
       kind: kind(entry.deed),
@@ -67,12 +88,23 @@ pub fn newest_first(db: State, event_id: Int, sheet: Sheet) -> List<ShownEntry> 
       detail: detail(sheet, entry.deed),
       reason: entry.deed.reason(),
       signer: signer(entry.signature),
-      consequences: consequences(sheet, entry.lanes, entry.effects),
+      consequences: Consequences {
+        ..consequences(sheet, entry.lanes, entry.effects),
+        lane_changes: changes,
+        supersedes,
+      },
       answer: answers.get(number),
+      issues,
     })
   }
 
   shown
+}
+
+// The numbers of the final's start lists that an entry issues and supersedes.
+fn lists_in(deed: Deed) -> (Int?, Int?) {
+  :ruled(decision) = deed else return (none, none)
+  (decision.issues, decision.supersedes)
 }
 
 pub fn signer(signature: Signature) -> Signer {
@@ -100,6 +132,24 @@ pub fn move_of(sheet: Sheet, effect: Effect) -> Move {
     before,
     after,
     crossing: crossing(before.status, after.status),
+  }
+}
+
+// Whoever gains, changes or loses a lane from the last of the `earlier` lists, if there is one.
+pub fn lane_changes(sheet: Sheet, earlier: [FinalList], list: FinalList) -> List<LaneChange> {
+  if earlier.is_empty() { return [] }
+  sheet.lanes
+    .filter(lane => earlier.last()?.lane_of(lane.spot) != list.lane_of(lane.spot))
+    .map(lane => lane_change(sheet, earlier, list, lane.spot))
+    .sorted_by(change => (change.to is none, change.from else Int.max_value()))
+}
+
+pub fn lane_change(sheet: Sheet, earlier: [FinalList], list: FinalList, spot: Spot) -> LaneChange {
+  LaneChange {
+    spot,
+    swimmer: sheet.name_in(spot),
+    from: earlier.last()?.lane_of(spot),
+    to: list.lane_of(spot),
   }
 }
 
@@ -137,6 +187,7 @@ pub fn line(sheet: Sheet, entry: Entry) -> Text {
     "{headline(sheet, entry.deed)}, by {entry.signature.name}",
     detail(sheet, entry.deed),
     entry.deed.reason() else "",
+    lists_in(entry.deed).1.map(number => "Start list {number} superseded") else "",
   ]
   parts.filter(part => not part.is_empty()).join(" · ")
 }
@@ -172,8 +223,31 @@ pub fn detail(sheet: Sheet, deed: Deed) -> Text {
     :proposed(_, retiming, _) => retiming_words(retiming)
     :ruled(decision) if decision.ruling is :settle_swim_off(order) => order_words(sheet, order)
     :ruled(decision) if decision.relisting is some(change) => relisting_words(change)
+    :ruled(decision) if decision.issues is some(number) =>
+      list_words(sheet, number, sheet.final_lists[number - 1])
     :ruled(decision) => retiming_words(decision.retiming)
   }
+}
+
+// As in "Start list 1: 1 Bea, 2 Ada, 3 Cleo · Lots: Cleo before Bea · Reserves: Eve, Fay".
+pub fn list_words(sheet: Sheet, number: Int, list: FinalList) -> Text {
+  lanes =
+    list.lines.filter_map(line => (try line.lane, sheet.name_in(line.qualifier.spot))).sorted()
+  var words = "Start list {number}: " + lanes.map(((lane, name)) => "{lane} {name}").join(", ")
+
+  drawn = seeding.level(list.lines.map(line => copy line.qualifier))
+  for i, it in drawn {
+    is_same_draw = i > 0 and drawn[i - 1].rank == it.rank
+    words.add("{if is_same_draw { " before" } else { " · Lots:" }} {sheet.name_in(it.spot)}")
+  }
+
+  reserves = list.lines.filter_map(line => {
+    tie = if try line.qualifier.reserve is :tied { " (tied)" } else { "" }
+    sheet.name_in(line.qualifier.spot) + tie
+  })
+
+  if not reserves.is_empty() { words.add(" · Reserves: {reserves.join(", ")}") }
+  words
 }
 
 fn order_words(sheet: Sheet, order: [Spot]) -> Text {

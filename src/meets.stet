@@ -4,7 +4,7 @@ import time
 import server/backend { User }
 import ../share/times { Time }
 import ./access
-import ./events { LaneRow, Progress }
+import ./events { Declared, LaneRow, Progress }
 import ./history { ShownEntry }
 import ./sheet { Sheet }
 import ./state { State }
@@ -31,6 +31,7 @@ pub data EventSummary {
   name: Text,
   progress: Progress,
   cut: Time?,
+  declared: Declared,
   corrections_to_decide: Int,
   needs_swim_off: Bool,
 }
@@ -86,6 +87,7 @@ fn summary(id: Int, name: Str, results: Sheet) -> EventSummary {
     name,
     progress: events.progress(results),
     cut: events.cut(results),
+    declared: events.declared(results),
     corrections_to_decide: results.lanes.count(lane => lane.proposal is not none),
     needs_swim_off: not results.tied_for_last_place().is_empty(),
   }

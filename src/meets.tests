@@ -18,10 +18,13 @@ test "a meet's screen shows what each event is waiting for, and the latest chang
     expect tab.texts(css(".flags li")) == [
       "3 of 3 heats official",
       "1 correction to decide",
+      "Final provisional",
       "2 of 2 heats official",
       "Swim-off needed",
+      "Final provisional",
       "1 of 3 heats official",
       "1 heat to confirm",
+      "Final provisional",
     ]
     expect tab.texts(css("aside .entry h3")) == [
       "Correction proposed for Elin Sato #26",

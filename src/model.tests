@@ -204,10 +204,15 @@ fn Model.declare(edit self, draw: [Who]) -> Bool {
 fn Model.field(self) -> Field {
   board = @positions()
   Field {
-    finalists: @qualifying_order().filter(group => group.any(who => board[who].status is :in_final)),
+    finalists: @qualifying_order()
+      .filter(group => group.any(who => board[who].status is :in_final)),
     details: everyone().map(who => {
       is_listed = board[who].status is :in_final or board[who].reserve is not none
-      if is_listed { some((board[who].reserve, @swimmers[who].club, board[who].time)) } else { none }
+      if is_listed {
+        some((board[who].reserve, @swimmers[who].club, board[who].time))
+      } else {
+        none
+      }
     }),
   }
 }

@@ -4,6 +4,7 @@ import server/http
 import ./account
 import ./account_mail
 import ./events
+import ./finals
 import ./meets
 import ./notes
 import ./people
@@ -26,6 +27,7 @@ pub fn config() -> http.Config {
 pub fn add(edit router: backend.Router) {
   account.add_routes(edit router)
   events.add_routes(edit router)
+  finals.add_routes(edit router)
   meets.add_routes(edit router)
   notes.add_routes(edit router)
   people.add_routes(edit router)

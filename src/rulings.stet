@@ -7,6 +7,7 @@ import ./access
 import ./history { Consequences }
 import ./outcome { Outcome }
 import ./register
+import ./seeding
 import ./sheet { Lane, Sheet }
 import ./state { State }
 
@@ -32,9 +33,10 @@ pub data Preview {
   question: Text,
   missed: List<Text>,  // what the referee has to read first, if their screen is out of date
   latest_entry: Int,
-  contenders: List<Contender>,  // those who would be in a swim-off
-  listed: Listed?,              // how the lane is listed now, if the ruling corrects that
-  problem: Text? = none,        // why the ruling can't be made as things stand
+  contenders: List<Contender>,   // those who would be in a swim-off
+  level: List<List<Contender>>,  // each group of finalists who draw lots, if this is a declaration
+  listed: Listed?,               // how the lane is listed now, if the ruling corrects that
+  problem: Text? = none,         // why the ruling can't be made as things stand
   detail: Text = "",
   // swimmers whom this would place by their touchpad, though it's far from the watches
   doubtful: List<Text> = [],
@@ -49,7 +51,16 @@ export query preview(user: User, db: State, event_id: Int, ruling: Ruling, seen:
   missed = register.missed(db, event_id, ruling, seen).map(entry => history.line(before, entry))
   contenders = before.next_to_swim_off().map(it => Contender { spot: it.spot, swimmer: it.swimmer })
   listed = listed_now(db, before, ruling)
-  asked = Preview { question: question(before, ruling), missed, latest_entry, contenders, listed }
+  level = if ruling is :declare(_) { level_groups(before) } else { [] }
+  asked = Preview {
+    question: question(before, ruling),
+    missed,
+    latest_entry,
+    contenders,
+    level,
+    listed,
+  }
+
   ruled = outcome.of(before, db.clubs, ruling, latest_entry + 1) catch refusal {
     return Preview { ..asked, problem: refusal.message }
   }
@@ -58,8 +69,22 @@ export query preview(user: User, db: State, event_id: Int, ruling: Ruling, seen:
     ..asked,
     detail: detail(db, event_id, before, ruling, ruled),
     doubtful: newly_doubtful(before, ruled.lanes),
-    consequences: history.consequences(before, ruled.spots(), ruled.effects(before)),
+    consequences: Consequences {
+      ..history.consequences(before, ruled.spots(), ruled.effects(before)),
+      lane_changes: ruled.issued.map(list => history.lane_changes(before, before.final_lists, list))
+        else [],
+      supersedes: ruled.supersedes,
+    },
   }
+}
+
+fn level_groups(before: Sheet) -> List<List<Contender>> {
+  var groups = Map<Int, List<Contender>>()
+  for it in seeding.level(seeding.qualifiers(before)) {
+    groups.get_or_insert(it.rank, []).push(Contender { spot: it.spot, swimmer: it.swimmer })
+  }
+
+  groups.values()
 }
 
 fn listed_now(db: State, before: Sheet, ruling: Ruling) -> Listed? {
@@ -71,6 +96,10 @@ fn listed_now(db: State, before: Sheet, ruling: Ruling) -> Listed? {
 fn detail(db: State, event_id: Int, before: Sheet, ruling: Ruling, ruled: Outcome) -> Text {
   if ruling is :reverse_swim_off(_) and ruled.answers is some(undone) {
     return "Undoes swim-off #{undone}: {history.detail(before, db.entry(event_id, undone).deed)}"
+  }
+
+  if ruled.issued is some(list) {
+    return history.list_words(before, before.final_lists.size + 1, list)
   }
 
   if ruled.relisting is some(change) { return history.relisting_words(change) }

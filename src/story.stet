@@ -6,8 +6,8 @@ import ../share/pool { Spot }
 import ../share/position { Position }
 import ../share/times
 import ./access { Action }
-import ./events { EventTitle, LaneRow }
-import ./history { Move, ShownEntry }
+import ./events { Declared, EventTitle, LaneRow }
+import ./history { LaneChange, Move, ShownEntry }
 import ./records { Effect, Entry }
 import ./sheet { Sheet }
 import ./state { State }
@@ -18,11 +18,13 @@ pub data Chapter {
   is_own: Bool,        // whether the entry is about this swim
   move: Move?,         // what it did to this swimmer
   causes: List<Text>,  // who passed them or fell back, if it's about someone else's
+  lane: LaneChange?,   // their lane before and after, if it declares the final
 }
 
 pub data Story {
   event: EventTitle,
   lane: LaneRow,
+  declared: Declared,
   chapters: List<Chapter>,  // newest first
   latest_entry: Int,
   allowed: List<Action>,
@@ -37,6 +39,7 @@ export query of_swim(user: User, db: State, event_id: Int, spot: Spot) -> Story 
   Story {
     event: events.title(db, event_id),
     lane,
+    declared: events.declared(results),
     chapters: chapters_of(db, event_id, results, spot),
     latest_entry: db.latest_entry(event_id),
     allowed: access.allowed(user),
@@ -115,7 +118,22 @@ fn chapter(
     }
   }
 
-  Chapter { entry: shown, is_own, move: effect.map(it => history.move_of(results, it)), causes }
+  lane = shown.issues.map(number => {
+    history.lane_change(
+      results,
+      results.final_lists[..number - 1],
+      results.final_lists[number - 1],
+      spot,
+    )
+  })
+
+  Chapter {
+    entry: shown,
+    is_own,
+    move: effect.map(it => history.move_of(results, it)),
+    causes,
+    lane,
+  }
 }
 
 fn withdrawal(results: Sheet, theirs: Effect) -> Text? {

@@ -2,8 +2,8 @@
 import icons { Icon }
 import locale
 import widgets/relative_time { RelativeTime }
-import ../../src/history { Consequences, Crossing, EntryKind, Move, ShownEntry, Signer }
-import ./figures { swim_address }
+import ../../src/history { Consequences, Crossing, EntryKind, LaneChange, Move, ShownEntry, Signer }
+import ./figures { list_address, swim_address }
 
 pub view EntryList(event_id: Int, entries: [ShownEntry]) {
   if entries.is_empty() {
@@ -25,8 +25,16 @@ pub view EntryCard(event_id: Int, entry: ShownEntry, children: view()) {
       if entry.reason is some(reason) { <p class="reason">{reason}</p> }
       if entry.kind is :proposal {
         <p class="ripple">"A proposal alone doesn't change the final."</p>
+      } else if entry.issues is some(number) {
+        <LaneChanges changes={entry.consequences.lane_changes}/>
+        <a href={list_address(event_id, number)}>"Open start list {number}"</a>
       } else {
         <ConsequenceList event_id={event_id} consequences={entry.consequences}/>
+      }
+      if entry.consequences.supersedes is some(number) {
+        <p class="supersedes">
+          "This superseded " <a href={list_address(event_id, number)}>"start list {number}"</a> "."
+        </p>
       }
       if entry.answer is some(answer) { <span class="badge answer">{answer}</span> }
       <Signed signer={entry.signer}/>
@@ -53,7 +61,7 @@ view KindIcon(kind: EntryKind) {
 
 // With an `event_id`, each name is a link to that swimmer's story, and a long list is folded.
 pub view ConsequenceList(consequences: Consequences, event_id: Int? = none) {
-  Consequences { moves, others_moved } = consequences
+  Consequences { moves, others_moved, .. } = consequences
 
   if not moves.is_empty() {
     if event_id is not none and moves.size > 4 {
@@ -136,6 +144,32 @@ view MoveLine(move: Move, event_id: Int?) {
       <small>"({move.before.words_to(move.after)})"</small>
     </span>
   </li>
+}
+
+pub view LaneChanges(changes: List<LaneChange>) {
+  if not changes.is_empty() {
+    <ul class="moves">
+      for change in changes {
+        <li class="move lane-change">
+          <Icon name={icons.arrow_right}/>
+          <span><b>{change.swimmer}</b> " {lane_words(change)}"</span>
+        </li>
+      }
+    </ul>
+  }
+}
+
+pub fn lane_words(change: LaneChange) -> Text {
+  match (change.from, change.to) {
+    (some(from), some(to)) => if from == to {
+      "stays in lane {to}"
+    } else {
+      "from lane {from} to {to}"
+    }
+    (none, some(to)) => "into lane {to}"
+    (some(from), none) => "out of lane {from}"
+    (none, none) => "is listed as a reserve"
+  }
 }
 
 pub view Signed(signer: Signer) {

@@ -3,10 +3,12 @@ import icons { Icon }
 import widgets/tabs
 import ../../share/times
 import ../../src/events { Board }
+import ./final_notice { FinalNotice }
 import ./heats_tab { HeatsTab }
 import ./history_tab { HistoryTab }
 import ./layout { Shell }
 import ./proposal_card { ProposalCard }
+import ./ruling_dialog { RulingButton }
 import ./standings_tab { StandingsTab }
 import ./swim_off { ReserveTieFlag, SwimOffFlag }
 
@@ -29,6 +31,9 @@ view EventScreen(id: Int, edit tab: Tab = :standings) at "/events/{id}" in Shell
       </hgroup>
       <Totals board={@board}/>
     </header>
+    <FinalNotice event_id={id} declared={@board.declared}>
+      <DeclareButton board={@board}/>
+    </FinalNotice>
     <OpenProposals board={@board}/>
     <SwimOffFlag board={@board}/>
     <ReserveTieFlag board={@board}/>
@@ -68,6 +73,17 @@ view Totals(board: Board) {
       </dd>
     </div>
   </dl>
+}
+
+// If anything but a heat is in the way, the dialog says what.
+view DeclareButton(board: Board) {
+  are_heats_over = board.latest_entry > 0 and board.lanes.all(lane => lane.is_confirmed)
+
+  if board.allowed.has(:rule) and are_heats_over and not board.declared.is_current {
+    <RulingButton event_id={board.event.id} ruling={:declare([])} seen={board.latest_entry}>
+      "Declare the final"
+    </RulingButton>
+  }
 }
 
 view OpenProposals(board: Board) {

@@ -9,6 +9,8 @@ pub fn swim_address(event_id: Int, spot: Spot) -> Href {
   "/events/{event_id}/heats/{spot.heat}/lanes/{spot.lane}"
 }
 
+pub fn list_address(event_id: Int, number: Int) -> Href { "/events/{event_id}/final/{number}" }
+
 pub view Swimmer(event_id: Int, lane: LaneRow) {
   <span class="swimmer" class.own={lane.is_own}>
     <a href={swim_address(event_id, lane.spot)}><b>{lane.swimmer}</b></a>
@@ -72,6 +74,10 @@ pub view OfficialTime(lane: LaneRow) {
 pub view StatusBadge(lane: LaneRow) {
   if lane.position.reserve is some(reserve) {
     <span class="lamp is-reserve">{reserve.title}</span>
+  } else if lane.position.status is :in_final {
+    <span class="lamp is-in_final" class.provisional={lane.final_lane is none}>
+      if lane.final_lane is some(number) { "Final, lane {number}" } else { "Provisional finalist" }
+    </span>
   } else {
     <span class="lamp is-{lane.position.status.name}">{lane.position.status.title}</span>
   }

@@ -104,6 +104,11 @@ view EventCard(event: EventSummary) {
         </li>
       }
       if event.needs_swim_off { <li class="lamp is-swim_off">"Swim-off needed"</li> }
+      if event.declared.is_current {
+        <li class="lamp is-in_final">"Final declared"</li>
+      } else {
+        <li class="lamp is-waiting">"Final provisional"</li>
+      }
     </ul>
   </li>
 }

@@ -41,7 +41,9 @@ pub view PlaceChart(chapters: List<Chapter>, final_size: Int) {
         </ol>
       </div>
       <p class="ripple">"The top {final_size} are above the dashed line."</p>
-      if @steps.any(it => it.position.status is :in_final and (it.position.place else 0) > final_size) {
+      if @steps.any(
+        it => it.position.status is :in_final and (it.position.place else 0) > final_size
+      ) {
         <p class="ripple">"A withdrawal can put a lower place in the final."</p>
       }
     </figure>

@@ -6,10 +6,10 @@ import widgets/dialog { AlertDialog }
 import widgets/toasts
 import ../../share/ruling { Ruling }
 import ../../src/rulings { Preview }
-import ./entry_card { ConsequenceList }
+import ./entry_card { ConsequenceList, LaneChanges }
 import ./listing_fields { ListingFields }
 import ./reason_field { ReasonField }
-import ./swim_off { FinishOrder }
+import ./swim_off { Lots, Ordering }
 
 // `seen` is the newest history entry that the referee has been shown. It doesn't follow the board,
 // since a change that slips in behind the dialog hasn't been read.
@@ -47,6 +47,7 @@ view RulingForm(request: Request) {
       @ruling = :settle_swim_off(tied.sorted_by(spot => order.find(spot) else order.size))
     }
 
+    if @ruling is :declare(_) and shown.problem is not none { @ruling = :declare([]) }
     if @ruling is :relist(spot, swimmer, club)
         and @untouched is :relist(_, old_swimmer, old_club)
         and shown.listed is some(now) {
@@ -70,11 +71,16 @@ view RulingForm(request: Request) {
     if @on_screen.value is some(shown) {
       <h2>{shown.question}</h2>
       if @ruling is :settle_swim_off(order) {
-        <FinishOrder
+        <p class="muted">"Drag them into the order that they finished in."</p>
+        <Ordering
+          label="Order of finish"
           order={order}
           contenders={shown.contenders}
           on.change={@ruling = :settle_swim_off(value)}
         />
+      }
+      if @ruling is :declare(draw) {
+        <Lots draw={draw} level={shown.level} on.change={@ruling = :declare(value)}/>
       }
     }
     if @ruling is :relist(spot, swimmer, club) {
@@ -86,7 +92,11 @@ view RulingForm(request: Request) {
       />
     }
     if @on_screen.value is some(shown) {
-      <Forecast preview={shown} on.catch_up={catch_up(shown)}/>
+      <Forecast
+        preview={shown}
+        is_declaration={@ruling is :declare(_)}
+        on.catch_up={catch_up(shown)}
+      />
     } else {
       <p class="skeleton">"Working out what this would do…"</p>
     }
@@ -101,7 +111,7 @@ view RulingForm(request: Request) {
   </form>
 }
 
-view Forecast(preview: Preview, on.catch_up) {
+view Forecast(preview: Preview, is_declaration: Bool, on.catch_up) {
   if not preview.missed.is_empty() {
     <div class="notice missed" role="alert">
       <b>"This happened after your screen was drawn"</b>
@@ -116,13 +126,22 @@ view Forecast(preview: Preview, on.catch_up) {
       "The touchpad is more than 0.30 s from the watches for {locale.list(preview.doubtful)}. Signing gives them a place by the touchpad's time."
     </p>
   }
+  if preview.consequences.supersedes is some(number) {
+    <p class="notice caution supersedes">
+      "Signing supersedes start list {number}, even if this is undone later. The final is then provisional until it's declared again."
+    </p>
+  }
   if preview.problem is some(problem) {
     <p class="notice problem">{problem}</p>
   } else {
     <div class="forecast">
       <h3 class="eyebrow">"If you sign"</h3>
       if not preview.detail.is_empty() { <p class="entry-detail">{preview.detail}</p> }
-      <ConsequenceList consequences={preview.consequences}/>
+      if is_declaration {
+        <LaneChanges changes={preview.consequences.lane_changes}/>
+      } else {
+        <ConsequenceList consequences={preview.consequences}/>
+      }
     </div>
   }
 }

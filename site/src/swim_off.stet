@@ -1,4 +1,5 @@
-// The flags for a tie at the last place in the final or for reserve, and the list that settles one.
+// The flags for a tie at the last place in the final or for reserve, and the lists that put level
+// swimmers in order.
 import icons { Icon }
 import locale
 import extra/sortable { Sortable }
@@ -37,7 +38,8 @@ pub view SwimOffFlag(board: Board) {
 // The final can be declared over this tie, so it's only shown once it could be swum off.
 pub view ReserveTieFlag(board: Board) {
   live tied = board.lanes.filter(lane => lane.position.reserve == :tied)
-  live is_next = board.lanes.all(lane => lane.is_confirmed and lane.position.status is not :swim_off)
+  live is_next =
+    board.lanes.all(lane => lane.is_confirmed and lane.position.status is not :swim_off)
 
   if @is_next and @tied.first() is some(first) {
     <div class="notice call reserve-tie">
@@ -65,7 +67,42 @@ view SwimOffButton(board: Board, tied: List<LaneRow>) {
   }
 }
 
-pub view FinishOrder(order: List<Spot>, contenders: List<Contender>, on.change: List<Spot>) {
+// No order counts as drawn until the referee has dragged someone or accepted the one that's shown.
+pub view Lots(draw: List<Spot>, level: List<List<Contender>>, on.change: List<Spot>) {
+  live orders =
+    level.map(group => group.map(it => it.spot).sorted_by(spot => draw.find(spot) else 0))
+
+  fn reorder(group: Int, order: List<Spot>) {
+    var all = copy @orders
+    all[group] = order
+    on.change(all.flat_map(it => copy it))
+  }
+
+  if not level.is_empty() {
+    <p class="muted">
+      "These finalists are level. Drag them into the order that the lots fell in, which decides only lanes."
+    </p>
+    for i, order in @orders key i {
+      <Ordering
+        label="Order of the draw"
+        order={order}
+        contenders={level.get(i) else []}
+        on.change={reorder(i, value)}
+      />
+    }
+    shown = @orders.flat_map(it => copy it)
+    if draw != shown {
+      <button type="button" on.click={on.change(shown)}>"They were drawn in this order"</button>
+    }
+  }
+}
+
+pub view Ordering(
+  label: Str,
+  order: List<Spot>,
+  contenders: List<Contender>,
+  on.change: List<Spot>,
+) {
   live rows = order.filter_map(spot => contenders.first_where(it => it.spot == spot))
 
   fn reorder(move: sortable.Move<Spot>) {
@@ -74,13 +111,12 @@ pub view FinishOrder(order: List<Spot>, contenders: List<Contender>, on.change: 
     on.change(moved)
   }
 
-  <p class="muted">"Drag them into the order that they finished in."</p>
   <Sortable
     class="finish-order"
     items={@rows}
     id={contender => contender.spot}
     name={contender => contender.swimmer}
-    label="Order of finish"
+    label={label}
     on.move={reorder(value)}
   >
     view row(contender) {

@@ -4,8 +4,9 @@ import locale
 import ../../share/pool { Heat, LaneNumber, Spot }
 import ../../share/readings { Device }
 import ../../src/story { Chapter, Story }
-import ./entry_card { EntryCard, news }
+import ./entry_card { EntryCard, lane_words, news }
 import ./figures { DoubtKey, OfficialTime, Reading, StatusBadge }
+import ./final_notice { FinalNotice }
 import ./layout { Shell }
 import ./notes_card { NotesCard }
 import ./place_chart { PlaceChart }
@@ -40,6 +41,7 @@ view SwimmerScreen(
     </header>
     <Scoreboard story={@story}/>
     <DoubtKey lanes={[@swim]}/>
+    <FinalNotice event_id={id} declared={@story.declared}/>
     if @story.chapters.first_where(it => @swim.proposal == it.entry.number) is some(proposed) {
       <ProposalCard
         event_id={id}
@@ -168,6 +170,9 @@ view ChapterCard(event_id: Int, chapter: Chapter) {
           <span>"Because {locale.list(chapter.causes)}"</span>
         }
       </div>
+    }
+    if chapter.lane is some(change) {
+      <div class="impact is-reserve"><span>"{change.swimmer} {lane_words(change)}"</span></div>
     }
   </EntryCard>
 }

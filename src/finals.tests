@@ -1,0 +1,295 @@
+// Declaring a final, and what becomes of its start list.
+import test_tabs { becomes_true, css }
+import server/scenarios { kill, start }
+import ../share/pool { Spot }
+import ../share/ruling { Ruling }
+import ./desk { Desk, event, heat_of_seven, lane_of }
+import ./main { play }
+import ./people { invited }
+import ./rulings
+import ./setup
+import ./story
+import ./timing { TypedReadings }
+
+with scenarios
+
+const ada = lane_of("Ada")
+const bea = lane_of("Bea")
+const cleo = lane_of("Cleo")
+const dot = lane_of("Dot")
+const eve = lane_of("Eve")
+const fay = lane_of("Fay")
+const gia = lane_of("Gia")
+const hal = Spot { heat: 2, lane: 1 }
+
+fn list(desk: Desk, number: Int) -> ShownList {
+  desk.referee.send(Server.finals.start_list(event, number))
+}
+
+// The lanes from 1 up, and then the reserves.
+fn words(desk: Desk, number: Int) -> Text {
+  ShownList { lanes, reserves, superseded, .. } = list(desk, number)
+  parts = lanes.map(it => copy (it.finalist?.swimmer else "empty"))
+    + reserves.map(it => "{it.reserve.name} {it.entrant.swimmer}")
+  parts.join(", ") + if superseded is none { "" } else { " (superseded)" }
+}
+
+test "a withdrawal supersedes the list, and declaring again seeds afresh and says who moved" {
+  play(() => {
+    desk = heat_of_seven()
+    expect not desk.board().declared.is_current and desk.row("Bea").final_lane is none
+    desk.rule(:declare([]))
+    expect words(desk, 1) == "Cleo, Ada, Bea, Dot, first Eve, second Fay"
+    expect list(desk, 1).lanes[2].finalist == Entrant { swimmer: "Bea", club: "Otters", time: 6000 }
+    expect desk.board().declared.is_current and desk.row("Bea").final_lane == 3
+
+    desk.rule(:withdraw(bea))
+    expect words(desk, 1) == "Cleo, Ada, Bea, Dot, first Eve, second Fay (superseded)"
+    expect desk.board().history[0].consequences.supersedes == 1
+    expect not desk.board().declared.is_current and desk.row("Ada").final_lane is none
+
+    desk.rule(:declare([]))
+    expect words(desk, 2) == "Dot, Ada, Cleo, Eve, first Fay, second Gia"
+    history = desk.board().history
+    expect history[0].consequences.lane_changes.map(
+      it => "{it.swimmer} {it.from else 0} {it.to else 0}"
+    ) == ["Cleo 1 3", "Dot 4 1", "Eve 0 4", "Bea 3 0"]
+    expect history[2].answer == "Superseded by #10"
+    told = desk.referee.send(Server.story.of_swim(event, cleo)).chapters[0].lane
+    expect told?.from == 1 and told?.to == 3
+
+    issued = (list(desk, 1), list(desk, 2))
+    kill()
+    start([])
+    expect (list(desk, 1), list(desk, 2)) == issued
+  })
+}
+
+test "only a change to what's on the list supersedes it, and undoing that doesn't bring it back" {
+  play(() => {
+    desk = heat_of_seven()
+    desk.rule(:declare([]))
+    desk.correct(gia, "1:04.50")
+    expect list(desk, 1).superseded is none
+    desk.correct(ada, "59.10")
+    expect list(desk, 1).superseded?.entry == 13 and list(desk, 1).lanes[1].finalist?.time == 5900
+    desk.rule(:reverse_correction(ada))
+    expect list(desk, 1).superseded?.entry == 13 and not desk.board().declared.is_current
+
+    desk.rule(:declare([]))
+    desk.rule(:relist(fay, "Faye", "Otters"))
+    expect words(desk, 2) == "Cleo, Ada, Bea, Dot, first Eve, second Fay (superseded)"
+  })
+}
+
+test "the preview warns of just the rulings that then supersede the list" {
+  play(() => {
+    desk = heat_of_seven()
+    desk.rule(:declare([]))
+    desk.propose(eve, "1:03.50")
+    (ruling, supersedes): (Ruling, Int?) = each(
+      (:approve(eve), 1),
+      (:reject(eve), none),
+      (:relist(dot, "Dot", "Seals"), 1),
+      (:relist(gia, "Gina", "Seals"), none),
+      (:withdraw(fay), 1),
+      (:withdraw(gia), none),
+      (:disqualify(gia), none),
+    )
+
+    shown = desk.referee.send(Server.rulings.preview(event, ruling, desk.board().latest_entry))
+    desk.rule(ruling)
+    expect shown.consequences.supersedes == supersedes
+    expect desk.board().history[0].consequences == shown.consequences
+    expect desk.board().declared.is_current == (supersedes is none)
+  })
+}
+
+test "a tie for reserve is declared as it is, but a tie for the last place isn't" {
+  play(() => {
+    desk = heat_of_seven()
+    desk.correct(fay, "1:03.00")
+    desk.rule(:declare([]))
+    expect words(desk, 1) == "Cleo, Ada, Bea, Dot, tied Eve, tied Fay"
+    desk.rule(:withdraw(ada))
+    expect desk.refusal(:declare([]))
+      == "The last place in the final is tied, so record its swim-off first."
+  })
+}
+
+test "finalists who are level draw lots, which decide only their lanes" {
+  play(() => {
+    desk = heat_of_seven()
+    desk.correct(cleo, "1:00.00")
+    desk.correct(gia, "1:04.00")
+    desk.rule(:settle_swim_off([gia, fay]))
+    expect desk.refusal(:declare([])).contains("enter the order")
+    wrong: [List<Spot>] = [
+      [dot, cleo, bea],
+      [cleo, dot, bea],
+      [cleo],
+      [cleo, cleo],
+      [cleo, bea, hal],
+    ]
+    for draw in wrong {
+      expect desk.refusal(:declare(draw)).starts_with("The draw has to")
+    }
+
+    desk.rule(:declare([cleo, bea]))
+    expect words(desk, 1) == "Bea, Ada, Cleo, Dot, first Eve, second Gia"
+    expect desk.standings().contains("Bea 2 in_final, Cleo 2 in_final")
+    expect desk.board().history[0].detail
+      == "Start list 1: 1 Bea, 2 Ada, 3 Cleo, 4 Dot · Lots: Cleo before Bea · Reserves: Eve, Gia"
+  })
+}
+
+test "reversing the swim-off that ordered two finalists supersedes the list" {
+  play(() => {
+    desk = heat_of_seven()
+    desk.correct(eve, "1:02.00")
+    desk.rule(:settle_swim_off([dot, eve]))
+    desk.rule(:withdraw(ada))
+    desk.rule(:declare([]))
+    desk.rule(:reverse_swim_off(dot))
+    expect desk.named(:in_final) == "Bea Cleo Dot Eve" and not desk.board().declared.is_current
+  })
+}
+
+test "a final has as many lanes as places, and its spare lanes stay empty" {
+  play(() => {
+    is_eight = each(true, false)
+    desk = heat_of_seven(final_size: if is_eight { 8 } else { 5 })
+    desk.rule(:declare([]))
+    expect words(desk, 1)
+      == if is_eight {
+        "Gia, Eve, Cleo, Ada, Bea, Dot, Fay, empty"
+      } else {
+        "Eve, Cleo, Ada, Bea, Dot, first Fay, second Gia"
+      }
+  })
+}
+
+test "a final isn't declared over an unconfirmed lane or a correction, twice, or with nobody in it" {
+  play(() => {
+    desk = heat_of_seven()
+    desk.referee.send(Server.setup.add_swimmers(event, "2, 1, Hal, Otters"))
+    desk.touch([(hal, "1:09.00")])
+    expect desk.refusal(:declare([])).contains("every lane of the event is confirmed")
+    desk.rule(:confirm_heat(2))
+    desk.propose(gia, "1:05.50")
+    expect desk.refusal(:declare([])) == "Decide the correction for Gia first."
+    desk.rule(:reject(gia))
+    desk.rule(:declare([]))
+    expect desk.refusal(:declare([]))
+      == "The final is already declared, and start list 1 is current."
+    for spot in [ada, bea, cleo, dot, eve, fay, gia, hal] { desk.rule(:withdraw(spot)) }
+    expect desk.refusal(:declare([])) == "Nobody is in the final." and desk.board().cut is none
+  })
+}
+
+test "a final isn't declared from a screen that missed a late watch for someone outside it" {
+  play(() => {
+    desk = heat_of_seven()
+    call = Server.rulings.sign(event, :declare([]), desk.board().latest_entry, "All in")
+    desk.enter(gia, TypedReadings { watch_1: "1:05.10" })
+    before = desk.board()
+    expect desk.referee.post_call(call).contains("changed_elsewhere") and desk.board() == before
+  })
+}
+
+test "an operator or a coach can't declare a final, but can open its list" {
+  play(() => {
+    desk = heat_of_seven()
+    (before, caller) = (desk.board(), each(copy desk.operator, invited("Cy").0))
+    call = Server.rulings.sign(event, :declare([]), before.latest_entry, "All in")
+    expect caller.post_call(call).status() == 403 and desk.board() == before
+    expect caller.post_call(Server.finals.start_list(event, 1)).status() == 404
+    desk.rule(:declare([]))
+    expect caller.send(Server.finals.start_list(event, 1)) == list(desk, 1)
+    expect scenarios.anonymous().post_call(Server.finals.start_list(event, 1)).status() == 401
+  })
+}
+
+test "every screen calls the final provisional, except while a list is current" with test_tabs {
+  play(() => {
+    desk = heat_of_seven()
+    tab = invited("Cy").0.open_tab("/")
+    for ruling in [Ruling.relist(gia, "Gina", "Otters"), :declare([]), :withdraw(bea)] {
+      desk.rule(ruling)
+      (state, badge) = if ruling is :declare(_) {
+        ("declared", "Final, lane 2")
+      } else {
+        ("provisional", "Provisional finalist")
+      }
+
+      tab.visit("/meets/1")
+      expect tab.texts(css(".flags li")) == ["1 of 1 heat official", "Final {state}"]
+      expect tab.texts(css(".finder .lamp"))[0] == badge
+      for address in ["/events/1", "/events/1/heats/1/lanes/1"] {
+        tab.visit(address)
+        expect tab.texts(css(".final-notice b")) == ["The final is {state}"]
+        expect tab.texts(css(".board .lamp"))[0] == badge
+          and not tab.is_visible("Declare the final")
+      }
+    }
+  })
+}
+
+test "the referee declares, is warned before superseding the list, and declares again"
+    with test_tabs {
+  play(() => {
+    desk = heat_of_seven()
+    tab = desk.referee.open_tab("/events/1")
+    tab.click("Declare the final")
+    expect tab.texts(css(".forecast p"))
+      == ["Start list 1: 1 Cleo, 2 Ada, 3 Bea, 4 Dot · Reserves: Eve, Fay"]
+    tab.type("Reason", "No protests")
+    tab.click("Sign")
+    expect not tab.is_visible("Declare the final")
+
+    tab.visit("/events/1/heats/1/lanes/2")
+    tab.click("Withdraw")
+    expect tab.has_text(css(".caution"), "Signing supersedes start list 1")
+    tab.type("Reason", "She's ill")
+    tab.click("Sign")
+    expect tab.texts(css(".entry .supersedes")) == ["This superseded start list 1."]
+
+    tab.visit("/events/1")
+    tab.click("Declare the final")
+    changes: List<Text> = [
+      "Cleo from lane 1 to 3",
+      "Dot from lane 4 to 1",
+      "Eve into lane 4",
+      "Bea out of lane 3",
+    ]
+    expect tab.texts(css(".forecast .lane-change")) == changes
+    tab.type("Reason", "Bea withdrew")
+    tab.click("Sign")
+    expect tab.texts(css(".entry .lane-change")) == changes
+    expect tab.texts(css(".final-notice a")) == ["Start list 2", "Start list 1 (superseded)"]
+    tab.visit("/events/1/heats/1/lanes/3")
+    expect tab.texts(css(".impact"))[..2] == ["Cleo from lane 1 to 3", "Cleo into lane 1"]
+  })
+}
+
+test "the referee has to enter the lots, and again if others are level by then" with test_tabs {
+  play(() => {
+    desk = heat_of_seven()
+    desk.correct(cleo, "1:00.00")
+    tab = desk.referee.open_tab("/events/1")
+    tab.click("Declare the final")
+    tab.type("Reason", "Lots drawn")
+    expect tab.is_disabled("Sign")
+    tab.click("They were drawn in this order")
+    expect becomes_true(5s, () => tab.is_enabled("Sign"))
+
+    desk.correct(dot, "1:00.00")
+    expect becomes_true(15s, () => tab.count(css(".missed li")) == 2)
+    tab.click("I've read this")
+    expect becomes_true(5s, () => tab.count(css(".missed li")) == 0) and tab.is_disabled("Sign")
+    tab.drag(css(".finish-order li", showing: "Dot"), css(".finish-order li", showing: "Bea"))
+    expect becomes_true(5s, () => tab.has_text(css("dialog"), "Lots: Dot before Bea before Cleo"))
+    tab.click("Sign")
+    expect words(desk, 1) == "Bea, Ada, Dot, Cleo, first Eve, second Fay"
+  })
+}
