@@ -131,6 +131,7 @@ fieldset[name=code] { display: contents }
 .lamp::before { content: ""; width: .5em; height: .5em; border-radius: 50%; background: var(--tone); box-shadow: 0 0 .6em var(--tone) }
 .lamp.provisional::before { background: none; box-shadow: inset 0 0 0 1px var(--tone) }
 .tag { display: inline-block; margin-left: .5em; padding: 0 .45em; border: 1px solid color-mix(in srgb, var(--tone) 50%, transparent); border-radius: 1em; color: var(--tone); font-size: .7rem; font-weight: 400 }
+.reserve-note { color: var(--water); font-size: .8rem }
 .yours { --tone: var(--water) }
 .above-cut td { border-bottom: 2px solid var(--water) }
 .eyebrow { margin: 0; color: var(--muted-foreground); font-size: .75rem; font-weight: 600; letter-spacing: .1em; text-transform: uppercase }
@@ -187,6 +188,29 @@ fieldset[name=code] { display: contents }
   .scoreboard dd { font-size: 1rem }
   .scoreboard .place, .scoreboard .official { font-size: 2.1rem }
   .scoreboard dt { letter-spacing: .03em }
+}
+
+/* A final's start list */
+.final-list { overflow-wrap: anywhere }
+.final-list h1 a { color: inherit; text-decoration: none }
+.final-list .list-number { color: var(--foreground); font-size: 1.15rem; font-weight: 600 }
+.final-list .eyebrow { margin-top: 1.5rem }
+.lanes :is(th, td) { min-width: 0 !important }
+.reserves { padding: 0; list-style: none }
+.superseded b { font-size: 1.15rem }
+@media print {
+  :root:has(.final-list), body:has(.final-list) { background: white }
+  .shell:has(.final-list) > header, .screen-only { display: none }
+  .final-list { padding: 0 }
+  .final-list * { color: black !important; text-shadow: none }
+  main.final-list > :not(header) { margin: .6rem 0 0 !important }
+  .final-list > header { margin: 0 }
+  .final-list h1 { font-size: 16pt }
+  .final-list :is(.board, .notice, .lane-number) { border-color: black; background: none; box-shadow: none }
+  .final-list .superseded { border-width: 4px }
+  .lanes :is(table, td), .reserves { height: auto; font-size: min(11pt, 340pt / sqrt(var(--letters))); line-height: 1.2 }
+  .lanes td { padding-block: .2rem }
+  .crowded li { display: inline; margin-right: 1em }
 }
 
 /* On a phone, the tables keep what's read at a glance, and each lane of a heat becomes a block. */

@@ -1,9 +1,10 @@
 // Declaring a final, and what becomes of its start list.
-import test_tabs { becomes_true, css }
+import test_tabs { BrowserTab, becomes_true, css }
 import server/scenarios { kill, start }
-import ../share/pool { Spot }
+import ../share/pool { Heat, LaneNumber, Spot }
 import ../share/ruling { Ruling }
-import ./desk { Desk, event, heat_of_seven, lane_of }
+import ../share/times { TypedTime }
+import ./desk { Desk, desk_for, event, heat_of_seven, lane_of }
 import ./main { play }
 import ./people { invited }
 import ./rulings
@@ -139,7 +140,7 @@ test "finalists who are level draw lots, which decide only their lanes" {
     expect words(desk, 1) == "Bea, Ada, Cleo, Dot, first Eve, second Gia"
     expect desk.standings().contains("Bea 2 in_final, Cleo 2 in_final")
     expect desk.board().history[0].detail
-      == "Start list 1: 1 Bea, 2 Ada, 3 Cleo, 4 Dot · Lots: Cleo before Bea · Reserves: Eve, Gia"
+      == "Start list 1, by lane: 1 Bea, 2 Ada, 3 Cleo, 4 Dot · Lots: Cleo before Bea · Reserves: Eve, Gia"
   })
 }
 
@@ -242,7 +243,7 @@ test "the referee declares, is warned before superseding the list, and declares 
     tab = desk.referee.open_tab("/events/1")
     tab.click("Declare the final")
     expect tab.texts(css(".forecast p"))
-      == ["Start list 1: 1 Cleo, 2 Ada, 3 Bea, 4 Dot · Reserves: Eve, Fay"]
+      == ["Start list 1, by lane: 1 Cleo, 2 Ada, 3 Bea, 4 Dot · Reserves: Eve, Fay"]
     tab.type("Reason", "No protests")
     tab.click("Sign")
     expect not tab.is_visible("Declare the final")
@@ -292,4 +293,84 @@ test "the referee has to enter the lots, and again if others are level by then" 
     tab.click("Sign")
     expect words(desk, 1) == "Bea, Ada, Dot, Cleo, first Eve, second Fay"
   })
+}
+
+test "a coach opens the list, which is marked as soon as it's superseded" with test_tabs {
+  play(() => {
+    desk = heat_of_seven(final_size: 5)
+    desk.correct(gia, "1:04.00")
+    desk.rule(:declare([]))
+    tab = invited("Cy").0.open_tab("/events/1")
+    tab.click("Start list 1")
+    expect tab.texts(css("hgroup > *")) == ["Spring Gala", "100 Free", "Final, start list 1"]
+    rows: List<Text> = [
+      "1 Eve Otters 1:03.00",
+      "2 Cleo Otters 1:01.00",
+      "3 Ada Otters 59.00",
+      "4 Bea Otters 1:00.00",
+      "5 Dot Otters 1:02.00",
+    ]
+    expect tab.texts(css(".lanes tbody tr")) == rows
+    expect tab.texts(css(".reserves li"))
+      == ["Tied for reserve: Fay, Otters, 1:04.00", "Tied for reserve: Gia, Otters, 1:04.00"]
+    expect tab.has_text(css(".issued"), "Signed by Meet referee, referee, Mar 1, 2027")
+    expect tab.count(css(".superseded")) == 0
+
+    desk.rule(:relist(ada, "Adah", "Seals"))
+    expect becomes_true(15s, () => tab.is_visible("Final, start list 1 (superseded)"))
+    expect tab.texts(css(".lanes tbody tr")) == rows
+    for spot in [ada, bea, cleo] { desk.rule(:withdraw(spot)) }
+    desk.rule(:declare([gia, fay]))
+    expect becomes_true(15s, () => tab.is_visible("The newest is start list 2"))
+    tab.click("The newest is start list 2")
+    expect tab.texts(css(".lanes tbody tr"))[..2] == ["1 Empty", "2 Gia Otters 1:04.00"]
+    expect tab.is_visible("There are no reserves.")
+  })
+}
+
+test "the longest names, and a crowd of tied reserves, print on one page that's marked"
+    with test_tabs {
+  set_time_limit(120s)
+  play(() => {
+    spots = List.filled_by(each(12, 40), i => Spot {
+      heat: Heat(i / 10 + 1),
+      lane: LaneNumber(i % 10 + 1),
+    })
+
+    long = "Wolfeschlegel ".repeat(7)
+    lines = spots.map(it => "{it.heat}, {it.lane}, {it.heat}{it.lane % 10}{long}, {long}")
+    desk = desk_for(lines.join("\n"), 10)
+    for i, spot in spots { desk.touch([(spot, TypedTime("{50 + min(i, 10)}.00"))]) }
+    for heat in 1..=spots[spots.size - 1].heat { desk.rule(:confirm_heat(Heat(heat))) }
+    desk.rule(:declare([]))
+    desk.rule(:withdraw(spots[0]))
+
+    // This is what both A4 and Letter have inside the margins.
+    tab = desk.operator.open_tab("/events/1/final/1")
+    tab.resize(718, 980)
+    tab.set_printing(true)
+    signature = tab.bounding_box(css(".issued"))
+    expect signature.y + signature.height <= 980.0
+    expect_times_fit(tab)
+    expect tab.is_visible("Superseded. Don't swim from this list.") and not tab.is_visible("Print")
+  })
+}
+
+test "a phone shows who the reserves are, and doesn't cut off a list's times" with test_tabs {
+  play(() => {
+    desk = heat_of_seven()
+    desk.rule(:relist(ada, "Ada Lindqvist-Okafor", "Larkhaven Harbor Otters"))
+    desk.rule(:declare([]))
+    tab = desk.operator.open_tab("/events/1")
+    tab.resize(360, 800)
+    expect tab.texts(css(".standings .reserve-note")) == ["First reserve", "Second reserve"]
+    tab.click("Start list 1")
+    expect_times_fit(tab)
+  })
+}
+
+fn expect_times_fit(tab: BrowserTab) {
+  frame = tab.bounding_box(css(".lanes"))
+  expect tab.bounding_boxes(css(".lanes .digits"))
+    .all(it => it.x + it.width <= frame.x + frame.width)
 }

@@ -229,11 +229,12 @@ pub fn detail(sheet: Sheet, deed: Deed) -> Text {
   }
 }
 
-// As in "Start list 1: 1 Bea, 2 Ada, 3 Cleo · Lots: Cleo before Bea · Reserves: Eve, Fay".
+// As in "Start list 1, by lane: 1 Bea, 2 Ada, 3 Cleo · Lots: Cleo before Bea · Reserves: Eve, Fay".
 pub fn list_words(sheet: Sheet, number: Int, list: FinalList) -> Text {
   lanes =
     list.lines.filter_map(line => (try line.lane, sheet.name_in(line.qualifier.spot))).sorted()
-  var words = "Start list {number}: " + lanes.map(((lane, name)) => "{lane} {name}").join(", ")
+  var words =
+    "Start list {number}, by lane: " + lanes.map(((lane, name)) => "{lane} {name}").join(", ")
 
   drawn = seeding.level(list.lines.map(line => copy line.qualifier))
   for i, it in drawn {

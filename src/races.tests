@@ -7,6 +7,7 @@ import ./desk { ada, bea, dot, eve, event, open_desk }
 import ./main { play }
 import ./people { invited }
 import ./timing { TypedCorrection, TypedReadings }
+import ./finals
 import ./notes
 import ./rulings
 import ./setup
@@ -133,5 +134,30 @@ test "of two referees who correct swimmers to one name, one is heard, and a note
       == [spots[winner]]
     expect coach.send(Server.notes.on_swim(event, ada))?.size
       == if winner == 0 { some(1) } else { none }
+  })
+}
+
+test "when a declaration races a withdrawal and a proposal, no list is current that shouldn't be" (
+  delays: [Delay; 3],
+) {
+  play(() => {
+    desk = open_desk().after_heats()
+    (ruth, seen) = (invited("Ruth", :referee).0, desk.board().latest_entry)
+    correction = TypedCorrection { time: "59.00", reason: "Slow thumb" }
+    replies = race(delays, i => match i {
+      0 => desk.referee.post_call(Server.rulings.sign(event, :declare([]), seen, "All in"))
+      1 => ruth.post_call(Server.rulings.sign(event, :withdraw(bea), seen, "She's ill"))
+      else => desk.operator.post_call(Server.timing.propose(event, eve, correction))
+    })
+
+    board = desk.board()
+    expect replies[2].status() == 200 and board.latest_entry == seen + 2
+    if only_winner(replies[..2]) == 0 {
+      expect board.history[1].issues == 1 and board.declared.is_current
+      list = ruth.send(Server.finals.start_list(event, 1))
+      expect list.lanes.filter_map(it => it.finalist?.swimmer) == ["Bea", "Dot"]
+    } else {
+      expect board.declared.lists == 0 and desk.named(:in_final) == "Ada Dot"
+    }
   })
 }

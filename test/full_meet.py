@@ -73,6 +73,9 @@ with tempfile.TemporaryDirectory() as folder:
             hold_event(referee, meet, heats)
         ruling = {"relist": [{"heat": 30, "lane": 10}, "é" * 100, "ü" * 100]}
         timed(referee, "rulings/sign", event_id=1, ruling=ruling, seen=330, reason="Entry form")
+        second = {"heat": 30, "lane": 9}
+        for seen, ruling in enumerate([{"declare": []}, {"withdraw": second}, {"declare": []}], 331):
+            timed(referee, "rulings/sign", event_id=1, ruling=ruling, seen=seen, reason="Agreed")
 
     with serving(folder) as referee:
         board = timed(referee, "events/board", id=1)
@@ -80,6 +83,10 @@ with tempfile.TemporaryDirectory() as folder:
         winner = board["lanes"][-1]
         assert (winner["swimmer"], winner["club"]) == ("é" * 100, "ü" * 100)
         assert winner["entered_as"] == "Swimmer 30-10"
+        assert [lane.get("final_lane") for lane in board["lanes"][-10:]] == [None, 8, 1, 7, 2, 6, 3, 5, None, 4]
+        first = timed(referee, "finals/start_list", event_id=1, number=1)
+        assert first["lanes"][4]["finalist"]["swimmer"] == "Swimmer 30-9"
+        assert first["superseded"]["entry"] == 333
         story = timed(referee, "story/of_swim", event_id=1, spot={"heat": 1, "lane": 10})
         places = [chapter["move"]["after"]["place"] for chapter in story["chapters"][:-1]]
         assert places == list(range(291, 0, -10))

@@ -5,6 +5,7 @@ import site
 import ./layout { Layout }
 import ./account_screen
 import ./event_screen
+import ./final_list_screen
 import ./meet_screen
 import ./meets_screen
 import ./people_screen

@@ -20,6 +20,9 @@ pub view Swimmer(event_id: Int, lane: LaneRow) {
     if lane.is_withdrawn { <span class="tag is-withdrawn">"withdrawn"</span> }
     <small>{lane.club}</small>
     if lane.entered_as is some(name) { <small>"First entered as {name}"</small> }
+    if lane.position.reserve is some(reserve) {
+      <span class="narrow-only reserve-note">{reserve.title}</span>
+    }
   </span>
 }
 
