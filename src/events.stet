@@ -8,8 +8,10 @@ import ../share/times { Time }
 import ../share/words { Name }
 import ./access { Action }
 import ./history { ShownEntry }
+import ./records { SwimOffFinish }
 import ./sheet { Lane, Sheet }
 import ./state { State }
+import ./swim_offs
 
 pub data LaneRow {
   key spot: Spot,
@@ -64,7 +66,7 @@ export query board(user: User, db: State, id: Int) -> Board {
   }
 
   // Its final is no larger than the event's, and nobody is in it ahead of someone faster who hasn't
-  // withdrawn.
+  // withdrawn. Only a swim-off that's on record breaks a tie for it.
   claim if succeeds {
     db.events.row(id) is some(event)
       and result.lanes.count(lane => lane.position.status is :in_final) <= event.final_size
@@ -80,14 +82,23 @@ export query board(user: User, db: State, id: Int) -> Board {
             and official.time() is some(time)
             and time <= (finalist.position.time else 0) {
           other.position.status is :in_final
-            or (time == finalist.position.time
-              and (official.is_upgraded or not official.swim_offs.is_empty()))
+            or (time == finalist.position.time and has_beaten(db, id, finalist.spot, other.spot))
         }
       }
     }
   }
 
+  // A withdrawn swimmer is never a finalist or a reserve.
+  claim if succeeds {
+    every lane in result.lanes {
+      if db.results.row((id, lane.spot))?.withdrawal is not none {
+        lane.position.status is not :in_final and lane.position.reserve is none
+      }
+    }
+  }
+
   results = sheet.load(db, id)
+  proof ties_go_by_the_record(db, id, results)
   Board {
     event: title(db, id),
     lanes: lane_rows(db, user, results),
@@ -97,6 +108,58 @@ export query board(user: User, db: State, id: Int) -> Board {
     history: history.newest_first(db, id, results),
     latest_entry: db.latest_entry(id),
     allowed: access.allowed(user),
+  }
+}
+
+spec fn has_beaten(db: State, id: Int, winner: Spot, loser: Spot) -> Bool {
+  opaque
+  any entry: Int {
+    any won: Int {
+      any lost: Int {
+        swim_offs.is_on_record(db, id, winner, SwimOffFinish { entry, finish: won })
+          and swim_offs.is_on_record(db, id, loser, SwimOffFinish { entry, finish: lost })
+          and won < lost
+      }
+    }
+  }
+}
+
+proof fn ties_go_by_the_record(db: State, id: Int, results: Sheet) {
+  require every lane in results.lanes { lane.is_saved_in(db, id) }
+  claim every i, a in results.positions() {
+    every j, b in results.positions() {
+      if a.status is :in_final and b.status is :swim_off | :out and a.time == b.time {
+        has_beaten(db, id, results.lanes[i].spot, results.lanes[j].spot)
+      }
+    }
+  }
+
+  prove every i, winner in results.results() {
+    every j, loser in results.results() {
+      every entry: Int {
+        if winner?.finish_in(entry) is some(won)
+            and loser?.finish_in(entry) is some(lost)
+            and won < lost {
+          has_beaten(db, id, results.lanes[i].spot, results.lanes[j].spot)
+        }
+      }
+    }
+  } by {
+    win_is_on_record(db, id, results.lanes[i], results.lanes[j], entry)
+  }
+}
+
+proof fn win_is_on_record(db: State, id: Int, winner: Lane, loser: Lane, entry: Int) {
+  require winner.is_saved_in(db, id) and loser.is_saved_in(db, id)
+  claim if winner.result?.finish_in(entry) is some(won)
+      and loser.result?.finish_in(entry) is some(lost)
+      and won < lost {
+    has_beaten(db, id, winner.spot, loser.spot)
+  }
+
+  if winner.result?.finish_in(entry) is some(won) and loser.result?.finish_in(entry) is some(lost) {
+    prove swim_offs.is_on_record(db, id, winner.spot, SwimOffFinish { entry, finish: won })
+    prove swim_offs.is_on_record(db, id, loser.spot, SwimOffFinish { entry, finish: lost })
   }
 }
 

@@ -35,6 +35,21 @@ pub fn of(sheet: Sheet, clubs: Clubs, ruling: Ruling, number: Int) -> Outcome {
     every lane in result.lanes { ruling.depends_on(lane.spot) }
   }
 
+  // The current list is superseded just when the ruling leaves it untrue.
+  claim if succeeds {
+    (result.supersedes is not none)
+      == (sheet.current_list() is some(list)
+        and not seeding.is_true_of(list, result.applied_to(sheet)))
+  }
+
+  // A list is only issued when none is current and the event is settled, and it's true.
+  claim if succeeds and result.issued is some(list) {
+    sheet.current_list() is none
+      and sheet.lanes.all(lane => lane.is_confirmed() and lane.proposal is none)
+      and sheet.positions().all(it => it.status is not :swim_off)
+      and seeding.is_true_of(list, sheet)
+  }
+
   var ruled = match ruling {
     :confirm_heat(heat) => confirm_heat(sheet, heat)
     :disqualify(spot) => disqualify(sheet.lane(spot), number)
@@ -160,6 +175,8 @@ fn reverse_correction(lane: Lane) -> Outcome {
 }
 
 fn settle_swim_off(sheet: Sheet, order: [Spot], number: Int) -> Outcome {
+  claim if succeeds { keeps_recorded(result.lanes, sheet) }
+
   tied = sheet.next_to_swim_off()
   if tied.is_empty() {
     fail calls.invalid("Nobody is tied for the last place in the final, or for reserve.")
@@ -185,6 +202,8 @@ fn settle_swim_off(sheet: Sheet, order: [Spot], number: Int) -> Outcome {
 }
 
 fn reverse_swim_off(sheet: Sheet, lane: Lane) -> Outcome {
+  claim if succeeds { keeps_recorded(result.lanes, sheet) }
+
   answers = lane.result?.swim_offs.last()?.entry
     else fail calls.invalid("{lane.swimmer} hasn't been in a swim-off.")
   rivals = sheet.lanes.filter(rival => rival.result?.finish_in(answers) is not none)
@@ -267,5 +286,13 @@ pub spec fn keeps_first_time(was: Lane, now: Lane, ruling: Ruling) -> Bool {
     was.readings is some(entered) and later.recorded is some(it) and it.time == entered.time()
   } else {
     later.recorded == was.result?.recorded
+  }
+}
+
+spec fn keeps_recorded(lanes: [Lane], sheet: Sheet) -> Bool {
+  every now in lanes {
+    any was in sheet.lanes {
+      was.spot == now.spot and now.result is some(later) and later.recorded == was.result?.recorded
+    }
   }
 }

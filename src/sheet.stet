@@ -48,6 +48,10 @@ pub fn load(db: State, event_id: Int) -> Sheet {
     }
   })
 
+  prove every lane in lanes { swim_offs.is_recall_of(lane.result, db, event_id, lane.spot) } by {
+    swim_offs.recalls_the_record(db, event_id, lane.spot)
+  }
+
   final_lists = db.final_lists.all().under(event_id).values()
   Sheet { final_size: db.event(event_id).final_size, lanes, final_lists }
 }
@@ -56,7 +60,7 @@ pub spec fn Lane.is_saved_in(self, db: State, event_id: Int) -> Bool {
   @swim() == db.swims.row((event_id, @spot))
     and @readings == db.readings.row((event_id, @spot))
     and @proposal == db.proposals.row((event_id, @spot))
-    and swim_offs.is_recall_of(@result, db.results.row((event_id, @spot)))
+    and swim_offs.is_recall_of(@result, db, event_id, @spot)
 }
 
 pub fn Sheet.lane(self, spot: Spot) -> Lane {
