@@ -144,22 +144,6 @@ proof fn ties_go_by_the_record(db: State, id: Int, results: Sheet) {
         }
       }
     }
-  } by {
-    win_is_on_record(db, id, results.lanes[i], results.lanes[j], entry)
-  }
-}
-
-proof fn win_is_on_record(db: State, id: Int, winner: Lane, loser: Lane, entry: Int) {
-  require winner.is_saved_in(db, id) and loser.is_saved_in(db, id)
-  claim if winner.result?.finish_in(entry) is some(won)
-      and loser.result?.finish_in(entry) is some(lost)
-      and won < lost {
-    has_beaten(db, id, winner.spot, loser.spot)
-  }
-
-  if winner.result?.finish_in(entry) is some(won) and loser.result?.finish_in(entry) is some(lost) {
-    prove swim_offs.is_on_record(db, id, winner.spot, SwimOffFinish { entry, finish: won })
-    prove swim_offs.is_on_record(db, id, loser.spot, SwimOffFinish { entry, finish: lost })
   }
 }
 
