@@ -1,8 +1,8 @@
 # Notes
 
 ## Open questions
-- **Should a swimmer who is added to the heats after declaring make the final provisional again?** She doesn't today. Adding her isn't a ruling, so the list stays current until a ruling puts her in the final or among the reserves.
-- **Should correcting a reserve's time supersede the list, if she keeps her spot?** It does today, since the list gives each reserve's name, club and time.
+- **Is it right that changing the size of a final needs a reason, once the event has a reading?** It does today. The ticket doesn't say, but the change moves swimmers, so rules 5 and 6 make it a signed ruling.
+- **Should a change of size supersede the list even if every finalist would keep her lane,** as when seven swimmers go from 8 places to 7? It does today, since the list gives every lane of the final, including the empty ones.
 
 ## Rules that must always hold
 1. A reading is never changed or removed once it's entered. Whose swim it was changes only by the referee's signed entry.
@@ -18,13 +18,14 @@
 11. A final's start list never changes once it's issued, and a current one has exactly the present finalists, each in her seeded lane.
 12. A lane's swim-offs are those on record, and only one of those breaks a tie for the final. That includes meets that the first version saved.
 13. A meet that an earlier version saved opens undeclared, with the same times, places, finalists and history.
+14. Only the referee changes the size of a final, and changing it alters nobody's readings, time or place.
 
 | | Visitor | Coach | Timing operator | Referee |
 |-|-|-|-|-|
 | See standings, readings, history, reasons and finals' start lists | no | yes | yes | yes |
 | Read officials' notes | no | their own club's | all | all |
 | Enter readings, propose corrections, write notes | no | no | yes | yes |
-| Confirm a heat, approve or reject a correction, disqualify, reinstate, record a swim-off, reverse, correct a name or club, withdraw, declare a final | no | no | no | yes |
+| Confirm a heat, approve or reject a correction, disqualify, reinstate, record a swim-off, reverse, correct a name or club, withdraw, change the size of a final, declare it | no | no | no | yes |
 | Set up meets, load the sample, invite people | no | no | no | yes |
 
 ## Other rules that a user would notice
@@ -40,7 +41,7 @@
 - A disqualification or an approved correction takes effect at once, even before its heat is confirmed. If it's undone before then, and no other stands, the swimmer waits with no place. A swimmer who is only disqualified has no official time until the heat is confirmed.
 - A heat can be confirmed once each of its lanes has been entered, and its open proposals are decided. Confirming takes in lanes that have been ruled on, even if the heat has no others, and leaves their rulings standing.
 - A lane that was already official in a meet that an earlier version saved counts as confirmed.
-- A screen is outdated for a ruling if the event has had another ruling since, or a lane that the ruling is about has had a reading or a proposal. A swim-off or a declaration is about every lane.
+- A screen is outdated for a ruling if the event has had another ruling since, or a lane that the ruling is about has had a reading or a proposal. A swim-off or a declaration is about every lane, and a change of the final's size is about none.
 - Swimmers with the same time share a place, and the next place is skipped.
 - A swim-off is recorded once every lane of the event is confirmed, as a finishing order with no ties. It's between those who are tied for the last place or, if nobody is, those who are tied for reserve.
 - Every swim-off stands until it's reversed. A tie goes by the newest standing one in which all of the tied swimmers swam. With no such one they share the place, so a newcomer to the tie brings the flag back. Separate swim-offs are never combined.
@@ -52,14 +53,17 @@
 - Any swimmer with a place can be withdrawn from the final, even if she isn't in it. Nobody's time or place changes. It stands until it's reversed, which can be done even while she has no place.
 - Places count withdrawn swimmers. The qualifying order goes by the same rules without them, and decides the final, the reserves, the time to qualify and who swims off. So a swim-off that a withdrawn swimmer missed can settle the final while its swimmers still share her place.
 - The two after the final's places in the qualifying order are first and second reserve. Those who are level for either spot are all tied for reserve, unless they're tied for the last place. Behind two who are tied for one last place, the next swimmer is second reserve.
-- A swimmer's story says whose withdrawal moved her into or out of the final, a swim-off or a reserve's spot.
+- A swimmer's story says whose withdrawal, or what change of the final's size, moved her into or out of the final, a swim-off or a reserve's spot.
+- From an event's first reading on, changing the size of its final is a ruling, and its entry has the old and new numbers and whom it moved. It applies at once, to that event alone, and every other ruling stands. A change to the size that it already has is refused. To undo one, the referee changes it again.
+- The line on a swimmer's chart is at the final's present size, and the chart says so if an earlier step had another.
 - The referee can declare the final once every lane is confirmed, no correction is waiting, the last place isn't tied and someone is in the final, unless a list is current. That issues its start list, numbered from 1 in each event, with each finalist's lane, name, club and time, and then the reserves.
+- A declaration's preview and its entry give each finalist's lane on a line of its own, and then the lots and the reserves.
 - The final has as many lanes as places. The first qualifier gets the middle lane, or the lower of two, and the rest go outward, higher first. Spare lanes stay empty.
 - Finalists who are level draw lots, and the referee enters that order at each declaration. The entry records it, and it decides only lanes.
-- A ruling supersedes the current list if it changes the finalists, their order, the reserves, or a name, club or time on the list. Leaving two finalists level, by reversing their swim-off, changes their order. The referee is warned before signing, and the entry says so.
-- A superseded list stays readable as it was issued, and is marked, on paper too. Undoing the ruling doesn't bring it back. Declaring again seeds afresh, and that entry and their stories show who gained, changed or lost a lane since the list before.
+- A ruling supersedes the current list if it changes the size of the final, the finalists, their order, the reserves, or a name, club or time on the list, even a reserve's. Leaving two finalists level, by reversing their swim-off, changes their order. The referee is warned before signing, and the entry says so. Adding a swimmer to the heats isn't a ruling, and leaves the list current.
+- A superseded list stays readable as it was issued, with the lanes that the final had then, and is marked, on paper too. Undoing the ruling doesn't bring it back. Declaring again seeds afresh, and that entry and their stories show who gained, changed or lost a lane since the list before.
 - The final is called provisional whenever no list is current. Otherwise a finalist's page gives her lane.
-- A swimmer can be taken off a start list until their lane has been entered, and changing the list before then needs no entry. An event's name and the size of its final can be changed until its first reading.
+- A swimmer can be taken off a start list until their lane has been entered, and changing the list before then needs no entry. Until an event's first reading, its name and the size of its final are edited with no entry. After that, its name is fixed.
 - The referee can correct an entered lane's name or club, in that one event. It's a ruling, and its entry has the old and new values. It moves nobody, and doesn't make the lane official. To undo it, the referee corrects it again.
 - The new name and club follow the start list's rules, so a club that's new is added, and nobody is listed twice. A correction that changes nothing a reader could see is refused. A name's capitals can be corrected, but a club keeps the spelling that it was first given.
 - After a correction, screens use the new name, even in earlier entries, but not on a final's start list that has been issued. The boards and her own page also show the name that her lane was first entered under, and a search finds her by either.
