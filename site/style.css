@@ -93,6 +93,8 @@ fieldset[name=code] { display: contents }
 .entry h3 { font-size: 1rem }
 .entry-number { color: var(--muted-foreground); font-size: .8rem; font-weight: 400 }
 .entry-detail { font-family: var(--font-digits); font-size: .9rem }
+.list-lines { font-family: var(--font-digits); font-size: .9rem; overflow-wrap: anywhere }
+.list-lines p { margin: 0; padding-left: 2ch; text-indent: -2ch }
 .signed { display: flex; flex-wrap: wrap; gap: 0 .75em; color: var(--muted-foreground); font-size: .82rem }
 .entry-heat, .entry-relisting { --tone: var(--water) }
 .entry-disqualification { --tone: var(--red) }

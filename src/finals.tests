@@ -139,8 +139,15 @@ test "finalists who are level draw lots, which decide only their lanes" {
     desk.rule(:declare([cleo, bea]))
     expect words(desk, 1) == "Bea, Ada, Cleo, Dot, first Eve, second Gia"
     expect desk.standings().contains("Bea 2 in_final, Cleo 2 in_final")
-    expect desk.board().history[0].detail
-      == "Start list 1, by lane: 1 Bea, 2 Ada, 3 Cleo, 4 Dot · Lots: Cleo before Bea · Reserves: Eve, Gia"
+    expect desk.board().history[0].detail == "Start list 1"
+    expect desk.board().history[0].lines == [
+      "Lane 1: Bea",
+      "Lane 2: Ada",
+      "Lane 3: Cleo",
+      "Lane 4: Dot",
+      "Lots: Cleo before Bea",
+      "Reserves: Eve, Gia",
+    ]
   })
 }
 
@@ -242,8 +249,10 @@ test "the referee declares, is warned before superseding the list, and declares 
     desk = heat_of_seven()
     tab = desk.referee.open_tab("/events/1")
     tab.click("Declare the final")
-    expect tab.texts(css(".forecast p"))
-      == ["Start list 1, by lane: 1 Cleo, 2 Ada, 3 Bea, 4 Dot · Reserves: Eve, Fay"]
+    expect tab.texts(css(".forecast p")) == [
+      "Start list 1", "Lane 1: Cleo", "Lane 2: Ada", "Lane 3: Bea", "Lane 4: Dot",
+      "Reserves: Eve, Fay",
+    ]
     tab.type("Reason", "No protests")
     tab.click("Sign")
     expect not tab.is_visible("Declare the final")
@@ -292,6 +301,35 @@ test "the referee has to enter the lots, and again if others are level by then" 
     expect becomes_true(5s, () => tab.has_text(css("dialog"), "Lots: Dot before Bea before Cleo"))
     tab.click("Sign")
     expect words(desk, 1) == "Bea, Ada, Dot, Cleo, first Eve, second Fay"
+  })
+}
+
+test "a declaration has a line for each lane, each draw and the reserves, wherever it's shown"
+    with test_tabs {
+  play(() => {
+    desk = heat_of_seven()
+    for (spot, time) in [(bea, "59.00"), (dot, "1:01.00"), (fay, "1:03.00")] {
+      desk.correct(spot, TypedTime(time))
+    }
+
+    tab = desk.referee.open_tab("/events/1/heats/1/lanes/1")
+    tab.click("Withdraw")
+    desk.rule(:declare([bea, ada, cleo, dot]))
+    lines: List<Text> = [
+      "Lane 1: Cleo",
+      "Lane 2: Bea",
+      "Lane 3: Ada",
+      "Lane 4: Dot",
+      "Lots: Bea before Ada",
+      "Lots: Cleo before Dot",
+      "Reserves: Eve (tied), Fay (tied)",
+    ]
+    expect becomes_true(15s, () => tab.texts(css(".missed .list-lines p")) == lines)
+    tab.click("Cancel")
+    for address in ["/events/1/heats/1/lanes/1", "/events/1", "/events/1?tab=history", "/meets/1"] {
+      tab.visit(address)
+      expect tab.texts(css(".entry .list-lines p")) == lines
+    }
   })
 }
 

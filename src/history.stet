@@ -55,6 +55,7 @@ pub data ShownEntry {
   kind: EntryKind,
   headline: Text,
   detail: Text,
+  lines: List<Text>,  // a declaration's lanes, lots and reserves
   reason: Text?,
   signer: Signer,
   consequences: Consequences,
@@ -86,6 +87,7 @@ pub fn newest_first(db: State, event_id: Int, sheet: Sheet) -> List<ShownEntry> 
       kind: kind(entry.deed),
       headline: headline(sheet, entry.deed),
       detail: detail(sheet, entry.deed),
+      lines: lines_of(sheet, entry.deed),
       reason: entry.deed.reason(),
       signer: signer(entry.signature),
       consequences: Consequences {
@@ -223,32 +225,38 @@ pub fn detail(sheet: Sheet, deed: Deed) -> Text {
     :proposed(_, retiming, _) => retiming_words(retiming)
     :ruled(decision) if decision.ruling is :settle_swim_off(order) => order_words(sheet, order)
     :ruled(decision) if decision.relisting is some(change) => relisting_words(change)
-    :ruled(decision) if decision.issues is some(number) =>
-      list_words(sheet, number, sheet.final_lists[number - 1])
+    :ruled(decision) if decision.issues is some(number) => "Start list {number}"
     :ruled(decision) => retiming_words(decision.retiming)
   }
 }
 
-// As in "Start list 1, by lane: 1 Bea, 2 Ada, 3 Cleo · Lots: Cleo before Bea · Reserves: Eve, Fay".
-pub fn list_words(sheet: Sheet, number: Int, list: FinalList) -> Text {
+// What goes under an entry's detail, if it declares the final.
+pub fn lines_of(sheet: Sheet, deed: Deed) -> List<Text> {
+  number = lists_in(deed).0 else return []
+  list_lines(sheet, sheet.final_lists[number - 1])
+}
+
+// As in "Lane 1: Bea", "Lane 2: Ada", "Lane 3: Cleo", "Lots: Cleo before Bea", "Reserves: Eve,
+// Fay".
+pub fn list_lines(sheet: Sheet, list: FinalList) -> List<Text> {
   lanes =
     list.lines.filter_map(line => (try line.lane, sheet.name_in(line.qualifier.spot))).sorted()
-  var words =
-    "Start list {number}, by lane: " + lanes.map(((lane, name)) => "{lane} {name}").join(", ")
+  var lines: List<Text> = lanes.map(((lane, name)) => "Lane {lane}: {name}")
 
-  drawn = seeding.level(list.lines.map(line => copy line.qualifier))
-  for i, it in drawn {
-    is_same_draw = i > 0 and drawn[i - 1].rank == it.rank
-    words.add("{if is_same_draw { " before" } else { " · Lots:" }} {sheet.name_in(it.spot)}")
+  var draws = Map<Int, List<Text>>()
+  for it in seeding.level(list.lines.map(line => copy line.qualifier)) {
+    draws.get_or_insert(it.rank, []).push(sheet.name_in(it.spot))
   }
+
+  for _, names in draws { lines.push("Lots: {names.join(" before ")}") }
 
   reserves = list.lines.filter_map(line => {
     tie = if try line.qualifier.reserve is :tied { " (tied)" } else { "" }
     sheet.name_in(line.qualifier.spot) + tie
   })
 
-  if not reserves.is_empty() { words.add(" · Reserves: {reserves.join(", ")}") }
-  words
+  if not reserves.is_empty() { lines.push("Reserves: {reserves.join(", ")}") }
+  lines
 }
 
 fn order_words(sheet: Sheet, order: [Spot]) -> Text {

@@ -29,15 +29,18 @@ pub data Contender { spot: Spot, swimmer: Text }
 
 pub data Listed { swimmer: Text, club: Text }
 
+pub data Missed { summary: Text, lines: List<Text> }
+
 pub data Preview {
   question: Text,
-  missed: List<Text>,  // what the referee has to read first, if their screen is out of date
+  missed: List<Missed>,  // what the referee has to read first, if their screen is out of date
   latest_entry: Int,
   contenders: List<Contender>,   // those who would be in a swim-off
   level: List<List<Contender>>,  // each group of finalists who draw lots, if this is a declaration
   listed: Listed?,               // how the lane is listed now, if the ruling corrects that
   problem: Text? = none,         // why the ruling can't be made as things stand
   detail: Text = "",
+  lines: List<Text> = [],  // a declaration's lanes, lots and reserves
   // swimmers whom this would place by their touchpad, though it's far from the watches
   doubtful: List<Text> = [],
   consequences: Consequences = Consequences { moves: [], others_moved: 0 },
@@ -48,7 +51,11 @@ pub data Preview {
 export query preview(user: User, db: State, event_id: Int, ruling: Ruling, seen: Int) -> Preview {
   access.permit(user.role, :rule)
   (before, latest_entry) = (sheet.load(db, event_id), db.latest_entry(event_id))
-  missed = register.missed(db, event_id, ruling, seen).map(entry => history.line(before, entry))
+  missed = register.missed(db, event_id, ruling, seen).map(entry => Missed {
+    summary: history.line(before, entry),
+    lines: history.lines_of(before, entry.deed),
+  })
+
   contenders = before.next_to_swim_off().map(it => Contender { spot: it.spot, swimmer: it.swimmer })
   listed = listed_now(db, before, ruling)
   level = if ruling is :declare(_) { level_groups(before) } else { [] }
@@ -68,6 +75,7 @@ export query preview(user: User, db: State, event_id: Int, ruling: Ruling, seen:
   Preview {
     ..asked,
     detail: detail(db, event_id, before, ruling, ruled),
+    lines: ruled.issued.map(list => history.list_lines(before, list)) else [],
     doubtful: newly_doubtful(before, ruled.lanes),
     consequences: Consequences {
       ..history.consequences(before, ruled.spots(), ruled.effects(before)),
@@ -98,10 +106,7 @@ fn detail(db: State, event_id: Int, before: Sheet, ruling: Ruling, ruled: Outcom
     return "Undoes swim-off #{undone}: {history.detail(before, db.entry(event_id, undone).deed)}"
   }
 
-  if ruled.issued is some(list) {
-    return history.list_words(before, before.final_lists.size + 1, list)
-  }
-
+  if ruled.issued is not none { return "Start list {before.final_lists.size + 1}" }
   if ruled.relisting is some(change) { return history.relisting_words(change) }
   history.retiming_words(ruled.retiming)
 }

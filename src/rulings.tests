@@ -182,8 +182,10 @@ test "a preview says all that the history does about each entry that the referee
     expect missed.size == entries.size
     for i, entry in entries {
       for part in [entry.headline, entry.detail, entry.reason else "", entry.signer.name] {
-        expect missed[i].contains(part)
+        expect missed[i].summary.contains(part)
       }
+
+      expect missed[i].lines == entry.lines
     }
   })
 }

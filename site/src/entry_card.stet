@@ -22,6 +22,7 @@ pub view EntryCard(event_id: Int, entry: ShownEntry, children: view()) {
       <h3>{entry.headline} <span class="entry-number">" #{entry.number}"</span></h3>
       children()
       if not entry.detail.is_empty() { <p class="entry-detail">{entry.detail}</p> }
+      <ListLines lines={entry.lines}/>
       if entry.reason is some(reason) { <p class="reason">{reason}</p> }
       if entry.kind is :proposal {
         <p class="ripple">"A proposal alone doesn't change the final."</p>
@@ -40,6 +41,14 @@ pub view EntryCard(event_id: Int, entry: ShownEntry, children: view()) {
       <Signed signer={entry.signer}/>
     </div>
   </li>
+}
+
+pub view ListLines(lines: List<Text>) {
+  if not lines.is_empty() {
+    <div class="list-lines">
+      for i, line in lines key i { <p>{line}</p> }
+    </div>
+  }
 }
 
 view KindIcon(kind: EntryKind) {

@@ -6,7 +6,7 @@ import widgets/dialog { AlertDialog }
 import widgets/toasts
 import ../../share/ruling { Ruling }
 import ../../src/rulings { Preview }
-import ./entry_card { ConsequenceList, LaneChanges }
+import ./entry_card { ConsequenceList, LaneChanges, ListLines }
 import ./listing_fields { ListingFields }
 import ./reason_field { ReasonField }
 import ./swim_off { Lots, Ordering }
@@ -116,7 +116,9 @@ view Forecast(preview: Preview, is_declaration: Bool, on.catch_up) {
     <div class="notice missed" role="alert">
       <b>"This happened after your screen was drawn"</b>
       <ul>
-        for i, line in preview.missed key i { <li>{line}</li> }
+        for i, entry in preview.missed key i {
+          <li>{entry.summary} <ListLines lines={entry.lines}/></li>
+        }
       </ul>
       <button type="button" class="small" on.click={on.catch_up()}>"I've read this"</button>
     </div>
@@ -138,6 +140,7 @@ view Forecast(preview: Preview, is_declaration: Bool, on.catch_up) {
       <h3 class="eyebrow">"If you sign"</h3>
       if not preview.detail.is_empty() { <p class="entry-detail">{preview.detail}</p> }
       if is_declaration {
+        <ListLines lines={preview.lines}/>
         <LaneChanges changes={preview.consequences.lane_changes}/>
       } else {
         <ConsequenceList consequences={preview.consequences}/>
