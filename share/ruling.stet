@@ -1,6 +1,6 @@
 // What the referee can decide.
 import json { Json }
-import ./pool { Heat, Spot }
+import ./pool { FinalSize, Heat, Spot }
 
 pub type Ruling =
   | confirm_heat(Heat)
@@ -15,6 +15,7 @@ pub type Ruling =
   | withdraw(Spot)
   | reverse_withdrawal(Spot)
   | declare(draw: List<Spot>)  // just the finalists who are level, as the lots fell
+  | resize(FinalSize)          // gives the final this many places
 
 pub Ruling is Json
 
@@ -31,5 +32,6 @@ pub fn Ruling.depends_on(self, spot: Spot) -> Bool {
       | :withdraw(lane)
       | :reverse_withdrawal(lane) => spot == lane
     :settle_swim_off(_) | :reverse_swim_off(_) | :declare(_) => true
+    :resize(_) => false  // Readings and proposals give nobody a place.
   }
 }

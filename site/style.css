@@ -96,7 +96,7 @@ fieldset[name=code] { display: contents }
 .list-lines { font-family: var(--font-digits); font-size: .9rem; overflow-wrap: anywhere }
 .list-lines p { margin: 0; padding-left: 2ch; text-indent: -2ch }
 .signed { display: flex; flex-wrap: wrap; gap: 0 .75em; color: var(--muted-foreground); font-size: .82rem }
-.entry-heat, .entry-relisting { --tone: var(--water) }
+.entry-heat, .entry-relisting, .entry-resizing { --tone: var(--water) }
 .entry-disqualification { --tone: var(--red) }
 .entry-proposal, .entry-correction, .entry-reversal { --tone: var(--amber) }
 .entry-swim_off { --tone: var(--violet) }

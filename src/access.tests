@@ -103,6 +103,7 @@ fn hold_a_meet(referee: TestClient, name: Str) {
     :relist(bea, "Bee", name),
     :withdraw(bea),
     :reverse_withdrawal(bea),
+    :resize(2),
   ]
 
   proposing = Server.timing.propose(event, ada, TypedCorrection { time: "59.00", reason: "Soft" })

@@ -4,7 +4,7 @@ import server/saved_state { Tx }
 import ../share/pool { Spot }
 import ../share/readings { Device, Readings }
 import ../share/roles
-import ./records { Entry, Signature }
+import ./records { Entry, Event, Resizing, Signature }
 import ./replay { Lane, Rows }
 import ./state { State }
 import ./swim_offs
@@ -106,6 +106,15 @@ pub fn explains_swim(before: State, after: State, event_id: Int, spot: Spot) -> 
     })
 }
 
+// Whether only the size of the event's final has changed, and a new ruling gives both sizes.
+pub fn explains_event(before: State, after: State, event_id: Int) -> Bool {
+  earlier = before.events.get(event_id) else return false
+  later = after.events.get(event_id) else return false
+  change = Resizing { from: earlier.final_size, to: later.final_size }
+  later == (Event { ..earlier, final_size: later.final_size })
+    and new_entries(before, after, event_id).any(entry => entry.deed.resizing() == change)
+}
+
 // Whether a new ruling says that it issues or supersedes the list with this number.
 pub fn explains_final_list(before: State, after: State, event_id: Int, number: Int) -> Bool {
   new_entries(before, after, event_id).any(entry => {
@@ -145,7 +154,7 @@ fn new_entries(before: State, after: State, event_id: Int) -> List<Entry> {
   after.history.all().under(event_id).after((event_id, before.latest_entry(event_id))).values()
 }
 
-// The event and its start list come from `set_up`, since the change may have added them.
+// The event and its start list come from `set_up` if the change has added them.
 fn rows_in(db: State, set_up: State, event_id: Int) -> Rows? {
   to_recall = swim_offs.to_recall(db, event_id)
   lanes = set_up.swims.all().under(event_id).keys().map(key => Lane {
@@ -157,5 +166,6 @@ fn rows_in(db: State, set_up: State, event_id: Int) -> Rows? {
   })
 
   final_lists = db.final_lists.all().under(event_id).values()
-  Rows { final_size: (try set_up.events.get(event_id)).final_size, lanes, final_lists }
+  event = db.events.get(event_id) else try set_up.events.get(event_id)
+  Rows { final_size: event.final_size, lanes, final_lists }
 }

@@ -2,6 +2,7 @@
 import calls
 import fields
 import server/backend { User }
+import ../share/pool { FinalSize }
 import ../share/position { Reserve }
 import ../share/times { Time }
 import ./events { EventTitle }
@@ -37,7 +38,7 @@ export query start_list(_user: User, db: State, event_id: Int, number: Int) -> S
 
   ShownList {
     event,
-    lanes: List.filled_by(event.final_size, i => FinalLane {
+    lanes: List.filled_by(size_after(db, event_id, list.entry), i => FinalLane {
       lane: i + 1,
       finalist: list.lines.first_where(line => line.lane == i + 1).map(line => entrant(line)),
     }),
@@ -52,6 +53,12 @@ export query start_list(_user: User, db: State, event_id: Int, number: Int) -> S
     }),
     newest: db.final_lists.count_under(event_id),
   }
+}
+
+// How many places the final had just after that entry. Each later change gives the size before it.
+fn size_after(db: State, event_id: Int, entry: Int) -> FinalSize {
+  changes = db.entries_after(event_id, entry).filter_map(row => row.1.deed.resizing())
+  changes.first()?.from else db.event(event_id).final_size
 }
 
 fn entrant(line: FinalLine) -> Entrant {

@@ -5,7 +5,7 @@ import ../share/readings { Device, Readings }
 import ../share/roles { Role }
 import ../share/ruling { Ruling }
 import ../share/times
-import ./records { Deed, Effect, Entry, FinalList, Relisting, Retiming, Signature }
+import ./records { Deed, Effect, Entry, FinalList, Relisting, Resizing, Retiming, Signature }
 import ./seeding
 import ./sheet { Sheet }
 import ./state { State }
@@ -23,6 +23,7 @@ pub type EntryKind =
   | relisting
   | withdrawal
   | declaration
+  | resizing
 
 pub data Signer { name: Text, role: Role, at: Moment }
 
@@ -179,6 +180,7 @@ fn kind(deed: Deed) -> EntryKind {
       :relist(_, _, _) => :relisting
       :withdraw(_) => :withdrawal
       :declare(_) => :declaration
+      :resize(_) => :resizing
     }
   }
 }
@@ -216,6 +218,7 @@ fn ruling_headline(sheet: Sheet, ruling: Ruling) -> Text {
     :withdraw(spot) => "{sheet.name_in(spot)} withdrawn from the final"
     :reverse_withdrawal(spot) => "Withdrawal reversed for {sheet.name_in(spot)}"
     :declare(_) => "Final declared"
+    :resize(size) => "Final changed to {size.with_noun("place", "places")}"
   }
 }
 
@@ -225,6 +228,7 @@ pub fn detail(sheet: Sheet, deed: Deed) -> Text {
     :proposed(_, retiming, _) => retiming_words(retiming)
     :ruled(decision) if decision.ruling is :settle_swim_off(order) => order_words(sheet, order)
     :ruled(decision) if decision.relisting is some(change) => relisting_words(change)
+    :ruled(decision) if decision.resizing is some(change) => resizing_words(change)
     :ruled(decision) if decision.issues is some(number) => "Start list {number}"
     :ruled(decision) => retiming_words(decision.retiming)
   }
@@ -272,6 +276,10 @@ pub fn retiming_words(retiming: Retiming?) -> Text {
 pub fn relisting_words(change: Relisting) -> Text {
   Relisting { from, to } = change
   "{from.swimmer}, {from.club} → {to.swimmer}, {to.club}"
+}
+
+pub fn resizing_words(change: Resizing) -> Text {
+  "{change.from} → {change.to.with_noun("place", "places")}"
 }
 
 // What a ruling does to the entry that it answers.

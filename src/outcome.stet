@@ -1,11 +1,12 @@
 // Works out what a ruling would do to an event, or why it can't be made. Nothing here saves.
 import calls
 import unicode
-import ../share/pool { Spot }
+import ../share/pool { FinalSize, Spot }
 import ../share/ruling { Ruling }
 import ../share/words { TypedName }
 import ./records {
-  Correction, Effect, FinalList, Listing, Recorded, Relisting, Result, Retiming, SwimOffFinish,
+  Correction, Effect, FinalList, Listing, Recorded, Relisting, Resizing, Result, Retiming,
+  SwimOffFinish,
 }
 import ./seeding
 import ./sheet { Lane, Sheet }
@@ -18,6 +19,7 @@ pub data Outcome {
   answers: Int? = none,
   retiming: Retiming? = none,
   relisting: Relisting? = none,
+  resizing: Resizing? = none,
   issued: FinalList? = none,
   supersedes: Int? = none,
 }
@@ -35,11 +37,13 @@ pub fn of(sheet: Sheet, clubs: Clubs, ruling: Ruling, number: Int) -> Outcome {
     every lane in result.lanes { ruling.depends_on(lane.spot) }
   }
 
-  // The current list is superseded just when the ruling leaves it untrue.
+  // The current list is superseded just when the ruling leaves it untrue, or changes how many
+  // lanes the final has.
   claim if succeeds {
     (result.supersedes is not none)
       == (sheet.current_list() is some(list)
-        and not seeding.is_true_of(list, result.applied_to(sheet)))
+        and (result.applied_to(sheet).final_size != sheet.final_size
+          or not seeding.is_true_of(list, result.applied_to(sheet))))
   }
 
   // A list is only issued when none is current and the event is settled, and it's true.
@@ -63,19 +67,21 @@ pub fn of(sheet: Sheet, clubs: Clubs, ruling: Ruling, number: Int) -> Outcome {
     :withdraw(spot) => withdraw(sheet.lane(spot), number)
     :reverse_withdrawal(spot) => reverse_withdrawal(sheet.lane(spot))
     :declare(draw) => declare(sheet, clubs, draw, number)
+    :resize(size) => resize(sheet, size)
   }
 
-  if sheet.current_list() is some(list) and not seeding.is_true_of(list, ruled.applied_to(sheet)) {
+  if sheet.current_list() is some(list)
+      and (ruled.resizing is not none or not seeding.is_true_of(list, ruled.applied_to(sheet))) {
     ruled.supersedes = sheet.final_lists.size
   }
 
   ruled
 }
 
-// The sheet with its lanes as the ruling leaves them.
+// The sheet with its lanes and its final as the ruling leaves them.
 fn Outcome.applied_to(self, sheet: Sheet) -> Sheet {
   lanes = sheet.lanes.map(lane => copy (@lanes.first_where(it => it.spot == lane.spot) else lane))
-  Sheet { ..sheet, lanes }
+  Sheet { ..sheet, lanes, final_size: @resizing?.to else sheet.final_size }
 }
 
 // Lists every swimmer whose time, place, or spot in the final or as a reserve the outcome changes.
@@ -214,6 +220,19 @@ fn without_swim_off(lane: Lane, entry: Int) -> Lane {
   var result = lane.result_so_far()
   result.swim_offs.retain(it => it.entry != entry)
   with_result(lane, result)
+}
+
+// An entry made before the first reading would fix the event's name too soon.
+fn resize(sheet: Sheet, size: FinalSize) -> Outcome {
+  if sheet.lanes.all(lane => lane.readings is none) {
+    fail calls.invalid("This event has no readings yet, so edit the event instead.")
+  }
+
+  if size == sheet.final_size {
+    fail calls.invalid("The final already has {size.with_noun("place", "places")}.")
+  }
+
+  Outcome { lanes: [], resizing: Resizing { from: sheet.final_size, to: size } }
 }
 
 // A declaration is about those on its list, and anyone who had a lane on the one before.

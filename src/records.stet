@@ -26,6 +26,8 @@ pub type Deed =
 
 pub data Retiming { from: Time?, to: Time? }
 
+pub data Resizing { from: FinalSize, to: FinalSize }
+
 pub data Listing { swimmer: Name, club_id: Text, club: Name }
 pub data Relisting { from: Listing, to: Listing }
 
@@ -42,6 +44,7 @@ pub data Decision {
   relisting: Relisting? = none,
   issues: Int? = none,      // the number of the final's start list, if this declares it
   supersedes: Int? = none,  // and of the one that this puts out of date
+  resizing: Resizing? = none,
 }
 
 pub fn Deed.reason(self) -> Text? {
@@ -50,6 +53,10 @@ pub fn Deed.reason(self) -> Text? {
     :proposed(_, _, reason) => reason
     :ruled(decision) => decision.reason
   }
+}
+
+pub fn Deed.resizing(self) -> Resizing? {
+  if self is :ruled(decision) { decision.resizing } else { none }
 }
 
 // What an entry did to one swimmer, whether or not it was about their swim.

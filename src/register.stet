@@ -1,5 +1,6 @@
 // The only code that writes readings, results, history and finals' start lists, or changes who swam
-// in a lane that has been entered. Each function adds one signed entry, or fails.
+// in a lane that has been entered, or the size of a final once its event has begun. Each function
+// adds one signed entry, or fails.
 import calls
 import server/backend { Tx }
 import ../share/pool { Spot }
@@ -9,7 +10,7 @@ import ../share/ruling { Ruling }
 import ../share/times { Time }
 import ../share/words { Reason }
 import ./outcome
-import ./records { Correction, Decision, Entry, FinalList, Retiming, Signature }
+import ./records { Correction, Decision, Entry, Event, FinalList, Retiming, Signature }
 import ./sheet { Lane }
 import ./state { State }
 
@@ -122,7 +123,7 @@ pub fn rule(
   }
 
   before = sheet.load(db, event_id)
-  latest = db.latest_entry(event_id)
+  (event, latest) = (db.event(event_id), db.latest_entry(event_id))
   if not is_up_to_date(db, event_id, ruling, seen) {
     fail calls.invalid(outdated).with_code("changed_elsewhere")
   }
@@ -136,6 +137,8 @@ pub fn rule(
   } else if ruled.relisting is some(change) {
     db.add_club(change.to.club_id, change.to.club)
     db.swims.put((event_id, ruled.lanes[0].spot), ruled.lanes[0].swim())
+  } else if ruled.resizing is some(change) {
+    db.events.put(event_id, Event { ..event, final_size: change.to })
   } else {
     save_lanes(edit db, event_id, ruled.lanes)
   }
@@ -150,6 +153,7 @@ pub fn rule(
     relisting: ruled.relisting,
     issues,
     supersedes: ruled.supersedes,
+    resizing: ruled.resizing,
   }
 
   effects = ruled.effects(before)

@@ -1,4 +1,4 @@
-// What each kind of history entry may do to an event's lanes, for src/audit.stet. It's the check on
+// What each kind of history entry may do to an event's rows, for src/audit.stet. It's the check on
 // src/register.stet, src/outcome.stet and src/seeding.stet, so it mustn't call them.
 import unicode
 import ../share/pool { FinalSize, Spot }
@@ -9,7 +9,7 @@ import ../share/words
 import ./qualifying
 import ./records {
   Correction, Decision, Deed, Effect, Entry, FinalLine, FinalList, Qualifier, Recorded, Relisting,
-  Result, Retiming, Swim, SwimOffFinish,
+  Resizing, Result, Retiming, Swim, SwimOffFinish,
 }
 import ./start_list { Clubs }
 
@@ -26,6 +26,11 @@ pub data Rows { final_size: FinalSize, lanes: List<Lane>, final_lists: List<Fina
 
 // Returns the rows as the entry leaves them, or none if it couldn't be made or misstates something.
 pub fn Rows.after(self, number: Int, entry: Entry, clubs: Clubs) -> Rows? {
+  if entry.deed is :ruled(decision) and decision.ruling is :resize(size) {
+    return if entry.lanes.is_empty() { @resized(number, decision, size) } else { none }
+  }
+
+  if entry.deed.resizing() is not none { return none }
   if entry.deed is :ruled(decision) and decision.ruling is :declare(draw) {
     is_just_that = decision.issues == @final_lists.size + 1
       and decision.supersedes is none
@@ -50,6 +55,28 @@ pub fn Rows.after(self, number: Int, entry: Entry, clubs: Clubs) -> Rows? {
   :ruled(decision) = entry.deed else return next
   supersedes = next.supersede_if_untrue(number)
   if decision.issues is none and decision.supersedes == supersedes { next } else { none }
+}
+
+// A current list has the old number of lanes, so it can't stay.
+fn Rows.resized(self, entry: Int, decision: Decision, size: FinalSize) -> Rows? {
+  if size == @final_size or @lanes.all(lane => lane.readings is none) { return none }
+  var next = Rows { ..copy self, final_size: size }, supersedes: Int? = none
+  for i, list in @final_lists {
+    if list.superseded_by is not none { continue }
+    next.final_lists[i].superseded_by = entry
+    supersedes = i + 1
+  }
+
+  just_that = Decision {
+    ruling: :resize(size),
+    reason: decision.reason,
+    seen: decision.seen,
+    answers: none,
+    supersedes,
+    resizing: Resizing { from: @final_size, to: size },
+  }
+
+  if decision == just_that { next } else { none }
 }
 
 // Returns the number of the current list, if this entry has left it untrue.
@@ -114,7 +141,7 @@ fn Rows.qualifiers(self) -> List<Qualifier> {
 // Every change to anyone's time, place, or spot in the final or as a reserve.
 pub fn Rows.moves_to(self, next: Rows) -> List<Effect> {
   var moves = List<Effect>()
-  if @results() == next.results() { return moves }
+  if @final_size == next.final_size and @results() == next.results() { return moves }
   (before, after) = (@positions(), next.positions())
   for i, lane in @lanes {
     if before[i] != after[i] {
@@ -164,7 +191,7 @@ fn is_about(deed: Deed, lane: Lane) -> Bool {
       :settle_swim_off(order) => order.has(lane.spot)
       :reverse_swim_off(spot) => spot == lane.spot
         or (decision.answers is some(entry) and lane.result?.finish_in(entry) is not none)
-      :declare(_) => false  // It changes no lane.
+      :declare(_) | :resize(_) => false  // These change no lane.
     }
   }
 }
@@ -221,7 +248,7 @@ fn Lane.after_ruling(self, number: Int, decision: Decision) -> Lane? {
       if replace(edit result.withdrawal, number) is not none { return none }
     }
     :reverse_withdrawal(_) => answers = try result.withdrawal.take()
-    :declare(_) => return none
+    :declare(_) | :resize(_) => return none
   }
 
   to = time_with(entered, result)

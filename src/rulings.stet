@@ -108,6 +108,7 @@ fn detail(db: State, event_id: Int, before: Sheet, ruling: Ruling, ruled: Outcom
 
   if ruled.issued is not none { return "Start list {before.final_lists.size + 1}" }
   if ruled.relisting is some(change) { return history.relisting_words(change) }
+  if ruled.resizing is some(change) { return history.resizing_words(change) }
   history.retiming_words(ruled.retiming)
 }
 
@@ -139,5 +140,6 @@ fn question(before: Sheet, ruling: Ruling) -> Text {
     :withdraw(spot) => "Withdraw {before.lane(spot).swimmer} from the final?"
     :reverse_withdrawal(spot) => "Reverse the withdrawal of {before.lane(spot).swimmer}?"
     :declare(_) => "Declare the final?"
+    :resize(_) => "Change the number of places in the final?"
   }
 }

@@ -173,6 +173,7 @@ test "a preview says all that the history does about each entry that the referee
       :declare([]),
       :withdraw(bea),
       :reverse_withdrawal(bea),
+      :resize(3),
     ]
     for ruling in rest { desk.rule(ruling) }
 

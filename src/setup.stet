@@ -38,7 +38,9 @@ export mutation change_event(
   access.permit(tx.role, :set_up)
   saved = db.event(id)
   if db.latest_entry(id) > 0 {
-    fail calls.invalid("This event has readings now, so its name and its final can't be changed.")
+    fail calls.invalid(
+      "This event has readings now, so its name is fixed, and a change to its final has to be signed."
+    )
   }
 
   chosen = details.over(EventDetails { name: saved.name, final_size: saved.final_size })

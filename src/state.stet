@@ -185,6 +185,13 @@ pub State is saved_state.Stored {
     tx.guard_rule("a lane that has been entered only changes its swimmer by a ruling", swims_stay)
     proved require swims_stay or is_left_out
 
+    events_stay = events.all_changes(before.events, (id, _, _) => {
+      before.latest_entry(id) == 0 or audit.explains_event(before, after, id)
+    })
+
+    tx.guard_rule("an event that has begun only changes its final's size, by a ruling", events_stay)
+    proved require events_stay or is_left_out
+
     names_show = names.all_new_values(before.names, name => name, name => words.is_visible(name))
       and clubs.all_new_values(before.clubs, name => name, name => words.is_visible(name))
       and swims.all_new_values(before.swims, swim => swim.swimmer, name => words.is_visible(name))
@@ -280,11 +287,9 @@ pub State is saved_state.Stored {
 
     tx.guard_rule("an entry does just what it says", is_accurate)
 
-    // An event is fixed once it has a history, since resizing its final would move people silently.
-    is_explained = events.all_changes(before.events, (id, _, _) => before.latest_entry(id) == 0)
-      and history.all_changes(before.history, (key, _, _) => {
-        key.1 < after.latest_entry(key.0) or audit.explains_standings(before, after, key.0)
-      })
+    is_explained = history.all_changes(before.history, (key, _, _) => {
+      key.1 < after.latest_entry(key.0) or audit.explains_standings(before, after, key.0)
+    })
 
     tx.guard_rule("the history records every move in the standings", is_explained)
 

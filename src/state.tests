@@ -275,9 +275,13 @@ test "the history records every move in the standings, and no others" {
     [into_final, Effect { ..into_final, spot: Spot { heat: 2, lane: 2 } }],
   )
   expect broken_rule(:referee, db => confirm(edit db, effects)) == rule
+}
 
+test "an event that has begun isn't resized without a ruling, or removed" {
+  rule = "an event that has begun only changes its final's size, by a ruling"
   larger_final = Event { meet_id: 1, name: "100 Free", final_size: 8 }
   expect broken_rule(:referee, db => db.events.put(1, larger_final)) == rule
+  expect broken_rule(:referee, db => db.events.remove(1)) == rule
 }
 
 test "no ruling is made from an outdated screen" {

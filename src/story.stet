@@ -1,5 +1,4 @@
-// One swimmer's story: every entry about their swim, and every entry about someone else's that
-// moved them.
+// One swimmer's story: every entry about their swim, and every other entry that moved them.
 import calls
 import server/backend { User }
 import ../share/pool { Spot }
@@ -17,7 +16,7 @@ pub data Chapter {
   entry: ShownEntry,
   is_own: Bool,        // whether the entry is about this swim
   move: Move?,         // what it did to this swimmer
-  causes: List<Text>,  // who passed them or fell back, if it's about someone else's
+  causes: List<Text>,  // what moved them, such as who passed them, if it's not their own
   lane: LaneChange?,   // their lane before and after, if it declares the final
 }
 
@@ -109,7 +108,9 @@ fn chapter(
   if effect is none and not is_own { return none }
 
   var causes = List<Text>()
-  if not is_own and effect is some(mine) {
+  if entry.deed.resizing() is some(change) {
+    causes.push("the final went from {change.from} to {change.to.with_noun("place", "places")}")
+  } else if not is_own and effect is some(mine) {
     by_place = causes_among(results, spot, everyone, swum, shown.number)
     qualifying = in_qualifying_order(everyone, mine, kept, shown.number)
     by_order = causes_among(results, spot, qualifying, kept, shown.number)

@@ -65,6 +65,7 @@ view KindIcon(kind: EntryKind) {
     :relisting => <Icon name={icons.user_pen}/>
     :withdrawal => <Icon name={icons.user_minus}/>
     :declaration => <Icon name={icons.clipboard_list}/>
+    :resizing => <Icon name={icons.list_ordered}/>
   }
 }
 

@@ -167,5 +167,6 @@ fn usual_reasons(ruling: Ruling) -> List<Text> {
     :relist(_, _, _) => ["The entry form shows a mistake in the start list"]
     :withdraw(_) => ["Withdrawn by the coach"]
     :declare(_) => ["The time for withdrawals and protests has passed"]
+    :resize(_) => ["The final was set up with the wrong number of lanes", "A lane is out of use"]
   }
 }

@@ -1,0 +1,177 @@
+// Changing the number of places in a final, once its event has begun.
+import calls { Edit }
+import server/scenarios { kill, start }
+import ../share/pool { FinalSize, Spot }
+import ../share/times { TypedTime }
+import ./desk { Desk, desk_for, event }
+import ./main { play }
+import ./people { invited }
+import ./setup { EventDetails }
+import ./timing { TypedReadings }
+import ./finals
+import ./rulings
+
+with scenarios
+
+const start_list = """
+  1, 1, Ada, Otters
+  1, 2, Bea, Otters
+  1, 3, Cleo, Otters
+  2, 1, Dot, Otters
+  2, 2, Eve, Otters
+  2, 3, Fay, Otters
+  2, 4, Gia, Otters
+  """
+
+// Seven swimmers for a final of 8, in seven entries. No heat is confirmed.
+fn touched(eves_time: TypedTime = "1:03.00") -> Desk {
+  desk = desk_for(start_list, 8)
+  times: [TypedTime] = ["59.00", "1:00.00", "1:01.00", "1:02.00", eves_time, "1:04.00", "1:05.00"]
+  for i, lane in desk.board().lanes { desk.touch([(lane.spot, times[i])]) }
+  desk
+}
+
+fn confirm_both(desk: Desk) {
+  desk.rule(:confirm_heat(1))
+  desk.rule(:confirm_heat(2))
+}
+
+// From lane 1 up.
+fn lanes(desk: Desk, number: Int) -> Text {
+  list = desk.operator.send(Server.finals.start_list(event, number))
+  list.lanes.map(it => copy (it.finalist?.swimmer else "-")).join(" ")
+}
+
+test "a final that's changed before any heat is confirmed goes by its new size, and keeps it" {
+  play(() => {
+    desk = touched()
+    desk.rule(:resize(4))
+    confirm_both(desk)
+    board = desk.board()
+    expect desk.named(:in_final) == "Ada Bea Cleo Dot" and board.cut == 6200
+    expect desk.reserves() == "Eve first, Fay second"
+    kill()
+    start([])
+    expect desk.board() == board
+  })
+}
+
+test "a change between heats keeps every time and place, and applies at once" {
+  play(() => {
+    desk = touched()
+    desk.rule(:confirm_heat(1))
+    before = desk.board()
+    expect before.cut is none
+    desk.rule(:resize(3))
+    expect desk.board().lanes == before.lanes and desk.board().cut == 6100
+    desk.rule(:confirm_heat(2))
+    expect desk.reserves() == "Dot first, Eve second"
+  })
+}
+
+test "the newest size decides who swims off" {
+  play(() => {
+    desk = touched(eves_time: "1:02.00")
+    desk.rule(:resize(6))
+    desk.rule(:resize(4))
+    confirm_both(desk)
+    expect desk.named(:swim_off) == "Dot Eve" and desk.reserves() == "Fay second"
+  })
+}
+
+test "withdrawals, disqualifications, corrections and swim-offs stand" {
+  play(() => {
+    desk = touched()
+    confirm_both(desk)
+    desk.rule(:withdraw(desk.row("Ada").spot))
+    desk.rule(:disqualify(desk.row("Bea").spot))
+    desk.correct(desk.row("Eve").spot, "1:02.00")
+    desk.rule(:resize(2))
+    expect desk.last_moves()
+      == ["Dot into_swim_off", "Eve into_swim_off", "Fay out_of_final", "Gia out_of_final"]
+    desk.rule(:settle_swim_off([desk.row("Eve").spot, desk.row("Dot").spot]))
+    settled = desk.board().lanes
+    desk.rule(:resize(1))
+    expect desk.named(:in_final) == "Cleo" and desk.reserves() == "Dot second, Eve first"
+    desk.rule(:resize(2))
+    expect desk.board().lanes == settled and desk.named(:in_final) == "Cleo Eve"
+  })
+}
+
+test "any change supersedes the current list, which keeps the lanes that it was issued with" {
+  play(() => {
+    desk = touched()
+    confirm_both(desk)
+    desk.rule(:declare([]))
+    (size, reseeded): (FinalSize, Str) = each(
+      (4, "Cleo Ada Bea Dot"),
+      (7, "Gia Eve Cleo Ada Bea Dot Fay"),
+      (10, "- Gia Eve Cleo Ada Bea Dot Fay - -"),
+    )
+
+    shown = desk.referee.send(Server.rulings.preview(event, :resize(size), 10))
+    desk.rule(:resize(size))
+    expect shown.consequences.supersedes == 1 and not desk.board().declared.is_current
+    expect desk.board().history[0].consequences == shown.consequences
+    desk.rule(:declare([]))
+    desk.rule(:resize(8))
+    expect not desk.board().declared.is_current
+    desk.rule(:resize(1))
+    expect lanes(desk, 1) == "Gia Eve Cleo Ada Bea Dot Fay -" and lanes(desk, 2) == reseeded
+  })
+}
+
+test "a change outdates a screen and is outdated by a ruling, but not by a reading" {
+  play(() => {
+    desk = touched()
+    desk.enter(desk.row("Gia").spot, TypedReadings { watch_1: "1:05.10" })
+    desk.referee.send(Server.rulings.sign(event, :resize(6), 7, "Six lanes"))
+    before = desk.board()
+    late = Server.rulings.sign(event, each(:confirm_heat(1), :resize(4)), 8, "Late")
+    expect desk.referee.post_call(late).contains("changed_elsewhere") and desk.board() == before
+  })
+}
+
+test "the server takes just a whole number from 1 to 10" {
+  play(() => {
+    desk = touched()
+    before = desk.board()
+    for size in ["0", "11", "-1", "4.5", `""`, "null"] {
+      expect status_for(desk, size) == 400 and desk.board() == before
+    }
+
+    for size in [1, 10] {
+      expect status_for(desk, "{size}") == 200 and desk.board().event.final_size == size
+    }
+  })
+}
+
+fn status_for(desk: Desk, size: Str) -> Int {
+  rest = `"event_id": 1, "reason": "Pool", "seen": ` + "{desk.board().latest_entry}"
+  desk.referee.post("/_calls/rulings/sign", `{"ruling": {"resize": ` + size + "}, " + rest + "}")
+    .status()
+}
+
+test "a change by anyone but the referee, to the same size or of the name is refused" {
+  play(() => {
+    desk = touched()
+    before = desk.board()
+    for caller in [copy desk.operator, invited("Cy").0] {
+      expect caller.post_call(Server.rulings.sign(event, :resize(6), 7, "Six")).status() == 403
+    }
+
+    expect desk.refusal(:resize(8)) == "The final already has 8 places."
+    saved = EventDetails { name: "100 Free", final_size: 8 }
+    renamed = Edit.of(saved, EventDetails { name: "200 Free", final_size: each(6, 8) })
+    expect desk.referee.send(Server.setup.change_event(event, renamed)) fails e
+      and e.message.contains("its name is fixed")
+    expect desk.board() == before
+  })
+}
+
+test "before the first reading there's no such ruling, so the event can still be renamed" {
+  play(() => {
+    expect desk_for(start_list, 8).refusal(:resize(6))
+      == "This event has no readings yet, so edit the event instead."
+  })
+}
