@@ -56,7 +56,7 @@ export query start_list(_user: User, db: State, event_id: Int, number: Int) -> S
 }
 
 // How many places the final had just after that entry. Each later change gives the size before it.
-fn size_after(db: State, event_id: Int, entry: Int) -> FinalSize {
+pub fn size_after(db: State, event_id: Int, entry: Int) -> FinalSize {
   changes = db.entries_after(event_id, entry).filter_map(row => row.1.deed.resizing())
   changes.first()?.from else db.event(event_id).final_size
 }

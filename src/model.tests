@@ -6,6 +6,7 @@ import ../share/times { Time }
 pub type Who = Int where 0 <= it < 5
 pub type CloseTime = Int where 1 <= it <= 3  // With so few, ties are common.
 
+pub type SmallFinal = Int where 1 <= it <= 4
 pub type Club = otters | seals
 
 // What an operator types: the touchpad and then the three watches.
@@ -24,6 +25,7 @@ pub type Verdict =
   | withdraw(Who)
   | reverse_withdrawal(Who)
   | declare(draw: List<Who>)
+  | resize(SmallFinal)
 
 pub data Swimmer {
   club: Club = :otters,
@@ -105,7 +107,7 @@ pub fn Model.rule(edit self, verdict: Verdict, seen: Int) -> Bool {
   var ruled = copy self
   if @is_outdated(verdict, seen) or not ruled.carry_out(verdict) { return false }
   ruled.history.push(none)
-  if ruled.field() != @field() {
+  if ruled.field() != @field() or ruled.final_size != @final_size {
     for edit list in ruled.lists { list.is_current = false }
   }
 
@@ -125,6 +127,7 @@ pub fn Model.is_outdated(self, verdict: Verdict, seen: Int) -> Bool {
       | :withdraw(who)
       | :reverse_withdrawal(who) => [who]
     :swim_off(_) | :reverse_swim_off(_) | :declare(_) => everyone()
+    :resize(_) => []
   }
 
   seen < 0 or @history[seen..].any(lane => lane is not some(who) or about.has(who))
@@ -158,6 +161,8 @@ fn Model.carry_out(edit self, verdict: Verdict) -> Bool {
       @positions()[who].place is not none and not replace(edit @swimmers[who].is_withdrawn, true)
     :reverse_withdrawal(who) => replace(edit @swimmers[who].is_withdrawn, false)
     :declare(draw) => @declare(draw)
+    :resize(size) =>
+      @swimmers.any(it => it.slip is not none) and replace(edit @final_size, size) != size
     :swim_off(order) => {
       is_due = @swimmers.all(it => it.is_confirmed()) and order.sorted() == @tied()
       @swim_offs.push(order)

@@ -3,6 +3,7 @@
 import calls { Seen }
 import tasks
 import server/scenarios { Reply, wait }
+import ../share/ruling { Ruling }
 import ./desk { ada, bea, dot, eve, event, open_desk }
 import ./main { play }
 import ./people { invited }
@@ -159,5 +160,21 @@ test "when a declaration races a withdrawal and a proposal, no list is current t
     } else {
       expect board.declared.lists == 0 and desk.named(:in_final) == "Ada Dot"
     }
+  })
+}
+
+test "of two changes of size and a declaration, only one is heard" (delays: [Delay; 3]) {
+  play(() => {
+    desk = open_desk().after_heats()
+    referees = [copy desk.referee, invited("Ruth", :referee).0, invited("Raj", :referee).0]
+    seen = desk.board().latest_entry
+    asked: [Ruling] = [:declare([]), :resize(1), :resize(3)]
+    replies =
+      race(delays, i => referees[i].post_call(Server.rulings.sign(event, asked[i], seen, "Agreed")))
+
+    (board, winner) = (desk.board(), only_winner(replies))
+    expect board.event.final_size == [2, 1, 3][winner] and board.latest_entry == seen + 1
+    expect desk.named(:in_final) == ["Bea Dot", "Bea", "Ada Bea Dot"][winner]
+    expect board.declared.lists == if winner == 0 { 1 } else { 0 }
   })
 }

@@ -4,15 +4,15 @@ import server/saved_state
 import ../share/position { Position }
 import ./records { Swim }
 import ./state { one_event }
+import ./finals
 import ./story
 import ./desk { ada, bea, cleo, dot, eve }
-import ./model { CloseTime, Model, Slip, StartList, Verdict, Who, everyone }
+import ./model { CloseTime, Model, Slip, SmallFinal, StartList, Verdict, Who, everyone }
 
 const spots = [ada, bea, cleo, dot, eve]
 const ruth = Signature { user_id: "ruth", name: "Ruth", role: :referee, at: Moment.epoch() }
 const otto = Signature { user_id: "otto", name: "Otto", role: :operator, at: Moment.epoch() }
 
-type SmallFinal = Int where 1 <= it <= 4
 type Lag = Int where 1 <= it <= 3  // how many entries the referee's screen has missed
 
 // The steps that do two things make it likely that a ruling has something to decide.
@@ -26,6 +26,7 @@ type Step =
   | swim_off(is_backward: Bool)
   | withdraw_or_return(Who)
   | declare(is_backward: Bool)
+  | resize(SmallFinal)
   | rule(Verdict)
   | rule_late(Verdict, Lag)
   | overtaken(Verdict, by: Who, CloseTime)
@@ -114,6 +115,23 @@ test "an event that's declared whenever it can be agrees with a plain model" (
   for (is_backward, step) in rounds {
     if is_backward { both.take_step(:swim_off(true)) }
     both.take_step(:declare(is_backward))
+    both.take_step(step)
+  }
+}
+
+test "an event whose final keeps changing size agrees with a plain model" (
+  pads: [CloseTime; 5],
+  rounds: [(SmallFinal, Sequel, Step); 10],
+) {
+  set_time_limit(120s)
+  var both = start(2)
+  for who in everyone() { both.enter(who, [pads[who], none, none, none]) }
+  both.rule(:confirm_heat_of(0))
+  both.rule(:confirm_heat_of(4))
+  for (size, sequel, step) in rounds {
+    both.rule(:resize(size))
+    both.rule(verdict_for(both.model, sequel))
+    both.take_step(:declare(sequel is :backward))
     both.take_step(step)
   }
 }
@@ -282,6 +300,7 @@ fn Both.take_step(edit self, step: Step) {
       @rule(:swim_off(if is_backward { @model.tied().reversed() } else { @model.tied() }))
     :withdraw_or_return(who) => @rule(withdraw_or_return(@model, who))
     :declare(is_backward) => @rule(:declare(@model.draw(is_backward)))
+    :resize(size) => @rule(:resize(size))
     :rule(verdict) => @rule(verdict)
     :rule_late(verdict, lag) => @rule(verdict, lag: lag)
     :overtaken(verdict, who, time) => {
@@ -336,6 +355,7 @@ fn ruling_of(verdict: Verdict) -> Ruling {
     :withdraw(who) => :withdraw(spots[who])
     :reverse_withdrawal(who) => :reverse_withdrawal(spots[who])
     :declare(draw) => :declare(draw.map(who => spots[who]))
+    :resize(size) => :resize(size)
   }
 }
 
@@ -347,7 +367,7 @@ fn Both.expect_agreement(self, before: Both, signer: Signature) {
     return
   }
 
-  expect results.positions() == @model.positions()
+  expect results.final_size == @model.final_size and results.positions() == @model.positions()
   for who, swimmer in @model.swimmers {
     expect results.lanes[who].club_id == swimmer.club.name
     expect results.lanes[who].is_confirmed() == (swimmer.confirmed is not none)
@@ -356,7 +376,11 @@ fn Both.expect_agreement(self, before: Both, signer: Signature) {
   }
 
   expect results.final_lists.size == @model.lists.size
-  for i, list in results.final_lists { expect_list(list, @model.lists[i]) }
+  for i, list in results.final_lists {
+    expect_list(list, @model.lists[i])
+    expect finals.size_after(@db, 1, list.entry) == @model.lists[i].lanes.size
+  }
+
   expect_explained(@db, before.model, @model)
   expect_saved(before.db, @db, signer)
 }
@@ -398,8 +422,12 @@ fn expect_explained(db: State, was: Model, now: Model) {
 
 // A story names each rival who has withdrawn or come back, or has passed the swimmer, drawn level
 // or fallen back by place or in the qualifying order, and nobody else. If the two have the same
-// time and are apart, only their swim-off can explain that.
+// time and are apart, only their swim-off can explain that. It also gives any change of size.
 fn expect_causes(causes: [Text], who: Who, was: Model, now: Model) {
+  resizes =
+    causes.count(it => it.starts_with("the final went from {was.final_size} to {now.final_size} "))
+  expect resizes == if was.final_size == now.final_size { 0 } else { 1 }
+
   (before, after) = (was.positions(), now.positions())
   for rival in everyone() {
     told = causes.filter(cause => cause.contains("Swimmer {rival}"))

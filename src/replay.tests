@@ -108,15 +108,17 @@ test "a ruling that's in the history is carried out" {
   expect broken_rule(before, only_written) == misstated
 }
 
-type Lie = extra_lane | answers | retiming
+type Lie = extra_lane | answers | retiming | resizing
 
-test "a ruling's entry is true about its lanes, what it answers and the time" {
-  (Change { before, after, .. }, lie) = (a_ruling(), each(Lie.extra_lane, :answers, :retiming))
+test "a ruling's entry is true about its lanes, what it answers, the time and the final" {
+  (Change { before, after, .. }, lie) =
+    (a_ruling(), each(Lie.extra_lane, :answers, :retiming, :resizing))
   var tampered = copy after
   rewrite_newest(edit tampered, entry => {
     if edit entry.deed is :ruled(decision) {
       if lie is :answers { decision.answers = 1 }
       if lie is :retiming { decision.retiming = Retiming { from: 6200, to: 1 } }
+      if lie is :resizing { decision.resizing = Resizing { from: 1, to: 2 } }
     }
 
     if lie is :extra_lane {
@@ -391,4 +393,51 @@ test "a start list that's been issued isn't changed, removed or brought back" {
   }
 
   expect broken_rule(before, after) == "a final's start list never changes, or comes back"
+}
+
+// That final goes from two places to one in entry 6, which supersedes its list.
+fn a_resizing() -> Change {
+  before = copy a_declaration().after
+  var after = copy before
+  sign(edit after, :resize(1))
+  expect broken_rule(before, after) == ""
+  Change { before, after, spot: ada }
+}
+
+test "a change of size leaves the event with the size that it says, and with its name" {
+  (Change { before, after, .. }, is_renamed) = (a_resizing(), each(true, false))
+  var tampered = copy after
+  _ = tampered.events.update(1, event => {
+    if is_renamed { event.name = "200 Free" } else { event.final_size = 3 }
+  })
+
+  expect broken_rule(before, tampered)
+    == "an event that has begun only changes its final's size, by a ruling"
+}
+
+test "a change of size is carried out, supersedes the list, and says no more than that" {
+  (Change { before, after, .. }, lie) = (a_resizing(), each(0..5))
+  var tampered = copy after
+  if lie == 0 { tampered.events.put(1, before.event(1)) }
+  if lie == 1 {
+    _ = tampered.final_lists.update((1, 1), list => list.superseded_by = none)
+  }
+
+  rewrite_newest(edit tampered, entry => {
+    if lie == 2 { entry.lanes.push(ada) }
+    if edit entry.deed is :ruled(decision) {
+      if lie == 1 { decision.supersedes = none }
+      if lie == 3 { decision.ruling = :resize(3) }
+      if lie == 4 { decision.answers = 1 }
+    }
+  })
+
+  expect broken_rule(before, tampered) == misstated
+}
+
+test "a change of size records whom it moved" {
+  Change { before, after, .. } = a_resizing()
+  var tampered = copy after
+  rewrite_newest(edit tampered, entry => entry.effects.clear())
+  expect broken_rule(before, tampered) == "the history records every move in the standings"
 }
