@@ -1,5 +1,6 @@
 // Changing the number of places in a final, once its event has begun.
 import calls { Edit }
+import test_tabs { BrowserTab, becomes_true, css }
 import server/scenarios { kill, start }
 import ../share/pool { FinalSize, Spot }
 import ../share/times { TypedTime }
@@ -9,6 +10,7 @@ import ./people { invited }
 import ./setup { EventDetails }
 import ./timing { TypedReadings }
 import ./finals
+import ./events
 import ./rulings
 
 with scenarios
@@ -173,5 +175,94 @@ test "before the first reading there's no such ruling, so the event can still be
   play(() => {
     expect desk_for(start_list, 8).refusal(:resize(6))
       == "This event has no readings yet, so edit the event instead."
+  })
+}
+
+fn ask_for(tab: BrowserTab, places: Str) {
+  tab.click("Change the number of places")
+  tab.type("Places in the final", places)
+  tab.type("Reason", "The pool")
+}
+
+test "the referee sees whom a change would move, and open screens follow it" with test_tabs {
+  play(() => {
+    desk = touched()
+    confirm_both(desk)
+    other = desk.referee.send(Server.setup.add_event(1, "200 Free", 8, start_list))
+    coach = invited("Cy").0
+    (board, meet) = (coach.open_tab("/events/1"), coach.open_tab("/meets/1"))
+    expect board.texts(css(".totals dd")) == ["2 of 2", "8", "–"]
+    for tab in [copy board, desk.operator.open_tab("/events/1")] {
+      expect not tab.is_visible("Change the number of places")
+    }
+
+    tab = desk.referee.open_tab("/events/1")
+    ask_for(tab, "6")
+    expect tab.texts(css(".forecast .entry-detail")) == ["8 → 6 places"]
+    expect tab.texts(css(".forecast .move")) == ["Gia out of the final, first reserve (7th)"]
+    tab.click("Sign")
+
+    expect becomes_true(15s, () => board.texts(css(".totals dd")) == ["2 of 2", "6", "1:04.00"])
+    expect board.texts(css(".entry h3"))[0] == "Final changed to 6 places #10"
+    expect board.texts(css(".above-cut b")) == ["Fay"]
+    expect becomes_true(15s, () => meet.texts(css(".cut-time b")) == ["1:04.00", "–:––.––"])
+    expect coach.send(Server.events.board(other)).event.final_size == 8
+  })
+}
+
+test "a larger final is declared with spare lanes, and has a line for each swimmer" with test_tabs {
+  play(() => {
+    desk = touched()
+    confirm_both(desk)
+    tab = desk.referee.open_tab("/events/1?tab=history")
+    ask_for(tab, "10")
+    expect tab.texts(css(".forecast .ripple")) == ["Nobody moves into or out of the final."]
+    tab.click("Sign")
+    tab.click("Declare the final")
+    lines: List<Text> = [
+      "Lane 2: Gia",
+      "Lane 3: Eve",
+      "Lane 4: Cleo",
+      "Lane 5: Ada",
+      "Lane 6: Bea",
+      "Lane 7: Dot",
+      "Lane 8: Fay",
+    ]
+    expect tab.texts(css(".forecast .list-lines p")) == lines
+    tab.type("Reason", "No protests")
+    tab.click("Sign")
+    expect tab.texts(css(".entry .list-lines p")) == lines
+    expect lanes(desk, 1) == "- Gia Eve Cleo Ada Bea Dot Fay - -"
+
+    tab.click("Changes to the final")
+    expect tab.texts(css(".entry h3"))[..2]
+      == ["Final declared #11", "Final changed to 10 places #10"]
+    ask_for(tab, "9")
+    expect tab.has_text(css(".caution"), "Signing supersedes start list 1")
+  })
+}
+
+test "a number that doesn't fit can't be signed, even after one that did" with test_tabs {
+  play(() => {
+    desk = touched()
+    before = desk.board()
+    tab = desk.referee.open_tab("/events/1")
+    ask_for(tab, "4")
+    expect tab.is_enabled("Sign")
+    tab.type("Places in the final", each("0", "11", "4.5", ""))
+    expect tab.is_visible("Enter a whole number from 1 to 10.") and tab.is_disabled("Sign")
+    tab.press_in("Places in the final", "enter")
+    expect desk.board() == before and tab.count(css(".forecast")) == 0
+  })
+}
+
+test "before the first reading the same button edits the event, with no entry" with test_tabs {
+  play(() => {
+    desk = desk_for(start_list, 8)
+    tab = desk.referee.open_tab("/events/1")
+    tab.click("Change the number of places")
+    tab.type("Places in the final", "6")
+    tab.click("Save")
+    expect desk.board().event.final_size == 6 and desk.board().latest_entry == 0
   })
 }

@@ -30,7 +30,7 @@ pub view EntryCard(event_id: Int, entry: ShownEntry, children: view()) {
         <LaneChanges changes={entry.consequences.lane_changes}/>
         <a href={list_address(event_id, number)}>"Open start list {number}"</a>
       } else {
-        <ConsequenceList event_id={event_id} consequences={entry.consequences}/>
+        <ConsequenceList event_id={event_id} consequences={entry.consequences} is_resizing={entry.kind is :resizing}/>
       }
       if entry.consequences.supersedes is some(number) {
         <p class="supersedes">
@@ -70,7 +70,7 @@ view KindIcon(kind: EntryKind) {
 }
 
 // With an `event_id`, each name is a link to that swimmer's story, and a long list is folded.
-pub view ConsequenceList(consequences: Consequences, event_id: Int? = none) {
+pub view ConsequenceList(consequences: Consequences, is_resizing: Bool, event_id: Int? = none) {
   Consequences { moves, others_moved, .. } = consequences
 
   if not moves.is_empty() {
@@ -83,7 +83,11 @@ pub view ConsequenceList(consequences: Consequences, event_id: Int? = none) {
       <MoveList moves={moves} event_id={event_id}/>
     }
   }
-  if moves.all(move => move.crossing is none) { <p class="ripple">"No change to the final."</p> }
+  if moves.all(move => move.crossing is none) {
+    <p class="ripple">
+      if is_resizing { "Nobody moves into or out of the final." } else { "No change to the final." }
+    </p>
+  }
   if others_moved > 0 {
     <p class="ripple">
       "{others_moved.with_noun("other swimmer", "other swimmers")} changed place."

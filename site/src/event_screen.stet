@@ -9,6 +9,7 @@ import ./history_tab { HistoryTab }
 import ./layout { Shell }
 import ./proposal_card { ProposalCard }
 import ./ruling_dialog { RulingButton }
+import ./setup_forms { EditEventDialog }
 import ./standings_tab { StandingsTab }
 import ./swim_off { ReserveTieFlag, SwimOffFlag }
 
@@ -32,6 +33,7 @@ view EventScreen(id: Int, edit tab: Tab = :standings) at "/events/{id}" in Shell
       <Totals board={@board}/>
     </header>
     <FinalNotice event_id={id} declared={@board.declared}>
+      if @board.allowed.has(:rule) { <ResizeButton board={@board}/> }
       <DeclareButton board={@board}/>
     </FinalNotice>
     <OpenProposals board={@board}/>
@@ -73,6 +75,22 @@ view Totals(board: Board) {
       </dd>
     </div>
   </dl>
+}
+
+// Until the first reading this is just set-up. After that it can move swimmers, so it's a ruling.
+view ResizeButton(board: Board) {
+  var is_editing = false
+
+  (event, label) = (board.event, "Change the number of places")
+
+  if board.latest_entry == 0 {
+    <button on.click={@is_editing = true}>{label}</button>
+  } else {
+    <RulingButton event_id={event.id} ruling={:resize(event.final_size)} seen={board.latest_entry}>
+      {label}
+    </RulingButton>
+  }
+  if @is_editing { <EditEventDialog event={event} on.close={@is_editing = false}/> }
 }
 
 // If anything but a heat is in the way, the dialog says what.

@@ -13,7 +13,7 @@ fn Scope.has(self, entry: ShownEntry) -> Bool {
   match self {
     :everything => true
     :rulings => entry.kind is not :readings | :proposal
-    :moves => entry.issues is not none
+    :moves => entry.kind is :declaration | :resizing
       or entry.consequences.supersedes is not none
       or entry.consequences.moves.any(move => move.crossing is not none)
   }

@@ -4,9 +4,11 @@ import icons { Icon }
 import locale
 import widgets/dialog { AlertDialog }
 import widgets/toasts
+import ../../share/pool { FinalSize }
 import ../../share/ruling { Ruling }
 import ../../src/rulings { Preview }
 import ./entry_card { ConsequenceList, LaneChanges, ListLines }
+import ./layout { Field }
 import ./listing_fields { ListingFields }
 import ./reason_field { ReasonField }
 import ./swim_off { Lots, Ordering }
@@ -34,7 +36,10 @@ view RulingForm(request: Request) {
   var seen = request.seen
   var ruling = request.ruling
   var untouched = request.ruling
-  live preview = Server.rulings.preview(request.event_id, @ruling, @seen)
+  var places: FinalSize? = if request.ruling is :resize(size) { size } else { none }
+  live lacks_places = @ruling is :resize(_) and @places is none
+  live asked: Ruling = if @places is some(size) { :resize(size) } else { @ruling }
+  live preview = Server.rulings.preview(request.event_id, @asked, @seen)
   live on_screen = calls.keep_previous(@preview)
   live can_sign = @preview is some(shown) and shown.missed.is_empty() and shown.problem is none
 
@@ -63,7 +68,7 @@ view RulingForm(request: Request) {
   <form
     on.submit={
       // allow(unchecked-edit): the reason replaces nothing, and the server checks `seen`.
-      await Server.rulings.sign(request.event_id, @ruling, @seen, form)
+      await Server.rulings.sign(request.event_id, @asked, @seen, form)
       toasts.show("Signed and entered in the history.", kind: :success)
       @requested = none
     }
@@ -91,10 +96,15 @@ view RulingForm(request: Request) {
         on.club={@ruling = :relist(spot, swimmer, value)}
       />
     }
-    if @on_screen.value is some(shown) {
+    if @ruling is :resize(_) {
+      <Field label="Places in the final" type="number" value={edit @places} required autofocus/>
+    }
+    if @lacks_places {
+      <p class="notice problem">"Enter a whole number from 1 to 10."</p>
+    } else if @on_screen.value is some(shown) {
       <Forecast
         preview={shown}
-        is_declaration={@ruling is :declare(_)}
+        ruling={@ruling}
         on.catch_up={catch_up(shown)}
       />
     } else {
@@ -102,16 +112,16 @@ view RulingForm(request: Request) {
     }
     <ReasonField
       suggestions={usual_reasons(request.ruling)}
-      has_focus={request.ruling is not :relist(_, _, _)}
+      has_focus={request.ruling is not (:relist(_, _, _) | :resize(_))}
     />
     <footer>
       <button type="button" on.click={@requested = none}>"Cancel"</button>
-      <button class="primary" disabled={not @can_sign}><Icon name={icons.signature}/>"Sign"</button>
+      <button class="primary" disabled={@lacks_places or not @can_sign}><Icon name={icons.signature}/>"Sign"</button>
     </footer>
   </form>
 }
 
-view Forecast(preview: Preview, is_declaration: Bool, on.catch_up) {
+view Forecast(preview: Preview, ruling: Ruling, on.catch_up) {
   if not preview.missed.is_empty() {
     <div class="notice missed" role="alert">
       <b>"This happened after your screen was drawn"</b>
@@ -139,11 +149,11 @@ view Forecast(preview: Preview, is_declaration: Bool, on.catch_up) {
     <div class="forecast">
       <h3 class="eyebrow">"If you sign"</h3>
       if not preview.detail.is_empty() { <p class="entry-detail">{preview.detail}</p> }
-      if is_declaration {
+      if ruling is :declare(_) {
         <ListLines lines={preview.lines}/>
         <LaneChanges changes={preview.consequences.lane_changes}/>
       } else {
-        <ConsequenceList consequences={preview.consequences}/>
+        <ConsequenceList consequences={preview.consequences} is_resizing={ruling is :resize(_)}/>
       }
     </div>
   }
