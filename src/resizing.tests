@@ -266,3 +266,29 @@ test "before the first reading the same button edits the event, with no entry" w
     expect desk.board().event.final_size == 6 and desk.board().latest_entry == 0
   })
 }
+
+test "a swimmer's story and chart put her move down to the change of size" with test_tabs {
+  play(() => {
+    desk = touched()
+    confirm_both(desk)
+    tab = invited("Cy").0.open_tab("/events/1/heats/2/lanes/2")
+    expect tab.texts(css(".place-chart .ripple")) == ["The top 8 are above the dashed line."]
+    desk.rule(:resize(6))  // This doesn't move Eve, so it isn't part of her story.
+    desk.rule(:resize(4))
+    expect becomes_true(15s, () => tab.texts(css(".scoreboard .lamp")) == ["First reserve"])
+    expect tab.texts(css(".impact")) == [
+      "5th out of the final, first reserve Because the final went from 6 to 4 places",
+      "5th into the final From the ruling on this swim",
+    ]
+    expect tab.texts(css(".place-chart .ripple")) == [
+      "The top 4 are above the dashed line.",
+      "The final had a different number of places at some of these steps.",
+    ]
+
+    desk.rule(:withdraw(desk.row("Ada").spot))
+    expect becomes_true(
+      15s,
+      () => tab.is_visible("A withdrawal can put a lower place in the final."),
+    )
+  })
+}

@@ -1,7 +1,7 @@
 // One swimmer's story: every entry about their swim, and every other entry that moved them.
 import calls
 import server/backend { User }
-import ../share/pool { Spot }
+import ../share/pool { FinalSize, Spot }
 import ../share/position { Position }
 import ../share/times
 import ./access { Action }
@@ -14,10 +14,11 @@ import ./swim_offs { SwimOff }
 
 pub data Chapter {
   entry: ShownEntry,
-  is_own: Bool,        // whether the entry is about this swim
-  move: Move?,         // what it did to this swimmer
-  causes: List<Text>,  // what moved them, such as who passed them, if it's not their own
-  lane: LaneChange?,   // their lane before and after, if it declares the final
+  is_own: Bool,           // whether the entry is about this swim
+  move: Move?,            // what it did to this swimmer
+  causes: List<Text>,     // what moved them, such as who passed them, if it's not their own
+  lane: LaneChange?,      // their lane before and after, if it declares the final
+  final_size: FinalSize,  // as the entry left it
 }
 
 pub data Story {
@@ -46,13 +47,15 @@ export query of_swim(user: User, db: State, event_id: Int, spot: Spot) -> Story 
 }
 
 pub fn chapters_of(db: State, event_id: Int, results: Sheet, spot: Spot) -> List<Chapter> {
-  var chapters = List<Chapter>(), positions = results.positions()
+  var chapters = List<Chapter>(), positions = results.positions(), size = results.final_size
   swum = swim_offs.oldest_first(db, event_id)
   kept = swum.map(it => as_kept(db, event_id, results, it))
   for shown in history.newest_first(db, event_id, results) {
     entry = db.entry(event_id, shown.number)
     everyone = undo(results, edit positions, entry)
-    told = chapter(results, spot, entry, shown, everyone, swum, kept) else continue
+    final_size = size
+    if entry.deed.resizing() is some(change) { size = change.from }
+    told = chapter(results, spot, entry, shown, final_size, everyone, swum, kept) else continue
     chapters.push(told)
   }
 
@@ -99,6 +102,7 @@ fn chapter(
   spot: Spot,
   entry: Entry,
   shown: ShownEntry,
+  final_size: FinalSize,
   everyone: [Effect],
   swum: [SwimOff],
   kept: [SwimOff],
@@ -134,6 +138,7 @@ fn chapter(
     move: effect.map(it => history.move_of(results, it)),
     causes,
     lane,
+    final_size,
   }
 }
 

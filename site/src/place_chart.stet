@@ -3,7 +3,7 @@ import locale
 import ../../share/position { Position }
 import ../../src/story { Chapter }
 
-data Step { key number: Int, at: Moment, position: Position }
+data Step { key number: Int, at: Moment, position: Position, final_size: Int }
 
 // More than this wouldn't have room for their labels. The story has them all.
 const max_steps = 6
@@ -41,8 +41,11 @@ pub view PlaceChart(chapters: List<Chapter>, final_size: Int) {
         </ol>
       </div>
       <p class="ripple">"The top {final_size} are above the dashed line."</p>
+      if @steps.any(it => it.final_size != final_size) {
+        <p class="ripple">"The final had a different number of places at some of these steps."</p>
+      }
       if @steps.any(
-        it => it.position.status is :in_final and (it.position.place else 0) > final_size
+        it => it.position.status is :in_final and (it.position.place else 0) > max(it.final_size, final_size)
       ) {
         <p class="ripple">"A withdrawal can put a lower place in the final."</p>
       }
@@ -55,6 +58,7 @@ fn latest_steps(chapters: [Chapter]) -> List<Step> {
     number: chapter.entry.number,
     at: chapter.entry.signer.at,
     position: (try chapter.move).after,
+    final_size: chapter.final_size,
   })
 
   steps.truncate(max_steps)
