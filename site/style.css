@@ -145,7 +145,7 @@ fieldset[name=code] { display: contents }
 .field { display: grid; gap: .35rem }
 .forecast { display: grid; gap: .5rem; padding: .75rem 1rem; border: 1px solid var(--border); border-radius: var(--radius); background: var(--background) }
 .notice { --tone: var(--amber); display: grid; gap: .5rem; justify-items: start; padding: .75rem 1rem; border: 1px solid color-mix(in srgb, var(--tone) 55%, transparent); border-radius: var(--radius); background: color-mix(in srgb, var(--tone) 6%, var(--background)) }
-.notice > * { margin: 0 }
+.notice > :where(:not(dialog)) { margin: 0 }
 .call { display: flex; flex-wrap: wrap; align-items: center; gap: .75rem }
 .call > svg { flex: none; font-size: 1.25rem; color: var(--tone) }
 .call > div:first-of-type { flex: 1 1 14rem; display: grid; gap: .15rem }

@@ -260,7 +260,10 @@ test "before the first reading the same button edits the event, with no entry" w
   play(() => {
     desk = desk_for(start_list, 8)
     tab = desk.referee.open_tab("/events/1")
+    tab.resize(1280, 800)
     tab.click("Change the number of places")
+    box = tab.bounding_box(css("dialog"))
+    expect (box.x + box.width / 2.0 - 640.0).abs() < 10.0
     tab.type("Places in the final", "6")
     tab.click("Save")
     expect desk.board().event.final_size == 6 and desk.board().latest_entry == 0

@@ -30,7 +30,11 @@ pub view EntryCard(event_id: Int, entry: ShownEntry, children: view()) {
         <LaneChanges changes={entry.consequences.lane_changes}/>
         <a href={list_address(event_id, number)}>"Open start list {number}"</a>
       } else {
-        <ConsequenceList event_id={event_id} consequences={entry.consequences} is_resizing={entry.kind is :resizing}/>
+        <ConsequenceList
+          event_id={event_id}
+          consequences={entry.consequences}
+          is_resizing={entry.kind is :resizing}
+        />
       }
       if entry.consequences.supersedes is some(number) {
         <p class="supersedes">

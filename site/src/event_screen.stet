@@ -90,7 +90,9 @@ view ResizeButton(board: Board) {
       {label}
     </RulingButton>
   }
-  if @is_editing { <EditEventDialog event={event} on.close={@is_editing = false}/> }
+  if @is_editing {
+    <EditEventDialog event={event} on.close={@is_editing = false}/>
+  }
 }
 
 // If anything but a heat is in the way, the dialog says what.

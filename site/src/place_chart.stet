@@ -45,7 +45,8 @@ pub view PlaceChart(chapters: List<Chapter>, final_size: Int) {
         <p class="ripple">"The final had a different number of places at some of these steps."</p>
       }
       if @steps.any(
-        it => it.position.status is :in_final and (it.position.place else 0) > max(it.final_size, final_size)
+        it => it.position.status is :in_final
+          and (it.position.place else 0) > max(it.final_size, final_size)
       ) {
         <p class="ripple">"A withdrawal can put a lower place in the final."</p>
       }

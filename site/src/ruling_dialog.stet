@@ -102,11 +102,7 @@ view RulingForm(request: Request) {
     if @lacks_places {
       <p class="notice problem">"Enter a whole number from 1 to 10."</p>
     } else if @on_screen.value is some(shown) {
-      <Forecast
-        preview={shown}
-        ruling={@ruling}
-        on.catch_up={catch_up(shown)}
-      />
+      <Forecast preview={shown} ruling={@ruling} on.catch_up={catch_up(shown)}/>
     } else {
       <p class="skeleton">"Working out what this would do…"</p>
     }
@@ -116,7 +112,9 @@ view RulingForm(request: Request) {
     />
     <footer>
       <button type="button" on.click={@requested = none}>"Cancel"</button>
-      <button class="primary" disabled={@lacks_places or not @can_sign}><Icon name={icons.signature}/>"Sign"</button>
+      <button class="primary" disabled={@lacks_places or not @can_sign}>
+        <Icon name={icons.signature}/>"Sign"
+      </button>
     </footer>
   </form>
 }
