@@ -46,6 +46,11 @@ pub fn of(sheet: Sheet, clubs: Clubs, ruling: Ruling, number: Int) -> Outcome {
           or not seeding.is_true_of(list, result.applied_to(sheet))))
   }
 
+  // Once a lane has been entered, the final can be given any other size, at any stage.
+  claim if ruling is :resize(size) {
+    succeeds == (size != sheet.final_size and sheet.lanes.any(lane => lane.readings is not none))
+  }
+
   // A list is only issued when none is current and the event is settled, and it's true.
   claim if succeeds and result.issued is some(list) {
     sheet.current_list() is none

@@ -86,6 +86,13 @@ pub fn positions(results: [Result?], final_size: FinalSize) -> List<Position> {
   })
 }
 
+// The size of the final has no bearing on anyone's time or place.
+pub proof fn size_alters_no_place(results: [Result?], one: FinalSize, other: FinalSize) {
+  claim every i, it in positions(results, one) {
+    it.time == positions(results, other)[i].time and it.place == positions(results, other)[i].place
+  }
+}
+
 fn reserve(rank: Position, ranks: [Position], final_size: FinalSize) -> Reserve? {
   beyond = try rank.place - final_size
   if beyond is not 1 | 2 { return none }

@@ -100,13 +100,26 @@ pub fn rule(
       }
   }
 
-  // Correcting a name or a club changes no reading, proposal or result, and so moves nobody.
-  claim if ruling is :relist(_, _, _) {
+  // Correcting a name or a club changes no reading, proposal or result, and so moves nobody. Nor
+  // does changing the size of the final, so every other ruling stands.
+  claim if ruling is :relist(_, _, _) | :resize(_) {
     every key: (Int, Spot) {
       db.readings.row(key) == (old db).readings.row(key)
         and db.proposals.row(key) == (old db).proposals.row(key)
         and db.results.row(key) == (old db).results.row(key)
     }
+  }
+
+  // A change of size gives this event that size, and leaves everyone in her lane.
+  claim if succeeds and ruling is :resize(size) {
+    (old db).events.row(event_id) is some(was)
+      and db.events.row(event_id) == (Event { ..was, final_size: size })
+      and every key: (Int, Spot) { db.swims.row(key) == (old db).swims.row(key) }
+  }
+
+  // Nothing else about any event changes.
+  claim every id: Int {
+    db.events.row(id) == (old db).events.row(id) or (id == event_id and ruling is :resize(_))
   }
 
   // A ruling that's refused alters nothing.

@@ -185,8 +185,8 @@ pub State is saved_state.Stored {
     tx.guard_rule("a lane that has been entered only changes its swimmer by a ruling", swims_stay)
     proved require swims_stay or is_left_out
 
-    events_stay = events.all_changes(before.events, (id, _, _) => {
-      before.latest_entry(id) == 0 or audit.explains_event(before, after, id)
+    events_stay = events.all_changes(before.events, (id, old_row, _) => {
+      old_row is none or before.latest_entry(id) == 0 or audit.explains_event(before, after, id)
     })
 
     tx.guard_rule("an event that has begun only changes its final's size, by a ruling", events_stay)
