@@ -91,3 +91,11 @@ with tempfile.TemporaryDirectory() as folder:
         places = [chapter["move"]["after"]["place"] for chapter in story["chapters"][:-1]]
         assert places == list(range(291, 0, -10))
         assert len(timed(referee, "meets/overview", id=meet)["swims"]) == 300 + 29 * 30
+
+        timed(referee, "rulings/preview", event_id=1, ruling={"resize": 10}, seen=334)
+        timed(referee, "rulings/sign", event_id=1, ruling={"resize": 10}, seen=334, reason="Ten lanes")
+        resized = timed(referee, "events/board", id=1)
+        assert [lane["position"]["place"] for lane in resized["lanes"]] == list(range(300, 0, -1))
+        assert sum(lane["position"]["status"] == "in_final" for lane in resized["lanes"]) == 10
+        second = timed(referee, "finals/start_list", event_id=1, number=2)
+        assert len(second["lanes"]) == 8 and second["superseded"]["entry"] == 335
