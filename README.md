@@ -1,6 +1,6 @@
 # Swim Meet Results Register
 
-The official record of a meet's heat times and rulings. Timing operators enter each lane's touchpad and watches, and propose corrections. The referee confirms heats, decides corrections, disqualifies, reinstates, records swim-offs and withdrawals, and corrects a swimmer's name or club, and sees whom a ruling would move before signing it. The final is provisional until the referee declares it, which issues a start list with its lanes and reserves, ready to print. Coaches follow the standings, and open any swimmer to find every change that moved them, including changes to other people's swims. NOTES.md has the rules, and the questions that the brief leaves open.
+The official record of a meet's heat times and rulings. Timing operators enter each lane's touchpad and watches, and propose corrections. The referee confirms heats, decides corrections, disqualifies, reinstates, records swim-offs and withdrawals, corrects a swimmer's name or club, and changes the number of places in a final, and sees whom a ruling would move before signing it. The final is provisional until the referee declares it, which issues a start list with its lanes and reserves, ready to print. Coaches follow the standings, and open any swimmer to find every change that moved them, including changes to other people's swims. NOTES.md has the rules, and the questions that the brief leaves open.
 
 ## Starting it
 It needs Node 22.15 or later. Choose a password of your own:
@@ -20,8 +20,8 @@ Run the proofs with `stet prove`, and the tests with `stet test --scripts`. The 
 
 **Proved for every mutation,** and checked again on every save:
 - A saved reading or history entry is never changed or removed.
-- Nor is a final's start list, apart from being marked as superseded, and it then stays so. That its page shows what was saved is only tested.
-- Only a referee makes a ruling, even a rejection, or changes an official result, a meet, an event, a start list or a coach's club.
+- Nor is a final's start list, apart from being marked as superseded, and it then stays so. That its page shows what was saved, with as many lanes as the final had then, is only tested.
+- Only a referee makes a ruling, even a rejection, or changes an official result, a meet, an event, the size of its final, a start list or a coach's club.
 - Only an operator or a referee writes a reading, a proposal, an entry or a note.
 
 **Proved for every mutation but the one that loads the sample,** and checked on every save, including that one:
@@ -29,6 +29,7 @@ Run the proofs with `stet prove`, and the tests with `stet test --scripts`. The 
 - A new reading or proposal comes with a new entry that says the same, and only a ruling closes a proposal.
 - A result only changes along with a ruling that names its lane. It's never removed, and it keeps the time that its readings gave when it was confirmed, beneath any corrections.
 - A final's start list is only issued or superseded along with a ruling that gives its number.
+- An event with a history keeps its name, and the size of its final only changes along with a ruling that gives the old and new sizes.
 - No ruling is saved from an outdated screen. That the page says truly which entries it had is only tested.
 - A lane that has been entered only changes its swimmer's name or club along with a ruling that gives the old and new values, and it keeps the name that it was first entered under. Telling which club a start list or a correction means is only tested.
 - A note is written on a lane that has been entered, and is never changed or removed.
@@ -41,10 +42,11 @@ Run the proofs with `stet prove`, and the tests with `stet test --scripts`. The 
 - The qualifying order is that same ranking without the withdrawn swimmers, who are never finalists or reserves. Of the others, nobody qualifies ahead of someone faster, and the final never has too many. A swim-off is flagged just when a spot within the final is shared by more swimmers than there's room for. The next two spots are the reserves', and those who share one are tied for reserve.
 - A lane's swim-offs are exactly those on record. For a result that the first version saved, those are the ones that stand in the history, or the one that it saved if it passed one over. Telling whether it did is only tested, and so is keeping them oldest first.
 - A start list is only drawn up when none is current, every lane is confirmed, no correction is waiting and the last place isn't tied. It has just the present finalists and reserves, with their names and times, in the qualifying order whatever the draw. Each finalist has her seed's lane, and seeds go outward from the middle, higher first.
-- A ruling is worked out to supersede the current list just when it would leave that with other finalists, reserves, ranks, names, clubs or times than the event's.
+- A ruling is worked out to supersede the current list just when it changes the size of the final, or would leave the list with other finalists, reserves, ranks, names, clubs or times than the event's.
 - The board that's sent for an event has everyone on its start list with their saved name and time, no more finalists than the event has places, and nobody in the final ahead of someone faster who hasn't withdrawn. No withdrawn swimmer is a finalist or a reserve on it. A finalist only keeps out a rival with her time by having beaten her in a swim-off that's on record, even in a meet that the first version saved. What the other screens are sent is only tested.
 - A ruling is refused if its screen lacked any earlier ruling in the event, or a reading or a proposal for a lane that it names, or for any lane if it's about a swim-off or declares the final. A refused ruling alters nothing. One that's possible, from a screen with the whole history, is made.
 - Correcting a name or a club changes no reading, proposal or result.
+- Changing the size of a final gives that event the size that was asked for, and changes no other event, swimmer, reading, proposal or result. Given each lane's result, times and places are the same at every size. Once a lane has been entered, any other size from 1 to 10 is possible.
 - All of a swim's notes open for an official, or for a coach of the club that its swimmer is in now, and none opens for anyone else. The only other code that can look inside one is the check of its signature.
 - A coach gets the same reply or refusal for any swim's notes, whether or not another club's swimmer has a note. No other query reads the notes, unless src/state.stet is given a new way to, and writing one changes no other table. This says nothing of how long a reply takes, and that an open page is sent nothing is only tested.
 
@@ -52,17 +54,16 @@ Run the proofs with `stet prove`, and the tests with `stet test --scripts`. The 
 - Each entry does just what it says. src/replay.stet carries it out on the old rows, apart from the code that made it, and has to get the new ones. So a ruling changes only its own part of its own lanes, and a swim-off is saved in its entry's order, for just those who are tied. It stays until it's reversed, which takes out no other.
 - A current start list has exactly the present finalists, each in her seeded lane. src/replay.stet seeds each new list its own way, from its entry's draw, and compares the current one with the standings after every ruling.
 - Each entry lists exactly the moves that it caused, and entries are numbered with no gaps.
-- An event with a history keeps its name and its final.
 - A new reason, and a new name for a person, a swimmer or a club, has something in it that can be seen.
 - Nobody is given a name that another account has, and only a referee changes one.
 
 **Only tested:**
-- That fair readings, proposals and rulings are accepted, and the rest refused. Generated meets are compared with a plain model, and include partly swum events, watches, late readings, early rulings, rejections, runs of swim-offs, changes of club, withdrawals, declarations and outdated screens.
+- That fair readings, proposals and rulings are accepted, and the rest refused. Generated meets are compared with a plain model, and include partly swum events, watches, late readings, early rulings, rejections, runs of swim-offs, changes of club, withdrawals, changes of size, declarations and outdated screens.
 - That a meet which an earlier version saved opens undeclared, with the same standings.
 - Which exports each role may call, and that generated requests never break a rule or get a 500.
 - That no route gives away a note or an email address, by playing scenes with and without it.
-- Six races, each with about two hundred timings under `--thorough`, a crash during a ruling, lost replies and restarts.
-- That a story names just the rivals who withdrew, came back, passed a swimmer, drew level or fell back, on those generated meets. Which swim-off it names is tested by examples.
+- Seven races, each with about two hundred timings under `--thorough`, a crash during a ruling, lost replies and restarts.
+- That a story names just the rivals who withdrew, came back, passed a swimmer, drew level or fell back, and any change of size that moved her, on those generated meets. Which swim-off it names is tested by examples.
 - Reading a typed time, the time to qualify, whose lanes a declaration changed, the preview of a ruling with its warnings, and the whole page. A test measures that a start list fits one sheet, on which a crowd of tied reserves is set smaller.
 
 ## Finding your way
