@@ -16,39 +16,51 @@ Nobody can join uninvited. A referee can demote or disable any other referee.
 A signature's name doesn't prove who signed. No two accounts have the same name at once, but a referee can take one that its owner has given up, or one that only looks like another, as with a Cyrillic letter. The entry still has the real account's id, though no screen shows it.
 
 ## What's proved, and what's tested
-Run the proofs with `stet prove`, and the tests with `stet test --scripts`. The proofs take the store's library on trust, along with who it says is signed in. They're about this build's changes, and not rows that were saved some other way.
+Run the proofs with `stet prove`, and the tests with `stet test --scripts`. The proofs are about the server, and not the page. They trust Stet's store, including who it says is signed in, and they cover what this build saves, and not rows that were saved some other way.
 
-**Proved for every mutation,** and checked again on every save:
+**Proved for every change that anyone can make,** and checked again on every save:
 - A saved reading or history entry is never changed or removed.
-- Nor is a final's start list, apart from being marked as superseded, and it then stays so. That its page shows what was saved, with as many lanes as the final had then, is only tested.
-- Only a referee makes a ruling, even a rejection, or changes an official result, a meet, an event, the size of its final, a start list or a coach's club.
+- Nor is a final's start list, apart from being marked as superseded, and it then stays so.
+- Only a referee makes a ruling, even a rejection, or changes an official result, a meet, an event, the size of its final, who is in a heat or a coach's club.
 - Only an operator or a referee writes a reading, a proposal, an entry or a note.
 
-**Proved for every mutation but the one that loads the sample,** and checked on every save, including that one:
+**Proved for every change but loading the sample,** and checked on every save, including that one:
 - Each entry and note has its maker's id, name, role and time. The sample has its loader's id, with made-up names, roles and times.
 - A new reading or proposal comes with a new entry that says the same, and only a ruling closes a proposal.
 - A result only changes along with a ruling that names its lane. It's never removed, and it keeps the time that its readings gave when it was confirmed, beneath any corrections.
 - A final's start list is only issued or superseded along with a ruling that gives its number.
 - An event with a history keeps its name, and the size of its final only changes along with a ruling that gives the old and new sizes.
 - No ruling is saved from an outdated screen. That the page says truly which entries it had is only tested.
-- A lane that has been entered only changes its swimmer's name or club along with a ruling that gives the old and new values, and it keeps the name that it was first entered under. Telling which club a start list or a correction means is only tested.
+- Once a lane has been entered, its swimmer's name or club only changes along with a ruling that gives the old and new values, and the name that it was first entered under stays on record. Matching a typed club to a known one is only tested.
 - A note is written on a lane that has been entered, and is never changed or removed.
 
-**Proved of the one function that does the job:**
+**Proved of the one function that does each job.** These start from each lane's saved result, including its swim-offs. That a ruling saves the result that its entry describes isn't proved, but is checked on every save.
+
+*Times and places*
 - A lane's time is its touchpad's, or else its watches' as NOTES.md says. Its official time is its newest correction's, if it has one.
 - Only confirming a heat fixes the time that a lane's readings give. Until then, the lane waits unless a correction or a disqualification stands.
-- Given each lane's result, nobody is placed ahead of someone faster, and a place is one more than the number ahead, whoever has withdrawn.
-- Given each lane's result, those who are placed with one time are in the order of the newest swim-off that they all have. With no such one, they share a place, so two different swim-offs never break a tie.
-- The qualifying order is that same ranking without the withdrawn swimmers, who are never finalists or reserves. Of the others, nobody qualifies ahead of someone faster, and the final never has too many. A swim-off is flagged just when a spot within the final is shared by more swimmers than there's room for. The next two spots are the reserves', and those who share one are tied for reserve.
-- A lane's swim-offs are exactly those on record. For a result that the first version saved, those are the ones that stand in the history, or the one that it saved if it passed one over. Telling whether it did is only tested, and so is keeping them oldest first.
-- A start list is only drawn up when none is current, every lane is confirmed, no correction is waiting and the last place isn't tied. It has just the present finalists and reserves, with their names and times, in the qualifying order whatever the draw. Each finalist has her seed's lane, and seeds go outward from the middle, higher first.
-- A ruling is worked out to supersede the current list just when it changes the size of the final, or would leave the list with other finalists, reserves, ranks, names, clubs or times than the event's.
-- The board that's sent for an event has everyone on its start list with their saved name and time, no more finalists than the event has places, and nobody in the final ahead of someone faster who hasn't withdrawn. No withdrawn swimmer is a finalist or a reserve on it. A finalist only keeps out a rival with her time by having beaten her in a swim-off that's on record, even in a meet that the first version saved. What the other screens are sent is only tested.
-- A ruling is refused if its screen lacked any earlier ruling in the event, or a reading or a proposal for a lane that it names, or for any lane if it's about a swim-off or declares the final. A refused ruling alters nothing. One that's possible, from a screen with the whole history, is made.
+- Nobody is placed ahead of someone faster. A place is one more than the number ahead, counting those who have withdrawn.
+- Swimmers with the same time are placed by the newest swim-off that they were all in. If there's none, they share a place.
+- Reading a result loses none of its swim-offs and adds none. The app's first version had room for only one, so its results get the rest back from the history, apart from the exception in NOTES.md. Spotting that exception is only tested, and so is keeping swim-offs oldest first.
+
+*The final*
+- The qualifying order is the same ranking without the withdrawn swimmers, who are never finalists or reserves. Of the others, nobody qualifies ahead of someone faster.
+- The final never has too many swimmers. A swim-off is flagged just when more are tied for its last places than there's room for.
+- The next two in the qualifying order are the reserves, and those who share either spot are tied for reserve.
+- The final is only declared when no start list is current, every lane is confirmed, no correction is waiting and the last place isn't tied.
+- Its start list is in the qualifying order, whatever the draw, and its lanes go outward from the middle, higher first.
+- Changing the size of the final supersedes the current list. So does any ruling after which the list is found not to match the standings, and no other. The comparison itself isn't proved, so that a list has just the right finalists and reserves, with their names, clubs and times, is only checked on every save.
+- The board that's sent for an event has everyone in its heats, with their saved name and time. It has no more finalists than places, and no withdrawn finalist or reserve. A finalist keeps out nobody who is faster and still eligible, and only keeps out a rival with her own time by having beaten her in a swim-off. What the other screens are sent is only tested.
+
+*Rulings*
+- A ruling is refused if the referee's screen lacked an earlier ruling in the event, or a reading or a proposal for a lane that it's about. A swim-off or a declaration is about every lane. A screen that has the whole history is never refused as outdated.
+- A refused ruling alters nothing.
 - Correcting a name or a club changes no reading, proposal or result.
-- Changing the size of a final gives that event the size that was asked for, and changes no other event, swimmer, reading, proposal or result. Given each lane's result, times and places are the same at every size. Once a lane has been entered, any other size from 1 to 10 is possible.
-- All of a swim's notes open for an official, or for a coach of the club that its swimmer is in now, and none opens for anyone else. The only other code that can look inside one is the check of its signature.
-- A coach gets the same reply or refusal for any swim's notes, whether or not another club's swimmer has a note. No other query reads the notes, unless src/state.stet is given a new way to, and writing one changes no other table. This says nothing of how long a reply takes, and that an open page is sent nothing is only tested.
+- Once a lane has been entered, the final can be given any other size from 1 to 10. That changes no other event, and nobody's readings, proposal, result, time or place.
+
+*Notes*
+- A swim's notes open for an official, or for a coach of the club that its swimmer is in now, and for nobody else. That they're shown every note, as it was written, is only tested.
+- A coach can't tell whether another club's swimmer has a note, since asking for any swim's notes gets the same answer either way. No other query reads the notes, unless src/state.stet is given a new way to, and writing one changes nothing else in the register. This says nothing of how long an answer takes, and that an open page is sent nothing is only tested.
 
 **Checked on every save,** which is refused whole if a check fails:
 - Each entry does just what it says. src/replay.stet carries it out on the old rows, apart from the code that made it, and has to get the new ones. So a ruling changes only its own part of its own lanes, and a swim-off is saved in its entry's order, for just those who are tied. It stays until it's reversed, which takes out no other.
@@ -63,7 +75,8 @@ Run the proofs with `stet prove`, and the tests with `stet test --scripts`. The 
 - Which exports each role may call, and that generated requests never break a rule or get a 500.
 - That no route gives away a note or an email address, by playing scenes with and without it.
 - Seven races, each with about two hundred timings under `--thorough`, a crash during a ruling, lost replies and restarts.
-- That a story names just the rivals who withdrew, came back, passed a swimmer, drew level or fell back, and any change of size that moved her, on those generated meets. Which swim-off it names is tested by examples.
+- That a story names just the rivals who withdrew, came back, passed a swimmer, drew level or fell back, and any change of size that moved her, on those generated meets. That leaves out entries about her own lane, such as the one that confirms her heat, which name no rivals (REVIEWS.md, bug 1). Which swim-off it names is tested by examples.
+- That a start list's page shows what was saved, with as many lanes as the final had then.
 - Reading a typed time, the time to qualify, whose lanes a declaration changed, the preview of a ruling with its warnings, and the whole page. A test measures that a start list fits one sheet, on which a crowd of tied reserves is set smaller.
 
 ## Finding your way
