@@ -19,6 +19,7 @@
 12. A lane's swim-offs are those on record, and only one of those breaks a tie for the final. That includes meets that the first version saved.
 13. A meet that an earlier version saved opens undeclared, with the same times, places, finalists and history.
 14. Only the referee changes the size of a final, and changing it alters nobody's readings, time or place.
+15. A slow reply never puts a reading in the wrong lane.
 
 | | Visitor | Coach | Timing operator | Referee |
 |-|-|-|-|-|
@@ -34,6 +35,7 @@
 - The referee may do an operator's work. The history then shows one name on both the proposal and the approval.
 - Readings alone give no place. A lane has none until the referee confirms its heat or approves a correction to it.
 - A lane has a touchpad and three watches. A reading that's left blank can be filled in later, once. A lane with no reading at all is entered as "no time".
+- Saving a lane's readings opens the next lane of its heat that has none. But if anything is typed during the save, even a Tab, the form closes and the screen says that the typing wasn't saved. Keys then do nothing until the operator clicks a lane, or presses Escape to pick one by the keyboard. A second Enter isn't typing.
 - A lane's time is its touchpad's. Without that, it's the middle of three watches, the average of two with the thousandths dropped, or the only one.
 - A lane is marked for checking when its touchpad and its watches are more than 0.30 s apart. The referee is warned before any ruling that would newly place its swimmer by that touchpad.
 - A reading that comes after a lane is confirmed doesn't change its result. That takes a correction.

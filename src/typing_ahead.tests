@@ -4,7 +4,7 @@ import test_tabs { BrowserTab, css, wait }
 import server/scenarios
 import ../share/readings { Readings }
 import ../share/times { Time }
-import ./desk { Desk, one_heat, open_desk }
+import ./desk { Desk, ada, one_heat, open_desk }
 import ./main { play }
 
 with scenarios, test_tabs
@@ -64,6 +64,78 @@ test "an operator who waits for each lane's form goes down the heat, however slo
     expect first_heat(desk)
       == [Readings { pad: 6111 }, Readings { pad: 6222 }, Readings { pad: 6333 }]
     expect not is_warning(tab) and not tab.is_visible("Save readings")
+  })
+}
+
+// Ada's touchpad has been sent, and the reply won't come for five seconds.
+fn saving_ada(desk: Desk) -> BrowserTab {
+  tab = desk.operator.open_tab("/events/1?tab=heats")
+  tab.click("Enter readings for Ada")
+  tab.set_network(:late_reply(5s))
+  key_in(tab, "10111")
+  wait(1s)
+  tab
+}
+
+test "a digit, a Tab or a paste counts as typing, but a second Enter or a Shift doesn't" {
+  play(() => {
+    tab = saving_ada(open_desk())
+    (key, is_typing) =
+      each(("1", true), ("tab", true), ("paste", true), ("enter", false), ("shift", false))
+    if key == "paste" { tab.paste("Touchpad", "10222") } else { tab.press(key) }
+    wait(10s)
+    expect is_warning(tab) == is_typing
+    expect tab.is_visible("Readings for heat 1, lane 4") != is_typing
+  })
+}
+
+test "a lane that's picked before the late reply gets only what's typed for it" {
+  play(() => {
+    desk = open_desk()
+    tab = saving_ada(desk)
+    if each(true, false) { key_in(tab, "10222") } else { tab.paste("Touchpad", "10222") }
+    wait(1s)
+    tab.click("Enter readings for Cleo")
+    wait(each(0s, 5s))
+    expect tab.is_visible("Readings for heat 1, lane 5") and tab.value("Touchpad") == ""
+    key_in(tab, "10333")
+    wait(10s)
+    expect first_heat(desk) == [Readings { pad: 6111 }, none, Readings { pad: 6333 }]
+  })
+}
+
+test "after Escape, a lane can be picked by the keyboard" {
+  play(() => {
+    tab = saving_ada(open_desk())
+    key_in(tab, "10222")
+    wait(10s)
+    tab.press("tab")
+    expect tab.is_focused(css(".unsaved-typing"))
+    tab.press("escape")
+    for _ in 0..6 {
+      if not tab.is_focused("Enter readings for Bea") { tab.press("tab") }
+    }
+
+    tab.press("enter")
+    expect tab.is_visible("Readings for heat 1, lane 4") and not is_warning(tab)
+  })
+}
+
+test "if the slow save is refused, she's told why, and the next slip doesn't take its place" {
+  play(() => {
+    desk = open_desk()
+    tab = desk.operator.open_tab("/events/1?tab=heats")
+    tab.click("Enter readings for Ada")
+    tab.set_network(:late_request(2s))
+    key_in(tab, "10111")
+    desk.touch([(ada, "1:01.10")])
+    for digits in ["10222", "10333", "10444"] {
+      key_in(tab, digits)
+      wait(3s)
+    }
+
+    expect first_heat(desk) == [Readings { pad: 6110 }, none, none] and is_warning(tab)
+    expect tab.has_text(css("body"), "Touchpad is already entered as 1:01.10 for Ada")
   })
 }
 

@@ -12,30 +12,62 @@ import ./ruling_dialog { RulingButton }
 import ./setup_forms { AddSwimmersDialog, EditEventDialog }
 import ./timing_forms { ReadingsDialog }
 
+// `stopped` means that something was typed while that lane was being saved. The operator is then
+// ahead of the form, so any lane that it went on to would get another's time.
+type Entering = idle | lane(Spot) | stopped(Spot)
+
 pub view HeatsTab(board: Board) {
   live heats = Set.of(board.lanes.map(lane => lane.spot.heat)).into_list()
-  var entering: Spot? = none
+  var entering = Entering.idle
 
   // An operator goes down the heat without touching the mouse.
   fn go_to_next_lane(after: Spot) {
-    @entering = board.lanes.first_where(lane => {
+    next = board.lanes.first_where(lane => {
       lane.spot.heat == after.heat and lane.spot.lane > after.lane and lane.readings is none
-    })?.spot
+    })
+
+    @entering = if next is some(lane) { :lane(lane.spot) } else { :idle }
   }
 
   if board.lanes.is_empty() { <p class="empty">"Nobody is on the start list."</p> }
   for heat in @heats key heat {
-    <HeatCard board={board} heat={heat} on.enter={@entering = value}/>
+    if @entering is :stopped(spot) and spot.heat == heat { <UnsavedTyping spot={spot}/> }
+    <HeatCard board={board} heat={heat} on.enter={@entering = :lane(value)}/>
   }
   if board.allowed.has(:set_up) { <SetupButtons board={board}/> }
-  if board.lanes.first_where(lane => @entering == lane.spot) is some(lane) {
+  if board.lanes.first_where(lane => @entering == :lane(lane.spot)) is some(lane) {
     <ReadingsDialog
       event_id={board.event.id}
       lane={lane}
       on.save={go_to_next_lane(value)}
-      on.close={@entering = none}
+      on.type_ahead={@entering = :stopped(lane.spot)}
+      on.close={@entering = :idle}
     />
   }
+}
+
+// This keeps the keyboard until Escape, since the operator may not have looked up yet. Otherwise a
+// slip's Tab and Enter would open some lane's form for the next slip.
+view UnsavedTyping(spot: Spot) {
+  var keeps_keyboard = true
+
+  <div
+    class="notice problem unsaved-typing"
+    role="alert"
+    tabindex="-1"
+    autofocus
+    on.keydown={
+      if event.key == "Escape" { @keeps_keyboard = false }
+      if event.key == "Tab" and @keeps_keyboard { event.prevent_default() }
+    }
+  >
+    <b>"Some typing wasn't saved"</b>
+    <p>
+      "You typed while {spot.words()} was still being saved, so nothing after that was taken. "
+      "Check the lanes below against your slips, and click one to go on. To use the keyboard, "
+      "press Escape and then Tab."
+    </p>
+  </div>
 }
 
 view SetupButtons(board: Board) {

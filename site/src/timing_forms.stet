@@ -1,39 +1,56 @@
 // The timing operator's forms.
+import browser
 import calls
 import widgets/dialog { AlertDialog }
 import ../../share/pool { Spot }
 import ../../share/readings { Device }
 import ../../share/times
 import ../../src/events { LaneRow }
-import ../../src/timing
+import ../../src/timing { TypedReadings }
 import ./layout { Field }
 import ./reason_field { ReasonField }
 
-pub view ReadingsDialog(event_id: Int, lane: LaneRow, on.save: Spot, on.close) {
+// `on.type_ahead` says that something was typed while the lane was being saved, and has been lost.
+pub view ReadingsDialog(event_id: Int, lane: LaneRow, on.save: Spot, on.type_ahead, on.close) {
   <AlertDialog aria-label="Readings" on.close={on.close()}>
     <ReadingsForm
       key={lane.spot}
       event_id={event_id}
       lane={lane}
       on.save={on.save(value)}
+      on.type_ahead={on.type_ahead()}
       on.close={on.close()}
     />
   </AlertDialog>
 }
 
-view ReadingsForm(event_id: Int, lane: LaneRow, on.save: Spot, on.close) {
+view ReadingsForm(event_id: Int, lane: LaneRow, on.save: Spot, on.type_ahead, on.close) {
   live decision = calls.deciding_on(lane.swimmer)
 
   // These stay as they were when the form opened. If another operator gets there first, the server
   // then says so, and what's been typed doesn't vanish.
   var saved = copy lane.readings
 
-  <form
-    on.submit={
-      await Server.timing.enter(event_id, lane.spot, @decision.seen, form)
-      on.save(lane.spot)
-    }
-  >
+  action save(typed: TypedReadings) {
+    skip if running
+
+    await Server.timing.enter(event_id, lane.spot, @decision.seen, typed)
+    on.save(lane.spot)
+  }
+
+  fn notice_typing() {
+    if save.running { on.type_ahead() }
+  }
+
+  // The form itself wouldn't hear a key once a click has moved the focus, nor a phone's keyboard,
+  // which may send only text.
+  fn listen_for_typing() {
+    window.on_keydown(event => if is_typing(event) { notice_typing() }, capture: true)
+    window.on_beforeinput(event => if event.data is not none { notice_typing() }, capture: true)
+    window.on_paste(_ => notice_typing(), capture: true)
+  }
+
+  <form on.submit={save(form)} on.mount={listen_for_typing()}>
     <hgroup>
       <h2>{lane.swimmer}</h2>
       <p>"Readings for {lane.spot.words()}"</p>
@@ -55,6 +72,12 @@ view ReadingsForm(event_id: Int, lane: LaneRow, on.save: Spot, on.close) {
       <button class="primary">"Save readings"</button>
     </footer>
   </form>
+}
+
+// A second Enter loses nothing, but a lost Tab would put a watch's time under the touchpad.
+fn is_typing(event: KeyboardEvent) -> Bool {
+  is_shortcut = event.ctrl_key or event.meta_key
+  not is_shortcut and (event.key.char_count() == 1 or event.key is "Tab" | "Backspace" | "Delete")
 }
 
 pub view CorrectionDialog(event_id: Int, lane: LaneRow, on.close) {
