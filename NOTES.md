@@ -20,6 +20,7 @@
 13. A meet that an earlier version saved opens undeclared, with the same times, places, finalists and history.
 14. Only the referee changes the size of a final, and changing it alters nobody's readings, time or place.
 15. A slow reply never puts a reading in the wrong lane.
+16. A ruling is only signed for the event on the screen.
 
 | | Visitor | Coach | Timing operator | Referee |
 |-|-|-|-|-|
@@ -44,6 +45,7 @@
 - A heat can be confirmed once each of its lanes has been entered, and its open proposals are decided. Confirming takes in lanes that have been ruled on, even if the heat has no others, and leaves their rulings standing.
 - A lane that was already official in a meet that an earlier version saved counts as confirmed.
 - A screen is outdated for a ruling if the event has had another ruling since, or a lane that the ruling is about has had a reading or a proposal. A swim-off or a declaration is about every lane, and a change of the final's size is about none.
+- A ruling's dialog closes, signing nothing, when its screen is left by any means. It stays open when someone else's change arrives behind it.
 - Swimmers with the same time share a place, and the next place is skipped.
 - A swim-off is recorded once every lane of the event is confirmed, as a finishing order with no ties. It's between those who are tied for the last place or, if nobody is, those who are tied for reserve.
 - Every swim-off stands until it's reversed. A tie goes by the newest standing one in which all of the tied swimmers swam. With no such one they share the place, so a newcomer to the tie brings the flag back. Separate swim-offs are never combined.

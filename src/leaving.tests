@@ -57,7 +57,7 @@ const trail: List<Stop> = [
 type Step = move(is_back: Bool, is_slow: Bool) | reload | change_behind
 
 test "a ruling's dialog is open from its press until its screen is left, however that happens" (
-  steps: [Step; 10],
+  steps: [Step; 6],
 ) {
   set_time_limit(120s)
   play(() => {

@@ -2,6 +2,7 @@
 import calls
 import icons { Icon }
 import locale
+import router
 import widgets/dialog { AlertDialog }
 import widgets/toasts
 import ../../share/pool { FinalSize }
@@ -25,6 +26,17 @@ pub view RulingButton(event_id: Int, ruling: Ruling, seen: Int, children: view()
 
 // The layout draws this once, so it stays open even if someone else's change removes its button.
 pub view RulingDialog() {
+  // A request ends with its screen. The address changes first, and the old screen's buttons still
+  // work until the next has loaded. A browser may also keep the whole page, to come Back to.
+  task close_on_leaving {
+    restart on router.url, router.shown_url()
+
+    loop {
+      @requested = none
+      await Window.wait_for(["pagehide"])
+    }
+  }
+
   if @requested is some(request) {
     <AlertDialog class="ruling" aria-label="Ruling" on.close={@requested = none}>
       <RulingForm request={request}/>
