@@ -1,8 +1,9 @@
 // Rulings on a lane whose heat hasn't been confirmed.
 import test_tabs { css }
 import server/scenarios
+import ../share/pool { Spot }
 import ../share/times { Time }
-import ./desk { Desk, ada, bea, one_heat }
+import ./desk { Desk, ada, bea, cleo, desk_for, dot, eve, one_heat }
 import ./main { play }
 import ./timing { TypedReadings }
 
@@ -94,5 +95,49 @@ test "a heat whose lanes have all been ruled on is still confirmed, and a swim-o
     tab.click("Sign")
     expect tab.texts(css(".heat .official")) == ["59.00", "59.00"]
     expect tab.texts(css(".heat .lamp")) == ["Official"] and tab.is_visible("Record the swim-off")
+  })
+}
+
+// Ada's soft touch has been corrected, and her heat is waiting to be confirmed.
+fn after_soft_touch(desk: Desk) {
+  desk.touch([(ada, "1:02.50"), (bea, "1:00.00"), (cleo, "1:01.00")])
+  desk.correct(ada, "1:02.00")
+}
+
+const first_heat = "1,3,Ada,Otters\n1,4,Bea,Otters\n1,5,Cleo,Otters"
+const passed_by = "Because Bea went ahead with 1:00.00 and Cleo went ahead with 1:01.00"
+
+test "a swimmer who was corrected early is told who in her own heat passed her, and is counted"
+    with test_tabs {
+  play(() => {
+    desk = desk_for("{first_heat}\n2,3,Dot,Otters\n2,4,Eve,Otters\n2,5,Fay,Otters", 1)
+    desk.touch([(dot, "57.00"), (eve, "58.00"), (Spot { heat: 2, lane: 5 }, "59.00")])
+    desk.rule(:confirm_heat(2))
+    after_soft_touch(desk)
+
+    tab = desk.referee.open_tab("/events/1?tab=heats")
+    tab.click("Confirm heat 1")
+    previewed = tab.texts(css(".forecast .ripple"))
+    tab.type("Reason", "Checked")
+    tab.click("Sign")
+    tab.visit("/events/1/heats/1/lanes/3")
+    expect tab.texts(css(".impact"))[0] == "4th → 6th {passed_by}"
+    expect previewed == ["No change to the final.", "1 other swimmer changed place."]
+    expect tab.texts(css(".entry-heat .ripple")) == previewed
+
+    tab.visit("/events/1/heats/1/lanes/4")
+    expect tab.texts(css(".impact")) == ["4th From the ruling on this swim"]
+  })
+}
+
+test "if her own heat puts her out of the final, she's told by whom, and is listed" with test_tabs {
+  play(() => {
+    desk = desk_for(first_heat, 2)
+    after_soft_touch(desk)
+    desk.rule(:confirm_heat(1))
+    tab = desk.operator.open_tab("/events/1/heats/1/lanes/3")
+    expect tab.texts(css(".impact"))[0] == "1st → 3rd out of the final, first reserve {passed_by}"
+    expect desk.last_moves() == ["Bea into_final", "Cleo into_final", "Ada out_of_final"]
+    expect desk.board().history[0].consequences.others_moved == 0
   })
 }
