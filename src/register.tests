@@ -1,10 +1,11 @@
 // Plays generated meets on the register and on the plain model in model.tests, and compares the
 // two after every step.
 import server/saved_state
-import ../share/position { Position }
+import ../share/position { Position, Status }
 import ./records { Swim }
 import ./state { one_event }
 import ./finals
+import ./history
 import ./story
 import ./desk { ada, bea, cleo, dot, eve }
 import ./model { CloseTime, Model, Slip, SmallFinal, StartList, Verdict, Who, everyone }
@@ -70,6 +71,25 @@ test "an event that's partly swum agrees with a plain model" (
   }
 
   for step in steps { both.take_step(step) }
+}
+
+test "an event that's ruled on before its heats are confirmed agrees with a plain model" (
+  final_size: SmallFinal,
+  pads: [CloseTime; 5],
+  corrections: [CloseTime?; 5],
+  rounds: [(Step, Who); 4],
+) {
+  set_time_limit(120s)
+  var both = start(final_size)
+  for who in everyone() {
+    both.enter(who, [pads[who], none, none, none])
+    if corrections[who] is some(time) { both.take_step(:correct(who, time)) }
+  }
+
+  for (step, who) in rounds {
+    both.take_step(step)
+    both.rule(:confirm_heat_of(who))
+  }
 }
 
 // Each round disqualifies or reinstates someone, and then settles any tie or reverses a swim-off.
@@ -404,19 +424,39 @@ fn expect_saved(before: State, after: State, signer: Signature) {
   expect tx.broken_rule is none
 }
 
-// Everyone who moved finds the newest entry in their story, as their own or with its causes.
+// Everyone who moved finds the newest entry in their story. Unless her own result changed, she's
+// told who or what moved her, and the entry lists her or counts her.
 fn expect_explained(db: State, was: Model, now: Model) {
   (results, before, after) = (sheet.load(db, 1), was.positions(), now.positions())
+  consequences = copy history.newest_first(db, 1, results)[0].consequences
+  var unlisted = 0
   for who, spot in spots {
     chapters = story.chapters_of(db, 1, results, spot)
     newest =
       chapters.first_where(it => it.entry.number == db.latest_entry(1) and it.move is not none)
     expect (newest is not none) == (before[who] != after[who])
-    if newest is some(told) {
-      expect told.move?.before == before[who] and told.move?.after == after[who]
-      expect told.is_own or not told.causes.is_empty()
-      if not told.is_own { expect_causes(told.causes, who, was, now) }
+    told = newest else continue
+    expect told.move?.before == before[who] and told.move?.after == after[who]
+    expect told.causes.is_empty() == (own_result(was, who) != own_result(now, who))
+    if not told.causes.is_empty() {
+      expect_causes(told.causes, who, was, now)
+      if not consequences.moves.any(move => move.spot == spot) { unlisted += 1 }
     }
+  }
+
+  expect consequences.others_moved == unlisted
+}
+
+// All of a swimmer's standing that owes nothing to anyone else's swim.
+data OwnResult { time: Time?, unplaced_as: Status?, is_withdrawn: Bool, swim_offs: List<List<Who>> }
+
+fn own_result(model: Model, who: Who) -> OwnResult {
+  position = model.positions()[who]
+  OwnResult {
+    time: position.time,
+    unplaced_as: if position.place is none { position.status } else { none },
+    is_withdrawn: model.swimmers[who].is_withdrawn,
+    swim_offs: model.swim_offs.filter(order => order.has(who)),
   }
 }
 
