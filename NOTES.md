@@ -43,6 +43,7 @@
 - A lane has one open proposal at a time, and a proposal has to differ from the lane's time.
 - A disqualification or an approved correction takes effect at once, even before its heat is confirmed. If it's undone before then, and no other stands, the swimmer waits with no place. A swimmer who is only disqualified has no official time until the heat is confirmed.
 - A heat can be confirmed once each of its lanes has been entered, and its open proposals are decided. Confirming takes in lanes that have been ruled on, even if the heat has no others, and leaves their rulings standing.
+- If confirming a heat moves a swimmer who already had a place, her story names who moved her, and the entry and its preview list or count her, as they would a swimmer in another heat. That goes for entries that are already saved. One who had no place before is told of no rivals.
 - A lane that was already official in a meet that an earlier version saved counts as confirmed.
 - A screen is outdated for a ruling if the event has had another ruling since, or a lane that the ruling is about has had a reading or a proposal. A swim-off or a declaration is about every lane, and a change of the final's size is about none.
 - A ruling's dialog closes, signing nothing, when its screen is left by any means. It stays open when someone else's change arrives behind it.

@@ -75,7 +75,7 @@ Run the proofs with `stet prove`, and the tests with `stet test --scripts`. The 
 - Which exports each role may call, and that generated requests never break a rule or get a 500.
 - That no route gives away a note or an email address, by playing scenes with and without it.
 - Seven races, each with about two hundred timings under `--thorough`, a crash during a ruling, lost replies and restarts.
-- That a story names just the rivals who withdrew, came back, passed a swimmer, drew level or fell back, and any change of size that moved her, on those generated meets. That leaves out entries about her own lane, such as the one that confirms her heat, which name no rivals (REVIEWS.md, bug 1). Which swim-off it names is tested by examples.
+- That a story names just the rivals who withdrew, came back, passed a swimmer, drew level or fell back, and any change of size that moved her, on those generated meets. That covers every entry that moves her without changing her own result, and each of those also has to list or count her. Which swim-off it names is tested by examples.
 - That a start list's page shows what was saved, with as many lanes as the final had then.
 - Reading a typed time, the time to qualify, whose lanes a declaration changed, the preview of a ruling with its warnings, and the whole page. A test measures that a start list fits one sheet, on which a crowd of tied reserves is set smaller.
 

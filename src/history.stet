@@ -92,7 +92,7 @@ pub fn newest_first(db: State, event_id: Int, sheet: Sheet) -> List<ShownEntry> 
       reason: entry.deed.reason(),
       signer: signer(entry.signature),
       consequences: Consequences {
-        ..consequences(sheet, entry.lanes, entry.effects),
+        ..consequences(sheet, entry.deed.ruling(), entry.lanes, entry.effects),
         lane_changes: changes,
         supersedes,
       },
@@ -114,7 +114,7 @@ pub fn signer(signature: Signature) -> Signer {
   Signer { name: signature.name, role: signature.role, at: signature.at }
 }
 
-pub fn consequences(sheet: Sheet, lanes: [Spot], effects: [Effect]) -> Consequences {
+pub fn consequences(sheet: Sheet, ruling: Ruling?, lanes: [Spot], effects: [Effect]) -> Consequences {
   all = effects.map(effect => move_of(sheet, effect))
   moves = all
     .filter(
@@ -123,8 +123,18 @@ pub fn consequences(sheet: Sheet, lanes: [Spot], effects: [Effect]) -> Consequen
         or lanes == [move.spot]
     )
     .sorted_by(move => move.after.place else Int.max_value())
-  others = all.filter(move => not moves.has(move) and not lanes.has(move.spot))
-  Consequences { moves, others_moved: others.size }
+  others_moved = effects.count(effect => {
+    is_by_others(effect, ruling, lanes) and not moves.any(move => move.spot == effect.spot)
+  })
+
+  Consequences { moves, others_moved }
+}
+
+// Whether this swimmer moved though her own result stayed as it was. Confirming a heat is about all
+// of its lanes, but one that already has a place keeps the corrected time that gave it.
+pub fn is_by_others(effect: Effect, ruling: Ruling?, lanes: [Spot]) -> Bool {
+  not lanes.has(effect.spot)
+    or (ruling is some(:confirm_heat(_)) and effect.before.place is not none)
 }
 
 pub fn move_of(sheet: Sheet, effect: Effect) -> Move {

@@ -55,6 +55,10 @@ pub fn Deed.reason(self) -> Text? {
   }
 }
 
+pub fn Deed.ruling(self) -> Ruling? {
+  if self is :ruled(decision) { decision.ruling } else { none }
+}
+
 pub fn Deed.resizing(self) -> Resizing? {
   if self is :ruled(decision) { decision.resizing } else { none }
 }

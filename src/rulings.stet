@@ -78,7 +78,7 @@ export query preview(user: User, db: State, event_id: Int, ruling: Ruling, seen:
     lines: ruled.issued.map(list => history.list_lines(before, list)) else [],
     doubtful: newly_doubtful(before, ruled.lanes),
     consequences: Consequences {
-      ..history.consequences(before, ruled.spots(), ruled.effects(before)),
+      ..history.consequences(before, ruling, ruled.spots(), ruled.effects(before)),
       lane_changes: ruled.issued.map(list => history.lane_changes(before, before.final_lists, list))
         else [],
       supersedes: ruled.supersedes,

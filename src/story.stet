@@ -16,7 +16,7 @@ pub data Chapter {
   entry: ShownEntry,
   is_own: Bool,           // whether the entry is about this swim
   move: Move?,            // what it did to this swimmer
-  causes: List<Text>,     // what moved them, such as who passed them, if it's not their own
+  causes: List<Text>,     // what moved them, such as who passed them, unless their own result did
   lane: LaneChange?,      // their lane before and after, if it declares the final
   final_size: FinalSize,  // as the entry left it
 }
@@ -114,7 +114,7 @@ fn chapter(
   var causes = List<Text>()
   if entry.deed.resizing() is some(change) {
     causes.push("the final went from {change.from} to {change.to.with_noun("place", "places")}")
-  } else if not is_own and effect is some(mine) {
+  } else if effect is some(mine) and history.is_by_others(mine, entry.deed.ruling(), entry.lanes) {
     by_place = causes_among(results, spot, everyone, swum, shown.number)
     qualifying = in_qualifying_order(everyone, mine, kept, shown.number)
     by_order = causes_among(results, spot, qualifying, kept, shown.number)
