@@ -53,6 +53,27 @@ test "a start list with a mistake adds nobody, and a swimmer can be taken off on
   })
 }
 
+test "ditto marks are refused by their line, and add no event, swimmer or club" {
+  play(() => {
+    referee = signed_in("referee")
+    meet = referee.send(Server.setup.add_meet("Gala", meet_day))
+    event = referee.send(Server.setup.add_event(meet, "100 Free", 8, "2,1,Eve,Pikes"))
+    before = (referee.send(Server.meets.overview(meet)), referee.send(Server.people.clubs()))
+
+    lines = [`1,1,Ada,Otters`, `1,2,Bea,"`, `1,3,Cleo,"`, `1,4,Dot,Herons`]
+    list = lines.join("\n").replace(",", each(",", "\t"))
+    refusal = "Line 2 has a quotation mark that's out of place."
+    expect referee.send(Server.setup.add_event(meet, "200 Free", 8, list)) fails e
+      and e.message == refusal
+    expect referee.send(Server.setup.add_swimmers(event, list)) fails e and e.message == refusal
+    expect (referee.send(Server.meets.overview(meet)), referee.send(Server.people.clubs()))
+      == before
+
+    referee.send(Server.setup.add_swimmers(event, `1,4,"Voss, Ada",Otters`))
+    expect referee.send(Server.meets.overview(meet)).swims[0].lane.swimmer == "Voss, Ada"
+  })
+}
+
 test "nobody else can set up a meet, and a visitor can't list them" {
   play(() => {
     (member, _) = invited("ann", each(:coach, :operator))
