@@ -21,6 +21,7 @@
 14. Only the referee changes the size of a final, and changing it alters nobody's readings, time or place.
 15. A slow reply never puts a reading in the wrong lane.
 16. A ruling is only signed for the event on the screen.
+17. A start list that's accepted gives exactly one swimmer for each line, apart from a heading and blank lines.
 
 | | Visitor | Coach | Timing operator | Referee |
 |-|-|-|-|-|
@@ -68,6 +69,7 @@
 - A ruling supersedes the current list if it changes the size of the final, the finalists, their order, the reserves, or a name, club or time on the list, even a reserve's. Leaving two finalists level, by reversing their swim-off, changes their order. The referee is warned before signing, and the entry says so. Adding a swimmer to the heats isn't a ruling, and leaves the list current.
 - A superseded list stays readable as it was issued, with the lanes that the final had then, and is marked, on paper too. Undoing the ruling doesn't bring it back. Declaring again seeds afresh, and that entry and their stories show who gained, changed or lost a lane since the list before.
 - The final is called provisional whenever no list is current. Otherwise a finalist's page gives her lane.
+- A line of a start list that leaves a quotation mark open, as a ditto mark does, is refused by its number, and no event, swimmer or club is added.
 - A swimmer can be taken off a start list until their lane has been entered, and changing the list before then needs no entry. Until an event's first reading, its name and the size of its final are edited with no entry. After that, its name is fixed.
 - The referee can correct an entered lane's name or club, in that one event. It's a ruling, and its entry has the old and new values. It moves nobody, and doesn't make the lane official. To undo it, the referee corrects it again.
 - The new name and club follow the start list's rules, so a club that's new is added, and nobody is listed twice. A correction that changes nothing a reader could see is refused. A name's capitals can be corrected, but a club keeps the spelling that it was first given.

@@ -11,22 +11,28 @@ import ./records { Swim }
 pub data Starter { spot: Spot, swimmer: TypedName, club: TypedName }
 
 pub fn parse(text: Str) -> List<Starter> {
-  var reader = csv.reader(text, if text.has('\t') { '\t' } else { ',' })
+  var reader = csv.line_reader(if text.has('\t') { '\t' } else { ',' })
   var starters = List<Starter>()
-  while next_line(edit reader) {
-    cells = reader.row.map(cell => Text(unicode.trim(cell)))
+  for i, line in text.lines() {
+    cells = cells_on(edit reader, line)
+      else fail mistake("Line {i + 1} has a quotation mark that's out of place.")
     if cells.all(cell => cell.is_empty()) { continue }
     is_heading = starters.is_empty() and cells[0].equals_no_case_ascii("heat")
-    if not is_heading { starters.push(starter_on(reader.line, cells)) }
+    if not is_heading { starters.push(starter_on(i + 1, cells)) }
   }
 
   if starters.is_empty() { fail mistake("Enter at least one swimmer.") }
   starters
 }
 
-fn next_line(edit reader: csv.Reader) -> Bool {
-  reader.next() catch e {
-    fail mistake("Line {e.line} has a quotation mark that's out of place.")
+// In CSV a quoted cell may run over a line's end, even one that's a lone carriage return. Here that
+// would swallow the next swimmer.
+fn cells_on(edit reader: csv.LineReader, line: Str) -> List<Text>? {
+  match reader.add_line(line) {
+    :row if reader.row.all(cell => not cell.has('\r')) =>
+      reader.row.map(cell => Text(unicode.trim(cell)))
+    :need_input if not reader.is_mid_row() => some([])
+    else => none
   }
 }
 

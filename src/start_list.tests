@@ -25,6 +25,10 @@ expect complaint("1,1, ,Otters") == "Line 1 needs a name of 1 to 100 characters.
 expect complaint("1,1,Ada,") == "Line 1 needs a club of 1 to 100 characters."
 expect complaint(`1,1,"Ada,Otters`) == "Line 1 has a quotation mark that's out of place."
 
+expect complaint("1,2,Bea,\"\r1,3,Cleo,\"") == "Line 1 has a quotation mark that's out of place."
+
+expect parse("\u{feff}1,1,Ada,Otters\r\r\n,,,\r\r\n1,2,Bea,Otters").size == 2
+
 test "no text makes it panic" (text: Text) { _ = complaint(text) }
 
 // A way to write a name or a club, and what it then stands for if it's well formed.
