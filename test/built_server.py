@@ -11,10 +11,16 @@ class Client:
         self.call("account/sign_in", email=EMAIL, password=PASSWORD)
 
     def call(self, name, /, **arguments):
+        return self.post(name, arguments, 200)
+
+    def refusal(self, name, /, **arguments):
+        return self.post(name, arguments, 400)["message"]
+
+    def post(self, name, arguments, status):
         self.connection.request("POST", f"/_calls/{name}", json.dumps(arguments), self.headers)
         reply = self.connection.getresponse()
         body = reply.read()
-        assert reply.status == 200, (name, reply.status, body)
+        assert reply.status == status, (name, reply.status, body)
         if cookie := reply.getheader("set-cookie"):
             self.headers["cookie"] = cookie.split(";")[0]
         return json.loads(body)
