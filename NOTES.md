@@ -75,6 +75,7 @@
 - The new name and club follow the start list's rules, so a club that's new is added, and nobody is listed twice. A correction that changes nothing a reader could see is refused. A name's capitals can be corrected, but a club keeps the spelling that it was first given.
 - After a correction, screens use the new name, even in earlier entries, but not on a final's start list that has been issued. The boards and her own page also show the name that her lane was first entered under, and a search finds her by either.
 - Readings, rulings and notes stay with a lane that's corrected. All of its notes are then open to the new club's coaches and closed to the old club's, even on a page that's already open.
+- Each name and club reads in its own direction, and everything around it is drawn in the same order as for an English name, on every screen and on paper. That goes for people, events and meets too. A reason, a note and a start list that's being typed are each drawn as one text.
 - A name, a reason or a note that has only blanks and invisible characters counts as empty.
 - A note can be written once its lane has been entered, and can't be edited or removed.
 - A referee can change the name that they sign with. Earlier entries keep the name that they were signed with. Nobody can be given a name that another account has, so a namesake adds an initial. A referee can take a name that its owner has given up, or one that only resembles another.

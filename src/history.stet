@@ -1,4 +1,5 @@
 // An event's history, put into words.
+import ../share/direction { isolated }
 import ../share/pool { Spot }
 import ../share/position { Position, Status, ordinal }
 import ../share/readings { Device, Readings }
@@ -114,7 +115,12 @@ pub fn signer(signature: Signature) -> Signer {
   Signer { name: signature.name, role: signature.role, at: signature.at }
 }
 
-pub fn consequences(sheet: Sheet, ruling: Ruling?, lanes: [Spot], effects: [Effect]) -> Consequences {
+pub fn consequences(
+  sheet: Sheet,
+  ruling: Ruling?,
+  lanes: [Spot],
+  effects: [Effect],
+) -> Consequences {
   all = effects.map(effect => move_of(sheet, effect))
   moves = all
     .filter(
@@ -198,7 +204,7 @@ fn kind(deed: Deed) -> EntryKind {
 // What was done, by whom and why, for a referee who has missed the entry.
 pub fn line(sheet: Sheet, entry: Entry) -> Text {
   parts: [Text] = [
-    "{headline(sheet, entry.deed)}, by {entry.signature.name}",
+    "{headline(sheet, entry.deed)}, by {isolated(entry.signature.name)}",
     detail(sheet, entry.deed),
     entry.deed.reason() else "",
     lists_in(entry.deed).1.map(number => "Start list {number} superseded") else "",
@@ -208,8 +214,8 @@ pub fn line(sheet: Sheet, entry: Entry) -> Text {
 
 fn headline(sheet: Sheet, deed: Deed) -> Text {
   match deed {
-    :entered(spot, _) => "Readings entered for {sheet.name_in(spot)}"
-    :proposed(spot, _, _) => "Correction proposed for {sheet.name_in(spot)}"
+    :entered(spot, _) => "Readings entered for {sheet.mention(spot)}"
+    :proposed(spot, _, _) => "Correction proposed for {sheet.mention(spot)}"
     :ruled(decision) => ruling_headline(sheet, decision.ruling)
   }
 }
@@ -217,16 +223,16 @@ fn headline(sheet: Sheet, deed: Deed) -> Text {
 fn ruling_headline(sheet: Sheet, ruling: Ruling) -> Text {
   match ruling {
     :confirm_heat(heat) => "Heat {heat} made official"
-    :disqualify(spot) => "{sheet.name_in(spot)} disqualified"
-    :reinstate(spot) => "{sheet.name_in(spot)} reinstated"
-    :approve(spot) => "Correction approved for {sheet.name_in(spot)}"
-    :reject(spot) => "Correction rejected for {sheet.name_in(spot)}"
-    :reverse_correction(spot) => "Correction reversed for {sheet.name_in(spot)}"
-    :settle_swim_off(order) => "Swim-off won by {sheet.name_in(order[0])}"
+    :disqualify(spot) => "{sheet.mention(spot)} disqualified"
+    :reinstate(spot) => "{sheet.mention(spot)} reinstated"
+    :approve(spot) => "Correction approved for {sheet.mention(spot)}"
+    :reject(spot) => "Correction rejected for {sheet.mention(spot)}"
+    :reverse_correction(spot) => "Correction reversed for {sheet.mention(spot)}"
+    :settle_swim_off(order) => "Swim-off won by {sheet.mention(order[0])}"
     :reverse_swim_off(_) => "Swim-off reversed"
-    :relist(spot, _, _) => "Name or club corrected for {sheet.name_in(spot)}"
-    :withdraw(spot) => "{sheet.name_in(spot)} withdrawn from the final"
-    :reverse_withdrawal(spot) => "Withdrawal reversed for {sheet.name_in(spot)}"
+    :relist(spot, _, _) => "Name or club corrected for {sheet.mention(spot)}"
+    :withdraw(spot) => "{sheet.mention(spot)} withdrawn from the final"
+    :reverse_withdrawal(spot) => "Withdrawal reversed for {sheet.mention(spot)}"
     :declare(_) => "Final declared"
     :resize(size) => "Final changed to {size.with_noun("place", "places")}"
   }
@@ -254,19 +260,19 @@ pub fn lines_of(sheet: Sheet, deed: Deed) -> List<Text> {
 // Fay".
 pub fn list_lines(sheet: Sheet, list: FinalList) -> List<Text> {
   lanes =
-    list.lines.filter_map(line => (try line.lane, sheet.name_in(line.qualifier.spot))).sorted()
+    list.lines.filter_map(line => (try line.lane, sheet.mention(line.qualifier.spot))).sorted()
   var lines: List<Text> = lanes.map(((lane, name)) => "Lane {lane}: {name}")
 
   var draws = Map<Int, List<Text>>()
   for it in seeding.level(list.lines.map(line => copy line.qualifier)) {
-    draws.get_or_insert(it.rank, []).push(sheet.name_in(it.spot))
+    draws.get_or_insert(it.rank, []).push(sheet.mention(it.spot))
   }
 
   for _, names in draws { lines.push("Lots: {names.join(" before ")}") }
 
   reserves = list.lines.filter_map(line => {
     tie = if try line.qualifier.reserve is :tied { " (tied)" } else { "" }
-    sheet.name_in(line.qualifier.spot) + tie
+    sheet.mention(line.qualifier.spot) + tie
   })
 
   if not reserves.is_empty() { lines.push("Reserves: {reserves.join(", ")}") }
@@ -274,7 +280,7 @@ pub fn list_lines(sheet: Sheet, list: FinalList) -> List<Text> {
 }
 
 fn order_words(sheet: Sheet, order: [Spot]) -> Text {
-  List.filled_by(order.size, i => "{ordinal(i + 1)} {sheet.name_in(order[i])}").join(" · ")
+  List.filled_by(order.size, i => "{ordinal(i + 1)} {sheet.mention(order[i])}").join(" · ")
 }
 
 pub fn retiming_words(retiming: Retiming?) -> Text {
@@ -284,8 +290,7 @@ pub fn retiming_words(retiming: Retiming?) -> Text {
 }
 
 pub fn relisting_words(change: Relisting) -> Text {
-  Relisting { from, to } = change
-  "{from.swimmer}, {from.club} → {to.swimmer}, {to.club}"
+  [change.from, change.to].map(it => "{isolated(it.swimmer)}, {isolated(it.club)}").join(" → ")
 }
 
 pub fn resizing_words(change: Resizing) -> Text {

@@ -3,6 +3,7 @@
 import calls
 import server/backend { Tx, User }
 import server/private_rows { Private }
+import ../share/direction { isolated }
 import ../share/pool { Spot }
 import ../share/roles { Role }
 import ../share/words { NoteText, TypedNote }
@@ -55,7 +56,7 @@ pub fn write(edit db: State, signature: Signature, event_id: Int, spot: Spot, te
 
   // Until then the lane could go to another club's swimmer.
   if not db.readings.has((event_id, spot)) {
-    fail calls.invalid("A note has to wait until {swim.swimmer}'s lane has been entered.")
+    fail calls.invalid("A note has to wait until {isolated(swim.swimmer)}'s lane has been entered.")
   }
 
   db.add_note(event_id, spot, Private(swim.club_id, Note { text, signature }))

@@ -1,6 +1,7 @@
 // Works out what a ruling would do to an event, or why it can't be made. Nothing here saves.
 import calls
 import unicode
+import ../share/direction { isolated }
 import ../share/pool { FinalSize, Spot }
 import ../share/ruling { Ruling }
 import ../share/words { TypedName }
@@ -111,7 +112,7 @@ fn confirm_heat(sheet: Sheet, heat: Int) -> Outcome {
   }
 
   if waiting.first_where(lane => lane.proposal is not none) is some(disputed) {
-    fail calls.invalid("Decide the correction for {disputed.swimmer} first.")
+    fail calls.invalid("Decide the correction for {disputed.mention()} first.")
   }
 
   Outcome { lanes: waiting.map(lane => confirmed(lane)) }
@@ -127,7 +128,7 @@ fn confirmed(lane: Lane) -> Lane {
 fn disqualify(lane: Lane, number: Int) -> Outcome {
   var result = lane.result_so_far()
   if result.disqualification is not none {
-    fail calls.invalid("{lane.swimmer} is already disqualified.")
+    fail calls.invalid("{lane.mention()} is already disqualified.")
   }
 
   result.disqualification = number
@@ -137,15 +138,18 @@ fn disqualify(lane: Lane, number: Int) -> Outcome {
 fn reinstate(lane: Lane) -> Outcome {
   var result = lane.result_so_far()
   answers =
-    result.disqualification.take() else fail calls.invalid("{lane.swimmer} isn't disqualified.")
+    result.disqualification.take() else fail calls.invalid("{lane.mention()} isn't disqualified.")
   Outcome { lanes: [with_result(lane, result)], answers }
 }
 
 fn withdraw(lane: Lane, number: Int) -> Outcome {
   var result = lane.result_so_far()
-  if result.withdrawal is not none { fail calls.invalid("{lane.swimmer} has already withdrawn.") }
+  if result.withdrawal is not none {
+    fail calls.invalid("{lane.mention()} has already withdrawn.")
+  }
+
   if result.disqualification is not none or result.time() is none {
-    fail calls.invalid("{lane.swimmer} has no place, so can't be withdrawn from the final.")
+    fail calls.invalid("{lane.mention()} has no place, so can't be withdrawn from the final.")
   }
 
   result.withdrawal = number
@@ -154,7 +158,7 @@ fn withdraw(lane: Lane, number: Int) -> Outcome {
 
 fn reverse_withdrawal(lane: Lane) -> Outcome {
   var result = lane.result_so_far()
-  answers = result.withdrawal.take() else fail calls.invalid("{lane.swimmer} hasn't withdrawn.")
+  answers = result.withdrawal.take() else fail calls.invalid("{lane.mention()} hasn't withdrawn.")
   Outcome { lanes: [with_result(lane, result)], answers }
 }
 
@@ -173,13 +177,13 @@ fn reject(lane: Lane) -> Outcome {
 }
 
 fn open_proposal(lane: Lane) -> Correction {
-  lane.proposal else fail calls.invalid("No correction is waiting for {lane.swimmer}.")
+  lane.proposal else fail calls.invalid("No correction is waiting for {lane.mention()}.")
 }
 
 fn reverse_correction(lane: Lane) -> Outcome {
   var result = lane.result_so_far()
   undone = result.corrections.pop()
-    else fail calls.invalid("{lane.swimmer}'s time has no correction to reverse.")
+    else fail calls.invalid("{lane.mention()}'s time has no correction to reverse.")
   reversed = with_result(lane, result)
   retiming = Retiming { from: undone.time, to: reversed.time_so_far() }
   Outcome { lanes: [reversed], answers: undone.entry, retiming }
@@ -198,7 +202,7 @@ fn settle_swim_off(sheet: Sheet, order: [Spot], number: Int) -> Outcome {
   }
 
   if order.sorted() != tied.map(lane => lane.spot) {
-    names = tied.map(lane => copy lane.swimmer).join(" and ")
+    names = tied.map(lane => lane.mention()).join(" and ")
     fail calls.invalid("The swim-off is between {names}, and each needs one place.")
   }
 
@@ -216,7 +220,7 @@ fn reverse_swim_off(sheet: Sheet, lane: Lane) -> Outcome {
   claim if succeeds { keeps_recorded(result.lanes, sheet) }
 
   answers = lane.result?.swim_offs.last()?.entry
-    else fail calls.invalid("{lane.swimmer} hasn't been in a swim-off.")
+    else fail calls.invalid("{lane.mention()} hasn't been in a swim-off.")
   rivals = sheet.lanes.filter(rival => rival.result?.finish_in(answers) is not none)
   Outcome { lanes: rivals.map(rival => without_swim_off(rival, answers)), answers }
 }
@@ -262,7 +266,7 @@ fn why_not_declare(sheet: Sheet) -> Text? {
   }
 
   if sheet.lanes.first_where(lane => lane.proposal is not none) is some(disputed) {
-    return "Decide the correction for {disputed.swimmer} first."
+    return "Decide the correction for {disputed.mention()} first."
   }
 
   positions = sheet.positions()
@@ -285,7 +289,7 @@ fn relist(sheet: Sheet, lane: Lane, clubs: Clubs, typed_swimmer: Str, typed_club
   // An older register may have two clubs that look alike, and correcting a name mustn't swap them.
   club_id = if club == from.club { copy from.club_id } else { start_list.club_id_for(clubs, club) }
   if club_id == from.club_id and words.look_the_same(swimmer, from.swimmer) {
-    fail calls.invalid("This lane is already listed as {from.swimmer} of {from.club}.")
+    fail calls.invalid("This lane is already listed as {lane.mention()} of {isolated(from.club)}.")
   }
 
   others = sheet.lanes.filter(it => it.spot != lane.spot).map(it => it.swim())

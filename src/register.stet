@@ -3,6 +3,7 @@
 // adds one signed entry, or fails.
 import calls
 import server/backend { Tx }
+import ../share/direction { isolated }
 import ../share/pool { Spot }
 import ../share/readings { Device, Readings }
 import ../share/roles
@@ -23,7 +24,7 @@ pub fn sign(db: State, tx: Tx) -> Signature {
 pub fn enter(edit db: State, signature: Signature, event_id: Int, spot: Spot, added: Readings) {
   swimmer = db.swim(event_id, spot).swimmer
   earlier = db.readings.get((event_id, spot))
-  if earlier is some(saved) { check_adds_to(saved, added, swimmer) }
+  if earlier is some(saved) { check_adds_to(saved, added, isolated(swimmer)) }
   db.readings.put((event_id, spot), (earlier else Readings {}).filled_from(added))
   append(edit db, event_id, Entry { deed: :entered(spot, added), lanes: [spot], signature })
 }
@@ -53,11 +54,11 @@ pub fn propose(
   lane = sheet.load(db, event_id).lane(spot)
   retiming = Retiming { from: lane.time_so_far(), to: time }
   if lane.proposal is not none {
-    fail calls.invalid("A correction for {lane.swimmer} is already waiting for the referee.")
+    fail calls.invalid("A correction for {lane.mention()} is already waiting for the referee.")
   }
 
   if retiming.from == retiming.to {
-    fail calls.invalid("{lane.swimmer}'s time is already {times.show_or_none(time)}.")
+    fail calls.invalid("{lane.mention()}'s time is already {times.show_or_none(time)}.")
   }
 
   db.proposals.insert((event_id, spot), Correction { entry: db.latest_entry(event_id) + 1, time })

@@ -115,7 +115,7 @@ fn detail(db: State, event_id: Int, before: Sheet, ruling: Ruling, ruled: Outcom
 fn newly_doubtful(before: Sheet, ruled: [Lane]) -> List<Text> {
   ruled
     .filter(lane => has_doubtful_place(lane) and not has_doubtful_place(before.lane(lane.spot)))
-    .map(lane => copy lane.swimmer)
+    .map(lane => lane.mention())
 }
 
 fn has_doubtful_place(lane: Lane) -> Bool {
@@ -129,16 +129,16 @@ fn has_doubtful_place(lane: Lane) -> Bool {
 fn question(before: Sheet, ruling: Ruling) -> Text {
   match ruling {
     :confirm_heat(heat) => "Make heat {heat} official?"
-    :disqualify(spot) => "Disqualify {before.lane(spot).swimmer}?"
-    :reinstate(spot) => "Reinstate {before.lane(spot).swimmer}?"
-    :approve(spot) => "Approve the correction for {before.lane(spot).swimmer}?"
-    :reject(spot) => "Reject the correction for {before.lane(spot).swimmer}?"
-    :reverse_correction(spot) => "Reverse the correction for {before.lane(spot).swimmer}?"
+    :disqualify(spot) => "Disqualify {before.lane(spot).mention()}?"
+    :reinstate(spot) => "Reinstate {before.lane(spot).mention()}?"
+    :approve(spot) => "Approve the correction for {before.lane(spot).mention()}?"
+    :reject(spot) => "Reject the correction for {before.lane(spot).mention()}?"
+    :reverse_correction(spot) => "Reverse the correction for {before.lane(spot).mention()}?"
     :settle_swim_off(_) => "How did the swim-off finish?"
-    :reverse_swim_off(spot) => "Reverse the swim-off that {before.lane(spot).swimmer} was in?"
-    :relist(spot, _, _) => "Correct the name or club of {before.lane(spot).swimmer}?"
-    :withdraw(spot) => "Withdraw {before.lane(spot).swimmer} from the final?"
-    :reverse_withdrawal(spot) => "Reverse the withdrawal of {before.lane(spot).swimmer}?"
+    :reverse_swim_off(spot) => "Reverse the swim-off that {before.lane(spot).mention()} was in?"
+    :relist(spot, _, _) => "Correct the name or club of {before.lane(spot).mention()}?"
+    :withdraw(spot) => "Withdraw {before.lane(spot).mention()} from the final?"
+    :reverse_withdrawal(spot) => "Reverse the withdrawal of {before.lane(spot).mention()}?"
     :declare(_) => "Declare the final?"
     :resize(_) => "Change the number of places in the final?"
   }

@@ -2,6 +2,7 @@
 import calls { Edit, Seen }
 import time
 import server/backend { Tx }
+import ../share/direction { isolated }
 import ../share/pool { FinalSize, Spot }
 import ../share/words { Name, TypedName }
 import ./access
@@ -68,7 +69,9 @@ export mutation remove_swimmer(
   access.permit(tx.role, :set_up)
   swimmer.check_unchanged(db.swim(event_id, spot).swimmer)
   if db.readings.has((event_id, spot)) {
-    fail calls.invalid("{swimmer.value}'s lane has been entered, so it stays in the register.")
+    fail calls.invalid(
+      "{isolated(swimmer.value)}'s lane has been entered, so it stays in the register."
+    )
   }
 
   db.swims.remove((event_id, spot))
@@ -108,7 +111,8 @@ fn add_starters(edit db: State, event_id: Int, text: Str) {
 
 fn check_is_new(db: State, event_id: Int, starter: Starter, club_id: Str) {
   if db.swims.get((event_id, starter.spot)) is some(taken) {
-    fail mistake("{taken.swimmer} and {starter.swimmer} can't both be in {starter.spot.words()}.")
+    both = "{isolated(taken.swimmer)} and {isolated(starter.swimmer)}"
+    fail mistake("{both} can't both be in {starter.spot.words()}.")
   }
 
   swims = db.swims.all().under(event_id).values()

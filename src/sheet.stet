@@ -1,5 +1,6 @@
 // An event's results sheet: all that's known about each of its lanes, as one plain value.
 import calls
+import ../share/direction { isolated }
 import ../share/pool { FinalSize, Heat, Spot }
 import ../share/position { Position }
 import ../share/readings { Readings }
@@ -74,6 +75,9 @@ pub fn Sheet.name_in(self, spot: Spot) -> Text {
     else panic("a lane that's been entered stays")
 }
 
+// Her name, for a sentence.
+pub fn Sheet.mention(self, spot: Spot) -> Text { isolated(@name_in(spot)) }
+
 pub fn Sheet.results(self) -> List<Result?> { @lanes.map(lane => copy lane.result) }
 
 pub fn Sheet.positions(self) -> List<Position> { qualifying.positions(@results(), @final_size) }
@@ -112,10 +116,12 @@ pub fn Lane.swim(self) -> Swim {
   Swim { swimmer: @swimmer, club_id: @club_id, entered_as: @entered_as }
 }
 
+pub fn Lane.mention(self) -> Text { isolated(@swimmer) }
+
 pub fn Lane.is_confirmed(self) -> Bool { @result?.recorded is not none }
 
 pub fn Lane.entered(self) -> Readings {
-  @readings else fail calls.invalid("{@swimmer}'s lane hasn't been entered yet.")
+  @readings else fail calls.invalid("{@mention()}'s lane hasn't been entered yet.")
 }
 
 // What has been ruled about a lane that's been entered, which may be nothing yet.

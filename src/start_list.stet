@@ -4,6 +4,7 @@ import calls { CallError }
 import csv
 import unicode
 import server/store
+import ../share/direction { isolated }
 import ../share/pool { Heat, LaneNumber, Spot }
 import ../share/words { Name, TypedName }
 import ./records { Swim }
@@ -71,7 +72,7 @@ pub fn repeat_in(others: [Swim], swimmer: Str, club_id: Str) -> Text? {
     return none
   }
 
-  "{swimmer} is in this event twice. If there are two, add an initial."
+  "{isolated(swimmer)} is in this event twice. If there are two, add an initial."
 }
 
 // The form shows this under its start list.

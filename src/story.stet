@@ -145,8 +145,8 @@ fn chapter(
 fn withdrawal(results: Sheet, theirs: Effect) -> Text? {
   if theirs.before.place is none or theirs.after.place is none { return none }
   match (theirs.before.status is :withdrawn, theirs.after.status is :withdrawn) {
-    (false, true) => "{results.name_in(theirs.spot)} withdrew"
-    (true, false) => "{results.name_in(theirs.spot)}'s withdrawal was reversed"
+    (false, true) => "{results.mention(theirs.spot)} withdrew"
+    (true, false) => "{results.mention(theirs.spot)}'s withdrawal was reversed"
     else => none
   }
 }
@@ -231,7 +231,7 @@ fn cause(results: Sheet, mine: Effect, theirs: Effect, cited: Cited) -> Text? {
   now = relation(theirs.after, mine.after)
   if now == relation(theirs.before, mine.before) { return none }
 
-  name = results.name_in(theirs.spot)
+  name = results.mention(theirs.spot)
   if theirs.after.place is none { return "{name} left the standings" }
   if is_by_swim_off(theirs.after, mine.after) {
     return "the swim-off against {name} counts again{cited.after}"

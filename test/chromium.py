@@ -29,16 +29,16 @@ class Tab:
         assert "exceptionDetails" not in reply, reply
         return reply["result"].get("value")
 
-    def wait_for(self, selector):
+    def wait_until(self, condition, *arguments):
         for _ in range(1500):
-            if self.run("selector => !!document.querySelector(selector)", selector):
+            if self.run(condition, *arguments):
                 return
             time.sleep(0.02)
-        sys.exit(f"the page never showed {selector}")
+        sys.exit(f"this never came true: {condition}")
 
     def visit(self, address):
         self.send("Page.navigate", url=os.environ["URL"] + address)
-        self.wait_for("main h1")
+        self.wait_until("() => document.readyState == 'complete' && document.querySelector('h1')?.checkVisibility()")
 
 
 @contextlib.contextmanager

@@ -26,6 +26,22 @@ MEASURE = """selector => {
   return [...paragraphs.values()]
 }"""
 
+# The same for texts that the page would show in an error, a title or a list of choices.
+MEASURE_TEXTS = """texts => {
+  const samples = texts.map(textContent =>
+    Object.assign(document.createElement("p"), { className: "sample", textContent }))
+  document.body.append(...samples)
+  const paragraphs = (%s)(".sample")
+  for (const sample of samples) sample.remove()
+  return paragraphs
+}""" % MEASURE
+
+# A press that comes before the page's script is dropped, so this is tried until it's true.
+OPEN_DIALOG = """(buttons, i) => {
+  if (!document.querySelector("dialog")) document.querySelectorAll(buttons)[i].click()
+  return !!document.querySelector("dialog[open]:not(:has(.skeleton))")
+}"""
+
 mistakes = set()
 
 
@@ -110,9 +126,9 @@ NAMES = [letters(it) for it in [*SWIMMERS, CLUB, OTHER_CLUB, RENAMED, MEET, EVEN
 PIECE = re.compile("|".join([*map(re.escape, NAMES), "."]))
 
 
-def expect_english_order(tab, selector="body"):
+def expect_english_order(paragraphs):
     """On each line, a name runs its own way, and the names and all else run from left to right."""
-    for characters in tab.run(MEASURE, selector):
+    for characters in paragraphs:
         text = "".join(it[0] for it in characters)
         if not any(name in text for name in NAMES):
             continue
@@ -125,29 +141,21 @@ def expect_english_order(tab, selector="body"):
                 mistakes.add(f"out of order: {text}")
 
 
-def expect_text_in_order(tab, texts):
-    """For what the page would show in an error, a title or a list of choices."""
-    tab.run("""texts => document.body.append(...texts.map(textContent =>
-      Object.assign(document.createElement("p"), { className: "sample", textContent })))""", texts)
-    expect_english_order(tab, ".sample")
-    tab.run("() => document.querySelectorAll('.sample').forEach(it => it.remove())")
-
-
 def expect_screen_in_order(tab, address):
     """Takes in the screen's title and choices, its printout, and every dialog that it can open."""
     tab.visit(address)
-    expect_text_in_order(tab, tab.run("() => [...document.querySelectorAll('title, option')].map(it => it.text)"))
+    texts = tab.run("() => [...document.querySelectorAll('title, option')].map(it => it.text)")
+    expect_english_order(tab.run(MEASURE_TEXTS, texts))
     for media in ["print", "screen"]:
         tab.send("Emulation.setEmulatedMedia", media=media)
-        expect_english_order(tab)
+        expect_english_order(tab.run(MEASURE, "body"))
     buttons = "main :is(.actions, .call:not(.heats-waiting), .heat) button"
     for i in range(tab.run("selector => document.querySelectorAll(selector).length", buttons)):
-        tab.run("(selector, i) => document.querySelectorAll(selector)[i].click()", buttons, i)
-        tab.wait_for("dialog[open]:not(:has(.skeleton))")
-        expect_english_order(tab, "dialog")
+        tab.wait_until(OPEN_DIALOG, buttons, i)
+        expect_english_order(tab.run(MEASURE, "dialog"))
         expect_fields_in_order(tab)
         tab.run("() => document.querySelector('dialog').requestClose()")
-        tab.wait_for("body:not(:has(dialog))")
+        tab.wait_until("() => !document.querySelector('dialog')")
     expect_fields_in_order(tab)
 
 
@@ -189,7 +197,7 @@ def check_every_screen(referee, tab):
         lanes = [f"{board}/heats/1/lanes/{lane}" for lane in range(1, 6)]
         for address in [board, f"{board}?tab=heats", f"{board}?tab=history", *lanes]:
             expect_screen_in_order(tab, address)
-        expect_text_in_order(tab, refusals(event))
+        expect_english_order(tab.run(MEASURE_TEXTS, refusals(event)))
 
     for lane in [1, 2, 3]:
         event.enter(lane, pad="59.00", watch_1="58.00")
@@ -218,7 +226,7 @@ def check_every_screen(referee, tab):
     referee.call("notes/add", event_id=event.id, spot=spot(1), text="Cramp")
     look()
     missed = referee.call("rulings/preview", event_id=event.id, ruling={"declare": []}, seen=0)["missed"]
-    expect_text_in_order(tab, [it["summary"] for it in missed])
+    expect_english_order(tab.run(MEASURE_TEXTS, [it["summary"] for it in missed]))
     for address in [f"{board}/final/1", f"{board}/final/2", f"/meets/{meet}", "/meets", "/people", "/account"]:
         expect_screen_in_order(tab, address)
 

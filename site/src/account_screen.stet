@@ -3,6 +3,7 @@ import editing { Draft }
 import widgets/toasts
 import ../../share/words { Name }
 import ../../src/account
+import ./figures { Named }
 import ./layout { Field, Shell }
 
 view AccountScreen() at "/account" in Shell {
@@ -11,7 +12,9 @@ view AccountScreen() at "/account" in Shell {
   <title>"Your account"</title>
   <main class="flow narrow">
     <header>
-      <hgroup><h1>"Your account"</h1><p>"{@me.name}, {@me.role.title.lower_ascii()}"</p></hgroup>
+      <hgroup>
+        <h1>"Your account"</h1><p><Named name={@me.name}/> ", {@me.role.title.lower_ascii()}"</p>
+      </hgroup>
     </header>
     if @me.role is :referee { <NameForm name={@me.name}/> }
     <PasswordForm/>
@@ -30,7 +33,7 @@ view NameForm(name: Name) {
       toasts.show("Your name has been saved.", kind: :success)
     }
   >
-    <Field label="The name that you sign with" value={edit @draft} required/>
+    <Field label="The name that you sign with" value={edit @draft} dir="auto" required/>
     <p class="muted">"Entries that you've already signed keep the name that they have."</p>
     <button>"Save name"</button>
   </form>

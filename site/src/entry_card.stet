@@ -3,7 +3,7 @@ import icons { Icon }
 import locale
 import widgets/relative_time { RelativeTime }
 import ../../src/history { Consequences, Crossing, EntryKind, LaneChange, Move, ShownEntry, Signer }
-import ./figures { list_address, swim_address }
+import ./figures { Named, list_address, swim_address }
 
 pub view EntryList(event_id: Int, entries: [ShownEntry]) {
   if entries.is_empty() {
@@ -153,9 +153,9 @@ view MoveLine(move: Move, event_id: Int?) {
     }
     <span>
       if event_id is some(id) {
-        <a href={swim_address(id, move.spot)}><b>{move.swimmer}</b></a>
+        <a href={swim_address(id, move.spot)}><b><Named name={move.swimmer}/></b></a>
       } else {
-        <b>{move.swimmer}</b>
+        <b><Named name={move.swimmer}/></b>
       }
       if not news(move).is_empty() { " " <em>{news(move)}</em> }
       " "
@@ -170,7 +170,7 @@ pub view LaneChanges(changes: List<LaneChange>) {
       for change in changes {
         <li class="move lane-change">
           <Icon name={icons.arrow_right}/>
-          <span><b>{change.swimmer}</b> " {lane_words(change)}"</span>
+          <span><b><Named name={change.swimmer}/></b> " {lane_words(change)}"</span>
         </li>
       }
     </ul>
@@ -192,7 +192,7 @@ pub fn lane_words(change: LaneChange) -> Text {
 
 pub view Signed(signer: Signer) {
   <p class="signed">
-    <span class="signer">"{signer.name}, {signer.role.title.lower_ascii()}"</span>
+    <span class="signer"><Named name={signer.name}/> ", {signer.role.title.lower_ascii()}"</span>
     <span>{locale.date_time(signer.at)}</span>
     <RelativeTime at={signer.at} is_past={true}/>
   </p>

@@ -1,8 +1,10 @@
 // An event's board.
 import icons { Icon }
 import widgets/tabs
+import ../../share/direction { isolated }
 import ../../share/times
 import ../../src/events { Board }
+import ./figures { Named }
 import ./final_notice { FinalNotice }
 import ./heats_tab { HeatsTab }
 import ./history_tab { HistoryTab }
@@ -23,12 +25,12 @@ view EventScreen(id: Int, edit tab: Tab = :standings) at "/events/{id}" in Shell
   live board = await Server.events.board(id)
   live event = @board.event
 
-  <title>{@event.name}</title>
+  <title>{isolated(@event.name)}</title>
   <main class="flow">
     <header>
       <hgroup>
-        <p class="crumbs"><a href="/meets/{@event.meet_id}">{@event.meet_name}</a></p>
-        <h1>{@event.name}</h1>
+        <p class="crumbs"><a href="/meets/{@event.meet_id}"><Named name={@event.meet_name}/></a></p>
+        <h1><Named name={@event.name}/></h1>
       </hgroup>
       <Totals board={@board}/>
     </header>

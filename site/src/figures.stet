@@ -1,5 +1,6 @@
 // The small pieces that the board is made of.
 import icons { Icon }
+import ../../share/direction
 import ../../share/pool { Spot }
 import ../../share/readings { Device }
 import ../../share/times
@@ -11,15 +12,18 @@ pub fn swim_address(event_id: Int, spot: Spot) -> Href {
 
 pub fn list_address(event_id: Int, number: Int) -> Href { "/events/{event_id}/final/{number}" }
 
+// Any name, so that it reads in its own direction and turns nothing around it.
+pub view Named(name: Str) { <bdi>{direction.contained(name)}</bdi> }
+
 pub view Swimmer(event_id: Int, lane: LaneRow) {
   <span class="swimmer" class.own={lane.is_own}>
-    <a href={swim_address(event_id, lane.spot)}><b>{lane.swimmer}</b></a>
+    <a href={swim_address(event_id, lane.spot)}><b><Named name={lane.swimmer}/></b></a>
     if lane.is_own { <span class="tag yours">"yours"</span> }
     if lane.is_corrected { <span class="tag is-pending">"corrected"</span> }
     if lane.has_swum_off { <span class="tag is-swim_off">"swim-off"</span> }
     if lane.is_withdrawn { <span class="tag is-withdrawn">"withdrawn"</span> }
-    <small>{lane.club}</small>
-    if lane.entered_as is some(name) { <small>"First entered as {name}"</small> }
+    <small><Named name={lane.club}/></small>
+    if lane.entered_as is some(name) { <small>"First entered as " <Named name={name}/></small> }
     if lane.position.reserve is some(reserve) {
       <span class="narrow-only reserve-note">{reserve.title}</span>
     }

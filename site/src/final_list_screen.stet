@@ -2,9 +2,10 @@
 import icons { Icon }
 import locale
 import extra/data_table
+import ../../share/direction { isolated }
 import ../../share/times
 import ../../src/finals { Entrant, FinalLane, ListedReserve, ShownList }
-import ./figures { list_address }
+import ./figures { Named, list_address }
 import ./layout { Shell }
 
 view FinalListScreen(id: Int, number: Int) at "/events/{id}/final/{number}" in Shell {
@@ -12,12 +13,12 @@ view FinalListScreen(id: Int, number: Int) at "/events/{id}/final/{number}" in S
   live event = @list.event
   live mark = if @list.superseded is none { "" } else { " (superseded)" }
 
-  <title>"Start list {number}{@mark}, {@event.name}"</title>
+  <title>"Start list {number}{@mark}, {isolated(@event.name)}"</title>
   <main class="flow final-list">
     <header>
       <hgroup>
-        <p class="crumbs"><a href="/meets/{@event.meet_id}">{@event.meet_name}</a></p>
-        <h1><a href="/events/{id}">{@event.name}</a></h1>
+        <p class="crumbs"><a href="/meets/{@event.meet_id}"><Named name={@event.meet_name}/></a></p>
+        <h1><a href="/events/{id}"><Named name={@event.name}/></a></h1>
         <p class="list-number">"Final, start list {number}{@mark}"</p>
       </hgroup>
       <button class="screen-only" on.click={Window.print()}>
@@ -28,7 +29,8 @@ view FinalListScreen(id: Int, number: Int) at "/events/{id}/final/{number}" in S
     <Lanes lanes={@list.lanes}/>
     <Reserves reserves={@list.reserves}/>
     <p class="issued">
-      "Signed by {@list.signer.name}, {@list.signer.role.title.lower_ascii()}, "
+      "Signed by " <Named name={@list.signer.name}/>
+      ", {@list.signer.role.title.lower_ascii()}, "
       {locale.date_time(@list.signer.at)}
     </p>
   </main>
@@ -67,9 +69,9 @@ view Lanes(lanes: List<FinalLane>) {
       view cell(lane, field) {
         match (field, lane.finalist) {
           ("number", _) => <span class="lane-number">{lane.lane}</span>
-          ("swimmer", some(it)) => <b>{it.swimmer}</b>
+          ("swimmer", some(it)) => <b><Named name={it.swimmer}/></b>
           ("swimmer", none) => <span class="muted">"Empty"</span>
-          ("club", some(it)) => "{it.club}"
+          ("club", some(it)) => <Named name={it.club}/>
           (_, some(it)) => <span class="digits official lit">{times.show(it.time)}</span>
           (_, none) => {}
         }
@@ -93,8 +95,8 @@ view Reserves(reserves: List<ListedReserve>) {
   >
     for i, it in reserves key i {
       <li>
-        "{it.reserve.title}: " <b>{it.entrant.swimmer}</b>
-        ", {it.entrant.club}, {times.show(it.entrant.time)}"
+        "{it.reserve.title}: " <b><Named name={it.entrant.swimmer}/></b>
+        ", " <Named name={it.entrant.club}/> ", {times.show(it.entrant.time)}"
       </li>
     }
   </ul>

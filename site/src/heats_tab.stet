@@ -3,11 +3,12 @@ import calls
 import icons { Icon }
 import extra/data_table
 import widgets/dialog
+import ../../share/direction { isolated }
 import ../../share/pool { Heat, Spot }
 import ../../share/readings { Device }
 import ../../src/events { Board, LaneRow }
 import ../../src/setup
-import ./figures { DoubtKey, OfficialTime, Reading, Swimmer }
+import ./figures { DoubtKey, Named, OfficialTime, Reading, Swimmer }
 import ./ruling_dialog { RulingButton }
 import ./setup_forms { AddSwimmersDialog, EditEventDialog }
 import ./timing_forms { ReadingsDialog }
@@ -171,7 +172,7 @@ view LaneButtons(board: Board, lane: LaneRow, on.enter) {
       class="ghost icon small"
       aria-label="Remove {lane.swimmer}"
       on.click={
-        question = "Take {lane.swimmer} off the start list?"
+        question = "Take {isolated(lane.swimmer)} off the start list?"
         if await dialog.confirm(question, accept: "Remove", is_destructive: true) {
           await Server.setup.remove_swimmer(board.event.id, lane.spot, @decision.seen)
         }

@@ -5,6 +5,7 @@ import router
 import widgets/dialog
 import widgets/toasts
 import ../../src/account
+import ./figures { Named }
 import ./ruling_dialog { RulingDialog }
 import ./sign_in { SignInAgain }
 
@@ -56,7 +57,7 @@ pub view Shell(children: view()) in Layout {
       <div class="row">
         <a class="me" href="/account" aria-label="Your account">
           <Avatar name={@me.name}/>
-          <span class="wide-only">{@me.name} <small>{@me.role.title}</small></span>
+          <span class="wide-only"><Named name={@me.name}/> <small>{@me.role.title}</small></span>
         </a>
         <button class="ghost small" on.click={Server.sign_out("/")}>"Sign out"</button>
       </div>

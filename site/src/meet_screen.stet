@@ -2,9 +2,11 @@
 import icons { Icon }
 import locale
 import time
+import ../../share/direction { isolated }
 import ../../share/times
 import ../../src/meets { EventSummary, MeetChange, Overview }
 import ./entry_card { EntryCard }
+import ./figures { Named }
 import ./layout { Shell }
 import ./meets_screen { MeetChooser }
 import ./setup_forms { NewEventDialog }
@@ -45,11 +47,11 @@ view MeetScreen(id: Int) at "/meets/{id}" in Shell {
 view MeetOverview(overview: Overview) {
   var is_adding = false
 
-  <title>{overview.meet.name}</title>
+  <title>{isolated(overview.meet.name)}</title>
   <main class="flow">
     <header>
       <hgroup>
-        <h1>{overview.meet.name}</h1>
+        <h1><Named name={overview.meet.name}/></h1>
         <p>
           {locale.date(overview.meet.date, :long)}
           if overview.meet.is_sample { " · A sample, in which everyone is made up" }
@@ -78,7 +80,7 @@ view MeetOverview(overview: Overview) {
 
 view EventCard(event: EventSummary) {
   <li class="board event-card">
-    <h2><a href="/events/{event.id}">{event.name}</a></h2>
+    <h2><a href="/events/{event.id}"><Named name={event.name}/></a></h2>
     <p class="cut-time">
       if event.cut is some(cut) {
         <b class="digits lit">{times.show(cut)}</b>
@@ -120,7 +122,7 @@ view LatestChanges(changes: List<MeetChange>) {
     <ol class="timeline">
       for change in changes key (change.event_id, change.entry.number) {
         <EntryCard event_id={change.event_id} entry={change.entry}>
-          <p class="crumbs"><a href="/events/{change.event_id}">{change.event}</a></p>
+          <p class="crumbs"><a href="/events/{change.event_id}"><Named name={change.event}/></a></p>
         </EntryCard>
       }
     </ol>

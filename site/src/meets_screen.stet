@@ -4,6 +4,7 @@ import router
 import ../../src/meets { MeetList }
 import ../../src/sample
 import ../../src/setup
+import ./figures { Named }
 import ./layout { Field, Shell }
 
 view MeetsScreen() at "/meets" in Shell {
@@ -21,7 +22,7 @@ pub view MeetChooser(list: MeetList) {
         if list.meets.is_empty() { <p class="empty">"No meet has been set up yet."</p> }
         for meet in list.meets {
           <div class="board event-card">
-            <h2><a href="/meets/{meet.id}">{meet.name}</a></h2>
+            <h2><a href="/meets/{meet.id}"><Named name={meet.name}/></a></h2>
             <p class="muted">
               {locale.date(meet.date, :long)}
               if meet.is_sample { " · Sample" }
@@ -61,7 +62,7 @@ view NewMeetForm() {
     }
   >
     <h2>"Start a meet"</h2>
-    <Field label="Name of the meet" name="name" required autocomplete="off"/>
+    <Field label="Name of the meet" name="name" dir="auto" required autocomplete="off"/>
     <Field label="Date" name="date" type="date" required/>
     <button class="primary">"Start the meet"</button>
   </form>

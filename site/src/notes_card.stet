@@ -1,5 +1,6 @@
 // The officials' notes on a swim.
 import icons { Icon }
+import ../../share/direction { isolated }
 import ../../src/events { LaneRow }
 import ../../src/notes { ShownNote }
 import ./entry_card { Signed }
@@ -14,7 +15,9 @@ pub view NotesCard(event_id: Int, lane: LaneRow, notes: List<ShownNote>?, may_wr
       }
       if readable.is_empty() { <p class="muted">"There are no notes on this swim."</p> }
     } else {
-      <p class="muted">"Only the officials and the coaches of {lane.club} can read these."</p>
+      <p class="muted">
+        "Only the officials and the coaches of {isolated(lane.club)} can read these."
+      </p>
     }
     if may_write and lane.readings is not none {
       <form
@@ -29,7 +32,7 @@ pub view NotesCard(event_id: Int, lane: LaneRow, notes: List<ShownNote>?, may_wr
             "New note"
             <textarea name="text" aria-label="New note" data-never-store=""></textarea>
             <small>
-              "For the officials and the coaches of {lane.club}. It can't be edited afterward."
+              "For the officials and the coaches of {isolated(lane.club)}. It can't be edited afterward."
             </small>
           </label>
         </div>

@@ -1,8 +1,10 @@
 // The referee's list of accounts. Anyone else's query is refused, and they get the error page.
 import avatar { Avatar }
 import editing { Draft }
+import ../../share/direction { isolated }
 import ../../share/roles { Role }
 import ../../src/people { Club, Person }
+import ./figures { Named }
 import ./layout { Field, Shell }
 
 view PeopleScreen() at "/people" in Shell {
@@ -30,7 +32,7 @@ view InviteForm(clubs: List<Club>) {
     }
   >
     <h2>"Invite someone"</h2>
-    <Field label="Their name" name="name" required autocomplete="off"/>
+    <Field label="Their name" name="name" dir="auto" required autocomplete="off"/>
     <Field label="Their email" name="email" type="email" required autocomplete="off"/>
     <label>"Their role" <select name="role"><RoleOptions/></select></label>
     <label>
@@ -51,14 +53,14 @@ view RoleOptions() {
 
 view ClubOptions(clubs: List<Club>) {
   <option value="">"No club"</option>
-  for club in clubs { <option value={club.id}>{club.name}</option> }
+  for club in clubs { <option value={club.id}>{isolated(club.name)}</option> }
 }
 
 view PersonRow(person: Person, clubs: List<Club>) {
   <li class="person" tabindex="-1">
     <Avatar name={person.name}/>
     <div>
-      {person.name}
+      <Named name={person.name}/>
       <small>
         {person.email}
         if person.is_invited { ", invited" }

@@ -3,7 +3,7 @@ import icons { Icon }
 import ../../src/events { LaneRow }
 import ../../src/history { ShownEntry }
 import ./entry_card { Signed }
-import ./figures { swim_address }
+import ./figures { Named, swim_address }
 import ./ruling_dialog { RulingButton }
 
 pub view ProposalCard(event_id: Int, lane: LaneRow, entry: ShownEntry, may_rule: Bool, seen: Int) {
@@ -12,7 +12,8 @@ pub view ProposalCard(event_id: Int, lane: LaneRow, entry: ShownEntry, may_rule:
     <div>
       <p>
         <b>
-          "Correction proposed for " <a href={swim_address(event_id, lane.spot)}>{lane.swimmer}</a>
+          "Correction proposed for "
+          <a href={swim_address(event_id, lane.spot)}><Named name={lane.swimmer}/></a>
         </b>
         " "
         <span class="entry-detail">{entry.detail}</span>

@@ -14,7 +14,14 @@ pub view NewEventDialog(meet_id: Int, on.close) {
       }
     >
       <h2>"Add an event"</h2>
-      <Field label="Event" name="name" placeholder="Women 100 m Freestyle" required autofocus/>
+      <Field
+        label="Event"
+        name="name"
+        dir="auto"
+        placeholder="Women 100 m Freestyle"
+        required
+        autofocus
+      />
       <Field label="Places in the final" name="final_size" type="number" value="8" required/>
       <StartListField/>
       <footer>
@@ -38,7 +45,7 @@ pub view EditEventDialog(event: EventTitle, on.close) {
       }
     >
       <h2>"Edit the event"</h2>
-      <Field label="Event" value={edit @draft.name} required autofocus/>
+      <Field label="Event" value={edit @draft.name} dir="auto" required autofocus/>
       <Field label="Places in the final" type="number" value={edit @draft.final_size} required/>
       <footer>
         <button type="button" on.click={on.close()}>"Cancel"</button>

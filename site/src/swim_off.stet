@@ -3,11 +3,13 @@
 import icons { Icon }
 import locale
 import extra/sortable { Sortable }
+import ../../share/direction { isolated }
 import ../../share/pool { Spot }
 import ../../share/position { ordinal }
 import ../../share/times
 import ../../src/events { Board, LaneRow }
 import ../../src/rulings { Contender }
+import ./figures { Named }
 import ./ruling_dialog { RulingButton }
 
 pub view SwimOffFlag(board: Board) {
@@ -21,7 +23,7 @@ pub view SwimOffFlag(board: Board) {
       <div>
         <p><b>"Swim-off needed"</b></p>
         <p>
-          "{locale.list(@tied.map(lane => copy lane.swimmer))} are tied at "
+          "{locale.list(@tied.map(lane => isolated(lane.swimmer)))} are tied at "
           "{times.show_or_none(first.position.time)}, with "
           "{@places_left.with_noun("place", "places")} left in the final."
         </p>
@@ -46,7 +48,7 @@ pub view ReserveTieFlag(board: Board) {
       <Icon name={icons.equal}/>
       <div>
         <p>
-          "{locale.list(@tied.map(lane => copy lane.swimmer))} are tied for reserve at "
+          "{locale.list(@tied.map(lane => isolated(lane.swimmer)))} are tied for reserve at "
           "{times.show_or_none(first.position.time)}, and may swim off."
         </p>
       </div>
@@ -121,7 +123,7 @@ pub view Ordering(
   >
     view row(contender) {
       <span class="digits lit">{ordinal((order.find(contender.spot) else 0) + 1)}</span>
-      <b>{contender.swimmer}</b>
+      <b><Named name={contender.swimmer}/></b>
     }
   </Sortable>
 }

@@ -1,7 +1,7 @@
 // Every swim of a meet, for finding the one that a coach is asking about.
 import extra/data_table
 import ../../src/meets { MeetSwim }
-import ./figures { OfficialTime, Place, StatusBadge, Swimmer }
+import ./figures { Named, OfficialTime, Place, StatusBadge, Swimmer }
 
 fn finder_columns() -> List<data_table.Column> {
   [
@@ -43,9 +43,9 @@ pub view SwimmerFinder(swims: List<MeetSwim>) {
         match field {
           "lane.swimmer" => {
             <Swimmer event_id={swim.event_id} lane={swim.lane}/>
-            <small class="narrow-only">{swim.event}</small>
+            <small class="narrow-only"><Named name={swim.event}/></small>
           }
-          "event" => <span class="muted">{swim.event}</span>
+          "event" => <span class="muted"><Named name={swim.event}/></span>
           "lane.position.place" => <span class="is-{swim.lane.position.status.name}">
             <Place lane={swim.lane}/>
           </span>

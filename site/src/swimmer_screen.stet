@@ -1,11 +1,12 @@
 // One swim, and the story of how it came to stand where it does.
 import icons { Icon }
 import locale
+import ../../share/direction { isolated }
 import ../../share/pool { Heat, LaneNumber, Spot }
 import ../../share/readings { Device }
 import ../../src/story { Chapter, Story }
 import ./entry_card { EntryCard, lane_words, news }
-import ./figures { DoubtKey, OfficialTime, Reading, StatusBadge }
+import ./figures { DoubtKey, Named, OfficialTime, Reading, StatusBadge }
 import ./final_notice { FinalNotice }
 import ./layout { Shell }
 import ./notes_card { NotesCard }
@@ -24,18 +25,18 @@ view SwimmerScreen(
   live notes = await Server.notes.on_swim(id, Spot { heat, lane })
   live swim = @story.lane
 
-  <title>"{@swim.swimmer}, {@story.event.name}"</title>
+  <title>"{isolated(@swim.swimmer)}, {isolated(@story.event.name)}"</title>
   <main class="flow">
     <header>
       <hgroup>
         <p class="crumbs">
-          <a href="/meets/{@story.event.meet_id}">{@story.event.meet_name}</a>
+          <a href="/meets/{@story.event.meet_id}"><Named name={@story.event.meet_name}/></a>
           " / "
-          <a href="/events/{id}">{@story.event.name}</a>
+          <a href="/events/{id}"><Named name={@story.event.name}/></a>
         </p>
-        <h1>{@swim.swimmer}</h1>
-        <p>"{@swim.club}, {@swim.spot.words()}"</p>
-        if @swim.entered_as is some(name) { <p>"First entered as {name}"</p> }
+        <h1><Named name={@swim.swimmer}/></h1>
+        <p><Named name={@swim.club}/> ", {@swim.spot.words()}"</p>
+        if @swim.entered_as is some(name) { <p>"First entered as " <Named name={name}/></p> }
       </hgroup>
       <div class="row actions"><Actions story={@story}/></div>
     </header>
@@ -172,7 +173,9 @@ view ChapterCard(event_id: Int, chapter: Chapter) {
       </div>
     }
     if chapter.lane is some(change) {
-      <div class="impact is-reserve"><span>"{change.swimmer} {lane_words(change)}"</span></div>
+      <div class="impact is-reserve">
+        <span><Named name={change.swimmer}/> " {lane_words(change)}"</span>
+      </div>
     }
   </EntryCard>
 }

@@ -7,6 +7,7 @@ import ../../share/readings { Device }
 import ../../share/times
 import ../../src/events { LaneRow }
 import ../../src/timing { TypedReadings }
+import ./figures { Named }
 import ./layout { Field }
 import ./reason_field { ReasonField }
 
@@ -52,7 +53,7 @@ view ReadingsForm(event_id: Int, lane: LaneRow, on.save: Spot, on.type_ahead, on
 
   <form on.submit={save(form)} on.mount={listen_for_typing()}>
     <hgroup>
-      <h2>{lane.swimmer}</h2>
+      <h2><Named name={lane.swimmer}/></h2>
       <p>"Readings for {lane.spot.words()}"</p>
     </hgroup>
     <div class="time-fields">
@@ -89,7 +90,7 @@ pub view CorrectionDialog(event_id: Int, lane: LaneRow, on.close) {
       }
     >
       <hgroup>
-        <h2>"Propose a correction for {lane.swimmer}"</h2>
+        <h2>"Propose a correction for " <Named name={lane.swimmer}/></h2>
         <p>"Nothing changes unless the referee approves, and the readings stay as they are."</p>
       </hgroup>
       <TimeField label="Corrected time" name="time" autofocus/>
