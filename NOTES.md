@@ -1,8 +1,7 @@
 # Notes
 
 ## Open questions
-- **Is it right that changing the size of a final needs a reason, once the event has a reading?** It does today. The ticket doesn't say, but the change moves swimmers, so rules 5 and 6 make it a signed ruling.
-- **Should a change of size supersede the list even if every finalist would keep her lane,** as when seven swimmers go from 8 places to 7? It does today, since the list gives every lane of the final, including the empty ones.
+None.
 
 ## Rules that must always hold
 1. A reading is never changed or removed once it's entered. Whose swim it was changes only by the referee's signed entry.
@@ -60,13 +59,13 @@
 - Places count withdrawn swimmers. The qualifying order goes by the same rules without them, and decides the final, the reserves, the time to qualify and who swims off. So a swim-off that a withdrawn swimmer missed can settle the final while its swimmers still share her place.
 - The two after the final's places in the qualifying order are first and second reserve. Those who are level for either spot are all tied for reserve, unless they're tied for the last place. Behind two who are tied for one last place, the next swimmer is second reserve.
 - A swimmer's story says whose withdrawal, or what change of the final's size, moved her into or out of the final, a swim-off or a reserve's spot.
-- From an event's first reading on, changing the size of its final is a ruling, and its entry has the old and new numbers and whom it moved. It applies at once, to that event alone, and every other ruling stands. A change to the size that it already has is refused. To undo one, the referee changes it again.
+- From an event's first reading on, changing the size of its final is a ruling, which needs a reason, and its entry has the old and new numbers and whom it moved. It applies at once, to that event alone, and every other ruling stands. A change to the size that it already has is refused. To undo one, the referee changes it again.
 - The line on a swimmer's chart is at the final's present size, and the chart says so if an earlier step had another.
 - The referee can declare the final once every lane is confirmed, no correction is waiting, the last place isn't tied and someone is in the final, unless a list is current. That issues its start list, numbered from 1 in each event, with each finalist's lane, name, club and time, and then the reserves.
 - A declaration's preview and its entry give each finalist's lane on a line of its own, and then the lots and the reserves.
 - The final has as many lanes as places. The first qualifier gets the middle lane, or the lower of two, and the rest go outward, higher first. Spare lanes stay empty.
 - Finalists who are level draw lots, and the referee enters that order at each declaration. The entry records it, and it decides only lanes.
-- A ruling supersedes the current list if it changes the size of the final, the finalists, their order, the reserves, or a name, club or time on the list, even a reserve's. Leaving two finalists level, by reversing their swim-off, changes their order. The referee is warned before signing, and the entry says so. Adding a swimmer to the heats isn't a ruling, and leaves the list current.
+- A ruling supersedes the current list if it changes the size of the final, the finalists, their order, the reserves, or a name, club or time on the list, even a reserve's. A change of size does so even if every finalist would keep her lane. Leaving two finalists level, by reversing their swim-off, changes their order. The referee is warned before signing, and the entry says so. Adding a swimmer to the heats isn't a ruling, and leaves the list current.
 - A superseded list stays readable as it was issued, with the lanes that the final had then, and is marked, on paper too. Undoing the ruling doesn't bring it back. Declaring again seeds afresh, and that entry and their stories show who gained, changed or lost a lane since the list before.
 - The final is called provisional whenever no list is current. Otherwise a finalist's page gives her lane.
 - A line of a start list that leaves a quotation mark open, as a ditto mark does, is refused by its number, and no event, swimmer or club is added.
