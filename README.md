@@ -1,6 +1,6 @@
 # Swim Meet Results Register
 
-The official record of a meet's heat times and rulings. Timing operators enter each lane's touchpad and watches, and propose corrections. The referee confirms heats, decides corrections, disqualifies, reinstates, records swim-offs and withdrawals, corrects a swimmer's name or club, and changes the number of places in a final, and sees whom a ruling would move before signing it. The final is provisional until the referee declares it, which issues a start list with its lanes and reserves, ready to print. Coaches follow the standings, and open any swimmer to find every change that moved them, including changes to other people's swims. NOTES.md has the rules, and the questions that the brief leaves open.
+The official record of a meet's heat times and rulings. Timing operators enter each lane's touchpad and watches, and propose corrections. The referee confirms heats, decides corrections, disqualifies, reinstates, records swim-offs and withdrawals, corrects a swimmer's name or club, and changes the number of places in a final, and sees whom a ruling would move before signing it. The final is provisional until the referee declares it, which issues a start list with its lanes and reserves, ready to print. Coaches follow the standings, and open any swimmer to find every change that moved them, including changes to other people's swims. NOTES.md has the rules.
 
 ## Starting it
 It needs Node 22.15 or later. Choose a password of your own:
@@ -76,6 +76,9 @@ Run the proofs with `stet prove`, and the tests with `stet test --scripts`. The 
 - That no route gives away a note or an email address, by playing scenes with and without it.
 - Seven races, each with about two hundred timings under `--thorough`, a crash during a ruling, lost replies and restarts.
 - That a story names just the rivals who withdrew, came back, passed a swimmer, drew level or fell back, and any change of size that moved her, on those generated meets. That covers every entry that moves her without changing her own result, and each of those also has to list or count her. Which swim-off it names is tested by examples.
+- That a slow or lost reply puts no reading in the wrong lane, by typing down a heat at generated paces, and that a ruling's dialog closes with its screen, by generated runs of Back, Forward and reloads.
+- That each line of a typed start list gives its own swimmer, or else is refused by its number.
+- That Arabic and Hebrew names read their own way and turn nothing around them. test/directions.py measures that in Chromium, on the screens that have names, their dialogs and printouts, and in refusals.
 - That a start list's page shows what was saved, with as many lanes as the final had then.
 - Reading a typed time, the time to qualify, whose lanes a declaration changed, the preview of a ruling with its warnings, and the whole page. A test measures that a start list fits one sheet, on which a crowd of tied reserves is set smaller.
 
