@@ -8,7 +8,7 @@ import ../../share/pool { Heat, Spot }
 import ../../share/readings { Device }
 import ../../src/events { Board, LaneRow }
 import ../../src/setup
-import ./figures { DoubtKey, Named, OfficialTime, Reading, Swimmer }
+import ./figures { DoubtKey, OfficialTime, Reading, Swimmer }
 import ./ruling_dialog { RulingButton }
 import ./setup_forms { AddSwimmersDialog, EditEventDialog }
 import ./timing_forms { ReadingsDialog }
