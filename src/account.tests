@@ -1,5 +1,5 @@
 // Scenes get their users from `joined`, `signed_in` and `join_by_form`, and from people.tests.
-import test_tabs { BrowserTab, open_tab }
+import test_tabs { BrowserTab, css, open_tab }
 import server/scenarios {
   Checkpoint, Reply, TestClient, anonymous, as_user, becomes_true, checkpoint, last_as_reply,
 }
@@ -80,5 +80,21 @@ test "nobody joins without the code that was mailed to their address" with scena
     refusal = if anyone_may_join { "That code is wrong" } else { "You need an invitation" }
     expect post_join("bo", code).contains(refusal)
     expect anonymous().send(Server.account.sign_in("bo@example.com", "a-password")) fails _
+  })
+}
+
+test "a visitor is told to ask for an invitation, and can't join without one"
+    with scenarios, test_tabs {
+  play(() => {
+    (tab, since) = (open_tab("/"), checkpoint())
+    expect tab.is_visible("No account yet? Ask the meet's referee to invite you.")
+    expect tab.texts(css("button, a")) == ["Sign in", "Forgot your password?"]
+
+    body = `{"name":"Ann","email":"ann@example.com","password":"a-password"}`
+    reply = anonymous().post("/_calls/account/join", body)
+    expect reply.status() == 403 and reply.text_at("message") == "You need an invitation to join."
+    scenarios.wait(1m)
+    expect since.outgoing_calls("MAIL {email_of("Ann")}").is_empty()
+    expect signed_in("referee").send(Server.people.list()).size == 1
   })
 }

@@ -11,8 +11,8 @@ import ./people { invited }
 import ./setup { EventDetails, meet_day }
 import ./timing { TypedCorrection, TypedReadings }
 import ./notes
-import ./rulings
-import ./story
+import ./rulings { Preview }
+import ./story { Chapter }
 
 // Five swimmers, for two places in the final.
 const start_list = """
@@ -41,9 +41,14 @@ pub fn one_heat(names: [Str]) -> Desk {
 
 // A confirmed heat of seven Otters, a second apart from Ada's 59.00, in eight entries.
 pub fn heat_of_seven(final_size: FinalSize = 4) -> Desk {
-  starters = seven.map(name => "1, {lane_of(name).lane}, {name}, Otters")
+  confirmed_heat(final_size, List.filled_by(7, i => TypedTime("{59 + i}.00")))
+}
+
+// A confirmed heat of Otters with these touchpads, from Ada's on.
+pub fn confirmed_heat(final_size: FinalSize, pads: [TypedTime]) -> Desk {
+  starters = seven[..pads.size].map(name => "1, {lane_of(name).lane}, {name}, Otters")
   desk = desk_for(starters.join("\n"), final_size)
-  for i, name in seven { desk.touch([(lane_of(name), TypedTime("{59 + i}.00"))]) }
+  for i, pad in pads { desk.touch([(lane_of(seven[i]), pad)]) }
   desk.rule(:confirm_heat(1))
   desk
 }
@@ -63,6 +68,15 @@ pub fn desk_for(starters: Str, final_size: FinalSize) -> Desk {
 }
 
 pub fn Desk.board(self) -> Board { @referee.send(Server.events.board(event)) }
+
+// A swimmer's story, newest first.
+pub fn Desk.story(self, spot: Spot) -> List<Chapter> {
+  @referee.send(Server.story.of_swim(event, spot)).chapters
+}
+
+pub fn Desk.preview(self, ruling: Ruling) -> Preview {
+  @referee.send(Server.rulings.preview(event, ruling, @board().latest_entry))
+}
 
 pub fn Desk.enter(self, spot: Spot, typed: TypedReadings) {
   swimmer = @board().lanes.first_where(lane => lane.spot == spot)?.swimmer else ""

@@ -4,7 +4,7 @@ import server/scenarios { kill, start }
 import ../share/pool { Heat, LaneNumber, Spot }
 import ../share/ruling { Ruling }
 import ../share/times { TypedTime }
-import ./desk { Desk, desk_for, event, heat_of_seven, lane_of }
+import ./desk { Desk, confirmed_heat, desk_for, event, heat_of_seven, lane_of }
 import ./main { play }
 import ./people { invited }
 import ./rulings
@@ -279,6 +279,26 @@ test "the referee declares, is warned before superseding the list, and declares 
     expect tab.texts(css(".final-notice a")) == ["Start list 2", "Start list 1 (superseded)"]
     tab.visit("/events/1/heats/1/lanes/3")
     expect tab.texts(css(".impact"))[..2] == ["Cleo from lane 1 to 3", "Cleo into lane 1"]
+  })
+}
+
+test "a second declaration tells each swimmer what became of her lane" with test_tabs {
+  play(() => {
+    desk = confirmed_heat(2, ["59.00", "1:00.00", "1:01.00", "1:02.00", "1:03.00"])
+    for ruling in [Ruling.declare([]), :withdraw(bea), :declare([])] { desk.rule(ruling) }
+    expect desk.board().history[0].lines == ["Lane 1: Ada", "Lane 2: Cleo", "Reserves: Dot, Eve"]
+
+    tab = desk.operator.open_tab("/events/1")
+    for (spot, told) in [
+      (ada, "Ada stays in lane 1"),
+      (bea, "Bea out of lane 2"),
+      (cleo, "Cleo into lane 2"),
+      (dot, "Dot is listed as a reserve"),
+      (eve, "Eve is listed as a reserve"),
+    ] {
+      tab.visit("/events/1/heats/1/lanes/{spot.lane}")
+      expect tab.texts(css(".entry:first-child .impact")) == [told]
+    }
   })
 }
 

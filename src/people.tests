@@ -1,5 +1,5 @@
 import calls { Edit }
-import test_tabs { open_tab }
+import test_tabs { css, open_tab }
 import server/scenarios { TestClient, anonymous, checkpoint, start }
 import ./account { email_of, mailed_code, signed_in }
 import ./main { play }
@@ -38,6 +38,22 @@ test "the referee invites another, demotes them, and disables them" with scenari
     expect ann.send(Server.people.list()) fails e and e.kind is :forbidden
     desk.click("Disable ann@example.com")
     expect ann.send(Server.people.list()) fails e and e.kind is :signed_out
+  })
+}
+
+test "deleting an invitation ends its link, and frees its name" with scenarios, test_tabs {
+  play(() => {
+    (referee, since) = (signed_in("referee"), checkpoint())
+    referee.send(Server.people.invite("Ann", email_of("Ann"), :coach))
+    (code, tab) = (mailed_code("Ann", since), referee.open_tab("/people"))
+    tab.click("Delete ann@example.com")
+    expect tab.texts(css(".person small")) == ["referee@example.com"]
+    expect anonymous().send(Server.reset.set_password(code, "a-password")) fails e
+      and e.message == "This link has been used or has expired."
+
+    referee.send(Server.people.invite("Ann", "lee@example.com", :operator))
+    expect referee.send(Server.people.list())
+      .any(it => it.name == "Ann" and it.email == "lee@example.com" and it.duty.role is :operator)
   })
 }
 

@@ -4,7 +4,7 @@ import test_tabs { BrowserTab, becomes_true, css }
 import server/scenarios { kill, start }
 import ../share/pool { FinalSize, Spot }
 import ../share/times { TypedTime }
-import ./desk { Desk, desk_for, event }
+import ./desk { Desk, confirmed_heat, desk_for, event }
 import ./main { play }
 import ./people { invited }
 import ./setup { EventDetails }
@@ -181,7 +181,7 @@ test "before the first reading there's no such ruling, so the event can still be
 fn ask_for(tab: BrowserTab, places: Str) {
   tab.click("Change the number of places")
   tab.type("Places in the final", places)
-  tab.type("Reason", "The pool")
+  tab.type("Reason", "Pool")
 }
 
 test "the referee sees whom a change would move, and open screens follow it" with test_tabs {
@@ -253,6 +253,27 @@ test "a number that doesn't fit can't be signed, even after one that did" with t
     expect tab.is_visible("Enter a whole number from 1 to 10.") and tab.is_disabled("Sign")
     tab.press_in("Places in the final", "enter")
     expect desk.board() == before and tab.count(css(".forecast")) == 0
+  })
+}
+
+test "a dialog that catches up with another change keeps the number and the reason" with test_tabs {
+  play(() => {
+    desk = confirmed_heat(4, ["59.00"])
+    tab = desk.referee.open_tab("/events/1")
+    ask_for(tab, "6")
+    expect tab.texts(css(".forecast .entry-detail")) == ["4 → 6 places"]
+    desk.rule(:resize(6))
+    expect becomes_true(15s, () => tab.is_visible("This happened after your screen was drawn"))
+    expect tab.is_disabled("Sign")
+
+    tab.click("I've read this")
+    expect tab.value("Places in the final") == "6" and tab.count(css(".missed")) == 0
+    expect tab.is_visible("The final already has 6 places.") and tab.is_disabled("Sign")
+    tab.type("Places in the final", "5")
+    expect tab.texts(css(".forecast .entry-detail")) == ["6 → 5 places"]
+    expect tab.value("Reason") == "Pool"
+    tab.click("Sign")
+    expect desk.board().event.final_size == 5
   })
 }
 

@@ -1,5 +1,5 @@
 import server/scenarios { anonymous, kill, start }
-import ./desk { ada, bea, cleo, dot, eve, event, open_desk }
+import ./desk { ada, bea, cleo, dot, eve, event, one_heat, open_desk }
 import ./events { Board }
 import ./history { EntryKind }
 import ./main { play }
@@ -188,6 +188,19 @@ test "a preview says all that the history does about each entry that the referee
 
       expect missed[i].lines == entry.lines
     }
+  })
+}
+
+test "with no touchpad, two watches are averaged with no warning, however far apart they are" {
+  play(() => {
+    desk = one_heat(["Ada", "Bea"])
+    desk.enter(ada, TypedReadings { watch_1: "59.00", watch_2: "1:09.03" })
+    desk.touch([(bea, "1:00.00")])
+    preview = desk.preview(:confirm_heat(1))
+    expect preview.problem is none and preview.doubtful.is_empty()
+    desk.rule(:confirm_heat(1))
+    expect desk.standings() == "Ada 2 out, Bea 1 in_final" and desk.reserves() == "Ada first"
+    expect desk.row("Ada").position.time == 6401
   })
 }
 

@@ -1,7 +1,7 @@
 import test_tabs { BrowserTab, css }
 import server/scenarios
 import ../share/times { TypedTime }
-import ./desk { ada, bea, cleo, dot, eve, open_desk }
+import ./desk { ada, bea, cleo, confirmed_heat, dot, eve, lane_of, open_desk }
 import ./main { play }
 import ./people { invited }
 import ./timing { TypedReadings }
@@ -69,6 +69,29 @@ test "the referee disqualifies and reinstates from a swimmer's screen" {
     tab.click("Sign")
     expect tab.texts(css(".step")) == ["1st", "DQ", "1st"]
     expect tab.texts(css(".answer")) == ["Reversed by #9"]
+  })
+}
+
+test "a swimmer's screen offers each role just what it can do for her" {
+  play(() => {
+    desk = confirmed_heat(1, ["1:00.00", "59.00"])
+    desk.correct(lane_of("Ada"), "59.00")
+    desk.rule(:settle_swim_off([lane_of("Ada"), lane_of("Bea")]))
+    desk.rule(:withdraw(lane_of("Ada")))
+    desk.rule(:disqualify(lane_of("Ada")))
+    buttons = [copy desk.referee, copy desk.operator, invited("Cy").0].map(reader => {
+      reader.open_tab("/events/1/heats/1/lanes/1").texts(css(".actions button"))
+    })
+
+    expect buttons[0] == [
+      "Propose a correction",
+      "Reverse the correction",
+      "Reverse the swim-off",
+      "Reverse the withdrawal",
+      "Correct the name or club",
+      "Reinstate",
+    ]
+    expect buttons[1] == ["Propose a correction"] and buttons[2].is_empty()
   })
 }
 

@@ -2,7 +2,10 @@
 import test_tabs { css }
 import server/scenarios
 import ../share/pool { Spot }
-import ./desk { Desk, ada, bea, cleo, dot, eve, event, one_heat, open_desk }
+import ../share/ruling { Ruling }
+import ./desk {
+  Desk, ada, bea, cleo, confirmed_heat, dot, eve, event, lane_of, one_heat, open_desk,
+}
 import ./main { play }
 import ./story
 
@@ -230,6 +233,45 @@ test "a story names the newer swim-off when that takes over from an older one" {
     expect chapters[..2].map(chapter => chapter.causes.join(", ")) == [
       "the swim-off against Bea counts again (#10)",
       "the swim-off against Bea counts again (#6)",
+    ]
+  })
+}
+
+test "a swim-off's order is in its entry, and in the preview of its reversal" {
+  play(() => {
+    desk = confirmed_heat(1, ["59.00", "59.00"])
+    steps: [(Ruling, Int, Text, Text)] = [
+      (:settle_swim_off([lane_of("Bea"), lane_of("Ada")]), 4, "", "1st Bea · 2nd Ada"),
+      (:reverse_swim_off(lane_of("Bea")), 5, "Undoes swim-off #4: 1st Bea · 2nd Ada", ""),
+    ]
+    for (ruling, number, previewed, recorded) in steps {
+      preview = desk.preview(ruling)
+      desk.rule(ruling)
+      entry = copy desk.board().history[0]
+      expect preview.detail == previewed and entry.detail == recorded and entry.number == number
+      expect preview.consequences == entry.consequences and entry.consequences.moves.size == 2
+    }
+  })
+}
+
+test "places and the final can go by different swim-offs, and a story follows the places" {
+  play(() => {
+    desk = confirmed_heat(1, ["59.00", "59.00", "59.00", "59.00"])
+    desk.rule(:disqualify(lane_of("Dot")))
+    desk.rule(:settle_swim_off([lane_of("Ada"), lane_of("Bea"), lane_of("Cleo")]))
+    desk.rule(:withdraw(lane_of("Cleo")))
+    desk.rule(:reinstate(lane_of("Dot")))
+    desk.rule(:settle_swim_off([lane_of("Bea"), lane_of("Ada"), lane_of("Dot")]))
+    desk.rule(:disqualify(lane_of("Dot")))
+    expect desk.standings() == "Ada 1 out, Bea 2 in_final, Cleo 3 withdrawn, Dot disqualified"
+    expect desk.reserves() == "Ada first" and desk.story(lane_of("Ada"))[0].entry.number == 10
+
+    told = copy desk.story(lane_of("Bea"))[0]
+    expect told.entry.number == 11 and told.move?.before.place == 1 and told.move?.after.place == 2
+    expect told.causes == [
+      "the swim-off against Ada counts again (#7)",
+      "the swim-off against Cleo counts again (#7)",
+      "Dot left the standings",
     ]
   })
 }
