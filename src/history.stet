@@ -6,7 +6,8 @@ import ../share/readings { Device, Readings }
 import ../share/roles { Role }
 import ../share/ruling { Ruling }
 import ../share/times
-import ./records { Deed, Effect, Entry, FinalList, Relisting, Resizing, Retiming, Signature }
+import ./details { Details }
+import ./records { Deed, Effect, Entry, FinalList, Retiming, Signature }
 import ./seeding
 import ./sheet { Sheet }
 import ./state { State }
@@ -43,8 +44,8 @@ pub data Move {
 // singles out. Those who only go up or down the standings are counted, and their own stories have
 // the rest.
 pub data Consequences {
-  moves: List<Move>,
-  others_moved: Int,
+  moves: List<Move> = [],
+  others_moved: Int = 0,
   lane_changes: List<LaneChange> = [],  // since the list before, if this declares the final again
   supersedes: Int? = none,              // the number of the list that this puts out of date
 }
@@ -73,15 +74,8 @@ pub fn newest_first(db: State, event_id: Int, sheet: Sheet) -> List<ShownEntry> 
       answers[earlier] = "{verdict(decision.ruling)} by #{number}"
     }
 
-    (issues, supersedes) = lists_in(entry.deed)
-    if supersedes is some(list) {
+    if entry.deed.supersedes() is some(list) {
       answers[sheet.final_lists[list - 1].entry] = "Superseded by #{number}"
-    }
-
-    changes = if issues is some(list) {
-      lane_changes(sheet, sheet.final_lists[..list - 1], sheet.final_lists[list - 1])
-    } else {
-      []
     }
 
     shown.push(ShownEntry {
@@ -92,35 +86,42 @@ pub fn newest_first(db: State, event_id: Int, sheet: Sheet) -> List<ShownEntry> 
       lines: lines_of(sheet, entry.deed),
       reason: entry.deed.reason(),
       signer: signer(entry.signature),
-      consequences: Consequences {
-        ..consequences(sheet, entry.deed.ruling(), entry.lanes, entry.effects),
-        lane_changes: changes,
-        supersedes,
-      },
+      consequences: consequences_in(sheet, entry),
       answer: answers.get(number),
-      issues,
+      issues: entry.deed.issues(),
     })
   }
 
   shown
 }
 
-// The numbers of the final's start lists that an entry issues and supersedes.
-fn lists_in(deed: Deed) -> (Int?, Int?) {
-  :ruled(decision) = deed else return (none, none)
-  (decision.issues, decision.supersedes)
-}
-
 pub fn signer(signature: Signature) -> Signer {
   Signer { name: signature.name, role: signature.role, at: signature.at }
 }
 
-pub fn consequences(
-  sheet: Sheet,
-  ruling: Ruling?,
+// What a ruling did to its event, or would do if it were signed.
+pub data Ruled {
+  ruling: Ruling,
+  details: Details,
+  supersedes: Int?,
   lanes: [Spot],
   effects: [Effect],
-) -> Consequences {
+}
+
+// Readings and proposals move nobody.
+fn consequences_in(sheet: Sheet, entry: Entry) -> Consequences {
+  :ruled(decision) = entry.deed else return Consequences {}
+  consequences(sheet, Ruled {
+    ruling: decision.ruling,
+    details: Details.of(decision, sheet.final_lists),
+    supersedes: decision.supersedes,
+    lanes: entry.lanes,
+    effects: entry.effects,
+  })
+}
+
+pub fn consequences(sheet: Sheet, ruled: Ruled) -> Consequences {
+  Ruled { ruling, details, supersedes, lanes, effects } = ruled
   all = effects.map(effect => move_of(sheet, effect))
   moves = all
     .filter(
@@ -133,7 +134,7 @@ pub fn consequences(
     is_by_others(effect, ruling, lanes) and not moves.any(move => move.spot == effect.spot)
   })
 
-  Consequences { moves, others_moved }
+  Consequences { moves, others_moved, lane_changes: lane_changes(sheet, details), supersedes }
 }
 
 // Whether this swimmer moved though her own result stayed as it was. Confirming a heat is about all
@@ -154,8 +155,10 @@ pub fn move_of(sheet: Sheet, effect: Effect) -> Move {
   }
 }
 
-// Whoever gains, changes or loses a lane from the last of the `earlier` lists, if there is one.
-pub fn lane_changes(sheet: Sheet, earlier: [FinalList], list: FinalList) -> List<LaneChange> {
+// Whoever gains, changes or loses a lane, if the final has been declared before.
+fn lane_changes(sheet: Sheet, details: Details) -> List<LaneChange> {
+  :declares(number, list) = details else return []
+  earlier = sheet.final_lists[..number - 1]
   if earlier.is_empty() { return [] }
   sheet.lanes
     .filter(lane => earlier.last()?.lane_of(lane.spot) != list.lane_of(lane.spot))
@@ -207,7 +210,7 @@ pub fn line(sheet: Sheet, entry: Entry) -> Text {
     "{headline(sheet, entry.deed)}, by {isolated(entry.signature.name)}",
     detail(sheet, entry.deed),
     entry.deed.reason() else "",
-    lists_in(entry.deed).1.map(number => "Start list {number} superseded") else "",
+    entry.deed.supersedes().map(number => "Start list {number} superseded") else "",
   ]
   parts.filter(part => not part.is_empty()).join(" · ")
 }
@@ -243,16 +246,24 @@ pub fn detail(sheet: Sheet, deed: Deed) -> Text {
     :entered(_, readings) => readings_words(readings)
     :proposed(_, retiming, _) => retiming_words(retiming)
     :ruled(decision) if decision.ruling is :settle_swim_off(order) => order_words(sheet, order)
-    :ruled(decision) if decision.relisting is some(change) => relisting_words(change)
-    :ruled(decision) if decision.resizing is some(change) => resizing_words(change)
-    :ruled(decision) if decision.issues is some(number) => "Start list {number}"
-    :ruled(decision) => retiming_words(decision.retiming)
+    :ruled(decision) => details_words(Details.of(decision, sheet.final_lists))
+  }
+}
+
+pub fn details_words(details: Details) -> Text {
+  match details {
+    :plain | :reverses(_) => ""
+    :retimes(_, retiming) => retiming_words(retiming)
+    :relists(change) =>
+      [change.from, change.to].map(it => "{isolated(it.swimmer)}, {isolated(it.club)}").join(" → ")
+    :declares(number, _) => "Start list {number}"
+    :resizes(change) => "{change.from} → {change.to.with_noun("place", "places")}"
   }
 }
 
 // What goes under an entry's detail, if it declares the final.
 pub fn lines_of(sheet: Sheet, deed: Deed) -> List<Text> {
-  number = lists_in(deed).0 else return []
+  number = deed.issues() else return []
   list_lines(sheet, sheet.final_lists[number - 1])
 }
 
@@ -283,18 +294,10 @@ fn order_words(sheet: Sheet, order: [Spot]) -> Text {
   List.filled_by(order.size, i => "{ordinal(i + 1)} {sheet.mention(order[i])}").join(" · ")
 }
 
-pub fn retiming_words(retiming: Retiming?) -> Text {
-  Retiming { from, to } = retiming else return ""
+fn retiming_words(retiming: Retiming) -> Text {
+  Retiming { from, to } = retiming
   if from == to { return "Stays at {times.show_or_none(to)}" }
   "{times.show_or_none(from)} → {times.show_or_none(to)}"
-}
-
-pub fn relisting_words(change: Relisting) -> Text {
-  [change.from, change.to].map(it => "{isolated(it.swimmer)}, {isolated(it.club)}").join(" → ")
-}
-
-pub fn resizing_words(change: Resizing) -> Text {
-  "{change.from} → {change.to.with_noun("place", "places")}"
 }
 
 // What a ruling does to the entry that it answers.

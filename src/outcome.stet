@@ -5,24 +5,18 @@ import ../share/direction { isolated }
 import ../share/pool { FinalSize, Spot }
 import ../share/ruling { Ruling }
 import ../share/words { TypedName }
+import ./details { Details }
 import ./records {
-  Correction, Effect, FinalList, Listing, Recorded, Relisting, Resizing, Result, Retiming,
-  SwimOffFinish,
+  Correction, Effect, Listing, Recorded, Relisting, Resizing, Result, Retiming, SwimOffFinish,
 }
 import ./seeding
 import ./sheet { Lane, Sheet }
 import ./start_list { Clubs }
 
-// `lanes` are those that the ruling is about, as it leaves them. `answers` is the number of the
-// entry that it decides or reverses, and `supersedes` that of the list that it puts out of date.
 pub data Outcome {
-  lanes: List<Lane>,
-  answers: Int? = none,
-  retiming: Retiming? = none,
-  relisting: Relisting? = none,
-  resizing: Resizing? = none,
-  issued: FinalList? = none,
-  supersedes: Int? = none,
+  lanes: List<Lane>,  // those that the ruling is about, as it leaves them
+  details: Details = :plain,
+  supersedes: Int? = none,  // the number of the final's start list that it puts out of date
 }
 
 // `number` is the one that the ruling's own entry will have.
@@ -53,7 +47,7 @@ pub fn of(sheet: Sheet, clubs: Clubs, ruling: Ruling, number: Int) -> Outcome {
   }
 
   // A list is only issued when none is current and the event is settled, and it's true.
-  claim if succeeds and result.issued is some(list) {
+  claim if succeeds and result.details is :declares(_, list) {
     sheet.current_list() is none
       and sheet.lanes.all(lane => lane.is_confirmed() and lane.proposal is none)
       and sheet.positions().all(it => it.status is not :swim_off)
@@ -77,7 +71,7 @@ pub fn of(sheet: Sheet, clubs: Clubs, ruling: Ruling, number: Int) -> Outcome {
   }
 
   if sheet.current_list() is some(list)
-      and (ruled.resizing is not none or not seeding.is_true_of(list, ruled.applied_to(sheet))) {
+      and (ruled.details is :resizes(_) or not seeding.is_true_of(list, ruled.applied_to(sheet))) {
     ruled.supersedes = sheet.final_lists.size
   }
 
@@ -87,7 +81,8 @@ pub fn of(sheet: Sheet, clubs: Clubs, ruling: Ruling, number: Int) -> Outcome {
 // The sheet with its lanes and its final as the ruling leaves them.
 fn Outcome.applied_to(self, sheet: Sheet) -> Sheet {
   lanes = sheet.lanes.map(lane => copy (@lanes.first_where(it => it.spot == lane.spot) else lane))
-  Sheet { ..sheet, lanes, final_size: @resizing?.to else sheet.final_size }
+  final_size = if @details is :resizes(change) { change.to } else { sheet.final_size }
+  Sheet { ..sheet, lanes, final_size }
 }
 
 // Lists every swimmer whose time, place, or spot in the final or as a reserve the outcome changes.
@@ -137,9 +132,9 @@ fn disqualify(lane: Lane, number: Int) -> Outcome {
 
 fn reinstate(lane: Lane) -> Outcome {
   var result = lane.result_so_far()
-  answers =
+  undone =
     result.disqualification.take() else fail calls.invalid("{lane.mention()} isn't disqualified.")
-  Outcome { lanes: [with_result(lane, result)], answers }
+  Outcome { lanes: [with_result(lane, result)], details: :reverses(undone) }
 }
 
 fn withdraw(lane: Lane, number: Int) -> Outcome {
@@ -158,8 +153,8 @@ fn withdraw(lane: Lane, number: Int) -> Outcome {
 
 fn reverse_withdrawal(lane: Lane) -> Outcome {
   var result = lane.result_so_far()
-  answers = result.withdrawal.take() else fail calls.invalid("{lane.mention()} hasn't withdrawn.")
-  Outcome { lanes: [with_result(lane, result)], answers }
+  undone = result.withdrawal.take() else fail calls.invalid("{lane.mention()} hasn't withdrawn.")
+  Outcome { lanes: [with_result(lane, result)], details: :reverses(undone) }
 }
 
 fn approve(lane: Lane, number: Int) -> Outcome {
@@ -167,13 +162,16 @@ fn approve(lane: Lane, number: Int) -> Outcome {
   var result = lane.result_so_far()
   retiming = Retiming { from: lane.time_so_far(), to: proposal.time }
   result.corrections.push(Correction { entry: number, time: proposal.time })
-  Outcome { lanes: [Lane { ..lane, proposal: none, result }], answers: proposal.entry, retiming }
+  Outcome {
+    lanes: [Lane { ..lane, proposal: none, result }],
+    details: :retimes(proposal.entry, retiming),
+  }
 }
 
 fn reject(lane: Lane) -> Outcome {
   (proposal, time) = (open_proposal(lane), lane.time_so_far())
   retiming = Retiming { from: time, to: time }
-  Outcome { lanes: [Lane { ..lane, proposal: none }], answers: proposal.entry, retiming }
+  Outcome { lanes: [Lane { ..lane, proposal: none }], details: :retimes(proposal.entry, retiming) }
 }
 
 fn open_proposal(lane: Lane) -> Correction {
@@ -186,7 +184,7 @@ fn reverse_correction(lane: Lane) -> Outcome {
     else fail calls.invalid("{lane.mention()}'s time has no correction to reverse.")
   reversed = with_result(lane, result)
   retiming = Retiming { from: undone.time, to: reversed.time_so_far() }
-  Outcome { lanes: [reversed], answers: undone.entry, retiming }
+  Outcome { lanes: [reversed], details: :retimes(undone.entry, retiming) }
 }
 
 fn settle_swim_off(sheet: Sheet, order: [Spot], number: Int) -> Outcome {
@@ -219,10 +217,13 @@ fn settle_swim_off(sheet: Sheet, order: [Spot], number: Int) -> Outcome {
 fn reverse_swim_off(sheet: Sheet, lane: Lane) -> Outcome {
   claim if succeeds { keeps_recorded(result.lanes, sheet) }
 
-  answers = lane.result?.swim_offs.last()?.entry
+  undone = lane.result?.swim_offs.last()?.entry
     else fail calls.invalid("{lane.mention()} hasn't been in a swim-off.")
-  rivals = sheet.lanes.filter(rival => rival.result?.finish_in(answers) is not none)
-  Outcome { lanes: rivals.map(rival => without_swim_off(rival, answers)), answers }
+  rivals = sheet.lanes.filter(rival => rival.result?.finish_in(undone) is not none)
+  Outcome {
+    lanes: rivals.map(rival => without_swim_off(rival, undone)),
+    details: :reverses(undone),
+  }
 }
 
 fn without_swim_off(lane: Lane, entry: Int) -> Lane {
@@ -241,7 +242,7 @@ fn resize(sheet: Sheet, size: FinalSize) -> Outcome {
     fail calls.invalid("The final already has {size.with_noun("place", "places")}.")
   }
 
-  Outcome { lanes: [], resizing: Resizing { from: sheet.final_size, to: size } }
+  Outcome { lanes: [], details: :resizes(Resizing { from: sheet.final_size, to: size }) }
 }
 
 // A declaration is about those on its list, and anyone who had a lane on the one before.
@@ -253,7 +254,7 @@ fn declare(sheet: Sheet, clubs: Clubs, draw: [Spot], number: Int) -> Outcome {
       or sheet.final_lists.last()?.lane_of(lane.spot) is not none
   })
 
-  Outcome { lanes, issued }
+  Outcome { lanes, details: :declares(sheet.final_lists.size + 1, issued) }
 }
 
 fn why_not_declare(sheet: Sheet) -> Text? {
@@ -297,7 +298,7 @@ fn relist(sheet: Sheet, lane: Lane, clubs: Clubs, typed_swimmer: Str, typed_club
 
   to = Listing { swimmer, club_id, club: clubs.get(club_id) else club }
   relisted = Lane { ..lane, swimmer, club_id, entered_as: lane.entered_as else lane.swimmer }
-  Outcome { lanes: [relisted], relisting: Relisting { from, to } }
+  Outcome { lanes: [relisted], details: :relists(Relisting { from, to }) }
 }
 
 fn as_name(typed: Str, what: Str) -> TypedName {

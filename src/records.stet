@@ -35,6 +35,7 @@ pub fn Listing.is_of(self, swim: Swim) -> Bool {
   @swimmer == swim.swimmer and @club_id == swim.club_id
 }
 
+// A ruling, as it's saved. src/details.stet says which kinds of ruling fill which fields.
 pub data Decision {
   ruling: Ruling,
   reason: Reason,
@@ -57,6 +58,14 @@ pub fn Deed.reason(self) -> Text? {
 
 pub fn Deed.ruling(self) -> Ruling? {
   if self is :ruled(decision) { decision.ruling } else { none }
+}
+
+pub fn Deed.issues(self) -> Int? {
+  if self is :ruled(decision) { decision.issues } else { none }
+}
+
+pub fn Deed.supersedes(self) -> Int? {
+  if self is :ruled(decision) { decision.supersedes } else { none }
 }
 
 pub fn Deed.resizing(self) -> Resizing? {

@@ -11,7 +11,7 @@ import ../share/ruling { Ruling }
 import ../share/times { Time }
 import ../share/words { Reason }
 import ./outcome
-import ./records { Correction, Decision, Entry, Event, FinalList, Retiming, Signature }
+import ./records { Correction, Entry, Event, FinalList, Retiming, Signature }
 import ./sheet { Lane }
 import ./state { State }
 
@@ -143,39 +143,22 @@ pub fn rule(
   }
 
   ruled = outcome.of(before, db.clubs, ruling, latest + 1)
-  var issues: Int? = none
-  if ruled.issued is some(list) {
-    number = before.final_lists.size + 1
-    db.final_lists.insert((event_id, number), list)
-    issues = number
-  } else if ruled.relisting is some(change) {
-    db.add_club(change.to.club_id, change.to.club)
-    db.swims.put((event_id, ruled.lanes[0].spot), ruled.lanes[0].swim())
-  } else if ruled.resizing is some(change) {
-    db.events.put(event_id, Event { ..event, final_size: change.to })
-  } else {
-    save_lanes(edit db, event_id, ruled.lanes)
+  match ruled.details {
+    :plain | :reverses(_) | :retimes(_, _) => save_lanes(edit db, event_id, ruled.lanes)
+    :relists(change) => {
+      db.add_club(change.to.club_id, change.to.club)
+      db.swims.put((event_id, ruled.lanes[0].spot), ruled.lanes[0].swim())
+    }
+    :declares(number, list) => db.final_lists.insert((event_id, number), list)
+    :resizes(change) => db.events.put(event_id, Event { ..event, final_size: change.to })
   }
 
   if ruled.supersedes is some(number) { supersede(edit db, event_id, number, latest + 1) }
-  decision = Decision {
-    ruling,
-    reason,
-    seen,
-    answers: ruled.answers,
-    retiming: ruled.retiming,
-    relisting: ruled.relisting,
-    issues,
-    supersedes: ruled.supersedes,
-    resizing: ruled.resizing,
-  }
-
-  effects = ruled.effects(before)
   append(edit db, event_id, Entry {
-    deed: :ruled(decision),
+    deed: :ruled(ruled.details.to_decision(ruling, reason, seen, ruled.supersedes)),
     lanes: ruled.spots(),
     signature,
-    effects,
+    effects: ruled.effects(before),
   })
 }
 

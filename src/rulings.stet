@@ -4,8 +4,9 @@ import ../share/pool { Spot }
 import ../share/ruling { Ruling }
 import ../share/words { TypedReason }
 import ./access
-import ./history { Consequences }
-import ./outcome { Outcome }
+import ./details { Details }
+import ./history { Consequences, Ruled }
+import ./outcome
 import ./register
 import ./seeding
 import ./sheet { Lane, Sheet }
@@ -43,7 +44,7 @@ pub data Preview {
   lines: List<Text> = [],  // a declaration's lanes, lots and reserves
   // swimmers whom this would place by their touchpad, though it's far from the watches
   doubtful: List<Text> = [],
-  consequences: Consequences = Consequences { moves: [], others_moved: 0 },
+  consequences: Consequences = Consequences {},
 }
 
 // What `sign` would do now.
@@ -72,17 +73,23 @@ export query preview(user: User, db: State, event_id: Int, ruling: Ruling, seen:
     return Preview { ..asked, problem: refusal.message }
   }
 
+  (details, lanes, effects) = (ruled.details, ruled.spots(), ruled.effects(before))
   Preview {
     ..asked,
-    detail: detail(db, event_id, before, ruling, ruled),
-    lines: ruled.issued.map(list => history.list_lines(before, list)) else [],
-    doubtful: newly_doubtful(before, ruled.lanes),
-    consequences: Consequences {
-      ..history.consequences(before, ruling, ruled.spots(), ruled.effects(before)),
-      lane_changes: ruled.issued.map(list => history.lane_changes(before, before.final_lists, list))
-        else [],
-      supersedes: ruled.supersedes,
+    detail: if swim_off_undone(ruling, details) is some(number) {
+      "Undoes swim-off #{number}: {history.detail(before, db.entry(event_id, number).deed)}"
+    } else {
+      history.details_words(details)
     },
+    lines: if details is :declares(_, list) { history.list_lines(before, list) } else { [] },
+    doubtful: newly_doubtful(before, ruled.lanes),
+    consequences: history.consequences(before, Ruled {
+      ruling,
+      details,
+      supersedes: ruled.supersedes,
+      lanes,
+      effects,
+    }),
   }
 }
 
@@ -101,15 +108,9 @@ fn listed_now(db: State, before: Sheet, ruling: Ruling) -> Listed? {
   Listed { swimmer: lane.swimmer, club: try db.clubs.get(lane.club_id) }
 }
 
-fn detail(db: State, event_id: Int, before: Sheet, ruling: Ruling, ruled: Outcome) -> Text {
-  if ruling is :reverse_swim_off(_) and ruled.answers is some(undone) {
-    return "Undoes swim-off #{undone}: {history.detail(before, db.entry(event_id, undone).deed)}"
-  }
-
-  if ruled.issued is not none { return "Start list {before.final_lists.size + 1}" }
-  if ruled.relisting is some(change) { return history.relisting_words(change) }
-  if ruled.resizing is some(change) { return history.resizing_words(change) }
-  history.retiming_words(ruled.retiming)
+// A swimmer may have been in several, so the referee is shown which.
+fn swim_off_undone(ruling: Ruling, details: Details) -> Int? {
+  if ruling is :reverse_swim_off(_) and details is :reverses(entry) { entry } else { none }
 }
 
 fn newly_doubtful(before: Sheet, ruled: [Lane]) -> List<Text> {
