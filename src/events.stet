@@ -97,15 +97,15 @@ export query board(user: User, db: State, id: Int) -> Board {
     }
   }
 
-  results = sheet.load(db, id)
-  proof ties_go_by_the_record(db, id, results)
+  sheet = sheet.load(db, id)
+  proof ties_go_by_the_record(db, id, sheet)
   Board {
     event: title(db, id),
-    lanes: lane_rows(db, user, results),
-    progress: progress(results),
-    cut: cut(results),
-    declared: declared(results),
-    history: history.newest_first(db, id, results),
+    lanes: lane_rows(db, user, sheet),
+    progress: progress(sheet),
+    cut: cut(sheet),
+    declared: declared(sheet),
+    history: history.newest_first(db, id, sheet),
     latest_entry: db.latest_entry(id),
     allowed: access.allowed(user),
   }
@@ -124,23 +124,23 @@ spec fn has_beaten(db: State, id: Int, winner: Spot, loser: Spot) -> Bool {
   }
 }
 
-proof fn ties_go_by_the_record(db: State, id: Int, results: Sheet) {
-  require every lane in results.lanes { lane.is_saved_in(db, id) }
-  claim every i, a in results.positions() {
-    every j, b in results.positions() {
+proof fn ties_go_by_the_record(db: State, id: Int, sheet: Sheet) {
+  require every lane in sheet.lanes { lane.is_saved_in(db, id) }
+  claim every i, a in sheet.positions() {
+    every j, b in sheet.positions() {
       if a.status is :in_final and b.status is :swim_off | :out and a.time == b.time {
-        has_beaten(db, id, results.lanes[i].spot, results.lanes[j].spot)
+        has_beaten(db, id, sheet.lanes[i].spot, sheet.lanes[j].spot)
       }
     }
   }
 
-  prove every i, winner in results.results() {
-    every j, loser in results.results() {
+  prove every i, winner in sheet.results() {
+    every j, loser in sheet.results() {
       every entry: Int {
         if winner?.finish_in(entry) is some(won)
             and loser?.finish_in(entry) is some(lost)
             and won < lost {
-          has_beaten(db, id, results.lanes[i].spot, results.lanes[j].spot)
+          has_beaten(db, id, sheet.lanes[i].spot, sheet.lanes[j].spot)
         }
       }
     }
@@ -159,10 +159,10 @@ pub fn title(db: State, id: Int) -> EventTitle {
   }
 }
 
-pub fn progress(results: Sheet) -> Progress {
-  heats = results.heats_with(_ => true)
-  unofficial = results.heats_with(lane => not lane.is_confirmed())
-  unfinished = results.heats_with(lane => lane.readings is none)
+pub fn progress(sheet: Sheet) -> Progress {
+  heats = sheet.heats_with(_ => true)
+  unofficial = sheet.heats_with(lane => not lane.is_confirmed())
+  unfinished = sheet.heats_with(lane => lane.readings is none)
   Progress {
     heats: heats.size,
     official_heats: heats.size - unofficial.size,
@@ -170,35 +170,35 @@ pub fn progress(results: Sheet) -> Progress {
   }
 }
 
-pub fn declared(results: Sheet) -> Declared {
-  Declared { lists: results.final_lists.size, is_current: results.current_list() is not none }
+pub fn declared(sheet: Sheet) -> Declared {
+  Declared { lists: sheet.final_lists.size, is_current: sheet.current_list() is not none }
 }
 
 // The time that holds the last place in the final, once there are enough times to fill it.
-pub fn cut(results: Sheet) -> Time? {
-  ranked = results.positions().filter(it => it.place is not none and it.status is not :withdrawn)
-  ranked.filter_map(it => it.time).sorted().get(results.final_size - 1)
+pub fn cut(sheet: Sheet) -> Time? {
+  ranked = sheet.positions().filter(it => it.place is not none and it.status is not :withdrawn)
+  ranked.filter_map(it => it.time).sorted().get(sheet.final_size - 1)
 }
 
-pub fn lane_rows(db: State, user: User, results: Sheet) -> List<LaneRow> {
-  claim result.size == results.lanes.size
+pub fn lane_rows(db: State, user: User, sheet: Sheet) -> List<LaneRow> {
+  claim result.size == sheet.lanes.size
   claim every i, row in result {
-    row.spot == results.lanes[i].spot
-      and row.swimmer == results.lanes[i].swimmer
-      and row.position == results.positions()[i]
+    row.spot == sheet.lanes[i].spot
+      and row.swimmer == sheet.lanes[i].swimmer
+      and row.position == sheet.positions()[i]
   }
 
-  positions = results.positions()
+  positions = sheet.positions()
   List.filled_by(
-    results.lanes.size,
-    i => lane_row(db, user, results, results.lanes[i], positions[i], positions),
+    sheet.lanes.size,
+    i => lane_row(db, user, sheet, sheet.lanes[i], positions[i], positions),
   )
 }
 
 fn lane_row(
   db: State,
   user: User,
-  results: Sheet,
+  sheet: Sheet,
   lane: Lane,
   position: Position,
   all: [Position],
@@ -216,7 +216,7 @@ fn lane_row(
     is_corrected: lane.result is some(official) and not official.corrections.is_empty(),
     has_swum_off: lane.result?.swim_offs.is_empty() == false,
     is_withdrawn: lane.result?.withdrawal is not none,
-    final_lane: results.current_list()?.lane_of(lane.spot),
+    final_lane: sheet.current_list()?.lane_of(lane.spot),
     proposal: lane.proposal?.entry,
   }
 }

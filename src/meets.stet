@@ -65,13 +65,13 @@ export query current(user: User, db: State, today: time.Date) -> Overview? {
 fn overview_of(user: User, db: State, id: Int) -> Overview {
   var shown = Overview { meet: listed(db, id), may_set_up: access.may(user.role, :set_up) }
   for event_id in db.events_of(id) {
-    (event, results) = (db.event(event_id).name, sheet.load(db, event_id))
-    shown.events.push(summary(event_id, event, results))
-    for lane in events.lane_rows(db, user, results) {
+    (event, sheet) = (db.event(event_id).name, sheet.load(db, event_id))
+    shown.events.push(summary(event_id, event, sheet))
+    for lane in events.lane_rows(db, user, sheet) {
       shown.swims.push(MeetSwim { event_id, event, lane })
     }
 
-    for entry in history.newest_first(db, event_id, results) {
+    for entry in history.newest_first(db, event_id, sheet) {
       if entry.kind is not :readings { shown.changes.push(MeetChange { event_id, event, entry }) }
     }
   }
@@ -81,14 +81,14 @@ fn overview_of(user: User, db: State, id: Int) -> Overview {
   shown
 }
 
-fn summary(id: Int, name: Str, results: Sheet) -> EventSummary {
+fn summary(id: Int, name: Str, sheet: Sheet) -> EventSummary {
   EventSummary {
     id,
     name,
-    progress: events.progress(results),
-    cut: events.cut(results),
-    declared: events.declared(results),
-    corrections_to_decide: results.lanes.count(lane => lane.proposal is not none),
-    needs_swim_off: not results.tied_for_last_place().is_empty(),
+    progress: events.progress(sheet),
+    cut: events.cut(sheet),
+    declared: events.declared(sheet),
+    corrections_to_decide: sheet.lanes.count(lane => lane.proposal is not none),
+    needs_swim_off: not sheet.tied_for_last_place().is_empty(),
   }
 }

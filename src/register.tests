@@ -380,23 +380,23 @@ fn ruling_of(verdict: Verdict) -> Ruling {
 }
 
 fn Both.expect_agreement(self, before: Both, signer: Signature) {
-  results = sheet.load(@db, 1)
   expect @db.latest_entry(1) == @model.history.size
   if @model.history.size == before.model.history.size {
-    expect results == sheet.load(before.db, 1)
+    expect sheet.load(@db, 1) == sheet.load(before.db, 1)
     return
   }
 
-  expect results.final_size == @model.final_size and results.positions() == @model.positions()
+  sheet = sheet.load(@db, 1)
+  expect sheet.final_size == @model.final_size and sheet.positions() == @model.positions()
   for who, swimmer in @model.swimmers {
-    expect results.lanes[who].club_id == swimmer.club.name
-    expect results.lanes[who].is_confirmed() == (swimmer.confirmed is not none)
-    expect results.lanes[who].readings == swimmer.slip.map(readings_of)
-    expect results.lanes[who].proposal.map(it => it.time) == swimmer.proposed.first()
+    expect sheet.lanes[who].club_id == swimmer.club.name
+    expect sheet.lanes[who].is_confirmed() == (swimmer.confirmed is not none)
+    expect sheet.lanes[who].readings == swimmer.slip.map(readings_of)
+    expect sheet.lanes[who].proposal.map(it => it.time) == swimmer.proposed.first()
   }
 
-  expect results.final_lists.size == @model.lists.size
-  for i, list in results.final_lists {
+  expect sheet.final_lists.size == @model.lists.size
+  for i, list in sheet.final_lists {
     expect_list(list, @model.lists[i])
     expect finals.size_after(@db, 1, list.entry) == @model.lists[i].lanes.size
   }
@@ -427,11 +427,11 @@ fn expect_saved(before: State, after: State, signer: Signature) {
 // Everyone who moved finds the newest entry in their story. Unless her own result changed, she's
 // told who or what moved her, and the entry lists her or counts her.
 fn expect_explained(db: State, was: Model, now: Model) {
-  (results, before, after) = (sheet.load(db, 1), was.positions(), now.positions())
-  consequences = copy history.newest_first(db, 1, results)[0].consequences
+  (sheet, before, after) = (sheet.load(db, 1), was.positions(), now.positions())
+  consequences = copy history.newest_first(db, 1, sheet)[0].consequences
   var unlisted = 0
   for who, spot in spots {
-    chapters = story.chapters_of(db, 1, results, spot)
+    chapters = story.chapters_of(db, 1, sheet, spot)
     newest =
       chapters.first_where(it => it.entry.number == db.latest_entry(1) and it.move is not none)
     expect (newest is not none) == (before[who] != after[who])

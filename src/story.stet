@@ -32,30 +32,30 @@ pub data Story {
 
 // allow(mass-assignment): a Spot only says which lane is meant.
 export query of_swim(user: User, db: State, event_id: Int, spot: Spot) -> Story {
-  results = sheet.load(db, event_id)
-  lane = events.lane_rows(db, user, results).first_where(row => row.spot == spot)
+  sheet = sheet.load(db, event_id)
+  lane = events.lane_rows(db, user, sheet).first_where(row => row.spot == spot)
     else fail calls.not_found("Nobody is in {spot.words()}.")
 
   Story {
     event: events.title(db, event_id),
     lane,
-    declared: events.declared(results),
-    chapters: chapters_of(db, event_id, results, spot),
+    declared: events.declared(sheet),
+    chapters: chapters_of(db, event_id, sheet, spot),
     latest_entry: db.latest_entry(event_id),
     allowed: access.allowed(user),
   }
 }
 
-pub fn chapters_of(db: State, event_id: Int, results: Sheet, spot: Spot) -> List<Chapter> {
-  var chapters = List<Chapter>(), positions = results.positions(), size = results.final_size
+pub fn chapters_of(db: State, event_id: Int, sheet: Sheet, spot: Spot) -> List<Chapter> {
+  var chapters = List<Chapter>(), positions = sheet.positions(), size = sheet.final_size
   swum = swim_offs.oldest_first(db, event_id)
-  kept = swum.map(it => as_kept(db, event_id, results, it))
-  for shown in history.newest_first(db, event_id, results) {
+  kept = swum.map(it => as_kept(db, event_id, sheet, it))
+  for shown in history.newest_first(db, event_id, sheet) {
     entry = db.entry(event_id, shown.number)
-    everyone = undo(results, edit positions, entry)
+    everyone = undo(sheet, edit positions, entry)
     final_size = size
     if entry.deed.resizing() is some(change) { size = change.from }
-    told = chapter(results, spot, entry, shown, final_size, everyone, swum, kept) else continue
+    told = chapter(sheet, spot, entry, shown, final_size, everyone, swum, kept) else continue
     chapters.push(told)
   }
 
@@ -63,12 +63,11 @@ pub fn chapters_of(db: State, event_id: Int, results: Sheet, spot: Spot) -> List
 }
 
 // Leaves out of a swim-off anyone whose result the first version dropped it from.
-fn as_kept(db: State, event_id: Int, results: Sheet, swim_off: SwimOff) -> SwimOff {
+fn as_kept(db: State, event_id: Int, sheet: Sheet, swim_off: SwimOff) -> SwimOff {
   holders = Set.of(match swim_off.reversal {
     some(reversal) => db.entry(event_id, reversal).lanes
-    none => results.lanes
-      .filter(it => it.result?.finish_in(swim_off.entry) is not none)
-      .map(it => it.spot)
+    none =>
+      sheet.lanes.filter(it => it.result?.finish_in(swim_off.entry) is not none).map(it => it.spot)
   })
 
   SwimOff { ..swim_off, order: swim_off.order.filter(spot => holders.has(spot)) }
@@ -85,10 +84,10 @@ fn cite(swum: [SwimOff], number: Int, tied: [Spot]) -> Text {
 
 // Winds the positions back to before the entry, and returns everyone's change. That includes those
 // who didn't move, since a swim-off can put one of them ahead of someone who did.
-fn undo(results: Sheet, edit positions: List<Position>, entry: Entry) -> List<Effect> {
+fn undo(sheet: Sheet, edit positions: List<Position>, entry: Entry) -> List<Effect> {
   earlier = Map.of(entry.effects, effect => (effect.spot, effect.before))
   var everyone = List<Effect>()
-  for i, lane in results.lanes {
+  for i, lane in sheet.lanes {
     before = earlier.get(lane.spot) else positions[i]
     everyone.push(Effect { spot: lane.spot, before, after: replace(edit positions[i], before) })
   }
@@ -98,7 +97,7 @@ fn undo(results: Sheet, edit positions: List<Position>, entry: Entry) -> List<Ef
 
 // Returns none if the entry has nothing to do with this swimmer.
 fn chapter(
-  results: Sheet,
+  sheet: Sheet,
   spot: Spot,
   entry: Entry,
   shown: ShownEntry,
@@ -115,38 +114,33 @@ fn chapter(
   if entry.deed.resizing() is some(change) {
     causes.push("the final went from {change.from} to {change.to.with_noun("place", "places")}")
   } else if effect is some(mine) and history.is_by_others(mine, entry.deed.ruling(), entry.lanes) {
-    by_place = causes_among(results, spot, everyone, swum, shown.number)
+    by_place = causes_among(sheet, spot, everyone, swum, shown.number)
     qualifying = in_qualifying_order(everyone, mine, kept, shown.number)
-    by_order = causes_among(results, spot, qualifying, kept, shown.number)
+    by_order = causes_among(sheet, spot, qualifying, kept, shown.number)
     for i, theirs in everyone {
-      causes.push(withdrawal(results, theirs) else by_place[i] else by_order[i] else continue)
+      causes.push(withdrawal(sheet, theirs) else by_place[i] else by_order[i] else continue)
     }
   }
 
   lane = shown.issues.map(number => {
-    history.lane_change(
-      results,
-      results.final_lists[..number - 1],
-      results.final_lists[number - 1],
-      spot,
-    )
+    history.lane_change(sheet, sheet.final_lists[..number - 1], sheet.final_lists[number - 1], spot)
   })
 
   Chapter {
     entry: shown,
     is_own,
-    move: effect.map(it => history.move_of(results, it)),
+    move: effect.map(it => history.move_of(sheet, it)),
     causes,
     lane,
     final_size,
   }
 }
 
-fn withdrawal(results: Sheet, theirs: Effect) -> Text? {
+fn withdrawal(sheet: Sheet, theirs: Effect) -> Text? {
   if theirs.before.place is none or theirs.after.place is none { return none }
   match (theirs.before.status is :withdrawn, theirs.after.status is :withdrawn) {
-    (false, true) => "{results.mention(theirs.spot)} withdrew"
-    (true, false) => "{results.mention(theirs.spot)}'s withdrawal was reversed"
+    (false, true) => "{sheet.mention(theirs.spot)} withdrew"
+    (true, false) => "{sheet.mention(theirs.spot)}'s withdrawal was reversed"
     else => none
   }
 }
@@ -190,7 +184,7 @@ fn without_withdrawn(
 
 // For each of them, how they passed the swimmer in this spot, drew level or fell back, if they did.
 fn causes_among(
-  results: Sheet,
+  sheet: Sheet,
   spot: Spot,
   everyone: [Effect],
   swum: [SwimOff],
@@ -204,7 +198,7 @@ fn causes_among(
     after: cite(swum, number, tied_after),
   }
 
-  everyone.map(theirs => cause(results, mine, theirs, cited))
+  everyone.map(theirs => cause(sheet, mine, theirs, cited))
 }
 
 type Relation = ahead | level | behind
@@ -227,11 +221,11 @@ fn is_by_swim_off(theirs: Position, mine: Position) -> Bool {
 
 data Cited { before: Text, after: Text }
 
-fn cause(results: Sheet, mine: Effect, theirs: Effect, cited: Cited) -> Text? {
+fn cause(sheet: Sheet, mine: Effect, theirs: Effect, cited: Cited) -> Text? {
   now = relation(theirs.after, mine.after)
   if now == relation(theirs.before, mine.before) { return none }
 
-  name = results.mention(theirs.spot)
+  name = sheet.mention(theirs.spot)
   if theirs.after.place is none { return "{name} left the standings" }
   if is_by_swim_off(theirs.after, mine.after) {
     return "the swim-off against {name} counts again{cited.after}"
