@@ -22,7 +22,7 @@ pub data Position {
   status: Status = :waiting,
   place: Int? = none,
   time: Time? = none,
-  reserve: Reserve? = none,  // Entries that an earlier version saved never have one.
+  reserve: Reserve? = none,  // Entries from before the app had reserves never have one.
 }
 
 // As in "8th", or else why there's no place.

@@ -4,10 +4,10 @@ import server/saved_state { Tx }
 import ../share/pool { Spot }
 import ../share/readings { Device, Readings }
 import ../share/roles
+import ./first_version
 import ./records { Entry, Event, Resizing, Signature }
 import ./replay { Lane, Rows }
 import ./state { State }
-import ./swim_offs
 
 // Whether the signature is that of whoever makes this change. A sample meet may begin with made-up
 // names, roles and times, in the change that adds it.
@@ -156,13 +156,13 @@ fn new_entries(before: State, after: State, event_id: Int) -> List<Entry> {
 
 // The event and its start list come from `set_up` if the change has added them.
 fn rows_in(db: State, set_up: State, event_id: Int) -> Rows? {
-  to_recall = swim_offs.to_recall(db, event_id)
+  to_recall = first_version.to_recall(db, event_id)
   lanes = set_up.swims.all().under(event_id).keys().map(key => Lane {
     spot: key.1,
     swim: db.swims.get(key) else set_up.swims.get(key) else panic("it has just been listed"),
     readings: db.readings.get(key),
     proposal: db.proposals.get(key),
-    result: swim_offs.recalled(db.results.get(key), key.1, to_recall),
+    result: first_version.recalled(db.results.get(key), key.1, to_recall),
   })
 
   final_lists = db.final_lists.all().under(event_id).values()

@@ -7,11 +7,11 @@ import ../share/readings { Readings }
 import ../share/times { Time }
 import ../share/words { Name }
 import ./access { Action }
+import ./first_version
 import ./history { ShownEntry }
 import ./records { SwimOffFinish }
 import ./sheet { Lane, Sheet }
 import ./state { State }
-import ./swim_offs
 
 pub data LaneRow {
   key spot: Spot,
@@ -116,8 +116,8 @@ spec fn has_beaten(db: State, id: Int, winner: Spot, loser: Spot) -> Bool {
   any entry: Int {
     any won: Int {
       any lost: Int {
-        swim_offs.is_on_record(db, id, winner, SwimOffFinish { entry, finish: won })
-          and swim_offs.is_on_record(db, id, loser, SwimOffFinish { entry, finish: lost })
+        first_version.is_on_record(db, id, winner, SwimOffFinish { entry, finish: won })
+          and first_version.is_on_record(db, id, loser, SwimOffFinish { entry, finish: lost })
           and won < lost
       }
     }

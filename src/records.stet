@@ -92,7 +92,7 @@ pub data Result {
   swim_offs: List<SwimOffFinish> = [],  // likewise
   disqualification: Int? = none,
   withdrawal: Int? = none,
-  is_upgraded: Bool = false,  // If so, `swim_offs` may lack some, which src/swim_offs.stet recalls.
+  is_upgraded: Bool = false,  // whether the first version saved it, as src/first_version.stet says
 }
 
 // What a lane's readings gave when it was confirmed.
@@ -123,7 +123,7 @@ pub fn Result.finish_in(self, entry: Int) -> Int? {
   @swim_offs.first_where(it => it.entry == entry)?.finish
 }
 
-// A result of the first version counts as confirmed. It had room for just one swim-off.
+// A result that the first version saved counts as confirmed.
 pub Result is store.Row {
   version = 2
   fn upgrade(take old: ResultV1) -> Result {

@@ -182,7 +182,7 @@ fn verdict_for(model: Model, sequel: Sequel) -> Verdict {
   }
 }
 
-test "an event that the earlier version saved opens as it was, and has its swim-offs back" (
+test "an event that the first version saved opens as it was, and has its swim-offs back" (
   is_final_of_two: Bool,
   earlier: [(Who, Sequel); 8],
   later: [(Who, Sequel); 8],
@@ -190,8 +190,8 @@ test "an event that the earlier version saved opens as it was, and has its swim-
   set_time_limit(120s)
   var both = all_tied(is_final_of_two), was_right = true
   for (who, sequel) in earlier {
-    was_right = both.rule_forgetfully(in_or_out(both.model, who))
-      and both.rule_forgetfully(verdict_for(both.model, sequel))
+    was_right = both.rule_as_first_version(in_or_out(both.model, who))
+      and both.rule_as_first_version(verdict_for(both.model, sequel))
     if not was_right { break }
   }
 
@@ -213,21 +213,21 @@ test "a saved event's first swim-off counts again, unless it has already been pa
     :swim_off([0, 2]),
     :reinstate(1),
   ]
-  for verdict in verdicts { expect both.rule_forgetfully(verdict) }
+  for verdict in verdicts { expect both.rule_as_first_version(verdict) }
 
   if each(true, false) {
     both.upgrade()
     both.rule(:disqualify(2))
     expect sheet.load(both.db, 1).positions()[0].status is :in_final
   } else {
-    expect not both.rule_forgetfully(:disqualify(2))
+    expect not both.rule_as_first_version(:disqualify(2))
     both.upgrade()
     both.rule_after_upgrade(:change_club(0, :seals), false)
     expect sheet.load(both.db, 1).positions()[0].status is :swim_off
   }
 }
 
-test "after a withdrawal, a story doesn't cite a swim-off that the earlier version passed over" {
+test "after a withdrawal, a story doesn't cite a swim-off that the first version passed over" {
   var both = all_tied(false)
   earlier: [Verdict] = [
     :disqualify(2),
@@ -237,8 +237,8 @@ test "after a withdrawal, a story doesn't cite a swim-off that the earlier versi
     :swim_off([0, 2]),
     :reinstate(1),
   ]
-  for verdict in earlier { expect both.rule_forgetfully(verdict) }
-  expect not both.rule_forgetfully(:disqualify(2))
+  for verdict in earlier { expect both.rule_as_first_version(verdict) }
+  expect not both.rule_as_first_version(:disqualify(2))
   both.upgrade()
 
   // Swimmer 3 is put ahead, and then joins the tie, which is level either way.
@@ -267,9 +267,9 @@ fn Both.upgrade(edit self) {
   expect sheet.load(@db, 1).positions() == saved
 }
 
-// Rules as the earlier version did, which kept only each swimmer's latest swim-off. Returns whether
+// Rules as the first version did, which kept only each swimmer's latest swim-off. Returns whether
 // the standings are still right.
-fn Both.rule_forgetfully(edit self, verdict: Verdict) -> Bool {
+fn Both.rule_as_first_version(edit self, verdict: Verdict) -> Bool {
   seen = @db.latest_entry(1)
   rule(edit @db, ruth, 1, ruling_of(verdict), seen, "So ruled") catch _ { return true }
   expect @model.rule(verdict, seen)
@@ -283,7 +283,7 @@ fn Both.rule_forgetfully(edit self, verdict: Verdict) -> Bool {
   sheet.load(@db, 1).positions() == @model.positions()
 }
 
-// If the earlier version had gone wrong, a tie may be flagged again, but is never settled wrongly.
+// If the first version had gone wrong, a tie may be flagged again, but is never settled wrongly.
 fn Both.rule_after_upgrade(edit self, verdict: Verdict, was_right: Bool) {
   if was_right { return @rule(verdict) }
   (before, seen) = (copy @db, @db.latest_entry(1))

@@ -6,10 +6,10 @@ import ../share/position { Position }
 import ../share/readings { Readings }
 import ../share/times { Time }
 import ../share/words { Name }
+import ./first_version
 import ./qualifying
 import ./records { Correction, FinalList, Result, Swim }
 import ./state { State }
-import ./swim_offs
 
 pub data Lane {
   spot: Spot,
@@ -36,7 +36,7 @@ pub fn load(db: State, event_id: Int) -> Sheet {
   }
 
   swims = db.swims.all().under(event_id).to_list()
-  to_recall = swim_offs.to_recall(db, event_id)
+  to_recall = first_version.to_recall(db, event_id)
   lanes = swims.map(((key, swim)) => {
     Lane {
       spot: key.1,
@@ -45,12 +45,12 @@ pub fn load(db: State, event_id: Int) -> Sheet {
       entered_as: swim.entered_as,
       readings: db.readings.get(key),
       proposal: db.proposals.get(key),
-      result: swim_offs.recalled(db.results.get(key), key.1, to_recall),
+      result: first_version.recalled(db.results.get(key), key.1, to_recall),
     }
   })
 
-  prove every lane in lanes { swim_offs.is_recall_of(lane.result, db, event_id, lane.spot) } by {
-    swim_offs.recalls_the_record(db, event_id, lane.spot)
+  prove every lane in lanes { first_version.is_recall_of(lane.result, db, event_id, lane.spot) } by {
+    first_version.recalls_the_record(db, event_id, lane.spot)
   }
 
   final_lists = db.final_lists.all().under(event_id).values()
@@ -61,7 +61,7 @@ pub spec fn Lane.is_saved_in(self, db: State, event_id: Int) -> Bool {
   @swim() == db.swims.row((event_id, @spot))
     and @readings == db.readings.row((event_id, @spot))
     and @proposal == db.proposals.row((event_id, @spot))
-    and swim_offs.is_recall_of(@result, db, event_id, @spot)
+    and first_version.is_recall_of(@result, db, event_id, @spot)
 }
 
 pub fn Sheet.lane(self, spot: Spot) -> Lane {

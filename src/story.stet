@@ -6,6 +6,7 @@ import ../share/position { Position }
 import ../share/times
 import ./access { Action }
 import ./events { Declared, EventTitle, LaneRow }
+import ./first_version
 import ./history { LaneChange, Move, ShownEntry }
 import ./records { Effect, Entry }
 import ./sheet { Sheet }
@@ -49,7 +50,7 @@ export query of_swim(user: User, db: State, event_id: Int, spot: Spot) -> Story 
 pub fn chapters_of(db: State, event_id: Int, sheet: Sheet, spot: Spot) -> List<Chapter> {
   var chapters = List<Chapter>(), positions = sheet.positions(), size = sheet.final_size
   swum = swim_offs.oldest_first(db, event_id)
-  kept = swum.map(it => as_kept(db, event_id, sheet, it))
+  kept = swum.map(it => first_version.as_kept(db, event_id, sheet, it))
   for shown in history.newest_first(db, event_id, sheet) {
     entry = db.entry(event_id, shown.number)
     everyone = undo(sheet, edit positions, entry)
@@ -60,17 +61,6 @@ pub fn chapters_of(db: State, event_id: Int, sheet: Sheet, spot: Spot) -> List<C
   }
 
   chapters
-}
-
-// Leaves out of a swim-off anyone whose result the first version dropped it from.
-fn as_kept(db: State, event_id: Int, sheet: Sheet, swim_off: SwimOff) -> SwimOff {
-  holders = Set.of(match swim_off.reversal {
-    some(reversal) => db.entry(event_id, reversal).lanes
-    none =>
-      sheet.lanes.filter(it => it.result?.finish_in(swim_off.entry) is not none).map(it => it.spot)
-  })
-
-  SwimOff { ..swim_off, order: swim_off.order.filter(spot => holders.has(spot)) }
 }
 
 // Says which swim-off settled this tie just after that entry, if the event has had more than one.
