@@ -2,10 +2,10 @@
 import calls
 import fields
 import server/backend { User }
-import ../share/pool { FinalSize }
 import ../share/position { Reserve }
 import ../share/times { Time }
 import ./events { EventTitle }
+import ./final_sizes
 import ./history { Signer }
 import ./records { FinalLine }
 import ./state { State }
@@ -36,9 +36,10 @@ export query start_list(_user: User, db: State, event_id: Int, number: Int) -> S
   list =
     db.final_lists.get((event_id, number)) else fail calls.not_found("There's no such start list.")
 
+  size = final_sizes.load(db, event_id).after(list.entry)
   ShownList {
     event,
-    lanes: List.filled_by(size_after(db, event_id, list.entry), i => FinalLane {
+    lanes: List.filled_by(size, i => FinalLane {
       lane: i + 1,
       finalist: list.lines.first_where(line => line.lane == i + 1).map(line => entrant(line)),
     }),
@@ -53,12 +54,6 @@ export query start_list(_user: User, db: State, event_id: Int, number: Int) -> S
     }),
     newest: db.final_lists.count_under(event_id),
   }
-}
-
-// How many places the final had just after that entry. Each later change gives the size before it.
-pub fn size_after(db: State, event_id: Int, entry: Int) -> FinalSize {
-  changes = db.entries_after(event_id, entry).filter_map(row => row.1.deed.resizing())
-  changes.first()?.from else db.event(event_id).final_size
 }
 
 fn entrant(line: FinalLine) -> Entrant {

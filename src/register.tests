@@ -4,7 +4,7 @@ import server/saved_state
 import ../share/position { Position, Status }
 import ./records { Swim }
 import ./state { one_event }
-import ./finals
+import ./final_sizes
 import ./history
 import ./story
 import ./desk { ada, bea, cleo, dot, eve }
@@ -398,7 +398,7 @@ fn Both.expect_agreement(self, before: Both, signer: Signature) {
   expect sheet.final_lists.size == @model.lists.size
   for i, list in sheet.final_lists {
     expect_list(list, @model.lists[i])
-    expect finals.size_after(@db, 1, list.entry) == @model.lists[i].lanes.size
+    expect final_sizes.load(@db, 1).after(list.entry) == @model.lists[i].lanes.size
   }
 
   expect_explained(@db, before.model, @model)

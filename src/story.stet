@@ -6,6 +6,7 @@ import ../share/position { Position }
 import ../share/times
 import ./access { Action }
 import ./events { Declared, EventTitle, LaneRow }
+import ./final_sizes
 import ./first_version
 import ./history { LaneChange, Move, ShownEntry }
 import ./records { Effect, Entry }
@@ -48,14 +49,14 @@ export query of_swim(user: User, db: State, event_id: Int, spot: Spot) -> Story 
 }
 
 pub fn chapters_of(db: State, event_id: Int, sheet: Sheet, spot: Spot) -> List<Chapter> {
-  var chapters = List<Chapter>(), positions = sheet.positions(), size = sheet.final_size
+  var chapters = List<Chapter>(), positions = sheet.positions()
+  sizes = final_sizes.load(db, event_id)
   swum = swim_offs.oldest_first(db, event_id)
   kept = swum.map(it => first_version.as_kept(db, event_id, sheet, it))
   for shown in history.newest_first(db, event_id, sheet) {
     entry = db.entry(event_id, shown.number)
     everyone = undo(sheet, edit positions, entry)
-    final_size = size
-    if entry.deed.resizing() is some(change) { size = change.from }
+    final_size = sizes.after(shown.number)
     told = chapter(sheet, spot, entry, shown, final_size, everyone, swum, kept) else continue
     chapters.push(told)
   }
