@@ -11,8 +11,8 @@ import ../../src/rulings { Preview }
 import ./entry_card { ConsequenceList, LaneChanges, ListLines }
 import ./layout { Field }
 import ./listing_fields { ListingFields }
+import ./ordering { Lots, Ordering }
 import ./reason_field { ReasonField }
-import ./swim_off { Lots, Ordering }
 
 // `seen` is the newest history entry that the referee has been shown. It doesn't follow the board,
 // since a change that slips in behind the dialog hasn't been read.

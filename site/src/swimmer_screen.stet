@@ -4,6 +4,7 @@ import locale
 import ../../share/direction { isolated }
 import ../../share/pool { Heat, LaneNumber, Spot }
 import ../../share/readings { Device }
+import ../../src/events { LaneRow }
 import ../../src/story { Chapter, Story }
 import ./entry_card { EntryCard, lane_words, news }
 import ./figures { DoubtKey, Named, OfficialTime, Reading, StatusBadge }
@@ -103,7 +104,7 @@ view Scoreboard(story: Story) {
 view Actions(story: Story) {
   var is_proposing = false
 
-  (event_id, swim, seen) = (story.event.id, story.lane, story.latest_entry)
+  (event_id, swim) = (story.event.id, story.lane)
 
   if story.allowed.has(:keep_time) and swim.readings is not none and swim.proposal is none {
     <button on.click={@is_proposing = true}>
@@ -113,30 +114,36 @@ view Actions(story: Story) {
   if @is_proposing {
     <CorrectionDialog event_id={event_id} lane={swim} on.close={@is_proposing = false}/>
   }
-  if story.allowed.has(:rule) and swim.is_corrected {
+  if story.allowed.has(:rule) {
+    <RulingButtons event_id={event_id} swim={swim} seen={story.latest_entry}/>
+  }
+}
+
+view RulingButtons(event_id: Int, swim: LaneRow, seen: Int) {
+  if swim.is_corrected {
     <RulingButton event_id={event_id} ruling={:reverse_correction(swim.spot)} seen={seen}>
       <Icon name={icons.undo_2}/>
       "Reverse the correction"
     </RulingButton>
   }
-  if story.allowed.has(:rule) and swim.has_swum_off {
+  if swim.has_swum_off {
     <RulingButton event_id={event_id} ruling={:reverse_swim_off(swim.spot)} seen={seen}>
       <Icon name={icons.undo_2}/>
       "Reverse the swim-off"
     </RulingButton>
   }
-  if story.allowed.has(:rule) and swim.is_withdrawn {
+  if swim.is_withdrawn {
     <RulingButton event_id={event_id} ruling={:reverse_withdrawal(swim.spot)} seen={seen}>
       <Icon name={icons.undo_2}/>
       "Reverse the withdrawal"
     </RulingButton>
-  } else if story.allowed.has(:rule) and swim.position.place is not none {
+  } else if swim.position.place is not none {
     <RulingButton event_id={event_id} ruling={:withdraw(swim.spot)} seen={seen}>
       <Icon name={icons.user_minus}/>
       "Withdraw"
     </RulingButton>
   }
-  if story.allowed.has(:rule) and swim.readings is not none {
+  if swim.readings is not none {
     <RulingButton
       event_id={event_id}
       ruling={:relist(swim.spot, swim.swimmer, swim.club)}
