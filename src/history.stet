@@ -1,6 +1,6 @@
 // An event's history, put into words.
 import ../share/direction { isolated }
-import ../share/pool { Spot }
+import ../share/pool { FinalSize, Spot }
 import ../share/position { Position, Status, ordinal }
 import ../share/readings { Device, Readings }
 import ../share/roles { Role }
@@ -47,6 +47,7 @@ pub data Consequences {
   moves: List<Move> = [],
   others_moved: Int = 0,
   lane_changes: List<LaneChange> = [],  // since the list before, if this declares the final again
+  new_size: FinalSize? = none,          // if this changes the number of places in the final
   supersedes: Int? = none,              // the number of the list that this puts out of date
 }
 
@@ -134,7 +135,13 @@ pub fn consequences(sheet: Sheet, ruled: Ruled) -> Consequences {
     is_by_others(effect, ruling, lanes) and not moves.any(move => move.spot == effect.spot)
   })
 
-  Consequences { moves, others_moved, lane_changes: lane_changes(sheet, details), supersedes }
+  Consequences {
+    moves,
+    others_moved,
+    lane_changes: lane_changes(sheet, details),
+    new_size: if details is :resizes(change) { change.to } else { none },
+    supersedes,
+  }
 }
 
 // Whether this swimmer moved though her own result stayed as it was. Confirming a heat is about all

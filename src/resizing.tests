@@ -218,6 +218,7 @@ test "a larger final is declared with spare lanes, and has a line for each swimm
     ask_for(tab, "10")
     expect tab.texts(css(".forecast .ripple")) == ["Nobody moves into or out of the final."]
     tab.click("Sign")
+    expect tab.texts(css(".entry-resizing .ripple")) == ["Nobody moves into or out of the final."]
     tab.click("Declare the final")
     lines: List<Text> = [
       "Lane 2: Gia",

@@ -30,11 +30,7 @@ pub view EntryCard(event_id: Int, entry: ShownEntry, children: view()) {
         <LaneChanges changes={entry.consequences.lane_changes}/>
         <a href={list_address(event_id, number)}>"Open start list {number}"</a>
       } else {
-        <ConsequenceList
-          event_id={event_id}
-          consequences={entry.consequences}
-          is_resizing={entry.kind is :resizing}
-        />
+        <ConsequenceList event_id={event_id} consequences={entry.consequences}/>
       }
       if entry.consequences.supersedes is some(number) {
         <p class="supersedes">
@@ -74,8 +70,8 @@ view KindIcon(kind: EntryKind) {
 }
 
 // With an `event_id`, each name is a link to that swimmer's story, and a long list is folded.
-pub view ConsequenceList(consequences: Consequences, is_resizing: Bool, event_id: Int? = none) {
-  Consequences { moves, others_moved, .. } = consequences
+pub view ConsequenceList(consequences: Consequences, event_id: Int? = none) {
+  Consequences { moves, others_moved, new_size, .. } = consequences
 
   if not moves.is_empty() {
     if event_id is not none and moves.size > 4 {
@@ -89,7 +85,7 @@ pub view ConsequenceList(consequences: Consequences, is_resizing: Bool, event_id
   }
   if moves.all(move => move.crossing is none) {
     <p class="ripple">
-      if is_resizing { "Nobody moves into or out of the final." } else { "No change to the final." }
+      if new_size is none { "No change to the final." } else { "Nobody moves into or out of the final." }
     </p>
   }
   if others_moved > 0 {

@@ -163,7 +163,7 @@ view Forecast(preview: Preview, ruling: Ruling, on.catch_up) {
         <ListLines lines={preview.lines}/>
         <LaneChanges changes={preview.consequences.lane_changes}/>
       } else {
-        <ConsequenceList consequences={preview.consequences} is_resizing={ruling is :resize(_)}/>
+        <ConsequenceList consequences={preview.consequences}/>
       }
     </div>
   }
