@@ -49,7 +49,9 @@ pub fn load(db: State, event_id: Int) -> Sheet {
     }
   })
 
-  prove every lane in lanes { first_version.is_recall_of(lane.result, db, event_id, lane.spot) } by {
+  prove every lane in lanes {
+    first_version.is_recall_of(lane.result, db, event_id, lane.spot)
+  } by {
     first_version.recalls_the_record(db, event_id, lane.spot)
   }
 

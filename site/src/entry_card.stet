@@ -85,7 +85,11 @@ pub view ConsequenceList(consequences: Consequences, event_id: Int? = none) {
   }
   if moves.all(move => move.crossing is none) {
     <p class="ripple">
-      if new_size is none { "No change to the final." } else { "Nobody moves into or out of the final." }
+      if new_size is none {
+        "No change to the final."
+      } else {
+        "Nobody moves into or out of the final."
+      }
     </p>
   }
   if others_moved > 0 {

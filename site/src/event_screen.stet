@@ -10,7 +10,7 @@ import ./heats_tab { HeatsTab }
 import ./history_tab { HistoryTab }
 import ./layout { Shell }
 import ./proposal_card { ProposalCard }
-import ./ruling_dialog { RulingButton }
+import ./ruling_request { RulingButton }
 import ./setup_forms { EditEventDialog }
 import ./standings_tab { StandingsTab }
 import ./swim_off { ReserveTieFlag, SwimOffFlag }

@@ -9,7 +9,7 @@ import ../../share/readings { Device }
 import ../../src/events { Board, LaneRow }
 import ../../src/setup
 import ./figures { DoubtKey, OfficialTime, Reading, Swimmer }
-import ./ruling_dialog { RulingButton }
+import ./ruling_request { RulingButton }
 import ./setup_forms { AddSwimmersDialog, EditEventDialog }
 import ./timing_forms { ReadingsDialog }
 

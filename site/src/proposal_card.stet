@@ -4,7 +4,7 @@ import ../../src/events { LaneRow }
 import ../../src/history { ShownEntry }
 import ./entry_card { Signed }
 import ./figures { Named, swim_address }
-import ./ruling_dialog { RulingButton }
+import ./ruling_request { RulingButton }
 
 pub view ProposalCard(event_id: Int, lane: LaneRow, entry: ShownEntry, may_rule: Bool, seen: Int) {
   <div class="notice call proposal">

@@ -4,7 +4,7 @@ import locale
 import ../../share/direction { isolated }
 import ../../share/times
 import ../../src/events { Board, LaneRow }
-import ./ruling_dialog { RulingButton }
+import ./ruling_request { RulingButton }
 
 pub view SwimOffFlag(board: Board) {
   live tied = board.lanes.filter(lane => lane.position.status is :swim_off)

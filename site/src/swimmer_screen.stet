@@ -13,7 +13,7 @@ import ./layout { Shell }
 import ./notes_card { NotesCard }
 import ./place_chart { PlaceChart }
 import ./proposal_card { ProposalCard }
-import ./ruling_dialog { RulingButton }
+import ./ruling_request { RulingButton }
 import ./timing_forms { CorrectionDialog }
 import ../../src/notes
 
