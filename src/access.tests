@@ -78,9 +78,9 @@ fn set_up_users(name: Str) -> Customer {
 // The test can't guess these requests, so it copies them. There's one of each kind of ruling.
 fn hold_a_meet(referee: TestClient, name: Str) {
   meet = referee.send(Server.setup.add_meet("Gala of {name}", meet_day))
-  event = referee.send(Server.setup.add_event(meet, "100 Free", 2, "1,3,Ada,{name}"))
+  event = referee.send(Server.setup.add_event(meet, "100 Free", 2, "1,1,Ada,{name}"))
   details = EventDetails { name: "100 Free", final_size: 2 }
-  referee.send(Server.setup.add_swimmers(event, "1,4,Bea,{name}"))
+  referee.send(Server.setup.add_swimmers(event, "1,2,Bea,{name}"))
   _ = referee.send(Server.setup.change_event(event, Edit.of(details, EventDetails {
     ..details,
     final_size: 1,

@@ -1,9 +1,10 @@
 // Proposing a correction, deciding it and reversing it.
 import test_tabs { becomes_true, css }
 import server/scenarios
-import ./desk { ada, bea, cleo, dot, eve, event, open_desk }
+import ./desk { ada, bea, cleo, event, hal, ivy, open_desk }
 import ./main { play }
 import ./people { invited }
+import ./screens { screen_of }
 import ./timing { TypedCorrection, TypedReadings }
 import ./rulings
 
@@ -14,7 +15,7 @@ test "a proposal changes nothing until it's approved, and the reading stays even
   play(() => {
     desk = open_desk().after_heats()
     desk.enter(cleo, TypedReadings { watch_1: "60.18", watch_2: "60.23" })
-    console = desk.operator.open_tab("/events/1/heats/1/lanes/5")
+    console = desk.operator.open_tab(screen_of(cleo))
     expect console.texts(css(".actions button")) == ["Propose a correction"]
     console.click("Propose a correction")
     expect console.texts(css(".backup")) == ["1:00.20"]
@@ -30,12 +31,12 @@ test "a proposal changes nothing until it's approved, and the reading stays even
     expect tab.texts(css(".forecast .entry-detail")) == ["1:02.00 → 1:00.20"]
     expect tab.texts(css(".forecast .move")) == [
       "Cleo into the final (4th → 2nd)",
-      "Dot out of the final, first reserve (2nd → 3rd)",
+      "Hal out of the final, first reserve (2nd → 3rd)",
       "Ada second reserve (3rd → 4th)",
     ]
     tab.type("Reason", "The watches agree")
     tab.click("Sign")
-    expect tab.texts(css(".standings .swimmer b")) == ["Bea", "Cleo", "Dot", "Ada", "Eve"]
+    expect tab.texts(css(".standings .swimmer b")) == ["Bea", "Cleo", "Hal", "Ada", "Ivy"]
     expect tab.count(css(".proposal")) == 0
 
     expect becomes_true(15s, () => console.is_visible("Approved by #10"))
@@ -47,16 +48,16 @@ test "a rejected proposal stays in the history, and makes way for another" {
   play(() => {
     desk = open_desk().after_heats()
     before = desk.standings()
-    desk.propose(eve, "50.00")
-    expect desk.propose(eve, "51.00") fails e and e.message.contains("already waiting")
-    desk.rule(:reject(eve))
+    desk.propose(ivy, "50.00")
+    expect desk.propose(ivy, "51.00") fails e and e.message.contains("already waiting")
+    desk.rule(:reject(ivy))
     expect desk.standings() == before
     expect desk.board().history[0].detail == "Stays at 1:03.00"
     expect desk.board().history[1].answer == "Rejected by #9"
-    expect desk.rule(each(:approve(eve), :reject(eve))) fails e
-      and e.message == "No correction is waiting for Eve."
-    expect desk.propose(eve, "63.00") fails e and e.message == "Eve's time is already 1:03.00."
-    desk.propose(eve, "51.00")
+    expect desk.rule(each(:approve(ivy), :reject(ivy))) fails e
+      and e.message == "No correction is waiting for Ivy."
+    expect desk.propose(ivy, "63.00") fails e and e.message == "Ivy's time is already 1:03.00."
+    desk.propose(ivy, "51.00")
   })
 }
 
@@ -68,14 +69,14 @@ test "corrections are reversed newest first, each by a new entry" with test_tabs
     desk.rule(:reverse_correction(cleo))
     expect desk.board().lanes[2].position.time == 6020
 
-    tab = desk.referee.open_tab("/events/1/heats/1/lanes/5")
+    tab = desk.referee.open_tab(screen_of(cleo))
     tab.click("Reverse the correction")
     tab.type("Reason", "Wrong slip")
     tab.click("Sign")
     expect tab.texts(css(".scoreboard .digits"))[..2] == ["4th", "1:02.00"]
     expect tab.texts(css(".answer"))
       == ["Reversed by #12", "Approved by #11", "Reversed by #13", "Approved by #9"]
-    expect desk.last_moves() == ["Dot into_final", "Cleo out_of_final"]
+    expect desk.last_moves() == ["Hal into_final", "Cleo out_of_final"]
     expect not tab.is_visible("Reverse the correction")
     expect desk.rule(:reverse_correction(cleo)) fails e and e.message.contains("no correction")
   })
@@ -97,16 +98,16 @@ test "an approval can't land on a proposal that the referee hasn't seen" {
 test "a heat waits for its proposals, and a correction doesn't lift a disqualification" {
   play(() => {
     desk = open_desk()
-    expect desk.propose(dot, "60.00") fails e and e.message.contains("hasn't been entered yet")
-    desk.touch([(dot, "16.00"), (eve, "63.00")])
-    desk.propose(dot, "61.00")
+    expect desk.propose(hal, "60.00") fails e and e.message.contains("hasn't been entered yet")
+    desk.touch([(hal, "16.00"), (ivy, "63.00")])
+    desk.propose(hal, "61.00")
     expect desk.rule(:confirm_heat(2)) fails e
-      and e.message == "Decide the correction for Dot first."
-    desk.rule(:disqualify(dot))
-    desk.rule(:approve(dot))
+      and e.message == "Decide the correction for Hal first."
+    desk.rule(:disqualify(hal))
+    desk.rule(:approve(hal))
     desk.rule(:confirm_heat(2))
-    expect desk.standings().ends_with("Dot disqualified, Eve 1 in_final")
-    desk.rule(:reinstate(dot))
+    expect desk.standings().ends_with("Hal disqualified, Ivy 1 in_final")
+    desk.rule(:reinstate(hal))
     expect desk.board().lanes[3].position.time == 6100
   })
 }

@@ -1,7 +1,7 @@
-// A small meet for scenes to start from, and the steps that they share.
+// Small meets for scenes to start from, and the steps that they share.
 import calls { Edit, ExportCall, Seen }
 import server/scenarios { TestClient }
-import ../share/pool { FinalSize, Heat, LaneNumber, Spot }
+import ../share/pool { FinalSize, Spot }
 import ../share/position { Status }
 import ../share/ruling { Ruling }
 import ../share/times { TypedTime }
@@ -14,50 +14,59 @@ import ./notes
 import ./rulings { Preview }
 import ./story { Chapter }
 
-// Five swimmers, for two places in the final.
-const start_list = """
-  1, 3, Ada, Otters
-  1, 4, Bea, Herons
-  1, 5, Cleo, Otters
-  2, 3, Dot, Herons
-  2, 4, Eve, Pikes
-  """
-
 pub const event = 1
-pub const ada = Spot { heat: 1, lane: 3 }
-pub const bea = Spot { heat: 1, lane: 4 }
-pub const cleo = Spot { heat: 1, lane: 5 }
-pub const dot = Spot { heat: 2, lane: 3 }
-pub const eve = Spot { heat: 2, lane: 4 }
+
+// Each swimmer has the same lane in all of the meets below.
+pub const ada = Spot { heat: 1, lane: 1 }
+pub const bea = Spot { heat: 1, lane: 2 }
+pub const cleo = Spot { heat: 1, lane: 3 }
+pub const dot = Spot { heat: 1, lane: 4 }
+pub const eve = Spot { heat: 1, lane: 5 }
+pub const fay = Spot { heat: 1, lane: 6 }
+pub const gia = Spot { heat: 1, lane: 7 }
+pub const hal = Spot { heat: 2, lane: 3 }
+pub const ivy = Spot { heat: 2, lane: 4 }
 
 pub data Desk { referee: TestClient, operator: TestClient }
 
-pub fn open_desk() -> Desk { desk_for(start_list, 2) }
+const two_heats = """
+  1, 1, Ada, Otters
+  1, 2, Bea, Herons
+  1, 3, Cleo, Otters
+  2, 3, Hal, Herons
+  2, 4, Ivy, Pikes
+  """
 
-// One heat of these Otters, for one place in the final. They're in Ada's lane and those after it.
-pub fn one_heat(names: [Str]) -> Desk {
-  desk_for(List.filled_by(names.size, i => "1, {ada.lane + i}, {names[i]}, Otters").join("\n"), 1)
+// Five swimmers from three clubs, in two heats that haven't been swum.
+pub fn open_desk(final_size: FinalSize = 2) -> Desk { desk_for(two_heats, final_size) }
+
+// One heat of Otters, from Ada on, that hasn't been swum.
+pub fn one_heat(swimmers: Int = 7, final_size: FinalSize = 1) -> Desk {
+  names = ["Ada", "Bea", "Cleo", "Dot", "Eve", "Fay", "Gia"]
+  desk_for(List.filled_by(swimmers, i => "1, {i + 1}, {names[i]}, Otters").join("\n"), final_size)
 }
 
-// A confirmed heat of seven Otters, a second apart from Ada's 59.00, in eight entries.
-pub fn heat_of_seven(final_size: FinalSize = 4) -> Desk {
-  confirmed_heat(final_size, List.filled_by(7, i => TypedTime("{59 + i}.00")))
+// Such a heat with these touchpads, in an entry each.
+pub fn timed_heat(final_size: FinalSize, pads: [TypedTime]) -> Desk {
+  desk = one_heat(swimmers: pads.size, final_size: final_size)
+  for i, lane in desk.board().lanes { desk.touch([(lane.spot, pads[i])]) }
+  desk
 }
 
-// A confirmed heat of Otters with these touchpads, from Ada's on.
+// The same, with one more entry that confirms it.
 pub fn confirmed_heat(final_size: FinalSize, pads: [TypedTime]) -> Desk {
-  starters = seven[..pads.size].map(name => "1, {lane_of(name).lane}, {name}, Otters")
-  desk = desk_for(starters.join("\n"), final_size)
-  for i, pad in pads { desk.touch([(lane_of(seven[i]), pad)]) }
+  desk = timed_heat(final_size, pads)
   desk.rule(:confirm_heat(1))
   desk
 }
 
-const seven: List<Text> = ["Ada", "Bea", "Cleo", "Dot", "Eve", "Fay", "Gia"]
+pub const a_second_apart: List<TypedTime> = [
+  "59.00", "1:00.00", "1:01.00", "1:02.00", "1:03.00", "1:04.00", "1:05.00",
+]
 
-// Where one of those seven swam.
-pub fn lane_of(name: Str) -> Spot {
-  Spot { heat: 1, lane: LaneNumber((seven.find(name) else panic("she's one of the seven")) + 1) }
+// Ada to Gia, confirmed in that order, in eight entries.
+pub fn heat_of_seven(final_size: FinalSize = 4) -> Desk {
+  confirmed_heat(final_size, a_second_apart)
 }
 
 pub fn desk_for(starters: Str, final_size: FinalSize) -> Desk {
@@ -102,11 +111,11 @@ pub fn Desk.correct(self, spot: Spot, time: TypedTime) {
   @rule(:approve(spot))
 }
 
-// Swims and confirms both heats, in seven entries. The order is Bea, Dot, Ada, Cleo and Eve.
+// Swims and confirms the two heats, in seven entries. The order is Bea, Hal, Ada, Cleo and Ivy.
 pub fn Desk.after_heats(take self) -> Desk {
   @touch([(ada, "61.00"), (bea, "60.00"), (cleo, "62.00")])
   @rule(:confirm_heat(1))
-  @touch([(dot, "60.50"), (eve, "63.00")])
+  @touch([(hal, "60.50"), (ivy, "63.00")])
   @rule(:confirm_heat(2))
   self
 }
@@ -119,10 +128,10 @@ pub fn Desk.try_calls(self, people: [TestClient]) {
   @try_call(people, Server.rulings.preview(event, :disqualify(ada), 0))
 
   details = EventDetails { name: "200 Free", final_size: 2 }
-  unswum = @referee.send(Server.setup.add_event(1, details.name, details.final_size, start_list))
+  unswum = @referee.send(Server.setup.add_event(1, details.name, details.final_size, two_heats))
   resized = Edit.of(details, EventDetails { ..details, final_size: 3 })
   @try_call(people, Server.setup.change_event(unswum, resized))
-  @try_call(people, Server.setup.add_swimmers(event, "3, 3, Fay, Otters"))
+  @try_call(people, Server.setup.add_swimmers(event, "3, 3, Joy, Otters"))
   watch = TypedReadings { watch_1: "61.05" }
   @try_call(people, Server.timing.enter(event, ada, Seen.of("Ada"), watch))
   correction = TypedCorrection { time: "59.00", reason: "Soft touch" }

@@ -3,15 +3,16 @@ import test_tabs { css }
 import server/scenarios
 import ../share/pool { Spot }
 import ../share/times { Time }
-import ./desk { Desk, ada, bea, cleo, desk_for, dot, eve, one_heat }
+import ./desk { Desk, ada, bea, cleo, desk_for, hal, ivy, one_heat }
 import ./main { play }
+import ./screens { screen_of }
 import ./timing { TypedReadings }
 
 with scenarios
 
 // Ada's touchpad hasn't come in yet.
 fn desk_without_touchpad() -> Desk {
-  desk = one_heat(["Ada", "Bea"])
+  desk = one_heat(swimmers: 2)
   desk.enter(ada, TypedReadings { watch_1: "1:00.10" })
   desk.touch([(bea, "1:00.00")])
   desk
@@ -73,7 +74,7 @@ test "a swimmer waits only once none of her early rulings stands" with test_tabs
 
     desk.rule(:disqualify(ada))
     desk.rule(:reverse_correction(ada))
-    tab = desk.operator.open_tab("/events/1/heats/1/lanes/3")
+    tab = desk.operator.open_tab(screen_of(ada))
     expect tab.texts(css(".headline-figure dd")) == ["DQ", "Disqualified", "–"]
     desk.rule(:reinstate(ada))
     expect desk.standings() == "Ada waiting, Bea waiting"
@@ -104,14 +105,14 @@ fn after_soft_touch(desk: Desk) {
   desk.correct(ada, "1:02.00")
 }
 
-const first_heat = "1,3,Ada,Otters\n1,4,Bea,Otters\n1,5,Cleo,Otters"
+const first_heat = "1,1,Ada,Otters\n1,2,Bea,Otters\n1,3,Cleo,Otters"
 const passed_by = "Because Bea went ahead with 1:00.00 and Cleo went ahead with 1:01.00"
 
 test "a swimmer who was corrected early is told who in her own heat passed her, and is counted"
     with test_tabs {
   play(() => {
-    desk = desk_for("{first_heat}\n2,3,Dot,Otters\n2,4,Eve,Otters\n2,5,Fay,Otters", 1)
-    desk.touch([(dot, "57.00"), (eve, "58.00"), (Spot { heat: 2, lane: 5 }, "59.00")])
+    desk = desk_for("{first_heat}\n2,3,Hal,Otters\n2,4,Ivy,Otters\n2,5,Joy,Otters", 1)
+    desk.touch([(hal, "57.00"), (ivy, "58.00"), (Spot { heat: 2, lane: 5 }, "59.00")])
     desk.rule(:confirm_heat(2))
     after_soft_touch(desk)
 
@@ -120,12 +121,12 @@ test "a swimmer who was corrected early is told who in her own heat passed her, 
     previewed = tab.texts(css(".forecast .ripple"))
     tab.type("Reason", "Checked")
     tab.click("Sign")
-    tab.visit("/events/1/heats/1/lanes/3")
+    tab.visit(screen_of(ada))
     expect tab.texts(css(".impact"))[0] == "4th → 6th {passed_by}"
     expect previewed == ["No change to the final.", "1 other swimmer changed place."]
     expect tab.texts(css(".entry-heat .ripple")) == previewed
 
-    tab.visit("/events/1/heats/1/lanes/4")
+    tab.visit(screen_of(bea))
     expect tab.texts(css(".impact")) == ["4th From the ruling on this swim"]
   })
 }
@@ -135,7 +136,7 @@ test "if her own heat puts her out of the final, she's told by whom, and is list
     desk = desk_for(first_heat, 2)
     after_soft_touch(desk)
     desk.rule(:confirm_heat(1))
-    tab = desk.operator.open_tab("/events/1/heats/1/lanes/3")
+    tab = desk.operator.open_tab(screen_of(ada))
     expect tab.texts(css(".impact"))[0] == "1st → 3rd out of the final, first reserve {passed_by}"
     expect desk.last_moves() == ["Bea into_final", "Cleo into_final", "Ada out_of_final"]
     expect desk.board().history[0].consequences.others_moved == 0

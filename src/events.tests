@@ -1,9 +1,10 @@
 // What the board shows, and what the referee does from it.
 import test_tabs { becomes_true, css }
 import server/scenarios
-import ./desk { ada, bea, cleo, dot, eve, open_desk }
+import ./desk { ada, bea, cleo, hal, ivy, open_desk }
 import ./main { play }
 import ./people { invited }
+import ./screens { screen_of }
 import ./timing { TypedReadings }
 
 with scenarios, test_tabs
@@ -17,11 +18,11 @@ test "the standings give each place, time and gap, and follow the referee's ruli
     expect tab.count(css(".above-cut")) == 0
 
     desk.rule(:confirm_heat(1))
-    desk.touch([(dot, "61.25"), (eve, "58.00")])
-    desk.rule(:disqualify(eve))
+    desk.touch([(hal, "61.25"), (ivy, "58.00")])
+    desk.rule(:disqualify(ivy))
     desk.rule(:confirm_heat(2))
     expect becomes_true(15s, () => tab.has_text(css("aside"), "Heat 2 made official"))
-    expect tab.texts(css(".standings .swimmer b")) == ["Bea", "Ada", "Cleo", "Dot", "Eve"]
+    expect tab.texts(css(".standings .swimmer b")) == ["Bea", "Ada", "Cleo", "Hal", "Ivy"]
     expect tab.texts(css(".standings .place")) == ["1", "2", "=3", "=3", "DQ"]
     expect tab.texts(css(".standings .official"))
       == ["59.90", "1:01.00", "1:01.25", "1:01.25", "58.00"]
@@ -36,7 +37,7 @@ test "the standings give each place, time and gap, and follow the referee's ruli
     expect tab.texts(css(".above-cut .swimmer b")) == ["Ada"]
     expect tab.texts(css(".stats dd")) == ["2 of 2", "2", "1:01.00"]
     expect tab.texts(css(".standings td:nth-child(3)"))
-      == ["1 / 4", "1 / 3", "1 / 5", "2 / 3", "2 / 4"]
+      == ["1 / 2", "1 / 1", "1 / 3", "2 / 3", "2 / 4"]
 
     tab.click("Heats")
     expect tab.texts(css(".heat .official")) == ["1:01.00", "59.90", "1:01.25", "1:01.25", "58.00"]
@@ -49,12 +50,12 @@ test "the referee sees whom a heat would move, gives a reason and signs" {
     desk = open_desk()
     desk.touch([(ada, "61.00"), (bea, "60.00"), (cleo, "62.00")])
     desk.rule(:confirm_heat(1))
-    desk.touch([(dot, "60.50"), (eve, "63.00")])
+    desk.touch([(hal, "60.50"), (ivy, "63.00")])
     expect not desk.operator.open_tab("/events/1?tab=heats").is_visible("Confirm heat 2")
     tab = desk.referee.open_tab("/events/1?tab=heats", browser: "desk")
     tab.click("Confirm heat 2")
     moves: List<Text> = [
-      "Dot into the final (2nd)",
+      "Hal into the final (2nd)",
       "Ada out of the final, first reserve (2nd → 3rd)",
       "Cleo second reserve (3rd → 4th)",
     ]
@@ -100,7 +101,7 @@ test "a ruling that's overtaken on its way is refused, and the referee reads why
 test "a ruling whose reply is lost is made once, and isn't taken for an outdated one" {
   play(() => {
     desk = open_desk()
-    desk.touch([(dot, "60.50"), (eve, "63.00")])
+    desk.touch([(hal, "60.50"), (ivy, "63.00")])
     tab = desk.referee.open_tab("/events/1?tab=heats")
     tab.click("Confirm heat 2")
     tab.type("Reason", "All agreed")
@@ -114,23 +115,23 @@ test "a ruling whose reply is lost is made once, and isn't taken for an outdated
 test "the referee is led to a heat that's waiting, and warned of a doubtful touchpad" {
   play(() => {
     desk = open_desk()
-    desk.enter(dot, TypedReadings { pad: "61.00", watch_1: "60.50" })
+    desk.enter(hal, TypedReadings { pad: "61.00", watch_1: "60.50" })
     tab = desk.referee.open_tab("/events/1")
     expect tab.count(css(".heats-waiting")) == 0
-    desk.enter(eve, TypedReadings { pad: "63.00", watch_1: "62.90" })
+    desk.enter(ivy, TypedReadings { pad: "63.00", watch_1: "62.90" })
     expect becomes_true(15s, () => tab.is_visible("1 heat is timed, and waiting for the referee."))
     tab.click("See the readings")
     expect tab.texts(css(".heat header .lamp"))
       == ["0 of 3 lanes entered", "Waiting for the referee"]
     tab.click("Confirm heat 2")
-    expect tab.has_text(css(".caution"), "from the watches for Dot.")
+    expect tab.has_text(css(".caution"), "from the watches for Hal.")
   })
 }
 
 test "the history narrows to rulings, or to what changed the final" {
   play(() => {
     desk = open_desk().after_heats()
-    desk.correct(eve, "62.90")
+    desk.correct(ivy, "62.90")
     tab = desk.operator.open_tab("/events/1?tab=history")
     expect tab.count(css(".entry")) == 9
     tab.click("Rulings")
@@ -157,12 +158,12 @@ test "the referee is shown a new proposal's time and reason before saying that t
 test "a reinstatement warns of a doubtful touchpad, which confirming the heat didn't" {
   play(() => {
     desk = open_desk()
-    desk.enter(dot, TypedReadings { pad: "16.00", watch_1: "61.00" })
-    desk.touch([(eve, "63.00")])
-    desk.rule(:disqualify(dot))
+    desk.enter(hal, TypedReadings { pad: "16.00", watch_1: "61.00" })
+    desk.touch([(ivy, "63.00")])
+    desk.rule(:disqualify(hal))
     desk.rule(:confirm_heat(2))
-    tab = desk.referee.open_tab("/events/1/heats/2/lanes/3")
+    tab = desk.referee.open_tab(screen_of(hal))
     tab.click("Reinstate")
-    expect tab.count(css(".caution")) == 1 and tab.has_text(css(".caution"), "watches for Dot.")
+    expect tab.count(css(".caution")) == 1 and tab.has_text(css(".caution"), "watches for Hal.")
   })
 }

@@ -4,24 +4,18 @@ import server/scenarios { kill, start }
 import ../share/pool { Heat, LaneNumber, Spot }
 import ../share/ruling { Ruling }
 import ../share/times { TypedTime }
-import ./desk { Desk, confirmed_heat, desk_for, event, heat_of_seven, lane_of }
+import ./desk {
+  Desk, ada, bea, cleo, confirmed_heat, desk_for, dot, eve, event, fay, gia, hal, heat_of_seven,
+}
 import ./main { play }
 import ./people { invited }
+import ./screens { screen_of }
 import ./rulings
 import ./setup
 import ./story
 import ./timing { TypedReadings }
 
 with scenarios
-
-const ada = lane_of("Ada")
-const bea = lane_of("Bea")
-const cleo = lane_of("Cleo")
-const dot = lane_of("Dot")
-const eve = lane_of("Eve")
-const fay = lane_of("Fay")
-const gia = lane_of("Gia")
-const hal = Spot { heat: 2, lane: 1 }
 
 fn list(desk: Desk, number: Int) -> ShownList {
   desk.referee.send(Server.finals.start_list(event, number))
@@ -180,7 +174,7 @@ test "a final has as many lanes as places, and its spare lanes stay empty" {
 test "a final isn't declared over an unconfirmed lane or a correction, twice, or with nobody in it" {
   play(() => {
     desk = heat_of_seven()
-    desk.referee.send(Server.setup.add_swimmers(event, "2, 1, Hal, Otters"))
+    desk.referee.send(Server.setup.add_swimmers(event, "2, 3, Hal, Otters"))
     desk.touch([(hal, "1:09.00")])
     expect desk.refusal(:declare([])).contains("every lane of the event is confirmed")
     desk.rule(:confirm_heat(2))
@@ -233,7 +227,7 @@ test "every screen calls the final provisional, except while a list is current" 
       tab.visit("/meets/1")
       expect tab.texts(css(".flags li")) == ["1 of 1 heat official", "Final {state}"]
       expect tab.texts(css(".finder .lamp"))[0] == badge
-      for address in ["/events/1", "/events/1/heats/1/lanes/1"] {
+      for address in ["/events/1", screen_of(ada)] {
         tab.visit(address)
         expect tab.texts(css(".final-notice b")) == ["The final is {state}"]
         expect tab.texts(css(".board .lamp"))[0] == badge
@@ -257,7 +251,7 @@ test "the referee declares, is warned before superseding the list, and declares 
     tab.click("Sign")
     expect not tab.is_visible("Declare the final")
 
-    tab.visit("/events/1/heats/1/lanes/2")
+    tab.visit(screen_of(bea))
     tab.click("Withdraw")
     expect tab.has_text(css(".caution"), "Signing supersedes start list 1")
     tab.type("Reason", "She's ill")
@@ -277,7 +271,7 @@ test "the referee declares, is warned before superseding the list, and declares 
     tab.click("Sign")
     expect tab.texts(css(".entry .lane-change")) == changes
     expect tab.texts(css(".final-notice a")) == ["Start list 2", "Start list 1 (superseded)"]
-    tab.visit("/events/1/heats/1/lanes/3")
+    tab.visit(screen_of(cleo))
     expect tab.texts(css(".impact"))[..2] == ["Cleo from lane 1 to 3", "Cleo into lane 1"]
   })
 }
@@ -296,7 +290,7 @@ test "a second declaration tells each swimmer what became of her lane" with test
       (dot, "Dot is listed as a reserve"),
       (eve, "Eve is listed as a reserve"),
     ] {
-      tab.visit("/events/1/heats/1/lanes/{spot.lane}")
+      tab.visit(screen_of(spot))
       expect tab.texts(css(".entry:first-child .impact")) == [told]
     }
   })
@@ -332,7 +326,7 @@ test "a declaration has a line for each lane, each draw and the reserves, wherev
       desk.correct(spot, TypedTime(time))
     }
 
-    tab = desk.referee.open_tab("/events/1/heats/1/lanes/1")
+    tab = desk.referee.open_tab(screen_of(ada))
     tab.click("Withdraw")
     desk.rule(:declare([bea, ada, cleo, dot]))
     lines: List<Text> = [
@@ -346,7 +340,7 @@ test "a declaration has a line for each lane, each draw and the reserves, wherev
     ]
     expect becomes_true(15s, () => tab.texts(css(".missed .list-lines p")) == lines)
     tab.click("Cancel")
-    for address in ["/events/1/heats/1/lanes/1", "/events/1", "/events/1?tab=history", "/meets/1"] {
+    for address in [screen_of(ada), "/events/1", "/events/1?tab=history", "/meets/1"] {
       tab.visit(address)
       expect tab.texts(css(".entry .list-lines p")) == lines
     }

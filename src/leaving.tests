@@ -2,7 +2,7 @@
 import calls { Seen }
 import test_tabs { BrowserTab, css, wait }
 import server/scenarios
-import ./desk { Desk, heat_of_seven, lane_of }
+import ./desk { Desk, ada, heat_of_seven }
 import ./main { play }
 import ./events
 import ./setup
@@ -64,7 +64,7 @@ test "a ruling's dialog is open from its press until its screen is left, however
     desk = heat_of_seven()
     _ = desk.referee.send(Server.setup.add_event(1, "200 Free", 8, "1,1,Zoe,Otters"))
     typed = TypedReadings { pad: "59.00" }
-    desk.operator.send(Server.timing.enter(2, lane_of("Ada"), Seen.of("Zoe"), typed))
+    desk.operator.send(Server.timing.enter(2, ada, Seen.of("Zoe"), typed))
     tab = desk.referee.open_tab("/events/2")
     for stop in trail[1..] { tab.click(css("main a:not(aside *)", text: stop.link)) }
 

@@ -5,6 +5,7 @@ import server/two_worlds
 import ./desk { ada, bea, cleo, event, open_desk }
 import ./main { play }
 import ./people { Duty, invited }
+import ./screens { screen_of }
 import ./setup
 
 with scenarios
@@ -14,7 +15,7 @@ const secret = "She said that her shoulder hurt"
 test "a note reaches the officials and the swimmer's own coach, and no other" with test_tabs {
   play(() => {
     desk = open_desk().after_heats()
-    console = desk.operator.open_tab("/events/1/heats/1/lanes/3")
+    console = desk.operator.open_tab(screen_of(ada))
     console.type("New note", secret)
     console.click("Add the note")
     desk.referee.send(Server.notes.add(event, ada, "First aid has seen her"))
@@ -22,15 +23,15 @@ test "a note reaches the officials and the swimmer's own coach, and no other" wi
 
     own = invited("Olga", club_id: "otters").0.open_tab("/events/1", browser: "own")
     expect own.texts(css(".swimmer.own b")) == ["Ada", "Cleo"]
-    own.visit("/events/1/heats/1/lanes/3")
+    own.visit(screen_of(ada))
     expect own.texts(css(".note-text")) == [secret, "First aid has seen her"]
     expect own.texts(css(".note .signer")) == ["Otto, timing operator", "Meet referee, referee"]
     expect not own.is_visible("Add the note")
-    own.visit("/events/1/heats/1/lanes/5")
+    own.visit(screen_of(cleo))
     expect own.is_visible("There are no notes on this swim.")
 
-    rival = invited("Hal", club_id: each(some("herons"), none)).0
-    other = rival.open_tab("/events/1/heats/1/lanes/3", browser: "other")
+    rival = invited("Hugo", club_id: each(some("herons"), none)).0
+    other = rival.open_tab(screen_of(ada), browser: "other")
     expect other.is_visible("Only the officials and the coaches of Otters can read these.")
     expect not other.received_text().contains("shoulder")
   })
@@ -41,7 +42,7 @@ test "a coach who is moved to another club loses the old one's notes" with test_
     desk = open_desk().after_heats()
     desk.operator.send(Server.notes.add(event, ada, secret))
     (coach, _) = invited("Olga", club_id: "otters")
-    stand = coach.open_tab("/events/1/heats/1/lanes/3")
+    stand = coach.open_tab(screen_of(ada))
     expect stand.is_visible(secret)
     office = desk.referee.open_tab("/people", browser: "desk")
     office.type("Club of olga@example.com", each("Herons", "No club"))
@@ -76,7 +77,7 @@ test "another club's coach can't tell that there is a note" {
   set_time_limit(5m)
   two_worlds.run(play, worlds => {
     desk = open_desk().after_heats()
-    outsiders = [invited("Hal", club_id: "herons").0, invited("Cy").0, anonymous()]
+    outsiders = [invited("Hugo", club_id: "herons").0, invited("Cy").0, anonymous()]
     _ = worlds.secretly(owner: desk.operator, outsiders: outsiders, () => {
       desk.operator.post_call(Server.notes.add(event, ada, secret))
     })
@@ -87,24 +88,25 @@ test "another club's coach can't tell that there is a note" {
 }
 
 // Olga may read the notes on Ada and Cleo, which come before and after the secret one on Bea. Pia
-// could read them all until she stopped being an operator, and Hal until he left the Herons.
+// could read them all until she stopped being an operator, and Hugo until he left the Herons.
 test "nor can a coach who has notes of their own, or who could once have read it" {
   set_time_limit(5m)
   two_worlds.run(play, worlds => {
     desk = open_desk().after_heats()
     olga = invited("Olga", club_id: "otters").0
-    ((pia, pia_id), (hal, hal_id)) = (invited("Pia", :operator), invited("Hal", club_id: "herons"))
+    ((pia, pia_id), (hugo, hugo_id)) =
+      (invited("Pia", :operator), invited("Hugo", club_id: "herons"))
     desk.operator.send(Server.notes.add(event, ada, "First aid has seen her"))
     pia.send(Server.notes.add(event, bea, "Slow to the blocks"))
     pikes = Duty { role: :coach, club_id: "pikes" }
     for (id, was) in [
       (pia_id, Duty { role: :operator, club_id: none }),
-      (hal_id, Duty { role: :coach, club_id: "herons" }),
+      (hugo_id, Duty { role: :coach, club_id: "herons" }),
     ] {
       _ = desk.referee.send(Server.people.set_duty(id, Edit.of(was, pikes)))
     }
 
-    outsiders = [olga, pia, hal]
+    outsiders = [olga, pia, hugo]
     _ = worlds.secretly(owner: desk.operator, outsiders: outsiders, () => {
       desk.operator.post_call(Server.notes.add(event, bea, secret))
     })
@@ -123,8 +125,8 @@ test "nor can a coach who has notes of their own, or who could once have read it
 test "a note sends nothing to the open page of another club's coach" with test_tabs {
   play(() => {
     desk = open_desk().after_heats()
-    address = each("/meets/1", "/events/1", "/events/1/heats/1/lanes/3")
-    stand = invited("Hal", club_id: "herons").0.open_tab(address)
+    address = each("/meets/1", "/events/1", screen_of(ada))
+    stand = invited("Hugo", club_id: "herons").0.open_tab(address)
     test_tabs.wait(3s)
     received = stand.received_text()
     desk.operator.send(Server.notes.add(event, ada, secret))
@@ -139,12 +141,12 @@ test "a note sends nothing to the open page of another club's coach" with test_t
 test "a coach reads the notes on her swimmer, even if the club was pasted with a no-break space" {
   play(() => {
     desk = open_desk()
-    desk.referee.send(Server.setup.add_swimmers(event, "3, 1, Fay, Kestrel Bay"))
+    desk.referee.send(Server.setup.add_swimmers(event, "3, 1, Joy, Kestrel Bay"))
     coach = invited("Kay", club_id: "kestrel bay").0
-    desk.referee.send(Server.setup.add_swimmers(event, "3, 2, Gia, Kestrel\u{a0}Bay"))
-    gia = Spot { heat: 3, lane: 2 }
-    desk.touch([(gia, "61.00")])
-    desk.operator.send(Server.notes.add(event, gia, secret))
-    expect coach.send(Server.notes.on_swim(event, gia))?.size == 1
+    desk.referee.send(Server.setup.add_swimmers(event, "3, 2, Kim, Kestrel\u{a0}Bay"))
+    kim = Spot { heat: 3, lane: 2 }
+    desk.touch([(kim, "61.00")])
+    desk.operator.send(Server.notes.add(event, kim, secret))
+    expect coach.send(Server.notes.on_swim(event, kim))?.size == 1
   })
 }

@@ -4,7 +4,7 @@ import calls { Seen }
 import tasks
 import server/scenarios { Reply, wait }
 import ../share/ruling { Ruling }
-import ./desk { ada, bea, dot, eve, event, open_desk }
+import ./desk { ada, bea, event, hal, ivy, open_desk }
 import ./main { play }
 import ./people { invited }
 import ./timing { TypedCorrection, TypedReadings }
@@ -37,7 +37,7 @@ test "of several referees who rule at once, only one is heard" (delays: [Delay; 
   play(() => {
     desk = open_desk().after_heats()
     referees = [copy desk.referee, invited("Ruth", :referee).0, invited("Raj", :referee).0]
-    (seen, spots) = (desk.board().latest_entry, [ada, bea, dot])
+    (seen, spots) = (desk.board().latest_entry, [ada, bea, hal])
     replies = race(delays, i => {
       referees[i].post_call(Server.rulings.sign(event, :disqualify(spots[i]), seen, "Turn"))
     })
@@ -72,12 +72,12 @@ test "a heat is never confirmed over a touchpad or a proposal that the referee h
 ) {
   play(() => {
     desk = open_desk()
-    desk.enter(dot, TypedReadings { watch_1: "60.50" })
-    desk.touch([(eve, "63.00")])
+    desk.enter(hal, TypedReadings { watch_1: "60.50" })
+    desk.touch([(ivy, "63.00")])
     late = if is_proposal {
-      Server.timing.propose(event, dot, TypedCorrection { time: "59.00", reason: "Slow thumb" })
+      Server.timing.propose(event, hal, TypedCorrection { time: "59.00", reason: "Slow thumb" })
     } else {
-      Server.timing.enter(event, dot, Seen.of("Dot"), TypedReadings { pad: "59.00" })
+      Server.timing.enter(event, hal, Seen.of("Hal"), TypedReadings { pad: "59.00" })
     }
 
     confirming = Server.rulings.sign(event, :confirm_heat(2), 2, "Checked")
@@ -148,7 +148,7 @@ test "when a declaration races a withdrawal and a proposal, no list is current t
     replies = race(delays, i => match i {
       0 => desk.referee.post_call(Server.rulings.sign(event, :declare([]), seen, "All in"))
       1 => ruth.post_call(Server.rulings.sign(event, :withdraw(bea), seen, "She's ill"))
-      else => desk.operator.post_call(Server.timing.propose(event, eve, correction))
+      else => desk.operator.post_call(Server.timing.propose(event, ivy, correction))
     })
 
     board = desk.board()
@@ -156,9 +156,9 @@ test "when a declaration races a withdrawal and a proposal, no list is current t
     if only_winner(replies[..2]) == 0 {
       expect board.history[1].issues == 1 and board.declared.is_current
       list = ruth.send(Server.finals.start_list(event, 1))
-      expect list.lanes.filter_map(it => it.finalist?.swimmer) == ["Bea", "Dot"]
+      expect list.lanes.filter_map(it => it.finalist?.swimmer) == ["Bea", "Hal"]
     } else {
-      expect board.declared.lists == 0 and desk.named(:in_final) == "Ada Dot"
+      expect board.declared.lists == 0 and desk.named(:in_final) == "Ada Hal"
     }
   })
 }
@@ -174,7 +174,7 @@ test "of two changes of size and a declaration, only one is heard" (delays: [Del
 
     (board, winner) = (desk.board(), only_winner(replies))
     expect board.event.final_size == [2, 1, 3][winner] and board.latest_entry == seen + 1
-    expect desk.named(:in_final) == ["Bea Dot", "Bea", "Ada Bea Dot"][winner]
+    expect desk.named(:in_final) == ["Bea Hal", "Bea", "Ada Bea Hal"][winner]
     expect board.declared.lists == if winner == 0 { 1 } else { 0 }
   })
 }

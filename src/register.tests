@@ -7,10 +7,10 @@ import ./state { one_event }
 import ./final_sizes
 import ./history
 import ./story
-import ./desk { ada, bea, cleo, dot, eve }
+import ./desk { ada, bea, cleo, hal, ivy }
 import ./model { CloseTime, Model, Slip, SmallFinal, StartList, Verdict, Who, everyone }
 
-const spots = [ada, bea, cleo, dot, eve]
+const spots = [ada, bea, cleo, hal, ivy]
 const ruth = Signature { user_id: "ruth", name: "Ruth", role: :referee, at: Moment.epoch() }
 const otto = Signature { user_id: "otto", name: "Otto", role: :operator, at: Moment.epoch() }
 
@@ -247,8 +247,8 @@ test "after a withdrawal, a story doesn't cite a swim-off that the first version
     rule(edit both.db, ruth, 1, :approve(spots[who]), both.db.latest_entry(1), "So ruled")
   }
 
-  propose(edit both.db, otto, 1, dot, 2, "Soft touch")
-  later: [Ruling] = [:reinstate(cleo), :withdraw(cleo), :reinstate(dot), :approve(dot)]
+  propose(edit both.db, otto, 1, hal, 2, "Soft touch")
+  later: [Ruling] = [:reinstate(cleo), :withdraw(cleo), :reinstate(hal), :approve(hal)]
   for ruling in later {
     rule(edit both.db, ruth, 1, ruling, both.db.latest_entry(1), "So ruled")
   }

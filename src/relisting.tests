@@ -7,6 +7,7 @@ import ../share/ruling { Ruling }
 import ./desk { Desk, ada, bea, desk_for, event, one_heat, open_desk }
 import ./main { play }
 import ./people { invited }
+import ./screens { screen_of }
 import ./events
 import ./notes
 import ./outcome
@@ -23,7 +24,7 @@ const secret = "She said that her shoulder hurt"
 
 // Ada is an Otter, but is listed under the Seals. She's first, and has a note.
 fn mislisted_desk() -> Desk {
-  desk = desk_for("1, 3, Ada Lind, Seals\n1, 4, Bea, Otters", 1)
+  desk = desk_for("1, 1, Ada Lind, Seals\n1, 2, Bea, Otters", 1)
   desk.touch([(ada, "59.90"), (bea, "1:00.00")])
   desk.rule(:confirm_heat(1))
   desk.operator.send(Server.notes.add(event, ada, secret))
@@ -71,8 +72,8 @@ test "the correction moves nobody, and its entry has both names and both clubs" 
 
 test "it needs an entered lane, doesn't make it official, and covers just the one event" {
   play(() => {
-    desk = one_heat(["Ada", "Bea"])
-    other = desk.referee.send(Server.setup.add_event(1, "50 Free", 1, "1, 3, Ada, Otters"))
+    desk = one_heat(swimmers: 2)
+    other = desk.referee.send(Server.setup.add_event(1, "50 Free", 1, "1, 1, Ada, Otters"))
     expect mend(desk) fails e and e.message == "Ada's lane hasn't been entered yet."
     desk.touch([(ada, "59.90")])
     desk.propose(ada, "59.00")
@@ -85,7 +86,7 @@ test "it needs an entered lane, doesn't make it official, and covers just the on
 
 test "the start list's rules apply, and a correction has to change something" {
   play(() => {
-    desk = one_heat(["Ada", "Bea", "Cleo"])
+    desk = one_heat(swimmers: 3)
     desk.touch([(ada, "59.90"), (bea, "1:00.00")])
     unchanged = "This lane is already listed as Ada of Otters."
     (swimmer, club, refusal): (Text, Text, Text) = each(
@@ -111,7 +112,7 @@ test "the start list's rules apply, and a correction has to change something" {
 
 test "it takes the referee, a reason and a screen that's up to date" {
   play(() => {
-    desk = one_heat(["Ada", "Bea"])
+    desk = one_heat(swimmers: 2)
     desk.touch([(ada, "59.90"), (bea, "1:00.00")])
     desk.rule(:disqualify(bea))
     before = desk.board()
@@ -123,7 +124,7 @@ test "it takes the referee, a reason and a screen that's up to date" {
 
     expect desk.referee.send(Server.rulings.sign(event, ruling, 2, "Entry form")) fails e
       and e.code == "changed_elsewhere"
-    typed = `{"relist":[{"heat":1,"lane":3},"Ada Lindh","Seals"]}`
+    typed = `{"relist":[{"heat":1,"lane":1},"Ada Lindh","Seals"]}`
     body = `{"event_id":1,"seen":3,"reason":"WHY","ruling":` + typed + `}`
     expect desk.referee.post("/_calls/rulings/sign", body.replace("WHY", "")).status() == 400
     expect desk.board() == before
@@ -134,7 +135,7 @@ test "it takes the referee, a reason and a screen that's up to date" {
 test "the referee corrects her from her page, and both coaches' open pages follow" with test_tabs {
   play(() => {
     desk = mislisted_desk()
-    address = "/events/1/heats/1/lanes/3"
+    address = screen_of(ada)
     otter = invited("Olga", club_id: "otters").0.open_tab(address, browser: "otter")
     seal = invited("Sam", club_id: "seals").0.open_tab(address, browser: "seal")
     expect seal.is_visible(secret) and not otter.is_visible(secret)
@@ -150,7 +151,7 @@ test "the referee corrects her from her page, and both coaches' open pages follo
     tab.type("Reason", "Entry form")
     tab.click("Sign")
     expect tab.texts(css("main hgroup > *"))[1..]
-      == ["Ada Lindh", "Otters, heat 1, lane 3", "First entered as Ada Lind"]
+      == ["Ada Lindh", "Otters, heat 1, lane 1", "First entered as Ada Lind"]
     expect tab.texts(css(".entry-relisting .entry-detail"))
       == ["Ada Lind, Seals → Ada Lindh, Otters"]
 
@@ -200,7 +201,7 @@ test "a dialog that has caught up doesn't undo what another referee has just cor
     with test_tabs {
   play(() => {
     desk = mislisted_desk()
-    tab = desk.referee.open_tab("/events/1/heats/1/lanes/3")
+    tab = desk.referee.open_tab(screen_of(ada))
     tab.click("Correct the name or club")
     tab.type("Reason", "Entry form")
     if each(true, false) {

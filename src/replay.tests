@@ -2,7 +2,7 @@
 import server/saved_state
 import ../share/ruling { Ruling }
 import ../share/times { Time }
-import ./desk { ada, bea, cleo, dot }
+import ./desk { ada, bea, cleo, hal }
 import ./records { Signature, Swim }
 import ./register
 import ./state { State, one_event }
@@ -47,7 +47,7 @@ data Change { before: State, after: State, spot: Spot }
 // Tries each kind of ruling. `spot` is a lane that it's about.
 fn a_ruling() -> Change {
   (ruling, spot): (Ruling, Spot) = each(
-    (:confirm_heat(2), dot),
+    (:confirm_heat(2), hal),
     (:disqualify(ada), ada),
     (:reinstate(cleo), cleo),
     (:approve(cleo), cleo),
@@ -61,7 +61,7 @@ fn a_ruling() -> Change {
   )
 
   var before = saved_rows()
-  if ruling is :confirm_heat(_) { swim(edit before, dot, 5900) }
+  if ruling is :confirm_heat(_) { swim(edit before, hal, 5900) }
   if ruling is :reverse_swim_off(_) { sign(edit before, :settle_swim_off([ada, bea])) }
   if ruling is :reverse_withdrawal(_) { sign(edit before, :withdraw(ada)) }
   var after = copy before
@@ -92,11 +92,11 @@ test "a ruling changes no more of its lane's result than it says" {
 
 test "a disqualification doesn't fix the time of a lane that's still to be confirmed" {
   var before = saved_rows()
-  swim(edit before, dot, 5900)
+  swim(edit before, hal, 5900)
   var after = copy before
-  sign(edit after, :disqualify(dot))
+  sign(edit after, :disqualify(hal))
   expect broken_rule(before, after) == ""
-  _ = after.results.update((1, dot), early => early.recorded = Recorded { time: 5900 })
+  _ = after.results.update((1, hal), early => early.recorded = Recorded { time: 5900 })
   expect broken_rule(before, after) == misstated
 }
 
@@ -133,7 +133,7 @@ test "a swim-off is saved in its entry's order, and only for those who are tied"
   before = saved_rows()
   var after = copy before
   sign(edit after, :settle_swim_off([ada, bea]))
-  order: List<Spot> = each([bea, ada], [ada, bea, cleo], [ada, bea, ada], [ada, bea, dot])
+  order: List<Spot> = each([bea, ada], [ada, bea, cleo], [ada, bea, ada], [ada, bea, hal])
   if order.has(cleo) {
     finish = SwimOffFinish { entry: after.latest_entry(1), finish: 3 }
     _ = after.results.update((1, cleo), official => official.swim_offs.push(finish))
@@ -150,10 +150,10 @@ test "a swim-off is saved in its entry's order, and only for those who are tied"
 test "a swim-off is reversed newest first for its swimmer, and takes no other with it" {
   var before = saved_rows()
   sign(edit before, :settle_swim_off([ada, bea]))
-  swim(edit before, dot, 6000)
+  swim(edit before, hal, 6000)
   sign(edit before, :confirm_heat(2))
   sign(edit before, :disqualify(bea))
-  sign(edit before, :settle_swim_off([ada, dot]))
+  sign(edit before, :settle_swim_off([ada, hal]))
   var after = copy before
   sign(edit after, :reverse_swim_off(bea))
   expect broken_rule(before, after) == ""
@@ -352,9 +352,9 @@ test "a start list has just the present qualifiers, in the lanes that its entry'
 test "a ruling supersedes the list just when it leaves it untrue, and its entry says so" {
   (is_needed, is_only_in_entry) = (each(true, false), each(true, false))
   var before = a_declaration().after
-  swim(edit before, dot, 6200)
+  swim(edit before, hal, 6200)
   var after = copy before
-  sign(edit after, :disqualify(if is_needed { cleo } else { dot }))
+  sign(edit after, :disqualify(if is_needed { cleo } else { hal }))
   expect broken_rule(before, after) == ""
 
   rewrite_newest(edit after, entry => {

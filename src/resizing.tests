@@ -2,11 +2,14 @@
 import calls { Edit }
 import test_tabs { BrowserTab, becomes_true, css }
 import server/scenarios { kill, start }
-import ../share/pool { FinalSize, Spot }
-import ../share/times { TypedTime }
-import ./desk { Desk, confirmed_heat, desk_for, event }
+import ../share/pool { FinalSize }
+import ./desk {
+  Desk, a_second_apart, ada, bea, cleo, confirmed_heat, dot, eve, event, gia, hal, heat_of_seven,
+  ivy, one_heat, open_desk, timed_heat,
+}
 import ./main { play }
 import ./people { invited }
+import ./screens { screen_of }
 import ./setup { EventDetails }
 import ./timing { TypedReadings }
 import ./finals
@@ -15,28 +18,8 @@ import ./rulings
 
 with scenarios
 
-const start_list = """
-  1, 1, Ada, Otters
-  1, 2, Bea, Otters
-  1, 3, Cleo, Otters
-  2, 1, Dot, Otters
-  2, 2, Eve, Otters
-  2, 3, Fay, Otters
-  2, 4, Gia, Otters
-  """
-
-// Seven swimmers for a final of 8, in seven entries. No heat is confirmed.
-fn touched(eves_time: TypedTime = "1:03.00") -> Desk {
-  desk = desk_for(start_list, 8)
-  times: [TypedTime] = ["59.00", "1:00.00", "1:01.00", "1:02.00", eves_time, "1:04.00", "1:05.00"]
-  for i, lane in desk.board().lanes { desk.touch([(lane.spot, times[i])]) }
-  desk
-}
-
-fn confirm_both(desk: Desk) {
-  desk.rule(:confirm_heat(1))
-  desk.rule(:confirm_heat(2))
-}
+// Seven swimmers for a final of 8, in seven entries. Their heat isn't confirmed.
+fn touched() -> Desk { timed_heat(8, a_second_apart) }
 
 // From lane 1 up.
 fn lanes(desk: Desk, number: Int) -> Text {
@@ -48,7 +31,7 @@ test "a final that's changed before any heat is confirmed goes by its new size, 
   play(() => {
     desk = touched()
     desk.rule(:resize(4))
-    confirm_both(desk)
+    desk.rule(:confirm_heat(1))
     board = desk.board()
     expect desk.named(:in_final) == "Ada Bea Cleo Dot" and board.cut == 6200
     expect desk.reserves() == "Eve first, Fay second"
@@ -60,38 +43,40 @@ test "a final that's changed before any heat is confirmed goes by its new size, 
 
 test "a change between heats keeps every time and place, and applies at once" {
   play(() => {
-    desk = touched()
+    desk = open_desk(final_size: 8)
+    desk.touch([(ada, "59.00"), (bea, "1:00.00"), (cleo, "1:01.00")])
+    desk.touch([(hal, "1:02.00"), (ivy, "1:03.00")])
     desk.rule(:confirm_heat(1))
     before = desk.board()
     expect before.cut is none
     desk.rule(:resize(3))
     expect desk.board().lanes == before.lanes and desk.board().cut == 6100
     desk.rule(:confirm_heat(2))
-    expect desk.reserves() == "Dot first, Eve second"
+    expect desk.reserves() == "Hal first, Ivy second"
   })
 }
 
 test "the newest size decides who swims off" {
   play(() => {
-    desk = touched(eves_time: "1:02.00")
+    desk =
+      timed_heat(8, ["59.00", "1:00.00", "1:01.00", "1:02.00", "1:02.00", "1:04.00", "1:05.00"])
     desk.rule(:resize(6))
     desk.rule(:resize(4))
-    confirm_both(desk)
+    desk.rule(:confirm_heat(1))
     expect desk.named(:swim_off) == "Dot Eve" and desk.reserves() == "Fay second"
   })
 }
 
 test "withdrawals, disqualifications, corrections and swim-offs stand" {
   play(() => {
-    desk = touched()
-    confirm_both(desk)
-    desk.rule(:withdraw(desk.row("Ada").spot))
-    desk.rule(:disqualify(desk.row("Bea").spot))
-    desk.correct(desk.row("Eve").spot, "1:02.00")
+    desk = heat_of_seven(final_size: 8)
+    desk.rule(:withdraw(ada))
+    desk.rule(:disqualify(bea))
+    desk.correct(eve, "1:02.00")
     desk.rule(:resize(2))
     expect desk.last_moves()
       == ["Dot into_swim_off", "Eve into_swim_off", "Fay out_of_final", "Gia out_of_final"]
-    desk.rule(:settle_swim_off([desk.row("Eve").spot, desk.row("Dot").spot]))
+    desk.rule(:settle_swim_off([eve, dot]))
     settled = desk.board().lanes
     desk.rule(:resize(1))
     expect desk.named(:in_final) == "Cleo" and desk.reserves() == "Dot second, Eve first"
@@ -102,8 +87,7 @@ test "withdrawals, disqualifications, corrections and swim-offs stand" {
 
 test "any change supersedes the current list, which keeps the lanes that it was issued with" {
   play(() => {
-    desk = touched()
-    confirm_both(desk)
+    desk = heat_of_seven(final_size: 8)
     desk.rule(:declare([]))
     (size, reseeded): (FinalSize, Str) = each(
       (4, "Cleo Ada Bea Dot"),
@@ -111,7 +95,7 @@ test "any change supersedes the current list, which keeps the lanes that it was 
       (10, "- Gia Eve Cleo Ada Bea Dot Fay - -"),
     )
 
-    shown = desk.referee.send(Server.rulings.preview(event, :resize(size), 10))
+    shown = desk.preview(:resize(size))
     desk.rule(:resize(size))
     expect shown.consequences.supersedes == 1 and not desk.board().declared.is_current
     expect desk.board().history[0].consequences == shown.consequences
@@ -126,7 +110,7 @@ test "any change supersedes the current list, which keeps the lanes that it was 
 test "a change outdates a screen and is outdated by a ruling, but not by a reading" {
   play(() => {
     desk = touched()
-    desk.enter(desk.row("Gia").spot, TypedReadings { watch_1: "1:05.10" })
+    desk.enter(gia, TypedReadings { watch_1: "1:05.10" })
     desk.referee.send(Server.rulings.sign(event, :resize(6), 7, "Six lanes"))
     before = desk.board()
     late = Server.rulings.sign(event, each(:confirm_heat(1), :resize(4)), 8, "Late")
@@ -173,7 +157,7 @@ test "a change by anyone but the referee, to the same size or of the name is ref
 
 test "before the first reading there's no such ruling, so the event can still be renamed" {
   play(() => {
-    expect desk_for(start_list, 8).refusal(:resize(6))
+    expect one_heat(final_size: 8).refusal(:resize(6))
       == "This event has no readings yet, so edit the event instead."
   })
 }
@@ -186,12 +170,11 @@ fn ask_for(tab: BrowserTab, places: Str) {
 
 test "the referee sees whom a change would move, and open screens follow it" with test_tabs {
   play(() => {
-    desk = touched()
-    confirm_both(desk)
-    other = desk.referee.send(Server.setup.add_event(1, "200 Free", 8, start_list))
+    desk = heat_of_seven(final_size: 8)
+    other = desk.referee.send(Server.setup.add_event(1, "200 Free", 8, "1, 1, Ada, Otters"))
     coach = invited("Cy").0
     (board, meet) = (coach.open_tab("/events/1"), coach.open_tab("/meets/1"))
-    expect board.texts(css(".totals dd")) == ["2 of 2", "8", "–"]
+    expect board.texts(css(".totals dd")) == ["1 of 1", "8", "–"]
     for tab in [copy board, desk.operator.open_tab("/events/1")] {
       expect not tab.is_visible("Change the number of places")
     }
@@ -202,8 +185,8 @@ test "the referee sees whom a change would move, and open screens follow it" wit
     expect tab.texts(css(".forecast .move")) == ["Gia out of the final, first reserve (7th)"]
     tab.click("Sign")
 
-    expect becomes_true(15s, () => board.texts(css(".totals dd")) == ["2 of 2", "6", "1:04.00"])
-    expect board.texts(css(".entry h3"))[0] == "Final changed to 6 places #10"
+    expect becomes_true(15s, () => board.texts(css(".totals dd")) == ["1 of 1", "6", "1:04.00"])
+    expect board.texts(css(".entry h3"))[0] == "Final changed to 6 places #9"
     expect board.texts(css(".above-cut b")) == ["Fay"]
     expect becomes_true(15s, () => meet.texts(css(".cut-time b")) == ["1:04.00", "–:––.––"])
     expect coach.send(Server.events.board(other)).event.final_size == 8
@@ -212,8 +195,7 @@ test "the referee sees whom a change would move, and open screens follow it" wit
 
 test "a larger final is declared with spare lanes, and has a line for each swimmer" with test_tabs {
   play(() => {
-    desk = touched()
-    confirm_both(desk)
+    desk = heat_of_seven(final_size: 8)
     tab = desk.referee.open_tab("/events/1?tab=history")
     ask_for(tab, "10")
     expect tab.texts(css(".forecast .ripple")) == ["Nobody moves into or out of the final."]
@@ -237,7 +219,7 @@ test "a larger final is declared with spare lanes, and has a line for each swimm
 
     tab.click("Changes to the final")
     expect tab.texts(css(".entry h3"))[..2]
-      == ["Final declared #11", "Final changed to 10 places #10"]
+      == ["Final declared #10", "Final changed to 10 places #9"]
     ask_for(tab, "9")
     expect tab.has_text(css(".caution"), "Signing supersedes start list 1")
   })
@@ -280,7 +262,7 @@ test "a dialog that catches up with another change keeps the number and the reas
 
 test "before the first reading the same button edits the event, with no entry" with test_tabs {
   play(() => {
-    desk = desk_for(start_list, 8)
+    desk = one_heat(final_size: 8)
     tab = desk.referee.open_tab("/events/1")
     tab.resize(1280, 800)
     tab.click("Change the number of places")
@@ -294,9 +276,8 @@ test "before the first reading the same button edits the event, with no entry" w
 
 test "a swimmer's story and chart put her move down to the change of size" with test_tabs {
   play(() => {
-    desk = touched()
-    confirm_both(desk)
-    tab = invited("Cy").0.open_tab("/events/1/heats/2/lanes/2")
+    desk = heat_of_seven(final_size: 8)
+    tab = invited("Cy").0.open_tab(screen_of(eve))
     expect tab.texts(css(".place-chart .ripple")) == ["The top 8 are above the dashed line."]
     desk.rule(:resize(6))  // This doesn't move Eve, so it isn't part of her story.
     desk.rule(:resize(4))
@@ -310,7 +291,7 @@ test "a swimmer's story and chart put her move down to the change of size" with 
       "The final had a different number of places at some of these steps.",
     ]
 
-    desk.rule(:withdraw(desk.row("Ada").spot))
+    desk.rule(:withdraw(ada))
     expect becomes_true(
       15s,
       () => tab.is_visible("A withdrawal can put a lower place in the final."),

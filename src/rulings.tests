@@ -1,5 +1,5 @@
 import server/scenarios { anonymous, kill, start }
-import ./desk { ada, bea, cleo, dot, eve, event, one_heat, open_desk }
+import ./desk { ada, bea, cleo, event, hal, ivy, one_heat, open_desk }
 import ./events { Board }
 import ./history { EntryKind }
 import ./main { play }
@@ -13,14 +13,14 @@ test "readings place nobody until the referee confirms their heat" {
   play(() => {
     desk = open_desk()
     desk.touch([(ada, "61.00"), (bea, "60.00")])
-    expect desk.standings() == "Ada waiting, Bea waiting, Cleo waiting, Dot waiting, Eve waiting"
+    expect desk.standings() == "Ada waiting, Bea waiting, Cleo waiting, Hal waiting, Ivy waiting"
     expect desk.rule(:confirm_heat(1)) fails e
       and e.message == "Cleo's lane hasn't been entered yet."
 
     desk.enter(cleo, TypedReadings { is_no_time: true })
     desk.rule(:confirm_heat(1))
     expect desk.standings()
-      == "Ada 2 in_final, Bea 1 in_final, Cleo no_time, Dot waiting, Eve waiting"
+      == "Ada 2 in_final, Bea 1 in_final, Cleo no_time, Hal waiting, Ivy waiting"
     expect desk.rule(:confirm_heat(1)) fails e and e.message.contains("no lanes left to confirm")
 
     desk.enter(cleo, TypedReadings { pad: "50.00" })
@@ -33,17 +33,17 @@ test "a disqualification and its reversal each record whom they moved, and outla
     desk = open_desk().after_heats()
     desk.rule(:disqualify(bea))
     expect desk.standings()
-      == "Ada 2 in_final, Bea disqualified, Cleo 3 out, Dot 1 in_final, Eve 4 out"
+      == "Ada 2 in_final, Bea disqualified, Cleo 3 out, Hal 1 in_final, Ivy 4 out"
     expect desk.last_moves() == ["Ada into_final", "Bea out_of_final"]
     Consequences { moves, others_moved, .. } = desk.board().history[0].consequences
-    expect moves.map(it => copy it.swimmer) == ["Ada", "Cleo", "Eve", "Bea"] and others_moved == 1
+    expect moves.map(it => copy it.swimmer) == ["Ada", "Cleo", "Ivy", "Bea"] and others_moved == 1
     expect desk.rule(:disqualify(bea)) fails e and e.message == "Bea is already disqualified."
     expect desk.rule(:reinstate(ada)) fails e and e.message == "Ada isn't disqualified."
 
     desk.rule(:reinstate(bea))
     kill()
     start([])
-    expect desk.standings() == "Ada 3 out, Bea 1 in_final, Cleo 4 out, Dot 2 in_final, Eve 5 out"
+    expect desk.standings() == "Ada 3 out, Bea 1 in_final, Cleo 4 out, Hal 2 in_final, Ivy 5 out"
     expect desk.last_moves() == ["Bea into_final", "Ada out_of_final"]
     earlier = copy desk.board().history[1]
     expect earlier.headline == "Bea disqualified" and earlier.answer == "Reversed by #9"
@@ -53,10 +53,10 @@ test "a disqualification and its reversal each record whom they moved, and outla
 test "a disqualification before the heat is confirmed survives the confirmation" {
   play(() => {
     desk = open_desk()
-    desk.touch([(dot, "60.00"), (eve, "61.00")])
-    desk.rule(:disqualify(dot))
+    desk.touch([(hal, "60.00"), (ivy, "61.00")])
+    desk.rule(:disqualify(hal))
     desk.rule(:confirm_heat(2))
-    expect desk.standings().ends_with("Dot disqualified, Eve 1 in_final")
+    expect desk.standings().ends_with("Hal disqualified, Ivy 1 in_final")
   })
 }
 
@@ -67,7 +67,7 @@ test "a ruling from an outdated screen alters nothing, even if all is back as it
     desk.rule(:disqualify(bea))
     desk.rule(:reinstate(bea))
     before = desk.board()
-    late = Server.rulings.sign(event, :disqualify(each(bea, eve)), each(seen, -1, seen + 3), "Late")
+    late = Server.rulings.sign(event, :disqualify(each(bea, ivy)), each(seen, -1, seen + 3), "Late")
     expect desk.referee.send(late) fails e and e.code == "changed_elsewhere"
     expect desk.board() == before
   })
@@ -120,7 +120,7 @@ test "the referee can't rule without a reason, even without the page" {
 }
 
 fn reason_body(reason: Str) -> Text {
-  `{"event_id":1,"ruling":{"disqualify":{"heat":1,"lane":4}},"seen":7,"reason":"` + reason + `"}`
+  `{"event_id":1,"ruling":{"disqualify":{"heat":1,"lane":2}},"seen":7,"reason":"` + reason + `"}`
 }
 
 test "a reason that nobody can see doesn't count as one" {
@@ -134,7 +134,7 @@ test "a reason that nobody can see doesn't count as one" {
 test "nor is anything else that's typed accepted if nobody can see it" {
   play(() => {
     desk = open_desk().after_heats()
-    lane = `"event_id":1,"spot":{"heat":1,"lane":4}`
+    lane = `"event_id":1,"spot":{"heat":1,"lane":2}`
     details = `{"name":"50 Free","final_size":2}`
     _ = desk.referee.send(Server.setup.add_event(1, "50 Free", 2, "1,1,Ada,Otters"))
     (name, body): (Str, Text) = each(
@@ -145,7 +145,7 @@ test "nor is anything else that's typed accepted if nobody can see it" {
       ("setup/add_meet", `{"name":"TEXT","date":"2027-03-01"}`),
       ("setup/add_event", `{"meet_id":1,"name":"TEXT","final_size":2,"start_list":"1,1,A,B"}`),
       ("setup/add_swimmers", `{"event_id":1,"start_list":"3,1,TEXT,Otters"}`),
-      ("setup/add_swimmers", `{"event_id":1,"start_list":"3,1,Fay,TEXT"}`),
+      ("setup/add_swimmers", `{"event_id":1,"start_list":"3,1,Joy,TEXT"}`),
       (
         "setup/change_event",
         `{"id":2,"details":{"was":` + details + `,"now":{"name":"TEXT","final_size":2}}}`,
@@ -161,10 +161,10 @@ test "a preview says all that the history does about each entry that the referee
   play(() => {
     desk = open_desk().after_heats()
     desk.correct(ada, "60.50")
-    desk.rule(:settle_swim_off([dot, ada]))
-    desk.propose(eve, "59.00")
+    desk.rule(:settle_swim_off([hal, ada]))
+    desk.propose(ivy, "59.00")
     rest: [Ruling] = [
-      :reject(eve),
+      :reject(ivy),
       :reverse_swim_off(ada),
       :reverse_correction(ada),
       :disqualify(bea),
@@ -193,7 +193,7 @@ test "a preview says all that the history does about each entry that the referee
 
 test "with no touchpad, two watches are averaged with no warning, however far apart they are" {
   play(() => {
-    desk = one_heat(["Ada", "Bea"])
+    desk = one_heat(swimmers: 2)
     desk.enter(ada, TypedReadings { watch_1: "59.00", watch_2: "1:09.03" })
     desk.touch([(bea, "1:00.00")])
     preview = desk.preview(:confirm_heat(1))
@@ -212,26 +212,26 @@ test "any ruling that places a swimmer by a doubtful touchpad warns of it, and n
   set_time_limit(120s)
   play(() => {
     desk = open_desk()
-    desk.enter(dot, TypedReadings { pad: "59.00", watch_1: "61.00" })
-    desk.enter(eve, TypedReadings { pad: "63.00", watch_1: "63.30" })
+    desk.enter(hal, TypedReadings { pad: "59.00", watch_1: "61.00" })
+    desk.enter(ivy, TypedReadings { pad: "63.00", watch_1: "63.30" })
     for turn in turns {
       if turn is :use_watch | :use_pad {
-        desk.propose(dot, if turn is :use_pad { "59.00" } else { "61.00" }) catch _ { continue }
+        desk.propose(hal, if turn is :use_pad { "59.00" } else { "61.00" }) catch _ { continue }
       }
 
       ruling: Ruling = match turn {
         :confirm => :confirm_heat(2)
-        :disqualify => :disqualify(dot)
-        :reinstate => :reinstate(dot)
-        :use_watch | :use_pad => :approve(dot)
-        :reverse => :reverse_correction(dot)
+        :disqualify => :disqualify(hal)
+        :reinstate => :reinstate(hal)
+        :use_watch | :use_pad => :approve(hal)
+        :reverse => :reverse_correction(hal)
       }
 
       before = desk.board()
       shown = desk.referee.send(Server.rulings.preview(event, ruling, before.latest_entry))
       if shown.problem is none { desk.rule(ruling) }
       is_newly_placed = is_placed_by_pad(desk.board()) and not is_placed_by_pad(before)
-      expect shown.doubtful.join(", ") == if is_newly_placed { "Dot" } else { "" }
+      expect shown.doubtful.join(", ") == if is_newly_placed { "Hal" } else { "" }
     }
   })
 }

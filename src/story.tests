@@ -1,9 +1,10 @@
 import test_tabs { BrowserTab, css }
 import server/scenarios
 import ../share/times { TypedTime }
-import ./desk { ada, bea, cleo, confirmed_heat, dot, eve, lane_of, open_desk }
+import ./desk { ada, bea, cleo, confirmed_heat, hal, ivy, open_desk }
 import ./main { play }
 import ./people { invited }
+import ./screens { screen_of }
 import ./timing { TypedReadings }
 
 with scenarios, test_tabs
@@ -11,7 +12,7 @@ with scenarios, test_tabs
 test "a coach opens a swimmer, and finds the other swims that moved her" {
   play(() => {
     desk = open_desk().after_heats()
-    desk.rule(:disqualify(eve))  // This is behind Ada, so it isn't part of her story.
+    desk.rule(:disqualify(ivy))  // This is behind Ada, so it isn't part of her story.
     desk.rule(:disqualify(bea))
     desk.rule(:reinstate(bea))
 
@@ -30,7 +31,7 @@ test "a coach opens a swimmer, and finds the other swims that moved her" {
     expect tab.texts(css(".impact span")) == [
       "Because Bea went ahead with 1:00.00",
       "Because Bea left the standings",
-      "Because Dot went ahead with 1:00.50",
+      "Because Hal went ahead with 1:00.50",
       "From the ruling on this swim",
     ]
     expect tab.count(css(".actions button")) == 0
@@ -41,7 +42,7 @@ test "the chart draws places in the final above the cut, and the rest below it" 
   play(() => {
     desk = open_desk().after_heats()
     desk.rule(:disqualify(bea))
-    tab = desk.referee.open_tab("/events/1/heats/1/lanes/3")
+    tab = desk.referee.open_tab(screen_of(ada))
     expect tab.texts(css(".step")) == ["2nd", "3rd", "2nd"]
     cut = tab.bounding_box(css(".cut-line")).y
     expect tab.bounding_boxes(css(".step")).map(box => box.y + box.height < cut)
@@ -51,12 +52,12 @@ test "the chart draws places in the final above the cut, and the rest below it" 
 
 test "the referee disqualifies and reinstates from a swimmer's screen" {
   play(() => {
-    tab = open_desk().after_heats().referee.open_tab("/events/1/heats/1/lanes/4")
+    tab = open_desk().after_heats().referee.open_tab(screen_of(bea))
     tab.click("Disqualify")
     expect tab.texts(css(".forecast .move")) == [
       "Ada into the final (3rd → 2nd)",
       "Cleo first reserve (4th → 3rd)",
-      "Eve second reserve (5th → 4th)",
+      "Ivy second reserve (5th → 4th)",
       "Bea out of the final (1st → disqualified)",
     ]
     expect tab.texts(css(".forecast .ripple")) == ["1 other swimmer changed place."]
@@ -75,12 +76,12 @@ test "the referee disqualifies and reinstates from a swimmer's screen" {
 test "a swimmer's screen offers each role just what it can do for her" {
   play(() => {
     desk = confirmed_heat(1, ["1:00.00", "59.00"])
-    desk.correct(lane_of("Ada"), "59.00")
-    desk.rule(:settle_swim_off([lane_of("Ada"), lane_of("Bea")]))
-    desk.rule(:withdraw(lane_of("Ada")))
-    desk.rule(:disqualify(lane_of("Ada")))
+    desk.correct(ada, "59.00")
+    desk.rule(:settle_swim_off([ada, bea]))
+    desk.rule(:withdraw(ada))
+    desk.rule(:disqualify(ada))
     buttons = [copy desk.referee, copy desk.operator, invited("Cy").0].map(reader => {
-      reader.open_tab("/events/1/heats/1/lanes/1").texts(css(".actions button"))
+      reader.open_tab(screen_of(ada)).texts(css(".actions button"))
     })
 
     expect buttons[0] == [
@@ -97,7 +98,7 @@ test "a swimmer's screen offers each role just what it can do for her" {
 
 test "a lane that hasn't been swum has no story yet, and an empty one says so" {
   play(() => {
-    tab = open_desk().referee.open_tab("/events/1/heats/1/lanes/4")
+    tab = open_desk().referee.open_tab(screen_of(bea))
     expect tab.is_visible("This lane hasn't been entered yet.") and not tab.is_visible("Disqualify")
     tab.visit("/events/1/heats/1/lanes/9")
     expect tab.is_visible("Nobody is in heat 1, lane 9.")
@@ -113,7 +114,7 @@ test "a long story keeps every chapter, and its chart has the latest" {
     }
 
     desk.correct(bea, "61.50")
-    tab = desk.operator.open_tab("/events/1/heats/1/lanes/3")
+    tab = desk.operator.open_tab(screen_of(ada))
     expect tab.count(css(".impact")) == 7
     expect tab.texts(css(".impact span"))[0] == "Because Bea dropped behind with 1:01.50"
     expect tab.texts(css(".step")) == ["3rd", "2nd", "3rd", "2nd", "3rd", "2nd"]
@@ -124,14 +125,14 @@ test "a story says so when an earlier swim-off is what moves her" {
   play(() => {
     desk = open_desk().after_heats()
     desk.correct(ada, "60.50")
-    desk.rule(:settle_swim_off([dot, ada]))
-    desk.correct(cleo, "59.00")  // From here on, Dot stays third.
-    desk.correct(eve, "60.50")
-    desk.rule(:disqualify(eve))
-    tab = desk.operator.open_tab("/events/1/heats/1/lanes/3")
+    desk.rule(:settle_swim_off([hal, ada]))
+    desk.correct(cleo, "59.00")  // From here on, Hal stays third.
+    desk.correct(ivy, "60.50")
+    desk.rule(:disqualify(ivy))
+    tab = desk.operator.open_tab(screen_of(ada))
     expect tab.texts(css(".impact"))[..2] == [
-      "3rd → 4th second reserve Because the swim-off against Dot counts again and Eve left the standings",
-      "4th → 3rd tied for reserve Because the swim-off against Dot no longer counts and Eve is now level, with 1:00.50",
+      "3rd → 4th second reserve Because the swim-off against Hal counts again and Ivy left the standings",
+      "4th → 3rd tied for reserve Because the swim-off against Hal no longer counts and Ivy is now level, with 1:00.50",
     ]
   })
 }
@@ -147,7 +148,7 @@ test "on a phone, the last watch's time isn't cut off" {
       watch_3: watch,
     })
 
-    tab = desk.operator.open_tab("/events/1/heats/1/lanes/3")
+    tab = desk.operator.open_tab(screen_of(ada))
     tab.resize(390, 800)
     (board, last) =
       (tab.bounding_box(css(".scoreboard")), tab.bounding_box(css(".reading-watch_3")))
@@ -169,7 +170,7 @@ test "at any width, the longest times fit on a swimmer's scoreboard and in their
 
     desk.touch([(bea, "60.00"), (cleo, "62.00")])
     desk.rule(:confirm_heat(1))
-    tab = desk.operator.open_tab("/events/1/heats/1/lanes/3")
+    tab = desk.operator.open_tab(screen_of(ada))
     for width in [320, 360, 390, 480, 700, 720, 1000, 1400] {
       tab.resize(width, 800)
       expect_times_fit(tab, ".scoreboard")

@@ -3,15 +3,14 @@ import test_tabs { css }
 import server/scenarios
 import ../share/pool { Spot }
 import ../share/ruling { Ruling }
-import ./desk {
-  Desk, ada, bea, cleo, confirmed_heat, dot, eve, event, lane_of, one_heat, open_desk,
-}
+import ./desk { Desk, ada, bea, cleo, confirmed_heat, dot, event, hal, ivy, open_desk }
 import ./main { play }
+import ./screens { screen_of }
 import ./story
 
 with scenarios
 
-// Ada and Dot are then level in second place.
+// Ada and Hal are then level in second place.
 fn tied_desk() -> Desk {
   desk = open_desk().after_heats()
   desk.correct(ada, "60.50")
@@ -21,38 +20,38 @@ fn tied_desk() -> Desk {
 test "a tie for the last place is flagged, and the referee records who won" with test_tabs {
   play(() => {
     desk = tied_desk()
-    expect desk.last_moves() == ["Ada into_swim_off", "Dot into_swim_off"]
-    console = desk.operator.open_tab("/events/1/heats/2/lanes/3")
+    expect desk.last_moves() == ["Ada into_swim_off", "Hal into_swim_off"]
+    console = desk.operator.open_tab(screen_of(hal))
     expect console.texts(css(".impact span"))[0] == "Because Ada is now level, with 1:00.50"
     console.visit("/events/1")
     expect console.texts(css(".swim-off p"))
-      == ["Swim-off needed", "Ada and Dot are tied at 1:00.50, with 1 place left in the final."]
+      == ["Swim-off needed", "Ada and Hal are tied at 1:00.50, with 1 place left in the final."]
     expect not console.is_visible("Record the swim-off")
 
     tab = desk.referee.open_tab("/events/1", browser: "desk")
     expect tab.texts(css(".standings .place")) == ["1", "=2", "=2", "4", "5"]
     tab.click("Record the swim-off")
-    tab.drag(css(".finish-order li", showing: "Dot"), css(".finish-order li", showing: "Ada"))
+    tab.drag(css(".finish-order li", showing: "Hal"), css(".finish-order li", showing: "Ada"))
     expect test_tabs.becomes_true(5s, () => {
       tab.texts(css(".forecast .move"))
-        == ["Dot into the final (2nd)", "Ada out of the final, first reserve (2nd → 3rd)"]
+        == ["Hal into the final (2nd)", "Ada out of the final, first reserve (2nd → 3rd)"]
     })
 
     tab.type("Reason", "Swum after event 4")
     tab.click("Sign")
-    expect tab.texts(css(".standings .swimmer b")) == ["Bea", "Dot", "Ada", "Cleo", "Eve"]
+    expect tab.texts(css(".standings .swimmer b")) == ["Bea", "Hal", "Ada", "Cleo", "Ivy"]
     expect tab.texts(css(".standings .tag")) == ["swim-off", "corrected", "swim-off"]
     expect tab.count(css(".swim-off")) == 0
-    expect desk.board().history[0].detail == "1st Dot · 2nd Ada"
+    expect desk.board().history[0].detail == "1st Hal · 2nd Ada"
   })
 }
 
 test "a swim-off has to rank just those who are tied, once each" {
   play(() => {
     desk = tied_desk()
-    order: List<Spot> = each([], [ada], [ada, ada], [ada, bea], [ada, dot, cleo], [ada, dot, ada])
+    order: List<Spot> = each([], [ada], [ada, ada], [ada, bea], [ada, hal, cleo], [ada, hal, ada])
     expect desk.rule(:settle_swim_off(order)) fails e
-      and e.message == "The swim-off is between Ada and Dot, and each needs one place."
+      and e.message == "The swim-off is between Ada and Hal, and each needs one place."
   })
 }
 
@@ -71,32 +70,32 @@ test "a newcomer to the tie brings the flag back, and so does reversing the swim
     with test_tabs {
   play(() => {
     desk = tied_desk()
-    desk.rule(:settle_swim_off([dot, ada]))
-    desk.correct(eve, "60.50")
-    expect desk.last_moves() == ["Ada into_swim_off", "Dot into_swim_off", "Eve into_swim_off"]
-    desk.rule(:reverse_correction(eve))
-    expect desk.standings() == "Ada 3 out, Bea 1 in_final, Cleo 4 out, Dot 2 in_final, Eve 5 out"
+    desk.rule(:settle_swim_off([hal, ada]))
+    desk.correct(ivy, "60.50")
+    expect desk.last_moves() == ["Ada into_swim_off", "Hal into_swim_off", "Ivy into_swim_off"]
+    desk.rule(:reverse_correction(ivy))
+    expect desk.standings() == "Ada 3 out, Bea 1 in_final, Cleo 4 out, Hal 2 in_final, Ivy 5 out"
 
-    tab = desk.referee.open_tab("/events/1/heats/1/lanes/3")
+    tab = desk.referee.open_tab(screen_of(ada))
     tab.click("Reverse the swim-off")
     tab.type("Reason", "The order was misheard")
     tab.click("Sign")
-    expect desk.last_moves() == ["Ada into_swim_off", "Dot into_swim_off"]
-    expect desk.rule(:reverse_swim_off(dot)) fails e
-      and e.message == "Dot hasn't been in a swim-off."
+    expect desk.last_moves() == ["Ada into_swim_off", "Hal into_swim_off"]
+    expect desk.rule(:reverse_swim_off(hal)) fails e
+      and e.message == "Hal hasn't been in a swim-off."
   })
 }
 
 test "a second swim-off outranks the first, which counts again if the second is reversed" {
   play(() => {
     desk = tied_desk()
-    desk.rule(:settle_swim_off([dot, ada]))
-    desk.correct(eve, "60.50")
-    desk.rule(:settle_swim_off([ada, eve, dot]))
-    desk.rule(:reverse_correction(eve))
-    expect desk.standings() == "Ada 2 in_final, Bea 1 in_final, Cleo 4 out, Dot 3 out, Eve 5 out"
+    desk.rule(:settle_swim_off([hal, ada]))
+    desk.correct(ivy, "60.50")
+    desk.rule(:settle_swim_off([ada, ivy, hal]))
+    desk.rule(:reverse_correction(ivy))
+    expect desk.standings() == "Ada 2 in_final, Bea 1 in_final, Cleo 4 out, Hal 3 out, Ivy 5 out"
     desk.rule(:reverse_swim_off(ada))
-    expect desk.last_moves() == ["Dot into_final", "Ada out_of_final"]
+    expect desk.last_moves() == ["Hal into_final", "Ada out_of_final"]
   })
 }
 
@@ -105,11 +104,11 @@ test "a swim-off can still be signed after someone joins the tie behind its dial
     desk = tied_desk()
     tab = desk.referee.open_tab("/events/1")
     tab.click("Record the swim-off")
-    desk.correct(eve, "60.50")
+    desk.correct(ivy, "60.50")
     expect test_tabs.becomes_true(15s, () => tab.count(css(".missed li")) == 2)
     test_tabs.wait(1s)
     tab.click("I've read this")
-    expect tab.texts(css(".finish-order b")) == ["Ada", "Dot", "Eve"]
+    expect tab.texts(css(".finish-order b")) == ["Ada", "Hal", "Ivy"]
     expect not tab.is_disabled("Sign")
   })
 }
@@ -122,7 +121,7 @@ test "whoever joins or leaves the tie meanwhile, the swim-off that's signed is t
     tab = desk.referee.open_tab("/events/1")
     tab.click("Record the swim-off")
     tab.type("Reason", "Swum after event 4")
-    (leaver, joiner): (Spot?, Spot?) = each((ada, none), (none, eve), (cleo, eve))
+    (leaver, joiner): (Spot?, Spot?) = each((ada, none), (none, ivy), (cleo, ivy))
     if leaver is some(spot) { desk.rule(:disqualify(spot)) }
     if joiner is some(spot) { desk.correct(spot, "60.50") }
     test_tabs.wait(3s)
@@ -137,9 +136,7 @@ test "whoever joins or leaves the tie meanwhile, the swim-off that's signed is t
 
 // Ada has beaten Bea for the only place, in entry 5, and Cleo is a second behind them.
 fn desk_after_swim_off() -> Desk {
-  desk = one_heat(["Ada", "Bea", "Cleo"])
-  desk.touch([(ada, "1:00.00"), (bea, "1:00.00"), (cleo, "1:01.00")])
-  desk.rule(:confirm_heat(1))
+  desk = confirmed_heat(1, ["1:00.00", "1:00.00", "1:01.00"])
   desk.rule(:settle_swim_off([ada, bea]))
   desk
 }
@@ -151,7 +148,7 @@ test "reversing a second swim-off leaves the first standing" with test_tabs {
     desk = desk_after_swim_off()
     desk.correct(cleo, "1:00.00")
     desk.rule(:settle_swim_off([cleo, bea, ada]))
-    tab = desk.referee.open_tab("/events/1/heats/1/lanes/3")
+    tab = desk.referee.open_tab(screen_of(ada))
     tab.click("Reverse the swim-off")
     expect tab.texts(css(".forecast .entry-detail"))
       == ["Undoes swim-off #8: 1st Cleo · 2nd Bea · 3rd Ada"]
@@ -187,10 +184,10 @@ test "two swim-offs aren't combined, and the first counts once only its swimmers
     desk.rule(:disqualify(cleo))
     expect desk.standings() == "Ada 1 in_final, Bea 2 out, Cleo disqualified"
 
-    tab = desk.operator.open_tab("/events/1/heats/1/lanes/4")
+    tab = desk.operator.open_tab(screen_of(bea))
     expect tab.texts(css(".impact span"))[0]
       == "Because the swim-off against Ada counts again (#5) and Cleo left the standings"
-    tab.visit("/events/1/heats/1/lanes/3")
+    tab.visit(screen_of(ada))
     expect tab.texts(css(".impact span"))[1]
       == "Because Bea is now level, with 1:00.00 and the swim-off against Cleo no longer counts (#9)"
   })
@@ -218,15 +215,12 @@ test "a swim-off still counts if its swimmers are corrected to the same new time
 
 test "a story names the newer swim-off when that takes over from an older one" {
   play(() => {
-    desk = one_heat(["Ada", "Bea", "Cleo", "Dot"])
-    fourth = Spot { heat: 1, lane: 6 }
-    desk.touch([(ada, "1:00.00"), (bea, "1:00.00"), (cleo, "1:00.00"), (fourth, "1:01.00")])
-    desk.rule(:confirm_heat(1))
+    desk = confirmed_heat(1, ["1:00.00", "1:00.00", "1:00.00", "1:01.00"])
     desk.rule(:settle_swim_off([ada, bea, cleo]))
     desk.rule(:disqualify(cleo))
-    desk.correct(fourth, "1:00.00")
-    desk.rule(:settle_swim_off([bea, ada, fourth]))
-    desk.rule(:reverse_correction(fourth))
+    desk.correct(dot, "1:00.00")
+    desk.rule(:settle_swim_off([bea, ada, dot]))
+    desk.rule(:reverse_correction(dot))
     desk.rule(:reinstate(cleo))
     desk.rule(:disqualify(cleo))
     chapters = desk.referee.send(Server.story.of_swim(event, ada)).chapters
@@ -241,8 +235,8 @@ test "a swim-off's order is in its entry, and in the preview of its reversal" {
   play(() => {
     desk = confirmed_heat(1, ["59.00", "59.00"])
     steps: [(Ruling, Int, Text, Text)] = [
-      (:settle_swim_off([lane_of("Bea"), lane_of("Ada")]), 4, "", "1st Bea · 2nd Ada"),
-      (:reverse_swim_off(lane_of("Bea")), 5, "Undoes swim-off #4: 1st Bea · 2nd Ada", ""),
+      (:settle_swim_off([bea, ada]), 4, "", "1st Bea · 2nd Ada"),
+      (:reverse_swim_off(bea), 5, "Undoes swim-off #4: 1st Bea · 2nd Ada", ""),
     ]
     for (ruling, number, previewed, recorded) in steps {
       preview = desk.preview(ruling)
@@ -257,16 +251,16 @@ test "a swim-off's order is in its entry, and in the preview of its reversal" {
 test "places and the final can go by different swim-offs, and a story follows the places" {
   play(() => {
     desk = confirmed_heat(1, ["59.00", "59.00", "59.00", "59.00"])
-    desk.rule(:disqualify(lane_of("Dot")))
-    desk.rule(:settle_swim_off([lane_of("Ada"), lane_of("Bea"), lane_of("Cleo")]))
-    desk.rule(:withdraw(lane_of("Cleo")))
-    desk.rule(:reinstate(lane_of("Dot")))
-    desk.rule(:settle_swim_off([lane_of("Bea"), lane_of("Ada"), lane_of("Dot")]))
-    desk.rule(:disqualify(lane_of("Dot")))
+    desk.rule(:disqualify(dot))
+    desk.rule(:settle_swim_off([ada, bea, cleo]))
+    desk.rule(:withdraw(cleo))
+    desk.rule(:reinstate(dot))
+    desk.rule(:settle_swim_off([bea, ada, dot]))
+    desk.rule(:disqualify(dot))
     expect desk.standings() == "Ada 1 out, Bea 2 in_final, Cleo 3 withdrawn, Dot disqualified"
-    expect desk.reserves() == "Ada first" and desk.story(lane_of("Ada"))[0].entry.number == 10
+    expect desk.reserves() == "Ada first" and desk.story(ada)[0].entry.number == 10
 
-    told = copy desk.story(lane_of("Bea"))[0]
+    told = copy desk.story(bea)[0]
     expect told.entry.number == 11 and told.move?.before.place == 1 and told.move?.after.place == 2
     expect told.causes == [
       "the swim-off against Ada counts again (#7)",

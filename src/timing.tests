@@ -3,6 +3,7 @@ import server/scenarios { kill, start }
 import ./desk { ada, bea, event, open_desk }
 import ./main { play }
 import ./people { invited }
+import ./screens { screen_of }
 import ./setup
 
 with scenarios
@@ -19,7 +20,7 @@ test "an operator goes down a heat, and the board and the history show each read
     tab.type("Watch 2", "1:02.40")
     tab.click("Save readings")
 
-    expect tab.is_visible("Readings for heat 1, lane 4") and tab.value("Touchpad") == ""
+    expect tab.is_visible("Readings for heat 1, lane 2") and tab.value("Touchpad") == ""
     expect tab.is_focused("Touchpad")
     tab.type("Touchpad", "59.90")
     tab.type("Watch 1", "59.10")
@@ -68,7 +69,7 @@ test "readings are saved once, through a lost reply and a restart" with test_tab
     tab.click("Save readings")
     kill()
     start([])
-    expect test_tabs.becomes_true(45s, () => tab.is_visible("Readings for heat 1, lane 4"))
+    expect test_tabs.becomes_true(45s, () => tab.is_visible("Readings for heat 1, lane 2"))
     expect desk.board().history.size == 1
   })
 }
@@ -80,9 +81,9 @@ test "a lane can change hands until it has been entered" with test_tabs {
     tab.click("Remove Ada")
     tab.click("Remove")
     tab.click("Add swimmers")
-    tab.type("Start list", "1, 3, Zoe, Otters")
+    tab.type("Start list", "1, 1, Zoe, Otters")
     tab.click("Add them")
-    expect tab.texts(css(".swimmer b")) == ["Zoe", "Bea", "Cleo", "Dot", "Eve"]
+    expect tab.texts(css(".swimmer b")) == ["Zoe", "Bea", "Cleo", "Hal", "Ivy"]
 
     typed = TypedReadings { pad: "60.00" }
     expect desk.operator.send(Server.timing.enter(event, ada, Seen.of("Ada"), typed)) fails e
@@ -106,7 +107,7 @@ test "each screen that marks a touchpad says why, with no need to hover" with te
   play(() => {
     desk = open_desk()
     desk.enter(ada, TypedReadings { pad: "60.00" })
-    tab = desk.operator.open_tab(each("/events/1?tab=heats", "/events/1/heats/1/lanes/3"))
+    tab = desk.operator.open_tab(each("/events/1?tab=heats", screen_of(ada)))
     explanation = "This marks a touchpad that's more than 0.30 s from the watches."
     expect not tab.is_visible(explanation)
     desk.enter(ada, TypedReadings { watch_1: "61.00" })

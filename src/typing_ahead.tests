@@ -55,7 +55,7 @@ test "an operator who waits for each lane's form goes down the heat, however slo
     tab = desk.operator.open_tab("/events/1?tab=heats")
     tab.press_in("Enter readings for Ada", "enter")
     for i, digits in ["10111", "10222", "10333"] {
-      expect tab.is_visible("Readings for heat 1, lane {i + 3}") and not is_warning(tab)
+      expect tab.is_visible("Readings for heat 1, lane {i + 1}") and not is_warning(tab)
       tab.set_network(:late_reply(1800ms))
       key_in(tab, digits)
       wait(2s)
@@ -85,7 +85,7 @@ test "a digit, a Tab or a paste counts as typing, but a second Enter or a Shift 
     if key == "paste" { tab.paste("Touchpad", "10222") } else { tab.press(key) }
     wait(10s)
     expect is_warning(tab) == is_typing
-    expect tab.is_visible("Readings for heat 1, lane 4") != is_typing
+    expect tab.is_visible("Readings for heat 1, lane 2") != is_typing
   })
 }
 
@@ -97,7 +97,7 @@ test "a lane that's picked before the late reply gets only what's typed for it" 
     wait(1s)
     tab.click("Enter readings for Cleo")
     wait(each(0s, 5s))
-    expect tab.is_visible("Readings for heat 1, lane 5") and tab.value("Touchpad") == ""
+    expect tab.is_visible("Readings for heat 1, lane 3") and tab.value("Touchpad") == ""
     key_in(tab, "10333")
     wait(10s)
     expect first_heat(desk) == [Readings { pad: 6111 }, none, Readings { pad: 6333 }]
@@ -117,7 +117,7 @@ test "after Escape, a lane can be picked by the keyboard" {
     }
 
     tab.press("enter")
-    expect tab.is_visible("Readings for heat 1, lane 4") and not is_warning(tab)
+    expect tab.is_visible("Readings for heat 1, lane 2") and not is_warning(tab)
   })
 }
 
@@ -170,7 +170,7 @@ test "whatever the network and her pace, a lane gets its own slip or nothing, an
 ) {
   set_time_limit(120s)
   play(() => {
-    desk = one_heat(["Ada", "Bea", "Cleo", "Dot", "Eve", "Fay"])
+    desk = one_heat(swimmers: 6)
     tab = desk.operator.open_tab("/events/1?tab=heats")
     tab.click("Enter readings for Ada")
     for lane, slip in slips {

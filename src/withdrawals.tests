@@ -2,20 +2,15 @@
 import test_tabs { css }
 import server/scenarios
 import ../share/pool { Spot }
-import ./desk { Desk, event, heat_of_seven, lane_of, open_desk }
+import ./desk { Desk, ada, bea, dot, eve, event, fay, gia, hal, heat_of_seven, open_desk }
 import ./main { play }
 import ./people { invited }
+import ./screens { screen_of }
 import ./rulings
 import ./setup
 import ./story
 
 with scenarios
-
-const bea = lane_of("Bea")
-const dot = lane_of("Dot")
-const eve = lane_of("Eve")
-const fay = lane_of("Fay")
-const gia = lane_of("Gia")
 
 fn latest_causes(desk: Desk, spot: Spot) -> List<Text> {
   desk.referee.send(Server.story.of_swim(event, spot)).chapters[0].causes
@@ -71,13 +66,13 @@ test "a tie for reserve becomes one for the last place, and its swim-off outlast
     desk = heat_of_seven()
     desk.correct(fay, "1:03.00")
     expect desk.reserves() == "Eve tied, Fay tied"
-    desk.rule(:withdraw(lane_of("Ada")))
+    desk.rule(:withdraw(ada))
     expect desk.named(:swim_off) == "Eve Fay" and desk.reserves() == "Gia second"
 
     desk.rule(:settle_swim_off([fay, eve]))
     expect desk.standings().ends_with("Eve 6 out, Fay 5 in_final, Gia 7 out")
     expect desk.reserves() == "Eve first, Gia second"
-    desk.rule(:reverse_withdrawal(lane_of("Ada")))
+    desk.rule(:reverse_withdrawal(ada))
     expect desk.reserves() == "Eve second, Fay first" and desk.named(:swim_off) == ""
   })
 }
@@ -91,9 +86,9 @@ test "a swim-off for reserve waits until every lane is confirmed and the last pl
     expect desk.refusal(:settle_swim_off([gia, fay])).contains("between Dot and Eve")
 
     desk.rule(:reverse_correction(eve))
-    desk.referee.send(Server.setup.add_swimmers(event, "2, 1, Hal, Otters"))
+    desk.referee.send(Server.setup.add_swimmers(event, "2, 3, Hal, Otters"))
     expect desk.refusal(:settle_swim_off([gia, fay])).contains("every lane")
-    desk.touch([(Spot { heat: 2, lane: 1 }, "1:09.00")])
+    desk.touch([(hal, "1:09.00")])
     desk.rule(:confirm_heat(2))
     desk.rule(:settle_swim_off([gia, fay]))
     expect desk.reserves() == "Eve first, Gia second" and desk.row("Gia").position.place == 6
@@ -113,9 +108,9 @@ test "only a swimmer who has a place can be withdrawn, and only once" {
 
 test "a swimmer can't be withdrawn while her lane waits" {
   play(() => {
-    waiting = open_desk()
-    waiting.touch([(desk.ada, "61.00")])
-    expect waiting.refusal(:withdraw(desk.ada)).contains("has no place")
+    desk = open_desk()
+    desk.touch([(ada, "61.00")])
+    expect desk.refusal(:withdraw(ada)).contains("has no place")
   })
 }
 
@@ -132,7 +127,7 @@ test "the referee withdraws a swimmer from her page, and the next one's story sa
     with test_tabs {
   play(() => {
     desk = heat_of_seven()
-    tab = desk.referee.open_tab("/events/1/heats/1/lanes/2")
+    tab = desk.referee.open_tab(screen_of(bea))
     tab.click("Withdraw")
     expect tab.texts(css(".forecast .move")) == [
       "Bea out of the final, withdrawn (2nd)",
@@ -144,7 +139,7 @@ test "the referee withdraws a swimmer from her page, and the next one's story sa
     tab.click("Sign")
     expect tab.texts(css(".scoreboard dd"))[..3] == ["2nd", "Withdrawn", "1:00.00"]
 
-    tab.visit("/events/1/heats/1/lanes/5")
+    tab.visit(screen_of(eve))
     expect tab.texts(css(".impact"))[0] == "5th into the final Because Bea withdrew"
     tab.visit("/events/1")
     expect tab.texts(css(".standings .place")) == ["1", "2", "3", "4", "5", "6", "7"]
@@ -154,7 +149,7 @@ test "the referee withdraws a swimmer from her page, and the next one's story sa
     expect tab.texts(css(".stats dd"))[2] == "1:03.00"
 
     desk.rule(:disqualify(bea))
-    tab.visit("/events/1/heats/1/lanes/2")
+    tab.visit(screen_of(bea))
     expect tab.texts(css(".scoreboard .lamp")) == ["Disqualified", "Withdrawn"]
     tab.click("Reverse the withdrawal")
     tab.type("Reason", "The wrong lane")
