@@ -4,7 +4,7 @@ import server/scenarios
 import ./desk { ada, bea, cleo, event, hal, ivy, open_desk }
 import ./main { play }
 import ./people { invited }
-import ./screens { screen_of }
+import ./screens { screen_of, sign }
 import ./timing { TypedCorrection, TypedReadings }
 import ./rulings
 
@@ -34,8 +34,7 @@ test "a proposal changes nothing until it's approved, and the reading stays even
       "Hal out of the final, first reserve (2nd → 3rd)",
       "Ada second reserve (3rd → 4th)",
     ]
-    tab.type("Reason", "The watches agree")
-    tab.click("Sign")
+    sign(tab, "The watches agree")
     expect tab.texts(css(".standings .swimmer b")) == ["Bea", "Cleo", "Hal", "Ada", "Ivy"]
     expect tab.count(css(".proposal")) == 0
 
@@ -71,8 +70,7 @@ test "corrections are reversed newest first, each by a new entry" with test_tabs
 
     tab = desk.referee.open_tab(screen_of(cleo))
     tab.click("Reverse the correction")
-    tab.type("Reason", "Wrong slip")
-    tab.click("Sign")
+    sign(tab, "Wrong slip")
     expect tab.texts(css(".scoreboard .digits"))[..2] == ["4th", "1:02.00"]
     expect tab.texts(css(".answer"))
       == ["Reversed by #12", "Approved by #11", "Reversed by #13", "Approved by #9"]

@@ -7,6 +7,7 @@ import ../share/ruling { Ruling }
 import ../share/times { TypedTime }
 import ./account { signed_in }
 import ./events { Board, LaneRow }
+import ./finals { ShownList }
 import ./people { invited }
 import ./setup { EventDetails, meet_day }
 import ./timing { TypedCorrection, TypedReadings }
@@ -26,6 +27,9 @@ pub const fay = Spot { heat: 1, lane: 6 }
 pub const gia = Spot { heat: 1, lane: 7 }
 pub const hal = Spot { heat: 2, lane: 3 }
 pub const ivy = Spot { heat: 2, lane: 4 }
+
+// A note that only the officials and the swimmer's own coaches may read.
+pub const secret = "She said that her shoulder hurt"
 
 pub data Desk { referee: TestClient, operator: TestClient }
 
@@ -183,4 +187,16 @@ pub fn Desk.refusal(self, ruling: Ruling) -> Text {
 // As in "Eve first, Fay second", in the start list's order.
 pub fn Desk.reserves(self) -> Text {
   @board().lanes.filter_map(it => "{it.swimmer} {(try it.position.reserve).name}").join(", ")
+}
+
+pub fn Desk.final_list(self, number: Int) -> ShownList {
+  @operator.send(Server.finals.start_list(event, number))
+}
+
+// Who is in each lane of that start list, from lane 1 up, and then its reserves.
+pub fn Desk.seeding(self, number: Int) -> Text {
+  ShownList { lanes, reserves, superseded, .. } = @final_list(number)
+  parts = lanes.map(it => copy (it.finalist?.swimmer else "empty"))
+    + reserves.map(it => "{it.reserve.name} {it.entrant.swimmer}")
+  parts.join(", ") + if superseded is none { "" } else { " (superseded)" }
 }

@@ -5,7 +5,7 @@ import ../share/pool { Spot }
 import ../share/times { Time }
 import ./desk { Desk, ada, bea, cleo, desk_for, hal, ivy, one_heat }
 import ./main { play }
-import ./screens { screen_of }
+import ./screens { screen_of, sign }
 import ./timing { TypedReadings }
 
 with scenarios
@@ -92,8 +92,7 @@ test "a heat whose lanes have all been ruled on is still confirmed, and a swim-o
     tab = desk.referee.open_tab("/events/1?tab=heats")
     expect tab.texts(css(".totals dd"))[0] == "0 of 1" and not tab.is_visible("Record the swim-off")
     tab.click("Confirm heat 1")
-    tab.type("Reason", "Checked")
-    tab.click("Sign")
+    sign(tab, "Checked")
     expect tab.texts(css(".heat .official")) == ["59.00", "59.00"]
     expect tab.texts(css(".heat .lamp")) == ["Official"] and tab.is_visible("Record the swim-off")
   })
@@ -119,8 +118,7 @@ test "a swimmer who was corrected early is told who in her own heat passed her, 
     tab = desk.referee.open_tab("/events/1?tab=heats")
     tab.click("Confirm heat 1")
     previewed = tab.texts(css(".forecast .ripple"))
-    tab.type("Reason", "Checked")
-    tab.click("Sign")
+    sign(tab, "Checked")
     tab.visit(screen_of(ada))
     expect tab.texts(css(".impact"))[0] == "4th → 6th {passed_by}"
     expect previewed == ["No change to the final.", "1 other swimmer changed place."]

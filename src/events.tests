@@ -4,7 +4,7 @@ import server/scenarios
 import ./desk { ada, bea, cleo, hal, ivy, open_desk }
 import ./main { play }
 import ./people { invited }
-import ./screens { screen_of }
+import ./screens { screen_of, sign }
 import ./timing { TypedReadings }
 
 with scenarios, test_tabs
@@ -64,8 +64,7 @@ test "the referee sees whom a heat would move, gives a reason and signs" {
 
     tab.click("Sign")
     expect tab.is_visible("Give a reason, in up to 300 characters.")
-    tab.type("Reason", "All agreed")
-    tab.click("Sign")
+    sign(tab, "All agreed")
     expect not tab.is_visible("Confirm heat 2")
     tab.click("History")
     expect tab.texts(css(".entry:first-child .move")) == moves

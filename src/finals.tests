@@ -1,62 +1,50 @@
 // Declaring a final, and what becomes of its start list.
-import test_tabs { BrowserTab, becomes_true, css }
+import test_tabs { becomes_true, css }
 import server/scenarios { kill, start }
 import ../share/pool { Heat, LaneNumber, Spot }
 import ../share/ruling { Ruling }
 import ../share/times { TypedTime }
 import ./desk {
-  Desk, ada, bea, cleo, confirmed_heat, desk_for, dot, eve, event, fay, gia, hal, heat_of_seven,
+  ada, bea, cleo, confirmed_heat, desk_for, dot, eve, event, fay, gia, hal, heat_of_seven,
 }
 import ./main { play }
 import ./people { invited }
-import ./screens { screen_of }
+import ./screens { expect_times_fit, screen_of, sign }
 import ./rulings
 import ./setup
-import ./story
 import ./timing { TypedReadings }
 
 with scenarios
-
-fn list(desk: Desk, number: Int) -> ShownList {
-  desk.referee.send(Server.finals.start_list(event, number))
-}
-
-// The lanes from 1 up, and then the reserves.
-fn words(desk: Desk, number: Int) -> Text {
-  ShownList { lanes, reserves, superseded, .. } = list(desk, number)
-  parts = lanes.map(it => copy (it.finalist?.swimmer else "empty"))
-    + reserves.map(it => "{it.reserve.name} {it.entrant.swimmer}")
-  parts.join(", ") + if superseded is none { "" } else { " (superseded)" }
-}
 
 test "a withdrawal supersedes the list, and declaring again seeds afresh and says who moved" {
   play(() => {
     desk = heat_of_seven()
     expect not desk.board().declared.is_current and desk.row("Bea").final_lane is none
     desk.rule(:declare([]))
-    expect words(desk, 1) == "Cleo, Ada, Bea, Dot, first Eve, second Fay"
-    expect list(desk, 1).lanes[2].finalist == Entrant { swimmer: "Bea", club: "Otters", time: 6000 }
+    expect desk.seeding(1) == "Cleo, Ada, Bea, Dot, first Eve, second Fay"
+    expect desk.final_list(1).lanes[2].finalist
+      == Entrant { swimmer: "Bea", club: "Otters", time: 6000 }
     expect desk.board().declared.is_current and desk.row("Bea").final_lane == 3
 
     desk.rule(:withdraw(bea))
-    expect words(desk, 1) == "Cleo, Ada, Bea, Dot, first Eve, second Fay (superseded)"
+    expect desk.seeding(1) == "Cleo, Ada, Bea, Dot, first Eve, second Fay (superseded)"
     expect desk.board().history[0].consequences.supersedes == 1
     expect not desk.board().declared.is_current and desk.row("Ada").final_lane is none
 
     desk.rule(:declare([]))
-    expect words(desk, 2) == "Dot, Ada, Cleo, Eve, first Fay, second Gia"
+    expect desk.seeding(2) == "Dot, Ada, Cleo, Eve, first Fay, second Gia"
     history = desk.board().history
     expect history[0].consequences.lane_changes.map(
       it => "{it.swimmer} {it.from else 0} {it.to else 0}"
     ) == ["Cleo 1 3", "Dot 4 1", "Eve 0 4", "Bea 3 0"]
     expect history[2].answer == "Superseded by #10"
-    told = desk.referee.send(Server.story.of_swim(event, cleo)).chapters[0].lane
+    told = desk.story(cleo)[0].lane
     expect told?.from == 1 and told?.to == 3
 
-    issued = (list(desk, 1), list(desk, 2))
+    issued = (desk.final_list(1), desk.final_list(2))
     kill()
     start([])
-    expect (list(desk, 1), list(desk, 2)) == issued
+    expect (desk.final_list(1), desk.final_list(2)) == issued
   })
 }
 
@@ -65,15 +53,16 @@ test "only a change to what's on the list supersedes it, and undoing that doesn'
     desk = heat_of_seven()
     desk.rule(:declare([]))
     desk.correct(gia, "1:04.50")
-    expect list(desk, 1).superseded is none
+    expect desk.final_list(1).superseded is none
     desk.correct(ada, "59.10")
-    expect list(desk, 1).superseded?.entry == 13 and list(desk, 1).lanes[1].finalist?.time == 5900
+    expect desk.final_list(1).superseded?.entry == 13
+      and desk.final_list(1).lanes[1].finalist?.time == 5900
     desk.rule(:reverse_correction(ada))
-    expect list(desk, 1).superseded?.entry == 13 and not desk.board().declared.is_current
+    expect desk.final_list(1).superseded?.entry == 13 and not desk.board().declared.is_current
 
     desk.rule(:declare([]))
     desk.rule(:relist(fay, "Faye", "Otters"))
-    expect words(desk, 2) == "Cleo, Ada, Bea, Dot, first Eve, second Fay (superseded)"
+    expect desk.seeding(2) == "Cleo, Ada, Bea, Dot, first Eve, second Fay (superseded)"
   })
 }
 
@@ -92,7 +81,7 @@ test "the preview warns of just the rulings that then supersede the list" {
       (:disqualify(gia), none),
     )
 
-    shown = desk.referee.send(Server.rulings.preview(event, ruling, desk.board().latest_entry))
+    shown = desk.preview(ruling)
     desk.rule(ruling)
     expect shown.consequences.supersedes == supersedes
     expect desk.board().history[0].consequences == shown.consequences
@@ -105,7 +94,7 @@ test "a tie for reserve is declared as it is, but a tie for the last place isn't
     desk = heat_of_seven()
     desk.correct(fay, "1:03.00")
     desk.rule(:declare([]))
-    expect words(desk, 1) == "Cleo, Ada, Bea, Dot, tied Eve, tied Fay"
+    expect desk.seeding(1) == "Cleo, Ada, Bea, Dot, tied Eve, tied Fay"
     desk.rule(:withdraw(ada))
     expect desk.refusal(:declare([]))
       == "The last place in the final is tied, so record its swim-off first."
@@ -131,7 +120,7 @@ test "finalists who are level draw lots, which decide only their lanes" {
     }
 
     desk.rule(:declare([cleo, bea]))
-    expect words(desk, 1) == "Bea, Ada, Cleo, Dot, first Eve, second Gia"
+    expect desk.seeding(1) == "Bea, Ada, Cleo, Dot, first Eve, second Gia"
     expect desk.standings().contains("Bea 2 in_final, Cleo 2 in_final")
     expect desk.board().history[0].detail == "Start list 1"
     expect desk.board().history[0].lines == [
@@ -162,7 +151,7 @@ test "a final has as many lanes as places, and its spare lanes stay empty" {
     is_eight = each(true, false)
     desk = heat_of_seven(final_size: if is_eight { 8 } else { 5 })
     desk.rule(:declare([]))
-    expect words(desk, 1)
+    expect desk.seeding(1)
       == if is_eight {
         "Gia, Eve, Cleo, Ada, Bea, Dot, Fay, empty"
       } else {
@@ -207,8 +196,9 @@ test "an operator or a coach can't declare a final, but can open its list" {
     expect caller.post_call(call).status() == 403 and desk.board() == before
     expect caller.post_call(Server.finals.start_list(event, 1)).status() == 404
     desk.rule(:declare([]))
-    expect caller.send(Server.finals.start_list(event, 1)) == list(desk, 1)
-    expect scenarios.anonymous().post_call(Server.finals.start_list(event, 1)).status() == 401
+    opening = Server.finals.start_list(event, 1)
+    expect caller.send(opening) == desk.referee.send(opening)
+    expect scenarios.anonymous().post_call(opening).status() == 401
   })
 }
 
@@ -247,15 +237,13 @@ test "the referee declares, is warned before superseding the list, and declares 
       "Start list 1", "Lane 1: Cleo", "Lane 2: Ada", "Lane 3: Bea", "Lane 4: Dot",
       "Reserves: Eve, Fay",
     ]
-    tab.type("Reason", "No protests")
-    tab.click("Sign")
+    sign(tab, "No protests")
     expect not tab.is_visible("Declare the final")
 
     tab.visit(screen_of(bea))
     tab.click("Withdraw")
     expect tab.has_text(css(".caution"), "Signing supersedes start list 1")
-    tab.type("Reason", "She's ill")
-    tab.click("Sign")
+    sign(tab, "She's ill")
     expect tab.texts(css(".entry .supersedes")) == ["This superseded start list 1."]
 
     tab.visit("/events/1")
@@ -267,8 +255,7 @@ test "the referee declares, is warned before superseding the list, and declares 
       "Bea out of lane 3",
     ]
     expect tab.texts(css(".forecast .lane-change")) == changes
-    tab.type("Reason", "Bea withdrew")
-    tab.click("Sign")
+    sign(tab, "Bea withdrew")
     expect tab.texts(css(".entry .lane-change")) == changes
     expect tab.texts(css(".final-notice a")) == ["Start list 2", "Start list 1 (superseded)"]
     tab.visit(screen_of(cleo))
@@ -314,7 +301,7 @@ test "the referee has to enter the lots, and again if others are level by then" 
     tab.drag(css(".finish-order li", showing: "Dot"), css(".finish-order li", showing: "Bea"))
     expect becomes_true(5s, () => tab.has_text(css("dialog"), "Lots: Dot before Bea before Cleo"))
     tab.click("Sign")
-    expect words(desk, 1) == "Bea, Ada, Dot, Cleo, first Eve, second Fay"
+    expect desk.seeding(1) == "Bea, Ada, Dot, Cleo, first Eve, second Fay"
   })
 }
 
@@ -403,7 +390,7 @@ test "the longest names, and a crowd of tied reserves, print on one page that's 
     tab.set_printing(true)
     signature = tab.bounding_box(css(".issued"))
     expect signature.y + signature.height <= 980.0
-    expect_times_fit(tab)
+    expect_times_fit(tab, ".lanes")
     expect tab.is_visible("Superseded. Don't swim from this list.") and not tab.is_visible("Print")
   })
 }
@@ -417,12 +404,6 @@ test "a phone shows who the reserves are, and doesn't cut off a list's times" wi
     tab.resize(360, 800)
     expect tab.texts(css(".standings .reserve-note")) == ["First reserve", "Second reserve"]
     tab.click("Start list 1")
-    expect_times_fit(tab)
+    expect_times_fit(tab, ".lanes")
   })
-}
-
-fn expect_times_fit(tab: BrowserTab) {
-  frame = tab.bounding_box(css(".lanes"))
-  expect tab.bounding_boxes(css(".lanes .digits"))
-    .all(it => it.x + it.width <= frame.x + frame.width)
 }

@@ -2,15 +2,13 @@ import calls { Edit }
 import test_tabs { becomes_true, css }
 import server/scenarios { anonymous }
 import server/two_worlds
-import ./desk { ada, bea, cleo, event, open_desk }
+import ./desk { ada, bea, cleo, event, open_desk, secret }
 import ./main { play }
 import ./people { Duty, invited }
 import ./screens { screen_of }
 import ./setup
 
 with scenarios
-
-const secret = "She said that her shoulder hurt"
 
 test "a note reaches the officials and the swimmer's own coach, and no other" with test_tabs {
   play(() => {

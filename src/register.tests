@@ -1,9 +1,8 @@
 // Plays generated meets on the register and on the plain model in model.tests, and compares the
 // two after every step.
-import server/saved_state
 import ../share/position { Position, Status }
 import ./records { Swim }
-import ./state { one_event }
+import ./state { broken_rule, one_event, ruth }
 import ./final_sizes
 import ./history
 import ./story
@@ -11,7 +10,6 @@ import ./desk { ada, bea, cleo, hal, ivy }
 import ./model { CloseTime, Model, Slip, SmallFinal, StartList, Verdict, Who, everyone }
 
 const spots = [ada, bea, cleo, hal, ivy]
-const ruth = Signature { user_id: "ruth", name: "Ruth", role: :referee, at: Moment.epoch() }
 const otto = Signature { user_id: "otto", name: "Otto", role: :operator, at: Moment.epoch() }
 
 type Lag = Int where 1 <= it <= 3  // how many entries the referee's screen has missed
@@ -289,7 +287,7 @@ fn Both.rule_after_upgrade(edit self, verdict: Verdict, was_right: Bool) {
   (before, seen) = (copy @db, @db.latest_entry(1))
   rule(edit @db, ruth, 1, ruling_of(verdict), seen, "So ruled") catch _ { return }
   expect @model.rule(verdict, seen)
-  expect_saved(before, @db, ruth)
+  expect broken_rule(before, @db) == ""
   (shown, right) = (sheet.load(@db, 1).positions(), @model.positions())
   for who in everyone() {
     expect everyone().all(
@@ -402,7 +400,9 @@ fn Both.expect_agreement(self, before: Both, signer: Signature) {
   }
 
   expect_explained(@db, before.model, @model)
-  expect_saved(before.db, @db, signer)
+
+  // The rules for saving mustn't refuse a fair change.
+  expect broken_rule(before.db, @db, signer: signer) == ""
 }
 
 fn expect_list(list: FinalList, right: StartList) {
@@ -415,13 +415,6 @@ fn expect_list(list: FinalList, right: StartList) {
           .map(it => (it.qualifier.reserve, it.club.lower_ascii(), some(it.qualifier.time)))
         == right.field.details[who].map(it => (it.0, Text(it.1.name), it.2))
   }
-}
-
-// The rules for saving mustn't refuse a fair change.
-fn expect_saved(before: State, after: State, signer: Signature) {
-  var tx = saved_state.fake_tx(signer.user_id, Moment.epoch(), signer.role.rank)
-  saved_state.run_rules(before, after, edit tx)
-  expect tx.broken_rule is none
 }
 
 // Everyone who moved finds the newest entry in their story. Unless her own result changed, she's

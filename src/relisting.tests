@@ -4,10 +4,10 @@ import server/scenarios { TestClient }
 import server/two_worlds
 import ../share/readings { Readings }
 import ../share/ruling { Ruling }
-import ./desk { Desk, ada, bea, desk_for, event, one_heat, open_desk }
+import ./desk { Desk, ada, bea, desk_for, event, one_heat, open_desk, secret }
 import ./main { play }
 import ./people { invited }
-import ./screens { screen_of }
+import ./screens { screen_of, sign }
 import ./events
 import ./notes
 import ./outcome
@@ -16,11 +16,8 @@ import ./rulings
 import ./sheet
 import ./state { one_event }
 import ./setup
-import ./story
 
 with scenarios
-
-const secret = "She said that her shoulder hurt"
 
 // Ada is an Otter, but is listed under the Seals. She's first, and has a note.
 fn mislisted_desk() -> Desk {
@@ -66,7 +63,7 @@ test "the correction moves nobody, and its entry has both names and both clubs" 
     expect entry.detail == "Ada Lind, Seals → Ada Lindh, Otters"
     expect entry.reason == "Entry form" and entry.signer.name == "Meet referee"
     expect entry.consequences.moves.is_empty() and entry.consequences.others_moved == 0
-    expect desk.referee.send(Server.story.of_swim(event, ada)).chapters[0].entry == entry
+    expect desk.story(ada)[0].entry == entry
   })
 }
 
@@ -148,8 +145,7 @@ test "the referee corrects her from her page, and both coaches' open pages follo
     tab.type("Club", "ott")
     tab.click(css("[role=option]", text: "Otters"))
     expect tab.texts(css(".forecast .entry-detail")) == ["Ada Lind, Seals → Ada Lindh, Otters"]
-    tab.type("Reason", "Entry form")
-    tab.click("Sign")
+    sign(tab, "Entry form")
     expect tab.texts(css("main hgroup > *"))[1..]
       == ["Ada Lindh", "Otters, heat 1, lane 1", "First entered as Ada Lind"]
     expect tab.texts(css(".entry-relisting .entry-detail"))

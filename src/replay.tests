@@ -1,13 +1,11 @@
 // Each test has the register make a real entry, and then tampers with the change before it's saved.
-import server/saved_state
 import ../share/ruling { Ruling }
 import ../share/times { Time }
 import ./desk { ada, bea, cleo, hal }
-import ./records { Signature, Swim }
+import ./records { Swim }
 import ./register
-import ./state { State, one_event }
+import ./state { State, broken_rule, one_event, ruth }
 
-const ruth = Signature { user_id: "ruth", name: "Ruth", role: :referee, at: Moment.epoch() }
 const misstated = "an entry does just what it says"
 
 // Ada and Bea are tied for the only place. Cleo has a corrected time, a disqualification and an
@@ -34,12 +32,6 @@ fn swim(edit db: State, spot: Spot, pad: Time) {
 
 fn sign(edit db: State, ruling: Ruling) {
   register.rule(edit db, ruth, 1, ruling, db.latest_entry(1), "So ruled")
-}
-
-fn broken_rule(before: State, after: State) -> Text {
-  var tx = saved_state.fake_tx("ruth", Moment.epoch(), ruth.role.rank)
-  saved_state.run_rules(before, after, edit tx)
-  if tx.broken_rule is some(rule) { "{rule.text()}" } else { "" }
 }
 
 data Change { before: State, after: State, spot: Spot }

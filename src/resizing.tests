@@ -9,10 +9,9 @@ import ./desk {
 }
 import ./main { play }
 import ./people { invited }
-import ./screens { screen_of }
+import ./screens { screen_of, sign }
 import ./setup { EventDetails }
 import ./timing { TypedReadings }
-import ./finals
 import ./events
 import ./rulings
 
@@ -20,12 +19,6 @@ with scenarios
 
 // Seven swimmers for a final of 8, in seven entries. Their heat isn't confirmed.
 fn touched() -> Desk { timed_heat(8, a_second_apart) }
-
-// From lane 1 up.
-fn lanes(desk: Desk, number: Int) -> Text {
-  list = desk.operator.send(Server.finals.start_list(event, number))
-  list.lanes.map(it => copy (it.finalist?.swimmer else "-")).join(" ")
-}
 
 test "a final that's changed before any heat is confirmed goes by its new size, and keeps it" {
   play(() => {
@@ -90,9 +83,9 @@ test "any change supersedes the current list, which keeps the lanes that it was 
     desk = heat_of_seven(final_size: 8)
     desk.rule(:declare([]))
     (size, reseeded): (FinalSize, Str) = each(
-      (4, "Cleo Ada Bea Dot"),
-      (7, "Gia Eve Cleo Ada Bea Dot Fay"),
-      (10, "- Gia Eve Cleo Ada Bea Dot Fay - -"),
+      (4, "Cleo, Ada, Bea, Dot, first Eve, second Fay"),
+      (7, "Gia, Eve, Cleo, Ada, Bea, Dot, Fay"),
+      (10, "empty, Gia, Eve, Cleo, Ada, Bea, Dot, Fay, empty, empty"),
     )
 
     shown = desk.preview(:resize(size))
@@ -103,7 +96,8 @@ test "any change supersedes the current list, which keeps the lanes that it was 
     desk.rule(:resize(8))
     expect not desk.board().declared.is_current
     desk.rule(:resize(1))
-    expect lanes(desk, 1) == "Gia Eve Cleo Ada Bea Dot Fay -" and lanes(desk, 2) == reseeded
+    expect desk.seeding(1) == "Gia, Eve, Cleo, Ada, Bea, Dot, Fay, empty (superseded)"
+    expect desk.seeding(2) == "{reseeded} (superseded)"
   })
 }
 
@@ -212,10 +206,9 @@ test "a larger final is declared with spare lanes, and has a line for each swimm
       "Lane 8: Fay",
     ]
     expect tab.texts(css(".forecast .list-lines p")) == lines
-    tab.type("Reason", "No protests")
-    tab.click("Sign")
+    sign(tab, "No protests")
     expect tab.texts(css(".entry .list-lines p")) == lines
-    expect lanes(desk, 1) == "- Gia Eve Cleo Ada Bea Dot Fay - -"
+    expect desk.seeding(1) == "empty, Gia, Eve, Cleo, Ada, Bea, Dot, Fay, empty, empty"
 
     tab.click("Changes to the final")
     expect tab.texts(css(".entry h3"))[..2]

@@ -228,7 +228,7 @@ test "any ruling that places a swimmer by a doubtful touchpad warns of it, and n
       }
 
       before = desk.board()
-      shown = desk.referee.send(Server.rulings.preview(event, ruling, before.latest_entry))
+      shown = desk.preview(ruling)
       if shown.problem is none { desk.rule(ruling) }
       is_newly_placed = is_placed_by_pad(desk.board()) and not is_placed_by_pad(before)
       expect shown.doubtful.join(", ") == if is_newly_placed { "Hal" } else { "" }

@@ -19,6 +19,15 @@ pub fn one_event(final_size: FinalSize, is_sample: Bool = false) -> State {
   rows
 }
 
+pub const ruth = Signature { user_id: "ruth", name: "Ruth", role: :referee, at: Moment.epoch() }
+
+// Returns the rule that stops this change from being saved, or "" if none does.
+pub fn broken_rule(before: State, after: State, signer: Signature = ruth) -> Text {
+  var tx = saved_state.fake_tx(signer.user_id, signer.at, signer.role.rank)
+  saved_state.run_rules(before, after, edit tx)
+  if tx.broken_rule is some(rule) { "{rule.text()}" } else { "" }
+}
+
 fn saved_rows() -> State {
   var rows = one_event(1, is_sample: true)
   rows.names.insert("ann", "Ann")
@@ -45,56 +54,55 @@ fn entry_by(
 }
 
 // Returns the rule that stops "ann" from making this edit in that role, or "" if none does.
-fn broken_rule(role: Role, make_edit: fn(edit State)) -> Text {
-  broken_rule_from(saved_rows(), role, make_edit)
+fn rule_against(role: Role, make_edit: fn(edit State)) -> Text {
+  rule_against_in(saved_rows(), role, make_edit)
 }
 
-fn broken_rule_from(before: State, role: Role, make_edit: fn(edit State)) -> Text {
-  var after = copy before, tx = saved_state.fake_tx("ann", Moment.epoch(), role.rank)
+fn rule_against_in(before: State, role: Role, make_edit: fn(edit State)) -> Text {
+  var after = copy before
   make_edit(edit after)
-  saved_state.run_rules(before, after, edit tx)
-  if tx.broken_rule is some(rule) { "{rule.text()}" } else { "" }
+  broken_rule(before, after, signer: entry_by("ann", role: role).signature)
 }
 
 test "only the referee changes a name, or gives someone one" {
   user_id = each("ann", "bo")
-  expect broken_rule(:referee, db => db.names.put(user_id, "Bo")) == ""
-  expect broken_rule(each(:coach, :operator), db => db.names.put(user_id, "Bo"))
+  expect rule_against(:referee, db => db.names.put(user_id, "Bo")) == ""
+  expect rule_against(each(:coach, :operator), db => db.names.put(user_id, "Bo"))
     == "only the referee changes a name, or gives someone one"
-  expect broken_rule_from(State {}, :coach, db => db.names.put("ann", "Ann")) == ""
+  expect rule_against_in(State {}, :coach, db => db.names.put("ann", "Ann")) == ""
 }
 
 test "nobody is given another account's name, though two who already share one can work" {
   name: Name = each("Ann", "ANN ", "A\u{200b}nn")
-  expect broken_rule(:referee, db => db.names.put("bo", name))
+  expect rule_against(:referee, db => db.names.put("bo", name))
     == "nobody is given another account's name"
-  expect broken_rule(:referee, db => db.names.put("ann", name)) == ""
+  expect rule_against(:referee, db => db.names.put("ann", name)) == ""
 
   var rows = saved_rows()
   rows.names.put("bo", name)
-  expect broken_rule_from(rows, :operator, db => add_watch(edit db, entry_by("ann"))) == ""
+  expect rule_against_in(rows, :operator, db => add_watch(edit db, entry_by("ann"))) == ""
 }
 
 test "only the referee sets up a meet" {
   meet = Meet { name: "Open", date: day }
-  expect broken_rule(:referee, db => db.meets.put(2, meet)) == ""
+  expect rule_against(:referee, db => db.meets.put(2, meet)) == ""
   (role, rule) = (each(Role.coach, Role.operator), "only the referee sets up a meet")
-  expect broken_rule(role, db => db.meets.put(2, meet)) == rule
-  expect broken_rule(role, db => db.coaches.put("ann", "otters")) == rule
-  expect broken_rule(role, db => db.clubs.put("herons", "Herons")) == rule
-  expect broken_rule(role, db => db.events.put(2, Event { meet_id: 1, name: "IM", final_size: 8 }))
+  expect rule_against(role, db => db.meets.put(2, meet)) == rule
+  expect rule_against(role, db => db.coaches.put("ann", "otters")) == rule
+  expect rule_against(role, db => db.clubs.put("herons", "Herons")) == rule
+  expect rule_against(role, db => db.events.put(2, Event { meet_id: 1, name: "IM", final_size: 8 }))
     == rule
-  expect broken_rule(role, db => db.swims.remove((1, spot))) == rule
+  expect rule_against(role, db => db.swims.remove((1, spot))) == rule
 }
 
 test "a reading is never changed or removed, even by the referee" {
   rule = "a reading is never changed or removed"
-  expect broken_rule(:referee, db => db.readings.put((1, spot), Readings { pad: 5999 })) == rule
-  expect broken_rule(:referee, db => db.readings.put((1, spot), Readings {})) == rule
-  expect broken_rule(:referee, db => db.readings.remove((1, spot))) == rule
+  expect rule_against(:referee, db => db.readings.put((1, spot), Readings { pad: 5999 })) == rule
+  expect rule_against(:referee, db => db.readings.put((1, spot), Readings {})) == rule
+  expect rule_against(:referee, db => db.readings.remove((1, spot))) == rule
 
-  expect broken_rule(:operator, db => add_watch(edit db, entry_by("ann"))) == ""
-  expect broken_rule(:coach, db => db.readings.put((1, spot), filled_in))
+  expect rule_against(:operator, db => add_watch(edit db, entry_by("ann"))) == ""
+  expect rule_against(:coach, db => db.readings.put((1, spot), filled_in))
     == "only officials write in the register"
 }
 
@@ -109,8 +117,8 @@ fn add_watch(edit db: State, signed_as: Entry) {
 
 test "a new reading has an entry that says the same" {
   rule = "a new reading has an entry that says the same"
-  expect broken_rule(:operator, db => db.readings.put((1, spot), filled_in)) == rule
-  expect broken_rule(:operator, db => db.readings.put((1, unswum), Readings {})) == rule
+  expect rule_against(:operator, db => db.readings.put((1, spot), filled_in)) == rule
+  expect rule_against(:operator, db => db.readings.put((1, unswum), Readings {})) == rule
 
   honest = Entry { ..entry_by("ann"), deed: :entered(spot, late_watch) }
   entry = each(
@@ -120,7 +128,7 @@ test "a new reading has an entry that says the same" {
     Entry { ..honest, lanes: [] },  // This would outdate no screen.
   )
 
-  misreported = broken_rule(:operator, db => {
+  misreported = rule_against(:operator, db => {
     db.readings.put((1, spot), filled_in)
     db.history.put((1, 2), entry)
   })
@@ -138,8 +146,8 @@ fn propose(edit db: State, role: Role = :operator, lanes: List<Spot> = [spot]) {
 
 test "a proposal is made by an entry that says the same" {
   rule = "a proposal is made by an entry, and closed by a ruling"
-  expect broken_rule(:operator, db => propose(edit db)) == ""
-  expect broken_rule(:operator, db => propose(edit db, lanes: [unswum])) == rule
+  expect rule_against(:operator, db => propose(edit db)) == ""
+  expect rule_against(:operator, db => propose(edit db, lanes: [unswum])) == rule
 
   (lane, proposal) = each(
     (spot, Correction { entry: 2, time: 5800 }),
@@ -148,7 +156,7 @@ test "a proposal is made by an entry that says the same" {
     (unswum, Correction { entry: 2, time: 5900 }),
   )
 
-  misreported = broken_rule(:operator, db => {
+  misreported = rule_against(:operator, db => {
     propose(edit db)
     db.proposals.put((1, lane), proposal)
   })
@@ -160,31 +168,31 @@ test "an open proposal isn't changed or dropped without a ruling" {
   rule = "a proposal is made by an entry, and closed by a ruling"
   var rows = saved_rows()
   propose(edit rows)
-  expect broken_rule_from(rows, :referee, db => db.proposals.remove((1, spot))) == rule
+  expect rule_against_in(rows, :referee, db => db.proposals.remove((1, spot))) == rule
   faster = Correction { entry: 2, time: 5800 }
-  expect broken_rule_from(rows, :referee, db => db.proposals.put((1, spot), faster)) == rule
+  expect rule_against_in(rows, :referee, db => db.proposals.put((1, spot), faster)) == rule
 }
 
 test "a lane that has been entered keeps its swimmer, unless there's a ruling" {
   rule = "a lane that has been entered only changes its swimmer by a ruling"
   other = Swim { swimmer: "Bea", club_id: "otters" }
-  expect broken_rule(:referee, db => db.swims.put((1, spot), other)) == rule
-  expect broken_rule(:referee, db => db.swims.remove((1, spot))) == rule
+  expect rule_against(:referee, db => db.swims.put((1, spot), other)) == rule
+  expect rule_against(:referee, db => db.swims.remove((1, spot))) == rule
 }
 
 test "a history entry is never changed or removed, even by the referee" {
   rule = "a history entry is never changed or removed"
-  expect broken_rule(:referee, db => db.history.put((1, 1), entry_by("ann"))) == rule
-  expect broken_rule(:referee, db => db.history.remove((1, 1))) == rule
+  expect rule_against(:referee, db => db.history.put((1, 1), entry_by("ann"))) == rule
+  expect rule_against(:referee, db => db.history.remove((1, 1))) == rule
 }
 
 test "an entry is signed by the official who makes it, at that time" {
-  expect broken_rule(:operator, db => add_watch(edit db, entry_by("ann"))) == ""
-  expect broken_rule(:coach, db => db.history.put((1, 2), entry_by("ann")))
+  expect rule_against(:operator, db => add_watch(edit db, entry_by("ann"))) == ""
+  expect rule_against(:coach, db => db.history.put((1, 2), entry_by("ann")))
     == "only officials write in the register"
 
   forged = forgery()
-  expect broken_rule(:operator, db => add_watch(edit db, forged))
+  expect rule_against(:operator, db => add_watch(edit db, forged))
     == "an entry is signed by whoever makes it"
 }
 
@@ -212,17 +220,17 @@ fn confirm(edit db: State, effects: List<Effect>, seen: Int = 1, role: Role = :r
 }
 
 test "only the referee changes an official result, and only by a ruling" {
-  expect broken_rule(:referee, db => confirm(edit db, [into_final])) == ""
-  expect broken_rule(:operator, db => confirm(edit db, [into_final], role: :operator))
+  expect rule_against(:referee, db => confirm(edit db, [into_final])) == ""
+  expect rule_against(:operator, db => confirm(edit db, [into_final], role: :operator))
     == "only the referee changes an official result"
-  expect broken_rule(:referee, db => db.results.put((1, spot), Result {
+  expect rule_against(:referee, db => db.results.put((1, spot), Result {
     recorded: Recorded { time: 6000 },
   })) == "a result only changes by a ruling in the history"
 }
 
 test "a result starts with the time that its readings give, and keeps it" {
   rule = "a result keeps the time that its readings gave"
-  misread = broken_rule(:referee, db => {
+  misread = rule_against(:referee, db => {
     confirm(edit db, [into_final])
     db.results.put((1, spot), Result { recorded: Recorded { time: 5900 } })
   })
@@ -238,7 +246,7 @@ test "a result starts with the time that its readings give, and keeps it" {
   )
   decision = Decision { ruling: :disqualify(spot), reason: "Turn", seen: 2, answers: none }
   entry = Entry { ..entry_by("ann", role: :referee), deed: :ruled(decision) }
-  overwritten = broken_rule_from(rows, :referee, db => {
+  overwritten = rule_against_in(rows, :referee, db => {
     db.history.put((1, 3), entry)
     if rewritten is some(row) {
       db.results.put((1, spot), row)
@@ -251,8 +259,8 @@ test "a result starts with the time that its readings give, and keeps it" {
 }
 
 test "only the referee makes a ruling, even one that changes no result" {
-  expect broken_rule(:referee, db => reject(edit db, :referee)) == ""
-  expect broken_rule(:operator, db => reject(edit db, :operator))
+  expect rule_against(:referee, db => reject(edit db, :referee)) == ""
+  expect rule_against(:operator, db => reject(edit db, :operator))
     == "only the referee makes a ruling"
 }
 
@@ -274,45 +282,45 @@ test "the history records every move in the standings, and no others" {
     [Effect { ..into_final, before: elsewhere }],
     [into_final, Effect { ..into_final, spot: Spot { heat: 2, lane: 2 } }],
   )
-  expect broken_rule(:referee, db => confirm(edit db, effects)) == rule
+  expect rule_against(:referee, db => confirm(edit db, effects)) == rule
 }
 
 test "an event that has begun isn't resized without a ruling, or removed" {
   rule = "an event that has begun only changes its final's size, by a ruling"
   larger_final = Event { meet_id: 1, name: "100 Free", final_size: 8 }
-  expect broken_rule(:referee, db => db.events.put(1, larger_final)) == rule
-  expect broken_rule(:referee, db => db.events.remove(1)) == rule
+  expect rule_against(:referee, db => db.events.put(1, larger_final)) == rule
+  expect rule_against(:referee, db => db.events.remove(1)) == rule
 }
 
 test "no ruling is made from an outdated screen" {
-  expect broken_rule(:referee, db => confirm(edit db, [into_final], seen: each(0, 2)))
+  expect rule_against(:referee, db => confirm(edit db, [into_final], seen: each(0, 2)))
     == "no ruling is made from an outdated screen"
 }
 
 test "a note is written by an official, for the swimmer's own club, and stays as written" {
   rule = "a note is for the swimmer's own club, and stays as written"
   note = note_for("otters", "Better now")
-  expect broken_rule(:operator, db => db.notes.put((1, spot, 2), note)) == ""
-  expect broken_rule(:coach, db => db.notes.put((1, spot, 2), note))
+  expect rule_against(:operator, db => db.notes.put((1, spot, 2), note)) == ""
+  expect rule_against(:coach, db => db.notes.put((1, spot, 2), note))
     == "only officials write in the register"
-  expect broken_rule(:referee, db => db.notes.put((1, spot, 2), note_for("herons", "Hm"))) == rule
-  expect broken_rule(:referee, db => db.notes.put((1, spot, 1), note)) == rule
-  expect broken_rule(:referee, db => db.notes.remove((1, spot, 1))) == rule
-  expect broken_rule(:operator, db => db.notes.put((1, unswum, 1), note)) == rule
+  expect rule_against(:referee, db => db.notes.put((1, spot, 2), note_for("herons", "Hm"))) == rule
+  expect rule_against(:referee, db => db.notes.put((1, spot, 1), note)) == rule
+  expect rule_against(:referee, db => db.notes.remove((1, spot, 1))) == rule
+  expect rule_against(:operator, db => db.notes.put((1, unswum, 1), note)) == rule
 }
 
 test "a note is signed by the official who writes it, at that time" {
   note = note_for("otters", "Better now", signed_as: forgery())
-  expect broken_rule(:operator, db => db.notes.put((1, spot, 2), note))
+  expect rule_against(:operator, db => db.notes.put((1, spot, 2), note))
     == "a note is signed by whoever writes it"
 }
 
 test "only a sample that's being added has made-up signatures, and they have its loader's id" {
   rule = "an entry is signed by whoever makes it"
   made_up = entry_by("ann", name: "Sam", at: Moment.epoch() - 1h)
-  expect broken_rule(:referee, db => add_meet(edit db, true, made_up)) == ""
-  expect broken_rule(:referee, db => add_meet(edit db, false, made_up)) == rule
-  expect broken_rule(:referee, db => add_meet(edit db, true, entry_by("otto"))) == rule
+  expect rule_against(:referee, db => add_meet(edit db, true, made_up)) == ""
+  expect rule_against(:referee, db => add_meet(edit db, false, made_up)) == rule
+  expect rule_against(:referee, db => add_meet(edit db, true, entry_by("otto"))) == rule
 }
 
 // Adds a meet whose one lane has been entered.
@@ -327,9 +335,9 @@ fn add_meet(edit db: State, is_sample: Bool, entry: Entry) {
 test "a new name or reason can be seen, though an old one that can't stops nothing" {
   (rule, blank) = ("a new name or reason can be seen", "\u{200b}")
   unnamed = Swim { swimmer: blank, club_id: "otters" }
-  expect broken_rule(:referee, db => db.names.put("bo", blank)) == rule
-  expect broken_rule(:referee, db => db.clubs.put("herons", blank)) == rule
-  expect broken_rule(:referee, db => db.swims.put((1, unswum), unnamed)) == rule
+  expect rule_against(:referee, db => db.names.put("bo", blank)) == rule
+  expect rule_against(:referee, db => db.clubs.put("herons", blank)) == rule
+  expect rule_against(:referee, db => db.swims.put((1, unswum), unnamed)) == rule
 
   deed: Deed = each(
     :proposed(spot, Retiming { from: 6000, to: 5900 }, blank),
@@ -337,9 +345,9 @@ test "a new name or reason can be seen, though an old one that can't stops nothi
   )
 
   entry = Entry { ..entry_by("ann", role: :referee), deed }
-  expect broken_rule(:referee, db => db.history.put((1, 2), entry)) == rule
+  expect rule_against(:referee, db => db.history.put((1, 2), entry)) == rule
 
   var rows = saved_rows()
   rows.swims.put((1, spot), unnamed)
-  expect broken_rule_from(rows, :operator, db => add_watch(edit db, entry_by("ann"))) == ""
+  expect rule_against_in(rows, :operator, db => add_watch(edit db, entry_by("ann"))) == ""
 }

@@ -1,10 +1,10 @@
-import test_tabs { BrowserTab, css }
+import test_tabs { css }
 import server/scenarios
 import ../share/times { TypedTime }
 import ./desk { ada, bea, cleo, confirmed_heat, hal, ivy, open_desk }
 import ./main { play }
 import ./people { invited }
-import ./screens { screen_of }
+import ./screens { expect_times_fit, screen_of, sign }
 import ./timing { TypedReadings }
 
 with scenarios, test_tabs
@@ -61,13 +61,11 @@ test "the referee disqualifies and reinstates from a swimmer's screen" {
       "Bea out of the final (1st → disqualified)",
     ]
     expect tab.texts(css(".forecast .ripple")) == ["1 other swimmer changed place."]
-    tab.type("Reason", "False start")
-    tab.click("Sign")
+    sign(tab, "False start")
     expect tab.texts(css(".scoreboard .place")) == ["DQ"]
 
     tab.click("Reinstate")
-    tab.type("Reason", "Wrong lane")
-    tab.click("Sign")
+    sign(tab, "Wrong lane")
     expect tab.texts(css(".step")) == ["1st", "DQ", "1st"]
     expect tab.texts(css(".answer")) == ["Reversed by #9"]
   })
@@ -182,18 +180,4 @@ test "at any width, the longest times fit on a swimmer's scoreboard and in their
       expect_times_fit(tab, ".heat[data-heat='1']")
     }
   })
-}
-
-// Each figure is inside the board, and clear of the others.
-fn expect_times_fit(tab: BrowserTab, board: Str) {
-  (frame, figures) = (tab.bounding_box(css(board)), tab.bounding_boxes(css("{board} .digits")))
-  for i, figure in figures {
-    expect figure.x + figure.width <= frame.x + frame.width
-    for other in figures[..i] {
-      expect other.x + other.width <= figure.x
-        or other.y + other.height <= figure.y
-        or figure.x + figure.width <= other.x
-        or figure.y + figure.height <= other.y
-    }
-  }
 }

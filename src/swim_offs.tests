@@ -3,10 +3,9 @@ import test_tabs { css }
 import server/scenarios
 import ../share/pool { Spot }
 import ../share/ruling { Ruling }
-import ./desk { Desk, ada, bea, cleo, confirmed_heat, dot, event, hal, ivy, open_desk }
+import ./desk { Desk, ada, bea, cleo, confirmed_heat, dot, hal, ivy, open_desk }
 import ./main { play }
-import ./screens { screen_of }
-import ./story
+import ./screens { screen_of, sign }
 
 with scenarios
 
@@ -37,8 +36,7 @@ test "a tie for the last place is flagged, and the referee records who won" with
         == ["Hal into the final (2nd)", "Ada out of the final, first reserve (2nd → 3rd)"]
     })
 
-    tab.type("Reason", "Swum after event 4")
-    tab.click("Sign")
+    sign(tab, "Swum after event 4")
     expect tab.texts(css(".standings .swimmer b")) == ["Bea", "Hal", "Ada", "Cleo", "Ivy"]
     expect tab.texts(css(".standings .tag")) == ["swim-off", "corrected", "swim-off"]
     expect tab.count(css(".swim-off")) == 0
@@ -78,8 +76,7 @@ test "a newcomer to the tie brings the flag back, and so does reversing the swim
 
     tab = desk.referee.open_tab(screen_of(ada))
     tab.click("Reverse the swim-off")
-    tab.type("Reason", "The order was misheard")
-    tab.click("Sign")
+    sign(tab, "The order was misheard")
     expect desk.last_moves() == ["Ada into_swim_off", "Hal into_swim_off"]
     expect desk.rule(:reverse_swim_off(hal)) fails e
       and e.message == "Hal hasn't been in a swim-off."
@@ -152,8 +149,7 @@ test "reversing a second swim-off leaves the first standing" with test_tabs {
     tab.click("Reverse the swim-off")
     expect tab.texts(css(".forecast .entry-detail"))
       == ["Undoes swim-off #8: 1st Cleo · 2nd Bea · 3rd Ada"]
-    tab.type("Reason", "Cleo shouldn't have swum")
-    tab.click("Sign")
+    sign(tab, "Cleo shouldn't have swum")
     expect desk.standings() == all_flagged
 
     desk.rule(:reverse_correction(cleo))
@@ -161,8 +157,7 @@ test "reversing a second swim-off leaves the first standing" with test_tabs {
     swim_offs = desk.board().history.filter(entry => entry.kind is :swim_off)
     expect swim_offs.map(entry => "#{entry.number} {entry.answer else "stands"}")
       == ["#8 Reversed by #9", "#5 stands"]
-    expect desk.referee.send(Server.story.of_swim(event, bea)).chapters[0].causes[0]
-      == "the swim-off against Ada counts again (#5)"
+    expect desk.story(bea)[0].causes[0] == "the swim-off against Ada counts again (#5)"
   })
 }
 
@@ -223,7 +218,7 @@ test "a story names the newer swim-off when that takes over from an older one" {
     desk.rule(:reverse_correction(dot))
     desk.rule(:reinstate(cleo))
     desk.rule(:disqualify(cleo))
-    chapters = desk.referee.send(Server.story.of_swim(event, ada)).chapters
+    chapters = desk.story(ada)
     expect chapters[..2].map(chapter => chapter.causes.join(", ")) == [
       "the swim-off against Bea counts again (#10)",
       "the swim-off against Bea counts again (#6)",

@@ -2,19 +2,14 @@
 import test_tabs { css }
 import server/scenarios
 import ../share/pool { Spot }
-import ./desk { Desk, ada, bea, dot, eve, event, fay, gia, hal, heat_of_seven, open_desk }
+import ./desk { ada, bea, dot, eve, event, fay, gia, hal, heat_of_seven, open_desk }
 import ./main { play }
 import ./people { invited }
-import ./screens { screen_of }
+import ./screens { screen_of, sign }
 import ./rulings
 import ./setup
-import ./story
 
 with scenarios
-
-fn latest_causes(desk: Desk, spot: Spot) -> List<Text> {
-  desk.referee.send(Server.story.of_swim(event, spot)).chapters[0].causes
-}
 
 test "a withdrawal lets the next swimmer in, changes no place, and stands until it's reversed" {
   play(() => {
@@ -24,9 +19,9 @@ test "a withdrawal lets the next swimmer in, changes no place, and stands until 
     expect desk.standings() == withdrawn
     expect desk.row("Bea").position.time == 6000 and desk.board().cut == 6300
     expect desk.last_moves() == ["Bea out_of_final", "Eve into_final"]
-    expect latest_causes(desk, eve) == ["Bea withdrew"]
+    expect desk.story(eve)[0].causes == ["Bea withdrew"]
     expect desk.reserves() == "Fay first, Gia second"
-    expect latest_causes(desk, gia) == ["Bea withdrew"]
+    expect desk.story(gia)[0].causes == ["Bea withdrew"]
 
     desk.rule(:disqualify(bea))
     expect desk.row("Bea").is_withdrawn
@@ -56,7 +51,7 @@ test "a swim-off leaves out a withdrawn swimmer, who still shares its swimmers' 
     expect desk.reserves() == "Dot first, Gia second"
     desk.rule(:reverse_withdrawal(fay))
     expect desk.named(:swim_off) == "Dot Eve Fay"
-    expect latest_causes(desk, eve)
+    expect desk.story(eve)[0].causes
       == ["the swim-off against Dot no longer counts", "Fay's withdrawal was reversed"]
   })
 }
@@ -135,8 +130,7 @@ test "the referee withdraws a swimmer from her page, and the next one's story sa
       "Fay first reserve (6th)",
       "Gia second reserve (7th)",
     ]
-    tab.type("Reason", "Saving herself for the relay")
-    tab.click("Sign")
+    sign(tab, "Saving herself for the relay")
     expect tab.texts(css(".scoreboard dd"))[..3] == ["2nd", "Withdrawn", "1:00.00"]
 
     tab.visit(screen_of(eve))
@@ -152,8 +146,7 @@ test "the referee withdraws a swimmer from her page, and the next one's story sa
     tab.visit(screen_of(bea))
     expect tab.texts(css(".scoreboard .lamp")) == ["Disqualified", "Withdrawn"]
     tab.click("Reverse the withdrawal")
-    tab.type("Reason", "The wrong lane")
-    tab.click("Sign")
+    sign(tab, "The wrong lane")
     expect tab.texts(css(".scoreboard .lamp")) == ["Disqualified"]
     expect not tab.is_visible("Withdraw")
   })
@@ -189,8 +182,7 @@ test "the board shows a tie for reserve, and the referee records its swim-off" w
     tab.click("Record the swim-off")
     expect tab.texts(css(".forecast .move"))
       == ["Fay second reserve (6th)", "Gia no longer a reserve (6th → 7th)"]
-    tab.type("Reason", "Swum after event 4")
-    tab.click("Sign")
+    sign(tab, "Swum after event 4")
     expect desk.reserves() == "Eve first, Fay second" and tab.count(css(".reserve-tie")) == 0
     expect tab.texts(css(".standings .lamp"))[6] == "Outside the final"
   })
