@@ -6,7 +6,6 @@ import ./main { play }
 import ./people { invited }
 import ./screens { screen_of, sign }
 import ./timing { TypedCorrection, TypedReadings }
-import ./rulings
 
 with scenarios
 
@@ -53,8 +52,7 @@ test "a rejected proposal stays in the history, and makes way for another" {
     expect desk.standings() == before
     expect desk.board().history[0].detail == "Stays at 1:03.00"
     expect desk.board().history[1].answer == "Rejected by #9"
-    expect desk.rule(each(:approve(ivy), :reject(ivy))) fails e
-      and e.message == "No correction is waiting for Ivy."
+    expect desk.refusal(each(:approve(ivy), :reject(ivy))) == "No correction is waiting for Ivy."
     expect desk.propose(ivy, "63.00") fails e and e.message == "Ivy's time is already 1:03.00."
     desk.propose(ivy, "51.00")
   })
@@ -76,7 +74,7 @@ test "corrections are reversed newest first, each by a new entry" with test_tabs
       == ["Reversed by #12", "Approved by #11", "Reversed by #13", "Approved by #9"]
     expect desk.last_moves() == ["Hal into_final", "Cleo out_of_final"]
     expect not tab.is_visible("Reverse the correction")
-    expect desk.rule(:reverse_correction(cleo)) fails e and e.message.contains("no correction")
+    expect desk.refusal(:reverse_correction(cleo)).contains("no correction")
   })
 }
 
@@ -84,12 +82,10 @@ test "an approval can't land on a proposal that the referee hasn't seen" {
   play(() => {
     desk = open_desk().after_heats()
     desk.propose(ada, "60.90")
-    approval = Server.rulings.sign(event, :approve(ada), desk.board().latest_entry, "Fine")
+    seen = desk.board().latest_entry
     desk.rule(:reject(ada))
     desk.propose(ada, "50.00")
-    before = desk.board()
-    expect desk.referee.send(approval) fails e and e.code == "changed_elsewhere"
-    expect desk.board() == before
+    expect desk.is_outdated(:approve(ada), seen)
   })
 }
 
@@ -99,8 +95,7 @@ test "a heat waits for its proposals, and a correction doesn't lift a disqualifi
     expect desk.propose(hal, "60.00") fails e and e.message.contains("hasn't been entered yet")
     desk.touch([(hal, "16.00"), (ivy, "63.00")])
     desk.propose(hal, "61.00")
-    expect desk.rule(:confirm_heat(2)) fails e
-      and e.message == "Decide the correction for Hal first."
+    expect desk.refusal(:confirm_heat(2)) == "Decide the correction for Hal first."
     desk.rule(:disqualify(hal))
     desk.rule(:approve(hal))
     desk.rule(:confirm_heat(2))

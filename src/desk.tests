@@ -1,5 +1,5 @@
 // Small meets for scenes to start from, and the steps that they share.
-import calls { Edit, ExportCall, Seen }
+import calls { CallError, Edit, ExportCall, Seen }
 import server/scenarios { TestClient }
 import ../share/pool { FinalSize, Spot }
 import ../share/position { Status }
@@ -106,6 +106,26 @@ pub fn Desk.rule(self, ruling: Ruling) {
   @referee.send(Server.rulings.sign(event, ruling, @board().latest_entry, "As seen from the deck"))
 }
 
+// Returns why the referee's ruling is refused.
+pub fn Desk.refusal(self, ruling: Ruling) -> Text { @refusal_to(@referee, ruling).message }
+
+// Whether the ruling is refused for coming from a screen whose newest entry was `seen`.
+pub fn Desk.is_outdated(self, ruling: Ruling, seen: Int) -> Bool {
+  @refusal_to(@referee, ruling, seen: seen).code == "changed_elsewhere"
+}
+
+// Has this person try a ruling, and checks that it's refused and alters nothing.
+pub fn Desk.refusal_to(self, caller: TestClient, ruling: Ruling, seen: Int? = none) -> CallError {
+  before = @board()
+  signing = Server.rulings.sign(event, ruling, seen else before.latest_entry, "As seen")
+  caller.send(signing) catch refusal {
+    expect @board() == before
+    return refusal
+  }
+
+  panic("the ruling was made")
+}
+
 pub fn Desk.propose(self, spot: Spot, time: TypedTime) {
   @operator.send(Server.timing.propose(event, spot, TypedCorrection { time, reason: "Soft touch" }))
 }
@@ -171,17 +191,6 @@ pub fn Desk.row(self, name: Str) -> LaneRow {
 // Those who have this status, in the start list's order.
 pub fn Desk.named(self, status: Status) -> Text {
   @board().lanes.filter(it => it.position.status == status).map(it => copy it.swimmer).join(" ")
-}
-
-// Returns why the ruling is refused, having checked that it alters nothing.
-pub fn Desk.refusal(self, ruling: Ruling) -> Text {
-  before = @board()
-  @rule(ruling) catch refusal {
-    expect @board() == before
-    return refusal.message
-  }
-
-  panic("the ruling was made")
 }
 
 // As in "Eve first, Fay second", in the start list's order.

@@ -87,7 +87,7 @@ test "a heat whose lanes have all been ruled on is still confirmed, and a swim-o
     desk = desk_without_touchpad()
     desk.correct(ada, "59.00")
     desk.correct(bea, "59.00")
-    expect desk.rule(:settle_swim_off([ada, bea])) fails e and e.message.contains("every lane")
+    expect desk.refusal(:settle_swim_off([ada, bea])).contains("every lane")
 
     tab = desk.referee.open_tab("/events/1?tab=heats")
     expect tab.texts(css(".totals dd"))[0] == "0 of 1" and not tab.is_visible("Record the swim-off")

@@ -10,7 +10,6 @@ import ./desk {
 import ./main { play }
 import ./people { invited }
 import ./screens { expect_times_fit, screen_of, sign }
-import ./rulings
 import ./setup
 import ./timing { TypedReadings }
 
@@ -181,19 +180,17 @@ test "a final isn't declared over an unconfirmed lane or a correction, twice, or
 test "a final isn't declared from a screen that missed a late watch for someone outside it" {
   play(() => {
     desk = heat_of_seven()
-    call = Server.rulings.sign(event, :declare([]), desk.board().latest_entry, "All in")
+    seen = desk.board().latest_entry
     desk.enter(gia, TypedReadings { watch_1: "1:05.10" })
-    before = desk.board()
-    expect desk.referee.post_call(call).contains("changed_elsewhere") and desk.board() == before
+    expect desk.is_outdated(:declare([]), seen)
   })
 }
 
 test "an operator or a coach can't declare a final, but can open its list" {
   play(() => {
     desk = heat_of_seven()
-    (before, caller) = (desk.board(), each(copy desk.operator, invited("Cy").0))
-    call = Server.rulings.sign(event, :declare([]), before.latest_entry, "All in")
-    expect caller.post_call(call).status() == 403 and desk.board() == before
+    caller = each(copy desk.operator, invited("Cy").0)
+    expect desk.refusal_to(caller, :declare([])).kind is :forbidden
     expect caller.post_call(Server.finals.start_list(event, 1)).status() == 404
     desk.rule(:declare([]))
     opening = Server.finals.start_list(event, 1)

@@ -28,9 +28,10 @@ fn mislisted_desk() -> Desk {
   desk
 }
 
+const mending: Ruling = :relist(ada, "Ada Lindh", "Otters")
+
 fn mend(desk: Desk) {
-  ruling: Ruling = :relist(ada, "Ada Lindh", "Otters")
-  desk.referee.send(Server.rulings.sign(event, ruling, desk.board().latest_entry, "Entry form"))
+  desk.referee.send(Server.rulings.sign(event, mending, desk.board().latest_entry, "Entry form"))
 }
 
 test "once her club is corrected, a swimmer's notes go to her own coach and no other" {
@@ -71,7 +72,7 @@ test "it needs an entered lane, doesn't make it official, and covers just the on
   play(() => {
     desk = one_heat(swimmers: 2)
     other = desk.referee.send(Server.setup.add_event(1, "50 Free", 1, "1, 1, Ada, Otters"))
-    expect mend(desk) fails e and e.message == "Ada's lane hasn't been entered yet."
+    expect desk.refusal(mending) == "Ada's lane hasn't been entered yet."
     desk.touch([(ada, "59.90")])
     desk.propose(ada, "59.00")
     mend(desk)
@@ -96,9 +97,8 @@ test "the start list's rules apply, and a correction has to change something" {
       ("Ada", " ", "Enter a club of up to 100 characters."),
     )
 
-    before = desk.board()
-    expect desk.rule(:relist(ada, swimmer, club)) fails e and e.message == refusal
-    expect desk.board() == before and desk.referee.send(Server.people.clubs()).size == 1
+    expect desk.refusal(:relist(ada, swimmer, club)) == refusal
+    expect desk.referee.send(Server.people.clubs()).size == 1
 
     desk.rule(:relist(ada, "ADA", " otters"))
     desk.rule(:relist(ada, " Bea ", " Sea Lions "))
@@ -115,12 +115,10 @@ test "it takes the referee, a reason and a screen that's up to date" {
     before = desk.board()
     ruling: Ruling = :relist(ada, "Ada Lindh", "Seals")
     for other in [copy desk.operator, invited("Olga", club_id: "otters").0] {
-      expect other.send(Server.rulings.sign(event, ruling, 3, "Entry form")) fails e
-        and e.kind is :forbidden
+      expect desk.refusal_to(other, ruling).kind is :forbidden
     }
 
-    expect desk.referee.send(Server.rulings.sign(event, ruling, 2, "Entry form")) fails e
-      and e.code == "changed_elsewhere"
+    expect desk.is_outdated(ruling, 2)
     typed = `{"relist":[{"heat":1,"lane":1},"Ada Lindh","Seals"]}`
     body = `{"event_id":1,"seen":3,"reason":"WHY","ruling":` + typed + `}`
     expect desk.referee.post("/_calls/rulings/sign", body.replace("WHY", "")).status() == 400

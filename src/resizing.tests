@@ -106,9 +106,7 @@ test "a change outdates a screen and is outdated by a ruling, but not by a readi
     desk = touched()
     desk.enter(gia, TypedReadings { watch_1: "1:05.10" })
     desk.referee.send(Server.rulings.sign(event, :resize(6), 7, "Six lanes"))
-    before = desk.board()
-    late = Server.rulings.sign(event, each(:confirm_heat(1), :resize(4)), 8, "Late")
-    expect desk.referee.post_call(late).contains("changed_elsewhere") and desk.board() == before
+    expect desk.is_outdated(each(:confirm_heat(1), :resize(4)), 8)
   })
 }
 
@@ -137,7 +135,7 @@ test "a change by anyone but the referee, to the same size or of the name is ref
     desk = touched()
     before = desk.board()
     for caller in [copy desk.operator, invited("Cy").0] {
-      expect caller.post_call(Server.rulings.sign(event, :resize(6), 7, "Six")).status() == 403
+      expect desk.refusal_to(caller, :resize(6)).kind is :forbidden
     }
 
     expect desk.refusal(:resize(8)) == "The final already has 8 places."

@@ -14,14 +14,13 @@ test "readings place nobody until the referee confirms their heat" {
     desk = open_desk()
     desk.touch([(ada, "61.00"), (bea, "60.00")])
     expect desk.standings() == "Ada waiting, Bea waiting, Cleo waiting, Hal waiting, Ivy waiting"
-    expect desk.rule(:confirm_heat(1)) fails e
-      and e.message == "Cleo's lane hasn't been entered yet."
+    expect desk.refusal(:confirm_heat(1)) == "Cleo's lane hasn't been entered yet."
 
     desk.enter(cleo, TypedReadings { is_no_time: true })
     desk.rule(:confirm_heat(1))
     expect desk.standings()
       == "Ada 2 in_final, Bea 1 in_final, Cleo no_time, Hal waiting, Ivy waiting"
-    expect desk.rule(:confirm_heat(1)) fails e and e.message.contains("no lanes left to confirm")
+    expect desk.refusal(:confirm_heat(1)).contains("no lanes left to confirm")
 
     desk.enter(cleo, TypedReadings { pad: "50.00" })
     expect desk.standings().contains("Cleo no_time")
@@ -37,8 +36,8 @@ test "a disqualification and its reversal each record whom they moved, and outla
     expect desk.last_moves() == ["Ada into_final", "Bea out_of_final"]
     Consequences { moves, others_moved, .. } = desk.board().history[0].consequences
     expect moves.map(it => copy it.swimmer) == ["Ada", "Cleo", "Ivy", "Bea"] and others_moved == 1
-    expect desk.rule(:disqualify(bea)) fails e and e.message == "Bea is already disqualified."
-    expect desk.rule(:reinstate(ada)) fails e and e.message == "Ada isn't disqualified."
+    expect desk.refusal(:disqualify(bea)) == "Bea is already disqualified."
+    expect desk.refusal(:reinstate(ada)) == "Ada isn't disqualified."
 
     desk.rule(:reinstate(bea))
     kill()
@@ -66,10 +65,7 @@ test "a ruling from an outdated screen alters nothing, even if all is back as it
     seen = desk.board().latest_entry
     desk.rule(:disqualify(bea))
     desk.rule(:reinstate(bea))
-    before = desk.board()
-    late = Server.rulings.sign(event, :disqualify(each(bea, ivy)), each(seen, -1, seen + 3), "Late")
-    expect desk.referee.send(late) fails e and e.code == "changed_elsewhere"
-    expect desk.board() == before
+    expect desk.is_outdated(:disqualify(each(bea, ivy)), each(seen, -1, seen + 3))
   })
 }
 
@@ -78,8 +74,7 @@ test "a reading only outdates a ruling that's about its lane" {
     desk = open_desk().after_heats()
     seen = desk.board().latest_entry
     desk.enter(ada, TypedReadings { watch_1: "61.05" })
-    expect desk.referee.send(Server.rulings.sign(event, :disqualify(ada), seen, "Turn")) fails e
-      and e.code == "changed_elsewhere"
+    expect desk.is_outdated(:disqualify(ada), seen)
     desk.referee.send(Server.rulings.sign(event, :disqualify(bea), seen, "Turn"))
   })
 }
@@ -103,10 +98,9 @@ test "through any crash, a ruling is saved whole or not at all, and is kept once
 test "nobody but the referee can rule" {
   play(() => {
     desk = open_desk().after_heats()
-    ruling = Server.rulings.sign(event, :disqualify(bea), desk.board().latest_entry, "Turn")
-    expect each(copy desk.operator, invited("Cy").0).send(ruling) fails e
-      and e.message == "Only the referee can change an official result."
-    expect anonymous().send(ruling) fails e and e.kind is :signed_out
+    expect desk.refusal_to(each(copy desk.operator, invited("Cy").0), :disqualify(bea)).message
+      == "Only the referee can change an official result."
+    expect desk.refusal_to(anonymous(), :disqualify(bea)).kind is :signed_out
   })
 }
 

@@ -48,19 +48,19 @@ test "a swim-off has to rank just those who are tied, once each" {
   play(() => {
     desk = tied_desk()
     order: List<Spot> = each([], [ada], [ada, ada], [ada, bea], [ada, hal, cleo], [ada, hal, ada])
-    expect desk.rule(:settle_swim_off(order)) fails e
-      and e.message == "The swim-off is between Ada and Hal, and each needs one place."
+    expect desk.refusal(:settle_swim_off(order))
+      == "The swim-off is between Ada and Hal, and each needs one place."
   })
 }
 
 test "a swim-off needs a tie, and waits until every lane is confirmed" {
   play(() => {
     desk = open_desk()
-    expect desk.rule(:settle_swim_off([])) fails e and e.message.contains("Nobody is tied")
+    expect desk.refusal(:settle_swim_off([])).contains("Nobody is tied")
     desk.touch([(ada, "61.00"), (bea, "60.00"), (cleo, "61.00")])
     desk.rule(:confirm_heat(1))
     expect desk.standings().starts_with("Ada 2 swim_off, Bea 1 in_final, Cleo 2 swim_off")
-    expect desk.rule(:settle_swim_off([ada, cleo])) fails e and e.message.contains("every lane")
+    expect desk.refusal(:settle_swim_off([ada, cleo])).contains("every lane")
   })
 }
 
@@ -78,8 +78,7 @@ test "a newcomer to the tie brings the flag back, and so does reversing the swim
     tab.click("Reverse the swim-off")
     sign(tab, "The order was misheard")
     expect desk.last_moves() == ["Ada into_swim_off", "Hal into_swim_off"]
-    expect desk.rule(:reverse_swim_off(hal)) fails e
-      and e.message == "Hal hasn't been in a swim-off."
+    expect desk.refusal(:reverse_swim_off(hal)) == "Hal hasn't been in a swim-off."
   })
 }
 

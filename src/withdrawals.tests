@@ -6,7 +6,6 @@ import ./desk { ada, bea, dot, eve, event, fay, gia, hal, heat_of_seven, open_de
 import ./main { play }
 import ./people { invited }
 import ./screens { screen_of, sign }
-import ./rulings
 import ./setup
 
 with scenarios
@@ -112,9 +111,8 @@ test "a swimmer can't be withdrawn while her lane waits" {
 test "an operator or a coach can't withdraw a swimmer" {
   play(() => {
     desk = heat_of_seven()
-    (before, caller) = (desk.board(), each(copy desk.operator, invited("Cy").0))
-    call = Server.rulings.sign(event, :withdraw(bea), before.latest_entry, "She's ill")
-    expect caller.post_call(call).status() == 403 and desk.board() == before
+    caller = each(copy desk.operator, invited("Cy").0)
+    expect desk.refusal_to(caller, :withdraw(bea)).kind is :forbidden
   })
 }
 
