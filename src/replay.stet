@@ -1,7 +1,7 @@
 // What each kind of history entry may do to an event's rows, for src/audit.stet. It's the check on
 // src/register.stet, src/outcome.stet and src/seeding.stet, so it mustn't call them.
 import unicode
-import ../share/pool { FinalSize, Spot }
+import ../share/pool { FinalSize, Heat, Spot }
 import ../share/position { Position }
 import ../share/readings { Device, Readings }
 import ../share/times { Time }
@@ -26,75 +26,123 @@ pub data Rows { final_size: FinalSize, lanes: List<Lane>, final_lists: List<Fina
 
 // Returns the rows as the entry leaves them, or none if it couldn't be made or misstates something.
 pub fn Rows.after(self, number: Int, entry: Entry, clubs: Clubs) -> Rows? {
-  if entry.deed is :ruled(decision) and decision.ruling is :resize(size) {
-    return if entry.lanes.is_empty() { @resized(number, decision, size) } else { none }
-  }
-
-  if entry.deed.resizing() is not none { return none }
-  if entry.deed is :ruled(decision) and decision.ruling is :declare(draw) {
-    is_just_that = decision.issues == @final_lists.size + 1
-      and decision.supersedes is none
-      and decision.answers is none
-      and decision.retiming is none
-      and decision.relisting is none
-    return if is_just_that { @declared(number, draw, entry.lanes, clubs) } else { none }
-  }
-
-  named = @lanes.filter(lane => is_about(entry.deed, lane)).map(lane => lane.spot)
-  if named.is_empty() or entry.lanes.sorted() != named { return none }
-  if entry.deed is :ruled(decision) and decision.ruling is :settle_swim_off(order) {
-    if not @calls_for_swim_off(order) { return none }
-  }
-
-  var lanes = List<Lane>()
-  for lane in @lanes {
-    lanes.push(if named.has(lane.spot) { try lane.after(number, entry.deed) } else { copy lane })
-  }
-
-  var next = Rows { final_size: @final_size, lanes, final_lists: copy @final_lists }
-  :ruled(decision) = entry.deed else return next
-  supersedes = next.supersede_if_untrue(number)
-  if decision.issues is none and decision.supersedes == supersedes { next } else { none }
+  var next = copy self
+  next.carry_out(number, entry.deed, clubs) catch _ { return none }
+  if entry.lanes.sorted() == @lanes_named_by(entry.deed) { next } else { none }
 }
 
-// A current list has the old number of lanes, so it can't stay.
-fn Rows.resized(self, entry: Int, decision: Decision, size: FinalSize) -> Rows? {
-  if size == @final_size or @lanes.all(lane => lane.readings is none) { return none }
-  var next = Rows { ..copy self, final_size: size }, supersedes: Int? = none
-  for i, list in @final_lists {
-    if list.superseded_by is not none { continue }
-    next.final_lists[i].superseded_by = entry
-    supersedes = i + 1
-  }
+type Misstated {}
 
-  just_that = Decision {
-    ruling: :resize(size),
-    reason: decision.reason,
-    seen: decision.seen,
-    answers: none,
-    supersedes,
-    resizing: Resizing { from: @final_size, to: size },
-  }
-
-  if decision == just_that { next } else { none }
+fn need(is_so: Bool) {
+  if not is_so { fail Misstated {} }
 }
 
-// Returns the number of the current list, if this entry has left it untrue.
-fn Rows.supersede_if_untrue(edit self, entry: Int) -> Int? {
-  newest = try @final_lists.last()
-  if newest.superseded_by is not none { return none }
-  listed = newest.lines.map(line => copy line.qualifier).sorted_by(it => it.spot)
-  if listed == @qualifiers() { return none }
-  @final_lists[@final_lists.size - 1].superseded_by = entry
-  @final_lists.size
+fn needed<T>(take value: T?) -> T { value else fail Misstated {} }
+
+// The lanes that an entry has to name, in order of heat and lane.
+fn Rows.lanes_named_by(self, deed: Deed) -> List<Spot> {
+  match deed {
+    :entered(spot, _) | :proposed(spot, _, _) => [spot]
+    :ruled(decision) => match decision.ruling {
+      :confirm_heat(heat) => @unconfirmed_in(heat)
+      :disqualify(spot)
+        | :reinstate(spot)
+        | :approve(spot)
+        | :reject(spot)
+        | :reverse_correction(spot)
+        | :relist(spot, _, _)
+        | :withdraw(spot)
+        | :reverse_withdrawal(spot) => [spot]
+      :settle_swim_off(order) => order.sorted()
+      :reverse_swim_off(_) => @spots_where(lane => {
+        decision.answers is some(entry) and lane.result?.finish_in(entry) is not none
+      })
+      :declare(_) => {
+        qualified = Set.of(@qualifiers().map(it => it.spot))
+        @spots_where(lane => {
+          qualified.has(lane.spot) or @final_lists.last()?.lane_of(lane.spot) is not none
+        })
+      }
+      :resize(_) => []
+    }
+  }
 }
 
-fn Rows.declared(self, entry: Int, draw: [Spot], named: [Spot], clubs: Clubs) -> Rows? {
-  is_ready = @final_lists.all(list => list.superseded_by is not none)
-    and @lanes.all(lane => lane.is_confirmed() and lane.proposal is none)
-    and @positions().all(it => it.status is not :swim_off)
+fn Rows.carry_out(edit self, number: Int, deed: Deed, clubs: Clubs) {
+  match deed {
+    :entered(spot, added) => @lane(spot).enter(added)
+    :proposed(spot, retiming, _) => @lane(spot).propose(number, retiming)
+    :ruled(decision) => need(@rule(number, decision, clubs) == decision)
+  }
+}
+
+// Makes the ruling, and returns all that its entry has to say.
+fn Rows.rule(edit self, number: Int, said: Decision, clubs: Clubs) -> Decision {
+  var due = Decision { ruling: said.ruling, reason: said.reason, seen: said.seen, answers: none }
+  (had_current_list, old_size) = (@has_current_list(), @final_size)
+  match said.ruling {
+    :confirm_heat(heat) => @confirm(heat)
+    :disqualify(spot) => @lane(spot).disqualify(number)
+    :reinstate(spot) => due.answers = needed(@lane(spot).official().disqualification.take())
+    :approve(spot) => (due.answers, due.retiming) = @lane(spot).approve(number)
+    :reject(spot) => (due.answers, due.retiming) = @lane(spot).reject()
+    :reverse_correction(spot) => (due.answers, due.retiming) = @lane(spot).reverse_correction()
+    :settle_swim_off(order) => @settle_swim_off(number, order)
+    :reverse_swim_off(spot) => due.answers = @reverse_swim_off(spot)
+    :relist(spot, swimmer, club) => {
+      @lane(spot).relist(needed(said.relisting), swimmer, club)
+      due.relisting = said.relisting
+    }
+    :withdraw(spot) => @lane(spot).withdraw(number)
+    :reverse_withdrawal(spot) => due.answers = needed(@lane(spot).official().withdrawal.take())
+    :declare(draw) => due.issues = @declare(number, draw, clubs)
+    :resize(size) => due.resizing = @resize(size)
+  }
+
+  // A list has as many lanes as the final had places, so it can't outlast a change of size.
+  if had_current_list and (@final_size != old_size or not @is_newest_list_true()) {
+    @final_lists[@final_lists.size - 1].superseded_by = number
+    due.supersedes = @final_lists.size
+  }
+
+  due
+}
+
+fn Rows.confirm(edit self, heat: Heat) {
+  waiting = @unconfirmed_in(heat)
+  need(not waiting.is_empty())
+  for spot in waiting {
+    edit lane = @lane(spot)
+    need(lane.proposal is none)
+    recorded = Recorded { time: needed(lane.readings).time() }
+    lane.official().recorded = recorded
+  }
+}
+
+fn Rows.settle_swim_off(edit self, entry: Int, order: [Spot]) {
+  need(not order.is_empty() and @lanes.all(lane => lane.is_confirmed()))
+  need(order.sorted() == @due_to_swim_off())
+  for i, spot in order {
+    @lane(spot).official().swim_offs.push(SwimOffFinish { entry, finish: i + 1 })
+  }
+}
+
+// Returns the number of the swimmer's newest swim-off. A rival may have swum off again since.
+fn Rows.reverse_swim_off(edit self, spot: Spot) -> Int {
+  undone = needed(@lane(spot).official().swim_offs.last()?.entry)
+  for edit lane in @lanes {
+    if edit lane.result is some(official) { official.swim_offs.retain(it => it.entry != undone) }
+  }
+
+  undone
+}
+
+// Returns the number of the list that it issues.
+fn Rows.declare(edit self, entry: Int, draw: [Spot], clubs: Clubs) -> Int {
   qualifiers = @qualifiers()
-  if not is_ready or qualifiers.is_empty() { return none }
+  need(@final_lists.all(list => list.superseded_by is not none))
+  need(@lanes.all(lane => lane.is_confirmed() and lane.proposal is none))
+  need(@positions().all(it => it.status is not :swim_off) and not qualifiers.is_empty())
 
   // The lanes are taken in order of their distance from a point just above the middle one.
   middle = (@final_size + 1) / 2
@@ -104,22 +152,120 @@ fn Rows.declared(self, entry: Int, draw: [Spot], named: [Spot], clubs: Clubs) ->
     level = qualifiers.filter(it => it.rank == rank).sorted_by(it => draw.find(it.spot) else 0)
     for qualifier in level {
       if level.size > 1 and qualifier.reserve is none { lots.push(qualifier.spot) }
-      club = try clubs.get(qualifier.club_id)
+      club = needed(clubs.get(qualifier.club_id))
       lines.push(FinalLine { qualifier, club, lane: lanes.get(lines.size) })
     }
   }
 
-  dropped = @lanes.map(it => it.spot).filter(spot => {
-    @final_lists.last()?.lane_of(spot) is not none and qualifiers.all(it => it.spot != spot)
-  })
+  need(lots == draw)
+  @final_lists.push(FinalList { entry, lines })
+  @final_lists.size
+}
 
-  if lots != draw or named.sorted() != (qualifiers.map(it => it.spot) + dropped).sorted() {
-    return none
+fn Rows.resize(edit self, size: FinalSize) -> Resizing {
+  need(size != @final_size and @lanes.any(lane => lane.readings is not none))
+  Resizing { from: replace(edit @final_size, size), to: size }
+}
+
+fn Lane.enter(edit self, added: Readings) {
+  if @readings is some(saved) {
+    need(added != (Readings {}))
+    need(Device.all.all(it => added.of(it) is none or saved.of(it) is none))
   }
 
-  var next = copy self
-  next.final_lists.push(FinalList { entry, lines })
-  next
+  @readings = (@readings else Readings {}).filled_from(added)
+}
+
+fn Lane.propose(edit self, entry: Int, retiming: Retiming) {
+  need(@proposal is none and retiming.from == @time() and retiming.to != @time())
+  @proposal = Correction { entry, time: retiming.to }
+}
+
+// Each of these three returns the entry that it answers, and what became of the time.
+fn Lane.approve(edit self, entry: Int) -> (Int, Retiming) {
+  (proposal, from) = (needed(@proposal.take()), @time())
+  @official().corrections.push(Correction { entry, time: proposal.time })
+  (proposal.entry, Retiming { from, to: @time() })
+}
+
+fn Lane.reject(edit self) -> (Int, Retiming) {
+  (needed(@proposal.take()).entry, Retiming { from: @time(), to: @time() })
+}
+
+fn Lane.reverse_correction(edit self) -> (Int, Retiming) {
+  from = @time()
+  undone = needed(@official().corrections.pop())
+  (undone.entry, Retiming { from, to: @time() })
+}
+
+fn Lane.disqualify(edit self, entry: Int) {
+  edit result = @official()
+  need(result.disqualification is none)
+  result.disqualification = entry
+}
+
+fn Lane.withdraw(edit self, entry: Int) {
+  edit result = @official()
+  need(result.withdrawal is none and result.disqualification is none and result.time() is not none)
+  result.withdrawal = entry
+}
+
+// The entry has to go from the swimmer who was saved to the one who was typed.
+fn Lane.relist(edit self, change: Relisting, swimmer: Str, club: Str) {
+  Relisting { from, to } = change
+  need(@readings is not none and from.is_of(@swim) and from != to)
+  need(to.swimmer == unicode.trim(swimmer) and words.key_of(to.club) == words.key_of(club))
+  entered_as = @swim.entered_as else @swim.swimmer
+  @swim = Swim { swimmer: to.swimmer, club_id: to.club_id, entered_as }
+}
+
+// The result of a lane that has been entered. It starts empty, when a ruling first changes it.
+fn Lane.official(edit self) -> edit Result fails Misstated {
+  need(@readings is not none)
+  if @result is none { @result = Result {} }
+  @result else panic("it has just been given one")
+}
+
+// The official time, or the one that the readings would give.
+fn Lane.time(self) -> Time? {
+  entered = needed(@readings)
+  if @result is some(official) and official.is_timed() { official.time() } else { entered.time() }
+}
+
+fn Lane.is_confirmed(self) -> Bool { @result?.recorded is not none }
+
+fn Rows.lane(edit self, spot: Spot) -> edit Lane fails Misstated {
+  @lanes[needed(@lanes.find_where(lane => lane.spot == spot))]
+}
+
+fn Rows.spots_where(self, is_wanted: fn(Lane) -> Bool) -> List<Spot> {
+  @lanes.filter(is_wanted).map(lane => lane.spot)
+}
+
+fn Rows.unconfirmed_in(self, heat: Heat) -> List<Spot> {
+  @spots_where(lane => lane.spot.heat == heat and not lane.is_confirmed())
+}
+
+// Those who are tied for the last place or, if nobody is, for reserve.
+fn Rows.due_to_swim_off(self) -> List<Spot> {
+  positions = @positions()
+  is_last_place_tied = positions.any(it => it.status is :swim_off)
+  var tied = List<Spot>()
+  for i, it in positions {
+    is_tied = if is_last_place_tied { it.status is :swim_off } else { it.reserve == :tied }
+    if is_tied { tied.push(@lanes[i].spot) }
+  }
+
+  tied
+}
+
+fn Rows.has_current_list(self) -> Bool {
+  @final_lists.last() is some(newest) and newest.superseded_by is none
+}
+
+fn Rows.is_newest_list_true(self) -> Bool {
+  @final_lists.last() is some(newest)
+    and newest.lines.map(line => copy line.qualifier).sorted_by(it => it.spot) == @qualifiers()
 }
 
 fn Rows.qualifiers(self) -> List<Qualifier> {
@@ -155,123 +301,3 @@ pub fn Rows.moves_to(self, next: Rows) -> List<Effect> {
 fn Rows.results(self) -> List<Result?> { @lanes.map(lane => copy lane.result) }
 
 fn Rows.positions(self) -> List<Position> { qualifying.positions(@results(), @final_size) }
-
-fn Rows.calls_for_swim_off(self, order: [Spot]) -> Bool {
-  positions = @positions()
-  is_last_place_tied = positions.any(it => it.status is :swim_off)
-  for i, position in positions {
-    is_tied = if is_last_place_tied {
-      position.status is :swim_off
-    } else {
-      position.reserve == :tied
-    }
-
-    turns = if is_tied { 1 } else { 0 }
-    if not @lanes[i].is_confirmed() or order.count(it => it == @lanes[i].spot) != turns {
-      return false
-    }
-  }
-
-  order.all(spot => @lanes.any(lane => lane.spot == spot))
-}
-
-fn is_about(deed: Deed, lane: Lane) -> Bool {
-  match deed {
-    :entered(spot, _) | :proposed(spot, _, _) => spot == lane.spot
-    :ruled(decision) => match decision.ruling {
-      :confirm_heat(heat) => lane.spot.heat == heat and not lane.is_confirmed()
-      :disqualify(spot)
-        | :reinstate(spot)
-        | :approve(spot)
-        | :reject(spot)
-        | :reverse_correction(spot)
-        | :relist(spot, _, _)
-        | :withdraw(spot)
-        | :reverse_withdrawal(spot) => spot == lane.spot
-      :settle_swim_off(order) => order.has(lane.spot)
-      :reverse_swim_off(spot) => spot == lane.spot
-        or (decision.answers is some(entry) and lane.result?.finish_in(entry) is not none)
-      :declare(_) | :resize(_) => false  // These change no lane.
-    }
-  }
-}
-
-fn Lane.after(self, number: Int, deed: Deed) -> Lane? {
-  match deed {
-    :entered(_, added) => {
-      saved = @readings else return Lane { ..self, readings: added }
-      overlaps = Device.all.any(it => added.of(it) is not none and saved.of(it) is not none)
-      if overlaps or added == (Readings {}) { return none }
-      Lane { ..self, readings: saved.filled_from(added) }
-    }
-    :proposed(_, retiming, _) => {
-      time = time_with(try @readings, @result else Result {})
-      if @proposal is not none or retiming.from != time or retiming.to == time { return none }
-      Lane { ..self, proposal: Correction { entry: number, time: retiming.to } }
-    }
-    :ruled(decision) => @after_ruling(number, decision)
-  }
-}
-
-// Each ruling changes one part of a result, and its entry has to say which entry that answers and
-// what became of the time.
-fn Lane.after_ruling(self, number: Int, decision: Decision) -> Lane? {
-  entered = try @readings
-  var result = copy (@result else Result {}), proposal = @proposal, swim = copy @swim
-  var answers: Int? = none, is_about_time = false
-  from = time_with(entered, result)
-  match decision.ruling {
-    :confirm_heat(_) => {
-      if proposal is not none { return none }
-      result.recorded = Recorded { time: entered.time() }
-    }
-    :disqualify(_) => if replace(edit result.disqualification, number) is not none { return none }
-    :reinstate(_) => answers = try result.disqualification.take()
-    :approve(_) => {
-      approved = try proposal.take()
-      result.corrections.push(Correction { entry: number, time: approved.time })
-      (answers, is_about_time) = (approved.entry, true)
-    }
-    :reject(_) => (answers, is_about_time) = ((try proposal.take()).entry, true)
-    :reverse_correction(_) =>
-      (answers, is_about_time) = ((try result.corrections.pop()).entry, true)
-    :settle_swim_off(order) =>
-      result.swim_offs.push(SwimOffFinish { entry: number, finish: try order.find(@spot) + 1 })
-    :reverse_swim_off(spot) if spot == @spot => answers = (try result.swim_offs.pop()).entry
-    :reverse_swim_off(_) => {  // A rival may have swum off again since.
-      at = try result.swim_offs.find_where(it => decision.answers == it.entry)
-      answers = result.swim_offs.remove(at).entry
-    }
-    :relist(_, swimmer, club) => swim = try relisted(@swim, try decision.relisting, swimmer, club)
-    :withdraw(_) => {
-      if result.disqualification is not none or result.time() is none { return none }
-      if replace(edit result.withdrawal, number) is not none { return none }
-    }
-    :reverse_withdrawal(_) => answers = try result.withdrawal.take()
-    :declare(_) | :resize(_) => return none
-  }
-
-  to = time_with(entered, result)
-  retiming: Retiming? = if is_about_time { Retiming { from, to } } else { none }
-  if decision.answers != answers or decision.retiming != retiming { return none }
-  if decision.relisting is not none and decision.ruling is not :relist(_, _, _) { return none }
-
-  // These two don't give their lane a result.
-  if decision.ruling is :reject(_) | :relist(_, _, _) { return Lane { ..self, swim, proposal } }
-  Lane { ..self, proposal, result }
-}
-
-// The entry has to go from the swimmer who was saved to the one who was typed.
-fn relisted(swim: Swim, change: Relisting, swimmer: Str, club: Str) -> Swim? {
-  Relisting { from, to } = change
-  is_as_typed = to.swimmer == unicode.trim(swimmer) and words.key_of(to.club) == words.key_of(club)
-  if not from.is_of(swim) or not is_as_typed or from == to { return none }
-  Swim { swimmer: to.swimmer, club_id: to.club_id, entered_as: swim.entered_as else swim.swimmer }
-}
-
-fn Lane.is_confirmed(self) -> Bool { @result?.recorded is not none }
-
-// The official time, or the one that the readings would give.
-fn time_with(entered: Readings, result: Result) -> Time? {
-  if result.is_timed() { result.time() } else { entered.time() }
-}

@@ -1,8 +1,9 @@
 // Each test has the register make a real entry, and then tampers with the change before it's saved.
 import ../share/ruling { Ruling }
 import ../share/times { Time }
+import ./audit
 import ./desk { ada, bea, cleo, hal }
-import ./records { Swim }
+import ./records { Listing, Swim }
 import ./register
 import ./state { State, broken_rule, one_event, ruth }
 
@@ -425,6 +426,31 @@ test "a change of size is carried out, supersedes the list, and says no more tha
   })
 
   expect broken_rule(before, tampered) == misstated
+}
+
+test "no kind of ruling has an entry that gives another kind's details" {
+  Change { before, after, .. } = match each(0..3) {
+    0 => a_ruling()
+    1 => a_declaration()
+    else => a_resizing()
+  }
+
+  zoe = Listing { swimmer: "Zoe", club_id: "otters", club: "Otters" }
+  var tampered = copy after
+  rewrite_newest(edit tampered, entry => {
+    if edit entry.deed is :ruled(decision) {
+      match each(0..6) {
+        0 => decision.answers = 1
+        1 => decision.retiming = Retiming { from: 6200, to: 1 }
+        2 => decision.relisting = Relisting { from: zoe, to: zoe }
+        3 => decision.resizing = Resizing { from: 3, to: 4 }
+        4 => decision.issues = 2
+        else => decision.supersedes = 2
+      }
+    }
+  })
+
+  expect audit.explains_rows(before, after, 1) and not audit.explains_rows(before, tampered, 1)
 }
 
 test "a change of size records whom it moved" {
