@@ -36,13 +36,33 @@ pub fn is_in_sequence(before: State, after: State, event_id: Int, number: Int) -
 
 // Whether doing just what the new entries say gives the event's new rows.
 pub fn explains_rows(before: State, after: State, event_id: Int) -> Bool {
-  var rows = rows_in(before, after, event_id) else return false
-  for i, entry in new_entries(before, after, event_id) {
-    if not names_real_clubs(after, entry) { return false }
-    rows = rows.after(before.latest_entry(event_id) + 1 + i, entry, after.clubs) else return false
+  Replay { entries, stages } = replayed(before, after, event_id) else return false
+  entries.all(entry => names_real_clubs(after, entry))
+    and rows_in(after, after, event_id) == stages[entries.size]
+}
+
+// Whether each new entry lists just the moves that it caused.
+pub fn explains_standings(before: State, after: State, event_id: Int) -> Bool {
+  Replay { entries, stages } = replayed(before, after, event_id) else return false
+  for i, entry in entries {
+    if entry.effects != stages[i].moves_to(stages[i + 1]) { return false }
   }
 
-  rows_in(after, after, event_id) == rows
+  true
+}
+
+// `stages` are the event's rows before each of its new entries, and then after the last.
+data Replay { entries: List<Entry>, stages: List<Rows> }
+
+// Returns none if a new entry couldn't be made, or misstates something.
+fn replayed(before: State, after: State, event_id: Int) -> Replay? {
+  entries = new_entries(before, after, event_id)
+  var stages: List<Rows> = [try rows_in(before, after, event_id)]
+  for i, entry in entries {
+    stages.push(try stages[i].after(before.latest_entry(event_id) + 1 + i, entry, after.clubs))
+  }
+
+  Replay { entries, stages }
 }
 
 fn names_real_clubs(db: State, entry: Entry) -> Bool {
@@ -50,18 +70,6 @@ fn names_real_clubs(db: State, entry: Entry) -> Bool {
   change = decision.relisting else return true
   db.clubs.get(change.from.club_id) == change.from.club
     and db.clubs.get(change.to.club_id) == change.to.club
-}
-
-// Whether each new entry lists just the moves that it caused.
-pub fn explains_standings(before: State, after: State, event_id: Int) -> Bool {
-  var rows = rows_in(before, after, event_id) else return false
-  for i, entry in new_entries(before, after, event_id) {
-    next = rows.after(before.latest_entry(event_id) + 1 + i, entry, after.clubs) else return false
-    if entry.effects != rows.moves_to(next) { return false }
-    rows = next
-  }
-
-  true
 }
 
 // Whether the lane has a new entry for its readings, and each new reading is in such an entry.
