@@ -1,11 +1,8 @@
-// Joining, signing in, and a user's own account.
+// Signing in, and a user's own account.
 import calls { Edit }
-import error
 import server/backend { Password, Session, Staff, User }
-import ../share/joining { anyone_may_join }
 import ../share/roles { Role }
 import ../share/words { Name, TypedName }
-import ./account_mail
 import ./state { database, State }
 
 pub fn name_of(db: State, user_id: Str) -> Text { db.names.get(user_id) else "" }
@@ -33,24 +30,13 @@ export mutation rename(referee: Staff, edit db: State, name: Edit<Name>) -> Name
   new_name
 }
 
-// The page calls this twice: the first call mails a code, and the second brings it. Without that, a
-// stranger could take someone's address, and be given their records by staff who go by it. The
-// function that's passed last runs in the transaction that adds the user. It can refuse them or
-// save rows.
-export mutation join(
-  edit session: Session,
-  name: TypedName,
-  email: Text,
-  password: Password,
-  code: Text?,
-) by anyone {
+// The register names children, so the referee invites each person. The page never calls this, which
+// tells anyone who does why they can't join.
+export mutation join(name: TypedName, email: Text, password: Password, code: Text?) by anyone {
   safe to repeat
 
-  if not anyone_may_join { fail calls.forbidden("You need an invitation to join.") }
-  account_mail.check_can_send()
-  backend.sign_up_with_code(edit session, email, password, code, database, (draft, user) => {
-    put_name(edit draft.state, user.id, name) catch _ { fail error.conflict(code: "taken") }
-  })
+  _ = (name, email, password, code)  // A request with a field that isn't listed would get a 400.
+  fail calls.forbidden("You need an invitation to join.")
 }
 
 export mutation sign_in(edit session: Session, email: Text, password: Password) by anyone {
