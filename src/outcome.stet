@@ -46,6 +46,17 @@ pub fn of(sheet: Sheet, clubs: Clubs, ruling: Ruling, number: Int) -> Outcome {
     succeeds == (size != sheet.final_size and sheet.lanes.any(lane => lane.readings is not none))
   }
 
+  // A correction of a name or a club gives the lane's old and new ones, and keeps its first name.
+  claim if succeeds and result.details is :relists(change) {
+    result.lanes.size == 1 and any was in sheet.lanes {
+      now = result.lanes[0]
+      was.spot == now.spot
+        and change.from.is_of(was.swim())
+        and change.to.is_of(now.swim())
+        and now.entered_as == (was.entered_as else was.swimmer)
+    }
+  }
+
   // A list is only issued when none is current and the event is settled, and it's true.
   claim if succeeds and result.details is :declares(_, list) {
     sheet.current_list() is none

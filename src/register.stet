@@ -154,12 +154,9 @@ pub fn rule(
   }
 
   if ruled.supersedes is some(number) { supersede(edit db, event_id, number, latest + 1) }
-  append(edit db, event_id, Entry {
-    deed: :ruled(ruled.details.to_decision(ruling, reason, seen, ruled.supersedes)),
-    lanes: ruled.spots(),
-    signature,
-    effects: ruled.effects(before),
-  })
+  decision = ruled.details.to_decision(ruling, reason, seen, ruled.supersedes)
+  (lanes, effects) = (ruled.spots(), ruled.effects(before))
+  append(edit db, event_id, Entry { deed: :ruled(decision), lanes, signature, effects })
 }
 
 fn supersede(edit db: State, event_id: Int, number: Int, entry: Int) {
