@@ -36,7 +36,7 @@ export query start_list(_user: User, db: State, event_id: Int, number: Int) -> S
   list =
     db.final_lists.get((event_id, number)) else fail calls.not_found("There's no such start list.")
 
-  size = final_sizes.load(db, event_id).after(list.entry)
+  size = final_sizes.load(db, event_id, since: list.entry).after(list.entry)
   ShownList {
     event,
     lanes: List.filled_by(size, i => FinalLane {

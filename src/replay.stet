@@ -28,7 +28,7 @@ pub data Rows { final_size: FinalSize, lanes: List<Lane>, final_lists: List<Fina
 pub fn Rows.after(self, number: Int, entry: Entry, clubs: Clubs) -> Rows? {
   var next = copy self
   next.carry_out(number, entry.deed, clubs) catch _ { return none }
-  if entry.lanes.sorted() == @lanes_named_by(entry.deed) { next } else { none }
+  if entry.lanes.sorted() == @lanes_named_by(entry.deed, next) { next } else { none }
 }
 
 type Misstated {}
@@ -39,8 +39,8 @@ fn need(is_so: Bool) {
 
 fn needed<T>(take value: T?) -> T { value else fail Misstated {} }
 
-// The lanes that an entry has to name, in order of heat and lane.
-fn Rows.lanes_named_by(self, deed: Deed) -> List<Spot> {
+// The lanes that an entry has to name, in order of heat and lane. `next` are the rows after it.
+fn Rows.lanes_named_by(self, deed: Deed, next: Rows) -> List<Spot> {
   match deed {
     :entered(spot, _) | :proposed(spot, _, _) => [spot]
     :ruled(decision) => match decision.ruling {
@@ -57,12 +57,10 @@ fn Rows.lanes_named_by(self, deed: Deed) -> List<Spot> {
       :reverse_swim_off(_) => @spots_where(lane => {
         decision.answers is some(entry) and lane.result?.finish_in(entry) is not none
       })
-      :declare(_) => {
-        qualified = Set.of(@qualifiers().map(it => it.spot))
-        @spots_where(lane => {
-          qualified.has(lane.spot) or @final_lists.last()?.lane_of(lane.spot) is not none
-        })
-      }
+      :declare(_) => @spots_where(lane => {
+        next.final_lists[@final_lists.size].lines.any(line => line.qualifier.spot == lane.spot)
+          or @final_lists.last()?.lane_of(lane.spot) is not none
+      })
       :resize(_) => []
     }
   }
