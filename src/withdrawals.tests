@@ -1,7 +1,6 @@
 // Withdrawing from the final, and who is in reserve.
 import test_tabs { css }
 import server/scenarios
-import ../share/pool { Spot }
 import ./desk { ada, bea, dot, eve, event, fay, gia, hal, heat_of_seven, open_desk }
 import ./main { play }
 import ./people { invited }
